@@ -1,0 +1,48 @@
+# Notes
+
+## Open questions
+The brief is silent on these. Each says what the app does for now.
+- **What if two shares are exactly equal?** It's a draw, and counts as half a win: the winning percentage is (wins + half the draws) ÷ matches.
+- **Does a shift count before it's verified?** No. It plays no matches, and nobody's record includes it.
+- **Does the contest ever start again?** No. The standings cover all time. Anyone can narrow them to one month, which then compares only that month's shifts.
+- **What are the slots?** Breakfast, lunch, dinner and late night, on each day of the week. The day comes from the shift's date, so this Friday's dinner meets every other Friday's.
+- **Is there a least number of matches to be ranked?** No, so a crew that has won its only match is top. The number of matches is always shown beside the percentage.
+
+## Rules that must always hold
+### The contest
+1. Two shifts are a match just when both are verified, their crews differ, and they were worked at the same restaurant, on the same day of the week and in the same part of the day.
+2. The lower share of remakes wins, however small the difference. Nothing is rounded before it's compared, and that goes for the crews' places too.
+3. A shift with no rival is neither a win nor a loss. A crew with no matches has no percentage and no place.
+4. One crew's win is always another's loss.
+5. Being busy is no disadvantage: twice the orders with twice the remakes has the same results.
+
+### Shifts
+6. Only a crew's own leader enters or edits its figures, and a shift never moves to another crew.
+7. Only a manager of its restaurant verifies a shift or sends it back.
+8. Nobody verifies figures that they entered, even after a promotion.
+9. An edit cancels verification. The figures that count are the very ones that a manager saw and verified.
+10. A leader can't make a bad result vanish. Once a shift has been verified, only a manager can remove it, even after an edit.
+11. A crew has one shift for each date and part of the day, so nothing is counted twice.
+12. A shift has at least one order served, no more remade than served, and a date that has begun at its restaurant.
+
+### Who may see and do what
+| Who | Sees | Does |
+|-|-|-|
+| A visitor | The sign-in form | Nothing. People join by invitation |
+| A crew member | Their restaurant's standings and verified shifts, and all of their own crew's shifts | Nothing more |
+| A shift leader | The same | Enters, edits and removes their own crew's shifts |
+| A manager | All of their restaurant's shifts, and its people's email addresses | Verifies, sends back and removes its shifts. Runs its crews, and invites, moves and disables their members and leaders |
+| An admin | What a manager does, at every restaurant | What a manager does, at every restaurant. Adds restaurants, managers and admins |
+
+13. Nobody but an admin sees anything of another restaurant.
+14. A rival crew never sees a shift that isn't verified, a manager's note, or a shift's history.
+
+## Other rules
+- A late night belongs to the date on which it began.
+- A shift can have up to 99,999 orders, which is only there to catch a slip of the finger.
+- Saving a verified shift unchanged isn't an edit, and it stays verified. Saving one that was sent back asks the manager to look again, changed or not.
+- A manager says why when they send a shift back. They can do that to a verified one too, and have to before they can remove it.
+- Each person works at one restaurant, and members and leaders are in one crew. A crew may have several leaders. Its shifts stay with it when people move or leave.
+- A crew can only be removed while it has no people and no shifts. A restaurant is never removed.
+- No two restaurants share a name, and nor do two crews at one restaurant.
+- Crews with exactly the same percentage share a place.
