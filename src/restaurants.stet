@@ -1,0 +1,57 @@
+// The restaurants, each of which has a contest of its own.
+import calls { Edit }
+import text_search
+import tzdata
+import unicode
+import server/backend { Tx, User }
+import ./access
+import ./state { Restaurant, State }
+
+pub data Details { name: state.Name, time_zone: Text? }
+pub data ListedRestaurant { key id: Text, details: Details }
+
+fn Details.new(saved: Restaurant) -> Details {
+  Details { name: saved.name, time_zone: saved.time_zone }
+}
+
+// Gives the restaurants that the user may see, by name.
+export query list(user: User, db: State) -> List<ListedRestaurant> {
+  access.restaurants(db, user)
+    .map(((id, saved)) => ListedRestaurant { id, details: Details(saved) })
+    .sorted_by(listed => unicode.name_key(listed.details.name))
+}
+
+export query time_zones(_user: User, search: Text) -> List<Text> {
+  var found = tzdata.names().filter(name => text_search.contains(name, search.replace(" ", "_")))
+  found.truncate(20)
+  found
+}
+
+export mutation add(edit db: State, edit tx: Tx, details: Details) -> Text {
+  access.check_is_admin(tx)
+  id = tx.new_id()
+  db.restaurants.insert(id, checked(db, id, details))
+  id
+}
+
+export mutation update(edit db: State, edit tx: Tx, id: Text, change: Edit<Details>) -> Details {
+  access.check_is_admin(tx)
+  saved = db.restaurants.get(id) else fail calls.not_found("There's no such restaurant.")
+  changed = checked(db, id, change.over(Details(saved)))
+  db.restaurants.put(id, changed)
+  Details(changed)
+}
+
+fn checked(db: State, id: Str, details: Details) -> Restaurant {
+  time_zone = details.time_zone else ""
+  if tzdata.load(time_zone) is none {
+    fail calls.invalid("Choose a time zone from the list.", field: "time_zone")
+  }
+
+  if db.restaurants.find(it => it.name, unicode.name_key(details.name)) is some((other_id, _))
+      and other_id != id {
+    fail calls.invalid("Another restaurant has that name.", field: "name")
+  }
+
+  Restaurant { name: details.name, time_zone }
+}
