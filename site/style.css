@@ -33,3 +33,28 @@ dialog { width: 28rem }
 .sign-in-again > .row { order: -1 }
 .sign-in-again::backdrop { background: var(--background) }
 fieldset[name=code] { display: contents }
+
+/* The frame */
+.masthead { display: grid; gap: 0.35rem; min-width: 0 }
+.masthead p { color: var(--muted-foreground); font-size: 0.85rem; overflow-wrap: anywhere }
+
+/* Crews */
+.color-tomato { --crew: #cf3a22 }
+.color-mustard { --crew: #a86f00 }
+.color-pickle { --crew: #55801f }
+.color-mint { --crew: #0c8577 }
+.color-blueberry { --crew: #3565d0 }
+.color-grape { --crew: #8348c4 }
+.color-raspberry { --crew: #c72f7e }
+.color-cola { --crew: #7d5540 }
+.crew-mark {
+  display: inline-grid; place-items: center; flex: none; width: 1.7em; height: 1.7em;
+  border-radius: 0.5em; background: var(--crew); color: white; font-weight: 800; line-height: 1;
+}
+.crew-mark::before { content: attr(data-initial); font-size: 0.9em; text-transform: uppercase }
+.crew-cards { display: grid; grid-template-columns: repeat(auto-fill, minmax(17rem, 1fr)); gap: 0.75rem; padding: 0 }
+.crew-cards > li { display: flex; align-items: center; gap: 0.25rem; margin: 0; padding: 0.6rem 0.75rem }
+.crew-cards strong { flex: 1; margin-inline-start: 0.4rem; overflow-wrap: anywhere }
+.swatches { display: flex; flex-flow: row wrap; gap: 0.6rem }
+.swatches input { appearance: none; width: 2rem; height: 2rem; border: 0; border-radius: 0.6rem; background: var(--crew) }
+.swatches input:checked { box-shadow: 0 0 0 2px var(--popover), 0 0 0 4px var(--foreground) }

@@ -3,12 +3,57 @@
 import calls
 import server/backend { Tx, User }
 import ./roles { Role }
-import ./state { Restaurant, State }
+import ./state { Crew, Restaurant, State }
 
-pub fn restaurants(db: State, user: User) -> List<(Text, Restaurant)> {
-  if user.role >= Role.admin.rank() { db.restaurants.all().to_list() } else { [] }
+// Who is asking. Only this module can make one, so nobody can ask as someone else.
+pub check Viewer { pub readonly id: Text, rank: Int }
+
+pub fn viewer_for(_db: State, user: User) -> Viewer { Viewer { id: user.id, rank: user.role } }
+
+// A mutation goes by its Tx, as the rules that judge it do.
+pub fn writer_for(_db: State, tx: Tx) -> Viewer { Viewer { id: tx.user_id, rank: tx.role } }
+
+pub fn Viewer.is_admin(self) -> Bool { @rank >= Role.admin.rank() }
+
+fn Viewer.works_at(self, _restaurant_id: Str) -> Bool { @is_admin() }
+
+pub fn Viewer.manages(self, restaurant_id: Str) -> Bool {
+  @rank >= Role.staff.rank() and @works_at(restaurant_id)
 }
 
-pub fn check_is_admin(tx: Tx) {
-  if tx.role < Role.admin.rank() { fail calls.forbidden("Only an admin can do that.") }
+pub fn Viewer.check_is_admin(self) {
+  if not @is_admin() { fail calls.forbidden("Only an admin can do that.") }
+}
+
+// ## Restaurants and crews
+
+pub fn restaurants(db: State, viewer: Viewer) -> List<(Text, Restaurant)> {
+  db.restaurants.all().to_list().filter(((id, _)) => viewer.works_at(id))
+}
+
+pub fn restaurant(db: State, viewer: Viewer, id: Str) -> Restaurant {
+  if viewer.works_at(id) and db.restaurants.get(id) is some(found) { return found }
+  fail calls.not_found("That restaurant doesn't exist, or you don't work there.")
+}
+
+pub fn check_manages(db: State, viewer: Viewer, restaurant_id: Str) {
+  _ = restaurant(db, viewer, restaurant_id)
+  if not viewer.manages(restaurant_id) { fail calls.forbidden("Only a manager can do that.") }
+}
+
+// Gives a restaurant's crews by id, oldest first.
+pub fn crews(db: State, viewer: Viewer, restaurant_id: Str) -> Map<Text, Crew> {
+  _ = restaurant(db, viewer, restaurant_id)
+  db.crews.all_with_key(it => it.restaurant, restaurant_id).to_map()
+}
+
+pub fn crew(db: State, viewer: Viewer, id: Str) -> Crew {
+  if db.crews.get(id) is some(found) and viewer.works_at(found.restaurant_id) { return found }
+  fail calls.not_found("That crew has been removed, or isn't at your restaurant.")
+}
+
+pub fn crew_to_manage(db: State, viewer: Viewer, id: Str) -> Crew {
+  found = crew(db, viewer, id)
+  check_manages(db, viewer, found.restaurant_id)
+  found
 }

@@ -16,9 +16,18 @@ fn Details.new(saved: Restaurant) -> Details {
 
 // Gives the restaurants that the user may see, by name.
 export query list(user: User, db: State) -> List<ListedRestaurant> {
-  access.restaurants(db, user)
+  access.restaurants(db, access.viewer_for(db, user))
     .map(((id, saved)) => ListedRestaurant { id, details: Details(saved) })
     .sorted_by(listed => unicode.name_key(listed.details.name))
+}
+
+// A restaurant, and what the user does there.
+pub data Workplace { name: Text, is_manager: Bool, is_admin: Bool }
+
+export query workplace(user: User, db: State, id: Text) -> Workplace {
+  viewer = access.viewer_for(db, user)
+  restaurant = access.restaurant(db, viewer, id)
+  Workplace { name: restaurant.name, is_manager: viewer.manages(id), is_admin: viewer.is_admin() }
 }
 
 export query time_zones(_user: User, search: Text) -> List<Text> {
@@ -28,14 +37,14 @@ export query time_zones(_user: User, search: Text) -> List<Text> {
 }
 
 export mutation add(edit db: State, edit tx: Tx, details: Details) -> Text {
-  access.check_is_admin(tx)
+  access.writer_for(db, tx).check_is_admin()
   id = tx.new_id()
   db.restaurants.insert(id, checked(db, id, details))
   id
 }
 
 export mutation update(edit db: State, edit tx: Tx, id: Text, change: Edit<Details>) -> Details {
-  access.check_is_admin(tx)
+  access.writer_for(db, tx).check_is_admin()
   saved = db.restaurants.get(id) else fail calls.not_found("There's no such restaurant.")
   changed = checked(db, id, change.over(Details(saved)))
   db.restaurants.put(id, changed)

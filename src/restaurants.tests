@@ -4,6 +4,10 @@ import ./account { signed_in }
 import ./main { play }
 import ./people { invited }
 
+pub fn add_restaurant(name: Str, time_zone: Str = "UTC") -> Text {
+  signed_in("admin").send(Server.restaurants.add(Details { name, time_zone }))
+}
+
 test "an admin adds a restaurant and renames it" with scenarios, test_tabs {
   play(() => {
     tab = signed_in("admin").open_tab("/")

@@ -24,10 +24,24 @@ pub RestaurantIndexes is store.Indexes<Text, Restaurant> {
   }
 }
 
+pub type Color = tomato | mustard | pickle | mint | blueberry | grape | raspberry | cola
+
+pub data Crew { restaurant_id: Text, name: Name, color: Color }
+
+pub data CrewIndexes { restaurant: store.Index<Text>, name: store.Index<(Text, Text)> }
+
+pub CrewIndexes is store.Indexes<Text, Crew> {
+  fn add_keys(edit self, _id: Text, crew: Crew) {
+    @restaurant.add(crew.restaurant_id)
+    @name.add_unique((crew.restaurant_id, unicode.name_key(crew.name)))
+  }
+}
+
 pub type State {
   // By user id. Show these to others, and not email addresses.
   pub names: store.Table<Text, UserName> = store.Table(),
   pub restaurants: store.Table<Text, Restaurant, store.InMemory, RestaurantIndexes> = store.Table(),
+  pub crews: store.Table<Text, Crew, store.InMemory, CrewIndexes> = store.Table(),
 }
 
 pub State is store.Tables
@@ -54,7 +68,7 @@ pub State is saved_state.Stored {
   // saved. Each `proved require` has `stet prove` show that no mutation can break its rule.
   fn rules(before: State, after: State, edit tx: saved_state.Tx) {
     // A new table won't compile until it's listed here.
-    State { names, restaurants } = after
+    State { names, restaurants, crews: _ } = after
 
     only_own_name = names.all_changes(before.names, (member_id, _, _) => member_id == tx.user_id)
     tx.guard_rule(

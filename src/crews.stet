@@ -1,0 +1,70 @@
+// The crews that compete at a restaurant.
+import calls { Edit, Seen }
+import fields
+import unicode
+import server/backend { Tx, User }
+import ./access
+import ./access { Viewer }
+import ./state { State }
+
+pub type Color = state.Color
+
+pub data CrewDetails { name: state.Name, color: Color }
+
+// A crew as every screen names it.
+pub data Crew { key id: Text, name: state.Name, color: Color }
+
+pub Crew is fields.Fields
+
+pub fn shown(id: Str, saved: state.Crew) -> Crew {
+  Crew { id, name: saved.name, color: saved.color }
+}
+
+pub fn all_at(db: State, viewer: Viewer, restaurant_id: Str) -> List<Crew> {
+  access.crews(db, viewer, restaurant_id)
+    .map((id, saved) => shown(id, saved))
+    .sorted_by(crew => unicode.name_key(crew.name))
+}
+
+export query list(user: User, db: State, restaurant_id: Text) -> List<Crew> {
+  all_at(db, access.viewer_for(db, user), restaurant_id)
+}
+
+export mutation add(
+  edit db: State,
+  edit tx: Tx,
+  restaurant_id: Text,
+  details: CrewDetails,
+) -> Text {
+  access.check_manages(db, access.writer_for(db, tx), restaurant_id)
+  id = tx.new_id()
+  save(edit db, id, state.Crew { restaurant_id, name: details.name, color: details.color })
+  id
+}
+
+export mutation update(
+  edit db: State,
+  edit tx: Tx,
+  id: Text,
+  change: Edit<CrewDetails>,
+) -> CrewDetails {
+  saved = access.crew_to_manage(db, access.writer_for(db, tx), id)
+  details = change.over(CrewDetails { name: saved.name, color: saved.color })
+  save(edit db, id, state.Crew { ..saved, name: details.name, color: details.color })
+  details
+}
+
+export mutation remove(edit db: State, edit tx: Tx, seen: Seen<Crew>) {
+  id = seen.value.id
+  saved = access.crew_to_manage(db, access.writer_for(db, tx), id)
+  seen.check_unchanged(shown(id, saved))
+  db.crews.remove(id)
+}
+
+fn save(edit db: State, id: Str, take crew: state.Crew) {
+  if db.crews.has_conflict(id, crew) {
+    fail calls.invalid("Another crew here has that name.", field: "name")
+  }
+
+  db.crews.put(id, crew)
+}
