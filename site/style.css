@@ -32,7 +32,6 @@ dialog { width: 28rem }
 .sign-in-again[open] { display: grid; gap: 1rem }
 .sign-in-again > .row { order: -1 }
 .sign-in-again::backdrop { background: var(--background) }
-fieldset[name=code] { display: contents }
 
 /* The frame */
 .masthead { display: grid; gap: 0.35rem; min-width: 0 }
@@ -58,3 +57,9 @@ fieldset[name=code] { display: contents }
 .swatches { display: flex; flex-flow: row wrap; gap: 0.6rem }
 .swatches input { appearance: none; width: 2rem; height: 2rem; border: 0; border-radius: 0.6rem; background: var(--crew) }
 .swatches input:checked { box-shadow: 0 0 0 2px var(--popover), 0 0 0 4px var(--foreground) }
+
+/* Tables */
+.named { display: inline-flex; align-items: center; gap: 0.6rem }
+.two-lines { display: inline-grid; line-height: 1.3 }
+.two-lines small { color: var(--muted-foreground); font-weight: 400 }
+td dialog { text-align: start; white-space: normal }

@@ -2,23 +2,33 @@
 // test the caller themselves.
 import calls
 import server/backend { Tx, User }
-import ./roles { Role }
-import ./state { Crew, Restaurant, State }
+import ../share/roles { Role }
+import ./state { Crew, Posting, Restaurant, State }
 
 // Who is asking. Only this module can make one, so nobody can ask as someone else.
-pub check Viewer { pub readonly id: Text, rank: Int }
+pub check Viewer { pub readonly id: Text, rank: Int, posting: Posting? }
 
-pub fn viewer_for(_db: State, user: User) -> Viewer { Viewer { id: user.id, rank: user.role } }
+pub fn viewer_for(db: State, user: User) -> Viewer {
+  Viewer { id: user.id, rank: user.role, posting: db.postings.get(user.id) }
+}
 
 // A mutation goes by its Tx, as the rules that judge it do.
-pub fn writer_for(_db: State, tx: Tx) -> Viewer { Viewer { id: tx.user_id, rank: tx.role } }
+pub fn writer_for(db: State, tx: Tx) -> Viewer {
+  Viewer { id: tx.user_id, rank: tx.role, posting: db.postings.get(tx.user_id) }
+}
+
+pub fn Viewer.crew_id(self) -> Text? { (try @posting).crew_id }
+
+pub fn Viewer.home_restaurant_id(self) -> Text? { @posting?.restaurant_id }
 
 pub fn Viewer.is_admin(self) -> Bool { @rank >= Role.admin.rank() }
 
-fn Viewer.works_at(self, _restaurant_id: Str) -> Bool { @is_admin() }
+fn Viewer.works_at(self, restaurant_id: Str) -> Bool {
+  @is_admin() or (@posting is some(posting) and posting.restaurant_id == restaurant_id)
+}
 
 pub fn Viewer.manages(self, restaurant_id: Str) -> Bool {
-  @rank >= Role.staff.rank() and @works_at(restaurant_id)
+  @rank >= Role.manager.rank() and @works_at(restaurant_id)
 }
 
 pub fn Viewer.check_is_admin(self) {
@@ -56,4 +66,28 @@ pub fn crew_to_manage(db: State, viewer: Viewer, id: Str) -> Crew {
   found = crew(db, viewer, id)
   check_manages(db, viewer, found.restaurant_id)
   found
+}
+
+// ## People
+
+// Admins have no posting, so they see each other on every restaurant's list.
+pub fn is_on_roster(db: State, viewer: Viewer, restaurant_id: Str, person_id: Str) -> Bool {
+  posting = db.postings.get(person_id) else return viewer.is_admin()
+  posting.restaurant_id == restaurant_id and viewer.manages(restaurant_id)
+}
+
+// The accounts library makes the same test of rank, and this tells the page what to offer.
+pub fn Viewer.outranks(self, person_id: Str, rank: Int) -> Bool {
+  rank < @rank or (@is_admin() and person_id != @id)
+}
+
+pub fn Viewer.may_give(self, role: Role) -> Bool { role.is_in_a_crew() or @is_admin() }
+
+pub fn check_manages_person(db: State, viewer: Viewer, person_id: Str) {
+  if viewer.is_admin() { return }
+  if db.postings.get(person_id) is some(posting) and viewer.manages(posting.restaurant_id) {
+    return
+  }
+
+  fail calls.not_found("That person doesn't work at your restaurant.")
 }

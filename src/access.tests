@@ -1,55 +1,81 @@
+import calls { Edit, Seen }
 import server/access_test { Customer }
-import server/scenarios { anonymous }
+import server/scenarios { TestClient, anonymous }
 import server/two_worlds
-import ./account { joined, signed_in }
+import ./account { signed_in }
+import ./cast { add_crew, open_harbor }
+import ./crews { CrewDetails }
 import ./main { play }
-import ./people { invited }
+import ./people { invited, Job }
+import ./restaurants { add_restaurant }
 
-// This fails if a user can see or change what's another's, or use what's only for staff. It finds
-// each export by itself, so keep it when you replace the example. If the app is meant to share
-// something, list that here.
-test "each route keeps users apart" with scenarios {
-  set_time_limit(5m)
-  access_test.run(play, set_up_users, [
-    :shared("/_calls/account/join"),
+// This fails if anyone can see or change what's another restaurant's, or use what's above their
+// role. It finds each export by itself.
+test "each route keeps restaurants apart" with scenarios {
+  set_time_limit(10m)
+  access_test.run(play, set_up_restaurant, [
     :shared("/_calls/reset/*"),
+    :shared("/_calls/restaurants/time_zones"),
   ])
 }
 
-// The test above lets a `:shared` route send anything. This one plays a scene twice, changing only
-// a secret, and fails if any route then sends an outsider something different. Copy it for each
-// thing that your app hides, such as a private title or a bid.
-test "only staff can tell what a member's email address is" with scenarios {
+// This plays a scene twice, changing only a secret, and fails if any route then sends an outsider
+// something different.
+test "only a manager can tell what someone's email address is" with scenarios {
   set_time_limit(5m)
   two_worlds.run(play, worlds => {
-    (admin, (bo, _)) = (signed_in("admin"), invited("bo"))
+    harbor = open_harbor()
+    job = harbor.job(:member, harbor.reds)
     _ = worlds.secretly_either(
-      owner: admin,
-      outsiders: [bo, anonymous()],
-      () => admin.post_call(Server.people.invite("Ann", "ann@example.com", :member)),
-      () => admin.post_call(Server.people.invite("Ann", "amy@example.com", :member)),
+      owner: harbor.mia,
+      outsiders: [harbor.rae, anonymous()],
+      () => harbor.mia.post_call(Server.people.invite("Ann", "ann@example.com", job)),
+      () => harbor.mia.post_call(Server.people.invite("Ann", "amy@example.com", job)),
     )
   })
 }
 
-// List what a lower role may use after `except`, so that a route that's added later is refused too.
-const only_for_admins = """
-  /_calls/people/* except /_calls/people/list /_calls/people/invite /_calls/people/withdraw
-  /_calls/people/set_disabled
-  """
+const only_for_admins = "/_calls/restaurants/add /_calls/restaurants/update"
 
-// This is called for each of two users, on one server. If the test can't make an export work, it
-// prints a line to add here, and a release waits for that.
-fn set_up_users(name: Str) -> Customer {
-  (user, signed_out, admin) = (joined(name), joined("old-{name}"), signed_in("admin"))
+// What a crew may use is listed after `except`, so that a route that's added later is refused too.
+const only_for_managers = "/_calls/people/* /_calls/crews/* except /_calls/crews/list"
+
+// This is called for each of two restaurants, on one server.
+fn set_up_restaurant(name: Str) -> Customer {
+  (admin, restaurant_id) = (signed_in("admin"), add_restaurant("{name} road"))
+  (crew_id, _) = (add_crew(restaurant_id, "{name} crew"), add_crew(restaurant_id, "{name} spare"))
+  (manager, _) = invited(name, Job { role: :manager, restaurant_id })
+  (leaver, leaver_id) = invited("left-{name}", Job { role: :manager, restaurant_id })
+  (leader, _) = invited("leader-{name}", Job { role: :leader, restaurant_id, crew_id })
+  member_job = Job { role: :member, restaurant_id, crew_id }
+  (member, member_id) = invited("member-{name}", member_job)
+  _ = manager.send(Server.people.set_job(member_id, Edit.of(member_job, member_job)))
+  _ = manager.send(Server.people.invite("new-{name}", "new-{name}@example.com", member_job))
+  change_a_crew(manager, restaurant_id, name)
+  signed_out = signed_in("member-{name}")
   expect signed_out.post("/_calls/sign_out", "").status() == 204
-  ((clerk, _), (leaver, leaver_id)) =
-    (invited("clerk-{name}", :staff), invited("left-{name}", :staff))
+
   Customer {
-    people: [user],
-    staff: [copy admin, copy clerk],  // They may see every user's data.
-    staff_only: ["/_calls/people/*", "/_calls/restaurants/add /_calls/restaurants/update"],
-    refused: [(signed_out, "/_calls/account/my_name"), (clerk, only_for_admins)],
+    people: [manager, copy leader, copy member],
+    staff: [copy admin],  // They may see every restaurant.
+    staff_only: [only_for_admins],
+    refused: [
+      (signed_out, "/_calls/account/my_name"),
+      (leader, only_for_managers),
+      (member, only_for_managers),
+    ],
     leavers: [(leaver, admin.new_call(Server.people.set_disabled(leaver_id, true)))],
   }
+}
+
+// The test can't make up a call that says what was seen, so it copies these.
+fn change_a_crew(manager: TestClient, restaurant_id: Str, name: Str) {
+  details = CrewDetails { name: "{name} trial", color: :mint }
+  id = manager.send(Server.crews.add(restaurant_id, details))
+  _ = manager.send(Server.crews.update(id, Edit.of(details, CrewDetails {
+    ..details,
+    color: :cola,
+  })))
+
+  manager.send(Server.crews.remove(Seen.of(crews.Crew { id, name: details.name, color: :cola })))
 }

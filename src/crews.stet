@@ -58,6 +58,10 @@ export mutation remove(edit db: State, edit tx: Tx, seen: Seen<Crew>) {
   id = seen.value.id
   saved = access.crew_to_manage(db, access.writer_for(db, tx), id)
   seen.check_unchanged(shown(id, saved))
+  if db.postings.count_by(it => it.crew, id) > 0 {
+    fail calls.invalid("Move this crew's people to another crew first.")
+  }
+
   db.crews.remove(id)
 }
 

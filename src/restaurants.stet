@@ -14,6 +14,15 @@ fn Details.new(saved: Restaurant) -> Details {
   Details { name: saved.name, time_zone: saved.time_zone }
 }
 
+// Where the first screen takes someone. An admin chooses among all of the restaurants.
+pub type Home = restaurant(Text) | everywhere | nowhere
+
+export query home(user: User, db: State) -> Home {
+  viewer = access.viewer_for(db, user)
+  if viewer.is_admin() { return :everywhere }
+  :restaurant(viewer.home_restaurant_id() else return :nowhere)
+}
+
 // Gives the restaurants that the user may see, by name.
 export query list(user: User, db: State) -> List<ListedRestaurant> {
   access.restaurants(db, access.viewer_for(db, user))

@@ -2,7 +2,7 @@ import test_tabs { css }
 import server/scenarios
 import ./account { signed_in }
 import ./main { play }
-import ./people { invited }
+import ./people { invited, Job }
 
 pub fn add_restaurant(name: Str, time_zone: Str = "UTC") -> Text {
   signed_in("admin").send(Server.restaurants.add(Details { name, time_zone }))
@@ -32,7 +32,7 @@ test "a restaurant needs an admin, a real time zone and a name of its own" with 
       and e.message == "Another restaurant has that name."
     expect admin.send(Server.restaurants.add(Details { name: "Moon", time_zone: "Moon" })) fails e
       and e.message == "Choose a time zone from the list."
-    (mia, _) = invited("mia", :staff)
+    (mia, _) = invited("mia", Job { role: :manager, restaurant_id: add_restaurant("Airport") })
     expect mia.send(Server.restaurants.add(Details { name: "Mine", time_zone: "UTC" })) fails e
       and e.message == "Only an admin can do that."
   })

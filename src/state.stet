@@ -4,7 +4,8 @@ import unicode
 import server/members
 import server/saved_state
 import server/store
-import ./roles { Role }
+import ../share/roles { Role }
+import ./rules
 
 // A form shows the message that follows each `where`.
 pub type UserName = Text
@@ -37,11 +38,24 @@ pub CrewIndexes is store.Indexes<Text, Crew> {
   }
 }
 
+// Where someone works. Members and leaders have a crew, managers don't, and admins have no posting.
+pub data Posting { restaurant_id: Text, crew_id: Text? }
+
+pub data PostingIndexes { crew: store.Index<Text> }
+
+pub PostingIndexes is store.Indexes<Text, Posting> {
+  fn add_keys(edit self, _id: Text, posting: Posting) {
+    if posting.crew_id is some(crew_id) { @crew.add(crew_id) }
+  }
+}
+
 pub type State {
   // By user id. Show these to others, and not email addresses.
   pub names: store.Table<Text, UserName> = store.Table(),
   pub restaurants: store.Table<Text, Restaurant, store.InMemory, RestaurantIndexes> = store.Table(),
   pub crews: store.Table<Text, Crew, store.InMemory, CrewIndexes> = store.Table(),
+  // By user id.
+  pub postings: store.Table<Text, Posting, store.InMemory, PostingIndexes> = store.Table(),
 }
 
 pub State is store.Tables
@@ -62,25 +76,38 @@ pub const store_options: saved_state.Options = saved_state.Options {
 pub State is saved_state.Stored {
   keeps_members = true
   keeps_jobs = true
-  staff_role = Role.staff.rank()  // The lowest rank for an export that takes `Staff`.
+  staff_role = Role.manager.rank()  // The lowest rank for an export that takes `Staff`.
 
   // This runs after every change, whichever mutation made it. If a rule is broken, nothing is
   // saved. Each `proved require` has `stet prove` show that no mutation can break its rule.
   fn rules(before: State, after: State, edit tx: saved_state.Tx) {
-    // A new table won't compile until it's listed here.
-    State { names, restaurants, crews: _ } = after
+    // A new table won't compile until it's listed here, as a reminder to give it a rule.
+    State { names: _, restaurants: _, crews: _, postings: _ } = after
 
-    only_own_name = names.all_changes(before.names, (member_id, _, _) => member_id == tx.user_id)
-    tx.guard_rule(
-      "only staff can set someone else's name",
-      only_own_name or tx.role >= Role.staff.rank(),
-    )
+    names_hold = rules.only_managers_name_others(before, after, tx)
+    tx.guard_rule("only a manager sets someone else's name", names_hold)
 
-    by_admin = restaurants.all_changes(before.restaurants, (_, _, restaurant) => {
-      restaurant is not none and tx.role >= Role.admin.rank()
-    })
-
-    kept_restaurants = tx.keeps_rule("only an admin sets up a restaurant, and it stays", by_admin)
+    restaurants_hold = rules.only_admins_set_up_restaurants(before, after, tx)
+    kept_restaurants = tx.keeps_rule("only an admin sets up a restaurant", restaurants_hold)
     proved require kept_restaurants
+
+    crews_hold = rules.only_managers_run_crews(before, after, tx)
+    kept_crews = tx.keeps_rule("only its restaurant's manager changes a crew", crews_hold)
+    proved require kept_crews
+
+    postings_hold = rules.only_managers_post_people(before, after, tx)
+    kept_postings = tx.keeps_rule("only its manager says who works at a restaurant", postings_hold)
+    proved require kept_postings
+  }
+
+  // These are proved too, and a release also tests them on the rows that it starts with.
+  fn invariants(before: State, after: State, edit checks: saved_state.Checks) {
+    people_hold = rules.people_are_in_real_crews(before, after)
+    kept_people = checks.keeps_rule("a person's crew is at their restaurant", people_hold)
+    proved require kept_people
+
+    crews_hold = rules.crews_in_use_stay(before, after)
+    kept_crews = checks.keeps_rule("a crew that's in use isn't removed", crews_hold)
+    proved require kept_crews
   }
 }

@@ -1,23 +1,83 @@
 // These tests break each rule in `State.rules` on purpose. The mutations never do, so nothing else
-// would notice if a rule were weakened or removed. The same works for a rule that you add.
+// would notice if a rule were weakened or removed.
 
-// Returns whether the rules let `user_id` make this edit.
-fn is_allowed(user_id: Str, role: Int = 0, make_edit: fn(edit State)) -> Bool {
-  before = State {}
-  var after = copy before, tx = saved_state.fake_tx(user_id, Moment.epoch(), role)
+import time
+
+// All but the admin and the outsider work at the harbor.
+table Actor   | role: Role | restaurant_id: Str? | crew_id: Str? {
+  admin       | :admin     | none                | none
+  manager     | :manager   | "harbor"            | none
+  outsider    | :manager   | "airport"           | none
+  red_leader  | :leader    | "harbor"            | "reds"
+  red_member  | :member    | "harbor"            | "reds"
+  blue_leader | :leader    | "harbor"            | "blues"
+}
+
+fn sample_state() -> State {
+  var db = State {}
+  for id in ["harbor", "airport"] {
+    db.restaurants.insert(id, Restaurant { name: id, time_zone: "UTC" })
+  }
+
+  for id in ["reds", "blues", "spare"] { db.crews.insert(id, crew_named(id)) }
+  for actor in Actor.all {
+    restaurant_id = actor.restaurant_id else continue
+    db.postings.insert(actor.name, Posting {
+      restaurant_id,
+      crew_id: actor.crew_id.map(id => Text(id)),
+    })
+  }
+
+  db
+}
+
+fn crew_named(name: Str) -> Crew { Crew { restaurant_id: "harbor", name, color: :mint } }
+
+// Returns everyone whom the rules would let make this edit.
+fn who_may(make_edit: fn(edit State)) -> List<Actor> {
+  Actor.all.filter(actor => is_allowed(sample_state(), actor, make_edit))
+}
+
+fn is_allowed(before: State, actor: Actor, make_edit: fn(edit State)) -> Bool {
+  now = time.parse("2027-03-01T09:00:00Z") else never
+  var after = copy before, tx = saved_state.fake_tx(actor.name, now, actor.role.rank())
   make_edit(edit after)
   saved_state.run_rules(before, after, edit tx)
-  tx.broken_rule is none  // It's an Error, whose text() is the rule's message, or else its name.
+  tx.broken_rule is none
 }
 
-test "only staff can set someone else's name" {
-  expect is_allowed("ann", current => current.names.put("ann", "Ann"))
-  expect not is_allowed("bo", current => current.names.put("ann", "Ann"))
-  expect is_allowed("bo", Role.staff.rank(), current => current.names.put("ann", "Ann"))
+test "only a manager sets someone else's name" {
+  expect who_may(db => db.names.put("red_member", "Ann"))
+    == [:admin, :manager, :outsider, :red_member]
 }
 
-test "only an admin sets up a restaurant" {
-  harbor = Restaurant { name: "Harbor", time_zone: "UTC" }
-  expect is_allowed("ann", Role.admin.rank(), db => db.restaurants.put("harbor", harbor))
-  expect not is_allowed("ann", Role.staff.rank(), db => db.restaurants.put("harbor", harbor))
+test "only an admin sets up a restaurant, and nobody removes one" {
+  expect who_may(db => db.restaurants.put("harbor", Restaurant { name: "Pier", time_zone: "UTC" }))
+    == [:admin]
+  expect who_may(db => db.restaurants.remove("harbor")) == []
+}
+
+test "only its restaurant's manager changes a crew, and it never moves" {
+  expect who_may(db => db.crews.put(each("reds", "new"), crew_named("Teals"))) == [:admin, :manager]
+  expect who_may(db => db.crews.remove("spare")) == [:admin, :manager]
+  expect who_may(db => db.crews.put("spare", Crew {
+    ..crew_named("Jets"),
+    restaurant_id: "airport",
+  })) == []
+}
+
+test "only its manager says who works at a restaurant" {
+  in_reds = Posting { restaurant_id: "harbor", crew_id: "reds" }
+  expect who_may(db => db.postings.put(each("blue_leader", "new"), in_reds)) == [:admin, :manager]
+  expect who_may(db => db.postings.remove("blue_leader")) == [:admin, :manager]
+  expect who_may(db => db.postings.put("outsider", in_reds)) == [:admin]
+}
+
+test "a person's crew is at their restaurant, and stays" {
+  expect who_may(db => db.postings.put("new", Posting {
+    restaurant_id: "airport",
+    crew_id: "reds",
+  })) == []
+
+  expect who_may(db => db.crews.remove("reds")) == []
 }

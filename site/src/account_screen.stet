@@ -3,14 +3,9 @@ import ../../src/account
 import ./layout { AccountLayout, Field }
 
 view AccountScreen() at "/account" in AccountLayout {
-  live is_staff = await Server.account.is_staff()
   var is_changed = false
 
   <title>"Your account"</title>
-  <nav class="row">
-    <a href="/">"Back"</a>
-    if @is_staff { <a href="/people">"People"</a> }
-  </nav>
   <h1>"Your account"</h1>
   <form
     class="card"
@@ -40,4 +35,5 @@ view AccountScreen() at "/account" in AccountLayout {
       if @is_changed { "Your password has been changed." }
     </p>
   </form>
+  <a href="/">"Back to the contest"</a>
 }

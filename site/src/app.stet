@@ -4,10 +4,10 @@ import calls { CallError }
 import site
 import ./layout { Brand, Layout }
 import ./account_screen
-import ./people_screen
 import ./reset_screens
 import ./restaurants_screen
 import ./sign_in { Welcome }
+import ./standings_screen
 import ./team_screen
 
 // The page's settings, which an ordinary app leaves as they are.

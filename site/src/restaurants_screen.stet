@@ -1,15 +1,34 @@
-// The admin's list of restaurants.
+// The first screen. It lists the restaurants for an admin, and takes anyone else to their own.
 import calls
 import editing { Draft }
 import icons { Icon }
 import locale
+import router
 import widgets/combobox
 import widgets/dialog
 import ../../src/restaurants { Details, ListedRestaurant }
 import ./layout { AccountLayout, Field }
 
 view RestaurantsScreen() at "/" in AccountLayout {
+  live home = await Server.restaurants.home()
   live listed = await Server.restaurants.list()
+
+  task go_home {
+    restart on @home
+
+    if @home is :restaurant(id) { router.replace("/at/{id}") }
+  }
+
+  match @home {
+    :everywhere => <RestaurantList listed={@listed}/>
+    :nowhere => <p class="empty">
+      "You aren't at a restaurant yet. Ask an admin to add you to one."
+    </p>
+    :restaurant(_) => {}
+  }
+}
+
+view RestaurantList(listed: List<ListedRestaurant>) {
   var is_adding = false
 
   <title>"Restaurants"</title>
@@ -19,11 +38,11 @@ view RestaurantsScreen() at "/" in AccountLayout {
       <Icon name={icons.plus}/>"Add a restaurant"
     </button>
   </header>
-  if @listed.is_empty() {
+  if listed.is_empty() {
     <p class="empty">"Add your first restaurant. Then name its crews, and invite their leaders."</p>
   }
   <ul class="list">
-    for restaurant in @listed { <RestaurantRow restaurant={restaurant}/> }
+    for restaurant in listed { <RestaurantRow restaurant={restaurant}/> }
   </ul>
   if @is_adding { <NewRestaurant on.close={@is_adding = false}/> }
 }

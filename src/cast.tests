@@ -1,0 +1,44 @@
+// The people and places that the scenes share.
+import server/scenarios { TestClient }
+import ./account { signed_in }
+import ./crews { Color, CrewDetails }
+import ./people { invited, Job }
+import ./restaurants { add_restaurant }
+import ../share/roles { Role }
+
+// A restaurant that Mia manages, where Rae leads the Reds and Ben leads the Blues.
+pub data Harbor {
+  id: Text,
+  reds: Text,
+  blues: Text,
+  mia: TestClient,
+  rae: TestClient,
+  rae_id: Text,
+  ben: TestClient,
+}
+
+pub fn open_harbor(time_zone: Str = "UTC") -> Harbor {
+  id = add_restaurant("Harbor Road", time_zone)
+  (reds, blues) = (add_crew(id, "Reds", :tomato), add_crew(id, "Blues", :blueberry))
+  (mia, _) = invited("Mia", Job { role: :manager, restaurant_id: id })
+  (rae, rae_id) = invited("Rae", Job { role: :leader, restaurant_id: id, crew_id: reds })
+  (ben, _) = invited("Ben", Job { role: :leader, restaurant_id: id, crew_id: blues })
+  Harbor { id, reds, blues, mia, rae, rae_id, ben }
+}
+
+pub fn Harbor.job(self, role: Role, crew_id: Text?) -> Job {
+  Job { role, restaurant_id: @id, crew_id }
+}
+
+pub fn Harbor.hire(self, name: Str, role: Role, crew_id: Text?) -> TestClient {
+  invited(name, @job(role, crew_id)).0
+}
+
+pub fn add_crew(restaurant_id: Str, name: Str, color: Color = :pickle) -> Text {
+  signed_in("admin").send(Server.crews.add(restaurant_id, CrewDetails { name, color }))
+}
+
+// Returns the manager of a new restaurant, who has nothing to do with any other.
+pub fn outsider(name: Str) -> TestClient {
+  invited(name, Job { role: :manager, restaurant_id: add_restaurant("{name}'s place") }).0
+}

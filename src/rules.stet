@@ -1,0 +1,57 @@
+// The tests behind `State.rules`. They share no code with access.stet, which the mutations ask, so
+// a slip in either one is caught by the other.
+import server/saved_state { Tx }
+import ../share/roles { Role }
+import ./state { State }
+
+fn manages(before: State, tx: Tx, restaurant_id: Str) -> Bool {
+  tx.role >= Role.admin.rank()
+    or (tx.role >= Role.manager.rank()
+      and before.postings.get(tx.user_id) is some(posting)
+      and posting.restaurant_id == restaurant_id)
+}
+
+// ## Setting up
+
+pub fn only_managers_name_others(before: State, after: State, tx: Tx) -> Bool {
+  tx.role >= Role.manager.rank()
+    or after.names.all_changes(before.names, (person_id, _, _) => person_id == tx.user_id)
+}
+
+pub fn only_admins_set_up_restaurants(before: State, after: State, tx: Tx) -> Bool {
+  after.restaurants.all_changes(before.restaurants, (_, _, restaurant) => {
+    restaurant is not none and tx.role >= Role.admin.rank()
+  })
+}
+
+pub fn only_managers_run_crews(before: State, after: State, tx: Tx) -> Bool {
+  after.crews.all_changes(before.crews, (_, old_crew, new_crew) => match (old_crew, new_crew) {
+    (some(was), some(now)) =>
+      was.restaurant_id == now.restaurant_id and manages(before, tx, was.restaurant_id)
+    (some(crew), none) | (none, some(crew)) => manages(before, tx, crew.restaurant_id)
+    (none, none) => true
+  })
+}
+
+pub fn only_managers_post_people(before: State, after: State, tx: Tx) -> Bool {
+  after.postings.all_old_rows(before.postings, it => manages(before, tx, it.restaurant_id))
+    and after.postings.all_new_values(
+      before.postings,
+      it => it.restaurant_id,
+      id => manages(before, tx, id),
+    )
+}
+
+pub fn people_are_in_real_crews(before: State, after: State) -> Bool {
+  after.postings.all_changes(before.postings, (_, _, new_posting) => {
+    posting = new_posting else return true
+    crew_id = posting.crew_id else return true
+    after.crews.get(crew_id)?.restaurant_id == posting.restaurant_id
+  })
+}
+
+pub fn crews_in_use_stay(before: State, after: State) -> Bool {
+  after.crews.all_changes(before.crews, (id, _, crew) => {
+    crew is not none or after.postings.count_by(it => it.crew, id) == 0
+  })
+}
