@@ -38,7 +38,9 @@ export mutation add(
 ) -> Text {
   access.check_manages(db, access.writer_for(db, tx), restaurant_id)
   id = tx.new_id()
-  save(edit db, id, state.Crew { restaurant_id, name: details.name, color: details.color })
+  crew = state.Crew { restaurant_id, name: details.name, color: details.color }
+  check_name_is_free(db, id, crew)
+  db.crews.insert(id, crew)
   id
 }
 
@@ -50,7 +52,9 @@ export mutation update(
 ) -> CrewDetails {
   saved = access.crew_to_manage(db, access.writer_for(db, tx), id)
   details = change.over(CrewDetails { name: saved.name, color: saved.color })
-  save(edit db, id, state.Crew { ..saved, name: details.name, color: details.color })
+  crew = state.Crew { ..saved, name: details.name, color: details.color }
+  check_name_is_free(db, id, crew)
+  db.crews.put(id, crew)
   details
 }
 
@@ -65,10 +69,8 @@ export mutation remove(edit db: State, edit tx: Tx, seen: Seen<Crew>) {
   db.crews.remove(id)
 }
 
-fn save(edit db: State, id: Str, take crew: state.Crew) {
+fn check_name_is_free(db: State, id: Str, crew: state.Crew) {
   if db.crews.has_conflict(id, crew) {
     fail calls.invalid("Another crew here has that name.", field: "name")
   }
-
-  db.crews.put(id, crew)
 }

@@ -30,8 +30,9 @@ test "crews are added, renamed and removed" with scenarios, test_tabs {
 test "two restaurants can each have a crew of the same name" with scenarios {
   play(() => {
     for name in ["Harbor", "Airport"] {
-      reds = CrewDetails { name: "Reds", color: :tomato }
-      _ = signed_in("admin").send(Server.crews.add(add_restaurant(name), reds))
+      (admin, id) = (signed_in("admin"), add_restaurant(name))
+      _ = admin.send(Server.crews.add(id, CrewDetails { name: "Reds", color: :tomato }))
+      expect admin.send(Server.crews.list(id)).size == 1
     }
   })
 }

@@ -88,7 +88,7 @@ Invitation is backend.Change {
     member = password_reset.invite(edit tx, @email, members.as_staff(staff), database)
 
     // Inviting someone again mustn't take them from the restaurant that invited them first.
-    if db.names.has(member.id) {
+    if db.postings.has(member.id) {
       access.check_manages_person(db, access.writer_for(db, tx), member.id)
     }
 

@@ -8,7 +8,8 @@ import ../../src/restaurants
 import ./layout { Field }
 
 pub view InviteDialog(restaurant: Text, roles_to_give: List<Role>, on.close) {
-  var job = Draft.of(Job { role: :member, restaurant_id: restaurant })
+  var job = Draft<Job>.blank()
+    .preset((edit new) => new.set(Job { role: :member, restaurant_id: restaurant }))
 
   <dialog.Dialog aria-label="Invitation" on.close={on.close()}>
     <form
