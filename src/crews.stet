@@ -62,6 +62,10 @@ export mutation remove(edit db: State, edit tx: Tx, seen: Seen<Crew>) {
   id = seen.value.id
   saved = access.crew_to_manage(db, access.writer_for(db, tx), id)
   seen.check_unchanged(shown(id, saved))
+  if db.shifts.count_by(it => it.crew, id) > 0 {
+    fail calls.invalid("This crew has worked shifts, so it stays in the contest.")
+  }
+
   if db.postings.count_by(it => it.crew, id) > 0 {
     fail calls.invalid("Move this crew's people to another crew first.")
   }

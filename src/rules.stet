@@ -1,17 +1,21 @@
-// The tests behind `State.rules`. They share no code with access.stet, which the mutations ask, so
-// a slip in either one is caught by the other.
+// The tests behind `State.rules`, with those about shifts in shift_rules.stet. They share no code
+// with access.stet, which the mutations ask, so a slip in either one is caught by the other.
 import server/saved_state { Tx }
 import ../share/roles { Role }
 import ./state { State }
 
-fn manages(before: State, tx: Tx, restaurant_id: Str) -> Bool {
+pub fn manages(before: State, tx: Tx, restaurant_id: Str) -> Bool {
   tx.role >= Role.admin.rank()
     or (tx.role >= Role.manager.rank()
       and before.postings.get(tx.user_id) is some(posting)
       and posting.restaurant_id == restaurant_id)
 }
 
-// ## Setting up
+pub fn leads(before: State, tx: Tx, crew_id: Str) -> Bool {
+  tx.role == Role.leader.rank()
+    and before.postings.get(tx.user_id) is some(posting)
+    and posting.crew_id == crew_id
+}
 
 pub fn only_managers_name_others(before: State, after: State, tx: Tx) -> Bool {
   tx.role >= Role.manager.rank()
@@ -52,6 +56,8 @@ pub fn people_are_in_real_crews(before: State, after: State) -> Bool {
 
 pub fn crews_in_use_stay(before: State, after: State) -> Bool {
   after.crews.all_changes(before.crews, (id, _, crew) => {
-    crew is not none or after.postings.count_by(it => it.crew, id) == 0
+    crew is not none
+      or (after.postings.count_by(it => it.crew, id) == 0
+        and after.shifts.count_by(it => it.crew, id) == 0)
   })
 }

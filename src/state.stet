@@ -1,11 +1,16 @@
 // What the server saves, and the rules that it follows. Rows are held in memory, and each change is
 // synced to a log on disk before the reply is sent.
+import time
+import tzdata
 import unicode
 import server/members
+import server/private_rows { Private }
 import server/saved_state
 import server/store
+import ../share/reports { Report }
 import ../share/roles { Role }
 import ./rules
+import ./shift_rules
 
 // A form shows the message that follows each `where`.
 pub type UserName = Text
@@ -16,6 +21,11 @@ pub type Name = Text
 
 // The time zone says which dates have begun there.
 pub data Restaurant { name: Name, time_zone: Text }
+
+pub fn Restaurant.date_at(self, now: Moment) -> time.Date {
+  // A zone is checked when it's saved, so UTC is only for one that the world has since dropped.
+  tzdata.load(@time_zone)?.to_local(now).date else time.date(now)
+}
 
 pub data RestaurantIndexes { name: store.Index<Text> }
 
@@ -49,6 +59,38 @@ pub PostingIndexes is store.Indexes<Text, Posting> {
   }
 }
 
+pub type Note = Text
+  where not it.is_blank() and it.char_count() <= 300, "Say what's wrong, in up to 300 characters."
+
+pub type Status = waiting | sent_back(note: Note) | verified(manager_id: Text)
+
+// `last_verified` outlasts an edit, so that a manager can see what has changed.
+pub data Shift {
+  restaurant_id: Text,
+  crew_id: Text,
+  report: Report,
+  entered_by: Text,
+  status: Status = :waiting,
+  last_verified: Report? = none,
+} where status is not :verified(_) or last_verified == report
+
+pub data ShiftIndexes {
+  restaurant: store.Index<Text>,
+  unverified: store.Index<Text>,  // by restaurant
+  crew: store.Index<Text>,
+  worked: store.Index<(Text, time.Date, Int)>,  // by crew, date and daypart
+}
+
+pub ShiftIndexes is store.Indexes<Text, Private<Shift>> {
+  fn add_keys(edit self, _id: Text, stored: Private<Shift>) {
+    shift = stored.read_for_index(@crew)
+    @restaurant.add(stored.owner)
+    if shift.status is not :verified(_) { @unverified.add(stored.owner) }
+    @crew.add(shift.crew_id)
+    @worked.add_unique((shift.crew_id, shift.report.date, Int(shift.report.daypart)))
+  }
+}
+
 pub type State {
   // By user id. Show these to others, and not email addresses.
   pub names: store.Table<Text, UserName> = store.Table(),
@@ -56,6 +98,8 @@ pub type State {
   pub crews: store.Table<Text, Crew, store.InMemory, CrewIndexes> = store.Table(),
   // By user id.
   pub postings: store.Table<Text, Posting, store.InMemory, PostingIndexes> = store.Table(),
+  // Each is owned by its restaurant.
+  pub shifts: store.Table<Text, Private<Shift>, store.InMemory, ShiftIndexes> = store.Table(),
 }
 
 pub State is store.Tables
@@ -82,7 +126,7 @@ pub State is saved_state.Stored {
   // saved. Each `proved require` has `stet prove` show that no mutation can break its rule.
   fn rules(before: State, after: State, edit tx: saved_state.Tx) {
     // A new table won't compile until it's listed here, as a reminder to give it a rule.
-    State { names: _, restaurants: _, crews: _, postings: _ } = after
+    State { names: _, restaurants: _, crews: _, postings: _, shifts: _ } = after
 
     names_hold = rules.only_managers_name_others(before, after, tx)
     tx.guard_rule("only a manager sets someone else's name", names_hold)
@@ -98,6 +142,30 @@ pub State is saved_state.Stored {
     postings_hold = rules.only_managers_post_people(before, after, tx)
     kept_postings = tx.keeps_rule("only its manager says who works at a restaurant", postings_hold)
     proved require kept_postings
+
+    reports_hold = shift_rules.only_its_leader_reports(before, after, tx)
+    kept_reports = tx.keeps_rule("only a crew's leader enters its figures", reports_hold)
+    proved require kept_reports
+
+    reviews_hold = shift_rules.only_its_manager_reviews(before, after, tx)
+    kept_reviews = tx.keeps_rule("only its restaurant's manager reviews a shift", reviews_hold)
+    proved require kept_reviews
+
+    verifiers_hold = shift_rules.nobody_verifies_their_own(before, after, tx)
+    kept_verifiers = tx.keeps_rule("nobody verifies figures that they entered", verifiers_hold)
+    proved require kept_verifiers
+
+    edits_hold = shift_rules.an_edit_cancels_verification(before, after)
+    kept_edits = tx.keeps_rule("an edit cancels verification", edits_hold)
+    proved require kept_edits
+
+    removals_hold = shift_rules.results_do_not_vanish(before, after, tx)
+    kept_removals = tx.keeps_rule("a leader can't make a result vanish", removals_hold)
+    proved require kept_removals
+
+    dates_hold = shift_rules.dates_have_begun(before, after, tx)
+    kept_dates = tx.keeps_rule("a shift's date has begun", dates_hold)
+    proved require kept_dates
   }
 
   // These are proved too, and a release also tests them on the rows that it starts with.
@@ -105,6 +173,10 @@ pub State is saved_state.Stored {
     people_hold = rules.people_are_in_real_crews(before, after)
     kept_people = checks.keeps_rule("a person's crew is at their restaurant", people_hold)
     proved require kept_people
+
+    shifts_hold = shift_rules.shifts_are_of_real_crews(before, after)
+    kept_shifts = checks.keeps_rule("a shift's crew is at its restaurant", shifts_hold)
+    proved require kept_shifts
 
     crews_hold = rules.crews_in_use_stay(before, after)
     kept_crews = checks.keeps_rule("a crew that's in use isn't removed", crews_hold)

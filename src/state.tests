@@ -4,16 +4,16 @@
 import time
 
 // All but the admin and the outsider work at the harbor.
-table Actor   | role: Role | restaurant_id: Str? | crew_id: Str? {
-  admin       | :admin     | none                | none
-  manager     | :manager   | "harbor"            | none
-  outsider    | :manager   | "airport"           | none
-  red_leader  | :leader    | "harbor"            | "reds"
-  red_member  | :member    | "harbor"            | "reds"
-  blue_leader | :leader    | "harbor"            | "blues"
+pub table Actor | role: Role | restaurant_id: Str? | crew_id: Str? {
+  admin         | :admin     | none                | none
+  manager       | :manager   | "harbor"            | none
+  outsider      | :manager   | "airport"           | none
+  red_leader    | :leader    | "harbor"            | "reds"
+  red_member    | :member    | "harbor"            | "reds"
+  blue_leader   | :leader    | "harbor"            | "blues"
 }
 
-fn sample_state() -> State {
+pub fn sample_state() -> State {
   var db = State {}
   for id in ["harbor", "airport"] {
     db.restaurants.insert(id, Restaurant { name: id, time_zone: "UTC" })
@@ -38,7 +38,7 @@ fn who_may(make_edit: fn(edit State)) -> List<Actor> {
   Actor.all.filter(actor => is_allowed(sample_state(), actor, make_edit))
 }
 
-fn is_allowed(before: State, actor: Actor, make_edit: fn(edit State)) -> Bool {
+pub fn is_allowed(before: State, actor: Actor, make_edit: fn(edit State)) -> Bool {
   now = time.parse("2027-03-01T09:00:00Z") else never
   var after = copy before, tx = saved_state.fake_tx(actor.name, now, actor.role.rank())
   make_edit(edit after)

@@ -1,0 +1,88 @@
+// The tests behind the rules about shifts in `State.rules`. In each, `was` is none for a shift
+// that's being added, and `now` is none for one that's being removed.
+import server/private_rows { Private }
+import server/saved_state { Tx }
+import ./rules { leads, manages }
+import ./state { Shift, State }
+
+// main.stet claims that only the rules get here, so this can't be used to show anyone a shift.
+fn opened(stored: Private<Shift>) -> Shift {
+  stored.read(private_rows.read_as(stored.owner)) else never
+}
+
+fn all_changes(before: State, after: State, rule: fn(Shift?, Shift?) -> Bool) -> Bool {
+  after.shifts.all_changes(before.shifts, (_, was, now) => rule(was.map(opened), now.map(opened)))
+}
+
+pub fn only_its_leader_reports(before: State, after: State, tx: Tx) -> Bool {
+  all_changes(before, after, (was, now) => {
+    shift = now else return true
+    is_leader = leads(before, tx, shift.crew_id)
+    is_own_entry = is_leader and shift.entered_by == tx.user_id
+    earlier = was else return is_own_entry
+    is_same_entry = earlier.report == shift.report and earlier.entered_by == shift.entered_by
+    is_resubmitted = shift.status is :waiting and earlier.status is not :waiting
+
+    earlier.crew_id == shift.crew_id
+      and (is_same_entry or is_own_entry)
+      and (is_leader or not is_resubmitted)
+  })
+}
+
+pub fn only_its_manager_reviews(before: State, after: State, tx: Tx) -> Bool {
+  all_changes(before, after, (was, now) => {
+    shift = now else return true
+    shift.status is :waiting
+      or was?.status == shift.status
+      or manages(before, tx, shift.restaurant_id)
+  })
+}
+
+pub fn nobody_verifies_their_own(before: State, after: State, tx: Tx) -> Bool {
+  all_changes(before, after, (was, now) => {
+    shift = now else return true
+    :verified(manager_id) = shift.status else return true
+    was?.status == shift.status or (manager_id == tx.user_id and manager_id != shift.entered_by)
+  })
+}
+
+pub fn an_edit_cancels_verification(before: State, after: State) -> Bool {
+  all_changes(before, after, (was, now) => {
+    shift = now else return true
+    was?.report == shift.report or shift.status is :waiting
+  })
+}
+
+pub fn results_do_not_vanish(before: State, after: State, tx: Tx) -> Bool {
+  all_changes(before, after, (was, now) => {
+    earlier = was else return true
+    if now is some(shift) {
+      return shift.last_verified == earlier.last_verified or shift.status is :verified(_)
+    }
+
+    if earlier.last_verified is none and leads(before, tx, earlier.crew_id) { return true }
+    earlier.status is not :verified(_) and manages(before, tx, earlier.restaurant_id)
+  })
+}
+
+pub fn dates_have_begun(before: State, after: State, tx: Tx) -> Bool {
+  all_changes(before, after, (was, now) => {
+    shift = now else return true
+    was?.report == shift.report
+      or (before.restaurants.get(shift.restaurant_id) is some(restaurant)
+        and shift.report.date <= restaurant.date_at(tx.now))
+  })
+}
+
+pub fn shifts_are_of_real_crews(before: State, after: State) -> Bool {
+  is_filed_right = after.shifts.all_changes(before.shifts, (_, _, now) => {
+    stored = now else return true
+    stored.owner == opened(stored).restaurant_id
+  })
+
+  is_filed_right and all_changes(before, after, (was, now) => {
+    shift = now else return true
+    (was?.crew_id == shift.crew_id and was?.restaurant_id == shift.restaurant_id)
+      or after.crews.get(shift.crew_id)?.restaurant_id == shift.restaurant_id
+  })
+}
