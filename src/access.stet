@@ -1,9 +1,12 @@
 // Who may see and do what. Queries and mutations get their rows from these functions, and don't
 // test the caller themselves.
+part shift_access
+
 import calls
 import server/backend { Tx, User }
+import server/private_rows { Private }
 import ../share/roles { Role }
-import ./state { Crew, Posting, Restaurant, State }
+import ./state { Crew, Posting, Restaurant, Shift, State }
 
 // Who is asking. Only this module can make one, so nobody can ask as someone else.
 pub check Viewer { pub readonly id: Text, rank: Int, posting: Posting? }

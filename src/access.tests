@@ -3,11 +3,12 @@ import server/access_test { Customer }
 import server/scenarios { TestClient, anonymous }
 import server/two_worlds
 import ./account { signed_in }
-import ./cast { add_crew, open_harbor }
+import ./cast { add_crew, last_friday, open_harbor, seen_by, worked }
 import ./crews { CrewDetails }
 import ./main { play }
 import ./people { invited, Job }
 import ./restaurants { add_restaurant }
+import ./shifts
 
 // This fails if anyone can see or change what's another restaurant's, or use what's above their
 // role. It finds each export by itself.
@@ -51,9 +52,10 @@ fn set_up_restaurant(name: Str) -> Customer {
   (member, member_id) = invited("member-{name}", member_job)
   _ = manager.send(Server.people.set_job(member_id, Edit.of(member_job, member_job)))
   _ = manager.send(Server.people.invite("new-{name}", "new-{name}@example.com", member_job))
-  change_a_crew(manager, restaurant_id, name)
   signed_out = signed_in("member-{name}")
   expect signed_out.post("/_calls/sign_out", "").status() == 204
+  change_a_crew(manager, restaurant_id, name)
+  work_some_shifts(leader, crew_id)
 
   Customer {
     people: [manager, copy leader, copy member],
@@ -63,6 +65,8 @@ fn set_up_restaurant(name: Str) -> Customer {
       (signed_out, "/_calls/account/my_name"),
       (leader, only_for_managers),
       (member, only_for_managers),
+      (member, "/_calls/shifts/*"),
+      (manager, "/_calls/shifts/* except /_calls/shifts/remove"),
     ],
     leavers: [(leaver, admin.new_call(Server.people.set_disabled(leaver_id, true)))],
   }
@@ -78,4 +82,14 @@ fn change_a_crew(manager: TestClient, restaurant_id: Str, name: Str) {
   })))
 
   manager.send(Server.crews.remove(Seen.of(crews.Crew { id, name: details.name, color: :cola })))
+}
+
+fn work_some_shifts(leader: TestClient, crew_id: Str) {
+  (lunch, dinner) = (worked(last_friday, :lunch, 100, 3), worked(last_friday, :dinner, 200, 9))
+  lunch_id = leader.send(Server.shifts.add(crew_id, lunch))
+  dinner_id = leader.send(Server.shifts.add(crew_id, dinner))
+  _ = leader.send(
+    Server.shifts.update(lunch_id, Edit.of(lunch, worked(last_friday, :lunch, 100, 4)))
+  )
+  leader.send(Server.shifts.remove(seen_by(leader, dinner_id)))
 }

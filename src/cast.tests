@@ -1,10 +1,15 @@
 // The people and places that the scenes share.
+import calls { Seen }
+import time
 import server/scenarios { TestClient }
+import ../share/reports { Report }
+import ../share/roles { Role }
+import ../share/slots { Daypart }
 import ./account { signed_in }
 import ./crews { Color, CrewDetails }
 import ./people { invited, Job }
 import ./restaurants { add_restaurant }
-import ../share/roles { Role }
+import ./shift_lists { Shift }
 
 // A restaurant that Mia manages, where Rae leads the Reds and Ben leads the Blues.
 pub data Harbor {
@@ -41,4 +46,16 @@ pub fn add_crew(restaurant_id: Str, name: Str, color: Color = :pickle) -> Text {
 // Returns the manager of a new restaurant, who has nothing to do with any other.
 pub fn outsider(name: Str) -> TestClient {
   invited(name, Job { role: :manager, restaurant_id: add_restaurant("{name}'s place") }).0
+}
+
+// A scene starts on Monday 2027-03-01.
+pub const last_friday = "2027-02-26"
+
+pub fn worked(date: Str, daypart: Daypart, served: Int, remade: Int) -> Report {
+  Report { date: time.Date.parse(date) else never, daypart, served, remade }
+}
+
+// Gives a shift as this person would see it now.
+pub fn seen_by(person: TestClient, id: Str) -> Seen<Shift> {
+  Seen.of(person.send(Server.shift_lists.one(id)).shift)
 }

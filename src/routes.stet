@@ -7,6 +7,8 @@ import ./crews
 import ./people
 import ./reset
 import ./restaurants
+import ./shift_lists
+import ./shifts
 import ./state { database }
 
 // To keep one user from filling the server, add `calls_per_tenant` (`stet doc OVERLOAD`).
@@ -23,6 +25,8 @@ pub fn add(edit router: backend.Router) {
   people.add_routes(edit router)
   reset.add_routes(edit router)
   restaurants.add_routes(edit router)
+  shift_lists.add_routes(edit router)
+  shifts.add_routes(edit router)
   backend.add_sign_out(edit router, database)
   router.background(() => account_mail.send_links(database))
 }

@@ -1,0 +1,82 @@
+// Who may see a shift, and what they may do to it.
+part of access
+
+// The crew itself and its managers see more of a shift than its rivals do.
+pub fn Viewer.is_close_to(self, shift: Shift) -> Bool {
+  @manages(shift.restaurant_id) or @crew_id() == shift.crew_id
+}
+
+// This is the only way for a query or a mutation to look inside a saved shift.
+pub fn read_shift(viewer: Viewer, stored: Private<Shift>) -> Shift? {
+  claim if result is some(shown) and viewer.rank < Role.admin.rank() {
+    viewer.posting is some(posting)
+      and posting.restaurant_id == shown.restaurant_id
+      and (shown.status is :verified(_)
+        or posting.crew_id == shown.crew_id
+        or viewer.rank >= Role.manager.rank())
+  }
+
+  saved = try stored.read(private_rows.read_as(stored.owner))
+  if not viewer.works_at(saved.restaurant_id) { return none }
+  if saved.status is :verified(_) or viewer.is_close_to(saved) { saved } else { none }
+}
+
+pub fn visible_shift(db: State, viewer: Viewer, id: Str) -> Shift {
+  if db.shifts.get(id) is some(stored) and read_shift(viewer, stored) is some(found) {
+    return found
+  }
+
+  fail calls.not_found("That shift has been removed, or isn't one that you can see.")
+}
+
+// Gives those of a restaurant's shifts that the viewer may see, with their ids.
+pub fn shifts_at(db: State, viewer: Viewer, restaurant_id: Str) -> List<(Text, Shift)> {
+  _ = restaurant(db, viewer, restaurant_id)
+  var visible = List<(Text, Shift)>()
+  for row in db.shifts.all_with_key(it => it.restaurant, restaurant_id) {
+    if read_shift(viewer, row.value()) is some(found) { visible.push((row.key(), found)) }
+  }
+
+  visible
+}
+
+// Gives the crew that the viewer may enter shifts for.
+pub fn Viewer.led_crew_id(self) -> Text? {
+  if @rank == Role.leader.rank() { @crew_id() } else { none }
+}
+
+pub fn crew_to_report_for(db: State, viewer: Viewer, id: Str) -> Crew {
+  found = crew(db, viewer, id)
+  if viewer.led_crew_id() != id {
+    fail calls.forbidden("Only a crew's own leader can enter its shifts.")
+  }
+
+  found
+}
+
+pub type ShiftAction = update | remove
+
+// Returns why the viewer may not do this, or none if they may. The lists ask this too, so the page
+// offers just what the server would allow.
+pub fn Viewer.refusal(self, shift: Shift, action: ShiftAction) -> Literal? {
+  is_leader = @led_crew_id() == shift.crew_id
+  is_manager = @manages(shift.restaurant_id)
+  is_verified = shift.status is :verified(_)
+
+  match action {
+    :update if not is_leader => "Only a crew's own leader can edit its shifts."
+    :remove if not is_leader and not is_manager =>
+      "Only its leader or a manager can remove a shift."
+    :remove if not is_manager and shift.last_verified is not none =>
+      "This shift has been verified, so only a manager can remove it."
+    :remove if is_verified => "Send this shift back before you remove it."
+    :update | :remove => none
+  }
+}
+
+pub fn shift_to_change(db: State, tx: Tx, id: Str, action: ShiftAction) -> Shift {
+  viewer = writer_for(db, tx)
+  found = visible_shift(db, viewer, id)
+  if viewer.refusal(found, action) is some(reason) { fail calls.forbidden(reason) }
+  found
+}

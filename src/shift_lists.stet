@@ -1,0 +1,79 @@
+// Shifts as they're shown, with what the viewer may do to each.
+import fields
+import extra/data_table { Query, ServerPage }
+import server/backend { User }
+import ../share/reports { Report }
+import ./access
+import ./access { Viewer }
+import ./account
+import ./crews
+import ./crews { Crew }
+import ./state { State }
+
+pub type Status = waiting | sent_back | verified
+
+// A shift as someone saw it when they made a decision about it. Their screen may be out of date, so
+// the page passes this back in place of an id, and the mutation refuses if any of it has changed.
+pub data Shift { key id: Text, report: Report, status: Status }
+
+pub fn shown(id: Str, saved: state.Shift) -> Shift {
+  status: Status = match saved.status {
+    :waiting => :waiting
+    :sent_back(_) => :sent_back
+    :verified(_) => :verified
+  }
+
+  Shift { id, report: saved.report, status }
+}
+
+pub data ListedShift {
+  shift: Shift,
+  crew: Crew,
+  entered_by: Text,
+  may_edit: Bool,
+  may_remove: Bool,
+}
+
+pub ListedShift is fields.Fields
+
+pub fn listed(db: State, viewer: Viewer, id: Str, saved: state.Shift) -> ListedShift {
+  ListedShift {
+    shift: shown(id, saved),
+    crew: crews.shown(saved.crew_id, access.crew(db, viewer, saved.crew_id)),
+    entered_by: account.name_of(db, saved.entered_by),
+    may_edit: viewer.refusal(saved, :update) is none,
+    may_remove: viewer.refusal(saved, :remove) is none,
+  }
+}
+
+export query one(user: User, db: State, id: Text) -> ListedShift {
+  viewer = access.viewer_for(db, user)
+  listed(db, viewer, id, access.visible_shift(db, viewer, id))
+}
+
+// Gives a page of the user's crew's shifts, or of every crew's for a manager, newest first.
+export query log(
+  user: User,
+  db: State,
+  restaurant_id: Text,
+  query: Query,
+) -> ServerPage<ListedShift> {
+  viewer = access.viewer_for(db, user)
+  (statuses, crew_ids) = (query.filter_values("status"), query.filter_values("crew"))
+
+  var found = access.shifts_at(db, viewer, restaurant_id)
+  found.retain(((id, saved)) => {
+    viewer.is_close_to(saved)
+      and (statuses.is_empty() or statuses.has(shown(id, saved).status.name))
+      and (crew_ids.is_empty() or crew_ids.has(saved.crew_id))
+  })
+
+  found.sort_by(((_, saved)) => -saved.report.sequence())
+
+  ServerPage { rows, total, query: answered } = query.page_of(found)
+  ServerPage {
+    rows: rows.map(((id, saved)) => listed(db, viewer, id, saved)),
+    total,
+    query: answered,
+  }
+}

@@ -1,0 +1,50 @@
+// Entering, editing and removing a shift.
+import calls { Edit, Seen }
+import server/backend { Tx }
+import ../share/reports { Report }
+import ./access
+import ./shift_lists
+import ./state { Shift, State }
+
+// The page names the crew, so that a leader who has just been moved doesn't enter the old crew's
+// figures for the new one.
+export mutation add(edit db: State, edit tx: Tx, crew_id: Text, report: Report) -> Text {
+  crew = access.crew_to_report_for(db, access.writer_for(db, tx), crew_id)
+  id = tx.new_id()
+  shift = Shift { restaurant_id: crew.restaurant_id, crew_id, report, entered_by: tx.user_id }
+  check_was_worked_once(db, tx, id, shift)
+  db.shifts.insert(id, shift.stored())
+  id
+}
+
+export mutation update(edit db: State, edit tx: Tx, id: Text, change: Edit<Report>) -> Report {
+  saved = access.shift_to_change(db, tx, id, :update)
+  report = change.over(saved.report)
+  if report != saved.report {
+    edited = Shift { ..saved, report, entered_by: tx.user_id, status: :waiting }
+    check_was_worked_once(db, tx, id, edited)
+    db.shifts.put(id, edited.stored())
+  }
+
+  report
+}
+
+export mutation remove(edit db: State, edit tx: Tx, seen: Seen<shift_lists.Shift>) {
+  id = seen.value.id
+  saved = access.shift_to_change(db, tx, id, :remove)
+  seen.check_unchanged(shift_lists.shown(id, saved))
+  db.shifts.remove(id)
+}
+
+fn check_was_worked_once(db: State, tx: Tx, id: Str, shift: Shift) {
+  restaurant = db.restaurants.get(shift.restaurant_id) else panic("no restaurant is ever removed")
+  if shift.report.date > restaurant.date_at(tx.now) {
+    fail calls.invalid("That day hasn't begun yet.", field: "date")
+  }
+
+  if db.shifts.has_conflict(id, shift.stored()) {
+    fail calls.invalid(
+      "Your crew already has a shift at that time on that date. Edit that one instead."
+    )
+  }
+}
