@@ -63,3 +63,10 @@ dialog { width: 28rem }
 .two-lines { display: inline-grid; line-height: 1.3 }
 .two-lines small { color: var(--muted-foreground); font-weight: 400 }
 td dialog { text-align: start; white-space: normal }
+
+/* Shifts */
+.report-fields { display: grid; grid-template-columns: repeat(2, minmax(0, 1fr)); gap: 1rem }
+@media (min-width: 64rem) { .new-shift .report-fields { grid-template-columns: repeat(4, minmax(0, 1fr)) } }
+.new-shift { max-width: none; border-top: 4px solid var(--mustard) }
+.new-shift footer { align-items: center }
+output { margin-inline-end: auto; font-weight: 600 }

@@ -1,5 +1,6 @@
 // The people and places that the scenes share.
 import calls { Seen }
+import test_tabs { BrowserTab, css }
 import time
 import server/scenarios { TestClient }
 import ../share/reports { Report }
@@ -58,4 +59,10 @@ pub fn worked(date: Str, daypart: Daypart, served: Int, remade: Int) -> Report {
 // Gives a shift as this person would see it now.
 pub fn seen_by(person: TestClient, id: Str) -> Seen<Shift> {
   Seen.of(person.send(Server.shift_lists.one(id)).shift)
+}
+
+// Gives the text of each row of the table on the screen, with its cells set apart.
+pub fn table_rows(tab: BrowserTab) -> List<Text> {
+  cells = tab.texts(css("tbody td"))
+  cells.chunks(tab.count(css("thead th"))).map(row => row.join(" | "))
 }

@@ -3,7 +3,6 @@ import calls { Edit, Seen }
 import fields
 import unicode
 import server/backend { Tx, User }
-import ./access
 import ./access { Viewer }
 import ./state { State }
 
@@ -16,9 +15,9 @@ pub data Crew { key id: Text, name: state.Name, color: Color }
 
 pub Crew is fields.Fields
 
-pub fn shown(id: Str, saved: state.Crew) -> Crew {
-  Crew { id, name: saved.name, color: saved.color }
-}
+fn shown(id: Str, saved: state.Crew) -> Crew { Crew { id, name: saved.name, color: saved.color } }
+
+pub fn one(db: State, viewer: Viewer, id: Str) -> Crew { shown(id, access.crew(db, viewer, id)) }
 
 pub fn all_at(db: State, viewer: Viewer, restaurant_id: Str) -> List<Crew> {
   access.crews(db, viewer, restaurant_id)

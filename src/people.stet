@@ -10,10 +10,8 @@ import server/backend { After, Staff, Tx, User }
 import server/members
 import server/password_reset
 import ./access
-import ./account
 import ./account { UserName }
 import ./account_mail
-import ../share/roles
 import ../share/roles { Role }
 import ./state { database, Posting, State }
 

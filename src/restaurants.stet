@@ -1,10 +1,12 @@
 // The restaurants, each of which has a contest of its own.
 import calls { Edit }
 import text_search
+import time
 import tzdata
 import unicode
-import server/backend { Tx, User }
+import server/backend { Now, Tx, User }
 import ./access
+import ./crews { Crew }
 import ./state { Restaurant, State }
 
 pub data Details { name: state.Name, time_zone: Text? }
@@ -31,12 +33,26 @@ export query list(user: User, db: State) -> List<ListedRestaurant> {
 }
 
 // A restaurant, and what the user does there.
-pub data Workplace { name: Text, is_manager: Bool, is_admin: Bool }
+pub data Workplace {
+  name: Text,
+  today: time.Date,
+  crew: Crew?,
+  is_leader: Bool,
+  is_manager: Bool,
+  is_admin: Bool,
+}
 
-export query workplace(user: User, db: State, id: Text) -> Workplace {
+export query workplace(user: User, now: Now, db: State, id: Text) -> Workplace {
   viewer = access.viewer_for(db, user)
   restaurant = access.restaurant(db, viewer, id)
-  Workplace { name: restaurant.name, is_manager: viewer.manages(id), is_admin: viewer.is_admin() }
+  Workplace {
+    name: restaurant.name,
+    today: restaurant.date_at(now),
+    crew: viewer.crew_id().map(crew_id => crews.one(db, viewer, crew_id)),
+    is_leader: viewer.led_crew_id() is not none,
+    is_manager: viewer.manages(id),
+    is_admin: viewer.is_admin(),
+  }
 }
 
 export query time_zones(_user: User, search: Text) -> List<Text> {

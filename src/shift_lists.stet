@@ -3,10 +3,8 @@ import fields
 import extra/data_table { Query, ServerPage }
 import server/backend { User }
 import ../share/reports { Report }
-import ./access
 import ./access { Viewer }
 import ./account
-import ./crews
 import ./crews { Crew }
 import ./state { State }
 
@@ -39,7 +37,7 @@ pub ListedShift is fields.Fields
 pub fn listed(db: State, viewer: Viewer, id: Str, saved: state.Shift) -> ListedShift {
   ListedShift {
     shift: shown(id, saved),
-    crew: crews.shown(saved.crew_id, access.crew(db, viewer, saved.crew_id)),
+    crew: crews.one(db, viewer, saved.crew_id),
     entered_by: account.name_of(db, saved.entered_by),
     may_edit: viewer.refusal(saved, :update) is none,
     may_remove: viewer.refusal(saved, :remove) is none,

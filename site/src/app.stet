@@ -4,8 +4,10 @@ import calls { CallError }
 import site
 import ./layout { Brand, Layout }
 import ./account_screen
+import ./log_screen
 import ./reset_screens
 import ./restaurants_screen
+import ./shift_screen
 import ./sign_in { Welcome }
 import ./standings_screen
 import ./team_screen

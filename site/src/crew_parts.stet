@@ -1,6 +1,10 @@
 // How a crew is shown wherever it's named.
 import ../../src/crews { Crew }
 
+pub view CrewName(crew: Crew) {
+  <span class="named"><CrewMark crew={crew}/>{crew.name}</span>
+}
+
 // The style sheet draws the initial, so that it isn't read out or copied with the name.
 pub view CrewMark(crew: Crew) {
   <span

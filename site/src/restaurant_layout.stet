@@ -8,7 +8,6 @@ import ./layout { AccountMenu, Brand, Layout }
 pub view RestaurantLayout(restaurant: Text, children: view()) at "/at/{restaurant}" in Layout {
   live name = await Server.account.my_name()
   live here = await Server.restaurants.workplace(restaurant)
-  live section = router.segments().get(2) else ""
 
   task live { await Server.follow_changes() }
 
@@ -22,14 +21,29 @@ pub view RestaurantLayout(restaurant: Text, children: view()) at "/at/{restauran
         </p>
       </div>
       <nav>
+        <NavLink href="/at/{restaurant}" sections={["", "crews"]}>
+          <Icon name={icons.trophy}/>"Standings"
+        </NavLink>
+        <NavLink href="/at/{restaurant}/shifts" sections={["shifts"]}>
+          <Icon name={icons.clipboard_list}/>"Shifts"
+        </NavLink>
         if @here.is_manager {
-          <a href="/at/{restaurant}/team" aria-current={if @section == "team" { "page" }}>
+          <NavLink href="/at/{restaurant}/team" sections={["team"]}>
             <Icon name={icons.users}/>"Team"
-          </a>
+          </NavLink>
         }
       </nav>
       <AccountMenu name={@name}/>
     </header>
     <main class="flow">children()</main>
   </div>
+}
+
+// A section is the part of the path that follows the restaurant's id.
+view NavLink(sections: [Str], children: view(), ...a) {
+  live is_current = sections.has(router.segments().get(2) else "")
+
+  <a aria-current={if @is_current { "page" }} ...>
+    children()
+  </a>
 }

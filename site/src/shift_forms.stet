@@ -1,0 +1,81 @@
+// The forms in which a leader enters a shift, and edits one.
+import editing { Draft }
+import time
+import widgets/dialog
+import widgets/toasts
+import ../../share/reports { Report }
+import ../../share/slots { Daypart }
+import ../../src/crews { Crew }
+import ../../src/shift_lists { Shift }
+import ../../src/shifts
+import ./layout { Field }
+
+pub view NewShiftForm(crew: Crew, today: time.Date) {
+  var draft = Draft<Report>.blank().preset((edit new) => new.date.set(today))
+
+  <form
+    class="card new-shift"
+    edits={edit @draft}
+    key={crew.id}
+    on.submit={
+      _ = await Server.shifts.add(crew.id, form)
+      form.reset()
+      toasts.show("Entered. It counts once a manager has verified it.", kind: :success)
+    }
+  >
+    <h2>"Enter a shift for {crew.name}"</h2>
+    <ReportFields draft={edit @draft}/>
+    <footer>
+      <ReportPreview report={@draft.value()}/>
+      <button class="primary">"Enter shift"</button>
+    </footer>
+  </form>
+}
+
+pub view ShiftEditor(shift: Shift, on.close) {
+  var draft = Draft.of(shift.report)
+
+  <dialog.Dialog aria-label="Edit shift" on.close={on.close()}>
+    <form
+      edits={edit @draft}
+      key={shift.id}
+      on.submit={
+        await Server.shifts.update(shift.id, form)
+        on.close()
+      }
+    >
+      <h2>"Edit shift"</h2>
+      <ReportFields draft={edit @draft}/>
+      <ReportPreview report={@draft.value()}/>
+      <footer>
+        <button type="button" on.click={on.close()}>"Cancel"</button>
+        <button class="primary">"Save"</button>
+      </footer>
+    </form>
+  </dialog.Dialog>
+}
+
+view ReportFields(edit draft: Draft<Report>) {
+  <div class="report-fields">
+    <Field label="Date it began" type="date" value={edit @draft.date} required/>
+    <div>
+      <label>
+        "Time of day"
+        <select value={edit @draft.daypart} required>
+          <option value="">"Choose"</option>
+          for daypart in Daypart.all { <option value={daypart.name}>{daypart.label}</option> }
+        </select>
+      </label>
+    </div>
+    <Field label="Orders served" inputmode="numeric" value={edit @draft.served} required/>
+    <Field label="Orders remade" inputmode="numeric" value={edit @draft.remade} required/>
+  </div>
+}
+
+view ReportPreview(report: Report?) {
+  <output>
+    if report is some(typed) {
+      "{typed.slot().label()}, {typed.remakes().percent(2)} remade"
+    }
+  </output>
+}
