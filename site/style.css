@@ -36,6 +36,11 @@ dialog { width: 28rem }
 /* The frame */
 .masthead { display: grid; gap: 0.35rem; min-width: 0 }
 .masthead p { color: var(--muted-foreground); font-size: 0.85rem; overflow-wrap: anywhere }
+.shell nav a { position: relative }
+.to-do {
+  margin-inline-start: auto; min-width: 1.4rem; padding: 0 0.4rem; border-radius: 1rem; text-align: center;
+  background: var(--mustard); color: var(--board); font-size: 0.8rem; font-weight: 700; line-height: 1.4rem;
+}
 
 /* Crews */
 .color-tomato { --crew: #cf3a22 }
@@ -70,3 +75,15 @@ td dialog { text-align: start; white-space: normal }
 .new-shift { max-width: none; border-top: 4px solid var(--mustard) }
 .new-shift footer { align-items: center }
 output { margin-inline-end: auto; font-weight: 600 }
+
+/* A shift that's waiting looks like a kitchen ticket. */
+.tickets { display: grid; grid-template-columns: repeat(auto-fill, minmax(min(23rem, 100%), 1fr)); gap: 1rem; padding: 0 }
+.ticket { display: flex; flex-direction: column; gap: 0.85rem; margin: 0 }
+.ticket > header { display: flex; align-items: start; justify-content: space-between; gap: 1rem }
+.ticket > header a { color: inherit; text-decoration: none }
+.ticket > dl { display: grid; grid-template-columns: repeat(3, 1fr); padding-block: 0.75rem; border-block: 2px dashed var(--border) }
+.ticket > dl > div { display: block }
+.ticket dt { color: var(--muted-foreground); font-size: 0.85rem }
+.ticket dd { margin: 0; font-size: 1.5rem; font-weight: 700; font-variant-numeric: tabular-nums }
+.ticket .shift-buttons { justify-content: end; margin-top: auto }
+.alert { overflow-wrap: anywhere }

@@ -1,13 +1,14 @@
 import calls { Edit, Seen }
 import server/access_test { Customer }
-import server/scenarios { TestClient, anonymous }
+import server/scenarios { Reply, TestClient, anonymous }
 import server/two_worlds
 import ./account { signed_in }
-import ./cast { add_crew, last_friday, open_harbor, seen_by, worked }
+import ./cast { add_crew, Harbor, last_friday, open_harbor, outsider, seen_by, worked }
 import ./crews { CrewDetails }
 import ./main { play }
 import ./people { invited, Job }
 import ./restaurants { add_restaurant }
+import ./reviews
 import ./shifts
 
 // This fails if anyone can see or change what's another restaurant's, or use what's above their
@@ -36,10 +37,33 @@ test "only a manager can tell what someone's email address is" with scenarios {
   })
 }
 
+test "a rival can't tell a shift's figures until it's verified, or what a manager said"
+    with scenarios {
+  set_time_limit(5m)
+  two_worlds.run(play, worlds => {
+    harbor = open_harbor()
+    _ = harbor.work(harbor.ben, harbor.blues, worked(last_friday, :dinner, 200, 5))
+    _ = worlds.secretly_either(
+      owner: harbor.rae,
+      outsiders: [harbor.ben, outsider("Oz"), anonymous()],
+      () => enter_and_send_back(harbor, 1, "Too good."),
+      () => enter_and_send_back(harbor, 9, "Too poor."),
+    )
+  })
+}
+
+fn enter_and_send_back(harbor: Harbor, remade: Int, note: Str) -> Reply {
+  id = harbor.rae.send(Server.shifts.add(harbor.reds, worked(last_friday, :dinner, 200, remade)))
+  harbor.mia.post_call(Server.reviews.send_back(seen_by(harbor.mia, id), note))
+}
+
 const only_for_admins = "/_calls/restaurants/add /_calls/restaurants/update"
 
 // What a crew may use is listed after `except`, so that a route that's added later is refused too.
-const only_for_managers = "/_calls/people/* /_calls/crews/* except /_calls/crews/list"
+const only_for_managers = """
+  /_calls/people/* /_calls/crews/* /_calls/reviews/*
+  except /_calls/crews/list /_calls/reviews/to_do
+  """
 
 // This is called for each of two restaurants, on one server.
 fn set_up_restaurant(name: Str) -> Customer {
@@ -55,7 +79,7 @@ fn set_up_restaurant(name: Str) -> Customer {
   signed_out = signed_in("member-{name}")
   expect signed_out.post("/_calls/sign_out", "").status() == 204
   change_a_crew(manager, restaurant_id, name)
-  work_some_shifts(leader, crew_id)
+  work_some_shifts(manager, leader, crew_id)
 
   Customer {
     people: [manager, copy leader, copy member],
@@ -84,7 +108,7 @@ fn change_a_crew(manager: TestClient, restaurant_id: Str, name: Str) {
   manager.send(Server.crews.remove(Seen.of(crews.Crew { id, name: details.name, color: :cola })))
 }
 
-fn work_some_shifts(leader: TestClient, crew_id: Str) {
+fn work_some_shifts(manager: TestClient, leader: TestClient, crew_id: Str) {
   (lunch, dinner) = (worked(last_friday, :lunch, 100, 3), worked(last_friday, :dinner, 200, 9))
   lunch_id = leader.send(Server.shifts.add(crew_id, lunch))
   dinner_id = leader.send(Server.shifts.add(crew_id, dinner))
@@ -92,4 +116,7 @@ fn work_some_shifts(leader: TestClient, crew_id: Str) {
     Server.shifts.update(lunch_id, Edit.of(lunch, worked(last_friday, :lunch, 100, 4)))
   )
   leader.send(Server.shifts.remove(seen_by(leader, dinner_id)))
+  manager.send(Server.reviews.send_back(seen_by(manager, lunch_id), "Count again."))
+  manager.send(Server.reviews.verify(seen_by(manager, lunch_id)))
+  _ = leader.send(Server.shifts.add(crew_id, dinner))
 }

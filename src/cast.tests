@@ -10,7 +10,9 @@ import ./account { signed_in }
 import ./crews { Color, CrewDetails }
 import ./people { invited, Job }
 import ./restaurants { add_restaurant }
+import ./reviews
 import ./shift_lists { Shift }
+import ./shifts
 
 // A restaurant that Mia manages, where Rae leads the Reds and Ben leads the Blues.
 pub data Harbor {
@@ -65,4 +67,11 @@ pub fn seen_by(person: TestClient, id: Str) -> Seen<Shift> {
 pub fn table_rows(tab: BrowserTab) -> List<Text> {
   cells = tab.texts(css("tbody td"))
   cells.chunks(tab.count(css("thead th"))).map(row => row.join(" | "))
+}
+
+// Has a leader enter a shift, and Mia verify it. Returns its id.
+pub fn Harbor.work(self, leader: TestClient, crew_id: Str, report: Report) -> Text {
+  id = leader.send(Server.shifts.add(crew_id, report))
+  @mia.send(Server.reviews.verify(Seen.of(Shift { id, report, status: :waiting })))
+  id
 }

@@ -7,6 +7,7 @@ import ./crews
 import ./people
 import ./reset
 import ./restaurants
+import ./reviews
 import ./shift_lists
 import ./shifts
 import ./state { database }
@@ -25,6 +26,7 @@ pub fn add(edit router: backend.Router) {
   people.add_routes(edit router)
   reset.add_routes(edit router)
   restaurants.add_routes(edit router)
+  reviews.add_routes(edit router)
   shift_lists.add_routes(edit router)
   shifts.add_routes(edit router)
   backend.add_sign_out(edit router, database)

@@ -32,12 +32,16 @@ pub fn visible_shift(db: State, viewer: Viewer, id: Str) -> Shift {
 // Gives those of a restaurant's shifts that the viewer may see, with their ids.
 pub fn shifts_at(db: State, viewer: Viewer, restaurant_id: Str) -> List<(Text, Shift)> {
   _ = restaurant(db, viewer, restaurant_id)
-  var visible = List<(Text, Shift)>()
-  for row in db.shifts.all_with_key(it => it.restaurant, restaurant_id) {
-    if read_shift(viewer, row.value()) is some(found) { visible.push((row.key(), found)) }
-  }
+  readable(viewer, db.shifts.all_with_key(it => it.restaurant, restaurant_id).to_list())
+}
 
-  visible
+pub fn unverified_shifts_at(db: State, viewer: Viewer, restaurant_id: Str) -> List<(Text, Shift)> {
+  _ = restaurant(db, viewer, restaurant_id)
+  readable(viewer, db.shifts.all_with_key(it => it.unverified, restaurant_id).to_list())
+}
+
+fn readable(viewer: Viewer, rows: [(Text, Private<Shift>)]) -> List<(Text, Shift)> {
+  rows.filter_map(((id, stored)) => some((id, try read_shift(viewer, stored))))
 }
 
 // Gives the crew that the viewer may enter shifts for.
@@ -54,7 +58,7 @@ pub fn crew_to_report_for(db: State, viewer: Viewer, id: Str) -> Crew {
   found
 }
 
-pub type ShiftAction = update | remove
+pub type ShiftAction = update | remove | verify | send_back
 
 // Returns why the viewer may not do this, or none if they may. The lists ask this too, so the page
 // offers just what the server would allow.
@@ -70,7 +74,12 @@ pub fn Viewer.refusal(self, shift: Shift, action: ShiftAction) -> Literal? {
     :remove if not is_manager and shift.last_verified is not none =>
       "This shift has been verified, so only a manager can remove it."
     :remove if is_verified => "Send this shift back before you remove it."
-    :update | :remove => none
+    :verify | :send_back if not is_manager => "Only a manager can verify a shift or send it back."
+    :verify if is_verified => "This shift has already been verified."
+    :verify if shift.entered_by == @id =>
+      "You entered these figures, so another manager has to verify them."
+    :send_back if shift.status is :sent_back(_) => "This shift has already been sent back."
+    :update | :remove | :verify | :send_back => none
   }
 }
 

@@ -24,10 +24,15 @@ pub fn shown(id: Str, saved: state.Shift) -> Shift {
   Shift { id, report: saved.report, status }
 }
 
+// `note` and `verified_as` are only there while a shift isn't verified, so rivals never get them.
 pub data ListedShift {
   shift: Shift,
   crew: Crew,
   entered_by: Text,
+  note: Text?,
+  verified_as: Report?,  // what it said before it was edited
+  may_verify: Bool,
+  may_send_back: Bool,
   may_edit: Bool,
   may_remove: Bool,
 }
@@ -39,6 +44,10 @@ pub fn listed(db: State, viewer: Viewer, id: Str, saved: state.Shift) -> ListedS
     shift: shown(id, saved),
     crew: crews.one(db, viewer, saved.crew_id),
     entered_by: account.name_of(db, saved.entered_by),
+    note: if saved.status is :sent_back(note) { note } else { none },
+    verified_as: if saved.last_verified != saved.report { saved.last_verified } else { none },
+    may_verify: viewer.refusal(saved, :verify) is none,
+    may_send_back: viewer.refusal(saved, :send_back) is none,
     may_edit: viewer.refusal(saved, :update) is none,
     may_remove: viewer.refusal(saved, :remove) is none,
   }

@@ -24,6 +24,9 @@ export mutation update(edit db: State, edit tx: Tx, id: Text, change: Edit<Repor
     edited = Shift { ..saved, report, entered_by: tx.user_id, status: :waiting }
     check_was_worked_once(db, tx, id, edited)
     db.shifts.put(id, edited.stored())
+  } else if saved.status is :sent_back(_) {
+    // The leader stands by their figures, so the manager is asked to look again.
+    db.shifts.put(id, Shift { ..saved, status: :waiting }.stored())
   }
 
   report

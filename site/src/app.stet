@@ -11,6 +11,7 @@ import ./shift_screen
 import ./sign_in { Welcome }
 import ./standings_screen
 import ./team_screen
+import ./verify_screen
 
 // The page's settings, which an ordinary app leaves as they are.
 const config = site.Config {}

@@ -2,11 +2,12 @@
 import extra/data_table { FilterOption, Query }
 import ../../src/crews
 import ../../src/restaurants
+import ../../src/reviews
 import ../../src/shift_lists { ListedShift, Shift, Status }
 import ./crew_parts { CrewName }
 import ./restaurant_layout { RestaurantLayout }
 import ./shift_forms { NewShiftForm }
-import ./shift_parts { ShiftLink, status_label, StatusBadge }
+import ./shift_parts { occasion, ShiftLink, status_label, StatusBadge }
 
 view LogScreen(
   restaurant: Text,
@@ -15,6 +16,7 @@ view LogScreen(
   edit page_size: Int = 25,
 ) at "/at/{restaurant}/shifts" in RestaurantLayout {
   live here = await Server.restaurants.workplace(restaurant)
+  live to_do = await Server.reviews.to_do(restaurant)
   live all_crews = await Server.crews.list(restaurant)
   live found = await Server.shift_lists.log(restaurant, Query {
     filter: @filter,
@@ -41,6 +43,17 @@ view LogScreen(
     </h1>
     <p>"A shift joins the contest once a manager has verified its figures."</p>
   </hgroup>
+  for listed in @to_do key listed.shift.id {
+    note = listed.note else continue
+    <p class="alert danger">
+      <span>
+        <a href="/at/{restaurant}/shifts/{listed.shift.id}">
+          "Check {occasion(listed.shift.report)}"
+        </a>
+        ". It was sent back: “{note}”"
+      </span>
+    </p>
+  }
   if @here.is_leader and @here.crew is some(crew) {
     <NewShiftForm crew={crew} today={@here.today}/>
   }

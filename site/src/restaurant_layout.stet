@@ -3,11 +3,13 @@ import icons { Icon }
 import router
 import ../../src/account
 import ../../src/restaurants
+import ../../src/reviews
 import ./layout { AccountMenu, Brand, Layout }
 
 pub view RestaurantLayout(restaurant: Text, children: view()) at "/at/{restaurant}" in Layout {
   live name = await Server.account.my_name()
   live here = await Server.restaurants.workplace(restaurant)
+  live to_do = await Server.reviews.to_do(restaurant)
 
   task live { await Server.follow_changes() }
 
@@ -26,8 +28,13 @@ pub view RestaurantLayout(restaurant: Text, children: view()) at "/at/{restauran
         </NavLink>
         <NavLink href="/at/{restaurant}/shifts" sections={["shifts"]}>
           <Icon name={icons.clipboard_list}/>"Shifts"
+          if @here.is_leader { <ToDoCount count={@to_do.size}/> }
         </NavLink>
         if @here.is_manager {
+          <NavLink href="/at/{restaurant}/verify" sections={["verify"]}>
+            <Icon name={icons.badge_check}/>"Verify"
+            <ToDoCount count={@to_do.size}/>
+          </NavLink>
           <NavLink href="/at/{restaurant}/team" sections={["team"]}>
             <Icon name={icons.users}/>"Team"
           </NavLink>
@@ -46,4 +53,10 @@ view NavLink(sections: [Str], children: view(), ...a) {
   <a aria-current={if @is_current { "page" }} ...>
     children()
   </a>
+}
+
+view ToDoCount(count: Int) {
+  if count > 0 {
+    <span class="to-do">"{count}"<span class="sr-only">" to do"</span></span>
+  }
 }

@@ -45,6 +45,15 @@ pub view ShiftEditor(shift: Shift, on.close) {
       }
     >
       <h2>"Edit shift"</h2>
+      match shift.status {
+        :verified => <p class="alert warning">
+          "A change cancels this shift's verification. It leaves the contest until a manager verifies it again."
+        </p>
+        :sent_back => <p class="muted">
+          "Saving returns it to the manager, even if you change nothing."
+        </p>
+        :waiting => {}
+      }
       <ReportFields draft={edit @draft}/>
       <ReportPreview report={@draft.value()}/>
       <footer>

@@ -1,7 +1,7 @@
 // How a shift is shown wherever it's listed.
 import locale
 import ../../share/reports { Report }
-import ../../src/shift_lists { Status }
+import ../../src/shift_lists { ListedShift, Status }
 
 pub table status_label(status: Status) -> Str {
   :waiting   => "Waiting"
@@ -21,14 +21,22 @@ pub view StatusBadge(status: Status) {
 
 // In a table, this link covers its whole row.
 pub view ShiftLink(restaurant: Str, id: Str, report: Report) {
-  live slot = report.slot().label()
-  live date = locale.date(report.date)
-
-  <a class="row-link two-lines" href="/at/{restaurant}/shifts/{id}" aria-label="{@slot}, {@date}">
-    <strong>{@slot}</strong>
-    <small>{@date}</small>
+  <a class="row-link two-lines" href="/at/{restaurant}/shifts/{id}" aria-label={occasion(report)}>
+    <strong>{report.slot().label()}</strong>
+    <small>{locale.date(report.date)}</small>
   </a>
 }
+
+pub view ShiftNotices(listed: ListedShift) {
+  if listed.note is some(note) { <p class="alert danger">"Sent back: “{note}”"</p> }
+  if listed.verified_as is some(was) {
+    <p class="alert warning">
+      "Edited since it was verified as {figures(was)} remade, at {occasion(was)}."
+    </p>
+  }
+}
+
+pub fn occasion(report: Report) -> Text { "{report.slot().label()}, {locale.date(report.date)}" }
 
 pub fn figures(report: Report) -> Text {
   "{report.remade.with_commas()} of {report.served.with_commas()}"

@@ -5,7 +5,7 @@ import ../../src/shift_lists
 import ./crew_parts { CrewName }
 import ./restaurant_layout { RestaurantLayout }
 import ./shift_buttons { ShiftButtons }
-import ./shift_parts { StatusBadge }
+import ./shift_parts { ShiftNotices, StatusBadge }
 
 view ShiftScreen(restaurant: Text, id: Text) at "/at/{restaurant}/shifts/{id}" in RestaurantLayout {
   live listed = await Server.shift_lists.one(id)
@@ -23,6 +23,7 @@ view ShiftScreen(restaurant: Text, id: Text) at "/at/{restaurant}/shifts/{id}" i
     </hgroup>
     <ShiftButtons listed={@listed} on.remove={router.replace("/at/{restaurant}/shifts")}/>
   </header>
+  <ShiftNotices listed={@listed}/>
   <dl class="stats">
     <div><dt>"Served"</dt><dd>{@report.served.with_commas()}</dd></div>
     <div><dt>"Remade"</dt><dd>{@report.remade.with_commas()}</dd></div>

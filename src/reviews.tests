@@ -1,0 +1,167 @@
+import calls { Edit }
+import tasks
+import test_tabs { css }
+import server/scenarios { becomes_true }
+import ./account { signed_in }
+import ./cast { last_friday, open_harbor, outsider, seen_by, worked }
+import ./main { play }
+import ./people
+import ./shifts
+
+with scenarios
+
+const dinner = worked(last_friday, :dinner, 200, 9)
+const flattering = worked(last_friday, :dinner, 200, 1)
+const verify_button = css("button", text: "Verify")
+
+test "only a manager of its restaurant verifies a shift or sends it back, and only once" {
+  play(() => {
+    harbor = open_harbor()
+    seen = seen_by(harbor.mia, harbor.rae.send(Server.shifts.add(harbor.reds, dinner)))
+    review = if each(true, false) {
+      Server.reviews.verify(seen)
+    } else {
+      Server.reviews.send_back(seen, "No.")
+    }
+
+    expect harbor.rae.send(review) fails e
+      and e.message == "Only a manager can verify a shift or send it back."
+    expect harbor.ben.send(review) fails e and e.kind is :not_found
+    expect outsider("Oz").send(review) fails e and e.kind is :not_found
+    harbor.mia.send(review)
+    expect harbor.mia.send(review) fails e and e.message.starts_with("This shift has already been")
+  })
+}
+
+test "a leader who is promoted can't verify what they entered" {
+  play(() => {
+    harbor = open_harbor()
+    id = harbor.rae.send(Server.shifts.add(harbor.reds, dinner))
+    promotion = Edit.of(harbor.job(:leader, harbor.reds), harbor.job(:manager, none))
+    _ = signed_in("admin").send(Server.people.set_job(harbor.rae_id, promotion))
+    expect harbor.rae.send(Server.reviews.verify(seen_by(harbor.rae, id))) fails e
+      and e.message == "You entered these figures, so another manager has to verify them."
+    expect harbor.rae.send(Server.reviews.to_do(harbor.id)).is_empty()
+  })
+}
+
+test "changing any part of a shift cancels its verification, but saving it as it was doesn't" {
+  play(() => {
+    harbor = open_harbor()
+    id = harbor.work(harbor.rae, harbor.reds, dinner)
+    _ = harbor.rae.send(Server.shifts.update(id, Edit.of(dinner, dinner)))
+    expect seen_by(harbor.rae, id).value.status is :verified
+
+    changed = each(
+      flattering,
+      worked(last_friday, :dinner, 201, 9),
+      worked(last_friday, :lunch, 200, 9),
+      worked("2027-02-19", :dinner, 200, 9),
+    )
+    _ = harbor.rae.send(Server.shifts.update(id, Edit.of(dinner, changed)))
+    expect seen_by(harbor.rae, id).value.status is :waiting
+  })
+}
+
+test "a leader can't remove a verified shift, even by editing it first" {
+  play(() => {
+    harbor = open_harbor()
+    id = harbor.work(harbor.rae, harbor.reds, dinner)
+    removal = Server.shifts.remove(seen_by(harbor.rae, id))
+    refusal = "This shift has been verified, so only a manager can remove it."
+    expect harbor.rae.send(removal) fails e and e.message == refusal
+    expect harbor.ben.send(removal) fails e
+      and e.message == "Only its leader or a manager can remove a shift."
+    expect harbor.mia.send(removal) fails e
+      and e.message == "Send this shift back before you remove it."
+
+    _ = harbor.rae.send(Server.shifts.update(id, Edit.of(dinner, flattering)))
+    expect harbor.rae.send(Server.shifts.remove(seen_by(harbor.rae, id))) fails e
+      and e.message == refusal
+    expect harbor.mia.send(removal) fails e and e.code == "changed_elsewhere"
+    harbor.mia.send(Server.shifts.remove(seen_by(harbor.mia, id)))
+    expect harbor.mia.send(Server.reviews.queue(harbor.id)).is_empty()
+  })
+}
+
+test "however an edit races a verification, the new figures aren't verified" {
+  play(() => {
+    harbor = open_harbor()
+    id = harbor.rae.send(Server.shifts.add(harbor.reds, dinner))
+    seen = seen_by(harbor.mia, id)
+    _ = simulate(only: [], () => tasks.map_index(2, i => {
+      if i == 0 { return harbor.mia.post_call(Server.reviews.verify(seen)) }
+      harbor.rae.post_call(Server.shifts.update(id, Edit.of(dinner, flattering)))
+    }))
+
+    expect seen_by(harbor.mia, id).value == Shift { id, report: flattering, status: :waiting }
+  })
+}
+
+test "a verification is saved once, even if the server crashes or its disk fails" {
+  play(() => {
+    harbor = open_harbor()
+    id = harbor.rae.send(Server.shifts.add(harbor.reds, dinner))
+    verifying = Server.reviews.verify(seen_by(harbor.mia, id))
+    same_call = harbor.mia.with_header("idempotency-key", "first")
+    _ = simulate(() => same_call.post_call(verifying))
+    same_call.send(verifying)
+    expect seen_by(harbor.ben, id).value.status is :verified
+  })
+}
+
+// ## Through the page
+
+test "a shift is sent back, corrected and verified" with test_tabs {
+  play(() => {
+    harbor = open_harbor()
+    _ = harbor.rae.send(Server.shifts.add(harbor.reds, flattering))
+    (office, rae) =
+      (harbor.mia.open_tab("/at/{harbor.id}/verify"), harbor.rae.open_tab("/at/{harbor.id}/shifts"))
+    expect office.texts(css(".ticket dd")) == ["200", "1", "0.50%"]
+    expect office.texts(css(".to-do")) == ["1 to do"] and rae.count(css(".to-do")) == 0
+    office.click("Send back")
+    office.type("What needs another look?", "The register says 9.")
+    office.click("Send it back")
+    expect office.count(css(".to-do")) == 0
+
+    expect becomes_true(15s, () => rae.texts(css(".to-do")) == ["1 to do"])
+    rae.click("Check Friday dinner, Feb 26, 2027")
+    expect rae.is_visible("Sent back: “The register says 9.”")
+    rae.click("Edit")
+    remade = each("9", "1")
+    rae.type("Orders remade", remade)
+    rae.click("Save")
+
+    expect becomes_true(15s, () => office.count(css(".to-do")) == 1)
+    expect office.texts(css(".ticket dd"))[1] == remade
+    office.click(verify_button)
+    expect office.is_visible("You're all caught up. Nothing is waiting.")
+    expect becomes_true(15s, () => rae.texts(css("hgroup .badge")) == ["Verified"])
+  })
+}
+
+test "a manager is shown what a shift said when it was last verified" with test_tabs {
+  play(() => {
+    harbor = open_harbor()
+    id = harbor.work(harbor.rae, harbor.reds, dinner)
+    _ = harbor.rae.send(Server.shifts.update(id, Edit.of(dinner, flattering)))
+    office = harbor.mia.open_tab("/at/{harbor.id}/verify")
+    expect office.is_visible(
+      "Edited since it was verified as 9 of 200 remade, at Friday dinner, Feb 26, 2027."
+    )
+  })
+}
+
+test "figures that change as the manager presses Verify aren't verified" with test_tabs {
+  play(() => {
+    harbor = open_harbor()
+    id = harbor.rae.send(Server.shifts.add(harbor.reds, dinner))
+    office = harbor.mia.open_tab("/at/{harbor.id}/verify")
+    office.set_network(:late_request(2s))
+    office.click(verify_button)
+    _ = harbor.rae.send(Server.shifts.update(id, Edit.of(dinner, flattering)))
+    expect becomes_true(15s, () => office.has_text(css("body"), "changed since you saw it"))
+    expect seen_by(harbor.mia, id).value.status is :waiting
+  })
+}
