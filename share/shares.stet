@@ -3,6 +3,13 @@
 
 pub data Share { part: Size, whole: Size } where part <= whole and whole > 0
 
+// Multiplying across compares the two fractions exactly, with no division to round.
+pub fn Share.is_below(self, other: Share) -> Bool {
+  claim result == (@part * other.whole < other.part * @whole)
+
+  i128(@part) * other.whole < i128(other.part) * @whole
+}
+
 // Rounds half up, but adds decimals sooner than call something 0% or 100% that isn't.
 pub fn Share.percent(self, decimals: Int = 1) -> Text {
   var places = decimals

@@ -18,7 +18,7 @@ pub fn read_shift(viewer: Viewer, stored: Private<Shift>) -> Shift? {
 
   saved = try stored.read(private_rows.read_as(stored.owner))
   if not viewer.works_at(saved.restaurant_id) { return none }
-  if saved.status is :verified(_) or viewer.is_close_to(saved) { saved } else { none }
+  if saved.is_verified() or viewer.is_close_to(saved) { saved } else { none }
 }
 
 pub fn visible_shift(db: State, viewer: Viewer, id: Str) -> Shift {
@@ -65,7 +65,6 @@ pub type ShiftAction = update | remove | verify | send_back
 pub fn Viewer.refusal(self, shift: Shift, action: ShiftAction) -> Literal? {
   is_leader = @led_crew_id() == shift.crew_id
   is_manager = @manages(shift.restaurant_id)
-  is_verified = shift.status is :verified(_)
 
   match action {
     :update if not is_leader => "Only a crew's own leader can edit its shifts."
@@ -73,9 +72,9 @@ pub fn Viewer.refusal(self, shift: Shift, action: ShiftAction) -> Literal? {
       "Only its leader or a manager can remove a shift."
     :remove if not is_manager and shift.last_verified is not none =>
       "This shift has been verified, so only a manager can remove it."
-    :remove if is_verified => "Send this shift back before you remove it."
+    :remove if shift.is_verified() => "Send this shift back before you remove it."
     :verify | :send_back if not is_manager => "Only a manager can verify a shift or send it back."
-    :verify if is_verified => "This shift has already been verified."
+    :verify if shift.is_verified() => "This shift has already been verified."
     :verify if shift.entered_by == @id =>
       "You entered these figures, so another manager has to verify them."
     :send_back if shift.status is :sent_back(_) => "This shift has already been sent back."

@@ -74,6 +74,8 @@ pub data Shift {
   last_verified: Report? = none,
 } where status is not :verified(_) or last_verified == report
 
+pub fn Shift.is_verified(self) -> Bool { @status is :verified(_) }
+
 pub fn Shift.stored(self) -> Private<Shift> { Private(@restaurant_id, self) }
 
 pub data ShiftIndexes {
