@@ -87,3 +87,39 @@ output { margin-inline-end: auto; font-weight: 600 }
 .ticket dd { margin: 0; font-size: 1.5rem; font-weight: 700; font-variant-numeric: tabular-nums }
 .ticket .shift-buttons { justify-content: end; margin-top: auto }
 .alert { overflow-wrap: anywhere }
+
+/* Records */
+.period { width: auto }
+.record { display: inline-grid; gap: 0.3rem; width: 13.5rem; max-width: 100%; text-align: start }
+.record small { color: var(--muted-foreground); font-variant-numeric: tabular-nums }
+.record .record-bar { width: 100%; height: 0.45rem; border-radius: 1rem; background: color-mix(in srgb, currentColor 16%, transparent) }
+.record-bar .win { fill: var(--success-mark) }
+.record-bar .draw { fill: var(--mustard) }
+.results > li { flex-wrap: wrap }
+.results a { flex: 1 1 11rem; color: inherit; text-decoration: none }
+.results a:hover strong { text-decoration: underline }
+.how { display: grid; gap: 0.9rem; padding-inline-start: 1.25rem; color: var(--muted-foreground) }
+.how strong, .how ::marker { color: var(--foreground); font-weight: 700 }
+
+/* The standings are on a menu board. */
+.board { padding: 0.5rem; border-radius: 1.1rem; background: var(--board); color: var(--on-board); list-style: none }
+.board > li {
+  position: relative; display: grid; grid-template-columns: 1.75rem auto minmax(0, 1fr) minmax(0, 1.1fr) 7.5rem;
+  align-items: center; gap: 0.5rem 1rem; margin: 0; padding: 0.9rem 1.1rem; border-radius: 0.75rem;
+}
+.board .own { background: #ffffff14 }
+.board .place { font-size: 1.4rem; font-weight: 800; text-align: center }
+.board .crew-mark { font-size: 1.5rem }
+.board .who { display: grid; overflow-wrap: anywhere }
+.board strong { font-size: 1.2rem }
+.board small { color: #d6c3b2 }
+.board .record { width: auto }
+.board .record-bar { height: 0.65rem }
+.board .percentage { font-size: 2rem; font-weight: 800; font-variant-numeric: tabular-nums; text-align: end }
+.board b, .board .first :is(.place, .percentage) { color: var(--mustard) }
+@media (max-width: 60rem) {
+  .board > li { grid-template-columns: 1rem auto minmax(0, 1fr) auto; column-gap: 0.65rem; padding: 0.75rem }
+  .board .crew-mark, .board strong { font-size: 1.1rem }
+  .board .percentage { font-size: 1.45rem }
+  .board .record { grid-area: 2 / 2 / auto / -1 }
+}

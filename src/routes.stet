@@ -10,6 +10,7 @@ import ./restaurants
 import ./reviews
 import ./shift_lists
 import ./shifts
+import ./standings
 import ./state { database }
 
 // To keep one user from filling the server, add `calls_per_tenant` (`stet doc OVERLOAD`).
@@ -29,6 +30,7 @@ pub fn add(edit router: backend.Router) {
   reviews.add_routes(edit router)
   shift_lists.add_routes(edit router)
   shifts.add_routes(edit router)
+  standings.add_routes(edit router)
   backend.add_sign_out(edit router, database)
   router.background(() => account_mail.send_links(database))
 }

@@ -52,7 +52,7 @@ view RestaurantRow(restaurant: ListedRestaurant) {
 
   <li>
     <div>
-      <a href="/at/{restaurant.id}/team"><strong>{restaurant.details.name}</strong></a>
+      <a href="/at/{restaurant.id}"><strong>{restaurant.details.name}</strong></a>
       <small>{restaurant.details.time_zone else ""}</small>
     </div>
     <button class="ghost" aria-label="Edit {restaurant.details.name}" on.click={@is_editing = true}>

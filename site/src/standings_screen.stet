@@ -1,7 +1,88 @@
 // A restaurant's first screen.
+import ../../src/restaurants
+import ../../src/scoreboard { Period, ShiftResult }
+import ../../src/standings
+import ./crew_parts { CrewMark }
+import ./leaderboard { Leaderboard }
+import ./periods { in_period, PeriodPicker }
+import ./record_parts { RecordBar }
 import ./restaurant_layout { RestaurantLayout }
+import ./shift_parts { occasion }
 
-view StandingsScreen(restaurant: Text) at "/at/{restaurant}" in RestaurantLayout {
-  <title>"Standings"</title>
-  <h1>"Standings"</h1>
+view StandingsScreen(
+  restaurant: Text,
+  edit month: Period = none,
+) at "/at/{restaurant}" in RestaurantLayout {
+  live here = await Server.restaurants.workplace(restaurant)
+  live overview = await Server.standings.overview(restaurant, @month)
+  live shift_count = @overview.standings.sum(standing => standing.shift_count)
+
+  // Each match is in two crews' records.
+  live match_count = @overview.standings.sum(standing => standing.record.matches()) / 2
+
+  <title>"Standings at {@here.name}"</title>
+  <header>
+    <hgroup>
+      <h1>"Standings"</h1>
+      <p>
+        "Winning percentages, from {@match_count.with_noun("match", "matches")} among {@shift_count.with_noun("verified shift", "verified shifts")}"
+      </p>
+    </hgroup>
+    <PeriodPicker restaurant={restaurant} month={edit @month}/>
+    if @here.is_leader {
+      <a class="button primary" href="/at/{restaurant}/shifts">"Enter a shift"</a>
+    }
+  </header>
+  if @overview.standings.is_empty() {
+    <p class="empty">
+      "There are no crews yet." <a href="/at/{restaurant}/team">"Set up the team"</a>
+    </p>
+  } else {
+    <Leaderboard standings={@overview.standings} own_crew_id={@here.crew?.id}/>
+  }
+  <div class="columns">
+    <LatestResults restaurant={restaurant} latest={@overview.latest}/>
+    <HowItWorks/>
+  </div>
+}
+
+view LatestResults(restaurant: Text, latest: List<ShiftResult>) {
+  <section class="wide">
+    <h2>"Latest shifts"</h2>
+    if latest.is_empty() {
+      <p class="empty">"Shifts appear here once they're verified."</p>
+    }
+    <ul class="list results">
+      for shift in latest {
+        <li>
+          <CrewMark crew={shift.crew}/>
+          <a class="two-lines" href={in_period("/at/{restaurant}/shifts/{shift.id}")}>
+            <strong>"{shift.crew.name} remade {shift.report.remakes().percent(2)}"</strong>
+            <small>{occasion(shift.report)}</small>
+          </a>
+          <RecordBar record={shift.record} empty="No rival yet"/>
+        </li>
+      }
+    </ul>
+  </section>
+}
+
+view HowItWorks() {
+  <section>
+    <h2>"How it works"</h2>
+    <ol class="how">
+      <li>
+        <strong>"Like plays like. "</strong>
+        "Each verified shift meets every other crew's shifts in its slot, such as Friday dinner."
+      </li>
+      <li>
+        <strong>"The lower share wins. "</strong>
+        "Remaking 8 orders of 400 beats remaking 3 of 100. Nothing is rounded, and an exact tie is half a win each."
+      </li>
+      <li>
+        <strong>"No rival, no result. "</strong>
+        "A shift that no other crew has matched is neither a win nor a loss."
+      </li>
+    </ol>
+  </section>
 }

@@ -1,0 +1,27 @@
+// The crews in order, on a menu board.
+import ../../src/scoreboard { Standing }
+import ./crew_parts { CrewMark }
+import ./record_parts { percentage, RecordBar }
+
+pub view Leaderboard(standings: List<Standing>, own_crew_id: Text?) {
+  <ol class="board" aria-label="Standings">
+    for standing in standings key standing.crew.id {
+      Standing { crew, place, record, shift_count } = standing
+      <li class.first={place == 1} class.own={own_crew_id == crew.id}>
+        <span class="place">
+          if place is some(number) { "{number}" } else { "–" }
+        </span>
+        <CrewMark crew={crew}/>
+        <span class="who">
+          <strong>{crew.name}</strong>
+          <small>
+            if own_crew_id == crew.id { <b>"Your crew"</b> " · " }
+            "{shift_count.with_noun("shift", "shifts")} · {record.matches().with_noun("match", "matches")}"
+          </small>
+        </span>
+        <RecordBar record={record} empty="No rival yet"/>
+        <span class="percentage">{percentage(record)}</span>
+      </li>
+    }
+  </ol>
+}

@@ -1,0 +1,81 @@
+import calls { Edit }
+import test_tabs { BrowserTab, css }
+import server/scenarios { becomes_true, kill, start }
+import ./cast { open_harbor, seen_by, worked }
+import ./main { play }
+import ./reviews
+import ./shifts
+import ./small_contest { best_dinner, play_small_contest }
+
+with scenarios, test_tabs
+
+fn percentages(tab: BrowserTab) -> List<Text> { tab.texts(css(".board .percentage")) }
+
+test "the standings show each crew's place, record and winning percentage" {
+  play(() => {
+    (harbor, _) = play_small_contest()
+    tab = harbor.ben.open_tab("/")
+    expect tab.is_visible("Winning percentages, from 6 matches among 7 verified shifts")
+    expect tab.texts(css(".board li")) == [
+      "1 Reds 3 shifts · 5 matches 3 won · 1 drawn · 1 lost 70.0%",
+      "2 Blues Your crew · 3 shifts · 4 matches 2 won · 1 drawn · 1 lost 62.5%",
+      "3 Greens 1 shift · 3 matches 0 won · 0 drawn · 3 lost 0.0%",
+      "– Golds 0 shifts · 0 matches No rival yet –",
+    ]
+    expect tab.attribute(css(".first .record-bar"), "viewBox") == "0 0 5 1"
+    expect tab.attribute(css(".first .win"), "width") == "3"
+    expect ["x", "width"].map(name => tab.attribute(css(".first .draw"), name) else "")
+      == ["3", "1"]
+
+    expect tab.texts(css(".results li"))[..3] == [
+      "Reds remade 2.00% Friday dinner, Feb 26, 2027 2 won · 0 drawn · 0 lost",
+      "Blues remade 0.00% Friday lunch, Feb 26, 2027 No rival yet",
+      "Blues remade 1.00% Tuesday lunch, Feb 23, 2027 1 won · 0 drawn · 0 lost",
+    ]
+  })
+}
+
+test "those who can see an unverified shift get the same standings, even after a restart" {
+  play(() => {
+    (harbor, _) = play_small_contest()
+    asking = Server.standings.overview(harbor.id, none)
+    as_a_rival_sees_it = harbor.ben.send(asking)
+    kill()
+    start([])
+    expect harbor.rae.send(asking) == as_a_rival_sees_it
+    expect harbor.mia.send(asking) == as_a_rival_sees_it
+  })
+}
+
+test "a month compares only its own shifts" {
+  play(() => {
+    tab = play_small_contest().0.rae.open_tab("/")
+    expect tab.texts(css(".period option")) == ["All time", "February 2027", "January 2027"]
+    tab.type("Period", "February 2027")
+    expect percentages(tab) == ["66.7%", "66.7%", "0.0%", "–"]
+    expect tab.texts(css(".board .place")) == ["1", "1", "3", "–"]
+    tab.type("Period", "January 2027")
+    expect percentages(tab) == ["–", "–", "–", "–"]
+  })
+}
+
+test "an edit takes a shift out of everyone's standings until it's verified again" {
+  play(() => {
+    (harbor, id) = play_small_contest()
+    tab = harbor.ben.open_tab("/")
+    worst_dinner = worked("2027-02-26", :dinner, 400, 80)
+    _ = harbor.rae.send(Server.shifts.update(id, Edit.of(best_dinner, worst_dinner)))
+    expect becomes_true(15s, () => percentages(tab) == ["83.3%", "50.0%", "0.0%", "–"])
+    harbor.mia.send(Server.reviews.verify(seen_by(harbor.mia, id)))
+    expect becomes_true(15s, () => percentages(tab) == ["87.5%", "33.3%", "30.0%", "–"])
+    expect tab.texts(css(".board strong")) == ["Blues", "Greens", "Reds", "Golds"]
+  })
+}
+
+test "a new restaurant's crews have no place and no percentage" {
+  play(() => {
+    tab = open_harbor().rae.open_tab("/")
+    expect percentages(tab) == ["–", "–"] and tab.count(css(".board .first")) == 0
+    expect tab.is_visible("Shifts appear here once they're verified.")
+  })
+}
