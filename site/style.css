@@ -14,6 +14,11 @@
 h1 { font-weight: 800; letter-spacing: -0.02em }
 dialog { width: 28rem }
 
+/* This link can be pressed anywhere on the positioned box that it's in. */
+.covering { color: inherit; text-decoration: none }
+.covering::after { content: ""; position: absolute; inset: 0 }
+.covering:hover { text-decoration: underline }
+
 .brand { display: flex; align-items: center; gap: 0.6rem; font-weight: 800; color: inherit; text-decoration: none }
 .logo { display: grid; place-items: center; width: 2rem; height: 2rem; border-radius: 0.6rem; background: var(--mustard) }
 .logo svg { color: var(--board) }
@@ -123,3 +128,15 @@ output { margin-inline-end: auto; font-weight: 600 }
   .board .percentage { font-size: 1.45rem }
   .board .record { grid-area: 2 / 2 / auto / -1 }
 }
+
+/* One crew */
+.score { display: flex; flex-wrap: wrap; align-items: center; justify-content: space-between; gap: 1.25rem 3rem; padding: 1.5rem }
+.board.score .percentage { color: var(--mustard); font-size: 3.5rem; line-height: 1.15; text-align: start }
+.score dl { display: flex; flex-wrap: wrap; gap: 1rem clamp(1.5rem, 4vw, 3rem) }
+.score dl > div { display: block }
+.score dt { color: #d6c3b2 }
+.score dd { margin: 0; font-size: 1.75rem; font-weight: 700 }
+.rivalries > li { position: relative; flex-wrap: wrap; gap: 0.6rem; padding: 1rem }
+.rivalries a { flex: 1; overflow-wrap: anywhere }
+.rivalries b { font-size: 1.2rem }
+.rivalries .record { width: 100% }

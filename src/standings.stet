@@ -1,7 +1,9 @@
 // Each crew's winning percentage.
 import time
 import server/backend { User }
+import ../share/records { Record }
 import ./access
+import ./crews { Crew }
 import ./scoreboard { Period, Scoreboard, ShiftResult, Standing }
 import ./state
 
@@ -21,6 +23,31 @@ export query overview(
     standings: board.standings(),
     latest: latest.map(((id, shift)) => board.result_of(id, shift)),
   }
+}
+
+// `record` is how the crew has done against this rival.
+pub data Rivalry { rival: Crew, record: Record }
+
+pub data CrewSheet { standing: Standing, rivalries: List<Rivalry>, shifts: List<ShiftResult> }
+
+export query crew_sheet(user: User, db: state.State, crew_id: Text, period: Period) -> CrewSheet {
+  viewer = access.viewer_for(db, user)
+  board = Scoreboard.load(db, viewer, access.crew(db, viewer, crew_id).restaurant_id, period)
+  own_shifts = board.shifts.filter(((_, shift)) => shift.crew_id == crew_id)
+
+  CrewSheet {
+    standing: board.standings().first_where(it => it.crew.id == crew_id)
+      else panic("every crew has a standing"),
+    rivalries: board.crews.filter_map(rival => rivalry(board, crew_id, rival)),
+    shifts: own_shifts.map(((id, shift)) => board.result_of(id, shift)),
+  }
+}
+
+// Gives none for crews that haven't met.
+fn rivalry(board: Scoreboard, crew_id: Str, rival: Crew) -> Rivalry? {
+  just_the_two = board.among(shift => shift.crew_id == crew_id or shift.crew_id == rival.id)
+  record = just_the_two.contest.crew_record(crew_id)
+  if record.matches() > 0 { Rivalry { rival, record } } else { none }
 }
 
 // Gives the months that have a verified shift, newest first.

@@ -1,7 +1,7 @@
 import calls { Edit }
 import test_tabs { BrowserTab, css }
 import server/scenarios { becomes_true, kill, start }
-import ./cast { open_harbor, seen_by, worked }
+import ./cast { open_harbor, seen_by, table_rows, worked }
 import ./main { play }
 import ./reviews
 import ./shifts
@@ -77,5 +77,36 @@ test "a new restaurant's crews have no place and no percentage" {
     tab = open_harbor().rae.open_tab("/")
     expect percentages(tab) == ["–", "–"] and tab.count(css(".board .first")) == 0
     expect tab.is_visible("Shifts appear here once they're verified.")
+  })
+}
+
+test "a crew's screen shows how its percentage adds up, by rival and by shift" {
+  play(() => {
+    tab = play_small_contest().0.rae.open_tab("/")
+    tab.click("Blues")
+    expect percentages(tab) == ["62.5%"]
+    expect tab.is_visible("2 wins and half of 1 draw, out of 4 matches")
+    expect tab.texts(css(".rivalries li")) == [
+      "Against Greens 100.0% 1 won · 0 drawn · 0 lost",
+      "Against Reds 50.0% 1 won · 1 drawn · 1 lost",
+    ]
+    expect table_rows(tab) == [
+      "Friday lunch Feb 26, 2027 | 50 | 0 | 0.00% | No rival yet",
+      "Tuesday lunch Feb 23, 2027 | 301 | 3 | 1.00% | 1 won · 0 drawn · 0 lost",
+      "Friday dinner Feb 19, 2027 | 100 | 3 | 3.00% | 1 won · 1 drawn · 1 lost",
+    ]
+  })
+}
+
+test "a crew's screen keeps the month, and says so if the crew has no matches" {
+  play(() => {
+    tab = play_small_contest().0.rae.open_tab("/")
+    tab.type("Period", "February 2027")
+    tab.click("Reds")
+    expect tab.texts(css(".score dd")) == ["1", "2", "0", "1"] and table_rows(tab).size == 2
+    tab.back()
+    tab.click("Golds")
+    expect tab.texts(css(".score dd")) == ["–", "0", "0", "0"]
+    expect tab.is_visible("It takes a rival in the same slot to play a match.")
   })
 }

@@ -1,9 +1,10 @@
 // The crews in order, on a menu board.
 import ../../src/scoreboard { Standing }
 import ./crew_parts { CrewMark }
+import ./periods { in_period }
 import ./record_parts { percentage, RecordBar }
 
-pub view Leaderboard(standings: List<Standing>, own_crew_id: Text?) {
+pub view Leaderboard(restaurant: Text, standings: List<Standing>, own_crew_id: Text?) {
   <ol class="board" aria-label="Standings">
     for standing in standings key standing.crew.id {
       Standing { crew, place, record, shift_count } = standing
@@ -13,13 +14,15 @@ pub view Leaderboard(standings: List<Standing>, own_crew_id: Text?) {
         </span>
         <CrewMark crew={crew}/>
         <span class="who">
-          <strong>{crew.name}</strong>
+          <a class="covering" href={in_period("/at/{restaurant}/crews/{crew.id}")}>
+            <strong>{crew.name}</strong>
+          </a>
           <small>
             if own_crew_id == crew.id { <b>"Your crew"</b> " · " }
             "{shift_count.with_noun("shift", "shifts")} · {record.matches().with_noun("match", "matches")}"
           </small>
         </span>
-        <RecordBar record={record} empty="No rival yet"/>
+        <RecordBar record={record}/>
         <span class="percentage">{percentage(record)}</span>
       </li>
     }

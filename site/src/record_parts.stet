@@ -7,11 +7,11 @@ pub fn tally(record: Record) -> Text {
   "{record.wins.with_commas()} won · {record.draws.with_commas()} drawn · {record.losses.with_commas()} lost"
 }
 
-// The tally, over a bar that's divided in the same proportions. `empty` is for no matches.
-pub view RecordBar(record: Record, empty: Str) {
+// The tally, over a bar that's divided in the same proportions.
+pub view RecordBar(record: Record) {
   <span class="record">
     if record.matches() == 0 {
-      <small>{empty}</small>
+      <small>"No rival yet"</small>
     } else {
       <small>{tally(record)}</small>
       <svg

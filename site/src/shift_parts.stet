@@ -2,6 +2,7 @@
 import locale
 import ../../share/reports { Report }
 import ../../src/shift_lists { ListedShift, Status }
+import ./periods { in_period }
 
 pub table status_label(status: Status) -> Str {
   :waiting   => "Waiting"
@@ -21,7 +22,11 @@ pub view StatusBadge(status: Status) {
 
 // In a table, this link covers its whole row.
 pub view ShiftLink(restaurant: Str, id: Str, report: Report) {
-  <a class="row-link two-lines" href="/at/{restaurant}/shifts/{id}" aria-label={occasion(report)}>
+  <a
+    class="row-link two-lines"
+    href={in_period("/at/{restaurant}/shifts/{id}")}
+    aria-label={occasion(report)}
+  >
     <strong>{report.slot().label()}</strong>
     <small>{locale.date(report.date)}</small>
   </a>

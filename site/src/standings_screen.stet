@@ -38,7 +38,11 @@ view StandingsScreen(
       "There are no crews yet." <a href="/at/{restaurant}/team">"Set up the team"</a>
     </p>
   } else {
-    <Leaderboard standings={@overview.standings} own_crew_id={@here.crew?.id}/>
+    <Leaderboard
+      restaurant={restaurant}
+      standings={@overview.standings}
+      own_crew_id={@here.crew?.id}
+    />
   }
   <div class="columns">
     <LatestResults restaurant={restaurant} latest={@overview.latest}/>
@@ -60,7 +64,7 @@ view LatestResults(restaurant: Text, latest: List<ShiftResult>) {
             <strong>"{shift.crew.name} remade {shift.report.remakes().percent(2)}"</strong>
             <small>{occasion(shift.report)}</small>
           </a>
-          <RecordBar record={shift.record} empty="No rival yet"/>
+          <RecordBar record={shift.record}/>
         </li>
       }
     </ul>
