@@ -18,6 +18,16 @@ pub fn Share.percent(self, decimals: Int = 1) -> Text {
   "{digits / one}.{"{digits % one}".pad_start(places, '0')}%"
 }
 
+// Gives two decimals, or as many more as it takes for different shares to look different.
+pub fn decimals_to_tell_apart(a: Share, b: Share) -> Int {
+  var decimals = 2
+  while (a.is_below(b) or b.is_below(a)) and a.rounded(decimals) == b.rounded(decimals) {
+    decimals += 1
+  }
+
+  decimals
+}
+
 // Gives the percentage in units of its last decimal, so 4.5% to two decimals is 450.
 fn Share.rounded(self, decimals: Int) -> i128 {
   (i128(@part) * 200 * unit(decimals) + @whole) / (i128(@whole) * 2)
@@ -32,3 +42,7 @@ expect Share { part: 0, whole: 7 }.percent() == "0.0%"
 expect Share { part: 7, whole: 7 }.percent() == "100.0%"
 expect Share { part: 1, whole: 5_000 }.percent() == "0.02%"
 expect Share { part: 4_999, whole: 5_000 }.percent() == "99.98%"
+expect decimals_to_tell_apart(Share { part: 1, whole: 3 }, Share { part: 2, whole: 6 }) == 2
+
+expect decimals_to_tell_apart(Share { part: 1, whole: 99_999 }, Share { part: 1, whole: 99_998 })
+  == 8

@@ -140,3 +140,8 @@ output { margin-inline-end: auto; font-weight: 600 }
 .rivalries a { flex: 1; overflow-wrap: anywhere }
 .rivalries b { font-size: 1.2rem }
 .rivalries .record { width: 100% }
+
+/* One side of a match */
+.side-share { display: inline-grid; gap: 0.3rem; width: 13rem; max-width: 100%; text-align: start }
+.side-share small { margin-inline-start: 0.3rem; color: var(--muted-foreground) }
+.side-share svg { width: 100%; height: 0.45rem; border-radius: 1rem; background: var(--secondary); fill: var(--crew) }

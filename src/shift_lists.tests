@@ -29,7 +29,7 @@ test "a leader enters a shift, corrects it and removes it" {
     tab.click("Edit")
     tab.type("Orders served", "1200")
     tab.click("Save")
-    expect tab.texts(css(".stats dd")) == ["1,200", "9", "0.75%"]
+    expect tab.texts(css(".stats dd")) == ["1,200", "9", "0.75%", "–", "0 won · 0 drawn · 0 lost"]
     tab.click("Remove")
     tab.click("Remove it")
     expect tab.is_visible("No shifts have been entered yet.")

@@ -1,14 +1,24 @@
-// One shift.
+// One shift, and the matches that it has played.
 import locale
 import router
-import ../../src/shift_lists
+import ../../src/matches { Match }
+import ../../src/scoreboard { Period }
+import ../../src/shift_lists { ListedShift }
 import ./crew_parts { CrewName }
+import ./match_table { MatchTable }
+import ./periods { month_name, PeriodPicker }
+import ./record_parts { percentage, tally }
 import ./restaurant_layout { RestaurantLayout }
 import ./shift_buttons { ShiftButtons }
 import ./shift_parts { ShiftNotices, StatusBadge }
 
-view ShiftScreen(restaurant: Text, id: Text) at "/at/{restaurant}/shifts/{id}" in RestaurantLayout {
+view ShiftScreen(
+  restaurant: Text,
+  id: Text,
+  edit month: Period = none,
+) at "/at/{restaurant}/shifts/{id}" in RestaurantLayout {
   live listed = await Server.shift_lists.one(id)
+  live results = await Server.matches.of_shift(id, @month)
   live report = @listed.shift.report
 
   <title>"{@listed.crew.name}, {@report.slot().label()}"</title>
@@ -28,5 +38,40 @@ view ShiftScreen(restaurant: Text, id: Text) at "/at/{restaurant}/shifts/{id}" i
     <div><dt>"Served"</dt><dd>{@report.served.with_commas()}</dd></div>
     <div><dt>"Remade"</dt><dd>{@report.remade.with_commas()}</dd></div>
     <div><dt>"Share remade"</dt><dd>{@report.remakes().percent(2)}</dd></div>
+    <div>
+      <dt>"Winning percentage"</dt>
+      <dd>{percentage(@results.record)}</dd>
+      <dd>{tally(@results.record)}</dd>
+    </div>
   </dl>
+  <MatchSection
+    restaurant={restaurant}
+    listed={@listed}
+    played={@results.played}
+    month={edit @month}
+  />
+}
+
+view MatchSection(restaurant: Text, listed: ListedShift, played: List<Match>, edit month: Period) {
+  live report = listed.shift.report
+
+  <section>
+    <header>
+      <hgroup>
+        <h2>"Matches"</h2><p>"The lower share of remakes wins, however close it is."</p>
+      </hgroup>
+      <PeriodPicker restaurant={restaurant} month={edit @month}/>
+    </header>
+    if listed.shift.status is not :verified {
+      <p class="empty">"This shift plays no matches until a manager verifies it."</p>
+    } else if @month is some(month) and month != @report.date.year_month() {
+      <p class="empty">"This shift wasn't worked in {month_name(month)}."</p>
+    } else if played.is_empty() {
+      <p class="empty">
+        "No other crew has a verified {@report.slot().label()} to compare, so this is neither a win nor a loss."
+      </p>
+    } else {
+      <MatchTable restaurant={restaurant} crew={listed.crew} ours={@report} played={played}/>
+    }
+  </section>
 }
