@@ -20,6 +20,10 @@ pub table Daypart | label: Str {
 
 pub data Slot { weekday: Weekday, daypart: Daypart }
 
+pub fn all() -> List<Slot> {
+  Weekday.all.flat_map(weekday => Daypart.all.map(daypart => Slot { weekday, daypart }))
+}
+
 // The weekday comes from the date, so nobody can enter a quiet Tuesday as a Friday.
 pub fn Slot.on(date: time.Date, daypart: Daypart) -> Slot {
   Slot { weekday: Weekday.all[date.weekday() - 1], daypart }

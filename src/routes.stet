@@ -13,6 +13,7 @@ import ./shift_lists
 import ./shifts
 import ./standings
 import ./state { database }
+import ./week
 
 // To keep one user from filling the server, add `calls_per_tenant` (`stet doc OVERLOAD`).
 pub fn config() -> http.Config {
@@ -33,6 +34,7 @@ pub fn add(edit router: backend.Router) {
   shift_lists.add_routes(edit router)
   shifts.add_routes(edit router)
   standings.add_routes(edit router)
+  week.add_routes(edit router)
   backend.add_sign_out(edit router, database)
   router.background(() => account_mail.send_links(database))
 }

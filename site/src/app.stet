@@ -10,9 +10,11 @@ import ./reset_screens
 import ./restaurants_screen
 import ./shift_screen
 import ./sign_in { Welcome }
+import ./slot_screen
 import ./standings_screen
 import ./team_screen
 import ./verify_screen
+import ./week_screen
 
 // The page's settings, which an ordinary app leaves as they are.
 const config = site.Config {}
