@@ -24,6 +24,7 @@ The brief is silent on these. Each says what the app does for now.
 10. A leader can't make a bad result vanish. Once a shift has been verified, only a manager can remove it, even after an edit.
 11. A crew has one shift for each date and part of the day, so nothing is counted twice.
 12. A shift has at least one order served, no more remade than served, and a date that has begun at its restaurant.
+13. Each change to a shift is recorded, with who made it, for as long as the shift is kept.
 
 ### Who may see and do what
 | Who | Sees | Does |
@@ -34,8 +35,8 @@ The brief is silent on these. Each says what the app does for now.
 | A manager | All of their restaurant's shifts, and its people's email addresses | Verifies, sends back and removes its shifts. Runs its crews, and invites, moves and disables their members and leaders |
 | An admin | What a manager does, at every restaurant | What a manager does, at every restaurant. Adds restaurants, managers and admins |
 
-13. Nobody but an admin sees anything of another restaurant.
-14. A rival crew never sees a shift that isn't verified, a manager's note, or a shift's history.
+14. Nobody but an admin sees anything of another restaurant.
+15. A rival crew never sees a shift that isn't verified, a manager's note, or a shift's history.
 
 ## Other rules
 - A late night belongs to the date on which it began.

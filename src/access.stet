@@ -6,7 +6,7 @@ import calls
 import server/backend { Tx, User }
 import server/private_rows { Private }
 import ../share/roles { Role }
-import ./state { Crew, Posting, Restaurant, Shift, State }
+import ./state { Crew, Posting, Restaurant, Shift, State, Version }
 
 // Who is asking. Only this module can make one, so nobody can ask as someone else.
 pub check Viewer { pub readonly id: Text, rank: Int, posting: Posting? }

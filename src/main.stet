@@ -17,9 +17,10 @@ import ./people
 import ./routes
 import ./state { database }
 
-// Nothing else can look inside a saved shift.
+// Nothing else can look inside a saved shift, or its history.
 claim never uses private_rows.read_as except [
   access.read_shift,
+  access.read_version,
   state.State.rules,
   state.State.invariants,
 ]

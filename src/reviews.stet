@@ -32,12 +32,12 @@ export mutation verify(edit db: State, edit tx: Tx, seen: Seen<Shift>) {
   saved = access.shift_to_change(db, tx, id, :verify)
   seen.check_unchanged(shift_lists.shown(id, saved))
   verified = state.Shift { ..saved, status: :verified(tx.user_id), last_verified: saved.report }
-  db.shifts.put(id, verified.stored())
+  db.save_shift(tx, id, verified)
 }
 
 export mutation send_back(edit db: State, edit tx: Tx, seen: Seen<Shift>, note: Note) {
   id = seen.value.id
   saved = access.shift_to_change(db, tx, id, :send_back)
   seen.check_unchanged(shift_lists.shown(id, saved))
-  db.shifts.put(id, state.Shift { ..saved, status: :sent_back(note) }.stored())
+  db.save_shift(tx, id, state.Shift { ..saved, status: :sent_back(note) })
 }

@@ -4,6 +4,7 @@ import server/http
 import ./account
 import ./account_mail
 import ./crews
+import ./history
 import ./matches
 import ./people
 import ./reset
@@ -26,6 +27,7 @@ pub fn config() -> http.Config {
 pub fn add(edit router: backend.Router) {
   account.add_routes(edit router)
   crews.add_routes(edit router)
+  history.add_routes(edit router)
   matches.add_routes(edit router)
   people.add_routes(edit router)
   reset.add_routes(edit router)

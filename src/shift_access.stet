@@ -44,6 +44,23 @@ fn readable(viewer: Viewer, rows: [(Text, Private<Shift>)]) -> List<(Text, Shift
   rows.filter_map(((id, stored)) => some((id, try read_shift(viewer, stored))))
 }
 
+pub fn versions(db: State, viewer: Viewer, shift_id: Str) -> List<Version> {
+  found = visible_shift(db, viewer, shift_id)
+  db.history.all()
+    .under(shift_id)
+    .values()
+    .filter_map(stored => read_version(viewer, found, stored))
+}
+
+pub fn read_version(viewer: Viewer, of_shift: Shift, stored: Private<Version>) -> Version? {
+  claim if result is not none {
+    viewer.is_close_to(of_shift) and stored.owner == of_shift.restaurant_id
+  }
+
+  if not viewer.is_close_to(of_shift) { return none }
+  stored.read(private_rows.read_as(of_shift.restaurant_id))
+}
+
 // Gives the crew that the viewer may enter shifts for.
 pub fn Viewer.led_crew_id(self) -> Text? {
   if @rank == Role.leader.rank() { @crew_id() } else { none }

@@ -86,3 +86,13 @@ pub fn shifts_are_of_real_crews(before: State, after: State) -> Bool {
       or after.crews.get(shift.crew_id)?.restaurant_id == shift.restaurant_id
   })
 }
+
+pub fn history_is_kept(before: State, after: State) -> Bool {
+  is_recorded = after.shifts.all_changes(before.shifts, (id, _, now) => {
+    now is none or after.history.count_under(id) > before.history.count_under(id)
+  })
+
+  is_recorded and after.history.all_changes(before.history, ((shift_id, _), was, _) => {
+    was is none or not after.shifts.has(shift_id)
+  })
+}

@@ -25,7 +25,7 @@ fn who_may(was: Shift?, now: Shift?) -> List<Actor> {
 
 fn set_shift(edit db: State, value: Shift?) {
   shift = value else return db.shifts.remove("1")
-  db.shifts.put("1", Private(shift.restaurant_id, shift))
+  db.save_shift(saved_state.fake_tx("someone", Moment.epoch()), "1", shift)
 }
 
 test "only a crew's leader enters its figures, and in their own name" {
@@ -75,4 +75,11 @@ test "a crew that has a shift isn't removed" {
   var before = sample_state()
   set_shift(edit before, Shift { ..waiting, crew_id: "spare" })
   expect not is_allowed(before, :manager, db => db.crews.remove("spare"))
+}
+
+test "each change to a shift stays in its history" {
+  var before = sample_state()
+  set_shift(edit before, waiting)
+  expect not is_allowed(before, :manager, db => db.shifts.put("1", verified.stored()))
+  expect not is_allowed(before, :admin, db => db.history.remove(("1", 0)))
 }

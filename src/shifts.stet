@@ -11,9 +11,10 @@ import ./state { Shift, State }
 export mutation add(edit db: State, edit tx: Tx, crew_id: Text, report: Report) -> Text {
   crew = access.crew_to_report_for(db, access.writer_for(db, tx), crew_id)
   id = tx.new_id()
+  if db.shifts.has(id) { panic("a new id is never in use") }
   shift = Shift { restaurant_id: crew.restaurant_id, crew_id, report, entered_by: tx.user_id }
   check_was_worked_once(db, tx, id, shift)
-  db.shifts.insert(id, shift.stored())
+  db.save_shift(tx, id, shift)
   id
 }
 
@@ -23,10 +24,10 @@ export mutation update(edit db: State, edit tx: Tx, id: Text, change: Edit<Repor
   if report != saved.report {
     edited = Shift { ..saved, report, entered_by: tx.user_id, status: :waiting }
     check_was_worked_once(db, tx, id, edited)
-    db.shifts.put(id, edited.stored())
+    db.save_shift(tx, id, edited)
   } else if saved.status is :sent_back(_) {
     // The leader stands by their figures, so the manager is asked to look again.
-    db.shifts.put(id, Shift { ..saved, status: :waiting }.stored())
+    db.save_shift(tx, id, Shift { ..saved, status: :waiting })
   }
 
   report
@@ -37,6 +38,7 @@ export mutation remove(edit db: State, edit tx: Tx, seen: Seen<shift_lists.Shift
   saved = access.shift_to_change(db, tx, id, :remove)
   seen.check_unchanged(shift_lists.shown(id, saved))
   db.shifts.remove(id)
+  _ = db.history.remove_range(:under(id))
 }
 
 fn check_was_worked_once(db: State, tx: Tx, id: Str, shift: Shift) {

@@ -95,6 +95,9 @@ pub ShiftIndexes is store.Indexes<Text, Private<Shift>> {
   }
 }
 
+// A shift as one change left it.
+pub data Version { saved_at: Moment, saved_by: Text, report: Report, status: Status }
+
 pub type State {
   // By user id. Show these to others, and not email addresses.
   pub names: store.Table<Text, UserName> = store.Table(),
@@ -104,9 +107,24 @@ pub type State {
   pub postings: store.Table<Text, Posting, store.InMemory, PostingIndexes> = store.Table(),
   // Each is owned by its restaurant.
   pub shifts: store.Table<Text, Private<Shift>, store.InMemory, ShiftIndexes> = store.Table(),
+  // By shift id, and then counting from 0.
+  pub history: store.Table<(Text, Int), Private<Version>> = store.Table(),
 }
 
 pub State is store.Tables
+
+pub fn State.save_shift(edit self, tx: saved_state.Tx, shift_id: Str, shift: Shift) {
+  @shifts.put(shift_id, shift.stored())
+  version = Version {
+    saved_at: tx.now,
+    saved_by: tx.user_id,
+    report: shift.report,
+    status: shift.status,
+  }
+
+  number = @history.count_under(shift_id)
+  @history.insert((shift_id, number), Private(shift.restaurant_id, version))
+}
 
 pub const database = saved_state.Database<State>.new()
 
@@ -130,7 +148,7 @@ pub State is saved_state.Stored {
   // saved. Each `proved require` has `stet prove` show that no mutation can break its rule.
   fn rules(before: State, after: State, edit tx: saved_state.Tx) {
     // A new table won't compile until it's listed here, as a reminder to give it a rule.
-    State { names: _, restaurants: _, crews: _, postings: _, shifts: _ } = after
+    State { names: _, restaurants: _, crews: _, postings: _, shifts: _, history: _ } = after
 
     names_hold = rules.only_managers_name_others(before, after, tx)
     tx.guard_rule("only a manager sets someone else's name", names_hold)
@@ -170,6 +188,9 @@ pub State is saved_state.Stored {
     dates_hold = shift_rules.dates_have_begun(before, after, tx)
     kept_dates = tx.keeps_rule("a shift's date has begun", dates_hold)
     proved require kept_dates
+
+    history_holds = shift_rules.history_is_kept(before, after)
+    tx.guard_rule("each change to a shift stays in its history", history_holds)
   }
 
   // These are proved too, and a release also tests them on the rows that it starts with.

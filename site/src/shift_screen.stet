@@ -1,6 +1,7 @@
 // One shift, and the matches that it has played.
 import locale
 import router
+import ../../src/history
 import ../../src/matches { Match }
 import ../../src/scoreboard { Period }
 import ../../src/shift_lists { ListedShift }
@@ -10,6 +11,7 @@ import ./periods { month_name, PeriodPicker }
 import ./record_parts { percentage, tally }
 import ./restaurant_layout { RestaurantLayout }
 import ./shift_buttons { ShiftButtons }
+import ./shift_history { ShiftHistory }
 import ./shift_parts { ShiftNotices, StatusBadge }
 
 view ShiftScreen(
@@ -19,6 +21,7 @@ view ShiftScreen(
 ) at "/at/{restaurant}/shifts/{id}" in RestaurantLayout {
   live listed = await Server.shift_lists.one(id)
   live results = await Server.matches.of_shift(id, @month)
+  live steps = await Server.history.of_shift(id)
   live report = @listed.shift.report
 
   <title>"{@listed.crew.name}, {@report.slot().label()}"</title>
@@ -50,6 +53,7 @@ view ShiftScreen(
     played={@results.played}
     month={edit @month}
   />
+  if not @steps.is_empty() { <ShiftHistory steps={@steps}/> }
 }
 
 view MatchSection(restaurant: Text, listed: ListedShift, played: List<Match>, edit month: Period) {

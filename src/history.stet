@@ -1,0 +1,32 @@
+// Who did what to a shift, and when.
+import server/backend { User }
+import ../share/reports { Report }
+import ./access
+import ./account
+import ./state { State }
+
+pub type Deed = entered | edited | resubmitted | sent_back(note: Text) | verified
+
+pub data Step { at: Moment, person: Text, deed: Deed, report: Report }
+
+// Gives the oldest step first. A rival crew gets none of them.
+export query of_shift(user: User, db: State, id: Text) -> List<Step> {
+  var steps = List<Step>()
+  for version in access.versions(db, access.viewer_for(db, user), id) {
+    deed: Deed = match (version.status, steps.last()) {
+      (:verified(_), _) => :verified
+      (:sent_back(note), _) => :sent_back(note)
+      (:waiting, none) => :entered
+      (:waiting, some(previous)) => if previous.report == version.report {
+        :resubmitted
+      } else {
+        :edited
+      }
+    }
+
+    person = account.name_of(db, version.saved_by)
+    steps.push(Step { at: version.saved_at, person, deed, report: version.report })
+  }
+
+  steps
+}

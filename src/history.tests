@@ -1,0 +1,33 @@
+import calls { Edit }
+import test_tabs { css }
+import server/scenarios
+import ./cast { last_friday, open_harbor, seen_by, worked }
+import ./main { play }
+import ./reviews
+import ./shifts
+
+test "a crew sees who did what to its shift, and a rival doesn't" with scenarios, test_tabs {
+  play(() => {
+    harbor = open_harbor()
+    (first, second) = (worked(last_friday, :dinner, 200, 1), worked(last_friday, :late, 200, 9))
+    id = harbor.work(harbor.rae, harbor.reds, first)
+    harbor.mia.send(Server.reviews.send_back(seen_by(harbor.mia, id), "I misread it."))
+    _ = harbor.rae.send(Server.shifts.update(id, Edit.of(first, first)))
+    _ = harbor.rae.send(Server.shifts.update(id, Edit.of(first, second)))
+    harbor.mia.send(Server.reviews.verify(seen_by(harbor.mia, id)))
+
+    address = "/at/{harbor.id}/shifts/{id}"
+    expect harbor.rae.open_tab(address).texts(css(".history div")) == [
+      "Rae entered 1 of 200 remade, at Friday dinner, Feb 26, 2027.",
+      "Mia verified it.",
+      "Mia sent it back: “I misread it.”",
+      "Rae stood by the figures.",
+      "Rae changed it to 9 of 200 remade, at Friday late night, Feb 26, 2027.",
+      "Mia verified it.",
+    ]
+
+    rival = harbor.ben.open_tab(address)
+    expect rival.is_visible("Verified") and not rival.is_visible("History")
+    expect harbor.ben.send(Server.history.of_shift(id)).is_empty()
+  })
+}
