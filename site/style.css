@@ -20,7 +20,7 @@ dialog { width: 28rem }
 .covering:hover { text-decoration: underline }
 
 .brand { display: flex; align-items: center; gap: 0.6rem; font-weight: 800; color: inherit; text-decoration: none }
-.logo { display: grid; place-items: center; width: 2rem; height: 2rem; border-radius: 0.6rem; background: var(--mustard) }
+.logo { display: grid; flex: none; place-items: center; width: 2rem; height: 2rem; border-radius: 0.6rem; background: var(--mustard) }
 .logo svg { color: var(--board) }
 .shell:not(.side) .account { margin-inline-start: auto }
 
@@ -29,6 +29,7 @@ dialog { width: 28rem }
 .welcome > section { display: grid; align-content: center; gap: 1.25rem; padding: clamp(1.5rem, 5vw, 4.5rem) }
 .welcome .muted { text-align: center }
 .pitch { background: var(--board); color: var(--on-board) }
+.pitch > * { margin: 0 }
 .pitch h1 { font-size: clamp(2rem, 4.5vw, 3.5rem); line-height: 1.05; color: var(--mustard) }
 .pitch p { max-width: 30rem; font-size: 1.1rem }
 .sign-in { width: 100%; max-width: 24rem; margin-inline: auto }
@@ -39,13 +40,9 @@ dialog { width: 28rem }
 .sign-in-again::backdrop { background: var(--background) }
 
 /* The frame */
-.masthead { display: grid; gap: 0.35rem; min-width: 0 }
-.masthead p { color: var(--muted-foreground); font-size: 0.85rem; overflow-wrap: anywhere }
-.shell nav a { position: relative }
-.to-do {
-  margin-inline-start: auto; min-width: 1.4rem; padding: 0 0.4rem; border-radius: 1rem; text-align: center;
-  background: var(--mustard); color: var(--board); font-size: 0.8rem; font-weight: 700; line-height: 1.4rem;
-}
+.brand small { overflow: hidden; font-size: 0.8rem; text-overflow: ellipsis; white-space: nowrap }
+.shell.side .brand { height: auto; margin-block: 0.4rem }
+.to-do { background: var(--mustard); color: var(--board); font-weight: 700 }
 
 /* Crews */
 .color-tomato { --crew: #cf3a22 }
@@ -78,12 +75,13 @@ td dialog { text-align: start; white-space: normal }
 .report-fields { display: grid; grid-template-columns: repeat(2, minmax(0, 1fr)); gap: 1rem }
 @media (min-width: 64rem) { .new-shift .report-fields { grid-template-columns: repeat(4, minmax(0, 1fr)) } }
 .new-shift { max-width: none; border-top: 4px solid var(--mustard) }
-.new-shift footer { align-items: center }
+.new-shift footer { align-items: center; margin: 0; padding: 0; border: 0 }
 output { margin-inline-end: auto; font-weight: 600 }
 
 /* A shift that's waiting looks like a kitchen ticket. */
 .tickets { display: grid; grid-template-columns: repeat(auto-fill, minmax(min(23rem, 100%), 1fr)); gap: 1rem; padding: 0 }
 .ticket { display: flex; flex-direction: column; gap: 0.85rem; margin: 0 }
+.ticket > * { margin-block: 0 }
 .ticket > header { display: flex; align-items: start; justify-content: space-between; gap: 1rem }
 .ticket > header a { color: inherit; text-decoration: none }
 .ticket > dl { display: grid; grid-template-columns: repeat(3, 1fr); padding-block: 0.75rem; border-block: 2px dashed var(--border) }
@@ -91,7 +89,7 @@ output { margin-inline-end: auto; font-weight: 600 }
 .ticket dt { color: var(--muted-foreground); font-size: 0.85rem }
 .ticket dd { margin: 0; font-size: 1.5rem; font-weight: 700; font-variant-numeric: tabular-nums }
 .ticket .shift-buttons { justify-content: end; margin-top: auto }
-.alert { overflow-wrap: anywhere }
+.alert { max-width: none; overflow-wrap: anywhere }
 
 /* Records */
 .period { width: auto }
@@ -103,6 +101,7 @@ output { margin-inline-end: auto; font-weight: 600 }
 .results > li { flex-wrap: wrap }
 .results a { flex: 1 1 11rem; color: inherit; text-decoration: none }
 .results a:hover strong { text-decoration: underline }
+.explainer { min-width: min(18rem, 100%) }
 .how { display: grid; gap: 0.9rem; padding-inline-start: 1.25rem; color: var(--muted-foreground) }
 .how strong, .how ::marker { color: var(--foreground); font-weight: 700 }
 
@@ -131,6 +130,7 @@ output { margin-inline-end: auto; font-weight: 600 }
 
 /* One crew */
 .score { display: flex; flex-wrap: wrap; align-items: center; justify-content: space-between; gap: 1.25rem 3rem; padding: 1.5rem }
+.score p { margin: 0 }
 .board.score .percentage { color: var(--mustard); font-size: 3.5rem; line-height: 1.15; text-align: start }
 .score dl { display: flex; flex-wrap: wrap; gap: 1rem clamp(1.5rem, 4vw, 3rem) }
 .score dl > div { display: block }
@@ -142,6 +142,11 @@ output { margin-inline-end: auto; font-weight: 600 }
 .rivalries .record { width: 100% }
 
 /* One side of a match */
-.side-share { display: inline-grid; gap: 0.3rem; width: 13rem; max-width: 100%; text-align: start }
-.side-share small { margin-inline-start: 0.3rem; color: var(--muted-foreground) }
+.side-share { display: inline-grid; gap: 0.3rem; width: min(13rem, 40vw); max-width: 100%; text-align: start }
+.side-share small { display: inline; margin-inline-start: 0.3rem; color: var(--muted-foreground) }
 .side-share svg { width: 100%; height: 0.45rem; border-radius: 1rem; background: var(--secondary); fill: var(--crew) }
+
+/* The admin's list */
+.restaurants { display: grid; gap: 0.75rem; padding: 0 }
+.restaurants > li { position: relative; display: flex; align-items: center; gap: 0.85rem; margin: 0 }
+.restaurants > li > button { position: relative; margin-inline-start: auto }

@@ -36,10 +36,10 @@ test "a manager invites someone, moves them, and disables them" with scenarios, 
     office.type("Their role", "Shift leader")
     office.type("Their crew", "Blues")
     office.click("Save")
-    expect office.texts(css("td strong")) == ["Ann", "Ben", "Rae", "Mia"]
+    expect office.texts(css("td strong")) == ["Ann", "Ben", "Mia", "Rae"]
     expect office.texts(css("td:nth-child(2)"))
-      == ["Shift leader", "Shift leader", "Shift leader", "Manager"]
-    expect office.texts(css("td:nth-child(3)")) == ["Blues", "Blues", "Reds", ""]
+      == ["Shift leader", "Shift leader", "Manager", "Shift leader"]
+    expect office.texts(css("td:nth-child(3)")) == ["Blues", "Blues", "", "Reds"]
     expect not office.is_visible("Change Mia")
 
     office.click("Change Ann")
@@ -60,7 +60,7 @@ test "an invitation can be sent again, or withdrawn" with scenarios, test_tabs {
     expect office.is_visible("A new link is on its way to ann@example.com.")
     office.click("Change Ann")
     office.click("Withdraw invitation")
-    expect office.texts(css("td strong")) == ["Ben", "Rae", "Mia"]
+    expect office.texts(css("td strong")) == ["Ben", "Mia", "Rae"]
   })
 }
 

@@ -15,6 +15,6 @@ pub view CrewMark(crew: Crew) {
 }
 
 fn initial(name: Str) -> Text {
-  for letter in name.trim().chars { return "{letter}" }
+  for letter in (name.strip_prefix("The ") else name).trim().chars { return "{letter}" }
   ""
 }

@@ -42,16 +42,23 @@ pub view AccountLayout(children: view()) in Layout {
   </div>
 }
 
-pub view Brand() {
-  <a class="brand" href="/"><span class="logo"><Icon name={icons.scale}/></span>"Like for Like"</a>
+pub view Brand(caption: Str = "") {
+  <a class="brand" href="/">
+    <span class="logo"><Icon name={icons.scale}/></span>
+    <span class="two-lines">
+      "Like for Like"
+      if not caption.is_empty() { <small>{caption}</small> }
+    </span>
+  </a>
 }
 
-pub view AccountMenu(name: Str) {
+pub view AccountMenu(name: Str, may_switch: Bool = false) {
   <div class="row account">
     <menus.Menu class="ghost" aria-label="Account menu">
       view label() {
         <Avatar name={name}/> <span class="wide-only">{name}</span>
       }
+      if may_switch { <menus.MenuLink href="/">"All restaurants"</menus.MenuLink> }
       <menus.MenuLink href="/account">"Change password"</menus.MenuLink>
       <menus.MenuItem on.click={Server.sign_out("/")}>"Sign out"</menus.MenuItem>
     </menus.Menu>

@@ -16,8 +16,7 @@ pub view PeopleList(restaurant: Text, roster: Roster) {
     data_table.column("crew_name", "Crew"),
     data_table.actions_column("Actions"),
   ]
-  live table =
-    data_table.table(roster.people, person => person.id, @columns, default_sort: "crew_name,name")
+  live table = data_table.table(roster.people, person => person.id, @columns, default_sort: "name")
 
   <section class="stack">
     <header class="row">

@@ -15,13 +15,7 @@ pub view RestaurantLayout(restaurant: Text, children: view()) at "/at/{restauran
 
   <div class="shell side">
     <header>
-      <div class="masthead">
-        <Brand/>
-        <p>
-          {@here.name}
-          if @here.is_admin { " · " <a href="/">"Switch"</a> }
-        </p>
-      </div>
+      <Brand caption={@here.name}/>
       <nav>
         <NavLink href="/at/{restaurant}" sections={["", "crews"]}>
           <Icon name={icons.trophy}/>"Standings"
@@ -43,7 +37,7 @@ pub view RestaurantLayout(restaurant: Text, children: view()) at "/at/{restauran
           </NavLink>
         }
       </nav>
-      <AccountMenu name={@name}/>
+      <AccountMenu name={@name} may_switch={@here.is_admin}/>
     </header>
     <main class="flow">children()</main>
   </div>
@@ -60,6 +54,6 @@ view NavLink(sections: [Str], children: view(), ...a) {
 
 view ToDoCount(count: Int) {
   if count > 0 {
-    <span class="to-do">"{count}"<span class="sr-only">" to do"</span></span>
+    <span class="badge to-do">"{count}"<span class="sr-only">" to do"</span></span>
   }
 }

@@ -41,7 +41,7 @@ view RestaurantList(listed: List<ListedRestaurant>) {
   if listed.is_empty() {
     <p class="empty">"Add your first restaurant. Then name its crews, and invite their leaders."</p>
   }
-  <ul class="list">
+  <ul class="restaurants">
     for restaurant in listed { <RestaurantRow restaurant={restaurant}/> }
   </ul>
   if @is_adding { <NewRestaurant on.close={@is_adding = false}/> }
@@ -50,9 +50,10 @@ view RestaurantList(listed: List<ListedRestaurant>) {
 view RestaurantRow(restaurant: ListedRestaurant) {
   var is_editing = false
 
-  <li>
-    <div>
-      <a href="/at/{restaurant.id}"><strong>{restaurant.details.name}</strong></a>
+  <li class="card">
+    <span class="logo"><Icon name={icons.store}/></span>
+    <div class="two-lines">
+      <a class="covering" href="/at/{restaurant.id}"><strong>{restaurant.details.name}</strong></a>
       <small>{restaurant.details.time_zone else ""}</small>
     </div>
     <button class="ghost" aria-label="Edit {restaurant.details.name}" on.click={@is_editing = true}>
@@ -113,6 +114,7 @@ view RestaurantFields(edit draft: Draft<Details>, on.cancel) {
         options={@zones.map(found => found.map(zone_option))}
         saved={(@draft.time_zone.value() else none).map(zone_option)}
         placeholder="Search by city"
+        style.width="100%"
         required
         on.search={@search = value}
       />

@@ -30,7 +30,7 @@ view ShiftScreen(
       <h1>{@report.slot().label()}</h1>
       <p class="row">
         <CrewName crew={@listed.crew}/>
-        <span>{locale.date(@report.date, :long)}</span>
+        <span>"· {locale.date(@report.date, :long)}"</span>
         <StatusBadge status={@listed.shift.status}/>
       </p>
     </hgroup>

@@ -35,7 +35,7 @@ view StandingsScreen(
   </header>
   if @overview.standings.is_empty() {
     <p class="empty">
-      "There are no crews yet." <a href="/at/{restaurant}/team">"Set up the team"</a>
+      "There are no crews yet. " <a href="/at/{restaurant}/team">"Set up the team"</a>
     </p>
   } else {
     <Leaderboard
@@ -72,7 +72,7 @@ view LatestResults(restaurant: Text, latest: List<ShiftResult>) {
 }
 
 view HowItWorks() {
-  <section>
+  <section class="explainer">
     <h2>"How it works"</h2>
     <ol class="how">
       <li>

@@ -18,7 +18,7 @@ view WeekScreen(
     <hgroup>
       <h1>"The week"</h1>
       <p>
-        "Who leads each slot, and what's usual there. The deeper the yellow, the bigger the rush."
+        "Who leads each slot, and what its average shift is like. The deeper the yellow, the bigger the rush."
       </p>
     </hgroup>
     <PeriodPicker restaurant={restaurant} month={edit @month}/>
