@@ -43,6 +43,7 @@ dialog { width: 28rem }
 .brand small { overflow: hidden; font-size: 0.8rem; text-overflow: ellipsis; white-space: nowrap }
 .shell.side .brand { height: auto; margin-block: 0.4rem }
 .to-do { background: var(--mustard); color: var(--board); font-weight: 700 }
+.refusal { display: grid; justify-items: center; gap: 1.5rem; padding: 20vh 1.5rem; text-align: center }
 
 /* Crews */
 .color-tomato { --crew: #cf3a22 }

@@ -6,15 +6,18 @@ import ./account { signed_in }
 import ./cast { add_crew, Harbor, last_friday, open_harbor, outsider, seen_by, worked }
 import ./crews { CrewDetails }
 import ./main { play }
+import ./matches
 import ./people { invited, Job }
 import ./restaurants { add_restaurant }
 import ./reviews
 import ./shifts
+import ./standings
+import ./week
 
 // This fails if anyone can see or change what's another restaurant's, or use what's above their
 // role. It finds each export by itself.
 test "each route keeps restaurants apart" with scenarios {
-  set_time_limit(10m)
+  set_time_limit(15m)
   access_test.run(play, set_up_restaurant, [
     :shared("/_calls/reset/*"),
     :shared("/_calls/restaurants/time_zones"),
@@ -24,7 +27,7 @@ test "each route keeps restaurants apart" with scenarios {
 // This plays a scene twice, changing only a secret, and fails if any route then sends an outsider
 // something different.
 test "only a manager can tell what someone's email address is" with scenarios {
-  set_time_limit(5m)
+  set_time_limit(15m)
   two_worlds.run(play, worlds => {
     harbor = open_harbor()
     job = harbor.job(:member, harbor.reds)
@@ -39,7 +42,7 @@ test "only a manager can tell what someone's email address is" with scenarios {
 
 test "a rival can't tell a shift's figures until it's verified, or what a manager said"
     with scenarios {
-  set_time_limit(5m)
+  set_time_limit(15m)
   two_worlds.run(play, worlds => {
     harbor = open_harbor()
     _ = harbor.work(harbor.ben, harbor.blues, worked(last_friday, :dinner, 200, 5))
@@ -78,11 +81,16 @@ fn set_up_restaurant(name: Str) -> Customer {
   _ = manager.send(Server.people.invite("new-{name}", "new-{name}@example.com", member_job))
   signed_out = signed_in("member-{name}")
   expect signed_out.post("/_calls/sign_out", "").status() == 204
-  change_a_crew(manager, restaurant_id, name)
-  work_some_shifts(manager, leader, crew_id)
+
+  // A call that only works once is tried by those who have no part in the rest of the set-up.
+  (busy_manager, _) = invited("busy-manager-{name}", Job { role: :manager, restaurant_id })
+  (busy_leader, _) = invited("busy-leader-{name}", Job { role: :leader, restaurant_id, crew_id })
+  change_a_crew(busy_manager, restaurant_id, name)
+  work_some_shifts(busy_manager, busy_leader, crew_id)
+  add_a_rival(busy_manager, restaurant_id, name)
 
   Customer {
-    people: [manager, copy leader, copy member],
+    people: [busy_manager, copy manager, busy_leader, copy leader, copy member],
     staff: [copy admin],  // They may see every restaurant.
     staff_only: [only_for_admins],
     refused: [
@@ -119,4 +127,20 @@ fn work_some_shifts(manager: TestClient, leader: TestClient, crew_id: Str) {
   manager.send(Server.reviews.send_back(seen_by(manager, lunch_id), "Count again."))
   manager.send(Server.reviews.verify(seen_by(manager, lunch_id)))
   _ = leader.send(Server.shifts.add(crew_id, dinner))
+}
+
+// This gives the contest's queries a match to show, and a month to ask for.
+fn add_a_rival(manager: TestClient, restaurant_id: Str, name: Str) {
+  crew_id = add_crew(restaurant_id, "{name} rivals")
+  (leader, _) = invited("rival-{name}", Job { role: :leader, restaurant_id, crew_id })
+  lunch = worked(last_friday, :lunch, 100, 5)
+  id = leader.send(Server.shifts.add(crew_id, lunch))
+  manager.send(Server.reviews.verify(seen_by(manager, id)))
+
+  month = lunch.date.year_month()
+  _ = manager.send(Server.matches.of_shift(id, month))
+  _ = manager.send(Server.standings.overview(restaurant_id, month))
+  _ = manager.send(Server.standings.crew_sheet(crew_id, month))
+  _ = manager.send(Server.week.summaries(restaurant_id, month))
+  _ = manager.send(Server.week.slot_sheet(restaurant_id, lunch.slot(), month))
 }

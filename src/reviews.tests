@@ -165,3 +165,31 @@ test "figures that change as the manager presses Verify aren't verified" with te
     expect seen_by(harbor.mia, id).value.status is :waiting
   })
 }
+
+test "a double click doesn't also verify the next shift, and a lost reply is no error"
+    with test_tabs {
+  play(() => {
+    harbor = open_harbor()
+    _ = harbor.ben.send(Server.shifts.add(harbor.blues, dinner))
+    _ = harbor.rae.send(Server.shifts.add(harbor.reds, worked(last_friday, :lunch, 100, 3)))
+    office = harbor.mia.open_tab("/at/{harbor.id}/verify")
+    office.set_network(each(:ok, :lost_reply(1)))
+    office.double_click(css(".ticket:first-child .primary"))
+    expect becomes_true(
+      45s,
+      () => office.is_visible("Verified for Reds: Friday lunch, Feb 26, 2027."),
+    )
+    expect office.texts(css(".ticket strong")) == ["Friday dinner"]
+  })
+}
+
+test "a leader who types a manager's address is told why they can't have it" with test_tabs {
+  play(() => {
+    harbor = open_harbor()
+    tab = harbor.rae.open_tab("/")
+    expect tab.texts(css("header nav a")) == ["Standings", "The week", "Shifts"]
+    tab.visit("/at/{harbor.id}/verify")
+    expect tab.is_visible("Only a manager can do that.")
+    expect tab.count(css("main")) == 1
+  })
+}

@@ -120,3 +120,29 @@ test "the log is filtered and paged on the server" {
     expect harbor.mia.send(Server.shift_lists.log(harbor.id, verified)).total == 0
   })
 }
+
+test "a manager narrows the log to one crew" {
+  play(() => {
+    harbor = open_harbor()
+    _ = harbor.work(harbor.rae, harbor.reds, worked(last_friday, :lunch, 100, 3))
+    _ = harbor.work(harbor.ben, harbor.blues, worked(last_friday, :dinner, 300, 1))
+    office = harbor.mia.open_tab("/at/{harbor.id}/shifts")
+    office.click(css("main button", text: "Crew"))
+    office.click("Blues")
+    expect office.texts(css("td strong")) == ["Friday dinner"]
+  })
+}
+
+test "a form that's left open overnight moves on to the new day, unless it has been begun" {
+  play(() => {
+    // It's 23:00 on Sunday in Honolulu.
+    harbor = open_harbor("Pacific/Honolulu")
+    wait(59m)
+    address = "/at/{harbor.id}/shifts"
+    (untouched, begun) = (harbor.rae.open_tab(address), harbor.ben.open_tab(address))
+    begun.type("Orders served", "90")
+    wait(2m)
+    expect untouched.value("Date it began") == "2027-03-01"
+    expect begun.value("Date it began") == "2027-02-28"
+  })
+}

@@ -1,3 +1,4 @@
+import tasks
 import extra/data_table { Query }
 import server/scenarios { anonymous, kill, start, wait }
 import ./account { signed_in }
@@ -102,5 +103,18 @@ test "a shift is saved once, even if it's sent again after the server is killed"
     expect same_call.send(Server.shifts.add(harbor.reds, dinner)) == id
     expect seen_by(harbor.rae, id).value.report == dinner
     expect harbor.rae.send(Server.shift_lists.log(harbor.id, Query {})).total == 1
+  })
+}
+
+test "of two leaders who enter the same shift at once, just one succeeds" {
+  play(() => {
+    harbor = open_harbor()
+    leaders = [harbor.rae, harbor.hire("Roz", :leader, harbor.reds)]
+    adding = Server.shifts.add(harbor.reds, dinner)
+    simulate(only: [], () => {
+      replies = tasks.map_index(2, i => leaders[i].post_call(adding))
+      expect replies.count(reply => reply.status() == 200) == 1
+      expect replies.count(reply => reply.contains("already has a shift")) == 1
+    })
   })
 }

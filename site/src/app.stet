@@ -2,7 +2,7 @@
 // import that file here.
 import calls { CallError }
 import site
-import ./layout { Brand, Layout }
+import ./layout { Layout }
 import ./account_screen
 import ./crew_screen
 import ./log_screen
@@ -26,10 +26,9 @@ view ErrorPage(error: CallError) at else in Layout {
   if error.kind is :signed_out and not Server.session_ended {
     <Welcome/>
   } else {
-    <main class="flow narrow">
-      <Brand/>
+    <div class="refusal">
       <h1>{error.message}</h1>
-      <a href="/">"Back to the start"</a>
-    </main>
+      <a class="button" href="/">"Back to the start"</a>
+    </div>
   }
 }
