@@ -85,12 +85,14 @@ fn set_up_restaurant(name: Str) -> Customer {
   // A call that only works once is tried by those who have no part in the rest of the set-up.
   (busy_manager, _) = invited("busy-manager-{name}", Job { role: :manager, restaurant_id })
   (busy_leader, _) = invited("busy-leader-{name}", Job { role: :leader, restaurant_id, crew_id })
+  rival_crew_id = add_crew(restaurant_id, "{name} rivals")
+  (rival, _) = invited("rival-{name}", Job { role: :leader, restaurant_id, crew_id: rival_crew_id })
   change_a_crew(busy_manager, restaurant_id, name)
   work_some_shifts(busy_manager, busy_leader, crew_id)
-  add_a_rival(busy_manager, restaurant_id, name)
+  play_a_match(busy_manager, rival, restaurant_id, rival_crew_id)
 
   Customer {
-    people: [busy_manager, copy manager, busy_leader, copy leader, copy member],
+    people: [busy_manager, copy manager, busy_leader, rival, copy leader, copy member],
     staff: [copy admin],  // They may see every restaurant.
     staff_only: [only_for_admins],
     refused: [
@@ -130,9 +132,7 @@ fn work_some_shifts(manager: TestClient, leader: TestClient, crew_id: Str) {
 }
 
 // This gives the contest's queries a match to show, and a month to ask for.
-fn add_a_rival(manager: TestClient, restaurant_id: Str, name: Str) {
-  crew_id = add_crew(restaurant_id, "{name} rivals")
-  (leader, _) = invited("rival-{name}", Job { role: :leader, restaurant_id, crew_id })
+fn play_a_match(manager: TestClient, leader: TestClient, restaurant_id: Str, crew_id: Str) {
   lunch = worked(last_friday, :lunch, 100, 5)
   id = leader.send(Server.shifts.add(crew_id, lunch))
   manager.send(Server.reviews.verify(seen_by(manager, id)))

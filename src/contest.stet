@@ -2,7 +2,7 @@
 // here is saved, so the results always follow from the shifts as they are now.
 import ../share/records { Outcome, Record }
 import ../share/slots { Slot }
-import ./fairness { beats, is_match, losses_in, wins_in, draws_in }
+import ./fairness { beats, draws_in, is_match, losses_in, wins_in }
 import ./state { Shift }
 
 // The shifts in a heat are like for like.
@@ -85,6 +85,7 @@ proof fn only_its_heat_matters(all: [Shift], ours: Shift, heat: Heat, wanted: Ou
   }
 }
 
+// A crew's record is the sum of its shifts' records.
 pub fn Contest.crew_record(self, crew_id: Str) -> Record {
   claim result.wins
     == @shifts.sum(it => if it.crew_id == crew_id { wins_in(@shifts, it) } else { 0 })
