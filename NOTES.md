@@ -46,4 +46,5 @@ The brief is silent on these. Each says what the app does for now.
 - Each person works at one restaurant, and members and leaders are in one crew. A crew may have several leaders. Its shifts stay with it when people move or leave.
 - A crew can only be removed while it has no people and no shifts. A restaurant is never removed.
 - No two restaurants share a name, and nor do two crews at one restaurant.
+- Percentages are rounded only to be shown. A match shows as many decimals as it takes to tell its two shares apart, and nothing shows as 0% or 100% unless it is.
 - Crews with exactly the same percentage share a place.
