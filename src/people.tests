@@ -64,6 +64,17 @@ test "an invitation can be sent again, or withdrawn" with scenarios, test_tabs {
   })
 }
 
+test "a crew's members and leaders can't invite anyone, or add a crew" with scenarios {
+  play(() => {
+    harbor = open_harbor()
+    rob = harbor.hire("Rob", each(:member, :leader), harbor.reds)
+    inviting = Server.people.invite("Cy", "cy@example.com", harbor.job(:member, harbor.reds))
+    expect rob.send(inviting) fails e and e.kind is :forbidden
+    adding = Server.crews.add(harbor.id, crews.CrewDetails { name: "Robs", color: :cola })
+    expect rob.send(adding) fails e and e.message == "Only a manager can do that."
+  })
+}
+
 test "a manager can't make a manager or an admin, or change one" with scenarios {
   play(() => {
     harbor = open_harbor()

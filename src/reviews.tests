@@ -119,6 +119,8 @@ test "a shift is sent back, corrected and verified" with test_tabs {
     (office, rae) =
       (harbor.mia.open_tab("/at/{harbor.id}/verify"), harbor.rae.open_tab("/at/{harbor.id}/shifts"))
     expect office.texts(css(".ticket dd")) == ["200", "1", "0.50%"]
+    expect office.texts(css(".ticket header"))
+      == ["Friday dinner Feb 26, 2027 · entered by Rae Reds"]
     expect office.texts(css(".to-do")) == ["1 to do"] and rae.count(css(".to-do")) == 0
     office.click("Send back")
     office.type("What needs another look?", "The register says 9.")

@@ -45,3 +45,14 @@ test "two crews can share the lead in a slot" {
     expect tab.count(css(".leaders .crew-mark")) == 2
   })
 }
+
+test "the week and its slots can be narrowed to a month" {
+  play(() => {
+    tab = play_small_contest().0.rae.open_tab("/")
+    tab.click("The week")
+    tab.type("Period", "January 2027")
+    expect tab.texts(css("a.slot")) == ["Friday dinner No rival yet 300 orders 3.0% remade"]
+    tab.click(css("a.slot"))
+    expect table_rows(tab) == ["Friday dinner Jan 29, 2027 | Reds | 300 | 9 | 3.00% | No rival yet"]
+  })
+}
