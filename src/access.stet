@@ -12,6 +12,9 @@ import ./state { Crew, Posting, Restaurant, Shift, State, Version }
 pub check Viewer { pub readonly id: Text, rank: Int, posting: Posting? }
 
 pub fn viewer_for(db: State, user: User) -> Viewer {
+  // What's proved about who sees a shift rests on this.
+  claim result.rank == user.role and result.posting == db.postings.get(user.id)
+
   Viewer { id: user.id, rank: user.role, posting: db.postings.get(user.id) }
 }
 
