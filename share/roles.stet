@@ -16,6 +16,9 @@ pub table Role.rank(self) -> Int {
   :admin   => 8
 }
 
+// The claims about who may do what go by these ranks, so they rest on this order.
+claim 0 == Role.member.rank() < Role.leader.rank() < Role.manager.rank() < Role.admin.rank()
+
 pub fn with_rank(rank: Int) -> Role {
   Role.all.filter(role => role.rank() <= rank).max_by(role => role.rank()) else :member
 }

@@ -1,25 +1,32 @@
 // Who may see and do what. Queries and mutations get their rows from these functions, and don't
 // test the caller themselves.
 part shift_access
+part visibility
 
 import calls
 import server/backend { Tx, User }
 import server/private_rows { Private }
 import ../share/roles { Role }
-import ./state { Crew, Posting, Restaurant, Shift, State, Version }
+import ./state { Crew, inside, Posting, Restaurant, Shift, State, Version }
 
 // Who is asking. Only this module can make one, so nobody can ask as someone else.
 pub check Viewer { pub readonly id: Text, rank: Int, posting: Posting? }
 
 pub fn viewer_for(db: State, user: User) -> Viewer {
   // What's proved about who sees a shift rests on this.
-  claim result.rank == user.role and result.posting == db.postings.get(user.id)
+  claim result.id == user.id
+    and result.rank == user.role
+    and result.posting == db.postings.get(user.id)
 
   Viewer { id: user.id, rank: user.role, posting: db.postings.get(user.id) }
 }
 
 // A mutation goes by its Tx, as the rules that judge it do.
 pub fn writer_for(db: State, tx: Tx) -> Viewer {
+  claim result.id == tx.user_id
+    and result.rank == tx.role
+    and result.posting == db.postings.get(tx.user_id)
+
   Viewer { id: tx.user_id, rank: tx.role, posting: db.postings.get(tx.user_id) }
 }
 

@@ -20,7 +20,7 @@ import ./state { database }
 // Nothing else can look inside a saved shift, or its history.
 claim never uses private_rows.read_as except [
   access.read_shift,
-  access.read_version,
+  access.versions,
   state.State.rules,
   state.State.invariants,
 ]

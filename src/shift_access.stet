@@ -16,12 +16,18 @@ pub fn read_shift(viewer: Viewer, stored: Private<Shift>) -> Shift? {
         or viewer.rank >= Role.manager.rank())
   }
 
+  // Nor does it hide or alter a shift, which would give this viewer different standings.
+  claim if may_see(viewer, inside(stored)) { result == inside(stored) } else { result is none }
+
   saved = try stored.read(private_rows.read_as(stored.owner))
   if not viewer.works_at(saved.restaurant_id) { return none }
   if saved.is_verified() or viewer.is_close_to(saved) { saved } else { none }
 }
 
 pub fn visible_shift(db: State, viewer: Viewer, id: Str) -> Shift {
+  claim succeeds == (db.saved_shift(id) is some(saved) and may_see(viewer, saved))
+  claim if succeeds { db.saved_shift(id) == result }
+
   if db.shifts.get(id) is some(stored) and read_shift(viewer, stored) is some(found) {
     return found
   }
@@ -31,20 +37,47 @@ pub fn visible_shift(db: State, viewer: Viewer, id: Str) -> Shift {
 
 // Gives those of a restaurant's shifts that the viewer may see, with their ids.
 pub fn shifts_at(db: State, viewer: Viewer, restaurant_id: Str) -> List<(Text, Shift)> {
+  claim succeeds == may_visit(db, viewer, restaurant_id)
+  claim if succeeds { result == visible_at(db, viewer, restaurant_id) }
+
   _ = restaurant(db, viewer, restaurant_id)
-  readable(viewer, db.shifts.all_with_key(it => it.restaurant, restaurant_id).to_list())
+  rows = db.shifts.all_with_key(it => it.restaurant, restaurant_id).to_list()
+  proof db.walk_is_a_filter(rows, shift => shift.restaurant_id == restaurant_id)
+  readable(viewer, rows)
 }
 
 pub fn unverified_shifts_at(db: State, viewer: Viewer, restaurant_id: Str) -> List<(Text, Shift)> {
+  claim succeeds == may_visit(db, viewer, restaurant_id)
+  claim if succeeds {
+    result
+      == visible_at(db, viewer, restaurant_id).filter(((_, it)) => it.status is not :verified(_))
+  }
+
   _ = restaurant(db, viewer, restaurant_id)
-  readable(viewer, db.shifts.all_with_key(it => it.unverified, restaurant_id).to_list())
+  rows = db.shifts.all_with_key(it => it.unverified, restaurant_id).to_list()
+  proof db.walk_is_a_filter(rows, shift => is_pending_at(shift, restaurant_id))
+  proof narrowing_in_either_order(db.saved_shifts(), viewer, restaurant_id)
+  readable(viewer, rows)
 }
 
 fn readable(viewer: Viewer, rows: [(Text, Private<Shift>)]) -> List<(Text, Shift)> {
+  claim result == rows
+    .map(((id, stored)) => (id, inside(stored)))
+    .filter(((_, shift)) => may_see(viewer, shift))
+
   rows.filter_map(((id, stored)) => some((id, try read_shift(viewer, stored))))
 }
 
 pub fn versions(db: State, viewer: Viewer, shift_id: Str) -> List<Version> {
+  claim succeeds == (db.saved_shift(shift_id) is some(shift) and may_see(viewer, shift))
+  claim if succeeds and db.saved_shift(shift_id) is some(shift) {
+    if is_insider(viewer, shift) {
+      result == db.saved_history(shift_id, shift.restaurant_id)
+    } else {
+      result.is_empty()
+    }
+  }
+
   found = visible_shift(db, viewer, shift_id)
   db.history.all()
     .under(shift_id)
@@ -52,7 +85,7 @@ pub fn versions(db: State, viewer: Viewer, shift_id: Str) -> List<Version> {
     .filter_map(stored => read_version(viewer, found, stored))
 }
 
-pub fn read_version(viewer: Viewer, of_shift: Shift, stored: Private<Version>) -> Version? {
+fn read_version(viewer: Viewer, of_shift: Shift, stored: Private<Version>) -> Version? {
   claim if result is not none {
     viewer.is_close_to(of_shift) and stored.owner == of_shift.restaurant_id
   }

@@ -1,5 +1,7 @@
 // What the server saves, and the rules that it follows. Rows are held in memory, and each change is
 // synced to a log on disk before the reply is sent.
+part saved_rows
+
 import time
 import tzdata
 import unicode
@@ -88,8 +90,8 @@ pub data ShiftIndexes {
 pub ShiftIndexes is store.Indexes<Text, Private<Shift>> {
   fn add_keys(edit self, _id: Text, stored: Private<Shift>) {
     shift = stored.read_for_index(@crew)
-    @restaurant.add(stored.owner)
-    if shift.status is not :verified(_) { @unverified.add(stored.owner) }
+    @restaurant.add(shift.restaurant_id)
+    if shift.status is not :verified(_) { @unverified.add(shift.restaurant_id) }
     @crew.add(shift.crew_id)
     @worked.add_unique((shift.crew_id, shift.report.date, Int(shift.report.daypart)))
   }

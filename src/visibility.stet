@@ -1,0 +1,48 @@
+// Who may see which shifts, written for the prover from the table in NOTES.md. None of this runs,
+// and it shares no code with shift_access.stet, which claims to follow it.
+part of access
+
+pub spec fn belongs_at(viewer: Viewer, restaurant_id: Str) -> Bool {
+  viewer.rank >= Role.admin.rank()
+    or (viewer.posting is some(posting) and posting.restaurant_id == restaurant_id)
+}
+
+// A shift's own crew and its managers see it before it's verified, and see its history.
+pub spec fn is_insider(viewer: Viewer, shift: Shift) -> Bool {
+  belongs_at(viewer, shift.restaurant_id)
+    and (viewer.rank >= Role.manager.rank()
+      or (viewer.posting is some(posting) and posting.crew_id == shift.crew_id))
+}
+
+pub spec fn may_see(viewer: Viewer, shift: Shift) -> Bool {
+  is_insider(viewer, shift)
+    or (belongs_at(viewer, shift.restaurant_id) and shift.status is :verified(_))
+}
+
+pub spec fn may_visit(db: State, viewer: Viewer, restaurant_id: Str) -> Bool {
+  belongs_at(viewer, restaurant_id) and db.restaurants.row(restaurant_id) is not none
+}
+
+pub spec fn visible_at(db: State, viewer: Viewer, restaurant_id: Str) -> [(Text, Shift)] {
+  db.saved_shifts()
+    .filter(((_, shift)) => shift.restaurant_id == restaurant_id)
+    .filter(((_, shift)) => may_see(viewer, shift))
+}
+
+spec fn is_pending_at(shift: Shift, restaurant_id: Str) -> Bool {
+  shift.restaurant_id == restaurant_id and shift.status is not :verified(_)
+}
+
+proof fn narrowing_in_either_order(all: [(Text, Shift)], viewer: Viewer, restaurant_id: Str) {
+  claim all
+      .filter(((_, it)) => is_pending_at(it, restaurant_id))
+      .filter(((_, it)) => may_see(viewer, it))
+    == all
+      .filter(((_, it)) => it.restaurant_id == restaurant_id)
+      .filter(((_, it)) => may_see(viewer, it))
+      .filter(((_, it)) => it.status is not :verified(_))
+
+  if all.size > 0 {
+    narrowing_in_either_order(all[..all.size - 1], viewer, restaurant_id)
+  }
+}
