@@ -2,7 +2,7 @@
 // here is saved, so the results always follow from the shifts as they are now.
 import ../share/records { Outcome, Record }
 import ../share/slots { Slot }
-import ./fairness { beats, draws_in, is_match, losses_in, wins_in }
+import ./fairness { beats, crew_tally, is_match, recorded, shift_tally }
 import ./state { Shift }
 
 // The shifts in a heat are like for like.
@@ -56,9 +56,9 @@ pub fn Contest.new(take shifts: List<Shift>) -> Contest {
 }
 
 pub fn Contest.shift_record(self, ours: Shift) -> Record {
-  claim result.wins == wins_in(@shifts, ours)
-  claim result.draws == draws_in(@shifts, ours)
-  claim result.losses == losses_in(@shifts, ours)
+  claim every ending: Outcome {
+    recorded(result, ending) == shift_tally(@shifts, ours, ending)
+  }
 
   Record { wins: @count(ours, :win), draws: @count(ours, :draw), losses: @count(ours, :loss) }
 }
@@ -87,12 +87,9 @@ proof fn only_its_heat_matters(all: [Shift], ours: Shift, heat: Heat, wanted: Ou
 
 // A crew's record is the sum of its shifts' records.
 pub fn Contest.crew_record(self, crew_id: Str) -> Record {
-  claim result.wins
-    == @shifts.sum(it => if it.crew_id == crew_id { wins_in(@shifts, it) } else { 0 })
-  claim result.draws
-    == @shifts.sum(it => if it.crew_id == crew_id { draws_in(@shifts, it) } else { 0 })
-  claim result.losses
-    == @shifts.sum(it => if it.crew_id == crew_id { losses_in(@shifts, it) } else { 0 })
+  claim every ending: Outcome {
+    recorded(result, ending) == crew_tally(@shifts, crew_id, ending)
+  }
 
   var record = Record {}
   for shift in @shifts {
