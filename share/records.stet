@@ -40,7 +40,7 @@ fn Record.is_ahead_of(self, other: Record) -> Bool {
   theirs.is_below(ours)
 }
 
-spec fn is_better(a: Record, b: Record) -> Bool {
+pub spec fn is_better(a: Record, b: Record) -> Bool {
   (2 * a.wins + a.draws) * (b.wins + b.draws + b.losses)
     > (2 * b.wins + b.draws) * (a.wins + a.draws + a.losses)
 }

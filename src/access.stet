@@ -64,10 +64,21 @@ pub fn check_manages(db: State, viewer: Viewer, restaurant_id: Str) {
   if not viewer.manages(restaurant_id) { fail calls.forbidden("Only a manager can do that.") }
 }
 
-// Gives a restaurant's crews by id, oldest first.
-pub fn crews(db: State, viewer: Viewer, restaurant_id: Str) -> Map<Text, Crew> {
+// Gives a restaurant's crews with their ids, oldest first.
+pub fn crews(db: State, viewer: Viewer, restaurant_id: Str) -> List<(Text, Crew)> {
+  claim succeeds == may_visit(db, viewer, restaurant_id)
+  claim if succeeds {
+    result == db.crews.entries().filter(((_, it)) => it.restaurant_id == restaurant_id)
+  }
+
   _ = restaurant(db, viewer, restaurant_id)
-  db.crews.all_with_key(it => it.restaurant, restaurant_id).to_map()
+  rows = db.crews.all_with_key(it => it.restaurant, restaurant_id).to_list()
+  proof state.walk_is_a_filter(
+    rows,
+    db.crews.entries(),
+    ((_, it)) => it.restaurant_id == restaurant_id,
+  )
+  rows
 }
 
 pub fn crew(db: State, viewer: Viewer, id: Str) -> Crew {

@@ -19,9 +19,18 @@ fn shown(id: Str, saved: state.Crew) -> Crew { Crew { id, name: saved.name, colo
 
 pub fn one(db: State, viewer: Viewer, id: Str) -> Crew { shown(id, access.crew(db, viewer, id)) }
 
+pub spec fn saved_at(db: State, restaurant_id: Str) -> [Crew] {
+  db.crews.entries()
+    .filter(((_, saved)) => saved.restaurant_id == restaurant_id)
+    .map(((id, saved)) => Crew { id, name: saved.name, color: saved.color })
+}
+
 pub fn all_at(db: State, viewer: Viewer, restaurant_id: Str) -> List<Crew> {
+  claim succeeds == access.may_visit(db, viewer, restaurant_id)
+  claim if succeeds { is_permutation(result, saved_at(db, restaurant_id)) }
+
   access.crews(db, viewer, restaurant_id)
-    .map((id, saved) => shown(id, saved))
+    .map(((id, saved)) => shown(id, saved))
     .sorted_by(crew => unicode.name_key(crew.name))
 }
 

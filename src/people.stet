@@ -49,7 +49,7 @@ export query list(staff: Staff, restaurant_id: Text) -> Roster {
   db = database.state()
   viewer = access.viewer_for(db, User.of_staff(staff))
   access.check_manages(db, viewer, restaurant_id)
-  crews = access.crews(db, viewer, restaurant_id)
+  crew_names = Map.of(access.crews(db, viewer, restaurant_id), ((id, crew)) => (id, crew.name))
 
   var roster = Roster { people: [], roles_to_give: Role.all.filter(role => viewer.may_give(role)) }
   for member in database.members().list().items {
@@ -60,7 +60,7 @@ export query list(staff: Staff, restaurant_id: Text) -> Roster {
       name: account.name_of(db, member.id),
       email: member.name,
       job,
-      crew_name: crews.get(job.crew_id else "")?.name else "",
+      crew_name: crew_names.get(job.crew_id else "") else "",
       is_invited: member.invited,
       is_disabled: member.disabled,
       may_change: viewer.outranks(member.id, member.role),

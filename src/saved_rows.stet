@@ -20,29 +20,38 @@ pub spec fn State.saved_history(self, shift_id: Str, restaurant_id: Str) -> [Ver
     .map(it => inside(it))
 }
 
-// An index is only a short cut: its walk finds what a search of the whole table would.
-pub proof fn State.walk_is_a_filter(
-  self,
-  rows: [(Text, Private<Shift>)],
-  is_wanted: fn(Shift) -> Bool,
+// An index is only a short cut: its walk finds what a search of all the table's entries would.
+pub proof fn walk_is_a_filter<V: Exact>(
+  walk: [(Text, V)],
+  entries: [(Text, V)],
+  is_wanted: fn((Text, V)) -> Bool,
 ) {
-  require every j in 0..rows.size {
-    every i in 0..j { rows[i].0 < rows[j].0 }
+  require every j in 0..walk.size {
+    every i in 0..j { walk[i].0 < walk[j].0 }
   }
 
-  require every (id, stored) in rows {
-    identical(@shifts.row(id), some(stored)) and is_wanted(inside(stored))
+  require every j in 0..entries.size {
+    every i in 0..j { entries[i].0 < entries[j].0 }
   }
 
-  require every (id, stored) in @shifts.entries() {
-    if is_wanted(inside(stored)) { rows.map(row => row.0).has(id) }
+  require every row in walk { entries.has(row) and is_wanted(row) }
+  require every row in entries {
+    if is_wanted(row) { walk.map(it => it.0).has(row.0) }
   }
 
-  claim rows.map(((id, stored)) => (id, inside(stored)))
-    == @saved_shifts().filter(((_, shift)) => is_wanted(shift))
+  claim identical(walk, entries.filter(is_wanted))
 
-  wanted = @shifts.entries().filter(((_, stored)) => is_wanted(inside(stored)))
-  prove every row in rows { wanted.has(row) }
-  prove every row in wanted { rows.has(row) }
-  same_members_sorted(rows, wanted, (a, b) => a.0 < b.0)
+  wanted = entries.filter(is_wanted)
+  prove every row in walk { wanted.has(row) }
+  prove every row in wanted { walk.has(row) }
+  same_members_sorted(walk, wanted, (a, b) => a.0 < b.0)
+}
+
+pub proof fn State.opening_keeps_a_filter(self, is_wanted: fn(Shift) -> Bool) {
+  claim identical(
+    @shifts.entries()
+      .filter(((_, it)) => is_wanted(inside(it)))
+      .map(((id, stored)) => (id, inside(stored))),
+    @saved_shifts().filter(((_, shift)) => is_wanted(shift)),
+  )
 }

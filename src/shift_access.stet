@@ -42,7 +42,12 @@ pub fn shifts_at(db: State, viewer: Viewer, restaurant_id: Str) -> List<(Text, S
 
   _ = restaurant(db, viewer, restaurant_id)
   rows = db.shifts.all_with_key(it => it.restaurant, restaurant_id).to_list()
-  proof db.walk_is_a_filter(rows, shift => shift.restaurant_id == restaurant_id)
+  proof state.walk_is_a_filter(
+    rows,
+    db.shifts.entries(),
+    ((_, it)) => inside(it).restaurant_id == restaurant_id,
+  )
+  proof db.opening_keeps_a_filter(shift => shift.restaurant_id == restaurant_id)
   readable(viewer, rows)
 }
 
@@ -55,7 +60,12 @@ pub fn unverified_shifts_at(db: State, viewer: Viewer, restaurant_id: Str) -> Li
 
   _ = restaurant(db, viewer, restaurant_id)
   rows = db.shifts.all_with_key(it => it.unverified, restaurant_id).to_list()
-  proof db.walk_is_a_filter(rows, shift => is_pending_at(shift, restaurant_id))
+  proof state.walk_is_a_filter(
+    rows,
+    db.shifts.entries(),
+    ((_, it)) => is_pending_at(inside(it), restaurant_id),
+  )
+  proof db.opening_keeps_a_filter(shift => is_pending_at(shift, restaurant_id))
   proof narrowing_in_either_order(db.saved_shifts(), viewer, restaurant_id)
   readable(viewer, rows)
 }

@@ -1,0 +1,99 @@
+// What the screens have to be sent, written for the prover. None of this runs, and none of it takes
+// a viewer, so everyone who is answered gets the same results.
+import time
+import ../share/records { Outcome, Record }
+import ./crews { Crew }
+import ./fairness { crew_tally, recorded, shift_tally }
+import ./scoreboard { ShiftResult, Standing }
+import ./state { Shift, State }
+
+// ## Which shifts count
+
+pub spec fn is_during(month: time.YearMonth?, shift: Shift) -> Bool {
+  if month is some(wanted) {
+    shift.report.date.year == wanted.year and shift.report.date.month == wanted.month
+  }
+}
+
+pub spec fn counts(shift: Shift, restaurant_id: Str, month: time.YearMonth?) -> Bool {
+  shift.restaurant_id == restaurant_id and shift.status is :verified(_) and is_during(month, shift)
+}
+
+pub spec fn counted(db: State, restaurant_id: Str, month: time.YearMonth?) -> [(Text, Shift)] {
+  db.saved_shifts().filter(((_, shift)) => counts(shift, restaurant_id, month))
+}
+
+pub spec fn without_ids(pool: [(Text, Shift)]) -> [Shift] { pool.map(((_, shift)) => shift) }
+
+// ## What they earn
+
+pub spec fn is_true_result(
+  shown: ShiftResult,
+  pool: [(Text, Shift)],
+  id: Str,
+  shift: Shift,
+) -> Bool {
+  shown.id == id
+    and shown.crew.id == shift.crew_id
+    and shown.report == shift.report
+    and every ending: Outcome {
+      recorded(shown.record, ending) == shift_tally(without_ids(pool), shift, ending)
+    }
+}
+
+pub spec fn is_true_record(record: Record, all: [Shift], crew_id: Str) -> Bool {
+  every ending: Outcome { recorded(record, ending) == crew_tally(all, crew_id, ending) }
+}
+
+spec fn half_wins(all: [Shift], crew_id: Str) -> Int {
+  2 * crew_tally(all, crew_id, :win) + crew_tally(all, crew_id, :draw)
+}
+
+spec fn played(all: [Shift], crew_id: Str) -> Int {
+  crew_tally(all, crew_id, :win) + crew_tally(all, crew_id, :draw) + crew_tally(all, crew_id, :loss)
+}
+
+pub spec fn is_ahead(all: [Shift], crew_id: Str, other_id: Str) -> Bool {
+  half_wins(all, crew_id) * played(all, other_id) > half_wins(all, other_id) * played(all, crew_id)
+}
+
+pub spec fn is_true_standing(shown: Standing, all: [Shift], all_crews: [Crew]) -> Bool {
+  id = shown.crew.id
+  is_true_record(shown.record, all, id)
+    and shown.shift_count == all.count(shift => shift.crew_id == id)
+    and match shown.place {
+      none => played(all, id) == 0
+      some(place) =>
+        played(all, id) > 0 and place == 1 + all_crews.count(other => is_ahead(all, other.id, id))
+    }
+}
+
+// Each crew is there once, the best come first, and those with no place come last.
+pub spec fn are_true_standings(shown: [Standing], all: [Shift], all_crews: [Crew]) -> Bool {
+  is_permutation(shown.map(it => it.crew), all_crews)
+    and every standing in shown { is_true_standing(standing, all, all_crews) }
+    and every i in 1..shown.size {
+      if shown[i].place is some(place) { shown[i - 1].place is some(above) and above <= place }
+    }
+}
+
+pub proof fn true_records_give_true_places(
+  all: [Shift],
+  all_crews: [Crew],
+  all_records: [Record],
+  at: Size,
+) {
+  require at < all_crews.size and all_records.size == all_crews.size
+  require every i, crew in all_crews { is_true_record(all_records[i], all, crew.id) }
+  claim all_records.count(other => records.is_better(other, all_records[at]))
+    == all_crews.count(other => is_ahead(all, other.id, all_crews[at].id))
+
+  prove every i, crew in all_crews {
+    records.is_better(all_records[i], all_records[at]) == is_ahead(all, crew.id, all_crews[at].id)
+  }
+
+  prove every n in 0..=all_crews.size {
+    all_records[..n].count(other => records.is_better(other, all_records[at]))
+      == all_crews[..n].count(other => is_ahead(all, other.id, all_crews[at].id))
+  }
+}
