@@ -6,8 +6,10 @@ import ../share/reports { Report }
 import ./access
 import ./contest
 import ./crews { Crew }
+import ./fairness { ends_in, is_match, recorded, shift_tally }
 import ./scoreboard { Period, Scoreboard }
-import ./state { State }
+import ./state { Shift, State }
+import ./true_results { counted, is_during, without_ids }
 
 // A rival's shift, and how ours did against it.
 pub data Match { key id: Text, crew: Crew, report: Report, outcome: Outcome }
@@ -16,16 +18,88 @@ pub Match is fields.Fields
 
 pub data Matches { record: Record, played: List<Match> }
 
+// Each of the pool's shifts that ours meets is listed once, with its figures and the right ending.
+spec fn are_true_matches(played: [Match], ours: Shift, pool: [(Text, Shift)]) -> Bool {
+  rivals = pool.filter(((_, theirs)) => is_match(ours, theirs))
+  is_permutation(played.map(it => it.id), rivals.map(((id, _)) => id)) and every it in played {
+    any (id, theirs) in pool { is_true_match(it, ours, id, theirs) }
+  }
+}
+
+spec fn is_true_match(shown: Match, ours: Shift, id: Str, theirs: Shift) -> Bool {
+  shown.id == id
+    and shown.crew.id == theirs.crew_id
+    and shown.report == theirs.report
+    and ends_in(ours, theirs, shown.outcome)
+}
+
 export query of_shift(user: User, db: State, id: Text, period: Period) -> Matches {
+  claim succeeds
+    == (db.saved_shift(id) is some(saved)
+      and access.may_see(access.viewer_for(db, user), saved)
+      and (not is_during(period, saved) or db.restaurants.has(saved.restaurant_id)))
+  claim if succeeds and db.saved_shift(id) is some(saved) {
+    if is_during(period, saved) {
+      are_true_matches(result.played, saved, counted(db, saved.restaurant_id, period))
+    } else {
+      result.played.is_empty()
+    }
+  }
+
+  // The matches that are listed add up to the record beside them.
+  claim if succeeds {
+    every ending: Outcome {
+      recorded(result.record, ending) == result.played.count(it => it.outcome == ending)
+    }
+  }
+
   viewer = access.viewer_for(db, user)
   ours = access.visible_shift(db, viewer, id)
   if not scoreboard.is_in(period, ours) { return Matches { record: Record {}, played: [] } }
 
   board = Scoreboard.load(db, viewer, ours.restaurant_id, period)
-  played = board.shifts.filter_map(((their_id, theirs)) => {
-    outcome = try contest.outcome(ours, theirs)
-    some(Match { id: their_id, crew: board.crew_of(theirs), report: theirs.report, outcome })
-  })
-
+  played = matches_on(board, ours)
+  proof sorting_changes_no_match(
+    played,
+    ours,
+    board.shifts,
+    counted(db, ours.restaurant_id, period),
+  )
   Matches { record: board.contest.shift_record(ours), played }
+}
+
+fn matches_on(board: Scoreboard, ours: Shift) -> List<Match> {
+  claim are_true_matches(result, ours, board.shifts)
+  claim every ending: Outcome {
+    result.count(it => it.outcome == ending) == shift_tally(without_ids(board.shifts), ours, ending)
+  }
+
+  var played = List<Match>()
+  for done, (id, theirs) in board.shifts {
+    invariant played.map(it => it.id)
+      == board.shifts[..done].filter(((_, it)) => is_match(ours, it)).map(((it, _)) => it)
+    invariant every it in played {
+      any row in board.shifts { is_true_match(it, ours, row.0, row.1) }
+    }
+
+    invariant every ending: Outcome {
+      played.count(it => it.outcome == ending)
+        == shift_tally(without_ids(board.shifts[..done]), ours, ending)
+    }
+
+    outcome = contest.outcome(ours, theirs) else continue
+    played.push(Match { id, crew: board.crew_of(theirs), report: theirs.report, outcome })
+  }
+
+  played
+}
+
+proof fn sorting_changes_no_match(
+  played: [Match],
+  ours: Shift,
+  sorted: [(Text, Shift)],
+  pool: [(Text, Shift)],
+) {
+  require is_permutation(sorted, pool) and are_true_matches(played, ours, sorted)
+  claim are_true_matches(played, ours, pool)
 }

@@ -1,11 +1,15 @@
 // Each crew's winning percentage.
 import time
 import server/backend { User }
-import ../share/records { Record }
+import ../share/records { Outcome, Record }
 import ./access
 import ./crews { Crew }
+import ./fairness { recorded, tally_against }
 import ./scoreboard { Period, Scoreboard, ShiftResult, Standing }
 import ./state
+import ./true_results {
+  are_all_the_results, are_true_results, are_true_standings, counted, is_true_standing, without_ids,
+}
 
 pub data Overview { standings: List<Standing>, latest: List<ShiftResult> }
 
@@ -17,12 +21,21 @@ export query overview(
   restaurant_id: Text,
   period: Period,
 ) -> Overview {
-  board = Scoreboard.load(db, access.viewer_for(db, user), restaurant_id, period)
-  latest = board.shifts[..min(latest_count, board.shifts.size)]
-  Overview {
-    standings: board.standings(),
-    latest: latest.map(((id, shift)) => board.result_of(id, shift)),
+  spec pool = counted(db, restaurant_id, period)
+  spec all_crews = crews.saved_at(db, restaurant_id)
+  claim succeeds == access.may_visit(db, access.viewer_for(db, user), restaurant_id)
+  claim if succeeds {
+    are_true_standings(result.standings, without_ids(pool), all_crews)
   }
+
+  claim if succeeds { are_true_results(result.latest, pool, pool) }
+
+  board = Scoreboard.load(db, access.viewer_for(db, user), restaurant_id, period)
+  newest = board.shifts[..min(latest_count, board.shifts.size)]
+  latest = newest.map(((id, shift)) => board.result_of(id, shift))
+  proof true_results.sorting_changes_no_result(latest, newest, board, pool, pool)
+  proof true_results.sorting_changes_no_standing(board, pool, all_crews)
+  Overview { standings: board.standings(), latest }
 }
 
 // `record` is how the crew has done against this rival.

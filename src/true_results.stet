@@ -4,7 +4,7 @@ import time
 import ../share/records { Outcome, Record }
 import ./crews { Crew }
 import ./fairness { crew_tally, recorded, shift_tally }
-import ./scoreboard { ShiftResult, Standing }
+import ./scoreboard { Scoreboard, ShiftResult, Standing }
 import ./state { Shift, State }
 
 // ## Which shifts count
@@ -39,6 +39,26 @@ pub spec fn is_true_result(
     and every ending: Outcome {
       recorded(shown.record, ending) == shift_tally(without_ids(pool), shift, ending)
     }
+}
+
+// Each of `shown` is one of `wanted`, with the record that it earns against the whole pool.
+pub spec fn are_true_results(
+  shown: [ShiftResult],
+  wanted: [(Text, Shift)],
+  pool: [(Text, Shift)],
+) -> Bool {
+  every it in shown {
+    any (id, shift) in wanted { is_true_result(it, pool, id, shift) }
+  }
+}
+
+pub spec fn are_all_the_results(
+  shown: [ShiftResult],
+  wanted: [(Text, Shift)],
+  pool: [(Text, Shift)],
+) -> Bool {
+  are_true_results(shown, wanted, pool)
+    and is_permutation(shown.map(it => it.id), wanted.map(((id, _)) => id))
 }
 
 pub spec fn is_true_record(record: Record, all: [Shift], crew_id: Str) -> Bool {
@@ -77,6 +97,8 @@ pub spec fn are_true_standings(shown: [Standing], all: [Shift], all_crews: [Crew
     }
 }
 
+// ## Lemmas
+
 pub proof fn true_records_give_true_places(
   all: [Shift],
   all_crews: [Crew],
@@ -96,4 +118,55 @@ pub proof fn true_records_give_true_places(
     all_records[..n].count(other => records.is_better(other, all_records[at]))
       == all_crews[..n].count(other => is_ahead(all, other.id, all_crews[at].id))
   }
+}
+
+// A scoreboard sorts its shifts and crews. These carry what's true of it back to the saved rows.
+pub proof fn sorting_changes_no_standing(
+  board: Scoreboard,
+  pool: [(Text, Shift)],
+  all_crews: [Crew],
+) {
+  require is_permutation(board.shifts, pool) and is_permutation(board.crews, all_crews)
+  claim every shown: Standing {
+    if is_true_standing(shown, without_ids(board.shifts), board.crews) {
+      is_true_standing(shown, without_ids(pool), all_crews)
+    }
+  }
+
+  (sorted, all) = (without_ids(board.shifts), without_ids(pool))
+  prove is_permutation(sorted, all)
+  prove every id: Text {
+    crew_tally(sorted, id, :win) == crew_tally(all, id, :win)
+      and crew_tally(sorted, id, :draw) == crew_tally(all, id, :draw)
+      and crew_tally(sorted, id, :loss) == crew_tally(all, id, :loss)
+  } by {
+    fairness.order_is_nothing_to_a_crew(sorted, all, id, :win)
+    fairness.order_is_nothing_to_a_crew(sorted, all, id, :draw)
+    fairness.order_is_nothing_to_a_crew(sorted, all, id, :loss)
+  }
+
+  prove every id: Text {
+    board.crews.count(other => is_ahead(sorted, other.id, id))
+      == all_crews.count(other => is_ahead(all, other.id, id))
+  } by {
+    prove board.crews.count(other => is_ahead(sorted, other.id, id))
+      == board.crews.count(other => is_ahead(all, other.id, id))
+  }
+}
+
+pub proof fn sorting_changes_no_result(
+  shown: [ShiftResult],
+  listed: [(Text, Shift)],
+  board: Scoreboard,
+  wanted: [(Text, Shift)],
+  pool: [(Text, Shift)],
+) {
+  require is_permutation(board.shifts, pool) and shown.size == listed.size
+  require every row in listed { wanted.has(row) }
+  require every i, (id, shift) in listed { is_true_result(shown[i], board.shifts, id, shift) }
+  claim are_true_results(shown, wanted, pool)
+  claim identical(shown.map(it => it.id), listed.map(((id, _)) => id))
+
+  prove is_permutation(without_ids(board.shifts), without_ids(pool))
+  prove every i, (id, shift) in listed { is_true_result(shown[i], pool, id, shift) }
 }
