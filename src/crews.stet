@@ -25,6 +25,14 @@ pub spec fn saved_at(db: State, restaurant_id: Str) -> [Crew] {
     .map(((id, saved)) => Crew { id, name: saved.name, color: saved.color })
 }
 
+pub proof fn is_listed_once(db: State, restaurant_id: Str, id: Str) {
+  require db.crews.row(id)?.restaurant_id == restaurant_id
+  claim saved_at(db, restaurant_id).count(crew => crew.id == id) == 1
+
+  prove db.crews.entries().count(row => row.0 == id) == 1
+  prove db.crews.entries().count(row => row.0 == id and row.1.restaurant_id == restaurant_id) == 1
+}
+
 pub fn all_at(db: State, viewer: Viewer, restaurant_id: Str) -> List<Crew> {
   claim succeeds == access.may_visit(db, viewer, restaurant_id)
   claim if succeeds { is_permutation(result, saved_at(db, restaurant_id)) }

@@ -55,8 +55,9 @@ pub fn people_are_in_real_crews(before: State, after: State) -> Bool {
 }
 
 pub fn crews_in_use_stay(before: State, after: State) -> Bool {
-  after.crews.all_changes(before.crews, (id, _, crew) => {
-    crew is not none
+  after.crews.all_changes(before.crews, (id, old_crew, new_crew) => {
+    was = old_crew else return true
+    new_crew?.restaurant_id == was.restaurant_id
       or (after.postings.count_by(it => it.crew, id) == 0
         and after.shifts.count_by(it => it.crew, id) == 0)
   })

@@ -20,6 +20,17 @@ pub spec fn State.saved_history(self, shift_id: Str, restaurant_id: Str) -> [Ver
     .map(it => inside(it))
 }
 
+// `State.invariants` proves that this is always so.
+pub spec fn State.has_each_shifts_crew(self) -> Bool {
+  every id: Text {
+    if @saved_shift(id) is some(shift) {
+      @crews.row(shift.crew_id)?.restaurant_id == shift.restaurant_id
+    }
+  }
+}
+
+pub proof fn a_new_state_is_valid() { claim State {}.has_each_shifts_crew() }
+
 // An index is only a short cut: its walk finds what a search of all the table's entries would.
 pub proof fn walk_is_a_filter<V: Exact>(
   walk: [(Text, V)],

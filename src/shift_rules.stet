@@ -74,16 +74,20 @@ pub fn dates_have_begun(before: State, after: State, tx: Tx) -> Bool {
   })
 }
 
+// This opens its rows by itself, since the proof of a server's start can't follow `opened`.
 pub fn shifts_are_of_real_crews(before: State, after: State) -> Bool {
-  is_filed_right = after.shifts.all_changes(before.shifts, (_, _, now) => {
+  after.shifts.all_changes(before.shifts, (_, was, now) => {
     stored = now else return true
-    stored.owner == opened(stored).restaurant_id
-  })
+    shift = stored.read(private_rows.read_as(stored.owner)) else return false
+    if stored.owner != shift.restaurant_id { return false }
+    if was is some(old_row)
+        and old_row.read(private_rows.read_as(old_row.owner)) is some(earlier)
+        and earlier.crew_id == shift.crew_id
+        and earlier.restaurant_id == shift.restaurant_id {
+      return true
+    }
 
-  is_filed_right and all_changes(before, after, (was, now) => {
-    shift = now else return true
-    (was?.crew_id == shift.crew_id and was?.restaurant_id == shift.restaurant_id)
-      or after.crews.get(shift.crew_id)?.restaurant_id == shift.restaurant_id
+    after.crews.get(shift.crew_id)?.restaurant_id == shift.restaurant_id
   })
 }
 

@@ -1,10 +1,11 @@
 // Each crew's winning percentage.
 import time
 import server/backend { User }
-import ../share/records { Outcome, Record }
+import ../share/records { Outcome }
 import ./access
-import ./crews { Crew }
-import ./fairness { recorded, tally_against }
+import ./crews
+import ./fairness { recorded }
+import ./rivalries { are_true_rivalries, Rivalry }
 import ./scoreboard { Period, Scoreboard, ShiftResult, Standing }
 import ./state
 import ./true_results {
@@ -38,29 +39,56 @@ export query overview(
   Overview { standings: board.standings(), latest }
 }
 
-// `record` is how the crew has done against this rival.
-pub data Rivalry { rival: Crew, record: Record }
-
 pub data CrewSheet { standing: Standing, rivalries: List<Rivalry>, shifts: List<ShiftResult> }
 
 export query crew_sheet(user: User, db: state.State, crew_id: Text, period: Period) -> CrewSheet {
+  spec restaurant_id = db.crews.row(crew_id)?.restaurant_id else ""
+  spec pool = counted(db, restaurant_id, period)
+  spec own_pool = pool.filter(((_, shift)) => shift.crew_id == crew_id)
+  spec all_crews = crews.saved_at(db, restaurant_id)
+  claim succeeds
+    == (db.crews.has(crew_id) and access.may_visit(db, access.viewer_for(db, user), restaurant_id))
+  claim if succeeds {
+    result.standing.crew.id == crew_id
+      and is_true_standing(result.standing, without_ids(pool), all_crews)
+  }
+
+  claim if succeeds {
+    are_true_rivalries(result.rivalries, without_ids(pool), crew_id, all_crews)
+  }
+
+  claim if succeeds { are_all_the_results(result.shifts, own_pool, pool) }
+
+  // The shifts that are listed add up to the crew's record, and so do the rivals.
+  claim if succeeds {
+    every ending: Outcome {
+      result.shifts.sum(it => recorded(it.record, ending))
+        == recorded(result.standing.record, ending)
+    }
+  }
+
+  claim if succeeds and db.has_each_shifts_crew() {
+    every ending: Outcome {
+      result.rivalries.sum(it => recorded(it.record, ending))
+        == recorded(result.standing.record, ending)
+    }
+  }
+
   viewer = access.viewer_for(db, user)
   board = Scoreboard.load(db, viewer, access.crew(db, viewer, crew_id).restaurant_id, period)
   own_shifts = board.shifts.filter(((_, shift)) => shift.crew_id == crew_id)
+  shifts = own_shifts.map(((id, shift)) => board.result_of(id, shift))
+  met = rivalries.of_crew(board, crew_id)
+  standing = board.standings().first_where(it => it.crew.id == crew_id)
+    else panic("every crew has a standing")
 
-  CrewSheet {
-    standing: board.standings().first_where(it => it.crew.id == crew_id)
-      else panic("every crew has a standing"),
-    rivalries: board.crews.filter_map(rival => rivalry(board, crew_id, rival)),
-    shifts: own_shifts.map(((id, shift)) => board.result_of(id, shift)),
-  }
-}
-
-// Gives none for crews that haven't met.
-fn rivalry(board: Scoreboard, crew_id: Str, rival: Crew) -> Rivalry? {
-  just_the_two = board.among(shift => shift.crew_id == crew_id or shift.crew_id == rival.id)
-  record = just_the_two.contest.crew_record(crew_id)
-  if record.matches() > 0 { Rivalry { rival, record } } else { none }
+  proof true_results.sorting_changes_no_standing(board, pool, all_crews)
+  proof true_results.sorting_changes_no_result(shifts, own_shifts, board, own_pool, pool)
+  prove is_permutation(own_shifts, own_pool)
+  proof true_results.shifts_add_up(shifts, board.shifts, crew_id)
+  proof true_results.each_shift_has_one_crew(board, db, restaurant_id, period)
+  proof rivalries.sorting_changes_none(met, board, crew_id, pool, all_crews)
+  CrewSheet { standing, rivalries: met, shifts }
 }
 
 // Gives the months that have a verified shift, newest first.

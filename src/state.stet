@@ -208,5 +208,9 @@ pub State is saved_state.Stored {
     crews_hold = rules.crews_in_use_stay(before, after)
     kept_crews = checks.keeps_rule("a crew that's in use isn't removed", crews_hold)
     proved require kept_crews
+
+    proved require if before.has_each_shifts_crew() and checks.have_passed() {
+      after.has_each_shifts_crew()
+    }
   }
 }

@@ -25,6 +25,10 @@ pub spec fn counted(db: State, restaurant_id: Str, month: time.YearMonth?) -> [(
 
 pub spec fn without_ids(pool: [(Text, Shift)]) -> [Shift] { pool.map(((_, shift)) => shift) }
 
+pub spec fn has_one_crew_each(all: [Shift], all_crews: [Crew]) -> Bool {
+  every shift in all { all_crews.count(crew => crew.id == shift.crew_id) == 1 }
+}
+
 // ## What they earn
 
 pub spec fn is_true_result(
@@ -165,8 +169,58 @@ pub proof fn sorting_changes_no_result(
   require every row in listed { wanted.has(row) }
   require every i, (id, shift) in listed { is_true_result(shown[i], board.shifts, id, shift) }
   claim are_true_results(shown, wanted, pool)
-  claim identical(shown.map(it => it.id), listed.map(((id, _)) => id))
+  claim if is_permutation(listed, wanted) { are_all_the_results(shown, wanted, pool) }
 
+  prove identical(shown.map(it => it.id), listed.map(((id, _)) => id))
+
+  permutation_map(listed, wanted, ((id, _)) => id)
   prove is_permutation(without_ids(board.shifts), without_ids(pool))
   prove every i, (id, shift) in listed { is_true_result(shown[i], pool, id, shift) }
+}
+
+pub proof fn shifts_add_up(shown: [ShiftResult], pool: [(Text, Shift)], crew_id: Str) {
+  spec own = pool.filter(((_, shift)) => shift.crew_id == crew_id)
+
+  require shown.size == own.size
+  require every i, (id, shift) in own { is_true_result(shown[i], pool, id, shift) }
+
+  claim every ending: Outcome {
+    shown.sum(it => recorded(it.record, ending)) == crew_tally(without_ids(pool), crew_id, ending)
+  } by {
+    prove every n in 0..=own.size {
+      shown[..n].sum(it => recorded(it.record, ending))
+        == own[..n].sum(((_, it)) => shift_tally(without_ids(pool), it, ending))
+    }
+
+    filter_sum(
+      pool,
+      ((_, shift)) => shift.crew_id == crew_id,
+      ((_, it)) => shift_tally(without_ids(pool), it, ending),
+    )
+  }
+}
+
+pub proof fn each_shift_has_one_crew(
+  board: Scoreboard,
+  db: State,
+  restaurant_id: Str,
+  month: time.YearMonth?,
+) {
+  spec all_crews = crews.saved_at(db, restaurant_id)
+
+  require is_permutation(board.shifts, counted(db, restaurant_id, month))
+  require is_permutation(board.crews, all_crews)
+
+  claim if db.has_each_shifts_crew() { has_one_crew_each(without_ids(board.shifts), board.crews) }
+
+  if not db.has_each_shifts_crew() { return }
+  prove every (id, shift) in counted(db, restaurant_id, month) {
+    db.saved_shift(id) == shift and shift.restaurant_id == restaurant_id
+  }
+
+  prove every (_, shift) in counted(db, restaurant_id, month) {
+    all_crews.count(crew => crew.id == shift.crew_id) == 1
+  } by {
+    crews.is_listed_once(db, restaurant_id, shift.crew_id)
+  }
 }

@@ -1,12 +1,13 @@
 // One crew's winning percentage, and where it comes from.
 import ../../share/records { Record }
+import ../../src/rivalries { Rivalry }
 import ../../src/scoreboard { Period }
-import ../../src/standings { Rivalry }
 import ./crew_parts { CrewMark, CrewName }
 import ./periods { in_period, PeriodPicker }
 import ./record_parts { percentage, RecordBar }
 import ./restaurant_layout { RestaurantLayout }
 import ./results_table { ResultsTable }
+import ../../src/standings
 
 view CrewScreen(
   restaurant: Text,
