@@ -26,6 +26,8 @@ pub fn all() -> List<Slot> {
 
 // The weekday comes from the date, so nobody can enter a quiet Tuesday as a Friday.
 pub fn Slot.on(date: time.Date, daypart: Daypart) -> Slot {
+  claim Int(result.weekday) + 1 == date.weekday() and result.daypart == daypart
+
   Slot { weekday: Weekday.all[date.weekday() - 1], daypart }
 }
 

@@ -81,6 +81,10 @@ pub spec fn is_ahead(all: [Shift], crew_id: Str, other_id: Str) -> Bool {
   half_wins(all, crew_id) * played(all, other_id) > half_wins(all, other_id) * played(all, crew_id)
 }
 
+pub spec fn is_in_first_place(all: [Shift], all_crews: [Crew], crew_id: Str) -> Bool {
+  played(all, crew_id) > 0 and all_crews.count(other => is_ahead(all, other.id, crew_id)) == 0
+}
+
 pub spec fn is_true_standing(shown: Standing, all: [Shift], all_crews: [Crew]) -> Bool {
   id = shown.crew.id
   is_true_record(shown.record, all, id)
@@ -135,6 +139,11 @@ pub proof fn sorting_changes_no_standing(
     if is_true_standing(shown, without_ids(board.shifts), board.crews) {
       is_true_standing(shown, without_ids(pool), all_crews)
     }
+  }
+
+  claim every id: Text {
+    is_in_first_place(without_ids(board.shifts), board.crews, id)
+      == is_in_first_place(without_ids(pool), all_crews, id)
   }
 
   (sorted, all) = (without_ids(board.shifts), without_ids(pool))
@@ -223,4 +232,22 @@ pub proof fn each_shift_has_one_crew(
   } by {
     crews.is_listed_once(db, restaurant_id, shift.crew_id)
   }
+}
+
+pub proof fn filtering_standings_filters_crews(
+  shown: [Standing],
+  all_crews: [Crew],
+  keeps: fn(Standing) -> Bool,
+  keeps_crew: fn(Crew) -> Bool,
+) {
+  require is_permutation(shown.map(it => it.crew), all_crews)
+  require every it in shown { keeps(it) == keeps_crew(it.crew) }
+  claim is_permutation(shown.filter(keeps).map(it => it.crew), all_crews.filter(keeps_crew))
+
+  filter_same(shown, keeps, it => keeps_crew(it.crew))
+  prove identical(
+    shown.filter(it => keeps_crew(it.crew)).map(it => it.crew),
+    shown.map(it => it.crew).filter(keeps_crew),
+  )
+  permutation_filter(shown.map(it => it.crew), all_crews, keeps_crew)
 }

@@ -5,11 +5,28 @@ import ../share/slots { Slot }
 import ./access
 import ./crews { Crew }
 import ./scoreboard { Period, Scoreboard, ShiftResult, Standing }
-import ./state { State }
+import ./state { Shift, State }
+import ./true_results {
+  are_all_the_results, counted, is_in_first_place, is_true_standing, without_ids,
+}
 
 // `remakes` is out of all the orders served in the slot, and `leaders` are the crews in first
 // place.
 pub data SlotSummary { slot: Slot, average_served: Int, remakes: Share, leaders: List<Crew> }
+
+spec fn worked_in(slot: Slot, pool: [(Text, Shift)]) -> [(Text, Shift)] {
+  pool.filter(((_, shift)) => shift.report.slot() == slot)
+}
+
+// This leaves out `average_served`, which only says how busy the slot is.
+spec fn is_true_summary(shown: SlotSummary, all: [Shift], all_crews: [Crew]) -> Bool {
+  shown.remakes.part == all.sum(shift => shift.report.remade)
+    and shown.remakes.whole == all.sum(shift => shift.report.served)
+    and is_permutation(
+      shown.leaders,
+      all_crews.filter(crew => is_in_first_place(all, all_crews, crew.id)),
+    )
+}
 
 // Gives the slots that have a verified shift.
 export query summaries(
@@ -18,20 +35,53 @@ export query summaries(
   restaurant_id: Text,
   period: Period,
 ) -> List<SlotSummary> {
+  spec pool = counted(db, restaurant_id, period)
+  spec all_crews = crews.saved_at(db, restaurant_id)
+  claim succeeds == access.may_visit(db, access.viewer_for(db, user), restaurant_id)
+  claim if succeeds {
+    every it in result {
+      is_true_summary(it, without_ids(worked_in(it.slot, pool)), all_crews)
+    }
+  }
+
   board = Scoreboard.load(db, access.viewer_for(db, user), restaurant_id, period)
-  slots.all().filter_map(slot => summary(slot, board.among(shift => shift.report.slot() == slot)))
+  var found = List<SlotSummary>()
+  for slot in slots.all() {
+    invariant every it in found {
+      is_true_summary(it, without_ids(worked_in(it.slot, pool)), all_crews)
+    }
+
+    slot_board = board.among(shift => shift.report.slot() == slot)
+    shown = summary(slot, slot_board) else continue
+    proof sorting_changes_no_summary(shown, slot_board, worked_in(slot, pool), all_crews)
+    found.push(shown)
+  }
+
+  found
 }
 
 fn summary(slot: Slot, board: Scoreboard) -> SlotSummary? {
+  claim (result is none) == board.shifts.is_empty()
+  claim if result is some(shown) {
+    shown.slot == slot and is_true_summary(shown, without_ids(board.shifts), board.crews)
+  }
+
   shifts = board.contest.shifts
   if shifts.is_empty() { return none }
   served = shifts.sum(shift => shift.report.served)
+  standings = board.standings()
+  proof true_results.filtering_standings_filters_crews(
+    standings,
+    board.crews,
+    it => it.place == 1,
+    crew => is_in_first_place(without_ids(board.shifts), board.crews, crew.id),
+  )
 
   SlotSummary {
     slot,
     average_served: (served + shifts.size / 2) / shifts.size,
     remakes: Share { part: shifts.sum(shift => shift.report.remade), whole: served },
-    leaders: board.standings().filter(it => it.place == 1).map(it => it.crew),
+    leaders: standings.filter(it => it.place == 1).map(it => it.crew),
   }
 }
 
@@ -45,9 +95,62 @@ export query slot_sheet(
   slot: Slot,
   period: Period,
 ) -> SlotSheet {
+  spec pool = worked_in(slot, counted(db, restaurant_id, period))
+  spec all_crews = crews.saved_at(db, restaurant_id)
+  claim succeeds == access.may_visit(db, access.viewer_for(db, user), restaurant_id)
+  claim if succeeds { are_all_the_results(result.shifts, pool, pool) }
+  claim if succeeds {
+    every it in result.standings { is_true_standing(it, without_ids(pool), all_crews) }
+  }
+
+  claim if succeeds {
+    is_permutation(
+      result.standings.map(it => it.crew),
+      all_crews.filter(crew => has_worked(without_ids(pool), crew.id)),
+    )
+  }
+
   whole_week = Scoreboard.load(db, access.viewer_for(db, user), restaurant_id, period)
   board = whole_week.among(shift => shift.report.slot() == slot)
+  prove is_permutation(board.shifts, pool)
   var shifts = board.shifts.map(((id, shift)) => board.result_of(id, shift))
+  proof true_results.sorting_changes_no_result(shifts, board.shifts, board, pool, pool)
   shifts.sort_with((a, b) => a.report.remakes().is_below(b.report.remakes()))
-  SlotSheet { standings: board.standings().filter(it => it.shift_count > 0), shifts }
+
+  standings = board.standings()
+  proof true_results.sorting_changes_no_standing(board, pool, all_crews)
+  proof true_results.filtering_standings_filters_crews(
+    standings,
+    all_crews,
+    it => it.shift_count > 0,
+    crew => has_worked(without_ids(pool), crew.id),
+  )
+  SlotSheet { standings: standings.filter(it => it.shift_count > 0), shifts }
+}
+
+spec fn has_worked(all: [Shift], crew_id: Str) -> Bool {
+  all.count(shift => shift.crew_id == crew_id) > 0
+}
+
+proof fn sorting_changes_no_summary(
+  shown: SlotSummary,
+  board: Scoreboard,
+  pool: [(Text, Shift)],
+  all_crews: [Crew],
+) {
+  spec sorted = without_ids(board.shifts)
+  spec all = without_ids(pool)
+
+  require is_permutation(board.shifts, pool) and is_permutation(board.crews, all_crews)
+  require is_true_summary(shown, sorted, board.crews)
+
+  claim is_true_summary(shown, all, all_crews)
+
+  prove is_permutation(sorted, all)
+  true_results.sorting_changes_no_standing(board, pool, all_crews)
+  filter_same(
+    board.crews,
+    crew => is_in_first_place(sorted, board.crews, crew.id),
+    crew => is_in_first_place(all, all_crews, crew.id),
+  )
 }
