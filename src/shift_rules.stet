@@ -3,7 +3,7 @@
 import server/private_rows { Private }
 import server/saved_state { Tx }
 import ./rules { leads, manages }
-import ./state { Shift, State }
+import ./state { Shift, State, Version }
 
 // main.stet claims that only the rules get here, so this can't be used to show anyone a shift.
 fn opened(stored: Private<Shift>) -> Shift {
@@ -91,12 +91,28 @@ pub fn shifts_are_of_real_crews(before: State, after: State) -> Bool {
   })
 }
 
-pub fn history_is_kept(before: State, after: State) -> Bool {
-  is_recorded = after.shifts.all_changes(before.shifts, (id, _, now) => {
-    now is none or after.history.count_under(id) > before.history.count_under(id)
-  })
+pub fn each_change_is_recorded(before: State, after: State, tx: Tx) -> Bool {
+  after.shifts.all_changes(before.shifts, (id, _, now) => {
+    shift = opened(now else return true)
+    next = before.history.count_under(id)
+    version = Version {
+      saved_at: tx.now,
+      saved_by: tx.user_id,
+      report: shift.report,
+      status: shift.status,
+    }
 
-  is_recorded and after.history.all_changes(before.history, ((shift_id, _), was, _) => {
-    was is none or not after.shifts.has(shift_id)
+    after.history.get((id, next)) == Private(shift.restaurant_id, version)
+      and not before.history.has((id, next))
+  })
+}
+
+pub fn history_is_not_rewritten(before: State, after: State) -> Bool {
+  after.history.all_changes(before.history, ((id, number), was, now) => {
+    if now is none { return not after.shifts.has(id) }
+    was is none
+      and number == before.history.count_under(id)
+      and after.shifts.has(id)
+      and after.shifts.get(id) != before.shifts.get(id)
   })
 }

@@ -1,7 +1,7 @@
 // These tests ask who the rules would let make each change to a shift, with no mutation in the way.
 import time
 import ../share/reports { Report }
-import ./state { Actor, is_allowed, sample_state }
+import ./state { Actor, is_allowed, sample_state, sample_time, Version }
 
 const report = Report {
   date: time.Date { year: 2027, month: 3, day: 1 },
@@ -18,14 +18,20 @@ const verified = Shift { ..waiting, status: :verified("manager"), last_verified:
 const edited = Shift { ..verified, status: :waiting, report: better }
 
 fn who_may(was: Shift?, now: Shift?) -> List<Actor> {
-  var before = sample_state()
-  set_shift(edit before, was)
-  Actor.all.filter(actor => is_allowed(before, actor, db => set_shift(edit db, now)))
+  Actor.all.filter(
+    actor => is_allowed(state_with(was), actor, db => set_shift(edit db, actor, now))
+  )
 }
 
-fn set_shift(edit db: State, value: Shift?) {
+fn state_with(shift: Shift?) -> State {
+  var db = sample_state()
+  set_shift(edit db, :red_leader, shift)
+  db
+}
+
+fn set_shift(edit db: State, actor: Actor, value: Shift?) {
   shift = value else return db.shifts.remove("1")
-  db.save_shift(saved_state.fake_tx("someone", Moment.epoch()), "1", shift)
+  db.save_shift(actor.tx(), "1", shift)
 }
 
 test "only a crew's leader enters its figures, and in their own name" {
@@ -72,14 +78,55 @@ test "a shift's date has begun" {
 }
 
 test "a crew that has a shift isn't removed" {
-  var before = sample_state()
-  set_shift(edit before, Shift { ..waiting, crew_id: "spare" })
+  before = state_with(Shift { ..waiting, crew_id: "spare" })
   expect not is_allowed(before, :manager, db => db.crews.remove("spare"))
 }
 
+// ## History
+
+const true_record = Version {
+  saved_at: sample_time,
+  saved_by: "manager",
+  report,
+  status: verified.status,
+}
+
+fn may_record_verifying_as(version: Version, number: Int = 1, owner: Str = "harbor") -> Bool {
+  is_allowed(state_with(waiting), :manager, db => {
+    db.shifts.put("1", verified.stored())
+    db.history.put(("1", number), Private(owner, version))
+  })
+}
+
+test "a change is recorded with the right person, time, figures and status" {
+  expect may_record_verifying_as(true_record)
+  expect not may_record_verifying_as(
+    each(
+      Version { ..true_record, saved_by: "admin" },
+      Version { ..true_record, saved_at: sample_time - 1h },
+      Version { ..true_record, report: better },
+      Version { ..true_record, status: :waiting },
+      Version { ..true_record, status: :verified("admin") },
+    )
+  )
+}
+
+test "a change is recorded after the others, and where its crew can read it" {
+  expect not may_record_verifying_as(true_record, number: each(-1, 0, 2))
+  expect not may_record_verifying_as(true_record, owner: "airport")
+}
+
 test "each change to a shift stays in its history" {
-  var before = sample_state()
-  set_shift(edit before, waiting)
+  before = state_with(waiting)
   expect not is_allowed(before, :manager, db => db.shifts.put("1", verified.stored()))
   expect not is_allowed(before, :admin, db => db.history.remove(("1", 0)))
+}
+
+test "nobody alters a step, or adds one for a change that wasn't made" {
+  key: (Text, Int) = each(("1", 0), ("1", 1), ("2", 0))
+  expect not is_allowed(
+    state_with(waiting),
+    :manager,
+    db => db.history.put(key, Private("harbor", true_record)),
+  )
 }

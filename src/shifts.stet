@@ -21,15 +21,15 @@ export mutation add(edit db: State, edit tx: Tx, crew_id: Text, report: Report) 
 export mutation update(edit db: State, edit tx: Tx, id: Text, change: Edit<Report>) -> Report {
   saved = access.shift_to_change(db, tx, id, :update)
   report = change.over(saved.report)
-  if report != saved.report {
-    edited = Shift { ..saved, report, entered_by: tx.user_id, status: :waiting }
-    check_was_worked_once(db, tx, id, edited)
-    db.save_shift(tx, id, edited)
-  } else if saved.status is :sent_back(_) {
-    // The leader stands by their figures, so the manager is asked to look again.
-    db.save_shift(tx, id, Shift { ..saved, status: :waiting })
-  }
+  is_edited = report != saved.report
 
+  // A leader who stands by figures that were sent back asks the manager to look again.
+  if not is_edited and saved.status is not :sent_back(_) { return report }
+
+  entered_by = if is_edited { tx.user_id } else { saved.entered_by }
+  waiting = Shift { ..saved, report, entered_by, status: :waiting }
+  if is_edited { check_was_worked_once(db, tx, id, waiting) }
+  db.save_shift(tx, id, waiting)
   report
 }
 

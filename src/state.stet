@@ -191,8 +191,13 @@ pub State is saved_state.Stored {
     kept_dates = tx.keeps_rule("a shift's date has begun", dates_hold)
     proved require kept_dates
 
-    history_holds = shift_rules.history_is_kept(before, after)
-    tx.guard_rule("each change to a shift stays in its history", history_holds)
+    records_hold = shift_rules.each_change_is_recorded(before, after, tx)
+    kept_records = tx.keeps_rule("each change to a shift is recorded truly", records_hold)
+    proved require kept_records
+
+    history_holds = shift_rules.history_is_not_rewritten(before, after)
+    kept_history = tx.keeps_rule("a shift's history isn't rewritten", history_holds)
+    proved require kept_history
   }
 
   // These are proved too, and a release also tests them on the rows that it starts with.

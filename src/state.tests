@@ -38,9 +38,12 @@ fn who_may(make_edit: fn(edit State)) -> List<Actor> {
   Actor.all.filter(actor => is_allowed(sample_state(), actor, make_edit))
 }
 
+pub const sample_time = time.parse("2027-03-01T09:00:00Z") else never
+
+pub fn Actor.tx(self) -> saved_state.Tx { saved_state.fake_tx(@name, sample_time, @role.rank()) }
+
 pub fn is_allowed(before: State, actor: Actor, make_edit: fn(edit State)) -> Bool {
-  now = time.parse("2027-03-01T09:00:00Z") else never
-  var after = copy before, tx = saved_state.fake_tx(actor.name, now, actor.role.rank())
+  var after = copy before, tx = actor.tx()
   make_edit(edit after)
   saved_state.run_rules(before, after, edit tx)
   tx.broken_rule is none
