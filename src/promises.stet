@@ -1,0 +1,101 @@
+// What each change to a shift promises its caller, which `State.rules` can't say since it doesn't
+// see the request. Nothing calls this code. The claims aren't on the mutations themselves, because
+// the proof of the rules would then go by them and not by the code.
+import calls { Edit, Seen }
+import server/backend { Tx }
+import ../share/reports { Report }
+import ./reviews
+import ./rules { leads, manages }
+import ./shift_lists
+import ./shifts
+import ./state { Note, Shift, State }
+
+type SeenShift = Seen<shift_lists.Shift>
+
+spec fn is_as_seen(saved: Shift, seen: SeenShift) -> Bool {
+  saved.report == seen.value.report
+    and (saved.status, seen.value.status) is (:waiting, :waiting)
+      | (:sent_back(_), :sent_back)
+      | (:verified(_), :verified)
+}
+
+spec fn changes_only(before: State, after: State, id: Str) -> Bool {
+  every other: Text {
+    other == id or after.saved_shift(other) == before.saved_shift(other)
+  }
+}
+
+// The figures that count are the very ones that the manager saw.
+pub fn verifying(edit db: State, edit tx: Tx, seen: SeenShift) {
+  spec id = seen.value.id
+  spec is_allowed = (old db).saved_shift(id) is some(was)
+    and is_as_seen(was, seen)
+    and manages(old db, old tx, was.restaurant_id)
+    and was.status is not :verified(_)
+    and was.entered_by != (old tx).user_id
+
+  claim succeeds == is_allowed
+  claim changes_only(old db, db, id)
+  claim if succeeds {
+    db.saved_shift(id) is some(now)
+      and now.report == seen.value.report
+      and now.status == :verified(tx.user_id)
+  }
+
+  reviews.verify(edit db, edit tx, seen)
+}
+
+pub fn sending_back(edit db: State, edit tx: Tx, seen: SeenShift, note: Note) {
+  spec id = seen.value.id
+  spec is_allowed = (old db).saved_shift(id) is some(was)
+    and is_as_seen(was, seen)
+    and manages(old db, old tx, was.restaurant_id)
+    and was.status is not :sent_back(_)
+
+  claim succeeds == is_allowed
+  claim changes_only(old db, db, id)
+  claim if succeeds {
+    db.saved_shift(id) is some(now) and now.status == :sent_back(note)
+  }
+
+  reviews.send_back(edit db, edit tx, seen, note)
+}
+
+pub fn removing(edit db: State, edit tx: Tx, seen: SeenShift) {
+  spec id = seen.value.id
+  spec is_allowed = (old db).saved_shift(id) is some(was)
+    and is_as_seen(was, seen)
+    and was.status is not :verified(_)
+    and (manages(old db, old tx, was.restaurant_id)
+      or (leads_at(old db, old tx, was.crew_id, was.restaurant_id) and was.last_verified is none))
+
+  claim succeeds == is_allowed
+  claim changes_only(old db, db, id)
+  claim if succeeds { db.saved_shift(id) is none }
+
+  shifts.remove(edit db, edit tx, seen)
+}
+
+spec fn leads_at(db: State, tx: Tx, crew_id: Str, restaurant_id: Str) -> Bool {
+  leads(db, tx, crew_id) and db.postings.row(tx.user_id)?.restaurant_id == restaurant_id
+}
+
+pub fn entering(edit db: State, edit tx: Tx, crew_id: Text, report: Report) -> Text {
+  claim if succeeds {
+    (old db).saved_shift(result) is none and changes_only(old db, db, result)
+  }
+
+  claim if succeeds {
+    db.saved_shift(result) is some(now) and now.crew_id == crew_id and now.report == report
+  }
+
+  shifts.add(edit db, edit tx, crew_id, report)
+}
+
+pub fn editing(edit db: State, edit tx: Tx, id: Text, seen: Report, typed: Report) -> Report {
+  claim changes_only(old db, db, id)
+  claim if succeeds { (old db).saved_shift(id)?.report == seen }
+  claim if succeeds { result == typed and db.saved_shift(id)?.report == typed }
+
+  shifts.update(edit db, edit tx, id, Edit.of(seen, typed))
+}
