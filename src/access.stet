@@ -6,6 +6,7 @@ part visibility
 import calls
 import server/backend { Tx, User }
 import server/private_rows { Private }
+import ../share/reports { Report }
 import ../share/roles { Role }
 import ./state { Crew, inside, Posting, Restaurant, Shift, State, Version }
 

@@ -76,9 +76,10 @@ export mutation update(
 
 export mutation remove(edit db: State, edit tx: Tx, seen: Seen<Crew>) {
   id = seen.value.id
-  saved = access.crew_to_manage(db, access.writer_for(db, tx), id)
+  viewer = access.writer_for(db, tx)
+  saved = access.crew_to_manage(db, viewer, id)
   seen.check_unchanged(shown(id, saved))
-  if db.shifts.count_by(it => it.crew, id) > 0 {
+  if access.has_any_shift(db, viewer, id) {
     fail calls.invalid("This crew has worked shifts, so it stays in the contest.")
   }
 

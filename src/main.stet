@@ -26,6 +26,19 @@ claim never uses private_rows.read_as except [
   state.State.invariants,
 ]
 
+// Nor can anything else count them, or search their indexes. Each of these claims what it gives.
+claim never uses state.State.shift_table except [
+  access.visible_shift,
+  access.shifts_at,
+  access.unverified_shifts_at,
+  access.own_shift_at,
+  access.has_any_shift,
+  state.State.rules,
+  state.State.invariants,
+]
+
+claim never uses state.State.history_table except [access.versions, state.State.rules]
+
 fn main() {
   system.private_file_modes()  // so that this machine's other users can't read what it saves
   host = settings.host("HOST") else "127.0.0.1"

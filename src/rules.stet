@@ -59,6 +59,6 @@ pub fn crews_in_use_stay(before: State, after: State) -> Bool {
     was = old_crew else return true
     new_crew?.restaurant_id == was.restaurant_id
       or (after.postings.count_by(it => it.crew, id) == 0
-        and after.shifts.count_by(it => it.crew, id) == 0)
+        and after.shift_table().count_by(it => it.crew, id) == 0)
   })
 }

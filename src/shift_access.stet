@@ -28,7 +28,7 @@ pub fn visible_shift(db: State, viewer: Viewer, id: Str) -> Shift {
   claim succeeds == (db.saved_shift(id) is some(saved) and may_see(viewer, saved))
   claim if succeeds { db.saved_shift(id) == result }
 
-  if db.shifts.get(id) is some(stored) and read_shift(viewer, stored) is some(found) {
+  if db.shift_table().get(id) is some(stored) and read_shift(viewer, stored) is some(found) {
     return found
   }
 
@@ -41,10 +41,10 @@ pub fn shifts_at(db: State, viewer: Viewer, restaurant_id: Str) -> List<(Text, S
   claim if succeeds { result == visible_at(db, viewer, restaurant_id) }
 
   _ = restaurant(db, viewer, restaurant_id)
-  rows = db.shifts.all_with_key(it => it.restaurant, restaurant_id).to_list()
+  rows = db.shift_table().all_with_key(it => it.restaurant, restaurant_id).to_list()
   proof state.walk_is_a_filter(
     rows,
-    db.shifts.entries(),
+    db.shift_table().entries(),
     ((_, it)) => inside(it).restaurant_id == restaurant_id,
   )
   proof db.opening_keeps_a_filter(shift => shift.restaurant_id == restaurant_id)
@@ -59,10 +59,10 @@ pub fn unverified_shifts_at(db: State, viewer: Viewer, restaurant_id: Str) -> Li
   }
 
   _ = restaurant(db, viewer, restaurant_id)
-  rows = db.shifts.all_with_key(it => it.unverified, restaurant_id).to_list()
+  rows = db.shift_table().all_with_key(it => it.unverified, restaurant_id).to_list()
   proof state.walk_is_a_filter(
     rows,
-    db.shifts.entries(),
+    db.shift_table().entries(),
     ((_, it)) => is_pending_at(inside(it), restaurant_id),
   )
   proof db.opening_keeps_a_filter(shift => is_pending_at(shift, restaurant_id))
@@ -78,6 +78,39 @@ fn readable(viewer: Viewer, rows: [(Text, Private<Shift>)]) -> List<(Text, Shift
   rows.filter_map(((id, stored)) => some((id, try read_shift(viewer, stored))))
 }
 
+// Gives the id of the viewer's own crew's shift on that date and in that part of the day.
+pub fn own_shift_at(db: State, viewer: Viewer, report: Report) -> Text? {
+  claim if result is some(id) {
+    db.saved_shift(id) is some(shift) and is_own_shift_at(viewer, shift, report)
+  }
+
+  claim if result is none {
+    every id: Text {
+      if db.saved_shift(id) is some(shift) { not is_own_shift_at(viewer, shift, report) }
+    }
+  }
+
+  worked = (try viewer.crew_id(), report.date, Int(report.daypart))
+  (id, _) = try db.shift_table().find(it => it.worked, worked)
+  id
+}
+
+// Only a crew's manager may ask, since this counts the shifts that aren't verified.
+pub fn has_any_shift(db: State, viewer: Viewer, crew_id: Str) -> Bool {
+  claim if succeeds {
+    viewer.rank >= Role.manager.rank()
+      and db.crews.row(crew_id) is some(saved)
+      and belongs_at(viewer, saved.restaurant_id)
+  }
+
+  claim if succeeds {
+    result == any id: Text { db.saved_shift(id)?.crew_id == crew_id }
+  }
+
+  _ = crew_to_manage(db, viewer, crew_id)
+  db.shift_table().count_by(it => it.crew, crew_id) > 0
+}
+
 pub fn versions(db: State, viewer: Viewer, shift_id: Str) -> List<Version> {
   claim succeeds == (db.saved_shift(shift_id) is some(shift) and may_see(viewer, shift))
   claim if succeeds and db.saved_shift(shift_id) is some(shift) {
@@ -89,7 +122,8 @@ pub fn versions(db: State, viewer: Viewer, shift_id: Str) -> List<Version> {
   }
 
   found = visible_shift(db, viewer, shift_id)
-  db.history.all()
+  db.history_table()
+    .all()
     .under(shift_id)
     .values()
     .filter_map(stored => read_version(viewer, found, stored))

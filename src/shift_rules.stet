@@ -11,7 +11,8 @@ fn opened(stored: Private<Shift>) -> Shift {
 }
 
 fn all_changes(before: State, after: State, rule: fn(Shift?, Shift?) -> Bool) -> Bool {
-  after.shifts.all_changes(before.shifts, (_, was, now) => rule(was.map(opened), now.map(opened)))
+  after.shift_table()
+    .all_changes(before.shift_table(), (_, was, now) => rule(was.map(opened), now.map(opened)))
 }
 
 pub fn only_its_leader_reports(before: State, after: State, tx: Tx) -> Bool {
@@ -76,7 +77,7 @@ pub fn dates_have_begun(before: State, after: State, tx: Tx) -> Bool {
 
 // This opens its rows by itself, since the proof of a server's start can't follow `opened`.
 pub fn shifts_are_of_real_crews(before: State, after: State) -> Bool {
-  after.shifts.all_changes(before.shifts, (_, was, now) => {
+  after.shift_table().all_changes(before.shift_table(), (_, was, now) => {
     stored = now else return true
     shift = stored.read(private_rows.read_as(stored.owner)) else return false
     if stored.owner != shift.restaurant_id { return false }
@@ -92,9 +93,9 @@ pub fn shifts_are_of_real_crews(before: State, after: State) -> Bool {
 }
 
 pub fn each_change_is_recorded(before: State, after: State, tx: Tx) -> Bool {
-  after.shifts.all_changes(before.shifts, (id, _, now) => {
+  after.shift_table().all_changes(before.shift_table(), (id, _, now) => {
     shift = opened(now else return true)
-    next = before.history.count_under(id)
+    next = before.history_table().count_under(id)
     version = Version {
       saved_at: tx.now,
       saved_by: tx.user_id,
@@ -102,17 +103,17 @@ pub fn each_change_is_recorded(before: State, after: State, tx: Tx) -> Bool {
       status: shift.status,
     }
 
-    after.history.get((id, next)) == Private(shift.restaurant_id, version)
-      and not before.history.has((id, next))
+    after.history_table().get((id, next)) == Private(shift.restaurant_id, version)
+      and not before.history_table().has((id, next))
   })
 }
 
 pub fn history_is_not_rewritten(before: State, after: State) -> Bool {
-  after.history.all_changes(before.history, ((id, number), was, now) => {
-    if now is none { return not after.shifts.has(id) }
+  after.history_table().all_changes(before.history_table(), ((id, number), was, now) => {
+    if now is none { return not after.shift_table().has(id) }
     was is none
-      and number == before.history.count_under(id)
-      and after.shifts.has(id)
-      and after.shifts.get(id) != before.shifts.get(id)
+      and number == before.history_table().count_under(id)
+      and after.shift_table().has(id)
+      and after.shift_table().get(id) != before.shift_table().get(id)
   })
 }

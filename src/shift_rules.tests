@@ -1,7 +1,7 @@
 // These tests ask who the rules would let make each change to a shift, with no mutation in the way.
 import time
 import ../share/reports { Report }
-import ./state { Actor, is_allowed, sample_state, sample_time, Version }
+import ./state { Actor, is_allowed, sample_state, sample_time, set_history_row, set_shift_row }
 
 const report = Report {
   date: time.Date { year: 2027, month: 3, day: 1 },
@@ -30,7 +30,7 @@ fn state_with(shift: Shift?) -> State {
 }
 
 fn set_shift(edit db: State, actor: Actor, value: Shift?) {
-  shift = value else return db.shifts.remove("1")
+  shift = value else return db.remove_shift("1")
   db.save_shift(actor.tx(), "1", shift)
 }
 
@@ -93,8 +93,8 @@ const true_record = Version {
 
 fn may_record_verifying_as(version: Version, number: Int = 1, owner: Str = "harbor") -> Bool {
   is_allowed(state_with(waiting), :manager, db => {
-    db.shifts.put("1", verified.stored())
-    db.history.put(("1", number), Private(owner, version))
+    set_shift_row(edit db, "1", verified)
+    set_history_row(edit db, ("1", number), Private(owner, version))
   })
 }
 
@@ -118,8 +118,8 @@ test "a change is recorded after the others, and where its crew can read it" {
 
 test "each change to a shift stays in its history" {
   before = state_with(waiting)
-  expect not is_allowed(before, :manager, db => db.shifts.put("1", verified.stored()))
-  expect not is_allowed(before, :admin, db => db.history.remove(("1", 0)))
+  expect not is_allowed(before, :manager, db => set_shift_row(edit db, "1", verified))
+  expect not is_allowed(before, :admin, db => set_history_row(edit db, ("1", 0), none))
 }
 
 test "nobody alters a step, or adds one for a change that wasn't made" {
@@ -127,6 +127,6 @@ test "nobody alters a step, or adds one for a change that wasn't made" {
   expect not is_allowed(
     state_with(waiting),
     :manager,
-    db => db.history.put(key, Private("harbor", true_record)),
+    db => set_history_row(edit db, key, Private("harbor", true_record)),
   )
 }

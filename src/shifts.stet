@@ -10,8 +10,7 @@ import ./state { Shift, State }
 // figures for the new one.
 export mutation add(edit db: State, edit tx: Tx, crew_id: Text, report: Report) -> Text {
   crew = access.crew_to_report_for(db, access.writer_for(db, tx), crew_id)
-  id = tx.new_id()
-  if db.shifts.has(id) { panic("a new id is never in use") }
+  id = db.new_shift_id(edit tx)
   shift = Shift { restaurant_id: crew.restaurant_id, crew_id, report, entered_by: tx.user_id }
   check_was_worked_once(db, tx, id, shift)
   db.save_shift(tx, id, shift)
@@ -37,8 +36,7 @@ export mutation remove(edit db: State, edit tx: Tx, seen: Seen<shift_lists.Shift
   id = seen.value.id
   saved = access.shift_to_change(db, tx, id, :remove)
   seen.check_unchanged(shift_lists.shown(id, saved))
-  db.shifts.remove(id)
-  _ = db.history.remove_range(:under(id))
+  db.remove_shift(id)
 }
 
 fn check_was_worked_once(db: State, tx: Tx, id: Str, shift: Shift) {
@@ -47,7 +45,8 @@ fn check_was_worked_once(db: State, tx: Tx, id: Str, shift: Shift) {
     fail calls.invalid("That day hasn't begun yet.", field: "date")
   }
 
-  if db.shifts.has_conflict(id, shift.stored()) {
+  if access.own_shift_at(db, access.writer_for(db, tx), shift.report) is some(other_id)
+      and other_id != id {
     fail calls.invalid(
       "Your crew already has a shift at that time on that date. Edit that one instead."
     )

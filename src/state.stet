@@ -108,12 +108,34 @@ pub type State {
   // By user id.
   pub postings: store.Table<Text, Posting, store.InMemory, PostingIndexes> = store.Table(),
   // Each is owned by its restaurant.
-  pub shifts: store.Table<Text, Private<Shift>, store.InMemory, ShiftIndexes> = store.Table(),
+  shifts: store.Table<Text, Private<Shift>, store.InMemory, ShiftIndexes> = store.Table(),
   // By shift id, and then counting from 0.
-  pub history: store.Table<(Text, Int), Private<Version>> = store.Table(),
+  history: store.Table<(Text, Int), Private<Version>> = store.Table(),
 }
 
 pub State is store.Tables
+
+// Even a count of these rows could give away a shift, so main.stet lists who may call these two.
+pub inline fn State.shift_table(
+  self,
+) -> read store.Table<Text, Private<Shift>, store.InMemory, ShiftIndexes> {
+  @shifts
+}
+
+pub inline fn State.history_table(self) -> read store.Table<(Text, Int), Private<Version>> {
+  @history
+}
+
+pub fn State.new_shift_id(self, edit tx: saved_state.Tx) -> Text {
+  id = tx.new_id()
+  if @shifts.has(id) { panic("a new id is never in use") }
+  id
+}
+
+pub fn State.remove_shift(edit self, shift_id: Str) {
+  @shifts.remove(shift_id)
+  _ = @history.remove_range(:under(shift_id))
+}
 
 pub fn State.save_shift(edit self, tx: saved_state.Tx, shift_id: Str, shift: Shift) {
   @shifts.put(shift_id, shift.stored())

@@ -49,6 +49,13 @@ pub fn is_allowed(before: State, actor: Actor, make_edit: fn(edit State)) -> Boo
   tx.broken_rule is none
 }
 
+// These let a test make an edit that `save_shift` never would.
+pub fn set_shift_row(edit db: State, id: Str, shift: Shift) { db.shifts.put(id, shift.stored()) }
+
+pub fn set_history_row(edit db: State, key: (Text, Int), row: Private<Version>?) {
+  if row is some(stored) { db.history.put(key, stored) } else { db.history.remove(key) }
+}
+
 test "only a manager sets someone else's name" {
   expect who_may(db => db.names.put("red_member", "Ann"))
     == [:admin, :manager, :outsider, :red_member]

@@ -29,6 +29,13 @@ pub spec fn visible_at(db: State, viewer: Viewer, restaurant_id: Str) -> [(Text,
     .filter(((_, shift)) => may_see(viewer, shift))
 }
 
+pub spec fn is_own_shift_at(viewer: Viewer, shift: Shift, report: Report) -> Bool {
+  viewer.posting is some(posting)
+    and posting.crew_id == shift.crew_id
+    and shift.report.date == report.date
+    and shift.report.daypart == report.daypart
+}
+
 spec fn is_pending_at(shift: Shift, restaurant_id: Str) -> Bool {
   shift.restaurant_id == restaurant_id and shift.status is not :verified(_)
 }
