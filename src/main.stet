@@ -15,6 +15,7 @@ import server/saved_state
 import ./access
 import ./people
 import ./promises  // so that it is proved
+import ./reviews
 import ./routes
 import ./state { database }
 
@@ -38,6 +39,9 @@ claim never uses state.State.shift_table except [
 ]
 
 claim never uses state.State.history_table except [access.versions, state.State.rules]
+
+// So no other route, such as one to verify a whole day, can pass figures that nobody saw.
+claim never uses state.State.save_verified_shift except [reviews.verify]
 
 fn main() {
   system.private_file_modes()  // so that this machine's other users can't read what it saves

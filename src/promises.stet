@@ -80,7 +80,25 @@ spec fn leads_at(db: State, tx: Tx, crew_id: Str, restaurant_id: Str) -> Bool {
   leads(db, tx, crew_id) and db.postings.row(tx.user_id)?.restaurant_id == restaurant_id
 }
 
+spec fn has_begun(db: State, tx: Tx, restaurant_id: Str, report: Report) -> Bool {
+  db.restaurants.row(restaurant_id) is some(restaurant)
+    and report.date <= restaurant.date_at(tx.now)
+}
+
+spec fn clashes(db: State, other_id: Str, crew_id: Str, report: Report) -> Bool {
+  db.saved_shift(other_id) is some(other)
+    and other.crew_id == crew_id
+    and other.report.date == report.date
+    and other.report.daypart == report.daypart
+}
+
 pub fn entering(edit db: State, edit tx: Tx, crew_id: Text, report: Report) -> Text {
+  spec is_allowed = (old db).crews.row(crew_id) is some(crew)
+    and leads_at(old db, old tx, crew_id, crew.restaurant_id)
+    and has_begun(old db, old tx, crew.restaurant_id, report)
+    and every other: Text { not clashes(old db, other, crew_id, report) }
+
+  claim succeeds == is_allowed
   claim if succeeds {
     (old db).saved_shift(result) is none and changes_only(old db, db, result)
   }
@@ -93,8 +111,16 @@ pub fn entering(edit db: State, edit tx: Tx, crew_id: Text, report: Report) -> T
 }
 
 pub fn editing(edit db: State, edit tx: Tx, id: Text, seen: Report, typed: Report) -> Report {
+  spec is_allowed = (old db).saved_shift(id) is some(was)
+    and was.report == seen
+    and leads_at(old db, old tx, was.crew_id, was.restaurant_id)
+    and (typed == seen
+      or (has_begun(old db, old tx, was.restaurant_id, typed) and every other: Text {
+        other == id or not clashes(old db, other, was.crew_id, typed)
+      }))
+
+  claim succeeds == is_allowed
   claim changes_only(old db, db, id)
-  claim if succeeds { (old db).saved_shift(id)?.report == seen }
   claim if succeeds { result == typed and db.saved_shift(id)?.report == typed }
 
   shifts.update(edit db, edit tx, id, Edit.of(seen, typed))

@@ -32,7 +32,7 @@ export mutation verify(edit db: State, edit tx: Tx, seen: Seen<Shift>) {
   saved = access.shift_to_change(db, tx, id, :verify)
   seen.check_unchanged(shift_lists.shown(id, saved))
   verified = state.Shift { ..saved, status: :verified(tx.user_id), last_verified: saved.report }
-  db.save_shift(tx, id, verified)
+  db.save_verified_shift(tx, id, verified)
 }
 
 export mutation send_back(edit db: State, edit tx: Tx, seen: Seen<Shift>, note: Note) {

@@ -80,14 +80,8 @@ fn readable(viewer: Viewer, rows: [(Text, Private<Shift>)]) -> List<(Text, Shift
 
 // Gives the id of the viewer's own crew's shift on that date and in that part of the day.
 pub fn own_shift_at(db: State, viewer: Viewer, report: Report) -> Text? {
-  claim if result is some(id) {
-    db.saved_shift(id) is some(shift) and is_own_shift_at(viewer, shift, report)
-  }
-
-  claim if result is none {
-    every id: Text {
-      if db.saved_shift(id) is some(shift) { not is_own_shift_at(viewer, shift, report) }
-    }
+  claim every id: Text {
+    (result == id) == (db.saved_shift(id) is some(shift) and is_own_shift_at(viewer, shift, report))
   }
 
   worked = (try viewer.crew_id(), report.date, Int(report.daypart))

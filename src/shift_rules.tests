@@ -31,6 +31,7 @@ fn state_with(shift: Shift?) -> State {
 
 fn set_shift(edit db: State, actor: Actor, value: Shift?) {
   shift = value else return db.remove_shift("1")
+  if shift.is_verified() { return db.save_verified_shift(actor.tx(), "1", shift) }
   db.save_shift(actor.tx(), "1", shift)
 }
 

@@ -40,6 +40,12 @@ export mutation remove(edit db: State, edit tx: Tx, seen: Seen<shift_lists.Shift
 }
 
 fn check_was_worked_once(db: State, tx: Tx, id: Str, shift: Shift) {
+  // The proof of the rule about dates needs this.
+  claim if succeeds {
+    db.restaurants.get(shift.restaurant_id) is some(place)
+      and shift.report.date <= place.date_at(tx.now)
+  }
+
   restaurant = db.restaurants.get(shift.restaurant_id) else panic("no restaurant is ever removed")
   if shift.report.date > restaurant.date_at(tx.now) {
     fail calls.invalid("That day hasn't begun yet.", field: "date")

@@ -138,6 +138,17 @@ pub fn State.remove_shift(edit self, shift_id: Str) {
 }
 
 pub fn State.save_shift(edit self, tx: saved_state.Tx, shift_id: Str, shift: Shift) {
+  proved require shift.status is not :verified(_)
+
+  @put_and_record(tx, shift_id, shift)
+}
+
+// main.stet lists who may call this.
+pub fn State.save_verified_shift(edit self, tx: saved_state.Tx, shift_id: Str, shift: Shift) {
+  @put_and_record(tx, shift_id, shift)
+}
+
+fn State.put_and_record(edit self, tx: saved_state.Tx, shift_id: Str, shift: Shift) {
   @shifts.put(shift_id, shift.stored())
   version = Version {
     saved_at: tx.now,
