@@ -14,7 +14,8 @@ import server/private_rows
 import server/saved_state
 import ./access
 import ./people
-import ./promises  // so that it is proved
+import ./privacy  // so that this and the next are proved
+import ./promises
 import ./reviews
 import ./routes
 import ./state { database }

@@ -106,6 +106,7 @@ pub fn has_any_shift(db: State, viewer: Viewer, crew_id: Str) -> Bool {
 }
 
 pub fn versions(db: State, viewer: Viewer, shift_id: Str) -> List<Version> {
+  claim if visible_shift(db, viewer, shift_id) fails refusal { fails refusal }
   claim succeeds == (db.saved_shift(shift_id) is some(shift) and may_see(viewer, shift))
   claim if succeeds and db.saved_shift(shift_id) is some(shift) {
     if is_insider(viewer, shift) {

@@ -42,7 +42,7 @@ pub ListedShift is fields.Fields
 pub fn listed(db: State, viewer: Viewer, id: Str, saved: state.Shift) -> ListedShift {
   ListedShift {
     shift: shown(id, saved),
-    crew: crews.one(db, viewer, saved.crew_id),
+    crew: crews.one(db, viewer, saved.crew_id) catch _ { panic("a crew that has shifts stays") },
     entered_by: account.name_of(db, saved.entered_by),
     note: if saved.status is :sent_back(note) { note } else { none },
     verified_as: if saved.last_verified != saved.report { saved.last_verified } else { none },

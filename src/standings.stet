@@ -35,7 +35,7 @@ export query overview(
   newest = board.shifts[..min(latest_count, board.shifts.size)]
   latest = newest.map(((id, shift)) => board.result_of(id, shift))
   proof true_results.sorting_changes_no_result(latest, newest, board, pool, pool)
-  proof true_results.sorting_changes_no_standing(board, pool, all_crews)
+  proof true_results.sorting_changes_no_standing(board.shifts, board.crews, pool, all_crews)
   Overview { standings: board.standings(), latest }
 }
 
@@ -82,7 +82,7 @@ export query crew_sheet(user: User, db: state.State, crew_id: Text, period: Peri
   standing = board.standings().first_where(it => it.crew.id == crew_id)
     else panic("every crew has a standing")
 
-  proof true_results.sorting_changes_no_standing(board, pool, all_crews)
+  proof true_results.sorting_changes_no_standing(board.shifts, board.crews, pool, all_crews)
   proof true_results.sorting_changes_no_result(shifts, own_shifts, board, own_pool, pool)
   prove is_permutation(own_shifts, own_pool)
   proof true_results.shifts_add_up(shifts, board.shifts, crew_id)
@@ -93,8 +93,12 @@ export query crew_sheet(user: User, db: state.State, crew_id: Text, period: Peri
 
 // Gives the months that have a verified shift, newest first.
 export query months(user: User, db: state.State, restaurant_id: Text) -> List<time.YearMonth> {
+  verified_months(access.shifts_at(db, access.viewer_for(db, user), restaurant_id))
+}
+
+fn verified_months(shifts: [(Text, state.Shift)]) -> List<time.YearMonth> {
   var found = List<time.YearMonth>()
-  for (_, shift) in access.shifts_at(db, access.viewer_for(db, user), restaurant_id) {
+  for (_, shift) in shifts {
     month = shift.report.date.year_month()
     if shift.is_verified() and not found.has(month) { found.push(month) }
   }

@@ -130,23 +130,24 @@ pub proof fn true_records_give_true_places(
 
 // A scoreboard sorts its shifts and crews. These carry what's true of it back to the saved rows.
 pub proof fn sorting_changes_no_standing(
-  board: Scoreboard,
+  sorted_pool: [(Text, Shift)],
+  sorted_crews: [Crew],
   pool: [(Text, Shift)],
   all_crews: [Crew],
 ) {
-  require is_permutation(board.shifts, pool) and is_permutation(board.crews, all_crews)
+  require is_permutation(sorted_pool, pool) and is_permutation(sorted_crews, all_crews)
   claim every shown: Standing {
-    if is_true_standing(shown, without_ids(board.shifts), board.crews) {
+    if is_true_standing(shown, without_ids(sorted_pool), sorted_crews) {
       is_true_standing(shown, without_ids(pool), all_crews)
     }
   }
 
   claim every id: Text {
-    is_in_first_place(without_ids(board.shifts), board.crews, id)
+    is_in_first_place(without_ids(sorted_pool), sorted_crews, id)
       == is_in_first_place(without_ids(pool), all_crews, id)
   }
 
-  (sorted, all) = (without_ids(board.shifts), without_ids(pool))
+  (sorted, all) = (without_ids(sorted_pool), without_ids(pool))
   prove is_permutation(sorted, all)
   prove every id: Text {
     crew_tally(sorted, id, :win) == crew_tally(all, id, :win)
@@ -159,11 +160,11 @@ pub proof fn sorting_changes_no_standing(
   }
 
   prove every id: Text {
-    board.crews.count(other => is_ahead(sorted, other.id, id))
+    sorted_crews.count(other => is_ahead(sorted, other.id, id))
       == all_crews.count(other => is_ahead(all, other.id, id))
   } by {
-    prove board.crews.count(other => is_ahead(sorted, other.id, id))
-      == board.crews.count(other => is_ahead(all, other.id, id))
+    prove sorted_crews.count(other => is_ahead(sorted, other.id, id))
+      == sorted_crews.count(other => is_ahead(all, other.id, id))
   }
 }
 

@@ -45,19 +45,28 @@ export query summaries(
   }
 
   board = Scoreboard.load(db, access.viewer_for(db, user), restaurant_id, period)
-  var found = List<SlotSummary>()
-  for slot in slots.all() {
-    invariant every it in found {
-      is_true_summary(it, without_ids(worked_in(it.slot, pool)), all_crews)
-    }
-
-    slot_board = board.among(shift => shift.report.slot() == slot)
-    shown = summary(slot, slot_board) else continue
-    proof sorting_changes_no_summary(shown, slot_board, worked_in(slot, pool), all_crews)
-    found.push(shown)
+  found = summaries_on(board)
+  prove every it in found {
+    is_true_summary(it, without_ids(worked_in(it.slot, pool)), all_crews)
+  } by {
+    sorting_changes_no_summary(it, board, pool, all_crews)
   }
 
   found
+}
+
+fn summaries_on(board: Scoreboard) -> List<SlotSummary> {
+  claim every it in result {
+    is_true_summary(it, without_ids(worked_in(it.slot, board.shifts)), board.crews)
+  }
+
+  slots.all().filter_map(slot => summary(slot, narrowed(board, slot)))
+}
+
+fn narrowed(board: Scoreboard, slot: Slot) -> Scoreboard {
+  claim result.crews == board.crews and result.shifts == worked_in(slot, board.shifts)
+
+  board.among(shift => shift.report.slot() == slot)
 }
 
 fn summary(slot: Slot, board: Scoreboard) -> SlotSummary? {
@@ -111,14 +120,14 @@ export query slot_sheet(
   }
 
   whole_week = Scoreboard.load(db, access.viewer_for(db, user), restaurant_id, period)
-  board = whole_week.among(shift => shift.report.slot() == slot)
+  board = narrowed(whole_week, slot)
   prove is_permutation(board.shifts, pool)
   var shifts = board.shifts.map(((id, shift)) => board.result_of(id, shift))
   proof true_results.sorting_changes_no_result(shifts, board.shifts, board, pool, pool)
   shifts.sort_with((a, b) => a.report.remakes().is_below(b.report.remakes()))
 
   standings = board.standings()
-  proof true_results.sorting_changes_no_standing(board, pool, all_crews)
+  proof true_results.sorting_changes_no_standing(board.shifts, board.crews, pool, all_crews)
   proof true_results.filtering_standings_filters_crews(
     standings,
     all_crews,
@@ -138,16 +147,22 @@ proof fn sorting_changes_no_summary(
   pool: [(Text, Shift)],
   all_crews: [Crew],
 ) {
-  spec sorted = without_ids(board.shifts)
-  spec all = without_ids(pool)
+  spec sorted = without_ids(worked_in(shown.slot, board.shifts))
+  spec all = without_ids(worked_in(shown.slot, pool))
 
   require is_permutation(board.shifts, pool) and is_permutation(board.crews, all_crews)
   require is_true_summary(shown, sorted, board.crews)
 
   claim is_true_summary(shown, all, all_crews)
 
+  prove is_permutation(worked_in(shown.slot, board.shifts), worked_in(shown.slot, pool))
   prove is_permutation(sorted, all)
-  true_results.sorting_changes_no_standing(board, pool, all_crews)
+  true_results.sorting_changes_no_standing(
+    worked_in(shown.slot, board.shifts),
+    board.crews,
+    worked_in(shown.slot, pool),
+    all_crews,
+  )
   filter_same(
     board.crews,
     crew => is_in_first_place(sorted, board.crews, crew.id),

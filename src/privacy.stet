@@ -1,0 +1,186 @@
+// Proves that no reply depends on a shift that its caller may not see. Nothing calls this code.
+import extra/data_table { Query }
+import server/backend { User }
+import ../share/slots { Slot }
+import ./access { is_insider, may_see, Viewer, viewer_for, visible_at }
+import ./history
+import ./matches
+import ./reviews
+import ./scoreboard { Period }
+import ./shift_lists
+import ./standings
+import ./state { Shift, State }
+import ./week
+
+spec fn shift_in_view(db: State, viewer: Viewer, id: Str) -> Shift? {
+  if db.saved_shift(id) is some(shift) and may_see(viewer, shift) { shift } else { none }
+}
+
+// The two may differ in any shifts and histories that are hidden from the viewer.
+spec fn look_alike(a: State, b: State, viewer: Viewer) -> Bool {
+  identical(a.names, b.names)
+    and identical(a.restaurants, b.restaurants)
+    and identical(a.crews, b.crews)
+    and identical(a.postings, b.postings)
+    and every id: Text {
+      identical(shift_in_view(a, viewer, id), shift_in_view(b, viewer, id))
+    }
+    and every id: Text {
+      if a.saved_shift(id) is some(shift) and is_insider(viewer, shift) {
+        identical(
+          a.saved_history(id, shift.restaurant_id),
+          b.saved_history(id, shift.restaurant_id),
+        )
+      }
+    }
+}
+
+type Reply<T, E> = answered(T) | refused(E)
+
+inline fn reply<T, E>(call: fn() -> T fails E) -> Reply<T, E> {
+  :answered(call() catch refusal { return :refused(refusal) })
+}
+
+pub type Same = ProofOnly<Bool>
+
+inline fn agree<T, E>(a: State, b: State, ask: fn(State) -> T fails E) -> Same fails nothing {
+  (from_a, from_b) = (reply(() => ask(a)), reply(() => ask(b)))
+  proof_only(identical(from_a, from_b))
+}
+
+// ## Every query that reaches the shifts. Add each new one here.
+
+pub fn one_shift(a: State, b: State, user: User, id: Text) -> Same {
+  proved require look_alike(a, b, viewer_for(a, user))
+  claim result
+
+  agree(a, b, db => shift_lists.one(user, db, id))
+}
+
+pub fn shift_history(a: State, b: State, user: User, id: Text) -> Same {
+  proved require look_alike(a, b, viewer_for(a, user))
+  claim result
+
+  agree(a, b, db => history.of_shift(user, db, id))
+}
+
+pub fn shift_matches(a: State, b: State, user: User, id: Text, period: Period) -> Same {
+  proved require look_alike(a, b, viewer_for(a, user))
+  claim result
+
+  proof lists_look_alike(a, b, viewer_for(a, user))
+  spec place = a.saved_shift(id)?.restaurant_id else ""
+  proof list_looks_alike(a, b, viewer_for(a, user), place)
+  prove identical(
+    shift_in_view(a, viewer_for(a, user), id),
+    shift_in_view(b, viewer_for(a, user), id),
+  )
+  agree(a, b, db => matches.of_shift(user, db, id, period))
+}
+
+pub fn queue(a: State, b: State, user: User, id: Text) -> Same {
+  proved require look_alike(a, b, viewer_for(a, user))
+  claim result
+
+  proof lists_look_alike(a, b, viewer_for(a, user))
+  agree(a, b, db => reviews.queue(user, db, id))
+}
+
+pub fn to_do(a: State, b: State, user: User, id: Text) -> Same {
+  proved require look_alike(a, b, viewer_for(a, user))
+  claim result
+
+  proof lists_look_alike(a, b, viewer_for(a, user))
+  agree(a, b, db => reviews.to_do(user, db, id))
+}
+
+pub fn log(a: State, b: State, user: User, id: Text, query: Query) -> Same {
+  proved require look_alike(a, b, viewer_for(a, user))
+  claim result
+
+  proof lists_look_alike(a, b, viewer_for(a, user))
+  agree(a, b, db => shift_lists.log(user, db, id, query))
+}
+
+pub fn overview(a: State, b: State, user: User, id: Text, period: Period) -> Same {
+  proved require look_alike(a, b, viewer_for(a, user))
+  claim result
+
+  proof lists_look_alike(a, b, viewer_for(a, user))
+  agree(a, b, db => standings.overview(user, db, id, period))
+}
+
+pub fn crew_sheet(a: State, b: State, user: User, id: Text, period: Period) -> Same {
+  proved require look_alike(a, b, viewer_for(a, user))
+  claim result
+
+  proof lists_look_alike(a, b, viewer_for(a, user))
+  agree(a, b, db => standings.crew_sheet(user, db, id, period))
+}
+
+pub fn months(a: State, b: State, user: User, id: Text) -> Same {
+  proved require look_alike(a, b, viewer_for(a, user))
+  claim result
+
+  proof lists_look_alike(a, b, viewer_for(a, user))
+  agree(a, b, db => standings.months(user, db, id))
+}
+
+pub fn summaries(a: State, b: State, user: User, id: Text, period: Period) -> Same {
+  proved require look_alike(a, b, viewer_for(a, user))
+  claim result
+
+  proof lists_look_alike(a, b, viewer_for(a, user))
+  agree(a, b, db => week.summaries(user, db, id, period))
+}
+
+pub fn slot_sheet(a: State, b: State, user: User, id: Text, slot: Slot, period: Period) -> Same {
+  proved require look_alike(a, b, viewer_for(a, user))
+  claim result
+
+  proof lists_look_alike(a, b, viewer_for(a, user))
+  agree(a, b, db => week.slot_sheet(user, db, id, slot, period))
+}
+
+// ## Lemmas
+
+proof fn lists_look_alike(a: State, b: State, viewer: Viewer) {
+  require look_alike(a, b, viewer)
+  claim every id: Text {
+    identical(visible_at(a, viewer, id), visible_at(b, viewer, id))
+  } by {
+    list_looks_alike(a, b, viewer, id)
+  }
+}
+
+proof fn list_looks_alike(a: State, b: State, viewer: Viewer, restaurant_id: Str) {
+  require look_alike(a, b, viewer)
+  claim identical(visible_at(a, viewer, restaurant_id), visible_at(b, viewer, restaurant_id))
+
+  (in_a, in_b) = (visible_at(a, viewer, restaurant_id), visible_at(b, viewer, restaurant_id))
+  list_has_those_in_view(a, viewer, restaurant_id)
+  list_has_those_in_view(b, viewer, restaurant_id)
+  prove every row in in_a { in_b.has(row) }
+  prove every row in in_b { in_a.has(row) }
+  same_members_sorted(in_a, in_b, (x, y) => x.0 < y.0)
+}
+
+proof fn list_has_those_in_view(db: State, viewer: Viewer, restaurant_id: Str) {
+  spec list = visible_at(db, viewer, restaurant_id)
+  claim list.strictly_sorted((x, y) => x.0 < y.0)
+  claim every row in list {
+    identical(shift_in_view(db, viewer, row.0), some(row.1))
+      and row.1.restaurant_id == restaurant_id
+  }
+
+  claim every id: Text {
+    if shift_in_view(db, viewer, id) is some(shift) and shift.restaurant_id == restaurant_id {
+      list.has((id, shift))
+    }
+  }
+
+  prove db.saved_shifts().strictly_sorted((x, y) => x.0 < y.0)
+  prove every id: Text {
+    if db.saved_shift(id) is some(shift) { db.saved_shifts().has((id, shift)) }
+  }
+}
