@@ -1,15 +1,20 @@
 // Proves that no reply depends on a shift that its caller may not see. Nothing calls this code.
+import calls { Edit, Seen }
 import extra/data_table { Query }
-import server/backend { User }
+import server/backend { Tx, User }
+import ../share/reports { Report }
 import ../share/slots { Slot }
-import ./access { is_insider, may_see, Viewer, viewer_for, visible_at }
+import ./access { is_insider, may_see, Viewer, viewer_for, visible_at, writer_for }
+import ./crews
 import ./history
 import ./matches
+import ./promises { SeenShift }
 import ./reviews
 import ./scoreboard { Period }
 import ./shift_lists
+import ./shifts
 import ./standings
-import ./state { Shift, State }
+import ./state { Note, Shift, State }
 import ./week
 
 spec fn shift_in_view(db: State, viewer: Viewer, id: Str) -> Shift? {
@@ -18,7 +23,9 @@ spec fn shift_in_view(db: State, viewer: Viewer, id: Str) -> Shift? {
 
 // The two may differ in any shifts and histories that are hidden from the viewer.
 spec fn look_alike(a: State, b: State, viewer: Viewer) -> Bool {
-  identical(a.names, b.names)
+  a.has_each_shifts_crew()
+    and b.has_each_shifts_crew()
+    and identical(a.names, b.names)
     and identical(a.restaurants, b.restaurants)
     and identical(a.crews, b.crews)
     and identical(a.postings, b.postings)
@@ -45,6 +52,20 @@ pub type Same = ProofOnly<Bool>
 
 inline fn agree<T, E>(a: State, b: State, ask: fn(State) -> T fails E) -> Same fails nothing {
   (from_a, from_b) = (reply(() => ask(a)), reply(() => ask(b)))
+  proof_only(identical(from_a, from_b))
+}
+
+inline fn agree_on_change<T, E>(
+  edit a: State,
+  edit b: State,
+  tx: Tx,
+  change: fn(edit State, edit Tx) -> T fails E,
+) -> Same fails nothing {
+  var tx_a = copy tx, tx_b = copy tx
+
+  // allow(lost-edit): only the replies are compared, and nothing is saved.
+  (from_a, from_b) =
+    (reply(() => change(edit a, edit tx_a)), reply(() => change(edit b, edit tx_b)))
   proof_only(identical(from_a, from_b))
 }
 
@@ -142,6 +163,82 @@ pub fn slot_sheet(a: State, b: State, user: User, id: Text, slot: Slot, period: 
   agree(a, b, db => week.slot_sheet(user, db, id, slot, period))
 }
 
+// ## Every mutation that reaches the shifts
+
+pub fn entering(edit a: State, edit b: State, tx: Tx, crew_id: Text, report: Report) -> Same {
+  proved require look_alike(a, b, writer_for(a, tx))
+  claim result
+
+  proof own_shifts_look_alike(a, b, writer_for(a, tx))
+  agree_on_change(
+    edit a,
+    edit b,
+    tx,
+    (edit db, edit own_tx) => shifts.add(edit db, edit own_tx, crew_id, report),
+  )
+}
+
+pub fn editing(edit a: State, edit b: State, tx: Tx, id: Text, change: Edit<Report>) -> Same {
+  proved require look_alike(a, b, writer_for(a, tx))
+  claim result
+
+  proof own_shifts_look_alike(a, b, writer_for(a, tx))
+  agree_on_change(
+    edit a,
+    edit b,
+    tx,
+    (edit db, edit own_tx) => shifts.update(edit db, edit own_tx, id, change),
+  )
+}
+
+pub fn removing(edit a: State, edit b: State, tx: Tx, seen: SeenShift) -> Same {
+  proved require look_alike(a, b, writer_for(a, tx))
+  claim result
+
+  agree_on_change(
+    edit a,
+    edit b,
+    tx,
+    (edit db, edit own_tx) => shifts.remove(edit db, edit own_tx, seen),
+  )
+}
+
+pub fn verifying(edit a: State, edit b: State, tx: Tx, seen: SeenShift) -> Same {
+  proved require look_alike(a, b, writer_for(a, tx))
+  claim result
+
+  agree_on_change(
+    edit a,
+    edit b,
+    tx,
+    (edit db, edit own_tx) => reviews.verify(edit db, edit own_tx, seen),
+  )
+}
+
+pub fn sending_back(edit a: State, edit b: State, tx: Tx, seen: SeenShift, note: Note) -> Same {
+  proved require look_alike(a, b, writer_for(a, tx))
+  claim result
+
+  agree_on_change(
+    edit a,
+    edit b,
+    tx,
+    (edit db, edit own_tx) => reviews.send_back(edit db, edit own_tx, seen, note),
+  )
+}
+
+pub fn removing_a_crew(edit a: State, edit b: State, tx: Tx, seen: Seen<crews.Crew>) -> Same {
+  proved require look_alike(a, b, writer_for(a, tx))
+  claim result
+
+  agree_on_change(
+    edit a,
+    edit b,
+    tx,
+    (edit db, edit own_tx) => crews.remove(edit db, edit own_tx, seen),
+  )
+}
+
 // ## Lemmas
 
 proof fn lists_look_alike(a: State, b: State, viewer: Viewer) {
@@ -182,5 +279,18 @@ proof fn list_has_those_in_view(db: State, viewer: Viewer, restaurant_id: Str) {
   prove db.saved_shifts().strictly_sorted((x, y) => x.0 < y.0)
   prove every id: Text {
     if db.saved_shift(id) is some(shift) { db.saved_shifts().has((id, shift)) }
+  }
+}
+
+proof fn own_shifts_look_alike(a: State, b: State, viewer: Viewer) {
+  require look_alike(a, b, viewer)
+  claim if viewer.crew_id() is some(own)
+      and a.crews.row(own) is some(crew)
+      and access.belongs_at(viewer, crew.restaurant_id) {
+    every id: Text {
+      if a.saved_shift(id)?.crew_id == own or b.saved_shift(id)?.crew_id == own {
+        identical(a.saved_shift(id), b.saved_shift(id))
+      }
+    }
   }
 }

@@ -10,7 +10,7 @@ import ./shift_lists
 import ./shifts
 import ./state { Note, Shift, State }
 
-type SeenShift = Seen<shift_lists.Shift>
+pub type SeenShift = Seen<shift_lists.Shift>
 
 spec fn is_as_seen(saved: Shift, seen: SeenShift) -> Bool {
   saved.report == seen.value.report
