@@ -2,9 +2,10 @@ import calls { Edit, Seen }
 import server/access_test { Customer }
 import server/scenarios { Reply, TestClient, anonymous }
 import server/two_worlds
+import ../share/roles { Role }
 import ./account { signed_in }
 import ./cast { add_crew, Harbor, last_friday, open_harbor, outsider, seen_by, worked }
-import ./crews { CrewDetails }
+import ./crews { Color, CrewDetails }
 import ./main { play }
 import ./matches
 import ./people { invited, Job }
@@ -18,7 +19,7 @@ import ./week
 // role. It finds each export by itself.
 test "each route keeps restaurants apart" with scenarios {
   set_time_limit(15m)
-  access_test.run(play, set_up_restaurant, [
+  access_test.run(play_with_two_restaurants, set_up_restaurant, [
     :shared("/_calls/reset/*"),
     :shared("/_calls/restaurants/time_zones"),
   ])
@@ -68,28 +69,53 @@ const only_for_managers = """
   except /_calls/crews/list /_calls/reviews/to_do
   """
 
-// This is called for each of two restaurants, on one server.
+// Inviting someone and adding a restaurant only work once, so the test has the others try each just
+// before the set-up first sends it. They have to have joined by then, and so they join here.
+fn play_with_two_restaurants(scene: fn()) {
+  play(() => {
+    for name in access_test.names { open_restaurant(name) }
+    scene()
+  })
+}
+
+fn open_restaurant(name: Str) {
+  restaurant_id = add_restaurant("{name} road")
+  (crew_id, rival_crew_id) =
+    (add_crew(restaurant_id, "{name} crew"), add_crew(restaurant_id, "{name} rivals"))
+  for prefix in ["", "left-", "busy-manager-"] {
+    _ = invited("{prefix}{name}", Job { role: :manager, restaurant_id })
+  }
+
+  for prefix in ["leader-", "busy-leader-"] {
+    _ = invited("{prefix}{name}", Job { role: :leader, restaurant_id, crew_id })
+  }
+
+  _ = invited("member-{name}", Job { role: :member, restaurant_id, crew_id })
+  _ = invited("rival-{name}", Job { role: :leader, restaurant_id, crew_id: rival_crew_id })
+}
+
+// This is called for each of the two restaurants.
 fn set_up_restaurant(name: Str) -> Customer {
-  (admin, restaurant_id) = (signed_in("admin"), add_restaurant("{name} road"))
-  (crew_id, _) = (add_crew(restaurant_id, "{name} crew"), add_crew(restaurant_id, "{name} spare"))
-  (manager, _) = invited(name, Job { role: :manager, restaurant_id })
-  (leaver, leaver_id) = invited("left-{name}", Job { role: :manager, restaurant_id })
-  (leader, _) = invited("leader-{name}", Job { role: :leader, restaurant_id, crew_id })
+  (admin, manager, leaver) = (signed_in("admin"), signed_in(name), signed_in("left-{name}"))
+  (leader, member) = (signed_in("leader-{name}"), signed_in("member-{name}"))
+  :restaurant(restaurant_id) = manager.send(Server.restaurants.home()) else never
+  [crew_id, rival_crew_id] =
+    manager.send(Server.crews.list(restaurant_id)).map(it => it.id) else never
+  ids = Map.of(manager.send(Server.people.list(restaurant_id)).people, it => (it.name, it.id))
   member_job = Job { role: :member, restaurant_id, crew_id }
-  (member, member_id) = invited("member-{name}", member_job)
-  _ = manager.send(Server.people.set_job(member_id, Edit.of(member_job, member_job)))
-  _ = manager.send(Server.people.invite("new-{name}", "new-{name}@example.com", member_job))
+  _ = manager.send(Server.people.set_job(ids["member-{name}"], Edit.of(member_job, member_job)))
   signed_out = signed_in("member-{name}")
   expect signed_out.post("/_calls/sign_out", "").status() == 204
 
   // A call that only works once is tried by those who have no part in the rest of the set-up.
-  (busy_manager, _) = invited("busy-manager-{name}", Job { role: :manager, restaurant_id })
-  (busy_leader, _) = invited("busy-leader-{name}", Job { role: :leader, restaurant_id, crew_id })
-  rival_crew_id = add_crew(restaurant_id, "{name} rivals")
-  (rival, _) = invited("rival-{name}", Job { role: :leader, restaurant_id, crew_id: rival_crew_id })
+  (busy_manager, busy_leader) = (signed_in("busy-manager-{name}"), signed_in("busy-leader-{name}"))
+  rival = signed_in("rival-{name}")
+  _ = add_crew(restaurant_id, "{name} spare")
   change_a_crew(busy_manager, restaurant_id, name)
   work_some_shifts(busy_manager, busy_leader, crew_id)
   play_a_match(busy_manager, rival, restaurant_id, rival_crew_id)
+  give_each_role(busy_manager, member_job, name)
+  _ = add_restaurant("{name} annex")
 
   Customer {
     people: [busy_manager, copy manager, busy_leader, rival, copy leader, copy member],
@@ -102,20 +128,41 @@ fn set_up_restaurant(name: Str) -> Customer {
       (member, "/_calls/shifts/*"),
       (manager, "/_calls/shifts/* except /_calls/shifts/remove"),
     ],
-    leavers: [(leaver, admin.new_call(Server.people.set_disabled(leaver_id, true)))],
+    leavers: [(leaver, admin.new_call(Server.people.set_disabled(ids["left-{name}"], true)))],
   }
 }
 
 // The test can't make up a call that says what was seen, so it copies these.
 fn change_a_crew(manager: TestClient, restaurant_id: Str, name: Str) {
-  details = CrewDetails { name: "{name} trial", color: :mint }
+  var details = CrewDetails { name: "{name} trial", color: :mint }
   id = manager.send(Server.crews.add(restaurant_id, details))
-  _ = manager.send(Server.crews.update(id, Edit.of(details, CrewDetails {
-    ..details,
-    color: :cola,
-  })))
+  for color in Color.all {
+    details =
+      manager.send(Server.crews.update(id, Edit.of(details, CrewDetails { ..details, color })))
+  }
 
-  manager.send(Server.crews.remove(Seen.of(crews.Crew { id, name: details.name, color: :cola })))
+  manager.send(Server.crews.remove(Seen.of(crews.Crew {
+    id,
+    name: details.name,
+    color: details.color,
+  })))
+}
+
+fn give_each_role(manager: TestClient, member_job: Job, name: Str) {
+  admin = signed_in("admin")
+  _ = manager.send(Server.people.invite("new-{name}", "new-{name}@example.com", member_job))
+  for role in [Role.leader, :manager, :admin] {
+    job = match role {
+      :admin => Job { role, restaurant_id: none }
+      :manager => Job { role, restaurant_id: member_job.restaurant_id }
+      else => Job { ..member_job, role }
+    }
+
+    new_name = "new-{role.name}-{name}"
+    id = admin.send(Server.people.invite(new_name, "{new_name}@example.com", job))
+    _ = admin.send(Server.people.set_job(id, Edit.of(job, member_job)))
+    _ = admin.send(Server.people.set_job(id, Edit.of(member_job, job)))
+  }
 }
 
 fn work_some_shifts(manager: TestClient, leader: TestClient, crew_id: Str) {
