@@ -25,42 +25,6 @@ test "each route keeps restaurants apart" with scenarios {
   ])
 }
 
-// This plays a scene twice, changing only a secret, and fails if any route then sends an outsider
-// something different.
-test "only a manager can tell what someone's email address is" with scenarios {
-  set_time_limit(15m)
-  two_worlds.run(play, worlds => {
-    harbor = open_harbor()
-    job = harbor.job(:member, harbor.reds)
-    _ = worlds.secretly_either(
-      owner: harbor.mia,
-      outsiders: [harbor.rae, anonymous()],
-      () => harbor.mia.post_call(Server.people.invite("Ann", "ann@example.com", job)),
-      () => harbor.mia.post_call(Server.people.invite("Ann", "amy@example.com", job)),
-    )
-  })
-}
-
-test "a rival can't tell a shift's figures until it's verified, or what a manager said"
-    with scenarios {
-  set_time_limit(15m)
-  two_worlds.run(play, worlds => {
-    harbor = open_harbor()
-    _ = harbor.work(harbor.ben, harbor.blues, worked(last_friday, :dinner, 200, 5))
-    _ = worlds.secretly_either(
-      owner: harbor.rae,
-      outsiders: [harbor.ben, outsider("Oz"), anonymous()],
-      () => enter_and_send_back(harbor, 1, "Too good."),
-      () => enter_and_send_back(harbor, 9, "Too poor."),
-    )
-  })
-}
-
-fn enter_and_send_back(harbor: Harbor, remade: Int, note: Str) -> Reply {
-  id = harbor.rae.send(Server.shifts.add(harbor.reds, worked(last_friday, :dinner, 200, remade)))
-  harbor.mia.post_call(Server.reviews.send_back(seen_by(harbor.mia, id), note))
-}
-
 const only_for_admins = "/_calls/restaurants/add /_calls/restaurants/update"
 
 // What a crew may use is listed after `except`, so that a route that's added later is refused too.

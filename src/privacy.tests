@@ -1,0 +1,110 @@
+// Each of these plays a scene twice, changing only a secret, and fails if any route then sends an
+// outsider something different. Unlike the proofs, they find each export by themselves.
+import server/scenarios { Reply, TestClient, anonymous }
+import server/two_worlds
+import ./cast { add_crew, Harbor, last_friday, open_harbor, outsider, seen_by, worked }
+import ./main { play }
+import ./people { invited, Job }
+import ./restaurants { add_restaurant }
+
+with scenarios
+
+const dinner = worked(last_friday, :dinner, 200, 5)
+
+// The test can't make up these calls' arguments, or has too many to try.
+fn ask_about_dinner(people_asking: [TestClient], harbor: Harbor, shift_id: Str) {
+  for person in people_asking {
+    for period in [none, some(dinner.date.year_month())] {
+      _ = person.post_call(Server.matches.of_shift(shift_id, period))
+      _ = person.post_call(Server.week.slot_sheet(harbor.id, dinner.slot(), period))
+    }
+  }
+}
+
+test "only a manager can tell what someone's email address is" {
+  set_time_limit(15m)
+  two_worlds.run(play, worlds => {
+    harbor = open_harbor()
+    shift_id = harbor.work(harbor.ben, harbor.blues, dinner)
+    (job, outsiders) = (harbor.job(:member, harbor.reds), [harbor.rae, anonymous()])
+    _ = worlds.secretly_either(
+      owner: harbor.mia,
+      outsiders: outsiders,
+      () => harbor.mia.post_call(Server.people.invite("Ann", "ann@example.com", job)),
+      () => harbor.mia.post_call(Server.people.invite("Ann", "amy@example.com", job)),
+    )
+    ask_about_dinner(outsiders, harbor, shift_id)
+  })
+}
+
+test "a rival can't tell a shift's figures until it's verified, or what a manager said" {
+  set_time_limit(15m)
+  two_worlds.run(play, worlds => {
+    harbor = open_harbor()
+    shift_id = harbor.work(harbor.ben, harbor.blues, dinner)
+    outsiders = [harbor.ben, outsider("Oz"), anonymous()]
+    _ = worlds.secretly_either(
+      owner: harbor.rae,
+      outsiders: outsiders,
+      () => enter_and_send_back(harbor, 1, "Too good."),
+      () => enter_and_send_back(harbor, 9, "Too poor."),
+    )
+    ask_about_dinner(outsiders, harbor, shift_id)
+  })
+}
+
+fn enter_and_send_back(harbor: Harbor, remade: Int, note: Str) -> Reply {
+  id = harbor.rae.send(Server.shifts.add(harbor.reds, worked(last_friday, :dinner, 200, remade)))
+  harbor.mia.post_call(Server.reviews.send_back(seen_by(harbor.mia, id), note))
+}
+
+test "a rival can't tell that a shift has been entered at all" {
+  set_time_limit(15m)
+  two_worlds.run(play, worlds => {
+    harbor = open_harbor()
+    shift_id = harbor.work(harbor.ben, harbor.blues, worked("2027-02-19", :dinner, 200, 9))
+    _ = worlds.secretly(
+      owner: harbor.rae,
+      outsiders: [harbor.ben],
+      () => harbor.rae.post_call(Server.shifts.add(harbor.reds, dinner)),
+    )
+    ask_about_dinner([harbor.ben], harbor, shift_id)
+    _ = harbor.ben.send(Server.shifts.add(harbor.blues, dinner))
+  })
+}
+
+test "a rival can't tell what a verified shift went through on its way" {
+  set_time_limit(15m)
+  two_worlds.run(play, worlds => {
+    harbor = open_harbor()
+    id = harbor.rae.send(Server.shifts.add(harbor.reds, dinner))
+    _ = worlds.secretly(owner: harbor.rae, outsiders: [harbor.ben], () => {
+      harbor.mia.post_call(Server.reviews.send_back(seen_by(harbor.mia, id), "Count again."))
+    })
+
+    harbor.mia.send(Server.reviews.verify(seen_by(harbor.mia, id)))
+    ask_about_dinner([harbor.ben], harbor, id)
+  })
+}
+
+test "another restaurant can't tell that a crew has been added, and has played a match" {
+  set_time_limit(15m)
+  two_worlds.run(play, worlds => {
+    (harbor, restaurant_id) = (open_harbor(), add_restaurant("Airport"))
+    crew_id = add_crew(restaurant_id, "Jets")
+    (oz, _) = invited("Oz", Job { role: :manager, restaurant_id })
+    (jo, _) = invited("Jo", Job { role: :leader, restaurant_id, crew_id })
+    shift_id = harbor.work(harbor.ben, harbor.blues, dinner)
+    greens = crews.CrewDetails { name: "Greens", color: :pickle }
+    _ = worlds.secretly(owner: harbor.mia, outsiders: [oz, jo], () => {
+      _ = harbor.work(harbor.rae, harbor.reds, dinner)
+      harbor.mia.post_call(Server.crews.add(harbor.id, greens))
+    })
+
+    ask_about_dinner([oz, jo], harbor, shift_id)
+    _ = jo.send(Server.shifts.add(crew_id, dinner))
+    _ = oz.send(Server.crews.add(restaurant_id, greens))
+    new_job = Job { role: :member, restaurant_id, crew_id }
+    oz.send(Server.people.withdraw(oz.send(Server.people.invite("Cy", "cy@example.com", new_job))))
+  })
+}
