@@ -94,6 +94,21 @@ test "a manager can't make a manager or an admin, or change one" with scenarios 
   })
 }
 
+test "a manager can't take over or withdraw the invitation of a manager or an admin"
+    with scenarios {
+  play(() => {
+    (harbor, admin) = (open_harbor(), signed_in("admin"))
+    high_job = each(harbor.job(:manager, none), Job { role: :admin, restaurant_id: none })
+    id = admin.send(Server.people.invite("Max", "max@example.com", high_job))
+    again = Server.people.invite("Moe", "max@example.com", harbor.job(:member, harbor.reds))
+    expect harbor.mia.send(again) fails e and e.kind is :forbidden
+    refusal: calls.CallErrorKind = if high_job.role is :admin { :not_found } else { :forbidden }
+    expect harbor.mia.send(Server.people.withdraw(id)) fails e and e.kind == refusal
+    listed = admin.send(Server.people.list(harbor.id)).people.filter(person => person.id == id)
+    expect listed.map(person => (person.name, person.job)) == [("Max", high_job)]
+  })
+}
+
 test "a manager can't reach another restaurant's people or crews" with scenarios {
   play(() => {
     (harbor, airport) = (open_harbor(), add_restaurant("Airport"))
