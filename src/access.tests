@@ -1,7 +1,6 @@
 import calls { Edit, Seen }
 import server/access_test { Customer }
 import server/scenarios { Reply, TestClient, anonymous }
-import server/two_worlds
 import ../share/roles { Role }
 import ./account { signed_in }
 import ./cast { add_crew, Harbor, last_friday, open_harbor, outsider, seen_by, worked }

@@ -44,8 +44,18 @@ export query summaries(
     }
   }
 
+  claim if succeeds {
+    every slot in slots.all() {
+      worked_in(slot, pool).is_empty() or any it in result { it.slot == slot }
+    }
+  }
+
   board = Scoreboard.load(db, access.viewer_for(db, user), restaurant_id, period)
   found = summaries_on(board)
+  prove every slot in slots.all() {
+    worked_in(slot, pool).size == worked_in(slot, board.shifts).size
+  }
+
   prove every it in found {
     is_true_summary(it, without_ids(worked_in(it.slot, pool)), all_crews)
   } by {
@@ -58,6 +68,10 @@ export query summaries(
 fn summaries_on(board: Scoreboard) -> List<SlotSummary> {
   claim every it in result {
     is_true_summary(it, without_ids(worked_in(it.slot, board.shifts)), board.crews)
+  }
+
+  claim every slot in slots.all() {
+    worked_in(slot, board.shifts).is_empty() or any it in result { it.slot == slot }
   }
 
   slots.all().filter_map(slot => summary(slot, narrowed(board, slot)))
