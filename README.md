@@ -13,29 +13,52 @@ Open http://127.0.0.1:8081 and sign in as that admin. Add a restaurant, and unde
 `stet prove --thorough` and `stet test --thorough --scripts` check it. They need Node 22.15 or later, and Python 3.9 or later for one script.
 
 ## What's proved
-For any list of shifts (src/contest.stet, src/fairness.stet and share/records.stet):
-- Two shifts are a match just when both are verified, their crews differ, and their restaurant, weekday and part of the day are the same. The lower share wins, with no rounding.
-- A shift's record and a crew's count exactly those matches, so a shift with no rival adds nothing.
-- The winning share is wins plus half the draws, out of the matches, and places go by that exact share.
-- One side's win is the other's loss, a shift with no remakes never loses, and multiplying a shift's orders and remakes alike changes no result.
+The numbers are those of the rules in NOTES.md. An admin counts as every restaurant's manager.
 
-For every mutation (`State.rules` in src/state.stet), where an admin counts as every restaurant's manager:
-- Only a crew's leader enters or edits its figures, and an edit cancels verification.
-- Only the restaurant's manager verifies a shift or sends it back, and whoever last entered the figures can't verify them.
-- Only a manager can remove a shift that has ever been verified.
-- No shift is entered for a date after today at its restaurant. Working out that date from the time zone is only tested.
-- Only a manager changes their restaurant's crews and who is in them, and only an admin sets up a restaurant.
+**The contest,** for any list of shifts (src/contest.stet, src/fairness.stet and share/records.stet):
+- Two shifts are a match just when both are verified, their crews differ, and their restaurant, weekday and part of the day are the same. The lower share wins, with no rounding (1, 2).
+- A shift's record and a crew's count exactly those matches, so a shift with no rival adds nothing (3).
+- The winning share is wins plus half the draws, out of the matches, and places go by that exact share. A crew with no matches has neither (2, 3).
+- One crew's wins against another are that one's losses, a shift with no remakes never loses, and multiplying a shift's orders and remakes alike changes no result (4, 5).
 
-Queries can only look inside a saved shift through one function. That's proved never to give anyone but an admin another restaurant's shift, or to give a crew a rival's unverified one.
+**What a crew is sent** (src/true_results.stet, and the claims on the queries):
+- The shifts that count are exactly the restaurant's verified ones, for all time or for the month. Everyone who works there is answered, and they all get the same records and places.
+- The standings have each crew once, best first, with its own record and place.
+- A crew's sheet has each of its shifts that count, and each rival that it has met, with the right records. Both lists add up to the crew's record.
+- A shift's matches are exactly those that it played, with the rival's figures and the right result, and they add up to the record beside them.
+- Each slot's records, places, leaders and share of remakes come from just that slot's shifts.
 
-The store checks on every change that it's recorded in the shift's history, and that no crew has two shifts at once.
+**Every mutation,** even one that's added later (`State.rules` and `State.invariants` in src/state.stet):
+- Only a crew's leader enters or edits its figures, a shift never moves to another crew, and an edit cancels verification (6, 9).
+- Only the restaurant's manager verifies a shift or sends it back, and whoever last entered the figures can't verify them (7, 8).
+- Only a manager can remove a shift that has ever been verified (10).
+- No shift is entered for a date after today at its restaurant (12). Working out that date from the time zone is only tested.
+- Each change to a shift adds one step to its history, with who made it, when, and the figures and status that it left. No step is made up or altered, or removed while the shift is kept (13).
+- Only a manager changes their restaurant's crews and who is in them, and only an admin sets up a restaurant. A shift's crew is always at its restaurant.
+
+**The five mutations of a shift** (src/promises.stet):
+- The figures that are verified are the ones that the manager's request says they saw (9). The compiler checks that no other route saves a verified shift.
+- Entering, editing, removing, verifying and sending back are each accepted just when the rules allow, and change no other shift. Entering and editing save the figures that were sent, and refuse a second shift at the same time (11).
+
+**Who sees a shift** (14, 15):
+- A viewer is given exactly the shifts that the table in NOTES.md allows, and a history only if it's their own crew's or they manage it (src/visibility.stet).
+- No answer or refusal depends on a shift or a history that's hidden from the caller, or on whether there is one. That's proved for the eleven queries and six mutations in src/privacy.stet, which today are all that reach the shifts.
+- The compiler checks that a route can only read, count or search the shifts through the six access functions that src/main.stet lists, each of which claims what it gives.
+
+### Where the proofs stop
+- They end at what an export takes and returns. They trust sign-in to say who is calling, the store to keep its rows and indexes as it says, and the calendar to give a date's weekday.
+- They say nothing of a call that panics, or of timing. An open screen asks again after anyone's save, so someone who watches for that can tell that something was saved, though not what.
+
+## What's checked at run time
+- The store refuses any change that would give a crew two shifts at once (11), or repeat a restaurant's name or a crew's, or let someone below a manager set another person's name.
+- A request's figures are checked as they're read: at least one order served, and no more remade than served (12).
 
 ## What's only tested
-- That the right shifts are gathered for a month, a slot or a pair of crews, and all that the screens show, including how percentages are rounded. The page tests read back a contest that was worked out by hand (src/small_contest.tests).
-- That the mutations accept what they should, save what was typed, and explain their refusals.
-- That a manager can't verify figures which changed after they saw them. Races, lost replies, crashes and restarts are tested too.
-- Signing in, invitations, giving roles, and keeping email addresses, histories and other restaurants' crews from those who shouldn't see them.
-- Five years of one restaurant's shifts, through the built server (test/five_years.py). The standings then took about 0.1 s. They're worked out at each request, and that time grows with the square of the shifts in a slot.
+- All that the page does, including how percentages are rounded, and that Verify sends the figures that are on the screen. The page tests read back a contest that was worked out by hand (src/small_contest.tests).
+- Which shifts are the latest, the list of months, the list of the week's slots, a slot's average orders, the log's filters, the manager's queue, how a history is put into words, the wording of refusals, and the order of every list but the main standings.
+- Calls that arrive together. src/races.tests sends three at a time, in 200 generated runs of each test, and compares what becomes of a shift with a plain model. Lost replies, crashes and restarts are tested too.
+- Signing in, invitations, giving roles, that changes to crews and restaurants are accepted, and keeping email addresses and other restaurants' crews from those who shouldn't see them. src/access.tests and src/privacy.tests find each export by themselves, so they also try one that's added later.
+- Five years of one restaurant's shifts, through the built server (test/five_years.py). The standings then took under 0.1 s. They're worked out at each request, and that time grows with the square of the shifts in a slot.
 
 ## Finding your way
 - src/ is the server. Start with state.stet for the data, access.stet for who may do what, and contest.stet for the matches.
