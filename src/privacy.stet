@@ -159,7 +159,7 @@ pub fn slot_sheet(a: State, b: State, user: User, id: Text, slot: Slot, period: 
   proved require look_alike(a, b, viewer_for(a, user))
   claim result
 
-  proof lists_look_alike(a, b, viewer_for(a, user))
+  proof list_looks_alike(a, b, viewer_for(a, user), id)
   agree(a, b, db => week.slot_sheet(user, db, id, slot, period))
 }
 

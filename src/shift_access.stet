@@ -102,6 +102,9 @@ pub fn has_any_shift(db: State, viewer: Viewer, crew_id: Str) -> Bool {
   }
 
   _ = crew_to_manage(db, viewer, crew_id)
+  spec rows = db.shift_table().rows_with(it => it.crew, crew_id)
+  prove if rows.size() > 0 { rows.has(rows.keys()[0]) }
+  prove if rows.size() > 0 { db.saved_shift(rows.keys()[0])?.crew_id == crew_id }
   db.shift_table().count_by(it => it.crew, crew_id) > 0
 }
 

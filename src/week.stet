@@ -52,8 +52,10 @@ export query summaries(
 
   board = Scoreboard.load(db, access.viewer_for(db, user), restaurant_id, period)
   found = summaries_on(board)
-  prove every slot in slots.all() {
+  prove every slot: Slot {
     worked_in(slot, pool).size == worked_in(slot, board.shifts).size
+  } by {
+    prove is_permutation(worked_in(slot, board.shifts), worked_in(slot, pool))
   }
 
   prove every it in found {
