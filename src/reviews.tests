@@ -45,6 +45,23 @@ test "a leader who is promoted can't verify what they entered" {
   })
 }
 
+test "a promoted leader can't verify their figures after another has corrected the date" {
+  play(() => {
+    harbor = open_harbor()
+    misdated = worked("2027-02-19", :dinner, 200, 1)
+    id = harbor.rae.send(Server.shifts.add(harbor.reds, misdated))
+    roz = harbor.hire("Roz", :leader, harbor.reds)
+    _ = roz.send(Server.shifts.update(id, Edit.of(misdated, flattering)))
+    promotion = Edit.of(harbor.job(:leader, harbor.reds), harbor.job(:manager, none))
+    _ = signed_in("admin").send(Server.people.set_job(harbor.rae_id, promotion))
+
+    expect harbor.rae.send(Server.reviews.verify(seen_by(harbor.rae, id))) fails e
+      and e.kind is :forbidden
+    expect harbor.rae.send(Server.reviews.to_do(harbor.id)).is_empty()
+    harbor.mia.send(Server.reviews.verify(seen_by(harbor.mia, id)))
+  })
+}
+
 test "changing any part of a shift cancels its verification, but saving it as it was doesn't" {
   play(() => {
     harbor = open_harbor()
