@@ -33,6 +33,9 @@ pub fn verifying(edit db: State, edit tx: Tx, seen: SeenShift) {
     and manages(old db, old tx, was.restaurant_id)
     and was.status is not :verified(_)
     and was.entered_by != (old tx).user_id
+    and every step in (old db).saved_history(id, was.restaurant_id) {
+      if step.status is :waiting { step.saved_by != (old tx).user_id }
+    }
 
   claim succeeds == is_allowed
   claim changes_only(old db, db, id)

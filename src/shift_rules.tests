@@ -61,6 +61,20 @@ test "nobody verifies figures that they entered" {
   ) == []
 }
 
+test "nobody verifies figures that they entered, whoever has edited them since" {
+  leaders: List<Actor> = each([:manager], [:manager, :red_leader], [:red_leader, :manager])
+  var before = sample_state()
+  for leader in leaders { set_shift(edit before, leader, waiting) }
+  expect not is_allowed(before, :manager, db => set_shift(edit db, :manager, verified))
+}
+
+test "a manager who has only reviewed a shift can verify it" {
+  var before = state_with(waiting)
+  set_shift(edit before, :manager, each(sent_back, verified))
+  set_shift(edit before, :red_leader, waiting)
+  expect is_allowed(before, :manager, db => set_shift(edit db, :manager, verified))
+}
+
 test "an edit cancels verification" {
   expect who_may(verified, edited) == [:red_leader]
   expect who_may(verified, Shift { ..verified, report: better, last_verified: better }) == []
