@@ -20,7 +20,7 @@ The brief is silent on these. Each says what the app does for now.
 ### Shifts
 6. Only a crew's own leader enters or edits its figures, and a shift never moves to another crew.
 7. Only a manager of its restaurant verifies a shift or sends it back.
-8. Nobody verifies figures that they entered, even after a promotion.
+8. Nobody verifies a shift that they have ever entered, edited or stood by, even after a promotion or someone else's edit.
 9. An edit cancels verification. The figures that count are the very ones that a manager saw and verified.
 10. A leader can't make a bad result vanish. Once a shift has been verified, only a manager can remove it, even after an edit.
 11. A crew has one shift for each date and part of the day, so nothing is counted twice.

@@ -30,7 +30,7 @@ The numbers are those of the rules in NOTES.md. An admin counts as every restaur
 
 **Every mutation,** even one that's added later (`State.rules` and `State.invariants` in src/state.stet):
 - Only a crew's leader enters or edits its figures, a shift never moves to another crew, and an edit cancels verification (6, 9).
-- Only the restaurant's manager verifies a shift or sends it back, and whoever last entered the figures can't verify them (7, 8).
+- Only the restaurant's manager verifies a shift or sends it back, and nobody verifies one that their account has ever entered, edited or stood by (7, 8).
 - Only a manager can remove a shift that has ever been verified (10).
 - No shift is entered for a date after today at its restaurant (12). Working out that date from the time zone is only tested.
 - Each change to a shift adds one step to its history, with who made it, when, and the figures and status that it left. No step is made up or altered, or removed while the shift is kept (13).

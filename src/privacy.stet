@@ -104,6 +104,7 @@ pub fn queue(a: State, b: State, user: User, id: Text) -> Same {
   claim result
 
   proof lists_look_alike(a, b, viewer_for(a, user))
+  proof own_hands_look_alike(a, b, viewer_for(a, user))
   agree(a, b, db => reviews.queue(user, db, id))
 }
 
@@ -112,6 +113,7 @@ pub fn to_do(a: State, b: State, user: User, id: Text) -> Same {
   claim result
 
   proof lists_look_alike(a, b, viewer_for(a, user))
+  proof own_hands_look_alike(a, b, viewer_for(a, user))
   agree(a, b, db => reviews.to_do(user, db, id))
 }
 
@@ -120,6 +122,7 @@ pub fn log(a: State, b: State, user: User, id: Text, query: Query) -> Same {
   claim result
 
   proof lists_look_alike(a, b, viewer_for(a, user))
+  proof own_hands_look_alike(a, b, viewer_for(a, user))
   agree(a, b, db => shift_lists.log(user, db, id, query))
 }
 
@@ -292,5 +295,12 @@ proof fn own_shifts_look_alike(a: State, b: State, viewer: Viewer) {
         identical(a.saved_shift(id), b.saved_shift(id))
       }
     }
+  }
+}
+
+proof fn own_hands_look_alike(a: State, b: State, viewer: Viewer) {
+  require look_alike(a, b, viewer)
+  claim every id: Text {
+    access.sees_own_hand_in(a, viewer, id) == access.sees_own_hand_in(b, viewer, id)
   }
 }

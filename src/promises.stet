@@ -32,10 +32,7 @@ pub fn verifying(edit db: State, edit tx: Tx, seen: SeenShift) {
     and is_as_seen(was, seen)
     and manages(old db, old tx, was.restaurant_id)
     and was.status is not :verified(_)
-    and was.entered_by != (old tx).user_id
-    and every step in (old db).saved_history(id, was.restaurant_id) {
-      if step.status is :waiting { step.saved_by != (old tx).user_id }
-    }
+    and not (old db).was_put_forward_by((old tx).user_id, id, was.restaurant_id)
 
   claim succeeds == is_allowed
   claim changes_only(old db, db, id)

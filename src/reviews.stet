@@ -31,6 +31,9 @@ export mutation verify(edit db: State, edit tx: Tx, seen: Seen<Shift>) {
   id = seen.value.id
   saved = access.shift_to_change(db, tx, id, :verify)
   seen.check_unchanged(shift_lists.shown(id, saved))
+
+  // The proof of `State.rules` needs this.
+  prove not db.was_put_forward_by(tx.user_id, id, saved.restaurant_id)
   verified = state.Shift { ..saved, status: :verified(tx.user_id), last_verified: saved.report }
   db.save_verified_shift(tx, id, verified)
 }

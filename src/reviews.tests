@@ -40,7 +40,7 @@ test "a leader who is promoted can't verify what they entered" {
     promotion = Edit.of(harbor.job(:leader, harbor.reds), harbor.job(:manager, none))
     _ = signed_in("admin").send(Server.people.set_job(harbor.rae_id, promotion))
     expect harbor.rae.send(Server.reviews.verify(seen_by(harbor.rae, id))) fails e
-      and e.message == "You entered these figures, so another manager has to verify them."
+      and e.message == "You had a hand in these figures, so another manager has to verify them."
     expect harbor.rae.send(Server.reviews.to_do(harbor.id)).is_empty()
   })
 }

@@ -20,6 +20,18 @@ pub spec fn State.saved_history(self, shift_id: Str, restaurant_id: Str) -> [Ver
     .map(it => inside(it))
 }
 
+// A shift is left waiting by whoever enters it, edits it or stands by it.
+pub spec fn State.was_put_forward_by(
+  self,
+  person_id: Str,
+  shift_id: Str,
+  restaurant_id: Str,
+) -> Bool {
+  any step in @saved_history(shift_id, restaurant_id) {
+    step.saved_by == person_id and step.status is :waiting
+  }
+}
+
 // `State.invariants` proves that this is always so.
 pub spec fn State.has_each_shifts_crew(self) -> Bool {
   every id: Text {

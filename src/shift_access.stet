@@ -154,7 +154,7 @@ pub type ShiftAction = update | remove | verify | send_back
 
 // Returns why the viewer may not do this, or none if they may. The lists ask this too, so the page
 // offers just what the server would allow.
-pub fn Viewer.refusal(self, shift: Shift, action: ShiftAction) -> Literal? {
+pub fn Viewer.refusal(self, db: State, id: Str, shift: Shift, action: ShiftAction) -> Literal? {
   is_leader = @led_crew_id() == shift.crew_id
   is_manager = @manages(shift.restaurant_id)
 
@@ -167,16 +167,25 @@ pub fn Viewer.refusal(self, shift: Shift, action: ShiftAction) -> Literal? {
     :remove if shift.is_verified() => "Send this shift back before you remove it."
     :verify | :send_back if not is_manager => "Only a manager can verify a shift or send it back."
     :verify if shift.is_verified() => "This shift has already been verified."
-    :verify if shift.entered_by == @id =>
-      "You entered these figures, so another manager has to verify them."
+    :verify if has_put_forward(db, self, id) =>
+      "You had a hand in these figures, so another manager has to verify them."
     :send_back if shift.status is :sent_back(_) => "This shift has already been sent back."
     :update | :remove | :verify | :send_back => none
   }
 }
 
+// This reads the history, since whoever edited a shift last may only have corrected its date. It's
+// false for a shift that's hidden from the viewer.
+fn has_put_forward(db: State, viewer: Viewer, shift_id: Str) -> Bool {
+  claim result == sees_own_hand_in(db, viewer, shift_id)
+
+  steps = versions(db, viewer, shift_id) catch _ { return false }
+  steps.any(step => step.saved_by == viewer.id and step.status is :waiting)
+}
+
 pub fn shift_to_change(db: State, tx: Tx, id: Str, action: ShiftAction) -> Shift {
   viewer = writer_for(db, tx)
   found = visible_shift(db, viewer, id)
-  if viewer.refusal(found, action) is some(reason) { fail calls.forbidden(reason) }
+  if viewer.refusal(db, id, found, action) is some(reason) { fail calls.forbidden(reason) }
   found
 }

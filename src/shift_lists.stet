@@ -46,10 +46,10 @@ pub fn listed(db: State, viewer: Viewer, id: Str, saved: state.Shift) -> ListedS
     entered_by: account.name_of(db, saved.entered_by),
     note: if saved.status is :sent_back(note) { note } else { none },
     verified_as: if saved.last_verified != saved.report { saved.last_verified } else { none },
-    may_verify: viewer.refusal(saved, :verify) is none,
-    may_send_back: viewer.refusal(saved, :send_back) is none,
-    may_edit: viewer.refusal(saved, :update) is none,
-    may_remove: viewer.refusal(saved, :remove) is none,
+    may_verify: viewer.refusal(db, id, saved, :verify) is none,
+    may_send_back: viewer.refusal(db, id, saved, :send_back) is none,
+    may_edit: viewer.refusal(db, id, saved, :update) is none,
+    may_remove: viewer.refusal(db, id, saved, :remove) is none,
   }
 }
 

@@ -44,14 +44,13 @@ pub fn nobody_verifies_their_own(before: State, after: State, tx: Tx) -> Bool {
     shift = opened(now else return true)
     :verified(manager_id) = shift.status else return true
     was.map(opened)?.status == shift.status
-      or (manager_id == tx.user_id
-        and manager_id != shift.entered_by
-        and not has_put_forward(before, id, shift, manager_id))
+      or (manager_id == tx.user_id and not has_put_forward(before, id, shift, manager_id))
   })
 }
 
-// A shift is left waiting by whoever enters it, edits it or stands by it.
 fn has_put_forward(db: State, id: Str, shift: Shift, person_id: Str) -> Bool {
+  claim result == db.was_put_forward_by(person_id, id, shift.restaurant_id)
+
   db.history_table().all().under(id).values().any(stored => {
     step = stored.read(private_rows.read_as(shift.restaurant_id)) else return false
     step.saved_by == person_id and step.status is :waiting

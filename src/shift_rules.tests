@@ -54,13 +54,6 @@ test "only its restaurant's manager reviews a shift, and in their own name" {
   expect who_may(waiting, Shift { ..verified, status: :verified(someone_else) }) == []
 }
 
-test "nobody verifies figures that they entered" {
-  expect who_may(
-    Shift { ..waiting, entered_by: "manager" },
-    Shift { ..verified, entered_by: "manager" },
-  ) == []
-}
-
 test "nobody verifies figures that they entered, whoever has edited them since" {
   leaders: List<Actor> = each([:manager], [:manager, :red_leader], [:red_leader, :manager])
   var before = sample_state()

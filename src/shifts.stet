@@ -3,6 +3,7 @@ import calls { Edit, Seen }
 import server/backend { Tx }
 import ../share/reports { Report }
 import ./access
+import ./rules
 import ./shift_lists
 import ./state { Shift, State }
 
@@ -19,6 +20,7 @@ export mutation add(edit db: State, edit tx: Tx, crew_id: Text, report: Report) 
 
 export mutation update(edit db: State, edit tx: Tx, id: Text, change: Edit<Report>) -> Report {
   saved = access.shift_to_change(db, tx, id, :update)
+  prove rules.leads(db, tx, saved.crew_id)  // for the proof of `State.rules`
   report = change.over(saved.report)
   is_edited = report != saved.report
 

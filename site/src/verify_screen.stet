@@ -54,7 +54,7 @@ view Ticket(restaurant: Text, listed: ListedShift) {
     </dl>
     <ShiftNotices listed={listed}/>
     if not listed.may_verify {
-      <p class="muted">"You entered these figures, so another manager has to verify them."</p>
+      <p class="muted">"You had a hand in these figures, so another manager has to verify them."</p>
     }
     <ShiftButtons listed={listed}/>
   </li>
