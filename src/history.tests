@@ -5,6 +5,7 @@ import ./cast { last_friday, open_harbor, seen_by, worked }
 import ./main { play }
 import ./reviews
 import ./shifts
+import ./shift_lists
 
 test "a crew sees who did what to its shift, and a rival doesn't" with scenarios, test_tabs {
   play(() => {
@@ -29,5 +30,16 @@ test "a crew sees who did what to its shift, and a rival doesn't" with scenarios
     rival = harbor.ben.open_tab(address)
     expect rival.is_visible("Verified") and not rival.is_visible("History")
     expect harbor.ben.send(Server.history.of_shift(id)).is_empty()
+  })
+}
+
+test "a rival isn't told who last changed a shift" with scenarios {
+  play(() => {
+    harbor = open_harbor()
+    id = harbor.work(harbor.rae, harbor.reds, worked(last_friday, :dinner, 200, 9))
+    asking = Server.shift_lists.one(id)
+    expect harbor.mia.post_call(asking).contains("Rae")
+    expect harbor.ben.post_call(asking).status() == 200
+    expect not harbor.ben.post_call(asking).contains("Rae")
   })
 }
