@@ -1,5 +1,6 @@
 // Each of these plays a scene twice, changing only a secret, and fails if any route then sends an
 // outsider something different. Unlike the proofs, they find each export by themselves.
+import calls { Edit }
 import server/scenarios { Reply, TestClient, anonymous }
 import server/two_worlds
 import ./cast { add_crew, Harbor, last_friday, open_harbor, outsider, seen_by, worked }
@@ -83,6 +84,24 @@ test "a rival can't tell what a verified shift went through on its way" {
     })
 
     harbor.mia.send(Server.reviews.verify(seen_by(harbor.mia, id)))
+    ask_about_dinner([harbor.ben], harbor, id)
+  })
+}
+
+test "a rival can't tell who has edited or verified a shift, or what it said before" {
+  set_time_limit(15m)
+  two_worlds.run(play, worlds => {
+    harbor = open_harbor()
+    (roz, max) = (harbor.hire("Roz", :leader, harbor.reds), harbor.hire("Max", :manager, none))
+    id = harbor.work(harbor.rae, harbor.reds, dinner)
+    lunch = worked(last_friday, :lunch, 100, 3)
+    _ = worlds.secretly(owner: harbor.rae, outsiders: [harbor.ben], () => {
+      _ = roz.send(Server.shifts.update(id, Edit.of(dinner, lunch)))
+      max.send(Server.reviews.verify(seen_by(max, id)))
+      _ = roz.send(Server.shifts.update(id, Edit.of(lunch, dinner)))
+      max.post_call(Server.reviews.verify(seen_by(max, id)))
+    })
+
     ask_about_dinner([harbor.ben], harbor, id)
   })
 }
