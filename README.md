@@ -42,7 +42,7 @@ The numbers are those of the rules in NOTES.md. An admin counts as every restaur
 
 **Who sees a shift** (14, 15):
 - A viewer is given exactly the shifts that the table in NOTES.md allows, and a history only if it's their own crew's or they manage it (src/visibility.stet).
-- No answer or refusal depends on a shift or a history that's hidden from the caller, or on whether there is one. That's proved for the eleven queries and six mutations in src/privacy.stet, which today are all that reach the shifts.
+- No answer or refusal depends on a shift or a history that's hidden from the caller, or on whether there is one. That's proved for the eleven queries and six mutations in src/privacy.stet, which today are all that reach the shifts. A verified shift counts as visible there, so that a rival isn't told who entered or verified it is only tested.
 - The compiler checks that a route can only read, count or search the shifts through the six access functions that src/main.stet lists, each of which claims what it gives.
 
 ### Where the proofs stop

@@ -28,7 +28,7 @@ pub fn shown(id: Str, saved: state.Shift) -> Shift {
 pub data ListedShift {
   shift: Shift,
   crew: Crew,
-  entered_by: Text,
+  entered_by: Text?,  // none for a rival, since it's part of the history
   note: Text?,
   verified_as: Report?,  // what it said before it was edited
   may_verify: Bool,
@@ -43,7 +43,7 @@ pub fn listed(db: State, viewer: Viewer, id: Str, saved: state.Shift) -> ListedS
   ListedShift {
     shift: shown(id, saved),
     crew: crews.one(db, viewer, saved.crew_id) catch _ { panic("a crew that has shifts stays") },
-    entered_by: account.name_of(db, saved.entered_by),
+    entered_by: if viewer.is_close_to(saved) { account.name_of(db, saved.entered_by) } else { none },
     note: if saved.status is :sent_back(note) { note } else { none },
     verified_as: if saved.last_verified != saved.report { saved.last_verified } else { none },
     may_verify: viewer.refusal(db, id, saved, :verify) is none,

@@ -43,7 +43,10 @@ view Ticket(restaurant: Text, listed: ListedShift) {
     <header>
       <a class="two-lines" href="/at/{restaurant}/shifts/{listed.shift.id}">
         <strong>{@report.slot().label()}</strong>
-        <small>"{locale.date(@report.date)} · entered by {listed.entered_by}"</small>
+        <small>
+          {locale.date(@report.date)}
+          if listed.entered_by is some(name) { " · entered by {name}" }
+        </small>
       </a>
       <CrewName crew={listed.crew}/>
     </header>
