@@ -1,7 +1,8 @@
 #!/usr/bin/env python3
 """Enters five years of one restaurant's shifts into the built server, and restarts it.
 
-The standings then have to equal those that are worked out here, with exact fractions.
+The standings then have to equal those that are worked out here, with exact fractions, and a long
+argument mustn't make a query slow.
 """
 import contextlib
 import datetime
@@ -27,12 +28,16 @@ class Person:
     def __init__(self):
         self.cookie = ""
 
-    def call(self, export, **arguments):
+    def post(self, export, arguments):
         headers = {"content-type": "application/json", "cookie": self.cookie}
+        request = json.dumps(arguments, ensure_ascii=False).encode()
         with contextlib.closing(http.client.HTTPConnection("127.0.0.1", PORT, timeout=60)) as server:
-            server.request("POST", f"/_calls/{export}", json.dumps(arguments), headers)
+            server.request("POST", f"/_calls/{export}", request, headers)
             reply = server.getresponse()
-            body = reply.read()
+            return reply, reply.read()
+
+    def call(self, export, **arguments):
+        reply, body = self.post(export, arguments)
         assert reply.status == 200, (export, reply.status, body)
         self.cookie = reply.getheader("set-cookie", self.cookie).split(";")[0]
         return json.loads(body)
@@ -115,6 +120,24 @@ def timed(person, export, **arguments):
     return result
 
 
+def check_is_quick(person, export, arguments, limit):
+    """Takes the best of five tries, so that a busy machine doesn't fail it."""
+    for _ in range(5):
+        began = time.monotonic()
+        reply, body = person.post(export, arguments)
+        took = time.monotonic() - began
+        assert reply.status in (200, 400, 404, 413), (export, reply.status, body)
+        if took <= limit:
+            return
+    raise AssertionError(f"{export} took {took:.2f} s with {len(str(arguments))} characters")
+
+
+def check_long_arguments(leader, restaurant, crew):
+    check_is_quick(leader, "restaurants/time_zones", {"search": "é" * 900_000}, 1)
+    near_misses = ",".join(f"crew:{crew[:-6]}{number:06}" for number in range(50_000))
+    check_is_quick(leader, "shift_lists/log", {"restaurant_id": restaurant, "query": {"filter": near_misses}}, 1)
+
+
 def main(folder):
     with serving(folder) as admin:
         restaurant = admin.call("restaurants/add", details={"name": "Harbor", "time_zone": "UTC"})
@@ -132,6 +155,7 @@ def main(folder):
                 assert sum(part["record"][outcome] for part in parts) == count
 
         assert len(timed(admin, "week/summaries", restaurant_id=restaurant)) == 28
+        check_long_arguments(crews[0][1], restaurant, crew)
 
 
 with tempfile.TemporaryDirectory() as temporary:
