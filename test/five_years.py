@@ -120,22 +120,56 @@ def timed(person, export, **arguments):
     return result
 
 
-def check_is_quick(person, export, arguments, limit):
-    """Takes the best of five tries, so that a busy machine doesn't fail it."""
-    for _ in range(5):
-        began = time.monotonic()
-        reply, body = person.post(export, arguments)
-        took = time.monotonic() - began
-        assert reply.status in (200, 400, 404, 413), (export, reply.status, body)
-        if took <= limit:
-            return
-    raise AssertionError(f"{export} took {took:.2f} s with {len(str(arguments))} characters")
+def seconds_for(person, export, arguments):
+    began = time.monotonic()
+    reply, body = person.post(export, arguments)
+    assert reply.status in (200, 400, 404, 413), (export, reply.status, body)
+    return time.monotonic() - began
 
 
-def check_long_arguments(leader, restaurant, crew):
-    check_is_quick(leader, "restaurants/time_zones", {"search": "é" * 900_000}, 1)
-    near_misses = ",".join(f"crew:{crew[:-6]}{number:06}" for number in range(50_000))
-    check_is_quick(leader, "shift_lists/log", {"restaurant_id": restaurant, "query": {"filter": near_misses}}, 1)
+def long_texts(crew, size):
+    """Gives texts of about that many bytes, which are slow to fold, to split or to compare."""
+    yield "é" * (size // 2)
+    yield "a " * (size // 2)
+    for column in ("crew", "status"):
+        yield ",".join(f"{column}:{crew[:-6]}{number:06}" for number in range(size // 40))
+
+
+def with_each_text_as(text, arguments):
+    for name, value in arguments.items():
+        for changed in with_each_text_as(text, value) if isinstance(value, dict) else [text]:
+            yield arguments | {name: changed}
+
+
+def check_long_arguments(person, restaurant, crew, shift):
+    """No query takes much longer than it usually does, whichever of its arguments is long."""
+    here = {"restaurant_id": restaurant}
+    queries = {
+        "crews/list": here,
+        "history/of_shift": {"id": shift},
+        "matches/of_shift": {"id": shift},
+        "people/list": here,
+        "restaurants/time_zones": {"search": "york"},
+        "restaurants/workplace": {"id": restaurant},
+        "reviews/queue": here,
+        "reviews/to_do": here,
+        "shift_lists/log": here | {"query": {"search": "", "filter": "", "sort": ""}},
+        "shift_lists/one": {"id": shift},
+        "standings/crew_sheet": {"crew_id": crew},
+        "standings/months": here,
+        "standings/overview": here,
+        "week/slot_sheet": here | {"slot": {"weekday": "friday", "daypart": "dinner"}},
+        "week/summaries": here,
+    }
+    texts = [text for size in (60_000, 1_900_000) for text in long_texts(crew, size)]
+    for export, usual in queries.items():
+        person.call(export, **usual)
+        limit = 2 * seconds_for(person, export, usual) + 0.1
+        for text in texts:
+            for arguments in with_each_text_as(text, usual):
+                # It has several tries, so that a busy machine doesn't fail it.
+                is_quick = any(seconds_for(person, export, arguments) <= limit for _ in range(10))
+                assert is_quick, f"{export} took over {limit:.2f} s with {len(text)} characters"
 
 
 def main(folder):
@@ -155,7 +189,7 @@ def main(folder):
                 assert sum(part["record"][outcome] for part in parts) == count
 
         assert len(timed(admin, "week/summaries", restaurant_id=restaurant)) == 28
-        check_long_arguments(crews[0][1], restaurant, crew)
+        check_long_arguments(admin, restaurant, crew, sheet["shifts"][0]["id"])
 
 
 with tempfile.TemporaryDirectory() as temporary:
