@@ -42,6 +42,7 @@ The brief is silent on these. Each says what the app does for now.
 ## Other rules
 - A late night belongs to the date on which it began.
 - A shift can have up to 99,999 orders, which is only there to catch a slip of the finger.
+- A request of over 64 KiB is refused. The page never needs one.
 - Saving a verified shift unchanged isn't an edit, and it stays verified. Saving one that was sent back asks the manager to look again, changed or not.
 - A manager says why when they send a shift back. They can do that to a verified one too, and have to before they can remove it.
 - Each person works at one restaurant, and members and leaders are in one crew. A crew may have several leaders. Its shifts stay with it when people move or leave.

@@ -58,7 +58,7 @@ The numbers are those of the rules in NOTES.md. An admin counts as every restaur
 - Which shifts are the latest, the list of months, the list of the week's slots, a slot's average orders, the log's filters, the manager's queue, how a history is put into words, the wording of refusals, and the order of every list but the main standings.
 - Calls that arrive together. src/races.tests sends three at a time, in 200 generated runs of each test, and compares what becomes of a shift with a plain model. Lost replies, crashes and restarts are tested too.
 - Signing in, invitations, giving roles, that changes to crews and restaurants are accepted, and keeping email addresses and other restaurants' crews from those who shouldn't see them. src/access.tests and src/privacy.tests find each export by themselves, so they also try one that's added later.
-- Five years of one restaurant's shifts, through the built server (test/five_years.py). The standings then took under 0.1 s. They're worked out at each request, and that time grows with the square of the shifts in a slot.
+- Five years of one restaurant's shifts, through the built server (test/five_years.py). The standings then took under 0.1 s. They're worked out at each request, and that time grows with the square of the shifts in a slot. The same script checks that a long argument slows none of the queries that it lists.
 
 ## Finding your way
 - src/ is the server. Start with state.stet for the data, access.stet for who may do what, and contest.stet for the matches.

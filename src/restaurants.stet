@@ -56,6 +56,9 @@ export query workplace(user: User, now: Now, db: State, id: Text) -> Workplace {
 }
 
 export query time_zones(_user: User, search: Text) -> List<Text> {
+  // No zone's name is nearly this long, and the search is read again for each one.
+  if search.size > 200 { return [] }
+
   var found = tzdata.names().filter(name => text_search.contains(name, search.replace(" ", "_")))
   found.truncate(20)
   found

@@ -101,6 +101,16 @@ test "a leader can't remove a verified shift, even by editing it first" {
   })
 }
 
+test "the longest note fits in a request" {
+  play(() => {
+    harbor = open_harbor()
+    id = harbor.rae.send(Server.shifts.add(harbor.reds, dinner))
+    note = "🍟".repeat(300)
+    harbor.mia.send(Server.reviews.send_back(seen_by(harbor.mia, id), note))
+    expect harbor.rae.send(Server.shift_lists.one(id)).note == note
+  })
+}
+
 test "however an edit races a verification, the new figures aren't verified" {
   play(() => {
     harbor = open_harbor()

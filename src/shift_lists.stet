@@ -43,7 +43,11 @@ pub fn listed(db: State, viewer: Viewer, id: Str, saved: state.Shift) -> ListedS
   ListedShift {
     shift: shown(id, saved),
     crew: crews.one(db, viewer, saved.crew_id) catch _ { panic("a crew that has shifts stays") },
-    entered_by: if viewer.is_close_to(saved) { account.name_of(db, saved.entered_by) } else { none },
+    entered_by: if viewer.is_close_to(saved) {
+      account.name_of(db, saved.entered_by)
+    } else {
+      none
+    },
     note: if saved.status is :sent_back(note) { note } else { none },
     verified_as: if saved.last_verified != saved.report { saved.last_verified } else { none },
     may_verify: viewer.refusal(db, id, saved, :verify) is none,
@@ -66,7 +70,8 @@ export query log(
   query: Query,
 ) -> ServerPage<ListedShift> {
   viewer = access.viewer_for(db, user)
-  (statuses, crew_ids) = (query.filter_values("status"), query.filter_values("crew"))
+  statuses = Set.of(query.filter_values("status"))
+  crew_ids = Set.of(query.filter_values("crew"))
 
   var found = access.shifts_at(db, viewer, restaurant_id)
   found.retain(((id, saved)) => {
