@@ -80,6 +80,22 @@ test "a day begins at the restaurant's midnight" {
   })
 }
 
+test "a shift can't be entered again under a short year, without the page either" {
+  play(() => {
+    harbor = open_harbor()
+    _ = harbor.work(harbor.rae, harbor.reds, dinner)
+
+    // That's a Friday too, and would be shown as Feb 26, 27.
+    lookalike = worked("0027-02-26", :dinner, 200, 9)
+    expect harbor.rae.send(Server.shifts.add(harbor.reds, lookalike)) fails e
+      and e.message == "Enter the year in full."
+    lunch = worked(last_friday, :lunch, 100, 3)
+    lunch_id = harbor.rae.send(Server.shifts.add(harbor.reds, lunch))
+    expect harbor.rae.send(Server.shifts.update(lunch_id, Edit.of(lunch, lookalike))) fails e
+      and e.message == "Enter the year in full."
+  })
+}
+
 test "impossible figures are refused without the page too" {
   play(() => {
     harbor = open_harbor()
