@@ -80,8 +80,9 @@ spec fn leads_at(db: State, tx: Tx, crew_id: Str, restaurant_id: Str) -> Bool {
   leads(db, tx, crew_id) and db.postings.row(tx.user_id)?.restaurant_id == restaurant_id
 }
 
-spec fn has_begun(db: State, tx: Tx, restaurant_id: Str, report: Report) -> Bool {
+spec fn is_possible_date(db: State, tx: Tx, restaurant_id: Str, report: Report) -> Bool {
   db.restaurants.row(restaurant_id) is some(restaurant)
+    and report.date.year >= 1000
     and report.date <= restaurant.date_at(tx.now)
 }
 
@@ -95,7 +96,7 @@ spec fn clashes(db: State, other_id: Str, crew_id: Str, report: Report) -> Bool 
 pub fn entering(edit db: State, edit tx: Tx, crew_id: Text, report: Report) -> Text {
   spec is_allowed = (old db).crews.row(crew_id) is some(crew)
     and leads_at(old db, old tx, crew_id, crew.restaurant_id)
-    and has_begun(old db, old tx, crew.restaurant_id, report)
+    and is_possible_date(old db, old tx, crew.restaurant_id, report)
     and every other: Text { not clashes(old db, other, crew_id, report) }
 
   claim succeeds == is_allowed
@@ -115,7 +116,7 @@ pub fn editing(edit db: State, edit tx: Tx, id: Text, seen: Report, typed: Repor
     and was.report == seen
     and leads_at(old db, old tx, was.crew_id, was.restaurant_id)
     and (typed == seen
-      or (has_begun(old db, old tx, was.restaurant_id, typed) and every other: Text {
+      or (is_possible_date(old db, old tx, was.restaurant_id, typed) and every other: Text {
         other == id or not clashes(old db, other, was.crew_id, typed)
       }))
 

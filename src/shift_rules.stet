@@ -76,11 +76,12 @@ pub fn results_do_not_vanish(before: State, after: State, tx: Tx) -> Bool {
   })
 }
 
-pub fn dates_have_begun(before: State, after: State, tx: Tx) -> Bool {
+pub fn dates_are_possible(before: State, after: State, tx: Tx) -> Bool {
   all_changes(before, after, (was, now) => {
     shift = now else return true
     was?.report == shift.report
       or (before.restaurants.get(shift.restaurant_id) is some(restaurant)
+        and shift.report.date.year >= 1000
         and shift.report.date <= restaurant.date_at(tx.now))
   })
 }

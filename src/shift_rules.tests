@@ -80,9 +80,19 @@ test "a leader can't make a result vanish" {
   expect who_may(verified, Shift { ..edited, last_verified: none }) == []
 }
 
-test "a shift's date has begun" {
-  tomorrow = Report { ..report, date: time.Date { year: 2027, month: 3, day: 2 } }
-  expect who_may(each(none, some(waiting)), Shift { ..waiting, report: tomorrow }) == []
+fn dated(date: Str) -> Shift {
+  Shift { ..waiting, report: Report { ..report, date: time.Date.parse(date) else never } }
+}
+
+test "a shift's date has begun, and has a full year" {
+  was = each(none, some(waiting))
+  expect who_may(was, dated(each("2027-03-02", "0999-12-31", "0027-03-01"))) == []
+  expect who_may(was, dated("1000-01-01")) == [:red_leader]
+}
+
+test "a shift that was saved with a short year can still be corrected, or removed" {
+  expect who_may(dated("0027-03-01"), waiting) == [:red_leader]
+  expect who_may(dated("0027-03-01"), none) == [:admin, :manager, :red_leader]
 }
 
 test "a crew that has a shift isn't removed" {

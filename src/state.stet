@@ -220,8 +220,8 @@ pub State is saved_state.Stored {
     kept_removals = tx.keeps_rule("a leader can't make a result vanish", removals_hold)
     proved require kept_removals
 
-    dates_hold = shift_rules.dates_have_begun(before, after, tx)
-    kept_dates = tx.keeps_rule("a shift's date has begun", dates_hold)
+    dates_hold = shift_rules.dates_are_possible(before, after, tx)
+    kept_dates = tx.keeps_rule("a shift's date has begun, and has a full year", dates_hold)
     proved require kept_dates
 
     records_hold = shift_rules.each_change_is_recorded(before, after, tx)
