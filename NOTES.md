@@ -24,7 +24,7 @@ The brief is silent on these. Each says what the app does for now.
 9. An edit cancels verification. The figures that count are the very ones that a manager saw and verified.
 10. A leader can't make a bad result vanish. Once a shift has been verified, only a manager can remove it, even after an edit.
 11. A crew has one shift for each date and part of the day, so nothing is counted twice.
-12. A shift has at least one order served, no more remade than served, and a date that has begun at its restaurant.
+12. A shift has at least one order served, no more remade than served, and a date that has begun at its restaurant, with a four-digit year.
 13. Each change to a shift is recorded, with who made it, for as long as the shift is kept.
 
 ### Who may see and do what

@@ -32,7 +32,7 @@ The numbers are those of the rules in NOTES.md. An admin counts as every restaur
 - Only a crew's leader enters or edits its figures, a shift never moves to another crew, and an edit cancels verification (6, 9).
 - Only the restaurant's manager verifies a shift or sends it back, and nobody verifies one that their account has ever entered, edited or stood by (7, 8).
 - Only a manager can remove a shift that has ever been verified (10).
-- No shift is entered for a date after today at its restaurant (12). Working out that date from the time zone is only tested.
+- No shift is entered for a date after today at its restaurant, or before the year 1000 (12). Working out today from the time zone is only tested.
 - Each change to a shift adds one step to its history, with who made it, when, and the figures and status that it left. No step is made up or altered, or removed while the shift is kept (13).
 - Only a manager changes their restaurant's crews and who is in them, and only an admin sets up a restaurant. A shift's crew is always at its restaurant.
 

@@ -45,8 +45,12 @@ fn check_was_worked_once(db: State, tx: Tx, id: Str, shift: Shift) {
   // The proof of the rule about dates needs this.
   claim if succeeds {
     db.restaurants.get(shift.restaurant_id) is some(place)
+      and shift.report.date.year >= 1000
       and shift.report.date <= place.date_at(tx.now)
   }
+
+  // The year 27 is shown just as 2027 might be, so a shift could be verified under both.
+  if shift.report.date.year < 1000 { fail calls.invalid("Enter the year in full.", field: "date") }
 
   restaurant = db.restaurants.get(shift.restaurant_id) else panic("no restaurant is ever removed")
   if shift.report.date > restaurant.date_at(tx.now) {
