@@ -1,5 +1,5 @@
 import test_tabs { css }
-import server/scenarios { TestClient, anonymous, checkpoint }
+import server/scenarios { TestClient, anonymous, checkpoint, wait }
 import ./account { mailed_code, signed_in }
 import ./cast { add_crew, open_harbor }
 import ./crews
@@ -61,6 +61,24 @@ test "an invitation can be sent again, or withdrawn" with scenarios, test_tabs {
     office.click("Change Ann")
     office.click("Withdraw invitation")
     expect office.texts(css("td strong")) == ["Ben", "Mia", "Rae"]
+  })
+}
+
+test "a new link that's asked for as its invitation is withdrawn doesn't bring it back"
+    with scenarios, test_tabs {
+  play(() => {
+    harbor = open_harbor()
+    job = harbor.job(:leader, harbor.reds)
+    id = harbor.mia.send(Server.people.invite("Ann", "ann@example.com", job))
+    office = harbor.mia.open_tab("/at/{harbor.id}/team")
+    office.click("Change Ann")
+    office.set_network(:late_request(3s))
+    office.click("Send a new link")
+    signed_in("admin").send(Server.people.withdraw(id))
+    wait(20s)
+    expect harbor.mia.send(Server.people.list(harbor.id)).people.map(it => it.name)
+      == ["Mia", "Rae", "Ben"]
+    expect office.has_text(css("body"), "That invitation has been withdrawn.")
   })
 }
 
