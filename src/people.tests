@@ -82,6 +82,36 @@ test "a new link that's asked for as its invitation is withdrawn doesn't bring i
   })
 }
 
+test "a new link changes nobody's name or job, whatever was changed on its way"
+    with scenarios, test_tabs {
+  set_time_limit(2m)
+  play(() => {
+    (harbor, admin) = (open_harbor(), signed_in("admin"))
+    jobs = [
+      harbor.job(:member, harbor.reds),
+      harbor.job(:leader, harbor.blues),
+      harbor.job(:manager, none),
+      Job { role: :admin, restaurant_id: none },
+    ]
+    (was, now) = (jobs[each(0..4)], jobs[each(0..4)])
+    id = admin.send(Server.people.invite("Ann", "ann@example.com", was))
+    office = admin.open_tab("/at/{harbor.id}/team")
+    office.click("Change Ann")
+    office.set_network(:late_request(3s))
+    office.click("Send a new link")
+
+    match each(0..3) {
+      0 => _ = admin.send(Server.people.set_job(id, Edit.of(was, now)))
+      1 => _ = admin.send(Server.people.invite("Anne", "ann@example.com", now))
+      else => admin.send(Server.people.withdraw(id))
+    }
+
+    roster = admin.send(Server.people.list(harbor.id))
+    wait(20s)
+    expect admin.send(Server.people.list(harbor.id)) == roster
+  })
+}
+
 test "a crew's members and leaders can't invite anyone, or add a crew" with scenarios {
   play(() => {
     harbor = open_harbor()
