@@ -113,7 +113,8 @@ fn change_a_crew(manager: TestClient, restaurant_id: Str, name: Str) {
 
 fn give_each_role(manager: TestClient, member_job: Job, name: Str) {
   admin = signed_in("admin")
-  _ = manager.send(Server.people.invite("new-{name}", "new-{name}@example.com", member_job))
+  new_id = manager.send(Server.people.invite("new-{name}", "new-{name}@example.com", member_job))
+  manager.send(Server.people.send_new_link(new_id))
   for role in [Role.leader, :manager, :admin] {
     job = match role {
       :admin => Job { role, restaurant_id: none }

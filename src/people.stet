@@ -97,6 +97,22 @@ Invitation is backend.Change {
   }
 }
 
+// This takes only an id, so that a screen that's out of date can't undo a change to the invitation.
+export mutation send_new_link(_: Staff, id: Text) -> After<NewLink, ()> {
+  account_mail.check_can_send()
+  After(NewLink { id })
+}
+
+data NewLink { id: Text }
+
+NewLink is backend.Change {
+  fn save(self, staff: Staff, edit db: State, edit tx: Tx) {
+    member = member_to_manage(db, tx, @id)
+    if not member.invited { fail calls.invalid("They've already joined.") }
+    _ = password_reset.invite(edit tx, member.name, members.as_staff(staff), database)
+  }
+}
+
 export mutation set_job(
   staff: Staff,
   edit db: State,
@@ -104,9 +120,7 @@ export mutation set_job(
   id: Text,
   change: Edit<Job>,
 ) -> Job {
-  access.check_manages_person(db, access.writer_for(db, tx), id)
-  rank = tx.members.get(id)?.role else fail calls.not_found("That invitation has been withdrawn.")
-  job = change.over(job_of(db, id, roles.with_rank(rank)))
+  job = change.over(job_of(db, id, roles.with_rank(member_to_manage(db, tx, id).role)))
   posting = posting_for(db, tx, job)
   post(edit db, id, posting)
   members.set_role(edit tx, id, job.role.rank(), members.as_staff(staff), database)
@@ -135,6 +149,11 @@ export mutation set_disabled(
   } else {
     members.enable(edit tx, id, members.as_staff(staff), database)
   }
+}
+
+fn member_to_manage(db: State, tx: Tx, id: Str) -> members.Member {
+  access.check_manages_person(db, access.writer_for(db, tx), id)
+  tx.members.get(id) else fail calls.not_found("That invitation has been withdrawn.")
 }
 
 fn job_of(db: State, person_id: Str, role: Role) -> Job {

@@ -64,6 +64,21 @@ test "an invitation can be sent again, or withdrawn" with scenarios, test_tabs {
   })
 }
 
+test "a new link takes the old one's place, until they've joined" with scenarios {
+  play(() => {
+    (harbor, invited_at) = (open_harbor(), checkpoint())
+    job = harbor.job(:member, harbor.reds)
+    id = harbor.mia.send(Server.people.invite("Ann", "ann@example.com", job))
+    (old_code, since) = (mailed_code("ann", invited_at), checkpoint())
+    harbor.mia.send(Server.people.send_new_link(id))
+    new_code = mailed_code("ann", since)
+    expect anonymous().post_call(Server.reset.set_password(old_code, "a-password")).status() == 400
+    anonymous().send(Server.reset.set_password(new_code, "a-password"))
+    expect harbor.mia.send(Server.people.send_new_link(id)) fails e
+      and e.message == "They've already joined."
+  })
+}
+
 test "a new link that's asked for as its invitation is withdrawn doesn't bring it back"
     with scenarios, test_tabs {
   play(() => {
@@ -78,7 +93,7 @@ test "a new link that's asked for as its invitation is withdrawn doesn't bring i
     wait(20s)
     expect harbor.mia.send(Server.people.list(harbor.id)).people.map(it => it.name)
       == ["Mia", "Rae", "Ben"]
-    expect office.has_text(css("body"), "That invitation has been withdrawn.")
+    expect office.has_text(css("body"), "That person doesn't work at your restaurant.")
   })
 }
 
@@ -152,6 +167,7 @@ test "a manager can't take over or withdraw the invitation of a manager or an ad
     expect harbor.mia.send(again) fails e and e.kind is :forbidden
     refusal: calls.CallErrorKind = if high_job.role is :admin { :not_found } else { :forbidden }
     expect harbor.mia.send(Server.people.withdraw(id)) fails e and e.kind == refusal
+    expect harbor.mia.send(Server.people.send_new_link(id)) fails e and e.kind == refusal
     listed = admin.send(Server.people.list(harbor.id)).people.filter(person => person.id == id)
     expect listed.map(person => (person.name, person.job)) == [("Max", high_job)]
   })
@@ -169,6 +185,7 @@ test "a manager can't reach another restaurant's people or crews" with scenarios
     expect oz.send(Server.people.invite("Ann", "ann@example.com", there)) fails e
       and e.message == refusal
     expect oz.send(Server.people.withdraw(ann_id)) fails e and e.message == refusal
+    expect oz.send(Server.people.send_new_link(ann_id)) fails e and e.message == refusal
     expect oz.send(Server.people.set_job(harbor.rae_id, Edit.of(here, there))) fails e
       and e.message == refusal
     expect oz.send(Server.people.set_disabled(harbor.rae_id, true)) fails e and e.message == refusal

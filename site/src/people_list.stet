@@ -61,10 +61,10 @@ view PersonName(person: Person) {
 view PersonMenu(person: Person, roles_to_give: List<Role>) {
   var is_editing = false
 
-  action invite_again() {
+  action send_new_link() {
     skip if running
 
-    _ = await Server.people.invite(person.name, person.email, person.job)
+    await Server.people.send_new_link(person.id)
     toasts.show("A new link is on its way to {person.email}.", kind: :success)
   }
 
@@ -72,7 +72,7 @@ view PersonMenu(person: Person, roles_to_give: List<Role>) {
     view label() { <Icon name={icons.ellipsis}/> }
     <menus.MenuItem on.click={@is_editing = true}>"Change role or crew"</menus.MenuItem>
     if person.is_invited {
-      <menus.MenuItem on.click={invite_again()}>"Send a new link"</menus.MenuItem>
+      <menus.MenuItem on.click={send_new_link()}>"Send a new link"</menus.MenuItem>
       <menus.MenuItem on.click={await Server.people.withdraw(person.id)}>
         "Withdraw invitation"
       </menus.MenuItem>
