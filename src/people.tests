@@ -196,6 +196,22 @@ test "a manager can't reach another restaurant's people or crews" with scenarios
   })
 }
 
+test "inviting an address doesn't reveal that it's another restaurant's next manager"
+    with scenarios {
+  play(() => {
+    (harbor, airport) = (open_harbor(), add_restaurant("Airport"))
+    there = Job { role: :manager, restaurant_id: airport }
+    _ = invited("Oz", there)
+    _ = signed_in("admin").send(Server.people.invite("Max", "max@example.com", there))
+
+    here = harbor.job(:member, harbor.reds)
+    joined = harbor.mia.post_call(Server.people.invite("Cy", "oz@example.com", here))
+    waiting = harbor.mia.post_call(Server.people.invite("Cy", "max@example.com", here))
+    expect joined.status() >= 400
+    expect (waiting.status(), waiting.body) == (joined.status(), joined.body)
+  })
+}
+
 test "an admin moves someone to another restaurant" with scenarios, test_tabs {
   play(() => {
     (harbor, airport) = (open_harbor(), add_restaurant("Airport"))
