@@ -212,6 +212,34 @@ test "inviting an address doesn't reveal that it's another restaurant's next man
   })
 }
 
+test "every address that's held elsewhere is refused alike, whoever has it" with scenarios {
+  play(() => {
+    (harbor, airport, admin) = (open_harbor(), add_restaurant("Airport"), signed_in("admin"))
+    job = Job {
+      role: Role.all[each(0..Role.all.size)],
+      restaurant_id: airport,
+      crew_id: add_crew(airport, "Jets"),
+    }
+
+    (has_joined, is_disabled) = (each(true, false), each(true, false))
+    id = if has_joined {
+      invited("Oz", job).1
+    } else {
+      admin.send(Server.people.invite("Oz", "oz@example.com", job))
+    }
+
+    if is_disabled { admin.send(Server.people.set_disabled(id, true)) }
+
+    here = harbor.job(:member, harbor.reds)
+    usual = harbor.mia.post_call(Server.people.invite("Cy", "rae@example.com", here))
+    expect usual.status() >= 400
+    for email in ["oz@example.com", "Oz@Example.com"] {
+      reply = harbor.mia.post_call(Server.people.invite("Cy", email, here))
+      expect (reply.status(), reply.body) == (usual.status(), usual.body)
+    }
+  })
+}
+
 test "an admin moves someone to another restaurant" with scenarios, test_tabs {
   play(() => {
     (harbor, airport) = (open_harbor(), add_restaurant("Airport"))
