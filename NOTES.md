@@ -7,7 +7,7 @@ The brief is silent on these. Each says what the app does for now.
 - **Does the contest ever start again?** No. The standings cover all time. Anyone can narrow them to one month, which then compares only that month's shifts.
 - **What are the slots?** Breakfast, lunch, dinner and late night, on each day of the week. The day comes from the shift's date, so this Friday's dinner meets every other Friday's.
 - **Is there a least number of matches to be ranked?** No, so a crew that has won its only match is top. The number of matches is always shown beside the percentage.
-- **May a manager learn that an email address has an account at another restaurant?** They can, which bends rule 14: an address has one account, so inviting it again is refused. They aren't told whose it is, or where.
+- **May a manager learn that an email address has an account at another restaurant?** They can, which bends rule 14: an address has one account, so inviting it again is refused. They aren't told whose it is, where, in what role, or whether its owner has joined. The alternative is to pretend that the invitation was sent.
 
 ## Rules that must always hold
 ### The contest

@@ -108,11 +108,13 @@ pub fn Viewer.outranks(self, person_id: Str, rank: Int) -> Bool {
 
 pub fn Viewer.may_give(self, role: Role) -> Bool { role.is_in_a_crew() or @is_admin() }
 
-pub fn check_manages_person(db: State, viewer: Viewer, person_id: Str) {
-  if viewer.is_admin() { return }
-  if db.postings.get(person_id) is some(posting) and viewer.manages(posting.restaurant_id) {
-    return
-  }
+pub fn manages_person(db: State, viewer: Viewer, person_id: Str) -> Bool {
+  viewer.is_admin()
+    or (db.postings.get(person_id) is some(posting) and viewer.manages(posting.restaurant_id))
+}
 
-  fail calls.not_found("That person doesn't work at your restaurant.")
+pub fn check_manages_person(db: State, viewer: Viewer, person_id: Str) {
+  if not manages_person(db, viewer, person_id) {
+    fail calls.not_found("That person doesn't work at your restaurant.")
+  }
 }

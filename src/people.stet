@@ -5,6 +5,7 @@
 // Nothing here sets a password or an address, since whoever can do that can sign in as anyone, and
 // read what's private to them. People choose their own passwords, by a link that's mailed to them.
 import calls { Edit }
+import error
 import fields
 import server/backend { After, Staff, Tx, User }
 import server/members
@@ -83,11 +84,20 @@ data Invitation { name: UserName, email: Text, job: Job }
 Invitation is backend.Change {
   fn save(self, staff: Staff, edit db: State, edit tx: Tx) -> Text {
     posting = posting_for(db, tx, @job)
-    member = password_reset.invite(edit tx, @email, members.as_staff(staff), database)
+    member = password_reset.invite(
+      edit tx,
+      @email,
+      members.as_staff(staff),
+      database,
+    ) catch error.Error(e) {
+      if e.client_code() is "taken" | "outranked" { fail address_is_taken() }
+      fail e
+    }
 
     // Inviting someone again mustn't take them from the restaurant that invited them first.
-    if db.postings.has(member.id) {
-      access.check_manages_person(db, access.writer_for(db, tx), member.id)
+    if db.postings.has(member.id)
+        and not access.manages_person(db, access.writer_for(db, tx), member.id) {
+      fail address_is_taken()
     }
 
     db.names.put(member.id, @name)
@@ -95,6 +105,11 @@ Invitation is backend.Change {
     members.set_role(edit tx, member.id, @job.role.rank(), members.as_staff(staff), database)
     member.id
   }
+}
+
+// Different refusals would tell a manager what the address's owner is at another restaurant.
+fn address_is_taken() -> calls.CallError {
+  calls.invalid("That address already has an account, or an invitation.", field: "email")
 }
 
 // This takes only an id, so that a screen that's out of date can't undo a change to the invitation.

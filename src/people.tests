@@ -48,6 +48,22 @@ test "a manager invites someone, moves them, and disables them" with scenarios, 
   })
 }
 
+test "the form says whether an address is taken, or isn't one" with scenarios, test_tabs {
+  play(() => {
+    harbor = open_harbor()
+    office = harbor.mia.open_tab("/at/{harbor.id}/team")
+    office.click("Invite someone")
+    office.type("Their name", "Ann")
+    office.type("Their email", "rae@example.com")
+    office.type("Their crew", "Reds")
+    office.click("Send invitation")
+    expect office.is_visible("That address already has an account, or an invitation.")
+    expect harbor.mia.send(
+      Server.people.invite("Ann", "ann", harbor.job(:member, harbor.reds))
+    ) fails e and e.code == "bad_name"
+  })
+}
+
 test "an invitation can be sent again, or withdrawn" with scenarios, test_tabs {
   play(() => {
     harbor = open_harbor()
@@ -164,7 +180,7 @@ test "a manager can't take over or withdraw the invitation of a manager or an ad
     high_job = each(harbor.job(:manager, none), Job { role: :admin, restaurant_id: none })
     id = admin.send(Server.people.invite("Max", "max@example.com", high_job))
     again = Server.people.invite("Moe", "max@example.com", harbor.job(:member, harbor.reds))
-    expect harbor.mia.send(again) fails e and e.kind is :forbidden
+    expect harbor.mia.send(again) fails e and e.message == address_is_taken().message
     refusal: calls.CallErrorKind = if high_job.role is :admin { :not_found } else { :forbidden }
     expect harbor.mia.send(Server.people.withdraw(id)) fails e and e.kind == refusal
     expect harbor.mia.send(Server.people.send_new_link(id)) fails e and e.kind == refusal
@@ -183,7 +199,7 @@ test "a manager can't reach another restaurant's people or crews" with scenarios
 
     refusal = "That person doesn't work at your restaurant."
     expect oz.send(Server.people.invite("Ann", "ann@example.com", there)) fails e
-      and e.message == refusal
+      and e.message == address_is_taken().message
     expect oz.send(Server.people.withdraw(ann_id)) fails e and e.message == refusal
     expect oz.send(Server.people.send_new_link(ann_id)) fails e and e.message == refusal
     expect oz.send(Server.people.set_job(harbor.rae_id, Edit.of(here, there))) fails e
