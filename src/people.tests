@@ -48,6 +48,23 @@ test "a manager invites someone, moves them, and disables them" with scenarios, 
   })
 }
 
+test "searching the people for a role finds those who are shown with it" with scenarios, test_tabs {
+  play(() => {
+    harbor = open_harbor()
+    _ = harbor.hire("Rob", :member, harbor.reds)
+    office = signed_in("admin").open_tab("/at/{harbor.id}/team")
+    (search, found): (Str, List<Text>) = each(
+      ("Shift leader", ["Ben", "Rae"]),
+      ("Crew member", ["Rob"]),
+      ("Manager", ["Mia"]),
+      ("Admin", ["Admin"]),
+    )
+    office.type(css("input[type=search]"), search)
+    wait(2s)
+    expect office.texts(css("td strong")) == found
+  })
+}
+
 test "the form says whether an address is taken, or isn't one" with scenarios, test_tabs {
   play(() => {
     harbor = open_harbor()
