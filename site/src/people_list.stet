@@ -12,7 +12,10 @@ pub view PeopleList(restaurant: Text, roster: Roster) {
   var is_inviting = false
   live columns = [
     data_table.column("name", "Name", also_shows: ["email"]),
-    data_table.column("job.role", "Role"),
+    data_table.column("job.role", "Role", options: Role.all.map(it => data_table.FilterOption {
+      value: it.name,
+      label: it.label,
+    })),
     data_table.column("crew_name", "Crew"),
     data_table.actions_column("Actions"),
   ]
