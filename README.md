@@ -37,7 +37,7 @@ The numbers are those of the rules in NOTES.md. An admin counts as every restaur
 - Only a manager changes their restaurant's crews and who is in them, and only an admin sets up a restaurant. A shift's crew is always at its restaurant.
 
 **The five mutations of a shift** (src/promises.stet):
-- The figures that are verified are the ones that the manager's request says they saw (9). The compiler checks that no other route saves a verified shift.
+- The figures that are verified are the ones that the manager's request says they saw (9). The compiler checks that only `reviews.verify` saves a verified shift, and that no route calls `Seen.of` to make up what was seen. One that got round that on purpose, as by decoding a Seen, would pass.
 - Entering, editing, removing, verifying and sending back are each accepted just when the rules allow, and change no other shift. Entering and editing save the figures that were sent, and refuse a second shift at the same time (11).
 
 **Who sees a shift** (14, 15):

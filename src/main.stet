@@ -1,6 +1,7 @@
 // Starts the server, which embeds the built page. Its settings are HOST, PORT, HOSTS, DATA,
 // STET_BEHIND_PROXY, ADMIN_EMAIL, ADMIN_PASSWORD and those in mail_settings.stet.
 
+import calls
 import cores
 import settings
 import system
@@ -41,8 +42,10 @@ claim never uses state.State.shift_table except [
 
 claim never uses state.State.history_table except [access.versions, state.State.rules]
 
-// So no other route, such as one to verify a whole day, can pass figures that nobody saw.
+// So no other route, such as one to verify a whole day, passes figures that nobody saw, whether by
+// saving them itself or by calling `verify` with a Seen that it has made up.
 claim never uses state.State.save_verified_shift except [reviews.verify]
+claim never uses calls.Seen.of
 
 fn main() {
   system.private_file_modes()  // so that this machine's other users can't read what it saves
