@@ -2,6 +2,10 @@
 
 ## Open questions
 The brief is silent on these. Each says what the app does for now.
+- **May a leader take a loss out of the standings by editing it?** They can, since the brief says that an edit cancels verification. The shift stays in the manager's queue, marked with what it said before. But only a leader can put the true figures back, so if they won't, the loss never counts again. The alternative is to let a manager restore the figures that were last verified.
+- **Does a manager need watching?** They're trusted. One can invite a second address of their own as a leader, and verify what it enters, since rule 8 goes by the account. One who was a leader can send back and remove their old crew's losses, and the history goes too. The alternatives are that only an admin appoints leaders, and that a removed shift stays on record.
+- **Which date should the form offer just after midnight?** It offers the new day. A leader who enters Friday's late night then has to change the date, or it's filed as Saturday's and meets the wrong rivals. The alternative needs the hour at which a restaurant's day ends.
+- **How much may one person enter or ask for?** There's no limit on how far back a shift goes, on how many may wait, on invitations or on calls. So a leader with a script can bury their manager's queue, whose shifts are removed one at a time, and any account can slow the server. The alternatives are a first date for the contest, and a limit on each account's calls.
 - **What if two shares are exactly equal?** It's a draw, and counts as half a win: the winning percentage is (wins + half the draws) ÷ matches.
 - **Does a shift count before it's verified?** No. It plays no matches, and nobody's record includes it.
 - **Does the contest ever start again?** No. The standings cover all time. Anyone can narrow them to one month, which then compares only that month's shifts.
@@ -22,7 +26,7 @@ The brief is silent on these. Each says what the app does for now.
 7. Only a manager of its restaurant verifies a shift or sends it back.
 8. Nobody verifies a shift that they have ever entered, edited or stood by, even after a promotion or someone else's edit.
 9. An edit cancels verification. The figures that count are the very ones that a manager saw and verified.
-10. A leader can't make a bad result vanish. Once a shift has been verified, only a manager can remove it, even after an edit.
+10. Once a shift has been verified, only a manager can remove it, even after an edit.
 11. A crew has one shift for each date and part of the day, so nothing is counted twice.
 12. A shift has at least one order served, no more remade than served, and a date that has begun at its restaurant, with a four-digit year.
 13. Each change to a shift is recorded, with who made it, for as long as the shift is kept.
@@ -47,6 +51,6 @@ The brief is silent on these. Each says what the app does for now.
 - A manager says why when they send a shift back. They can do that to a verified one too, and have to before they can remove it.
 - Each person works at one restaurant, and members and leaders are in one crew. A crew may have several leaders. Its shifts stay with it when people move or leave.
 - A crew can only be removed while it has no people and no shifts. A restaurant is never removed.
-- No two restaurants share a name, and nor do two crews at one restaurant.
+- No two restaurants share a name, and nor do two crews at one restaurant. Case and spaces at the ends make no difference, but an invisible character or a doubled space does.
 - Percentages are rounded only to be shown. A match shows as many decimals as it takes to tell its two shares apart, and nothing shows as 0% or 100% unless it is.
 - Crews with exactly the same percentage share a place.

@@ -31,7 +31,7 @@ The numbers are those of the rules in NOTES.md. An admin counts as every restaur
 **Every mutation,** even one that's added later (`State.rules` and `State.invariants` in src/state.stet):
 - Only a crew's leader enters or edits its figures, a shift never moves to another crew, and an edit cancels verification (6, 9).
 - Only the restaurant's manager verifies a shift or sends it back, and nobody verifies one that their account has ever entered, edited or stood by (7, 8).
-- Only a manager can remove a shift that has ever been verified (10).
+- Only a manager can remove a shift that has ever been verified (10). Its leader can still keep it out of the standings by editing it, which is the first open question in NOTES.md.
 - No shift is entered for a date after today at its restaurant, or before the year 1000 (12). Working out today from the time zone is only tested.
 - Each change to a shift adds one step to its history, with who made it, when, and the figures and status that it left. No step is made up or altered, or removed while the shift is kept (13).
 - Only a manager changes their restaurant's crews and who is in them, and only an admin sets up a restaurant. A shift's crew is always at its restaurant.
@@ -47,7 +47,7 @@ The numbers are those of the rules in NOTES.md. An admin counts as every restaur
 
 ### Where the proofs stop
 - They end at what an export takes and returns. They trust sign-in to say who is calling, the store to keep its rows and indexes as it says, and the calendar to give a date's weekday.
-- They say nothing of a call that panics, or of timing. An open screen asks again after anyone's save, so someone who watches for that can tell that something was saved, though not what.
+- They say nothing of a call that panics, or of timing. After anyone's save, the server runs each open screen's queries again. It only sends the answers that have changed, but that work takes time.
 
 ## What's checked at run time
 - The store refuses any change that would give a crew two shifts at once (11), or repeat a restaurant's name or a crew's, or let someone below a manager set another person's name.
@@ -55,7 +55,7 @@ The numbers are those of the rules in NOTES.md. An admin counts as every restaur
 
 ## What's only tested
 - All that the page does, including how percentages are rounded, and that Verify sends the figures that are on the screen. The page tests read back a contest that was worked out by hand (src/small_contest.tests).
-- Which shifts are the latest, the list of months, the list of the week's slots, a slot's average orders, the log's filters, the manager's queue, how a history is put into words, the wording of refusals, and the order of every list but the main standings.
+- Which shifts are the latest, the list of months, the list of the week's slots, a slot's average orders, the figures and buttons in the log and on a shift's own screen, the log's filters, the manager's queue, how a history is put into words, the wording of refusals, and the order of every list but the main standings.
 - Calls that arrive together. src/races.tests sends three at a time, in 200 generated runs of each test, and compares what becomes of a shift with a plain model. Lost replies, crashes and restarts are tested too.
 - Signing in, invitations, giving roles, that changes to crews and restaurants are accepted, and keeping email addresses and other restaurants' crews from those who shouldn't see them. src/access.tests and src/privacy.tests find each export by themselves, so they also try one that's added later.
 - Five years of one restaurant's shifts, through the built server (test/five_years.py). The standings then took under 0.1 s. They're worked out at each request, and that time grows with the square of the shifts in a slot. The same script checks that a long argument slows none of the queries that it lists.

@@ -64,7 +64,7 @@ pub fn an_edit_cancels_verification(before: State, after: State) -> Bool {
   })
 }
 
-pub fn results_do_not_vanish(before: State, after: State, tx: Tx) -> Bool {
+pub fn only_managers_remove_results(before: State, after: State, tx: Tx) -> Bool {
   all_changes(before, after, (was, now) => {
     earlier = was else return true
     if now is some(shift) {

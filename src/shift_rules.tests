@@ -73,7 +73,7 @@ test "an edit cancels verification" {
   expect who_may(verified, Shift { ..verified, report: better, last_verified: better }) == []
 }
 
-test "a leader can't make a result vanish" {
+test "a leader can't remove what was verified, even after an edit" {
   expect who_may(waiting, none) == [:admin, :manager, :red_leader]
   expect who_may(edited, none) == [:admin, :manager]
   expect who_may(verified, none) == []

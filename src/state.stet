@@ -216,8 +216,8 @@ pub State is saved_state.Stored {
     kept_edits = tx.keeps_rule("an edit cancels verification", edits_hold)
     proved require kept_edits
 
-    removals_hold = shift_rules.results_do_not_vanish(before, after, tx)
-    kept_removals = tx.keeps_rule("a leader can't make a result vanish", removals_hold)
+    removals_hold = shift_rules.only_managers_remove_results(before, after, tx)
+    kept_removals = tx.keeps_rule("a leader can't remove what was verified", removals_hold)
     proved require kept_removals
 
     dates_hold = shift_rules.dates_are_possible(before, after, tx)
