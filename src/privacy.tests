@@ -51,6 +51,9 @@ test "a rival can't tell a shift's figures until it's verified, or what a manage
       () => enter_and_send_back(harbor, 9, "Too poor."),
     )
     ask_about_dinner(outsiders, harbor, shift_id)
+    for person in outsiders {
+      _ = person.post_call(Server.people.send_new_link(harbor.rae_id))
+    }
   })
 }
 
