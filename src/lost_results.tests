@@ -9,6 +9,7 @@ import ./main { play }
 import ./shift_lists { Shift }
 import ./shifts
 import ./standings
+import ./reviews
 
 with scenarios
 
@@ -78,5 +79,62 @@ test "a crew can't take the time that it has moved a verified shift from, but a 
     lunch_id = harbor.rae.send(Server.shifts.add(harbor.reds, worked(last_friday, :lunch, 100, 3)))
     expect rae_edits(harbor, lunch_id, flattering) fails e and e.message == reason
     _ = harbor.ben.send(Server.shifts.add(harbor.blues, flattering))
+  })
+}
+
+// ## Whatever a leader does
+
+// There are few times and figures, so that a move often meets another shift, or undoes an edit.
+type Few = Int where 0 <= it <= 2
+data Typed { date: Few, is_lunch: Bool, remade: Few }
+type Move = enter(Typed) | save(which: u8, typed: Typed) | remove(which: u8) | send_back(which: u8)
+type Moves = List<Move> where it.size <= 16
+
+fn Typed.report(self) -> Report {
+  worked("2027-02-{24 + @date}", if @is_lunch { :lunch } else { :dinner }, 200, 10 - @remade)
+}
+
+fn make(harbor: Harbor, edit ids: List<Text>, move: Move) {
+  match move {
+    :enter(typed) => ids.push(harbor.rae.send(Server.shifts.add(harbor.reds, typed.report())))
+    :save(which, typed) => rae_edits(harbor, ids[Int(which) % ids.size], typed.report())
+    :remove(which) => {
+      at = Int(which) % ids.size
+      harbor.rae.send(Server.shifts.remove(seen_by(harbor.rae, ids[at])))
+      _ = ids.remove(at)
+    }
+    :send_back(which) => {
+      seen = seen_by(harbor.mia, ids[Int(which) % ids.size])
+      harbor.mia.send(Server.reviews.send_back(seen, "That isn't so."))
+    }
+  }
+}
+
+test "whatever a leader does, a manager can make each result count again as it was" (moves: Moves)
+    with test_tabs {
+  set_time_limit(5m)
+  play(() => {
+    (harbor, id) = open_with_a_loss()
+    results = [(id, loss), (harbor.work(harbor.rae, harbor.reds, on_thursday), on_thursday)]
+    var ids = results.map(it => it.0)
+    for move in moves {
+      make(harbor, edit ids, move) catch e { expect e.kind is :invalid | :forbidden }
+    }
+
+    for (result_id, report) in results {
+      now = seen_by(harbor.mia, result_id).value
+      if now.status is not :verified {
+        office = harbor.mia.open_tab("/at/{harbor.id}/shifts/{result_id}")
+        office.click(
+          css("button", text: if now.report == report { "Verify" } else { put_back_button })
+        )
+        office.close()
+      }
+
+      expect seen_by(harbor.ben, result_id).value
+        == Shift { id: result_id, report, status: :verified }
+    }
+
+    expect record_of(harbor, harbor.blues) == Record { wins: 1 }
   })
 }

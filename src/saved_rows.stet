@@ -32,6 +32,21 @@ pub spec fn State.was_put_forward_by(
   }
 }
 
+// An edited shift holds the date and part of the day at which it was last verified.
+pub spec fn holds(shift: Shift, crew_id: Str, report: Report) -> Bool {
+  shift.crew_id == crew_id
+    and shift.last_verified is some(was)
+    and was != shift.report
+    and was.date == report.date
+    and was.daypart == report.daypart
+}
+
+pub spec fn State.is_held_against(self, shift_id: Str, crew_id: Str, report: Report) -> Bool {
+  any other_id: Text {
+    other_id != shift_id and @saved_shift(other_id) is some(other) and holds(other, crew_id, report)
+  }
+}
+
 // `State.invariants` proves that this is always so.
 pub spec fn State.has_each_shifts_crew(self) -> Bool {
   every id: Text {

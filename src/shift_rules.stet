@@ -76,6 +76,32 @@ pub fn only_managers_remove_results(before: State, after: State, tx: Tx) -> Bool
   })
 }
 
+// A shift that took an edited one's time would keep its verified figures from being put back.
+pub fn held_times_stay_free(before: State, after: State) -> Bool {
+  after.shift_table().all_changes(before.shift_table(), (id, was, now) => {
+    shift = opened(now else return true)
+    has_stayed = was.map(opened) is some(earlier)
+      and earlier.report.date == shift.report.date
+      and earlier.report.daypart == shift.report.daypart
+
+    has_stayed or not is_held_by_another(before, id, shift)
+  })
+}
+
+fn is_held_by_another(db: State, id: Str, shift: Shift) -> Bool {
+  claim result == db.is_held_against(id, shift.crew_id, shift.report)
+
+  time = (shift.crew_id, shift.report.date, Int(shift.report.daypart))
+  holders = db.shift_table().all_with_key(it => it.held, time).keys()
+  prove every other_id: Text {
+    holders.has(other_id)
+      == (db.saved_shift(other_id) is some(other)
+        and state.holds(other, shift.crew_id, shift.report))
+  }
+
+  holders.any(holder_id => holder_id != id)
+}
+
 pub fn dates_are_possible(before: State, after: State, tx: Tx) -> Bool {
   all_changes(before, after, (was, now) => {
     shift = now else return true

@@ -80,6 +80,24 @@ test "a leader can't remove what was verified, even after an edit" {
   expect who_may(verified, Shift { ..edited, last_verified: none }) == []
 }
 
+test "no shift takes the time at which another of its crew's was last verified" {
+  moved = Shift { ..edited, report: Report { ..report, daypart: :late } }
+  expect who_may(moved, edited) == [:red_leader]
+
+  var before = state_with(moved)
+  if each(false, true) {
+    before.save_shift(Actor.red_leader.tx(), "2", dated("2027-02-28"))
+  }
+
+  expect not is_allowed(
+    before,
+    :red_leader,
+    db => db.save_shift(Actor.red_leader.tx(), "2", waiting),
+  )
+  rival = Shift { ..waiting, crew_id: "blues", entered_by: "blue_leader" }
+  expect is_allowed(before, :blue_leader, db => db.save_shift(Actor.blue_leader.tx(), "3", rival))
+}
+
 fn dated(date: Str) -> Shift {
   Shift { ..waiting, report: Report { ..report, date: time.Date.parse(date) else never } }
 }

@@ -85,6 +85,8 @@ pub data ShiftIndexes {
   unverified: store.Index<Text>,  // by restaurant
   crew: store.Index<Text>,
   worked: store.Index<(Text, time.Date, Int)>,  // by crew, date and daypart
+  // The same for an edited shift's verified figures. In older data, two shifts may share a key.
+  held: store.Index<(Text, time.Date, Int)>,
 }
 
 pub ShiftIndexes is store.Indexes<Text, Private<Shift>> {
@@ -94,6 +96,9 @@ pub ShiftIndexes is store.Indexes<Text, Private<Shift>> {
     if shift.status is not :verified(_) { @unverified.add(shift.restaurant_id) }
     @crew.add(shift.crew_id)
     @worked.add_unique((shift.crew_id, shift.report.date, Int(shift.report.daypart)))
+    if shift.last_verified is some(was) and was != shift.report {
+      @held.add((shift.crew_id, was.date, Int(was.daypart)))
+    }
   }
 }
 
@@ -219,6 +224,10 @@ pub State is saved_state.Stored {
     removals_hold = shift_rules.only_managers_remove_results(before, after, tx)
     kept_removals = tx.keeps_rule("a leader can't remove what was verified", removals_hold)
     proved require kept_removals
+
+    times_hold = shift_rules.held_times_stay_free(before, after)
+    kept_times = tx.keeps_rule("no shift takes a time that another one holds", times_hold)
+    proved require kept_times
 
     dates_hold = shift_rules.dates_are_possible(before, after, tx)
     kept_dates = tx.keeps_rule("a shift's date has begun, and has a full year", dates_hold)
