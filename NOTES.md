@@ -27,7 +27,7 @@ The brief is silent on these. Each says what the app does for now.
 8. Nobody verifies a shift that they have ever entered, edited or stood by, even after a promotion or someone else's edit.
 9. An edit cancels verification. The figures that count are the very ones that a manager saw and verified.
 10. Once a shift has been verified, only a manager can remove it, even after an edit.
-11. A crew has one shift for each date and part of the day, so nothing is counted twice.
+11. A crew has one shift for each date and part of the day, so nothing is counted twice. An edited shift also holds the date and part of the day at which it was last verified, until it's verified again or removed. Its crew can't enter or move another shift there.
 12. A shift has at least one order served, no more remade than served, and a date that has begun at its restaurant, with a four-digit year.
 13. Each change to a shift is recorded, with who made it, for as long as the shift is kept.
 

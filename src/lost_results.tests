@@ -82,6 +82,19 @@ test "a crew can't take the time that it has moved a verified shift from, but a 
   })
 }
 
+test "a shift can return to the time that it holds, and lets go once it's verified or removed" {
+  play(() => {
+    (harbor, id) = open_with_a_loss()
+    for report in [on_thursday, loss, on_thursday] { rae_edits(harbor, id, report) }
+
+    seen = seen_by(harbor.mia, id)
+    harbor.mia.send(
+      if each(true, false) { Server.reviews.verify(seen) } else { Server.shifts.remove(seen) }
+    )
+    _ = harbor.rae.send(Server.shifts.add(harbor.reds, flattering))
+  })
+}
+
 // ## Whatever a leader does
 
 // There are few times and figures, so that a move often meets another shift, or undoes an edit.

@@ -35,6 +35,7 @@ claim never uses state.State.shift_table except [
   access.shifts_at,
   access.unverified_shifts_at,
   access.own_shift_at,
+  access.is_time_held,
   access.has_any_shift,
   state.State.rules,
   state.State.invariants,

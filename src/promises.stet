@@ -97,7 +97,10 @@ pub fn entering(edit db: State, edit tx: Tx, crew_id: Text, report: Report) -> T
   spec is_allowed = (old db).crews.row(crew_id) is some(crew)
     and leads_at(old db, old tx, crew_id, crew.restaurant_id)
     and is_possible_date(old db, old tx, crew.restaurant_id, report)
-    and every other: Text { not clashes(old db, other, crew_id, report) }
+    and every other: Text {
+      not clashes(old db, other, crew_id, report)
+        and not ((old db).saved_shift(other) is some(shift) and state.holds(shift, crew_id, report))
+    }
 
   claim succeeds == is_allowed
   claim if succeeds {
@@ -119,6 +122,8 @@ pub fn editing(edit db: State, edit tx: Tx, id: Text, seen: Report, typed: Repor
       or (is_possible_date(old db, old tx, was.restaurant_id, typed) and every other: Text {
         other == id or not clashes(old db, other, was.crew_id, typed)
       }))
+    and ((typed.date == seen.date and typed.daypart == seen.daypart)
+      or not (old db).is_held_against(id, was.crew_id, typed))
 
   claim succeeds == is_allowed
   claim changes_only(old db, db, id)

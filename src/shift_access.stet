@@ -89,6 +89,20 @@ pub fn own_shift_at(db: State, viewer: Viewer, report: Report) -> Text? {
   id
 }
 
+// Says whether another of the viewer's own crew's shifts holds that date and part of the day.
+pub fn is_time_held(db: State, viewer: Viewer, shift_id: Str, report: Report) -> Bool {
+  claim result == (viewer.crew_id() is some(own) and db.is_held_against(shift_id, own, report))
+
+  crew_id = viewer.crew_id() else return false
+  time = (copy crew_id, report.date, Int(report.daypart))
+  holders = db.shift_table().all_with_key(it => it.held, time).keys()
+  prove every id: Text {
+    holders.has(id) == (db.saved_shift(id) is some(shift) and state.holds(shift, crew_id, report))
+  }
+
+  holders.any(id => id != shift_id)
+}
+
 // Only a crew's manager may ask, since this counts the shifts that aren't verified.
 pub fn has_any_shift(db: State, viewer: Viewer, crew_id: Str) -> Bool {
   claim if succeeds {

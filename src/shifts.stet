@@ -14,6 +14,7 @@ export mutation add(edit db: State, edit tx: Tx, crew_id: Text, report: Report) 
   id = db.new_shift_id(edit tx)
   shift = Shift { restaurant_id: crew.restaurant_id, crew_id, report, entered_by: tx.user_id }
   check_was_worked_once(db, tx, id, shift)
+  check_time_is_not_held(db, tx, id, report)
   db.save_shift(tx, id, shift)
   id
 }
@@ -30,6 +31,11 @@ export mutation update(edit db: State, edit tx: Tx, id: Text, change: Edit<Repor
   entered_by = if is_edited { tx.user_id } else { saved.entered_by }
   waiting = Shift { ..saved, report, entered_by, status: :waiting }
   if is_edited { check_was_worked_once(db, tx, id, waiting) }
+
+  // In older data a shift may already be at a time that another holds, and it can be corrected
+  // there.
+  is_moved = report.date != saved.report.date or report.daypart != saved.report.daypart
+  if is_moved { check_time_is_not_held(db, tx, id, report) }
   db.save_shift(tx, id, waiting)
   report
 }
@@ -61,6 +67,14 @@ fn check_was_worked_once(db: State, tx: Tx, id: Str, shift: Shift) {
       and other_id != id {
     fail calls.invalid(
       "Your crew already has a shift at that time on that date. Edit that one instead."
+    )
+  }
+}
+
+fn check_time_is_not_held(db: State, tx: Tx, id: Str, report: Report) {
+  if access.is_time_held(db, access.writer_for(db, tx), id, report) {
+    fail calls.invalid(
+      "Another of your crew's shifts was last verified at that time on that date. It holds that time until it's verified again or removed."
     )
   }
 }
