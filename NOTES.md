@@ -2,7 +2,6 @@
 
 ## Open questions
 The brief is silent on these. Each says what the app does for now.
-- **May a leader take a loss out of the standings by editing it?** They can, since the brief says that an edit cancels verification. The shift stays in the manager's queue, marked with what it said before. But only a leader can put the true figures back, so if they won't, the loss never counts again. The alternative is to let a manager restore the figures that were last verified.
 - **Does a manager need watching?** They're trusted. One can invite a second address of their own as a leader, and verify what it enters, since rule 8 goes by the account. One who was a leader can send back and remove their old crew's losses, and the history goes too. The alternatives are that only an admin appoints leaders, and that a removed shift stays on record.
 - **Which date should the form offer just after midnight?** It offers the new day. A leader who enters Friday's late night then has to change the date, or it's filed as Saturday's and meets the wrong rivals. The alternative needs the hour at which a restaurant's day ends.
 - **How much may one person enter or ask for?** There's no limit on how far back a shift goes, on how many may wait, on invitations or on calls. So a leader with a script can bury their manager's queue, whose shifts are removed one at a time, and any account can slow the server. The alternatives are a first date for the contest, and a limit on each account's calls.
@@ -22,11 +21,11 @@ The brief is silent on these. Each says what the app does for now.
 5. Being busy is no disadvantage: twice the orders with twice the remakes has the same results.
 
 ### Shifts
-6. Only a crew's own leader enters or edits its figures, and a shift never moves to another crew.
+6. Only a crew's own leader enters or edits its figures, and a shift never moves to another crew. The one exception is that a manager may put back the figures that were last verified (rule 10). A manager never chooses figures.
 7. Only a manager of its restaurant verifies a shift or sends it back.
-8. Nobody verifies a shift that they have ever entered, edited or stood by, even after a promotion or someone else's edit.
-9. An edit cancels verification. The figures that count are the very ones that a manager saw and verified.
-10. Once a shift has been verified, only a manager can remove it, even after an edit.
+8. Nobody verifies a shift that they have ever entered, edited or stood by, even after a promotion or someone else's edit. Putting back is verifying, and isn't having a hand in the shift.
+9. An edit cancels verification. The figures that count are the very ones that the crew's leader entered, and that a manager saw and verified.
+10. A leader can't make a bad result vanish. Once a shift has been verified, only a manager can remove it, and whatever a leader does, a manager with no hand in it can make it count again as it was. While its figures differ from those last verified, they can put those back, which verifies it and drops any note. That's refused if the shift or those figures have changed since they saw them, or if it would break rule 11 or 12.
 11. A crew has one shift for each date and part of the day, so nothing is counted twice. An edited shift also holds the date and part of the day at which it was last verified, until it's verified again or removed. Its crew can't enter or move another shift there.
 12. A shift has at least one order served, no more remade than served, and a date that has begun at its restaurant, with a four-digit year.
 13. Each change to a shift is recorded, with who made it, for as long as the shift is kept.
@@ -37,7 +36,7 @@ The brief is silent on these. Each says what the app does for now.
 | A visitor | The sign-in form | Nothing. People join by invitation |
 | A crew member | Their restaurant's standings and verified shifts, and all of their own crew's shifts | Nothing more |
 | A shift leader | The same | Enters, edits and removes their own crew's shifts |
-| A manager | All of their restaurant's shifts, and its people's email addresses | Verifies, sends back and removes its shifts. Runs its crews, and invites, moves and disables their members and leaders |
+| A manager | All of their restaurant's shifts, and its people's email addresses | Verifies, sends back and removes its shifts, and puts back their verified figures. Runs its crews, and invites, moves and disables their members and leaders |
 | An admin | What a manager does, at every restaurant | What a manager does, at every restaurant. Adds restaurants, managers and admins |
 
 14. Nobody but an admin sees anything of another restaurant.
@@ -48,6 +47,7 @@ The brief is silent on these. Each says what the app does for now.
 - A shift can have up to 99,999 orders, which is only there to catch a slip of the finger.
 - A request of over 64 KiB is refused. The page never needs one.
 - Saving a verified shift unchanged isn't an edit, and it stays verified. Saving one that was sent back asks the manager to look again, changed or not.
+- Figures that are put back are shown as entered by the leader who first entered them, and not by the last to edit the shift.
 - A manager says why when they send a shift back. They can do that to a verified one too, and have to before they can remove it.
 - Each person works at one restaurant, and members and leaders are in one crew. A crew may have several leaders. Its shifts stay with it when people move or leave.
 - A crew can only be removed while it has no people and no shifts. A restaurant is never removed.

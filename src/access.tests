@@ -3,7 +3,9 @@ import server/access_test { Customer }
 import server/scenarios { Reply, TestClient, anonymous }
 import ../share/roles { Role }
 import ./account { signed_in }
-import ./cast { add_crew, Harbor, last_friday, open_harbor, outsider, seen_by, worked }
+import ./cast {
+  add_crew, edit_seen_by, Harbor, last_friday, open_harbor, outsider, seen_by, worked,
+}
 import ./crews { Color, CrewDetails }
 import ./main { play }
 import ./matches
@@ -133,12 +135,13 @@ fn work_some_shifts(manager: TestClient, leader: TestClient, crew_id: Str) {
   (lunch, dinner) = (worked(last_friday, :lunch, 100, 3), worked(last_friday, :dinner, 200, 9))
   lunch_id = leader.send(Server.shifts.add(crew_id, lunch))
   dinner_id = leader.send(Server.shifts.add(crew_id, dinner))
-  _ = leader.send(
-    Server.shifts.update(lunch_id, Edit.of(lunch, worked(last_friday, :lunch, 100, 4)))
-  )
+  corrected = worked(last_friday, :lunch, 100, 4)
+  _ = leader.send(Server.shifts.update(lunch_id, Edit.of(lunch, corrected)))
   leader.send(Server.shifts.remove(seen_by(leader, dinner_id)))
   manager.send(Server.reviews.send_back(seen_by(manager, lunch_id), "Count again."))
   manager.send(Server.reviews.verify(seen_by(manager, lunch_id)))
+  _ = leader.send(Server.shifts.update(lunch_id, Edit.of(corrected, lunch)))
+  manager.send(Server.reviews.put_back(edit_seen_by(manager, lunch_id)))
   _ = leader.send(Server.shifts.add(crew_id, dinner))
 }
 

@@ -10,7 +10,7 @@ import ./account { signed_in }
 import ./crews { Color, CrewDetails }
 import ./people { invited, Job }
 import ./restaurants { add_restaurant }
-import ./reviews
+import ./reviews { EditedShift }
 import ./shift_lists { Shift }
 import ./shifts
 
@@ -61,6 +61,12 @@ pub fn worked(date: Str, daypart: Daypart, served: Int, remade: Int) -> Report {
 // Gives a shift as this person would see it now.
 pub fn seen_by(person: TestClient, id: Str) -> Seen<Shift> {
   Seen.of(person.send(Server.shift_lists.one(id)).shift)
+}
+
+// The same, with the figures that they'd be offered to put back.
+pub fn edit_seen_by(person: TestClient, id: Str) -> Seen<EditedShift> {
+  listed = person.send(Server.shift_lists.one(id))
+  Seen.of(EditedShift { shift: listed.shift, verified_as: listed.verified_as })
 }
 
 // Gives the text of each row of the table on the screen, with its cells set apart.

@@ -5,7 +5,7 @@ import ./access
 import ./account
 import ./state { State, Version }
 
-pub type Deed = entered | edited | resubmitted | sent_back(note: Text) | verified
+pub type Deed = entered | edited | resubmitted | sent_back(note: Text) | verified | put_back
 
 pub data Step { at: Moment, person: Text, deed: Deed, report: Report }
 
@@ -19,6 +19,7 @@ fn steps_of(versions: [Version], people: [Text]) -> List<Step> {
   var steps = List<Step>()
   for i, version in versions {
     deed: Deed = match (version.status, steps.last()) {
+      (:verified(_), some(previous)) if previous.report != version.report => :put_back
       (:verified(_), _) => :verified
       (:sent_back(note), _) => :sent_back(note)
       (:waiting, none) => :entered

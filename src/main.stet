@@ -34,7 +34,7 @@ claim never uses state.State.shift_table except [
   access.visible_shift,
   access.shifts_at,
   access.unverified_shifts_at,
-  access.own_shift_at,
+  access.crew_shift_at,
   access.is_time_held,
   access.has_any_shift,
   state.State.rules,
@@ -45,7 +45,7 @@ claim never uses state.State.history_table except [access.versions, state.State.
 
 // So no other route, such as one to verify a whole day, passes figures that nobody saw, whether by
 // saving them itself or by calling `verify` with a Seen that it has made up.
-claim never uses state.State.save_verified_shift except [reviews.verify]
+claim never uses state.State.save_verified_shift except [reviews.verify, reviews.put_back]
 claim never uses calls.Seen.of
 
 fn main() {

@@ -1,6 +1,7 @@
-// A manager checks each shift's figures, and either verifies them or sends them back.
+// A manager checks each shift's figures, and verifies them, sends them back or undoes an edit.
 import calls { Seen }
 import server/backend { Tx, User }
+import ../share/reports { Report }
 import ./access
 import ./shift_lists { ListedShift, Shift }
 import ./state { State }
@@ -36,6 +37,56 @@ export mutation verify(edit db: State, edit tx: Tx, seen: Seen<Shift>) {
   prove not db.was_put_forward_by(tx.user_id, id, saved.restaurant_id)
   verified = state.Shift { ..saved, status: :verified(tx.user_id), last_verified: saved.report }
   db.save_verified_shift(tx, id, verified)
+}
+
+// A manager who puts back a shift's verified figures has to have seen those too.
+pub data EditedShift { shift: Shift, verified_as: Report? }
+
+export mutation put_back(edit db: State, edit tx: Tx, seen: Seen<EditedShift>) {
+  id = seen.value.shift.id
+  saved = access.shift_to_change(db, tx, id, :put_back)
+  seen.check_unchanged(EditedShift {
+    shift: shift_lists.shown(id, saved),
+    verified_as: saved.verified_as(),
+  })
+
+  report = saved.verified_as() else never
+  check_can_count_again(db, tx, id, saved, report)
+
+  // The figures go back under the name of the leader who entered them, and not of the last editor.
+  entry = access.versions(db, access.writer_for(db, tx), id)
+      .first_where(step => step.report == report and step.status is :waiting)
+    else panic("verified figures were once waiting")
+
+  // The proof of `State.rules` needs this.
+  prove not db.was_put_forward_by(tx.user_id, id, saved.restaurant_id)
+  restored = state.Shift {
+    ..saved,
+    report,
+    entered_by: entry.saved_by,
+    status: :verified(tx.user_id),
+  }
+
+  db.save_verified_shift(tx, id, restored)
+}
+
+// These only fail in older data, or after the restaurant's time zone has been changed.
+fn check_can_count_again(db: State, tx: Tx, id: Str, saved: state.Shift, report: Report) {
+  restaurant = db.restaurants.get(saved.restaurant_id) else panic("no restaurant is ever removed")
+  if report.date.year < 1000 {
+    fail calls.invalid("The verified figures can't be put back, since their year isn't in full.")
+  }
+
+  if report.date > restaurant.date_at(tx.now) {
+    fail calls.invalid("The verified figures can't be put back until their day has begun.")
+  }
+
+  if access.crew_shift_at(db, access.writer_for(db, tx), saved.crew_id, report) is some(other_id)
+      and other_id != id {
+    fail calls.invalid(
+      "The verified figures can't be put back while the crew has another shift at that time on that date."
+    )
+  }
 }
 
 export mutation send_back(edit db: State, edit tx: Tx, seen: Seen<Shift>, note: Note) {

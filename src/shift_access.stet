@@ -78,14 +78,18 @@ fn readable(viewer: Viewer, rows: [(Text, Private<Shift>)]) -> List<(Text, Shift
   rows.filter_map(((id, stored)) => some((id, try read_shift(viewer, stored))))
 }
 
-// Gives the id of the viewer's own crew's shift on that date and in that part of the day.
-pub fn own_shift_at(db: State, viewer: Viewer, report: Report) -> Text? {
-  claim every id: Text {
-    (result == id) == (db.saved_shift(id) is some(shift) and is_own_shift_at(viewer, shift, report))
+// Gives the id of a crew's shift on that date and in that part of the day. Only the crew and its
+// managers may ask.
+pub fn crew_shift_at(db: State, viewer: Viewer, crew_id: Str, report: Report) -> Text? {
+  claim succeeds == (viewer.crew_id() == crew_id or manages_crew(db, viewer, crew_id))
+  claim if succeeds {
+    every id: Text {
+      (result == id) == (db.saved_shift(id) is some(shift) and is_worked_at(shift, crew_id, report))
+    }
   }
 
-  worked = (try viewer.crew_id(), report.date, Int(report.daypart))
-  (id, _) = try db.shift_table().find(it => it.worked, worked)
+  if viewer.crew_id() != crew_id { _ = crew_to_manage(db, viewer, crew_id) }
+  (id, _) = try db.shift_table().find(it => it.worked, (crew_id, report.date, Int(report.daypart)))
   id
 }
 
@@ -164,7 +168,7 @@ pub fn crew_to_report_for(db: State, viewer: Viewer, id: Str) -> Crew {
   found
 }
 
-pub type ShiftAction = update | remove | verify | send_back
+pub type ShiftAction = update | remove | verify | put_back | send_back
 
 // Returns why the viewer may not do this, or none if they may. The lists ask this too, so the page
 // offers just what the server would allow.
@@ -180,11 +184,14 @@ pub fn Viewer.refusal(self, db: State, id: Str, shift: Shift, action: ShiftActio
       "This shift has been verified, so only a manager can remove it."
     :remove if shift.is_verified() => "Send this shift back before you remove it."
     :verify | :send_back if not is_manager => "Only a manager can verify a shift or send it back."
-    :verify if shift.is_verified() => "This shift has already been verified."
-    :verify if has_put_forward(db, self, id) =>
+    :put_back if not is_manager => "Only a manager can put back a shift's verified figures."
+    :verify | :put_back if shift.is_verified() => "This shift has already been verified."
+    :put_back if shift.verified_as() is none =>
+      "This shift has no other verified figures to put back."
+    :verify | :put_back if has_put_forward(db, self, id) =>
       "You had a hand in these figures, so another manager has to verify them."
     :send_back if shift.status is :sent_back(_) => "This shift has already been sent back."
-    :update | :remove | :verify | :send_back => none
+    :update | :remove | :verify | :put_back | :send_back => none
   }
 }
 

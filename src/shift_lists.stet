@@ -32,6 +32,7 @@ pub data ListedShift {
   note: Text?,
   verified_as: Report?,  // what it said before it was edited
   may_verify: Bool,
+  may_put_back: Bool,
   may_send_back: Bool,
   may_edit: Bool,
   may_remove: Bool,
@@ -49,8 +50,9 @@ pub fn listed(db: State, viewer: Viewer, id: Str, saved: state.Shift) -> ListedS
       none
     },
     note: if saved.status is :sent_back(note) { note } else { none },
-    verified_as: if saved.last_verified != saved.report { saved.last_verified } else { none },
+    verified_as: saved.verified_as(),
     may_verify: viewer.refusal(db, id, saved, :verify) is none,
+    may_put_back: viewer.refusal(db, id, saved, :put_back) is none,
     may_send_back: viewer.refusal(db, id, saved, :send_back) is none,
     may_edit: viewer.refusal(db, id, saved, :update) is none,
     may_remove: viewer.refusal(db, id, saved, :remove) is none,

@@ -15,17 +15,28 @@ fn all_changes(before: State, after: State, rule: fn(Shift?, Shift?) -> Bool) ->
     .all_changes(before.shift_table(), (_, was, now) => rule(was.map(opened), now.map(opened)))
 }
 
+// This is the one change to a shift's figures that isn't a leader's edit. It verifies the shift, so
+// the rules about who may verify apply to it.
+fn is_put_back(was: Shift?, now: Shift) -> Bool {
+  was is some(earlier)
+    and earlier.report != now.report
+    and earlier.last_verified == now.report
+    and now.status is :verified(_)
+}
+
 pub fn only_its_leader_reports(before: State, after: State, tx: Tx) -> Bool {
-  all_changes(before, after, (was, now) => {
-    shift = now else return true
+  after.shift_table().all_changes(before.shift_table(), (id, was, now) => {
+    shift = opened(now else return true)
     is_leader = leads(before, tx, shift.crew_id)
     is_own_entry = is_leader and shift.entered_by == tx.user_id
-    earlier = was else return is_own_entry
+    earlier = opened(was else return is_own_entry)
     is_same_entry = earlier.report == shift.report and earlier.entered_by == shift.entered_by
+    is_old_entry =
+      is_put_back(earlier, shift) and has_put_forward(before, id, shift, shift.entered_by)
     is_resubmitted = shift.status is :waiting and earlier.status is not :waiting
 
     earlier.crew_id == shift.crew_id
-      and (is_same_entry or is_own_entry)
+      and (is_same_entry or is_own_entry or is_old_entry)
       and (is_leader or not is_resubmitted)
   })
 }
@@ -60,17 +71,20 @@ fn has_put_forward(db: State, id: Str, shift: Shift, person_id: Str) -> Bool {
 pub fn an_edit_cancels_verification(before: State, after: State) -> Bool {
   all_changes(before, after, (was, now) => {
     shift = now else return true
-    was?.report == shift.report or shift.status is :waiting
+    was?.report == shift.report or shift.status is :waiting or is_put_back(was, shift)
   })
 }
 
 pub fn only_managers_remove_results(before: State, after: State, tx: Tx) -> Bool {
   all_changes(before, after, (was, now) => {
-    earlier = was else return true
+    // Only verifying sets `last_verified`, so it can't be forgotten, or made up and then put back.
     if now is some(shift) {
-      return shift.last_verified == earlier.last_verified or shift.status is :verified(_)
+      return shift.last_verified
+          == (if was is some(earlier) { earlier.last_verified } else { none })
+        or shift.status is :verified(_)
     }
 
+    earlier = was else return true
     if earlier.last_verified is none and leads(before, tx, earlier.crew_id) { return true }
     earlier.status is not :verified(_) and manages(before, tx, earlier.restaurant_id)
   })
@@ -84,7 +98,7 @@ pub fn held_times_stay_free(before: State, after: State) -> Bool {
       and earlier.report.date == shift.report.date
       and earlier.report.daypart == shift.report.daypart
 
-    has_stayed or not is_held_by_another(before, id, shift)
+    has_stayed or is_put_back(was.map(opened), shift) or not is_held_by_another(before, id, shift)
   })
 }
 

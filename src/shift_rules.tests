@@ -73,6 +73,32 @@ test "an edit cancels verification" {
   expect who_may(verified, Shift { ..verified, report: better, last_verified: better }) == []
 }
 
+test "only its manager puts figures back, and only those that were last verified" {
+  expect who_may(edited, verified) == [:manager]
+  var before = state_with(edited)
+  set_shift(edit before, :manager, Shift { ..edited, status: sent_back.status })
+  expect is_allowed(before, :manager, db => set_shift(edit db, :manager, verified))
+
+  chosen = Report { ..report, remade: 5 }
+  expect who_may(edited, Shift { ..verified, report: chosen, last_verified: chosen }) == []
+  expect who_may(Shift { ..edited, last_verified: none }, verified) == []
+  expect who_may(edited, Shift { ..verified, status: sent_back.status }) == []
+  expect who_may(edited, Shift { ..verified, entered_by: each("manager", "blue_leader") }) == []
+}
+
+test "nobody puts back a shift that they have had a hand in" {
+  var before = state_with(edited)
+  set_shift(edit before, :manager, edited)
+  expect not is_allowed(before, :manager, db => set_shift(edit db, :manager, verified))
+}
+
+test "nobody makes up figures for a manager to put back" {
+  expect who_may(each(none, some(waiting), some(verified)), Shift {
+    ..waiting,
+    last_verified: better,
+  }) == []
+}
+
 test "a leader can't remove what was verified, even after an edit" {
   expect who_may(waiting, none) == [:admin, :manager, :red_leader]
   expect who_may(edited, none) == [:admin, :manager]

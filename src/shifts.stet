@@ -63,7 +63,8 @@ fn check_was_worked_once(db: State, tx: Tx, id: Str, shift: Shift) {
     fail calls.invalid("That day hasn't begun yet.", field: "date")
   }
 
-  if access.own_shift_at(db, access.writer_for(db, tx), shift.report) is some(other_id)
+  if access.crew_shift_at(db, access.writer_for(db, tx), shift.crew_id, shift.report)
+        is some(other_id)
       and other_id != id {
     fail calls.invalid(
       "Your crew already has a shift at that time on that date. Edit that one instead."

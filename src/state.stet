@@ -66,7 +66,7 @@ pub type Note = Text
 
 pub type Status = waiting | sent_back(note: Note) | verified(manager_id: Text)
 
-// `last_verified` outlasts an edit, so that a manager can see what has changed.
+// `last_verified` outlasts an edit, so that a manager can see what has changed, and put it back.
 pub data Shift {
   restaurant_id: Text,
   crew_id: Text,
@@ -77,6 +77,11 @@ pub data Shift {
 } where status is not :verified(_) or last_verified == report
 
 pub fn Shift.is_verified(self) -> Bool { @status is :verified(_) }
+
+// Gives the figures that were last verified, if an edit has replaced them.
+pub fn Shift.verified_as(self) -> Report? {
+  if @last_verified != @report { @last_verified } else { none }
+}
 
 pub fn Shift.stored(self) -> Private<Shift> { Private(@restaurant_id, self) }
 
@@ -96,9 +101,7 @@ pub ShiftIndexes is store.Indexes<Text, Private<Shift>> {
     if shift.status is not :verified(_) { @unverified.add(shift.restaurant_id) }
     @crew.add(shift.crew_id)
     @worked.add_unique((shift.crew_id, shift.report.date, Int(shift.report.daypart)))
-    if shift.last_verified is some(was) and was != shift.report {
-      @held.add((shift.crew_id, was.date, Int(was.daypart)))
-    }
+    if shift.verified_as() is some(was) { @held.add((shift.crew_id, was.date, Int(was.daypart))) }
   }
 }
 

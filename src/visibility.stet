@@ -29,9 +29,14 @@ pub spec fn visible_at(db: State, viewer: Viewer, restaurant_id: Str) -> [(Text,
     .filter(((_, shift)) => may_see(viewer, shift))
 }
 
-pub spec fn is_own_shift_at(viewer: Viewer, shift: Shift, report: Report) -> Bool {
-  viewer.posting is some(posting)
-    and posting.crew_id == shift.crew_id
+pub spec fn manages_crew(db: State, viewer: Viewer, crew_id: Str) -> Bool {
+  viewer.rank >= Role.manager.rank()
+    and db.crews.row(crew_id) is some(saved)
+    and may_visit(db, viewer, saved.restaurant_id)
+}
+
+spec fn is_worked_at(shift: Shift, crew_id: Str, report: Report) -> Bool {
+  shift.crew_id == crew_id
     and shift.report.date == report.date
     and shift.report.daypart == report.daypart
 }

@@ -3,6 +3,7 @@ import calls
 import icons { Icon }
 import widgets/dialog
 import widgets/toasts
+import ../../share/reports { Report }
 import ../../src/reviews
 import ../../src/shift_lists { ListedShift }
 import ../../src/shifts
@@ -11,6 +12,8 @@ import ./shift_parts { figures, occasion }
 
 pub view ShiftButtons(listed: ListedShift, on.remove) {
   live decision = calls.deciding_on(listed.shift)
+  live edited = reviews.EditedShift { shift: listed.shift, verified_as: listed.verified_as }
+  live put_back_decision = calls.deciding_on(@edited)
   var is_editing = false
   var is_sending_back = false
 
@@ -19,6 +22,14 @@ pub view ShiftButtons(listed: ListedShift, on.remove) {
 
     news = "Verified for {listed.crew.name}: {occasion(listed.shift.report)}."
     await Server.reviews.verify(@decision.seen)
+    toasts.show(news, kind: :success)
+  }
+
+  action put_back(report: Report) {
+    skip if running
+
+    news = "Put back for {listed.crew.name}: {figures(report)} remade, at {occasion(report)}."
+    await Server.reviews.put_back(@put_back_decision.seen)
     toasts.show(news, kind: :success)
   }
 
@@ -46,6 +57,9 @@ pub view ShiftButtons(listed: ListedShift, on.remove) {
     }
     if listed.may_send_back {
       <button on.click={@is_sending_back = true}>"Send back"</button>
+    }
+    if listed.may_put_back and listed.verified_as is some(report) {
+      <button on.click={put_back(report)}>"Put back verified figures"</button>
     }
     if listed.may_verify {
       <button class="primary" on.click={verify()}><Icon name={icons.check}/>"Verify"</button>

@@ -22,5 +22,6 @@ fn sentence(step: Step) -> Text {
     :resubmitted => "{step.person} stood by the figures."
     :sent_back(note) => "{step.person} sent it back: “{note}”"
     :verified => "{step.person} verified it."
+    :put_back => "{step.person} put back {entry}."
   }
 }
