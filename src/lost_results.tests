@@ -1,15 +1,17 @@
 // A leader can't make a bad result vanish.
-import calls { Edit }
+import calls { Edit, Seen }
 import test_tabs { css }
-import server/scenarios
+import server/scenarios { becomes_true, TestClient }
 import ../share/records { Record }
 import ../share/reports { Report }
-import ./cast { Harbor, last_friday, open_harbor, seen_by, worked }
+import ./account { signed_in }
+import ./cast { edit_seen_by, Harbor, last_friday, open_harbor, outsider, seen_by, worked }
 import ./main { play }
 import ./shift_lists { Shift }
 import ./shifts
 import ./standings
-import ./reviews
+import ./people
+import ./reviews { EditedShift }
 
 with scenarios
 
@@ -29,6 +31,10 @@ fn open_with_a_loss() -> (Harbor, Text) {
 fn rae_edits(harbor: Harbor, id: Str, report: Report) {
   saved = seen_by(harbor.rae, id).value.report
   _ = harbor.rae.send(Server.shifts.update(id, Edit.of(saved, report)))
+}
+
+fn put_back(person: TestClient, id: Str) {
+  person.send(Server.reviews.put_back(edit_seen_by(person, id)))
 }
 
 fn record_of(harbor: Harbor, crew_id: Str) -> Record {
@@ -79,6 +85,14 @@ test "a crew can't take the time that it has moved a verified shift from, but a 
     lunch_id = harbor.rae.send(Server.shifts.add(harbor.reds, worked(last_friday, :lunch, 100, 3)))
     expect rae_edits(harbor, lunch_id, flattering) fails e and e.message == reason
     _ = harbor.ben.send(Server.shifts.add(harbor.blues, flattering))
+
+    harbor.mia.send(Server.reviews.send_back(seen_by(harbor.mia, id), "It was on Friday."))
+    expect harbor.rae.send(Server.shifts.add(harbor.reds, flattering)) fails e
+      and e.message == reason
+    put_back(harbor.mia, id)
+    listed = harbor.rae.send(Server.shift_lists.one(id))
+    expect listed.shift == Shift { id, report: loss, status: :verified } and listed.note is none
+    _ = harbor.rae.send(Server.shifts.add(harbor.reds, on_thursday))
   })
 }
 
@@ -92,6 +106,99 @@ test "a shift can return to the time that it holds, and lets go once it's verifi
       if each(true, false) { Server.reviews.verify(seen) } else { Server.shifts.remove(seen) }
     )
     _ = harbor.rae.send(Server.shifts.add(harbor.reds, flattering))
+  })
+}
+
+test "figures aren't put back if others have been verified since the manager saw them"
+    with test_tabs {
+  play(() => {
+    (harbor, id) = open_with_a_loss()
+    (admin, recounted) = (signed_in("admin"), worked(last_friday, :dinner, 200, 9))
+    rae_edits(harbor, id, flattering)
+    office = harbor.mia.open_tab("/at/{harbor.id}/shifts/{id}")
+    expect office.has_text(css("main"), "verified as 10 of 200")
+
+    // The server stops a request that's on its way, and the page stops a press that comes after.
+    is_on_its_way = each(true, false)
+    if is_on_its_way {
+      office.set_network(:late_request(2s))
+      office.click(put_back_button)
+    }
+
+    rae_edits(harbor, id, recounted)
+    admin.send(Server.reviews.verify(seen_by(admin, id)))
+    rae_edits(harbor, id, flattering)
+    office.set_network(:ok)
+    expect becomes_true(15s, () => office.has_text(css("main"), "verified as 9 of 200"))
+    if not is_on_its_way { office.click(put_back_button) }
+    refusal = if is_on_its_way { "changed since you saw it" } else { "changed since you opened it" }
+    expect becomes_true(15s, () => office.has_text(css("body"), refusal))
+    expect seen_by(harbor.mia, id).value == Shift { id, report: flattering, status: :waiting }
+
+    office.click(put_back_button)
+    expect office.is_visible("Put back for Reds: 9 of 200 remade, at Friday dinner, Feb 26, 2027.")
+    expect seen_by(harbor.mia, id).value == Shift { id, report: recounted, status: :verified }
+  })
+}
+
+test "only a manager with no hand in a shift puts it back" with test_tabs {
+  play(() => {
+    (harbor, id) = open_with_a_loss()
+    rae_edits(harbor, id, flattering)
+    seen = edit_seen_by(harbor.mia, id)
+    expect put_back(harbor.rae, id) fails e
+      and e.message == "Only a manager can put back a shift's verified figures."
+
+    no_such_shift =
+      Seen.of(EditedShift { ..seen.value, shift: Shift { ..seen.value.shift, id: "none" } })
+    for stranger in [harbor.ben, outsider("Oz")] {
+      for asked in [seen, no_such_shift] {
+        expect stranger.send(Server.reviews.put_back(asked)) fails e
+          and e.kind is :not_found
+          and e.message == "That shift has been removed, or isn't one that you can see."
+      }
+    }
+
+    promotion = Edit.of(harbor.job(:leader, harbor.reds), harbor.job(:manager, none))
+    _ = signed_in("admin").send(Server.people.set_job(harbor.rae_id, promotion))
+    expect put_back(harbor.rae, id) fails e
+      and e.message == "You had a hand in these figures, so another manager has to verify them."
+    office = harbor.rae.open_tab("/at/{harbor.id}/verify")
+    expect office.texts(css(".ticket button")) == ["Remove", "Send back"]
+    put_back(harbor.mia, id)
+  })
+}
+
+test "a shift that hasn't been edited since it was verified has nothing to put back"
+    with test_tabs {
+  play(() => {
+    (harbor, id) = open_with_a_loss()
+    expect_nothing_to_put_back(harbor, id, "This shift has already been verified.")
+
+    reason = "This shift has no other verified figures to put back."
+    harbor.mia.send(Server.reviews.send_back(seen_by(harbor.mia, id), "Count again."))
+    expect_nothing_to_put_back(harbor, id, reason)
+    expect_nothing_to_put_back(
+      harbor,
+      harbor.rae.send(Server.shifts.add(harbor.reds, on_thursday)),
+      reason,
+    )
+  })
+}
+
+fn expect_nothing_to_put_back(harbor: Harbor, id: Str, reason: Str) {
+  office = harbor.mia.open_tab("/at/{harbor.id}/shifts/{id}")
+  expect office.is_visible("History") and not office.is_visible(put_back_button)
+  expect put_back(harbor.mia, id) fails e and e.message == reason
+}
+
+test "figures that are put back aren't credited to the leader who changed them" {
+  play(() => {
+    (harbor, id) = open_with_a_loss()
+    roz = harbor.hire("Roz", :leader, harbor.reds)
+    _ = roz.send(Server.shifts.update(id, Edit.of(loss, flattering)))
+    put_back(harbor.mia, id)
+    expect harbor.mia.send(Server.shift_lists.one(id)).entered_by == "Rae"
   })
 }
 

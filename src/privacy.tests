@@ -3,7 +3,7 @@
 import calls { Edit }
 import server/scenarios { Reply, TestClient, anonymous }
 import server/two_worlds
-import ./cast { add_crew, Harbor, last_friday, open_harbor, outsider, seen_by, worked }
+import ./cast { add_crew, edit_seen_by, Harbor, last_friday, open_harbor, outsider, seen_by, worked }
 import ./main { play }
 import ./people { invited, Job }
 import ./restaurants { add_restaurant }
@@ -91,7 +91,7 @@ test "a rival can't tell what a verified shift went through on its way" {
   })
 }
 
-test "a rival can't tell who has edited or verified a shift, or what it said before" {
+test "a rival can't tell who has edited, verified or put back a shift, or what it said before" {
   set_time_limit(15m)
   two_worlds.run(play, worlds => {
     harbor = open_harbor()
@@ -99,6 +99,8 @@ test "a rival can't tell who has edited or verified a shift, or what it said bef
     id = harbor.work(harbor.rae, harbor.reds, dinner)
     lunch = worked(last_friday, :lunch, 100, 3)
     _ = worlds.secretly(owner: harbor.rae, outsiders: [harbor.ben], () => {
+      _ = roz.send(Server.shifts.update(id, Edit.of(dinner, lunch)))
+      max.send(Server.reviews.put_back(edit_seen_by(max, id)))
       _ = roz.send(Server.shifts.update(id, Edit.of(dinner, lunch)))
       max.send(Server.reviews.verify(seen_by(max, id)))
       _ = roz.send(Server.shifts.update(id, Edit.of(lunch, dinner)))

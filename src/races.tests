@@ -7,14 +7,14 @@ import ../share/reports { Report }
 import ./cast { last_friday, open_harbor, worked }
 import ./history { Deed }
 import ./main { play }
-import ./reviews
+import ./reviews { EditedShift }
 import ./shift_lists { Shift, Status }
 import ./shifts
 import ./matches
 
 // There are few figures, so that an edit often changes nothing, or puts back the old ones.
 type Remade = Int where 0 <= it <= 2
-type Move = verify | send_back | save(Remade) | remove
+type Move = verify | put_back | send_back | save(Remade) | remove
 
 table Person | label: Str | is_manager: Bool {
   mia        | "Mia"      | true
@@ -27,10 +27,10 @@ table Person | label: Str | is_manager: Bool {
 data Act { move: Move, is_deputy: Bool }
 
 table person_for(move: Move, is_deputy: Bool) -> Person {
-  :verify or :send_back or :remove | false => :mia
-  :verify or :send_back            | true  => :max
-  :save(_)                         | false => :rae
-  :save(_) or :remove              | true  => :roz
+  :verify or :put_back or :send_back or :remove | false => :mia
+  :verify or :put_back or :send_back            | true  => :max
+  :save(_)                                      | false => :rae
+  :save(_) or :remove                           | true  => :roz
 }
 
 type Rounds = List<[Act; 3]> where it.size <= 12
@@ -49,6 +49,12 @@ data Model {
   steps: List<(Text, Deed, Int)> = [("Rae", :entered, 0)],
 }
 
+// Gives the remakes that were last verified, if they aren't the present ones.
+fn Model.verified_as(self) -> Int? {
+  (_, _, remade) = try @steps.last_where(((_, deed, _)) => deed is :verified)
+  if remade == @remade { none } else { remade }
+}
+
 // Returns whether the act is accepted.
 fn Model.apply(edit self, act: Act, seen: Model) -> Bool {
   person = person_for(act.move, act.is_deputy)
@@ -58,6 +64,11 @@ fn Model.apply(edit self, act: Act, seen: Model) -> Bool {
   match act.move {
     :verify if @status is :verified => return false
     :verify => @record(person, :verified, :verified)
+    :put_back if @verified_as() != seen.verified_as() => return false
+    :put_back => {
+      @remade = @verified_as() else return false
+      @record(person, :verified, :put_back)
+    }
     :send_back if @status is :sent_back => return false
     :send_back => @record(person, :sent_back, :sent_back(note))
     :save(remade) if remade != @remade => {
@@ -98,6 +109,10 @@ fn send(clients: [TestClient], act: Act, id: Str, model: Model) -> Reply {
   seen = Seen.of(Shift { id, report, status: model.status })
   match act.move {
     :verify => client.post_call(Server.reviews.verify(seen))
+    :put_back => {
+      edited = EditedShift { shift: seen.value, verified_as: model.verified_as().map(dinner) }
+      client.post_call(Server.reviews.put_back(Seen.of(edited)))
+    }
     :send_back => client.post_call(Server.reviews.send_back(seen, note))
     :save(remade) => client.post_call(Server.shifts.update(id, Edit.of(report, dinner(remade))))
     :remove => client.post_call(Server.shifts.remove(seen))
