@@ -58,11 +58,14 @@ pub view ShiftButtons(listed: ListedShift, on.remove) {
     if listed.may_send_back {
       <button on.click={@is_sending_back = true}>"Send back"</button>
     }
-    if listed.may_put_back and listed.verified_as is some(report) {
-      <button on.click={put_back(report)}>"Put back verified figures"</button>
-    }
     if listed.may_verify {
-      <button class="primary" on.click={verify()}><Icon name={icons.check}/>"Verify"</button>
+      // These two stay side by side when the row wraps.
+      <div class="row">
+        if listed.may_put_back and listed.verified_as is some(report) {
+          <button on.click={put_back(report)}>"Put back verified figures"</button>
+        }
+        <button class="primary" on.click={verify()}><Icon name={icons.check}/>"Verify"</button>
+      </div>
     }
     if @is_sending_back {
       <SendBackDialog
