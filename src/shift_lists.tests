@@ -133,13 +133,29 @@ test "a manager narrows the log to one crew" {
   })
 }
 
-test "a form that's left open overnight moves on to the new day, unless it has been begun" {
+test "just after midnight the form offers the day before, but the new day can be chosen" {
   play(() => {
     // It's 23:00 on Sunday in Honolulu.
     harbor = open_harbor("Pacific/Honolulu")
-    wait(59m)
+    wait(90m)
+    tab = harbor.rae.open_tab("/at/{harbor.id}/shifts")
+    expect tab.value("Date it began") == "2027-02-28"
+    type_dinner(tab, "200", "9")
+    tab.type("Date it began", "2027-03-01")
+    tab.click("Enter shift")
+    expect tab.texts(css("td strong")) == ["Monday dinner"]
+    expect tab.value("Date it began") == "2027-02-28"
+  })
+}
+
+test "a form that's left open moves on to the new day at 08:00, unless it has been begun" {
+  play(() => {
+    // It's 23:00 on Sunday in Honolulu.
+    harbor = open_harbor("Pacific/Honolulu")
+    wait(8h + 59m)
     address = "/at/{harbor.id}/shifts"
     (untouched, begun) = (harbor.rae.open_tab(address), harbor.ben.open_tab(address))
+    expect untouched.value("Date it began") == "2027-02-28"
     begun.type("Orders served", "90")
     wait(2m)
     expect untouched.value("Date it began") == "2027-03-01"
