@@ -1,5 +1,7 @@
 import test_tabs { css }
-import server/scenarios
+import time
+import zone { LocalTime }
+import server/scenarios { wait }
 import ./account { signed_in }
 import ./main { play }
 import ./people { invited, Job }
@@ -36,4 +38,36 @@ test "a restaurant needs an admin, a real time zone and a name of its own" with 
     expect mia.send(Server.restaurants.add(Details { name: "Mine", time_zone: "UTC" })) fails e
       and e.message == "Only an admin can do that."
   })
+}
+
+type Minute = Int where 0 <= it < 24 * 60
+
+// The clocks change during these four weeks in much of the world, and at midnight in some of it.
+test "a day's date is offered from its 08:00 to the next, in any time zone" (
+  which: u16,
+  minute: Minute,
+) with scenarios {
+  set_time_limit(5m)
+  play(() => {
+    names = tzdata.names()
+    name = names[Int(which) % names.size]
+    clocks = tzdata.load(name) else never
+    (admin, id) = (signed_in("admin"), add_restaurant(name, name))
+
+    for day in 2..=28 {
+      date = time.Date { year: 2027, month: 3, day }
+      (opens, closes) = (at_eight(clocks, date), at_eight(clocks, date.plus_days(1) else never))
+      for moment in [opens, opens + (closes - opens) * minute / (24 * 60), closes - 1s] {
+        if moment > Clock.now() { wait(moment - Clock.now()) }
+        expect admin.send(Server.restaurants.workplace(id)).today == date
+      }
+    }
+  })
+}
+
+fn at_eight(clocks: zone.Zone, date: time.Date) -> Moment {
+  eight = time.TimeOfDay.of(8, 0, 0) else never
+  :unique(moment) =
+    clocks.to_moment(LocalTime { date, time: eight }) else panic("no clock changes at 08:00")
+  moment
 }
