@@ -2,6 +2,8 @@
 
 A contest between fast-food crews in which Friday dinner only plays Friday dinner. Shift leaders enter their orders served and remade, and a manager verifies them. Every two verified shifts by different crews, at the same restaurant and time of the week, are then a match, and the lower share of remakes wins. Crews can follow their winning percentage down to each rival, each slot, each shift and each match.
 
+A late night belongs to the date on which it began, so until 08:00 at the restaurant the form offers the day before. A late night that's entered after 08:00 needs its date changed by hand.
+
 NOTES.md has the rules, who may do what, and the questions that the brief leaves open.
 
 ## Starting it

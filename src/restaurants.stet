@@ -35,7 +35,7 @@ export query list(user: User, db: State) -> List<ListedRestaurant> {
 // A restaurant, and what the user does there.
 pub data Workplace {
   name: Text,
-  today: time.Date,
+  date_to_offer: time.Date,  // for a new shift
   crew: Crew?,
   is_leader: Bool,
   is_manager: Bool,
@@ -47,7 +47,7 @@ export query workplace(user: User, now: Now, db: State, id: Text) -> Workplace {
   restaurant = access.restaurant(db, viewer, id)
   Workplace {
     name: restaurant.name,
-    today: restaurant.date_at(now),
+    date_to_offer: restaurant.date_to_offer(now),
     crew: viewer.crew_id().map(crew_id => crews.one(db, viewer, crew_id)),
     is_leader: viewer.led_crew_id() is not none,
     is_manager: viewer.manages(id),

@@ -1,7 +1,7 @@
 import test_tabs { css }
 import time
 import zone { LocalTime }
-import server/scenarios { wait }
+import server/scenarios
 import ./account { signed_in }
 import ./main { play }
 import ./people { invited, Job }
@@ -42,27 +42,19 @@ test "a restaurant needs an admin, a real time zone and a name of its own" with 
 
 type Minute = Int where 0 <= it < 24 * 60
 
-// The clocks change during these four weeks in much of the world, and at midnight in some of it.
-test "a day's date is offered from its 08:00 to the next, in any time zone" (
-  which: u16,
-  minute: Minute,
-) with scenarios {
-  set_time_limit(5m)
-  play(() => {
-    names = tzdata.names()
-    name = names[Int(which) % names.size]
-    clocks = tzdata.load(name) else never
-    (admin, id) = (signed_in("admin"), add_restaurant(name, name))
+// A whole year has each zone's changes of clock, some of which are at midnight.
+test "a date is offered from its 08:00 to the next, in any time zone" (which: u16, minute: Minute) {
+  names = tzdata.names()
+  restaurant = Restaurant { name: "Harbor", time_zone: names[Int(which) % names.size] }
+  clocks = tzdata.load(restaurant.time_zone) else never
 
-    for day in 2..=28 {
-      date = time.Date { year: 2027, month: 3, day }
-      (opens, closes) = (at_eight(clocks, date), at_eight(clocks, date.plus_days(1) else never))
-      for moment in [opens, opens + (closes - opens) * minute / (24 * 60), closes - 1s] {
-        if moment > Clock.now() { wait(moment - Clock.now()) }
-        expect admin.send(Server.restaurants.workplace(id)).today == date
-      }
+  for day in 0..=365 {
+    date = time.Date { year: 2027, month: 3, day: 1 }.plus_days(day) else never
+    (opens, closes) = (at_eight(clocks, date), at_eight(clocks, date.plus_days(1) else never))
+    for moment in [opens, opens + (closes - opens) * minute / (24 * 60), closes - 1ms] {
+      expect restaurant.date_to_offer(moment) == date
     }
-  })
+  }
 }
 
 fn at_eight(clocks: zone.Zone, date: time.Date) -> Moment {

@@ -5,6 +5,7 @@ part saved_rows
 import time
 import tzdata
 import unicode
+import zone
 import server/members
 import server/private_rows { Private }
 import server/saved_state
@@ -24,9 +25,18 @@ pub type Name = Text
 // The time zone says which dates have begun there.
 pub data Restaurant { name: Name, time_zone: Text }
 
-pub fn Restaurant.date_at(self, now: Moment) -> time.Date {
+fn Restaurant.clock_at(self, now: Moment) -> zone.LocalTime {
   // A zone is checked when it's saved, so UTC is only for one that the world has since dropped.
-  tzdata.load(@time_zone)?.to_local(now).date else time.date(now)
+  (tzdata.load(@time_zone) else zone.Zone.new_utc()).to_local(now)
+}
+
+pub fn Restaurant.date_at(self, now: Moment) -> time.Date { @clock_at(now).date }
+
+// A shift that's entered before 08:00 is most likely the late night that began the day before.
+pub fn Restaurant.date_to_offer(self, now: Moment) -> time.Date {
+  clock = @clock_at(now)
+  if clock.time.hour >= 8 { return clock.date }
+  clock.date.plus_days(-1) else panic("today isn't the calendar's first day")
 }
 
 pub data RestaurantIndexes { name: store.Index<Text> }

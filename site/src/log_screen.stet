@@ -55,7 +55,7 @@ view LogScreen(
     </p>
   }
   if @here.is_leader and @here.crew is some(crew) {
-    <NewShiftForm crew={crew} today={@here.today}/>
+    <NewShiftForm crew={crew} date_to_offer={@here.date_to_offer}/>
   }
   <div class="stack">
     <div class="row">

@@ -10,8 +10,8 @@ import ../../src/shift_lists { Shift }
 import ../../src/shifts
 import ./layout { Field }
 
-pub view NewShiftForm(crew: Crew, today: time.Date) {
-  var draft = Draft<Report>.blank().preset((edit new) => new.date.set(today))
+pub view NewShiftForm(crew: Crew, date_to_offer: time.Date) {
+  var draft = Draft<Report>.blank().preset((edit new) => new.date.set(date_to_offer))
 
   <form
     class="card new-shift"
