@@ -1,0 +1,51 @@
+// One leader can't bury the manager's queue.
+import calls { Edit }
+import time
+import server/scenarios { kill, start }
+import ../share/reports { Report }
+import ./cast { Harbor, last_friday, open_harbor, seen_by, worked }
+import ./main { play }
+import ./reviews
+import ./shifts
+
+with scenarios
+
+const dinner = worked(last_friday, :dinner, 200, 10)
+const lunch = worked(last_friday, :lunch, 100, 3)
+const refusal = "Your crew has 200 or more shifts that aren't verified. A manager has to verify or remove some first."
+
+// Has Rae enter this many shifts, and gives their ids.
+fn fill_queue(harbor: Harbor, count: Size) -> List<Text> {
+  List.filled_by(count, day => {
+    date = time.Date { year: 2026, month: 1, day: 1 }.plus_days(day) else never
+    harbor.rae.send(Server.shifts.add(harbor.reds, Report { ..lunch, date }))
+  })
+}
+
+test "a crew that has 200 shifts to be verified can't enter another, but can do all else" {
+  set_time_limit(2m)
+  play(() => {
+    harbor = open_harbor()
+    dinner_id = harbor.work(harbor.rae, harbor.reds, dinner)
+    ids = fill_queue(harbor, 200)
+    harbor.mia.send(Server.reviews.send_back(seen_by(harbor.mia, ids[0]), "Count again."))
+    adding = Server.shifts.add(harbor.reds, lunch)
+    expect harbor.rae.send(adding) fails e and e.message == refusal
+    _ = harbor.ben.send(Server.shifts.add(harbor.blues, lunch))
+
+    _ = harbor.rae.send(Server.shifts.update(dinner_id, Edit.of(dinner, Report {
+      ..dinner,
+      remade: 1,
+    })))
+
+    kill()
+    start([])
+    expect harbor.mia.send(Server.reviews.queue(harbor.id)).count(it => it.crew.id == harbor.reds)
+      == 201
+
+    harbor.mia.send(Server.reviews.verify(seen_by(harbor.mia, ids[1])))
+    expect harbor.rae.send(adding) fails e and e.message == refusal
+    harbor.mia.send(Server.reviews.verify(seen_by(harbor.mia, ids[2])))
+    _ = harbor.rae.send(adding)
+  })
+}
