@@ -116,6 +116,15 @@ fn is_held_by_another(db: State, id: Str, shift: Shift) -> Bool {
   holders.any(holder_id => holder_id != id)
 }
 
+// An edit or a sending back may take a crew past this, and older data may already be past it.
+pub fn entering_keeps_the_queue_short(before: State, after: State) -> Bool {
+  all_changes(before, after, (was, now) => {
+    shift = now else return true
+    was is not none
+      or after.shift_table().count_by(it => it.unverified_of_crew, shift.crew_id) <= 200
+  })
+}
+
 pub fn dates_are_possible(before: State, after: State, tx: Tx) -> Bool {
   all_changes(before, after, (was, now) => {
     shift = now else return true

@@ -139,6 +139,23 @@ test "a shift that was saved with a short year can still be corrected, or remove
   expect who_may(dated("0027-03-01"), none) == [:admin, :manager, :red_leader]
 }
 
+test "a new shift never takes a crew above 200 that aren't verified, but an edit may" {
+  (count, leader) = (each(199, 200, 201), Actor.red_leader.tx())
+  var before = state_with(verified)
+  for day in 1..=count {
+    earlier = Report { ..report, date: report.date.plus_days(-day) else never }
+    before.save_shift(leader, "old {day}", Shift {
+      ..if day == 1 { sent_back } else { waiting },
+      report: earlier,
+    })
+  }
+
+  another = Shift { ..waiting, report: Report { ..report, daypart: :late } }
+  expect is_allowed(before, :red_leader, db => db.save_shift(leader, "2", another))
+    == (count == 199)
+  expect is_allowed(before, :red_leader, db => db.save_shift(leader, "1", edited))
+}
+
 test "a crew that has a shift isn't removed" {
   before = state_with(Shift { ..waiting, crew_id: "spare" })
   expect not is_allowed(before, :manager, db => db.crews.remove("spare"))

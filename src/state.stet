@@ -98,6 +98,7 @@ pub fn Shift.stored(self) -> Private<Shift> { Private(@restaurant_id, self) }
 pub data ShiftIndexes {
   restaurant: store.Index<Text>,
   unverified: store.Index<Text>,  // by restaurant
+  unverified_of_crew: store.Index<Text>,
   crew: store.Index<Text>,
   worked: store.Index<(Text, time.Date, Int)>,  // by crew, date and daypart
   // The same for an edited shift's verified figures. In older data, two shifts may share a key.
@@ -108,7 +109,11 @@ pub ShiftIndexes is store.Indexes<Text, Private<Shift>> {
   fn add_keys(edit self, _id: Text, stored: Private<Shift>) {
     shift = stored.read_for_index(@crew)
     @restaurant.add(shift.restaurant_id)
-    if shift.status is not :verified(_) { @unverified.add(shift.restaurant_id) }
+    if shift.status is not :verified(_) {
+      @unverified.add(shift.restaurant_id)
+      @unverified_of_crew.add(shift.crew_id)
+    }
+
     @crew.add(shift.crew_id)
     @worked.add_unique((shift.crew_id, shift.report.date, Int(shift.report.daypart)))
     if shift.verified_as() is some(was) { @held.add((shift.crew_id, was.date, Int(was.daypart))) }
@@ -241,6 +246,10 @@ pub State is saved_state.Stored {
     times_hold = shift_rules.held_times_stay_free(before, after)
     kept_times = tx.keeps_rule("no shift takes a time that another one holds", times_hold)
     proved require kept_times
+
+    queues_hold = shift_rules.entering_keeps_the_queue_short(before, after)
+    kept_queues = tx.keeps_rule("entering leaves a crew at most 200 to be verified", queues_hold)
+    proved require kept_queues
 
     dates_hold = shift_rules.dates_are_possible(before, after, tx)
     kept_dates = tx.keeps_rule("a shift's date has begun, and has a full year", dates_hold)
