@@ -3,7 +3,6 @@
 ## Open questions
 The brief is silent on these. Each says what the app does for now.
 - **Does a manager need watching?** They're trusted. One can invite a second address of their own as a leader, and verify what it enters, since rule 8 goes by the account. One who was a leader can send back and remove their old crew's losses, and the history goes too. The alternatives are that only an admin appoints leaders, and that a removed shift stays on record.
-- **How much may one person enter or ask for?** There's no limit on how far back a shift goes, on how many may wait, on invitations or on calls. So a leader with a script can bury their manager's queue, whose shifts are removed one at a time, and any account can slow the server. The alternatives are a first date for the contest, and a limit on each account's calls.
 - **What if two shares are exactly equal?** It's a draw, and counts as half a win: the winning percentage is (wins + half the draws) ÷ matches.
 - **Does a shift count before it's verified?** No. It plays no matches, and nobody's record includes it.
 - **Does the contest ever start again?** No. The standings cover all time. Anyone can narrow them to one month, which then compares only that month's shifts.
@@ -40,6 +39,9 @@ The brief is silent on these. Each says what the app does for now.
 
 14. Nobody but an admin sees anything of another restaurant.
 15. A rival crew never sees a shift that isn't verified, a manager's note, or a shift's history.
+
+### The manager's queue
+16. Entering a shift never takes a crew above 200 that are waiting or sent back. Nothing else is refused for that reason, so an edit or a sending back may.
 
 ## Other rules
 - A late night belongs to the date on which it began. So before 08:00 at the restaurant the form offers the day before, and from 08:00 it offers today. A form that's left open moves on at 08:00, unless it has been begun.

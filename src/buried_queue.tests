@@ -1,8 +1,11 @@
 // One leader can't bury the manager's queue.
 import calls { Edit }
+import tasks
+import test_tabs { css }
 import time
 import server/scenarios { kill, start }
 import ../share/reports { Report }
+import ../share/slots { Daypart }
 import ./cast { Harbor, last_friday, open_harbor, seen_by, worked }
 import ./main { play }
 import ./reviews
@@ -47,5 +50,46 @@ test "a crew that has 200 shifts to be verified can't enter another, but can do 
     expect harbor.rae.send(adding) fails e and e.message == refusal
     harbor.mia.send(Server.reviews.verify(seen_by(harbor.mia, ids[2])))
     _ = harbor.rae.send(adding)
+  })
+}
+
+test "of three shifts that are entered at once for a crew's last place, just one is accepted" {
+  set_time_limit(2m)
+  play(() => {
+    harbor = open_harbor()
+    leaders = [
+      harbor.rae,
+      harbor.hire("Roz", :leader, harbor.reds),
+      harbor.hire("Ray", :leader, harbor.reds),
+    ]
+    _ = fill_queue(harbor, 199)
+    replies = tasks.map_index(3, i => {
+      leaders[i].post_call(Server.shifts.add(harbor.reds, Report {
+        ..dinner,
+        daypart: Daypart.all[i],
+      }))
+    })
+
+    expect replies.count(reply => reply.status() == 200) == 1
+    expect replies.count(reply => reply.contains("200 or more shifts")) == 2
+  })
+}
+
+test "a leader whose crew is full is told why, and can go on once a shift is removed"
+    with test_tabs {
+  set_time_limit(2m)
+  play(() => {
+    harbor = open_harbor()
+    ids = fill_queue(harbor, 200)
+    tab = harbor.rae.open_tab("/at/{harbor.id}/shifts")
+    tab.type("Time of day", "Breakfast")
+    tab.type("Orders served", "80")
+    tab.type("Orders remade", "2")
+    tab.click("Enter shift")
+    expect tab.has_text(css(".new-shift"), refusal)
+
+    harbor.mia.send(Server.shifts.remove(seen_by(harbor.mia, ids[0])))
+    tab.click("Enter shift")
+    expect tab.texts(css("td strong"))[0] == "Monday breakfast"
   })
 }

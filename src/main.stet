@@ -36,6 +36,7 @@ claim never uses state.State.shift_table except [
   access.unverified_shifts_at,
   access.crew_shift_at,
   access.is_time_held,
+  access.own_unverified_count,
   access.has_any_shift,
   state.State.rules,
   state.State.invariants,

@@ -3,7 +3,9 @@
 import calls { Edit }
 import server/scenarios { Reply, TestClient, anonymous }
 import server/two_worlds
-import ./cast { add_crew, edit_seen_by, Harbor, last_friday, open_harbor, outsider, seen_by, worked }
+import ./cast {
+  add_crew, edit_seen_by, Harbor, last_friday, open_harbor, outsider, seen_by, worked,
+}
 import ./main { play }
 import ./people { invited, Job }
 import ./restaurants { add_restaurant }

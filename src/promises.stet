@@ -96,6 +96,7 @@ spec fn clashes(db: State, other_id: Str, crew_id: Str, report: Report) -> Bool 
 pub fn entering(edit db: State, edit tx: Tx, crew_id: Text, report: Report) -> Text {
   spec is_allowed = (old db).crews.row(crew_id) is some(crew)
     and leads_at(old db, old tx, crew_id, crew.restaurant_id)
+    and (old db).unverified_count(crew_id) < 200
     and is_possible_date(old db, old tx, crew.restaurant_id, report)
     and every other: Text {
       not clashes(old db, other, crew_id, report)

@@ -47,6 +47,11 @@ pub spec fn State.is_held_against(self, shift_id: Str, crew_id: Str, report: Rep
   }
 }
 
+pub spec fn State.unverified_count(self, crew_id: Str) -> Int {
+  @saved_shifts()
+    .count(((_, shift)) => shift.crew_id == crew_id and shift.status is not :verified(_))
+}
+
 // `State.invariants` proves that this is always so.
 pub spec fn State.has_each_shifts_crew(self) -> Bool {
   every id: Text {

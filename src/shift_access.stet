@@ -107,6 +107,18 @@ pub fn is_time_held(db: State, viewer: Viewer, shift_id: Str, report: Report) ->
   holders.any(id => id != shift_id)
 }
 
+// Counts the viewer's own crew's shifts that are waiting or sent back.
+pub fn own_unverified_count(db: State, viewer: Viewer) -> Int {
+  claim if viewer.crew_id() is some(own) {
+    result == min(db.unverified_count(own), 1 << 50)
+  } else {
+    result == 0
+  }
+
+  crew_id = viewer.crew_id() else return 0
+  db.shift_table().count_by(it => it.unverified_of_crew, crew_id)
+}
+
 // Only a crew's manager may ask, since this counts the shifts that aren't verified.
 pub fn has_any_shift(db: State, viewer: Viewer, crew_id: Str) -> Bool {
   claim if succeeds {

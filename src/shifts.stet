@@ -7,10 +7,19 @@ import ./rules
 import ./shift_lists
 import ./state { Shift, State }
 
+const max_unverified = 200  // for each crew, so that no leader can bury their manager's queue
+
 // The page names the crew, so that a leader who has just been moved doesn't enter the old crew's
 // figures for the new one.
 export mutation add(edit db: State, edit tx: Tx, crew_id: Text, report: Report) -> Text {
-  crew = access.crew_to_report_for(db, access.writer_for(db, tx), crew_id)
+  writer = access.writer_for(db, tx)
+  crew = access.crew_to_report_for(db, writer, crew_id)
+  if access.own_unverified_count(db, writer) >= max_unverified {
+    fail calls.invalid(
+      "Your crew has {max_unverified} or more shifts that aren't verified. A manager has to verify or remove some first."
+    )
+  }
+
   id = db.new_shift_id(edit tx)
   shift = Shift { restaurant_id: crew.restaurant_id, crew_id, report, entered_by: tx.user_id }
   check_was_worked_once(db, tx, id, shift)
