@@ -8,7 +8,7 @@ import server/backend { Tx, User }
 import server/private_rows { Private }
 import ../share/reports { Report }
 import ../share/roles { Role }
-import ./state { Crew, inside, Posting, Restaurant, Shift, State, Version }
+import ./state { Crew, inside, is_pending_for, Posting, Restaurant, Shift, State, Version }
 
 // Who is asking. Only this module can make one, so nobody can ask as someone else.
 pub check Viewer { pub readonly id: Text, rank: Int, posting: Posting? }

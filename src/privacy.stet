@@ -173,6 +173,7 @@ pub fn entering(edit a: State, edit b: State, tx: Tx, crew_id: Text, report: Rep
   claim result
 
   proof own_shifts_look_alike(a, b, writer_for(a, tx))
+  proof own_queues_look_alike(a, b, writer_for(a, tx))
   agree_on_change(
     edit a,
     edit b,
@@ -215,6 +216,20 @@ pub fn verifying(edit a: State, edit b: State, tx: Tx, seen: SeenShift) -> Same 
     edit b,
     tx,
     (edit db, edit own_tx) => reviews.verify(edit db, edit own_tx, seen),
+  )
+}
+
+pub fn putting_back(edit a: State, edit b: State, tx: Tx, seen: Seen<reviews.EditedShift>) -> Same {
+  proved require look_alike(a, b, writer_for(a, tx))
+  claim result
+
+  proof managed_shifts_look_alike(a, b, writer_for(a, tx))
+  proof own_hands_look_alike(a, b, writer_for(a, tx))
+  agree_on_change(
+    edit a,
+    edit b,
+    tx,
+    (edit db, edit own_tx) => reviews.put_back(edit db, edit own_tx, seen),
   )
 }
 
@@ -294,6 +309,38 @@ proof fn own_shifts_look_alike(a: State, b: State, viewer: Viewer) {
       if a.saved_shift(id)?.crew_id == own or b.saved_shift(id)?.crew_id == own {
         identical(a.saved_shift(id), b.saved_shift(id))
       }
+    }
+  }
+}
+
+proof fn own_queues_look_alike(a: State, b: State, viewer: Viewer) {
+  require look_alike(a, b, viewer)
+  claim if viewer.crew_id() is some(own)
+      and a.crews.row(own) is some(crew)
+      and access.belongs_at(viewer, crew.restaurant_id) {
+    a.unverified_count(own) == b.unverified_count(own)
+  }
+
+  if viewer.crew_id() is some(own)
+      and a.crews.row(own) is some(crew)
+      and access.belongs_at(viewer, crew.restaurant_id) {
+    own_shifts_look_alike(a, b, viewer)
+    in_a = a.saved_shifts().filter(((_, shift)) => state.is_pending_for(shift, own))
+    in_b = b.saved_shifts().filter(((_, shift)) => state.is_pending_for(shift, own))
+    a.list_has_each_shift()
+    b.list_has_each_shift()
+    prove every row in in_a { in_b.has(row) }
+    prove every row in in_b { in_a.has(row) }
+    same_members_sorted(in_a, in_b, (x, y) => x.0 < y.0)
+  }
+}
+
+proof fn managed_shifts_look_alike(a: State, b: State, viewer: Viewer) {
+  require look_alike(a, b, viewer)
+  claim every id: Text {
+    if (a.saved_shift(id) is some(in_a) and access.manages_crew(a, viewer, in_a.crew_id))
+        or (b.saved_shift(id) is some(in_b) and access.manages_crew(a, viewer, in_b.crew_id)) {
+      identical(a.saved_shift(id), b.saved_shift(id))
     }
   }
 }

@@ -4,6 +4,7 @@
 import calls { Edit, Seen }
 import server/backend { Tx }
 import ../share/reports { Report }
+import ../share/roles { Role }
 import ./reviews
 import ./rules { leads, manages }
 import ./shift_lists
@@ -12,9 +13,9 @@ import ./state { Note, Shift, State }
 
 pub type SeenShift = Seen<shift_lists.Shift>
 
-spec fn is_as_seen(saved: Shift, seen: SeenShift) -> Bool {
-  saved.report == seen.value.report
-    and (saved.status, seen.value.status) is (:waiting, :waiting)
+spec fn is_as_shown(saved: Shift, shown: shift_lists.Shift) -> Bool {
+  saved.report == shown.report
+    and (saved.status, shown.status) is (:waiting, :waiting)
       | (:sent_back(_), :sent_back)
       | (:verified(_), :verified)
 }
@@ -29,7 +30,7 @@ spec fn changes_only(before: State, after: State, id: Str) -> Bool {
 pub fn verifying(edit db: State, edit tx: Tx, seen: SeenShift) {
   spec id = seen.value.id
   spec is_allowed = (old db).saved_shift(id) is some(was)
-    and is_as_seen(was, seen)
+    and is_as_shown(was, seen.value)
     and manages(old db, old tx, was.restaurant_id)
     and was.status is not :verified(_)
     and not (old db).was_put_forward_by((old tx).user_id, id, was.restaurant_id)
@@ -45,10 +46,38 @@ pub fn verifying(edit db: State, edit tx: Tx, seen: SeenShift) {
   reviews.verify(edit db, edit tx, seen)
 }
 
+// A manager never chooses figures: these are the ones that were last verified, and that they saw.
+pub fn putting_back(edit db: State, edit tx: Tx, seen: Seen<reviews.EditedShift>) {
+  proved require db.has_each_shifts_crew()
+  spec id = seen.value.shift.id
+  spec is_allowed = (old db).saved_shift(id) is some(was)
+    and is_as_shown(was, seen.value.shift)
+    and was.last_verified is some(figures)
+    and figures != was.report
+    and seen.value.verified_as == figures
+    and manages(old db, old tx, was.restaurant_id)
+    and not (old db).was_put_forward_by((old tx).user_id, id, was.restaurant_id)
+    and is_possible_date(old db, old tx, was.restaurant_id, figures)
+    and every other: Text {
+      other == id or not clashes(old db, other, was.crew_id, figures)
+    }
+
+  claim succeeds == is_allowed
+  claim changes_only(old db, db, id)
+  claim if succeeds {
+    db.saved_shift(id) is some(now)
+      and (old db).saved_shift(id) is some(was)
+      and was.last_verified == now.report
+      and now.status == :verified(tx.user_id)
+  }
+
+  reviews.put_back(edit db, edit tx, seen)
+}
+
 pub fn sending_back(edit db: State, edit tx: Tx, seen: SeenShift, note: Note) {
   spec id = seen.value.id
   spec is_allowed = (old db).saved_shift(id) is some(was)
-    and is_as_seen(was, seen)
+    and is_as_shown(was, seen.value)
     and manages(old db, old tx, was.restaurant_id)
     and was.status is not :sent_back(_)
 
@@ -64,7 +93,7 @@ pub fn sending_back(edit db: State, edit tx: Tx, seen: SeenShift, note: Note) {
 pub fn removing(edit db: State, edit tx: Tx, seen: SeenShift) {
   spec id = seen.value.id
   spec is_allowed = (old db).saved_shift(id) is some(was)
-    and is_as_seen(was, seen)
+    and is_as_shown(was, seen.value)
     and was.status is not :verified(_)
     and (manages(old db, old tx, was.restaurant_id)
       or (leads_at(old db, old tx, was.crew_id, was.restaurant_id) and was.last_verified is none))
@@ -72,6 +101,7 @@ pub fn removing(edit db: State, edit tx: Tx, seen: SeenShift) {
   claim succeeds == is_allowed
   claim changes_only(old db, db, id)
   claim if succeeds { db.saved_shift(id) is none }
+  claim tx.role != Role.leader.rank() or loses_no_result(old db, db)
 
   shifts.remove(edit db, edit tx, seen)
 }
@@ -93,6 +123,23 @@ spec fn clashes(db: State, other_id: Str, crew_id: Str, report: Report) -> Bool 
     and other.report.daypart == report.daypart
 }
 
+// Nothing in the data stops a manager from making these figures count again, by putting them back
+// or by verifying them.
+spec fn can_count_again(db: State, id: Str, figures: Report) -> Bool {
+  db.saved_shift(id) is some(shift) and shift.last_verified == figures and every other: Text {
+    other == id or not clashes(db, other, shift.crew_id, figures)
+  }
+}
+
+spec fn loses_no_result(before: State, after: State) -> Bool {
+  every id: Text {
+    if before.saved_shift(id)?.last_verified is some(figures)
+        and can_count_again(before, id, figures) {
+      can_count_again(after, id, figures)
+    }
+  }
+}
+
 pub fn entering(edit db: State, edit tx: Tx, crew_id: Text, report: Report) -> Text {
   spec is_allowed = (old db).crews.row(crew_id) is some(crew)
     and leads_at(old db, old tx, crew_id, crew.restaurant_id)
@@ -112,6 +159,8 @@ pub fn entering(edit db: State, edit tx: Tx, crew_id: Text, report: Report) -> T
     db.saved_shift(result) is some(now) and now.crew_id == crew_id and now.report == report
   }
 
+  claim loses_no_result(old db, db)
+
   shifts.add(edit db, edit tx, crew_id, report)
 }
 
@@ -129,6 +178,7 @@ pub fn editing(edit db: State, edit tx: Tx, id: Text, seen: Report, typed: Repor
   claim succeeds == is_allowed
   claim changes_only(old db, db, id)
   claim if succeeds { result == typed and db.saved_shift(id)?.report == typed }
+  claim loses_no_result(old db, db)
 
   shifts.update(edit db, edit tx, id, Edit.of(seen, typed))
 }

@@ -3,6 +3,7 @@ import calls { Seen }
 import server/backend { Tx, User }
 import ../share/reports { Report }
 import ./access
+import ./rules
 import ./shift_lists { ListedShift, Shift }
 import ./state { State }
 
@@ -43,6 +44,15 @@ export mutation verify(edit db: State, edit tx: Tx, seen: Seen<Shift>) {
 pub data EditedShift { shift: Shift, verified_as: Report? }
 
 export mutation put_back(edit db: State, edit tx: Tx, seen: Seen<EditedShift>) {
+  restored = shift_to_restore(db, tx, seen)
+  db.save_verified_shift(tx, seen.value.shift.id, restored)
+}
+
+// Gives the shift as putting back would leave it, or fails with the reason why it can't.
+fn shift_to_restore(db: State, tx: Tx, seen: Seen<EditedShift>) -> state.Shift {
+  // The proof of `State.rules` needs this.
+  claim if succeeds { rules.manages(db, tx, result.restaurant_id) }
+
   id = seen.value.shift.id
   saved = access.shift_to_change(db, tx, id, :put_back)
   seen.check_unchanged(EditedShift {
@@ -52,22 +62,19 @@ export mutation put_back(edit db: State, edit tx: Tx, seen: Seen<EditedShift>) {
 
   report = saved.verified_as() else never
   check_can_count_again(db, tx, id, saved, report)
+  entered_by = first_to_enter(db, tx, id, report)
+  state.Shift { ..saved, report, entered_by, status: :verified(tx.user_id) }
+}
 
-  // The figures go back under the name of the leader who entered them, and not of the last editor.
-  entry = access.versions(db, access.writer_for(db, tx), id)
-      .first_where(step => step.report == report and step.status is :waiting)
-    else panic("verified figures were once waiting")
-
-  // The proof of `State.rules` needs this.
-  prove not db.was_put_forward_by(tx.user_id, id, saved.restaurant_id)
-  restored = state.Shift {
-    ..saved,
-    report,
-    entered_by: entry.saved_by,
-    status: :verified(tx.user_id),
+// The figures go back under the name of the leader who entered them, and not of the last editor.
+fn first_to_enter(db: State, tx: Tx, id: Str, report: Report) -> Text {
+  claim if succeeds {
+    db.saved_shift(id) is some(shift) and db.was_put_forward_by(result, id, shift.restaurant_id)
   }
 
-  db.save_verified_shift(tx, id, restored)
+  steps = access.versions(db, access.writer_for(db, tx), id)
+  entry = steps.first_where(step => step.report == report and step.status is :waiting)
+  entry?.saved_by else panic("verified figures were once waiting")
 }
 
 // These only fail in older data, or after the restaurant's time zone has been changed.

@@ -47,9 +47,12 @@ pub spec fn State.is_held_against(self, shift_id: Str, crew_id: Str, report: Rep
   }
 }
 
+pub spec fn is_pending_for(shift: Shift, crew_id: Str) -> Bool {
+  shift.crew_id == crew_id and shift.status is not :verified(_)
+}
+
 pub spec fn State.unverified_count(self, crew_id: Str) -> Int {
-  @saved_shifts()
-    .count(((_, shift)) => shift.crew_id == crew_id and shift.status is not :verified(_))
+  @saved_shifts().filter(((_, shift)) => is_pending_for(shift, crew_id)).size
 }
 
 // `State.invariants` proves that this is always so.
@@ -97,4 +100,32 @@ pub proof fn State.opening_keeps_a_filter(self, is_wanted: fn(Shift) -> Bool) {
       .map(((id, stored)) => (id, inside(stored))),
     @saved_shifts().filter(((_, shift)) => is_wanted(shift)),
   )
+}
+
+pub proof fn State.list_has_each_shift(self) {
+  claim @saved_shifts().strictly_sorted((x, y) => x.0 < y.0)
+  claim every row in @saved_shifts() { identical(@saved_shift(row.0), some(row.1)) }
+  claim every id: Text {
+    if @saved_shift(id) is some(shift) { @saved_shifts().has((id, shift)) }
+  }
+}
+
+pub proof fn State.rows_count_the_unverified(
+  self,
+  rows: SpecMap<Text, Private<Shift>>,
+  crew_id: Str,
+) {
+  require every id: Text {
+    rows.has(id) == (@saved_shift(id) is some(shift) and is_pending_for(shift, crew_id))
+  }
+
+  claim rows.size() == @unverified_count(crew_id)
+
+  ids = rows.keys()
+  pending = @saved_shifts().filter(((_, shift)) => is_pending_for(shift, crew_id))
+  @list_has_each_shift()
+  prove pending.strictly_sorted((x, y) => x.0 < y.0)
+  pigeonhole(pending, row => row.0, ids)
+  prove every id in ids { @saved_shift(id) is some(shift) and pending.has((id, shift)) }
+  pigeonhole(ids, id => id, pending.map(row => row.0))
 }

@@ -78,17 +78,20 @@ fn readable(viewer: Viewer, rows: [(Text, Private<Shift>)]) -> List<(Text, Shift
   rows.filter_map(((id, stored)) => some((id, try read_shift(viewer, stored))))
 }
 
-// Gives the id of a crew's shift on that date and in that part of the day. Only the crew and its
-// managers may ask.
+// Gives the id of a crew's shift on that date and in that part of the day, if the viewer is in the
+// crew or manages it.
 pub fn crew_shift_at(db: State, viewer: Viewer, crew_id: Str, report: Report) -> Text? {
-  claim succeeds == (viewer.crew_id() == crew_id or manages_crew(db, viewer, crew_id))
-  claim if succeeds {
-    every id: Text {
-      (result == id) == (db.saved_shift(id) is some(shift) and is_worked_at(shift, crew_id, report))
-    }
+  claim every id: Text {
+    (result == id)
+      == (db.saved_shift(id) is some(shift)
+        and is_worked_at(shift, crew_id, report)
+        and (viewer.crew_id() == crew_id or manages_crew(db, viewer, crew_id)))
   }
 
-  if viewer.crew_id() != crew_id { _ = crew_to_manage(db, viewer, crew_id) }
+  if viewer.crew_id() != crew_id and not viewer.manages((try db.crews.get(crew_id)).restaurant_id) {
+    return none
+  }
+
   (id, _) = try db.shift_table().find(it => it.worked, (crew_id, report.date, Int(report.daypart)))
   id
 }
@@ -116,7 +119,14 @@ pub fn own_unverified_count(db: State, viewer: Viewer) -> Int {
   }
 
   crew_id = viewer.crew_id() else return 0
-  db.shift_table().count_by(it => it.unverified_of_crew, crew_id)
+  count = db.shift_table().count_by(it => it.unverified_of_crew, crew_id)
+  spec rows = db.shift_table().rows_with(it => it.unverified_of_crew, crew_id)
+  prove every id: Text {
+    rows.has(id) == (db.saved_shift(id) is some(it) and is_pending_for(it, crew_id))
+  }
+
+  proof db.rows_count_the_unverified(rows, crew_id)
+  count
 }
 
 // Only a crew's manager may ask, since this counts the shifts that aren't verified.

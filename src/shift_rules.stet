@@ -94,11 +94,14 @@ pub fn only_managers_remove_results(before: State, after: State, tx: Tx) -> Bool
 pub fn held_times_stay_free(before: State, after: State) -> Bool {
   after.shift_table().all_changes(before.shift_table(), (id, was, now) => {
     shift = opened(now else return true)
+
+    // Putting back is let off, since in older data two shifts may hold one time.
+    if shift.status is :verified(_) { return true }
     has_stayed = was.map(opened) is some(earlier)
       and earlier.report.date == shift.report.date
       and earlier.report.daypart == shift.report.daypart
 
-    has_stayed or is_put_back(was.map(opened), shift) or not is_held_by_another(before, id, shift)
+    has_stayed or not is_held_by_another(before, id, shift)
   })
 }
 
@@ -113,7 +116,12 @@ fn is_held_by_another(db: State, id: Str, shift: Shift) -> Bool {
         and state.holds(other, shift.crew_id, shift.report))
   }
 
-  holders.any(holder_id => holder_id != id)
+  // With `any` in place of this loop, the rule's proof looks past the claim, and runs out of steps.
+  for holder_id in holders {
+    if holder_id != id { return true }
+  }
+
+  false
 }
 
 // An edit or a sending back may take a crew past this, and older data may already be past it.

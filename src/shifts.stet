@@ -82,6 +82,11 @@ fn check_was_worked_once(db: State, tx: Tx, id: Str, shift: Shift) {
 }
 
 fn check_time_is_not_held(db: State, tx: Tx, id: Str, report: Report) {
+  // The proof of the rule about held times needs this.
+  claim succeeds
+    == not (db.postings.row(tx.user_id)?.crew_id is some(own)
+      and db.is_held_against(id, own, report))
+
   if access.is_time_held(db, access.writer_for(db, tx), id, report) {
     fail calls.invalid(
       "Another of your crew's shifts was last verified at that time on that date. It holds that time until it's verified again or removed."

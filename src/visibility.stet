@@ -32,7 +32,7 @@ pub spec fn visible_at(db: State, viewer: Viewer, restaurant_id: Str) -> [(Text,
 pub spec fn manages_crew(db: State, viewer: Viewer, crew_id: Str) -> Bool {
   viewer.rank >= Role.manager.rank()
     and db.crews.row(crew_id) is some(saved)
-    and may_visit(db, viewer, saved.restaurant_id)
+    and belongs_at(viewer, saved.restaurant_id)
 }
 
 spec fn is_worked_at(shift: Shift, crew_id: Str, report: Report) -> Bool {
