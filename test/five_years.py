@@ -1,7 +1,8 @@
 #!/usr/bin/env python3
 """Enters five years of one restaurant's shifts into the built server, and restarts it.
 
-The standings then have to equal those that are worked out here, with exact fractions, and a long
+One leader moves all of their results away and fills the queue, and the results are put back. The
+standings then have to equal those that are worked out here, with exact fractions, and a long
 argument mustn't make a query slow.
 """
 import contextlib
@@ -103,6 +104,29 @@ def work_five_years(admin, crews):
     return slots
 
 
+def fill_queue(admin, restaurant, crew, leader):
+    for day in range(201):
+        date = datetime.date(2000, 1, 1) + datetime.timedelta(day)
+        report = {"date": str(date), "daypart": "lunch", "served": 100, "remade": 0}
+        reply, body = leader.post("shifts/add", {"crew_id": crew, "report": report})
+        assert (reply.status == 200) if day < 200 else (b"200 or more shifts" in body), (day, body)
+    assert len(timed(admin, "reviews/queue", restaurant_id=restaurant)) == 200
+
+
+def move_every_result(crew, leader):
+    for shift in leader.call("standings/crew_sheet", crew_id=crew)["shifts"]:
+        report = shift["report"]
+        date = datetime.date.fromisoformat(report["date"]) - datetime.timedelta(5 * 365)
+        moved = report | {"date": str(date), "remade": 0}
+        leader.call("shifts/update", id=shift["id"], change={"was": report, "now": moved})
+
+
+def put_back_every_result(admin, restaurant):
+    for listed in timed(admin, "reviews/queue", restaurant_id=restaurant):
+        if listed["may_put_back"]:
+            admin.call("reviews/put_back", seen={"shift": listed["shift"], "verified_as": listed["verified_as"]})
+
+
 def play_every_pair(slots):
     records = defaultdict(lambda: {"wins": 0, "draws": 0, "losses": 0})
     for shifts in slots.values():
@@ -177,8 +201,11 @@ def main(folder):
         restaurant = admin.call("restaurants/add", details={"name": "Harbor", "time_zone": "UTC"})
         crews = [add_crew(admin, folder, restaurant, number) for number in range(4)]
         expected = play_every_pair(work_five_years(admin, crews))
+        fill_queue(admin, restaurant, *crews[0])
+        move_every_result(*crews[0])
 
     with serving(folder) as admin:
+        put_back_every_result(admin, restaurant)
         overview = timed(admin, "standings/overview", restaurant_id=restaurant)
         assert {it["crew"]["id"]: it["record"] for it in overview["standings"]} == expected
 
