@@ -2,18 +2,13 @@
 
 ## Open questions
 The brief is silent on these. Each says what the app does for now.
-- **Does a manager need watching?** They're trusted. One can invite a second address of their own as a leader, and verify what it enters, since rule 8 goes by the account. One who was a leader can send back and remove their old crew's losses, and the history goes too. The alternatives are that only an admin appoints leaders, and that a removed shift stays on record.
-- **What if two shares are exactly equal?** It's a draw, and counts as half a win: the winning percentage is (wins + half the draws) ÷ matches.
-- **Does a shift count before it's verified?** No. It plays no matches, and nobody's record includes it.
 - **Does the contest ever start again?** No. The standings cover all time. Anyone can narrow them to one month, which then compares only that month's shifts.
-- **What are the slots?** Breakfast, lunch, dinner and late night, on each day of the week. The day comes from the shift's date, so this Friday's dinner meets every other Friday's.
 - **Is there a least number of matches to be ranked?** No, so a crew that has won its only match is top. The number of matches is always shown beside the percentage.
-- **May a manager learn that an email address has an account at another restaurant?** They can, which bends rule 14: an address has one account, so inviting it again is refused. They aren't told whose it is, where, in what role, or whether its owner has joined. The alternative is to pretend that the invitation was sent.
 
 ## Rules that must always hold
 ### The contest
-1. Two shifts are a match just when both are verified, their crews differ, and they were worked at the same restaurant, on the same day of the week and in the same part of the day.
-2. The lower share of remakes wins, however small the difference. Nothing is rounded before it's compared, and that goes for the crews' places too.
+1. Two shifts are a match just when both are verified, their crews differ, and they were worked at the same restaurant, on the same day of the week and in the same part of the day. So a shift counts in nobody's record until it's verified. The 28 slots are breakfast, lunch, dinner and late night on each day of the week, and the day comes from the shift's date.
+2. The lower share of remakes wins, however small the difference. Nothing is rounded before it's compared, and that goes for the crews' places too. Equal shares are a draw, which is half a win: the winning percentage is (wins + half the draws) ÷ matches.
 3. A shift with no rival is neither a win nor a loss. A crew with no matches has no percentage and no place.
 4. One crew's win is always another's loss.
 5. Being busy is no disadvantage: twice the orders with twice the remakes has the same results.
@@ -37,18 +32,21 @@ The brief is silent on these. Each says what the app does for now.
 | A manager | All of their restaurant's shifts, and its people's email addresses | Verifies, sends back and removes its shifts, and puts back their verified figures. Runs its crews, and invites, moves and disables their members and leaders |
 | An admin | What a manager does, at every restaurant | What a manager does, at every restaurant. Adds restaurants, managers and admins |
 
-14. Nobody but an admin sees anything of another restaurant.
+14. Nobody but an admin sees anything of another restaurant, except that a manager who invites an address may learn that it has an account or an invitation. They learn nothing more about it.
 15. A rival crew never sees a shift that isn't verified, a manager's note, or a shift's history.
 
 ### The manager's queue
 16. Entering a shift never takes a crew above 200 that are waiting or sent back. Nothing else is refused for that reason, so an edit or a sending back may.
 
 ## Other rules
-- A late night belongs to the date on which it began. So before 08:00 at the restaurant the form offers the day before, and from 08:00 it offers today. A form that's left open moves on at 08:00, unless it has been begun.
+- Managers are trusted. Rule 8 goes by the account, so it doesn't stop one who invites a second address of their own as a leader. A shift that they remove takes its history with it.
+- Calls, invitations and how far back a shift goes have no further limit.
+- A late night belongs to the date on which it began. So before 08:00 at the restaurant the form offers the day before, and from 08:00 it offers today. A form that's left open moves on at 08:00, unless it has been begun. One that's reloaded gets back what was typed, but an untouched date is offered afresh.
 - A shift can have up to 99,999 orders, which is only there to catch a slip of the finger.
 - A request of over 64 KiB is refused. The page never needs one.
 - Saving a verified shift unchanged isn't an edit, and it stays verified. Saving one that was sent back asks the manager to look again, changed or not.
 - Figures that are put back are shown as entered by the leader who first entered them, and not by the last to edit the shift.
+- In older data, a crew may already have another shift at a held time. That one can be corrected where it is, but has to be moved or removed before the figures can be put back. If two shifts hold one time, the leader can move neither there, and a manager can put back either.
 - A manager says why when they send a shift back. They can do that to a verified one too, and have to before they can remove it.
 - Each person works at one restaurant, and members and leaders are in one crew. A crew may have several leaders. Its shifts stay with it when people move or leave.
 - A crew can only be removed while it has no people and no shifts. A restaurant is never removed.

@@ -2,6 +2,8 @@
 
 A contest between fast-food crews in which Friday dinner only plays Friday dinner. Shift leaders enter their orders served and remade, and a manager verifies them. Every two verified shifts by different crews, at the same restaurant and time of the week, are then a match, and the lower share of remakes wins. Crews can follow their winning percentage down to each rival, each slot, each shift and each match.
 
+An edit takes a shift out of the contest, but a manager can put back the figures that were last verified. A crew that has 200 shifts waiting or sent back can't enter another until a manager verifies or removes some. Managers are trusted, and there's no further limit on calls, on invitations or on how far back a shift goes.
+
 A late night belongs to the date on which it began, so until 08:00 at the restaurant the form offers the day before. A late night that's entered after 08:00 needs its date changed by hand.
 
 NOTES.md has the rules, who may do what, and the questions that the brief leaves open.
@@ -31,36 +33,41 @@ The numbers are those of the rules in NOTES.md. An admin counts as every restaur
 - Each slot's records, places, leaders and share of remakes come from just that slot's shifts.
 
 **Every mutation,** even one that's added later (`State.rules` and `State.invariants` in src/state.stet):
-- Only a crew's leader enters or edits its figures, a shift never moves to another crew, and an edit cancels verification (6, 9).
-- Only the restaurant's manager verifies a shift or sends it back, and nobody verifies one that their account has ever entered, edited or stood by (7, 8).
-- Only a manager can remove a shift that has ever been verified (10). Its leader can still keep it out of the standings by editing it, which is the first open question in NOTES.md.
-- No shift is entered for a date after today at its restaurant, or before the year 1000 (12). Working out today from the time zone is only tested.
+- Only a crew's leader enters or edits its figures, a shift never moves to another crew, and an edit cancels verification. The only other change to a shift's figures is to put back those that were last verified, which verifies it (6, 9).
+- Only the restaurant's manager verifies a shift, puts it back or sends it back, and nobody verifies or puts back one that their account has ever entered, edited or stood by (7, 8).
+- Only a manager can remove a shift that has ever been verified, and only verifying changes which figures were last verified (10).
+- No shift is entered at, or moved by an edit to, a time that another of its crew's holds (11).
+- Entering a shift never takes a crew above 200 that aren't verified (16).
+- No shift is entered, edited or put back with a date after today at its restaurant, or before the year 1000 (12). Working out today from the time zone is only tested.
 - Each change to a shift adds one step to its history, with who made it, when, and the figures and status that it left. No step is made up or altered, or removed while the shift is kept (13).
 - Only a manager changes their restaurant's crews and who is in them, and only an admin sets up a restaurant. A shift's crew is always at its restaurant.
 
-**The five mutations of a shift** (src/promises.stet):
-- The figures that are verified are the ones that the manager's request says they saw (9). The compiler checks that only `reviews.verify` saves a verified shift, and that no route calls `Seen.of` to make up what was seen. One that got round that on purpose, as by decoding a Seen, would pass.
-- Entering, editing, removing, verifying and sending back are each accepted just when the rules allow, and change no other shift. Entering and editing save the figures that were sent, and refuse a second shift at the same time (11).
+**The six mutations of a shift** (src/promises.stet):
+- The figures that are verified are the ones that the manager's request says they saw (9). The compiler checks that only `reviews.verify` and `reviews.put_back` save a verified shift, and that no route calls `Seen.of` to make up what was seen. One that got round that on purpose, as by decoding a Seen, would pass.
+- Putting back saves the figures that were last verified, and only if the request says that the manager saw both those and the shift as it stands (10).
+- If a once-verified shift's time is free for it, then nothing that a leader enters, edits or removes takes that time, the shift or its verified figures. So a manager with no hand in it can still make it count again, if its date meets rule 12 (10).
+- Entering, editing, removing, verifying, putting back and sending back are each accepted just when the rules allow, and change no other shift. Entering and editing save the figures that were sent, and refuse a second shift at the same time (11).
 
 **Who sees a shift** (14, 15):
 - A viewer is given exactly the shifts that the table in NOTES.md allows, and a history only if it's their own crew's or they manage it (src/visibility.stet).
-- No answer or refusal depends on a shift or a history that's hidden from the caller, or on whether there is one. That's proved for the eleven queries and six mutations in src/privacy.stet, which today are all that reach the shifts. A verified shift counts as visible there, so that a rival isn't told who entered or verified it is only tested.
-- The compiler checks that a route can only read, count or search the shifts through the six access functions that src/main.stet lists, each of which claims what it gives.
+- No answer or refusal depends on a shift or a history that's hidden from the caller, or on whether there is one. That's proved for the eleven queries and seven mutations in src/privacy.stet, which today are all that reach the shifts. A verified shift counts as visible there, so that a rival isn't told who entered or verified it is only tested.
+- The compiler checks that a route can only read, count or search the shifts through the eight access functions that src/main.stet lists, each of which claims what it gives.
 
 ### Where the proofs stop
 - They end at what an export takes and returns. They trust sign-in to say who is calling, the store to keep its rows and indexes as it says, and the calendar to give a date's weekday.
-- They say nothing of a call that panics, or of timing. After anyone's save, the server runs each open screen's queries again. It only sends the answers that have changed, but that work takes time.
+- They say nothing of a call that panics, or of timing. Putting back would panic if a shift's history lacked the step that entered its verified figures, and that it never does is only tested. After anyone's save, the server runs each open screen's queries again. It only sends the answers that have changed, but that work takes time.
 
 ## What's checked at run time
 - The store refuses any change that would give a crew two shifts at once (11), or repeat a restaurant's name or a crew's, or let someone below a manager set another person's name.
 - A request's figures are checked as they're read: at least one order served, and no more remade than served (12).
 
 ## What's only tested
-- All that the page does, including how percentages are rounded, and that Verify sends the figures that are on the screen. The page tests read back a contest that was worked out by hand (src/small_contest.tests).
+- All that the page does, including how percentages are rounded, and that Verify and Put back send the figures that are on the screen. The page tests read back a contest that was worked out by hand (src/small_contest.tests).
+- Which date the form offers, which is tried for a year at a time in generated time zones, and which leader is named on figures that are put back.
 - Which shifts are the latest, the list of months, the list of the week's slots, a slot's average orders, the figures and buttons in the log and on a shift's own screen, the log's filters, the manager's queue, how a history is put into words, the wording of refusals, and the order of every list but the main standings.
 - Calls that arrive together. src/races.tests sends three at a time, in 200 generated runs of each test, and compares what becomes of a shift with a plain model. Lost replies, crashes and restarts are tested too.
 - Signing in, invitations, giving roles, that changes to crews and restaurants are accepted, and keeping email addresses and other restaurants' crews from those who shouldn't see them. src/access.tests and src/privacy.tests find each export by themselves, so they also try one that's added later.
-- Five years of one restaurant's shifts, through the built server (test/five_years.py). The standings then took under 0.1 s. They're worked out at each request, and that time grows with the square of the shifts in a slot. The same script checks that a long argument slows none of the queries that it lists.
+- Five years of one restaurant's shifts, through the built server (test/five_years.py), with a full queue, and with all of one crew's results moved and put back. The standings then took under 0.1 s. They're worked out at each request, and that time grows with the square of the shifts in a slot. The same script checks that a long argument slows none of the queries that it lists.
 
 ## Finding your way
 - src/ is the server. Start with state.stet for the data, access.stet for who may do what, and contest.stet for the matches.
