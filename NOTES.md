@@ -1,9 +1,8 @@
 # Notes
 
 ## Open questions
-The brief is silent on these. Each says what the app does for now.
-- **Does the contest ever start again?** No. The standings cover all time. Anyone can narrow them to one month, which then compares only that month's shifts.
-- **Is there a least number of matches to be ranked?** No, so a crew that has won its only match is top. The number of matches is always shown beside the percentage.
+The brief and the tickets are silent on this. It says what the app does for now.
+- **Should a round that's closed by mistake have a way out?** It has none. A round with a mistyped first date, such as 2017 for 2027, locks all of those years for good, and no other round can use them. The manager sees its dates before they confirm.
 
 ## Rules that must always hold
 ### The contest
@@ -14,6 +13,8 @@ The brief is silent on these. Each says what the app does for now.
 5. Being busy is no disadvantage: twice the orders with twice the remakes has the same results.
 
 ### Shifts
+Rule 22, on closed rounds, comes before all that these let a leader or a manager do.
+
 6. Only a crew's own leader enters or edits its figures, and a shift never moves to another crew. The one exception is that a manager may put back the figures that were last verified (rule 10). A manager never chooses figures.
 7. Only a manager of its restaurant verifies a shift or sends it back.
 8. Nobody verifies a shift that they have ever entered, edited or stood by, even after a promotion or someone else's edit. Putting back is verifying, and isn't having a hand in the shift.
@@ -27,16 +28,24 @@ The brief is silent on these. Each says what the app does for now.
 | Who | Sees | Does |
 |-|-|-|
 | A visitor | The sign-in form | Nothing. People join by invitation |
-| A crew member | Their restaurant's standings and verified shifts, and all of their own crew's shifts | Nothing more |
+| A crew member | Their restaurant's standings, rounds and verified shifts, and all of their own crew's shifts | Nothing more |
 | A shift leader | The same | Enters, edits and removes their own crew's shifts |
-| A manager | All of their restaurant's shifts, and its people's email addresses | Verifies, sends back and removes its shifts, and puts back their verified figures. Runs its crews, and invites, moves and disables their members and leaders |
+| A manager | All of their restaurant's shifts, and its people's email addresses | Verifies, sends back and removes its shifts, and puts back their verified figures. Sets up, changes, removes and closes its rounds. Runs its crews, and invites, moves and disables their members and leaders |
 | An admin | What a manager does, at every restaurant | What a manager does, at every restaurant. Adds restaurants, managers and admins |
 
-14. Nobody but an admin sees anything of another restaurant, except that a manager who invites an address may learn that it has an account or an invitation. They learn nothing more about it.
+14. Nobody but an admin sees anything of another restaurant, not even whether a round exists, except that a manager who invites an address may learn that it has an account or an invitation. They learn nothing more about it.
 15. A rival crew never sees a shift that isn't verified, a manager's note, or a shift's history.
 
 ### The manager's queue
 16. Entering a shift never takes a crew above 200 that are waiting or sent back. Nothing else is refused for that reason, so an edit or a sending back may.
+
+### Rounds
+17. Only its restaurant's manager sets up, changes, removes or closes a round, and that changes no shift. A round has a first and a last date, which are both in it, are in order and have four-digit years, and a least number of shifts from 1 to 999. No two of a restaurant's rounds share a date.
+18. A round compares only the shifts that are dated in it. A crew has a place in it just when the least number of its shifts, or more, have each played a match in it. A crew with fewer pushes nobody down a place, and the least number changes nobody's record. It doesn't apply within a slot, to a month or to all time.
+19. A round can be closed from 08:00 at its restaurant on the day after its last date. It never closes while a shift that's waiting or sent back is dated in it, or was last verified with a date in it. Only a manager is shown those shifts.
+20. Closing is refused if the round, or any crew's record or place in it, has changed since the manager saw them. Its winners are all the crews in first place, and there are none if no crew is placed.
+21. Nobody, not even an admin, reopens, changes or removes a closed round. Its shifts, records, places and winners never change, whatever anyone does.
+22. Nobody enters a shift dated in a closed round, moves one into it, or edits, sends back or removes one that's in it. Each refusal names the round. Its shifts still count for their month and for all time.
 
 ## Other rules
 - Managers are trusted. Rule 8 goes by the account, so it doesn't stop one who invites a second address of their own as a leader. A shift that they remove takes its history with it.
@@ -50,6 +59,11 @@ The brief is silent on these. Each says what the app does for now.
 - A manager says why when they send a shift back. They can do that to a verified one too, and have to before they can remove it.
 - Each person works at one restaurant, and members and leaders are in one crew. A crew may have several leaders. Its shifts stay with it when people move or leave.
 - A crew can only be removed while it has no people and no shifts. A restaurant is never removed.
-- No two restaurants share a name, and nor do two crews at one restaurant. Case and spaces at the ends make no difference, but an invisible character or a doubled space does.
+- No two restaurants share a name, and nor do two crews or two rounds at one restaurant. Case and spaces at the ends make no difference, but an invisible character or a doubled space does.
 - Percentages are rounded only to be shown. A match shows as many decimals as it takes to tell its two shares apart, and nothing shows as 0% or 100% unless it is.
 - Crews with exactly the same percentage share a place.
+- The standings open on the round that has today's date at the restaurant, which changes at midnight, or else on all time. Every other screen opens on all time, unless its link names a period.
+- Crews with too few shifts for a round are listed by how many more they need, and then by name.
+- A closed round's standings list just the crews that have a shift in it, under their present names.
+- Renaming a crew, or adding or removing one that has no matches, doesn't stop a manager's closing. Nor does a verified shift that has no rival.
+- In a closed round, even saving a shift unchanged is refused.
