@@ -8,7 +8,7 @@ import server/backend { Tx, User }
 import server/private_rows { Private }
 import ../share/reports { Report }
 import ../share/roles { Role }
-import ./state { Crew, inside, is_pending_for, Posting, Restaurant, Shift, State, Version }
+import ./state { Crew, inside, is_pending_for, Posting, Restaurant, Round, Shift, State, Version }
 
 // Who is asking. Only this module can make one, so nobody can ask as someone else.
 pub check Viewer { pub readonly id: Text, rank: Int, posting: Posting? }
@@ -89,6 +89,27 @@ pub fn crew(db: State, viewer: Viewer, id: Str) -> Crew {
 
 pub fn crew_to_manage(db: State, viewer: Viewer, id: Str) -> Crew {
   found = crew(db, viewer, id)
+  check_manages(db, viewer, found.restaurant_id)
+  found
+}
+
+// ## Rounds
+
+// Gives a restaurant's rounds with their ids.
+pub fn rounds(db: State, viewer: Viewer, restaurant_id: Str) -> List<(Text, Round)> {
+  _ = restaurant(db, viewer, restaurant_id)
+  db.rounds.all_with_key(it => it.restaurant, restaurant_id).to_list()
+}
+
+const no_such_round = "That round has been removed, or isn't at your restaurant."
+
+pub fn round(db: State, viewer: Viewer, id: Str) -> Round {
+  if db.rounds.get(id) is some(found) and viewer.works_at(found.restaurant_id) { return found }
+  fail calls.not_found(no_such_round)
+}
+
+pub fn round_to_manage(db: State, viewer: Viewer, id: Str) -> Round {
+  found = round(db, viewer, id)
   check_manages(db, viewer, found.restaurant_id)
   found
 }

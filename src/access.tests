@@ -4,7 +4,8 @@ import server/scenarios { Reply, TestClient, anonymous }
 import ../share/roles { Role }
 import ./account { signed_in }
 import ./cast {
-  add_crew, edit_seen_by, Harbor, last_friday, open_harbor, outsider, seen_by, worked,
+  add_crew, edit_seen_by, Harbor, last_friday, open_harbor, outsider, round_seen_by, seen_by, terms,
+  worked,
 }
 import ./crews { Color, CrewDetails }
 import ./main { play }
@@ -12,6 +13,7 @@ import ./matches
 import ./people { invited, Job }
 import ./restaurants { add_restaurant }
 import ./reviews
+import ./rounds
 import ./shifts
 import ./standings
 import ./week
@@ -30,8 +32,8 @@ const only_for_admins = "/_calls/restaurants/add /_calls/restaurants/update"
 
 // What a crew may use is listed after `except`, so that a route that's added later is refused too.
 const only_for_managers = """
-  /_calls/people/* /_calls/crews/* /_calls/reviews/*
-  except /_calls/crews/list /_calls/reviews/to_do
+  /_calls/people/* /_calls/crews/* /_calls/reviews/* /_calls/rounds/*
+  except /_calls/crews/list /_calls/reviews/to_do /_calls/rounds/list
   """
 
 // Inviting someone and adding a restaurant only work once, so the test has the others try each just
@@ -77,6 +79,7 @@ fn set_up_restaurant(name: Str) -> Customer {
   rival = signed_in("rival-{name}")
   _ = add_crew(restaurant_id, "{name} spare")
   change_a_crew(busy_manager, restaurant_id, name)
+  run_some_rounds(busy_manager, restaurant_id, name)
   work_some_shifts(busy_manager, busy_leader, crew_id)
   play_a_match(busy_manager, rival, restaurant_id, rival_crew_id)
   give_each_role(busy_manager, member_job, name)
@@ -111,6 +114,21 @@ fn change_a_crew(manager: TestClient, restaurant_id: Str, name: Str) {
     name: details.name,
     color: details.color,
   })))
+}
+
+fn run_some_rounds(manager: TestClient, restaurant_id: Str, name: Str) {
+  (trial, cup) = (
+    terms("{name} trial", "2027-01-01", "2027-01-31"),
+    terms("{name} cup", "2027-02-01", "2027-02-28"),
+  )
+  trial_id = manager.send(Server.rounds.add(restaurant_id, trial))
+  cup_id = manager.send(Server.rounds.add(restaurant_id, cup))
+  _ = manager.send(Server.rounds.update(cup_id, Edit.of(cup, rounds.Terms {
+    ..cup,
+    least_shifts: 2,
+  })))
+
+  manager.send(Server.rounds.remove(round_seen_by(manager, restaurant_id, trial_id)))
 }
 
 fn give_each_role(manager: TestClient, member_job: Job, name: Str) {

@@ -3,6 +3,7 @@ import calls { Seen }
 import test_tabs { BrowserTab, css }
 import time
 import server/scenarios { TestClient }
+import ../share/dates { Dates }
 import ../share/reports { Report }
 import ../share/roles { Role }
 import ../share/slots { Daypart }
@@ -11,6 +12,7 @@ import ./crews { Color, CrewDetails }
 import ./people { invited, Job }
 import ./restaurants { add_restaurant }
 import ./reviews { EditedShift }
+import ./rounds { Round, Terms }
 import ./shift_lists { Shift }
 import ./shifts
 
@@ -54,8 +56,10 @@ pub fn outsider(name: Str) -> TestClient {
 // A scene starts on Monday 2027-03-01.
 pub const last_friday = "2027-02-26"
 
+pub fn day(date: Str) -> time.Date { time.Date.parse(date) else never }
+
 pub fn worked(date: Str, daypart: Daypart, served: Int, remade: Int) -> Report {
-  Report { date: time.Date.parse(date) else never, daypart, served, remade }
+  Report { date: day(date), daypart, served, remade }
 }
 
 // Gives a shift as this person would see it now.
@@ -67,6 +71,15 @@ pub fn seen_by(person: TestClient, id: Str) -> Seen<Shift> {
 pub fn edit_seen_by(person: TestClient, id: Str) -> Seen<EditedShift> {
   listed = person.send(Server.shift_lists.one(id))
   Seen.of(EditedShift { shift: listed.shift, verified_as: listed.verified_as })
+}
+
+pub fn terms(name: Str, first: Str, last: Str, least_shifts: Int = 1) -> Terms {
+  Terms { name, dates: Dates { first: day(first), last: day(last) }, least_shifts }
+}
+
+pub fn round_seen_by(person: TestClient, restaurant_id: Str, id: Str) -> Seen<Round> {
+  all = person.send(Server.rounds.list(restaurant_id))
+  Seen.of(all.first_where(round => round.id == id) else panic("the round isn't listed"))
 }
 
 // Gives the text of each row of the table on the screen, with its cells set apart.

@@ -10,6 +10,7 @@ import ./people
 import ./reset
 import ./restaurants
 import ./reviews
+import ./rounds
 import ./shift_lists
 import ./shifts
 import ./standings
@@ -34,6 +35,7 @@ pub fn add(edit router: backend.Router) {
   reset.add_routes(edit router)
   restaurants.add_routes(edit router)
   reviews.add_routes(edit router)
+  rounds.add_routes(edit router)
   shift_lists.add_routes(edit router)
   shifts.add_routes(edit router)
   standings.add_routes(edit router)

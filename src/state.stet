@@ -10,8 +10,10 @@ import server/members
 import server/private_rows { Private }
 import server/saved_state
 import server/store
+import ../share/dates { Dates }
 import ../share/reports { Report }
 import ../share/roles { Role }
+import ./round_rules
 import ./rules
 import ./shift_rules
 
@@ -123,6 +125,22 @@ pub ShiftIndexes is store.Indexes<Text, Private<Shift>> {
 // A shift as one change left it.
 pub data Version { saved_at: Moment, saved_by: Text, report: Report, status: Status }
 
+pub type LeastShifts = Int where 1 <= it <= 999, "Enter a whole number from 1 to 999."
+
+// What a manager chooses about a round.
+pub data Terms { name: Name, dates: Dates, least_shifts: LeastShifts }
+
+pub data Round { restaurant_id: Text, terms: Terms }
+
+pub data RoundIndexes { restaurant: store.Index<Text>, name: store.Index<(Text, Text)> }
+
+pub RoundIndexes is store.Indexes<Text, Round> {
+  fn add_keys(edit self, _id: Text, round: Round) {
+    @restaurant.add(round.restaurant_id)
+    @name.add_unique((round.restaurant_id, unicode.name_key(round.terms.name)))
+  }
+}
+
 pub type State {
   // By user id. Show these to others, and not email addresses.
   pub names: store.Table<Text, UserName> = store.Table(),
@@ -134,6 +152,7 @@ pub type State {
   shifts: store.Table<Text, Private<Shift>, store.InMemory, ShiftIndexes> = store.Table(),
   // By shift id, and then counting from 0.
   history: store.Table<(Text, Int), Private<Version>> = store.Table(),
+  pub rounds: store.Table<Text, Round, store.InMemory, RoundIndexes> = store.Table(),
 }
 
 pub State is store.Tables
@@ -206,7 +225,7 @@ pub State is saved_state.Stored {
   // saved. Each `proved require` has `stet prove` show that no mutation can break its rule.
   fn rules(before: State, after: State, edit tx: saved_state.Tx) {
     // A new table won't compile until it's listed here, as a reminder to give it a rule.
-    State { names: _, restaurants: _, crews: _, postings: _, shifts: _, history: _ } = after
+    State { names: _, restaurants: _, crews: _, postings: _, shifts: _, history: _, rounds: _ } = after
 
     names_hold = rules.only_managers_name_others(before, after, tx)
     tx.guard_rule("only a manager sets someone else's name", names_hold)
@@ -262,6 +281,14 @@ pub State is saved_state.Stored {
     history_holds = shift_rules.history_is_not_rewritten(before, after)
     kept_history = tx.keeps_rule("a shift's history isn't rewritten", history_holds)
     proved require kept_history
+
+    rounds_hold = round_rules.only_managers_run_rounds(before, after, tx)
+    kept_rounds = tx.keeps_rule("only its restaurant's manager changes a round", rounds_hold)
+    proved require kept_rounds
+
+    gaps_hold = round_rules.rounds_share_no_date(before, after)
+    kept_gaps = tx.keeps_rule("no two of a restaurant's rounds share a date", gaps_hold)
+    proved require kept_gaps
   }
 
   // These are proved too, and a release also tests them on the rows that it starts with.

@@ -1,0 +1,32 @@
+// The tests behind the rules about rounds in `State.rules`.
+import server/saved_state { Tx }
+import ./rules { manages }
+import ./state { State }
+
+pub fn only_managers_run_rounds(before: State, after: State, tx: Tx) -> Bool {
+  after.rounds.all_changes(
+    before.rounds,
+    (_, old_round, new_round) => match (old_round, new_round) {
+      (some(was), some(now)) =>
+        was.restaurant_id == now.restaurant_id and manages(before, tx, was.restaurant_id)
+      (some(round), none) | (none, some(round)) => manages(before, tx, round.restaurant_id)
+      (none, none) => true
+    },
+  )
+}
+
+pub fn rounds_share_no_date(before: State, after: State) -> Bool {
+  after.rounds.all_changes(before.rounds, (id, was, now) => {
+    round = now else return true
+    ours = round.terms.dates
+    was?.terms.dates == ours
+      or after.rounds
+        .all_with_key(it => it.restaurant, round.restaurant_id)
+        .to_list()
+        .all(((other_id, other)) => {
+          other_id == id
+            or other.terms.dates.last < ours.first
+            or ours.last < other.terms.dates.first
+        })
+  })
+}
