@@ -147,6 +147,9 @@ output { margin-inline-end: auto; font-weight: 600 }
 .side-share small { display: inline; margin-inline-start: 0.3rem; color: var(--muted-foreground) }
 .side-share svg { width: 100%; height: 0.45rem; border-radius: 1rem; background: var(--secondary); fill: var(--crew) }
 
+/* Rounds */
+.round-buttons { flex-wrap: nowrap; justify-content: end; --gap: 0.25rem }
+
 /* The admin's list */
 .restaurants { display: grid; gap: 0.75rem; padding: 0 }
 .restaurants > li { position: relative; display: flex; align-items: center; gap: 0.85rem; margin: 0 }

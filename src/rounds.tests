@@ -1,5 +1,6 @@
+import test_tabs { BrowserTab, css }
 import server/scenarios { TestClient }
-import ./cast { open_harbor, outsider, round_seen_by, terms }
+import ./cast { open_harbor, outsider, round_seen_by, table_rows, terms }
 import ./main { play }
 import ./restaurants
 
@@ -102,5 +103,53 @@ test "another restaurant's manager can't tell that a round exists, and can set u
     :restaurant(own_id) = oz.send(Server.restaurants.home()) else never
     _ = oz.send(Server.rounds.add(own_id, cup))
     expect listed_for(oz, own_id) == [cup]
+  })
+}
+
+fn save_round(tab: BrowserTab, name: Str, first: Str, last: Str, least_shifts: Str) {
+  tab.type("Round name", name)
+  tab.type("First date", first)
+  tab.type("Last date", last)
+  tab.type("Least number of shifts", least_shifts)
+  tab.click("Save")
+}
+
+test "the rounds' screen says why it refuses a round, and offers a crew no buttons" with test_tabs {
+  play(() => {
+    harbor = open_harbor()
+    office = harbor.mia.open_tab("/")
+    office.click("Rounds")
+    expect office.is_visible("No rounds have been set up yet.")
+    office.click("Set up a round")
+    save_round(office, "February Cup", "2027-02-01", "2027-02-28", "2")
+
+    office.click("Set up a round")
+    shared_date = "Some of those dates are already in “February Cup”."
+    for (name, first, last, least, reason) in [
+      ("March", "2027-02-28", "2027-03-31", "1", shared_date),
+      ("March", "2027-01-01", "2027-03-31", "1", shared_date),
+      ("March", "2027-03-09", "2027-03-08", "1", "The last date can't be before the first."),
+      ("March", "0027-03-01", "2027-03-31", "1", "Enter the year in full."),
+      ("March", "2027-03-01", "2027-03-31", "0", "Enter a whole number from 1 to 999."),
+      ("february cup", "2027-03-01", "2027-03-31", "1", "Another round here has that name."),
+    ] {
+      save_round(office, name, first, last, least)
+      expect office.is_visible(reason)
+    }
+
+    save_round(office, "March", "2027-03-01", "2027-03-31", "1")
+    office.click("Edit March")
+    save_round(office, "Spring", "2027-03-01", "2027-05-31", "12")
+
+    kitchen = harbor.rae.open_tab("/at/{harbor.id}/rounds")
+    expect table_rows(kitchen) == [
+      "Spring | Mar 1, 2027 to May 31, 2027 | 12",
+      "February Cup | Feb 1, 2027 to Feb 28, 2027 | 2",
+    ]
+    expect kitchen.count(css("main button")) == 0
+
+    office.click("Remove Spring")
+    office.click("Remove")
+    expect listed_for(harbor.rae, harbor.id) == [cup]
   })
 }

@@ -225,7 +225,8 @@ pub State is saved_state.Stored {
   // saved. Each `proved require` has `stet prove` show that no mutation can break its rule.
   fn rules(before: State, after: State, edit tx: saved_state.Tx) {
     // A new table won't compile until it's listed here, as a reminder to give it a rule.
-    State { names: _, restaurants: _, crews: _, postings: _, shifts: _, history: _, rounds: _ } = after
+    State { names: _, restaurants: _, crews: _, postings: _, shifts: _, history: _, rounds: _ } =
+      after
 
     names_hold = rules.only_managers_name_others(before, after, tx)
     tx.guard_rule("only a manager sets someone else's name", names_hold)

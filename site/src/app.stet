@@ -8,6 +8,7 @@ import ./crew_screen
 import ./log_screen
 import ./reset_screens
 import ./restaurants_screen
+import ./rounds_screen
 import ./shift_screen
 import ./sign_in { Welcome }
 import ./slot_screen

@@ -23,6 +23,9 @@ pub view RestaurantLayout(restaurant: Text, children: view()) at "/at/{restauran
         <NavLink href="/at/{restaurant}/week" sections={["week"]}>
           <Icon name={icons.calendar_days}/>"The week"
         </NavLink>
+        <NavLink href="/at/{restaurant}/rounds" sections={["rounds"]}>
+          <Icon name={icons.flag}/>"Rounds"
+        </NavLink>
         <NavLink href="/at/{restaurant}/shifts" sections={["shifts"]}>
           <Icon name={icons.clipboard_list}/>"Shifts"
           if @here.is_leader { <ToDoCount count={@to_do.size}/> }
