@@ -108,6 +108,13 @@ pub fn round(db: State, viewer: Viewer, id: Str) -> Round {
   fail calls.not_found(no_such_round)
 }
 
+// An admin may see every round, but can't ask for one restaurant's results in another's round.
+pub fn round_at(db: State, viewer: Viewer, restaurant_id: Str, id: Str) -> Round {
+  found = round(db, viewer, id)
+  if found.restaurant_id != restaurant_id { fail calls.not_found(no_such_round) }
+  found
+}
+
 pub fn round_to_manage(db: State, viewer: Viewer, id: Str) -> Round {
   found = round(db, viewer, id)
   check_manages(db, viewer, found.restaurant_id)

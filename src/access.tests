@@ -11,6 +11,7 @@ import ./crews { Color, CrewDetails }
 import ./main { play }
 import ./matches
 import ./people { invited, Job }
+import ./periods
 import ./restaurants { add_restaurant }
 import ./reviews
 import ./rounds
@@ -163,16 +164,18 @@ fn work_some_shifts(manager: TestClient, leader: TestClient, crew_id: Str) {
   _ = leader.send(Server.shifts.add(crew_id, dinner))
 }
 
-// This gives the contest's queries a match to show, and a month to ask for.
+// This gives the contest's queries a match to show, and a month and a round to ask for.
 fn play_a_match(manager: TestClient, leader: TestClient, restaurant_id: Str, crew_id: Str) {
   lunch = worked(last_friday, :lunch, 100, 5)
   id = leader.send(Server.shifts.add(crew_id, lunch))
   manager.send(Server.reviews.verify(seen_by(manager, id)))
 
-  month = lunch.date.year_month()
-  _ = manager.send(Server.matches.of_shift(id, month))
-  _ = manager.send(Server.standings.overview(restaurant_id, month))
-  _ = manager.send(Server.standings.crew_sheet(crew_id, month))
-  _ = manager.send(Server.week.summaries(restaurant_id, month))
-  _ = manager.send(Server.week.slot_sheet(restaurant_id, lunch.slot(), month))
+  [cup] = manager.send(Server.rounds.list(restaurant_id)) else never
+  for period in [periods.MonthOrRound.month(lunch.date.year_month()), :round(cup.id)] {
+    _ = manager.send(Server.matches.of_shift(id, period))
+    _ = manager.send(Server.standings.overview(restaurant_id, period))
+    _ = manager.send(Server.standings.crew_sheet(crew_id, period))
+    _ = manager.send(Server.week.summaries(restaurant_id, period))
+    _ = manager.send(Server.week.slot_sheet(restaurant_id, lunch.slot(), period))
+  }
 }

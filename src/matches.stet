@@ -7,9 +7,10 @@ import ./access
 import ./contest
 import ./crews { Crew }
 import ./fairness { ends_in, is_match, recorded, shift_tally }
-import ./scoreboard { Period, Scoreboard }
+import ./periods { Period }
+import ./scoreboard { Scoreboard }
 import ./state { Shift, State }
-import ./true_results { counted, is_during, without_ids }
+import ./true_results { counted, is_during, is_period_at, span_of, without_ids }
 
 // A rival's shift, and how ours did against it.
 pub data Match { key id: Text, crew: Crew, report: Report, outcome: Outcome }
@@ -37,9 +38,10 @@ export query of_shift(user: User, db: State, id: Text, period: Period) -> Matche
   claim succeeds
     == (db.saved_shift(id) is some(saved)
       and access.may_see(access.viewer_for(db, user), saved)
-      and (not is_during(period, saved) or db.restaurants.has(saved.restaurant_id)))
+      and is_period_at(db, saved.restaurant_id, period)
+      and (not is_during(span_of(db, period), saved) or db.restaurants.has(saved.restaurant_id)))
   claim if succeeds and db.saved_shift(id) is some(saved) {
-    if is_during(period, saved) {
+    if is_during(span_of(db, period), saved) {
       are_true_matches(result.played, saved, counted(db, saved.restaurant_id, period))
     } else {
       result.played.is_empty()
@@ -55,7 +57,8 @@ export query of_shift(user: User, db: State, id: Text, period: Period) -> Matche
 
   viewer = access.viewer_for(db, user)
   ours = access.visible_shift(db, viewer, id)
-  if not scoreboard.is_in(period, ours) { return Matches { record: Record {}, played: [] } }
+  span = periods.span(db, viewer, ours.restaurant_id, period)
+  if not span.has(ours) { return Matches { record: Record {}, played: [] } }
 
   board = Scoreboard.load(db, viewer, ours.restaurant_id, period)
   played = matches_on(board, ours)

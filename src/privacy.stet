@@ -8,9 +8,9 @@ import ./access { is_insider, may_see, Viewer, viewer_for, visible_at, writer_fo
 import ./crews
 import ./history
 import ./matches
+import ./periods { Period }
 import ./promises { SeenShift }
 import ./reviews
-import ./scoreboard { Period }
 import ./shift_lists
 import ./shifts
 import ./standings
@@ -29,6 +29,7 @@ spec fn look_alike(a: State, b: State, viewer: Viewer) -> Bool {
     and identical(a.restaurants, b.restaurants)
     and identical(a.crews, b.crews)
     and identical(a.postings, b.postings)
+    and identical(a.rounds, b.rounds)
     and every id: Text {
       identical(shift_in_view(a, viewer, id), shift_in_view(b, viewer, id))
     }

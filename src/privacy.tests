@@ -8,6 +8,7 @@ import ./cast {
 }
 import ./main { play }
 import ./people { invited, Job }
+import ./periods
 import ./restaurants { add_restaurant }
 
 with scenarios
@@ -17,7 +18,7 @@ const dinner = worked(last_friday, :dinner, 200, 5)
 // The test can't make up these calls' arguments, or has too many to try.
 fn ask_about_dinner(people_asking: [TestClient], harbor: Harbor, shift_id: Str) {
   for person in people_asking {
-    for period in [none, some(dinner.date.year_month())] {
+    for period in [none, some(periods.MonthOrRound.month(dinner.date.year_month()))] {
       _ = person.post_call(Server.matches.of_shift(shift_id, period))
       _ = person.post_call(Server.week.slot_sheet(harbor.id, dinner.slot(), period))
     }

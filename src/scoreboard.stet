@@ -1,20 +1,17 @@
 // A restaurant's contest over one period, with the names and ids that the screens need.
 import fields
-import time
 import ../share/records { Record }
 import ../share/reports { Report }
 import ./access { Viewer }
 import ./contest { Contest }
 import ./crews { Crew }
 import ./fairness
+import ./periods { Period, Span }
 import ./state { Shift, State }
 import ./true_results {
-  are_true_standings, counted, counts, is_during, is_true_record, is_true_result, is_true_standing,
-  without_ids,
+  are_true_standings, counted, counts, is_period_at, is_true_record, is_true_result,
+  is_true_standing, without_ids,
 }
-
-// A month, or none for all time.
-pub type Period = time.YearMonth?
 
 pub data Standing { crew: Crew, place: Int?, record: Record, shift_count: Int }
 
@@ -40,7 +37,8 @@ pub fn Scoreboard.load(
   restaurant_id: Str,
   period: Period,
 ) -> Scoreboard {
-  claim succeeds == access.may_visit(db, viewer, restaurant_id)
+  claim succeeds
+    == (access.may_visit(db, viewer, restaurant_id) and is_period_at(db, restaurant_id, period))
   claim if succeeds {
     is_permutation(result.shifts, counted(db, restaurant_id, period))
   }
@@ -50,8 +48,9 @@ pub fn Scoreboard.load(
   }
 
   var shifts = access.shifts_at(db, viewer, restaurant_id)
-  shifts.retain(((_, shift)) => shift.is_verified() and is_in(period, shift))
-  proof all_that_count_are_visible(db.saved_shifts(), viewer, restaurant_id, period)
+  span = periods.span(db, viewer, restaurant_id, period)
+  shifts.retain(((_, shift)) => shift.is_verified() and span.has(shift))
+  proof all_that_count_are_visible(db.saved_shifts(), viewer, restaurant_id, span)
   prove identical(shifts, counted(db, restaurant_id, period))
   shifts.sort_by(((_, shift)) => -shift.report.sequence())
   Scoreboard(crews.all_at(db, viewer, restaurant_id), shifts)
@@ -61,24 +60,18 @@ proof fn all_that_count_are_visible(
   all: [(Text, Shift)],
   viewer: Viewer,
   restaurant_id: Str,
-  period: Period,
+  span: Span,
 ) {
   require access.belongs_at(viewer, restaurant_id)
   claim all
       .filter(((_, it)) => it.restaurant_id == restaurant_id)
       .filter(((_, it)) => access.may_see(viewer, it))
-      .filter(((_, it)) => it.is_verified() and is_in(period, it))
-    == all.filter(((_, it)) => counts(it, restaurant_id, period))
+      .filter(((_, it)) => it.is_verified() and span.has(it))
+    == all.filter(((_, it)) => counts(it, restaurant_id, span))
 
   if all.size > 0 {
-    all_that_count_are_visible(all[..all.size - 1], viewer, restaurant_id, period)
+    all_that_count_are_visible(all[..all.size - 1], viewer, restaurant_id, span)
   }
-}
-
-pub fn is_in(period: Period, shift: Shift) -> Bool {
-  claim result == is_during(period, shift)
-
-  period is none or period == shift.report.date.year_month()
 }
 
 // Gives the smaller contest among some of the shifts, such as two crews' or one slot's.

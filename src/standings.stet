@@ -6,10 +6,12 @@ import ./access
 import ./crews
 import ./fairness { recorded }
 import ./rivalries { are_true_rivalries, Rivalry }
-import ./scoreboard { Period, Scoreboard, ShiftResult, Standing }
+import ./periods { Period }
+import ./scoreboard { Scoreboard, ShiftResult, Standing }
 import ./state
 import ./true_results {
-  are_all_the_results, are_true_results, are_true_standings, counted, is_true_standing, without_ids,
+  are_all_the_results, are_true_results, are_true_standings, counted, is_period_at,
+  is_true_standing, without_ids,
 }
 
 pub data Overview { standings: List<Standing>, latest: List<ShiftResult> }
@@ -24,7 +26,9 @@ export query overview(
 ) -> Overview {
   spec pool = counted(db, restaurant_id, period)
   spec all_crews = crews.saved_at(db, restaurant_id)
-  claim succeeds == access.may_visit(db, access.viewer_for(db, user), restaurant_id)
+  claim succeeds
+    == (access.may_visit(db, access.viewer_for(db, user), restaurant_id)
+      and is_period_at(db, restaurant_id, period))
   claim if succeeds {
     are_true_standings(result.standings, without_ids(pool), all_crews)
   }
@@ -47,7 +51,9 @@ export query crew_sheet(user: User, db: state.State, crew_id: Text, period: Peri
   spec own_pool = pool.filter(((_, shift)) => shift.crew_id == crew_id)
   spec all_crews = crews.saved_at(db, restaurant_id)
   claim succeeds
-    == (db.crews.has(crew_id) and access.may_visit(db, access.viewer_for(db, user), restaurant_id))
+    == (db.crews.has(crew_id)
+      and access.may_visit(db, access.viewer_for(db, user), restaurant_id)
+      and is_period_at(db, restaurant_id, period))
   claim if succeeds {
     result.standing.crew.id == crew_id
       and is_true_standing(result.standing, without_ids(pool), all_crews)

@@ -1,26 +1,42 @@
 // What the screens have to be sent, written for the prover. None of this runs, and none of it takes
 // a viewer, so everyone who is answered gets the same results.
-import time
 import ../share/records { Outcome, Record }
 import ./crews { Crew }
 import ./fairness { crew_tally, recorded, shift_tally }
+import ./periods { Period, Span }
 import ./scoreboard { Scoreboard, ShiftResult, Standing }
 import ./state { Shift, State }
 
 // ## Which shifts count
 
-pub spec fn is_during(month: time.YearMonth?, shift: Shift) -> Bool {
-  if month is some(wanted) {
-    shift.report.date.year == wanted.year and shift.report.date.month == wanted.month
+pub spec fn is_period_at(db: State, restaurant_id: Str, period: Period) -> Bool {
+  if period is some(:round(id)) { db.rounds.row(id)?.restaurant_id == restaurant_id }
+}
+
+pub spec fn span_of(db: State, period: Period) -> Span {
+  match period {
+    some(:month(month)) => :month(month)
+    some(:round(id)) if db.rounds.row(id) is some(round) => :round(round.terms.dates)
+    else => :all_time
   }
 }
 
-pub spec fn counts(shift: Shift, restaurant_id: Str, month: time.YearMonth?) -> Bool {
-  shift.restaurant_id == restaurant_id and shift.status is :verified(_) and is_during(month, shift)
+pub spec fn is_during(span: Span, shift: Shift) -> Bool {
+  date = shift.report.date
+  match span {
+    :all_time => true
+    :month(wanted) => date.year == wanted.year and date.month == wanted.month
+    :round(dates) => dates.first <= date and date <= dates.last
+  }
 }
 
-pub spec fn counted(db: State, restaurant_id: Str, month: time.YearMonth?) -> [(Text, Shift)] {
-  db.saved_shifts().filter(((_, shift)) => counts(shift, restaurant_id, month))
+pub spec fn counts(shift: Shift, restaurant_id: Str, span: Span) -> Bool {
+  shift.restaurant_id == restaurant_id and shift.status is :verified(_) and is_during(span, shift)
+}
+
+pub spec fn counted(db: State, restaurant_id: Str, period: Period) -> [(Text, Shift)] {
+  span = span_of(db, period)
+  db.saved_shifts().filter(((_, shift)) => counts(shift, restaurant_id, span))
 }
 
 pub spec fn without_ids(pool: [(Text, Shift)]) -> [Shift] { pool.map(((_, shift)) => shift) }
@@ -214,21 +230,21 @@ pub proof fn each_shift_has_one_crew(
   board: Scoreboard,
   db: State,
   restaurant_id: Str,
-  month: time.YearMonth?,
+  period: Period,
 ) {
   spec all_crews = crews.saved_at(db, restaurant_id)
 
-  require is_permutation(board.shifts, counted(db, restaurant_id, month))
+  require is_permutation(board.shifts, counted(db, restaurant_id, period))
   require is_permutation(board.crews, all_crews)
 
   claim if db.has_each_shifts_crew() { has_one_crew_each(without_ids(board.shifts), board.crews) }
 
   if not db.has_each_shifts_crew() { return }
-  prove every (id, shift) in counted(db, restaurant_id, month) {
+  prove every (id, shift) in counted(db, restaurant_id, period) {
     db.saved_shift(id) == shift and shift.restaurant_id == restaurant_id
   }
 
-  prove every (_, shift) in counted(db, restaurant_id, month) {
+  prove every (_, shift) in counted(db, restaurant_id, period) {
     all_crews.count(crew => crew.id == shift.crew_id) == 1
   } by {
     crews.is_listed_once(db, restaurant_id, shift.crew_id)

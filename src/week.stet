@@ -4,10 +4,11 @@ import ../share/shares { Share }
 import ../share/slots { Slot }
 import ./access
 import ./crews { Crew }
-import ./scoreboard { Period, Scoreboard, ShiftResult, Standing }
+import ./periods { Period }
+import ./scoreboard { Scoreboard, ShiftResult, Standing }
 import ./state { Shift, State }
 import ./true_results {
-  are_all_the_results, counted, is_in_first_place, is_true_standing, without_ids,
+  are_all_the_results, counted, is_period_at, is_in_first_place, is_true_standing, without_ids,
 }
 
 // `remakes` is out of all the orders served in the slot, and `leaders` are the crews in first
@@ -37,7 +38,9 @@ export query summaries(
 ) -> List<SlotSummary> {
   spec pool = counted(db, restaurant_id, period)
   spec all_crews = crews.saved_at(db, restaurant_id)
-  claim succeeds == access.may_visit(db, access.viewer_for(db, user), restaurant_id)
+  claim succeeds
+    == (access.may_visit(db, access.viewer_for(db, user), restaurant_id)
+      and is_period_at(db, restaurant_id, period))
   claim if succeeds {
     every it in result {
       is_true_summary(it, without_ids(worked_in(it.slot, pool)), all_crews)
@@ -122,7 +125,9 @@ export query slot_sheet(
 ) -> SlotSheet {
   spec pool = worked_in(slot, counted(db, restaurant_id, period))
   spec all_crews = crews.saved_at(db, restaurant_id)
-  claim succeeds == access.may_visit(db, access.viewer_for(db, user), restaurant_id)
+  claim succeeds
+    == (access.may_visit(db, access.viewer_for(db, user), restaurant_id)
+      and is_period_at(db, restaurant_id, period))
   claim if succeeds { are_all_the_results(result.shifts, pool, pool) }
   claim if succeeds {
     every it in result.standings { is_true_standing(it, without_ids(pool), all_crews) }

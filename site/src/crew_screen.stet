@@ -1,9 +1,9 @@
 // One crew's winning percentage, and where it comes from.
+import time
 import ../../share/records { Record }
 import ../../src/rivalries { Rivalry }
-import ../../src/scoreboard { Period }
 import ./crew_parts { CrewMark, CrewName }
-import ./periods { in_period, PeriodPicker }
+import ./periods { in_period, period_of, PeriodPicker }
 import ./record_parts { percentage, RecordBar }
 import ./restaurant_layout { RestaurantLayout }
 import ./results_table { ResultsTable }
@@ -12,16 +12,17 @@ import ../../src/standings
 view CrewScreen(
   restaurant: Text,
   id: Text,
-  edit month: Period = none,
+  edit month: time.YearMonth? = none,
+  edit round: Text? = none,
 ) at "/at/{restaurant}/crews/{id}" in RestaurantLayout {
-  live sheet = await Server.standings.crew_sheet(id, @month)
+  live sheet = await Server.standings.crew_sheet(id, period_of(@month, @round))
   live standing = @sheet.standing
   live record = @standing.record
 
   <title>{@standing.crew.name}</title>
   <header>
     <h1><CrewName crew={@standing.crew}/></h1>
-    <PeriodPicker restaurant={restaurant} month={edit @month}/>
+    <PeriodPicker restaurant={restaurant} month={edit @month} round={edit @round}/>
   </header>
   <div class="board score">
     <div>

@@ -1,15 +1,40 @@
-// Narrowing the contest to one month. The month is kept in the address, as ?month=2027-02.
+// Narrowing the contest to one month or one round. That's kept in the address, as ?month=2027-02 or
+// as ?round= and the round's id.
 import locale
 import router
 import time
+import ../../src/periods { Period }
+import ../../src/rounds
 import ../../src/standings
 
-pub view PeriodPicker(restaurant: Text, edit month: time.YearMonth?) {
+pub fn period_of(month: time.YearMonth?, round: Text?) -> Period {
+  if round is some(id) { some(:round(id)) } else { some(:month(try month)) }
+}
+
+pub view PeriodPicker(restaurant: Text, edit month: time.YearMonth?, edit round: Text?) {
   live months = Server.standings.months(restaurant)
+  live all_rounds = Server.rounds.list(restaurant)
   live choices = with_chosen(@months else [], @month)
 
-  <select class="period" aria-label="Period" value={edit @month}>
+  // An option's value is a month, a round's id, or nothing for all time.
+  live chosen: Text = match period_of(@month, @round) {
+    none => ""
+    some(:month(month)) => "{month}"
+    some(:round(id)) => id
+  }
+
+  fn choose(option: Str) {
+    @month = time.YearMonth.parse(option)
+    @round = if @month is none and not option.is_empty() { option } else { none }
+  }
+
+  <select class="period" aria-label="Period" value={@chosen} on.change={choose(value)}>
     <option value="">"All time"</option>
+    if @all_rounds is some(listed) and not listed.is_empty() {
+      <optgroup label="Rounds">
+        for choice in listed { <option value={choice.id}>{choice.terms.name}</option> }
+      </optgroup>
+    }
     for choice in @choices key "{choice}" { <option value="{choice}">{month_name(choice)}</option> }
   </select>
 }
@@ -22,7 +47,8 @@ fn with_chosen(take months: List<time.YearMonth>, chosen: time.YearMonth?) -> Li
 
 pub fn month_name(month: time.YearMonth) -> Text { locale.date(month.first_day(), :month_and_year) }
 
-// Makes a link keep the month, so that the figures it leads to explain the ones that it left.
+// Makes a link keep the period, so that the figures it leads to explain the ones that it left.
 pub fn in_period(to: Href) -> Href {
-  if router.query("month") is none { to } else { router.with_current_query(to) }
+  is_all_time = router.query("month") is none and router.query("round") is none
+  if is_all_time { to } else { router.with_current_query(to) }
 }

@@ -29,7 +29,9 @@ view RoundsScreen(restaurant: Text) at "/at/{restaurant}/rounds" in RestaurantLa
   <data_table.Table table={@table} label="Rounds" empty="No rounds have been set up yet.">
     view cell(round, field) {
       match field {
-        "terms.name" => <strong>{round.terms.name}</strong>
+        "terms.name" => <a href="/at/{restaurant}?round={round.id}">
+          <strong>{round.terms.name}</strong>
+        </a>
         "dates" => "{from_to(round.terms.dates)}"
         "terms.least_shifts" => "{round.terms.least_shifts}"
         else => <RoundButtons round={round}/>

@@ -1,10 +1,10 @@
 // One slot's own standings, and every shift that has been worked in it.
+import time
 import ../../share/slots { Daypart, Slot, Weekday }
 import ../../src/restaurants
-import ../../src/scoreboard { Period }
 import ../../src/week
 import ./leaderboard { Leaderboard }
-import ./periods { PeriodPicker }
+import ./periods { period_of, PeriodPicker }
 import ./restaurant_layout { RestaurantLayout }
 import ./results_table { ResultsTable }
 
@@ -12,16 +12,18 @@ view SlotScreen(
   restaurant: Text,
   weekday: Weekday,
   daypart: Daypart,
-  edit month: Period = none,
+  edit month: time.YearMonth? = none,
+  edit round: Text? = none,
 ) at "/at/{restaurant}/week/{weekday}/{daypart}" in RestaurantLayout {
   live here = await Server.restaurants.workplace(restaurant)
-  live sheet = await Server.week.slot_sheet(restaurant, Slot { weekday, daypart }, @month)
+  live sheet =
+    await Server.week.slot_sheet(restaurant, Slot { weekday, daypart }, period_of(@month, @round))
   live name = Slot { weekday, daypart }.label()
 
   <title>{@name}</title>
   <header>
     <hgroup><h1>{@name}</h1><p>"Winning percentages in this slot alone"</p></hgroup>
-    <PeriodPicker restaurant={restaurant} month={edit @month}/>
+    <PeriodPicker restaurant={restaurant} month={edit @month} round={edit @round}/>
   </header>
   if not @sheet.standings.is_empty() {
     <Leaderboard restaurant={restaurant} standings={@sheet.standings} own_crew_id={@here.crew?.id}/>

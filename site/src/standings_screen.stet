@@ -1,20 +1,22 @@
 // A restaurant's first screen.
+import time
 import ../../src/restaurants
-import ../../src/scoreboard { Period, ShiftResult }
+import ../../src/scoreboard { ShiftResult }
 import ../../src/standings
 import ./crew_parts { CrewMark }
 import ./leaderboard { Leaderboard }
-import ./periods { in_period, PeriodPicker }
+import ./periods { in_period, period_of, PeriodPicker }
 import ./record_parts { RecordBar }
 import ./restaurant_layout { RestaurantLayout }
 import ./shift_parts { occasion }
 
 view StandingsScreen(
   restaurant: Text,
-  edit month: Period = none,
+  edit month: time.YearMonth? = none,
+  edit round: Text? = none,
 ) at "/at/{restaurant}" in RestaurantLayout {
   live here = await Server.restaurants.workplace(restaurant)
-  live overview = await Server.standings.overview(restaurant, @month)
+  live overview = await Server.standings.overview(restaurant, period_of(@month, @round))
   live shift_count = @overview.standings.sum(standing => standing.shift_count)
 
   // Each match is in two crews' records.
@@ -28,7 +30,7 @@ view StandingsScreen(
         "Winning percentages, from {@match_count.with_noun("match", "matches")} among {@shift_count.with_noun("verified shift", "verified shifts")}"
       </p>
     </hgroup>
-    <PeriodPicker restaurant={restaurant} month={edit @month}/>
+    <PeriodPicker restaurant={restaurant} month={edit @month} round={edit @round}/>
     if @here.is_leader {
       <a class="button primary" href="/at/{restaurant}/shifts">"Enter a shift"</a>
     }

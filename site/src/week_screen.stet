@@ -1,16 +1,17 @@
 // The whole week at a glance: how busy each slot is, and who leads it.
+import time
 import ../../share/slots { Daypart, Slot, Weekday }
-import ../../src/scoreboard { Period }
 import ../../src/week { SlotSummary }
 import ./crew_parts { CrewMark }
-import ./periods { in_period, PeriodPicker }
+import ./periods { in_period, period_of, PeriodPicker }
 import ./restaurant_layout { RestaurantLayout }
 
 view WeekScreen(
   restaurant: Text,
-  edit month: Period = none,
+  edit month: time.YearMonth? = none,
+  edit round: Text? = none,
 ) at "/at/{restaurant}/week" in RestaurantLayout {
-  live worked = await Server.week.summaries(restaurant, @month)
+  live worked = await Server.week.summaries(restaurant, period_of(@month, @round))
   live busiest = @worked.map(summary => summary.average_served).max() else 1
 
   <title>"The week"</title>
@@ -21,7 +22,7 @@ view WeekScreen(
         "Who leads each slot, and what its average shift is like. The deeper the yellow, the bigger the rush."
       </p>
     </hgroup>
-    <PeriodPicker restaurant={restaurant} month={edit @month}/>
+    <PeriodPicker restaurant={restaurant} month={edit @month} round={edit @round}/>
   </header>
   <div class="week">
     <span></span>

@@ -1,0 +1,75 @@
+import test_tabs { css }
+import server/scenarios
+import ./account { signed_in }
+import ./cast { day, outsider, table_rows }
+import ./february_cup { play_cup }
+import ./main { play }
+import ./restaurants
+import ./standings
+
+with scenarios, test_tabs
+
+test "a round changes nothing about a month, or about all time" {
+  play(() => {
+    cup = play_cup()
+    expect cup.table_for(some(:month(day("2027-02-01").year_month())))
+      == ["1 Greens 2-0-0", "2 Reds 2-1-1", "3 Blues 0-1-3", "– Golds 0-0-0"]
+    expect cup.table_for(none)
+      == ["1 Greens 2-1-0", "2 Reds 3-2-1", "3 Blues 0-1-4", "– Golds 0-0-0"]
+  })
+}
+
+test "links keep a round, from the standings down to a match, and it compares only its shifts" {
+  play(() => {
+    cup = play_cup()
+    tab = cup.harbor.ben.open_tab("/")
+    expect tab.texts(css(".period option"))
+      == ["All time", "February Cup", "February 2027", "January 2027"]
+    tab.type("Period", "February Cup")
+    expect tab.is_visible("Winning percentages, from 5 matches among 8 verified shifts")
+    tab.click("Reds")
+    expect table_rows(tab) == [
+      "Sunday late night Feb 21, 2027 | 60 | 0 | 0.00% | 1 won · 0 drawn · 0 lost",
+      "Friday dinner Feb 5, 2027 | 200 | 4 | 2.00% | 1 won · 0 drawn · 1 lost",
+      "Monday lunch Feb 1, 2027 | 100 | 2 | 2.00% | 0 won · 1 drawn · 0 lost",
+    ]
+
+    tab.click("Against Blues")
+    tab.click("Friday dinner, Feb 12, 2027")
+    expect tab.value("Period") == cup.id and tab.texts(css("td .badge")) == ["Lost", "Lost"]
+    tab.type("Period", "All time")
+    expect tab.texts(css("td .badge")) == ["Lost", "Lost", "Lost"]
+    tab.visit("/at/{cup.harbor.id}/shifts/{cup.january_dinner_id}?round={cup.id}")
+    expect tab.is_visible("This shift wasn't worked in February Cup.")
+    tab.type("Period", "January 2027")
+    expect tab.address().ends_with("{cup.january_dinner_id}?month=2027-01")
+  })
+}
+
+test "the week and its slots can be narrowed to a round, whose least number doesn't apply there" {
+  play(() => {
+    cup = play_cup()
+    tab = cup.harbor.ben.open_tab("/at/{cup.harbor.id}/week")
+    tab.type("Period", "February Cup")
+    expect tab.texts(css(".leaders")) == ["Tied", "No rival yet", "Greens", "Reds"]
+    tab.click(css(".slot .leaders strong", text: "Greens"))
+    expect tab.texts(css(".board li")) == [
+      "1 Greens 1 shift · 2 matches 2 won · 0 drawn · 0 lost 100.0%",
+      "2 Reds 1 shift · 2 matches 1 won · 0 drawn · 1 lost 50.0%",
+      "3 Blues Your crew · 1 shift · 2 matches 0 won · 0 drawn · 2 lost 0.0%",
+    ]
+  })
+}
+
+test "at another restaurant, a round is answered like one that doesn't exist" {
+  play(() => {
+    (cup, oz) = (play_cup(), outsider("Oz"))
+    :restaurant(own_id) = oz.send(Server.restaurants.home()) else never
+    for person in [oz, signed_in("admin")] {
+      for id in [cup.id, "nothing"] {
+        expect person.send(Server.standings.overview(own_id, some(:round(id)))) fails e
+          and e.message == "That round has been removed, or isn't at your restaurant."
+      }
+    }
+  })
+}
