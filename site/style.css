@@ -148,6 +148,7 @@ output { margin-inline-end: auto; font-weight: 600 }
 .side-share svg { width: 100%; height: 0.45rem; border-radius: 1rem; background: var(--secondary); fill: var(--crew) }
 
 /* Rounds */
+.board .shortfall { color: var(--mustard) }
 .round-buttons { flex-wrap: nowrap; justify-content: end; --gap: 0.25rem }
 
 /* The admin's list */

@@ -2,7 +2,7 @@
 // here is saved, so the results always follow from the shifts as they are now.
 import ../share/records { Outcome, Record }
 import ../share/slots { Slot }
-import ./fairness { beats, crew_tally, is_match, recorded, shift_tally }
+import ./fairness { beats, crew_tally, is_match, recorded, shift_tally, shifts_with_a_match }
 import ./state { Shift }
 
 // The shifts in a heat are like for like.
@@ -97,4 +97,18 @@ pub fn Contest.crew_record(self, crew_id: Str) -> Record {
   }
 
   record
+}
+
+pub fn Contest.count_shifts_with_a_match(self, crew_id: Str) -> Size {
+  claim result == shifts_with_a_match(@shifts, crew_id)
+
+  @shifts.count(shift => shift.crew_id == crew_id and @has_a_rival(shift))
+}
+
+fn Contest.has_a_rival(self, ours: Shift) -> Bool {
+  claim result == @shifts.any(theirs => is_match(ours, theirs))
+
+  if not ours.is_verified() { return false }
+  rivals = @heats.get(heat_of(ours)) else return false
+  rivals.any(theirs => theirs.crew_id != ours.crew_id)
 }

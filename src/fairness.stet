@@ -44,6 +44,10 @@ pub spec fn tally_against(all: [Shift], crew_id: Str, rival_id: Str, ending: Out
   }))
 }
 
+pub spec fn shifts_with_a_match(all: [Shift], crew_id: Str) -> Int {
+  all.count(ours => ours.crew_id == crew_id and all.any(theirs => is_match(ours, theirs)))
+}
+
 pub spec fn recorded(record: Record, ending: Outcome) -> Int {
   match ending {
     :win => record.wins

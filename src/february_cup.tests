@@ -12,10 +12,10 @@
 //   Tuesday breakfast  Greens  Feb 23   1 of 100       has no rival
 //
 // The Golds haven't worked.
-import server/scenarios { TestClient }
-import ./cast { add_crew, Harbor, open_harbor, terms, worked }
+import calls { Edit }
+import ./cast { add_crew, Harbor, open_harbor, round_seen_by, terms, worked }
 import ./periods { Period }
-import ./rounds
+import ./rounds { Terms }
 import ./standings
 
 pub const cup_terms = terms("February Cup", "2027-02-01", "2027-02-28", least_shifts: 2)
@@ -27,6 +27,13 @@ pub const blue_lunch = worked("2027-02-08", :lunch, 200, 4)
 
 // This isn't entered. It would lose to the Greens' breakfast.
 pub const blue_breakfast = worked("2027-02-16", :breakfast, 100, 3)
+
+pub const cup_table: List<Text> = [
+  "1 Reds 2-1-1",
+  "2 Blues 0-1-3",
+  "– Greens 2-0-0 needs 1",
+  "– Golds 0-0-0 needs 2",
+]
 
 pub data Cup {
   id: Text,
@@ -66,10 +73,17 @@ pub fn Cup.period(self) -> Period { some(:round(@id)) }
 
 pub fn Cup.standings_address(self) -> Text { "/at/{@harbor.id}?round={@id}" }
 
-// Gives each crew's place, name, wins, draws and losses, as Ben is sent them.
+pub fn Cup.change_terms(self, changed: Terms) {
+  saved = round_seen_by(@harbor.mia, @harbor.id, @id).value.terms
+  _ = @harbor.mia.send(Server.rounds.update(@id, Edit.of(saved, changed)))
+}
+
+// Gives each crew's place, name, wins, draws and losses, and any shifts that it needs, as Ben is
+// sent them.
 pub fn Cup.table_for(self, period: Period) -> List<Text> {
   @harbor.ben.send(Server.standings.overview(@harbor.id, period)).standings.map(it => {
     place = if it.place is some(number) { "{number}" } else { "–" }
-    "{place} {it.crew.name} {it.record.wins}-{it.record.draws}-{it.record.losses}"
+    needs = if it.shifts_needed > 0 { " needs {it.shifts_needed}" } else { "" }
+    "{place} {it.crew.name} {it.record.wins}-{it.record.draws}-{it.record.losses}{needs}"
   })
 }

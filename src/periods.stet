@@ -1,8 +1,7 @@
 // The stretch of time that a screen's results cover.
 import time
-import ../share/dates { Dates }
 import ./access { Viewer }
-import ./state { Shift, State }
+import ./state { Shift, State, Terms }
 import ./true_results { is_during, is_period_at, span_of }
 
 pub type MonthOrRound = month(time.YearMonth) | round(id: Text)
@@ -11,7 +10,7 @@ pub type MonthOrRound = month(time.YearMonth) | round(id: Text)
 pub type Period = MonthOrRound?
 
 // A period, once its round has been looked up.
-pub type Span = all_time | month(time.YearMonth) | round(Dates)
+pub type Span = all_time | month(time.YearMonth) | round(Terms)
 
 pub fn span(db: State, viewer: Viewer, restaurant_id: Str, period: Period) -> Span {
   claim if access.belongs_at(viewer, restaurant_id) {
@@ -23,7 +22,7 @@ pub fn span(db: State, viewer: Viewer, restaurant_id: Str, period: Period) -> Sp
   match period {
     none => :all_time
     some(:month(month)) => :month(month)
-    some(:round(id)) => :round(access.round_at(db, viewer, restaurant_id, id).terms.dates)
+    some(:round(id)) => :round(access.round_at(db, viewer, restaurant_id, id).terms)
   }
 }
 
@@ -33,6 +32,6 @@ pub fn Span.has(self, shift: Shift) -> Bool {
   match self {
     :all_time => true
     :month(month) => month == shift.report.date.year_month()
-    :round(dates) => dates.has(shift.report.date)
+    :round(terms) => terms.dates.has(shift.report.date)
   }
 }

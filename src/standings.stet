@@ -11,7 +11,7 @@ import ./scoreboard { Scoreboard, ShiftResult, Standing }
 import ./state
 import ./true_results {
   are_all_the_results, are_true_results, are_true_standings, counted, is_period_at,
-  is_true_standing, without_ids,
+  is_true_standing, least_for, without_ids,
 }
 
 pub data Overview { standings: List<Standing>, latest: List<ShiftResult> }
@@ -26,11 +26,12 @@ export query overview(
 ) -> Overview {
   spec pool = counted(db, restaurant_id, period)
   spec all_crews = crews.saved_at(db, restaurant_id)
+  spec least = least_for(db, period)
   claim succeeds
     == (access.may_visit(db, access.viewer_for(db, user), restaurant_id)
       and is_period_at(db, restaurant_id, period))
   claim if succeeds {
-    are_true_standings(result.standings, without_ids(pool), all_crews)
+    are_true_standings(result.standings, without_ids(pool), all_crews, least)
   }
 
   claim if succeeds { are_true_results(result.latest, pool, pool) }
@@ -39,7 +40,7 @@ export query overview(
   newest = board.shifts[..min(latest_count, board.shifts.size)]
   latest = newest.map(((id, shift)) => board.result_of(id, shift))
   proof true_results.sorting_changes_no_result(latest, newest, board, pool, pool)
-  proof true_results.sorting_changes_no_standing(board.shifts, board.crews, pool, all_crews)
+  proof true_results.sorting_changes_no_standing(board.shifts, board.crews, pool, all_crews, least)
   Overview { standings: board.standings(), latest }
 }
 
@@ -50,13 +51,14 @@ export query crew_sheet(user: User, db: state.State, crew_id: Text, period: Peri
   spec pool = counted(db, restaurant_id, period)
   spec own_pool = pool.filter(((_, shift)) => shift.crew_id == crew_id)
   spec all_crews = crews.saved_at(db, restaurant_id)
+  spec least = least_for(db, period)
   claim succeeds
     == (db.crews.has(crew_id)
       and access.may_visit(db, access.viewer_for(db, user), restaurant_id)
       and is_period_at(db, restaurant_id, period))
   claim if succeeds {
     result.standing.crew.id == crew_id
-      and is_true_standing(result.standing, without_ids(pool), all_crews)
+      and is_true_standing(result.standing, without_ids(pool), all_crews, least)
   }
 
   claim if succeeds {
@@ -88,7 +90,7 @@ export query crew_sheet(user: User, db: state.State, crew_id: Text, period: Peri
   standing = board.standings().first_where(it => it.crew.id == crew_id)
     else panic("every crew has a standing")
 
-  proof true_results.sorting_changes_no_standing(board.shifts, board.crews, pool, all_crews)
+  proof true_results.sorting_changes_no_standing(board.shifts, board.crews, pool, all_crews, least)
   proof true_results.sorting_changes_no_result(shifts, own_shifts, board, own_pool, pool)
   prove is_permutation(own_shifts, own_pool)
   proof true_results.shifts_add_up(shifts, board.shifts, crew_id)

@@ -2,7 +2,7 @@
 // a viewer, so everyone who is answered gets the same results.
 import ../share/records { Outcome, Record }
 import ./crews { Crew }
-import ./fairness { crew_tally, recorded, shift_tally }
+import ./fairness { crew_tally, recorded, shift_tally, shifts_with_a_match }
 import ./periods { Period, Span }
 import ./scoreboard { Scoreboard, ShiftResult, Standing }
 import ./state { Shift, State }
@@ -16,9 +16,14 @@ pub spec fn is_period_at(db: State, restaurant_id: Str, period: Period) -> Bool 
 pub spec fn span_of(db: State, period: Period) -> Span {
   match period {
     some(:month(month)) => :month(month)
-    some(:round(id)) if db.rounds.row(id) is some(round) => :round(round.terms.dates)
+    some(:round(id)) if db.rounds.row(id) is some(round) => :round(round.terms)
     else => :all_time
   }
+}
+
+// Only a round asks for a least number of shifts.
+pub spec fn least_for(db: State, period: Period) -> Int {
+  if span_of(db, period) is :round(terms) { terms.least_shifts } else { 0 }
 }
 
 pub spec fn is_during(span: Span, shift: Shift) -> Bool {
@@ -26,7 +31,7 @@ pub spec fn is_during(span: Span, shift: Shift) -> Bool {
   match span {
     :all_time => true
     :month(wanted) => date.year == wanted.year and date.month == wanted.month
-    :round(dates) => dates.first <= date and date <= dates.last
+    :round(terms) => terms.dates.first <= date and date <= terms.dates.last
   }
 }
 
@@ -97,25 +102,40 @@ pub spec fn is_ahead(all: [Shift], crew_id: Str, other_id: Str) -> Bool {
   half_wins(all, crew_id) * played(all, other_id) > half_wins(all, other_id) * played(all, crew_id)
 }
 
-pub spec fn is_in_first_place(all: [Shift], all_crews: [Crew], crew_id: Str) -> Bool {
-  played(all, crew_id) > 0 and all_crews.count(other => is_ahead(all, other.id, crew_id)) == 0
+pub spec fn is_placed(all: [Shift], least: Int, crew_id: Str) -> Bool {
+  played(all, crew_id) > 0 and shifts_with_a_match(all, crew_id) >= least
 }
 
-pub spec fn is_true_standing(shown: Standing, all: [Shift], all_crews: [Crew]) -> Bool {
+// A crew that has no place pushes nobody down.
+pub spec fn count_above(all: [Shift], all_crews: [Crew], least: Int, crew_id: Str) -> Int {
+  all_crews.count(other => is_placed(all, least, other.id) and is_ahead(all, other.id, crew_id))
+}
+
+pub spec fn is_in_first_place(all: [Shift], all_crews: [Crew], least: Int, crew_id: Str) -> Bool {
+  is_placed(all, least, crew_id) and count_above(all, all_crews, least, crew_id) == 0
+}
+
+pub spec fn is_true_standing(shown: Standing, all: [Shift], all_crews: [Crew], least: Int) -> Bool {
   id = shown.crew.id
   is_true_record(shown.record, all, id)
     and shown.shift_count == all.count(shift => shift.crew_id == id)
+    and shown.shifts_needed == max(0, least - shifts_with_a_match(all, id))
     and match shown.place {
-      none => played(all, id) == 0
+      none => not is_placed(all, least, id)
       some(place) =>
-        played(all, id) > 0 and place == 1 + all_crews.count(other => is_ahead(all, other.id, id))
+        is_placed(all, least, id) and place == 1 + count_above(all, all_crews, least, id)
     }
 }
 
 // Each crew is there once, the best come first, and those with no place come last.
-pub spec fn are_true_standings(shown: [Standing], all: [Shift], all_crews: [Crew]) -> Bool {
+pub spec fn are_true_standings(
+  shown: [Standing],
+  all: [Shift],
+  all_crews: [Crew],
+  least: Int,
+) -> Bool {
   is_permutation(shown.map(it => it.crew), all_crews)
-    and every standing in shown { is_true_standing(standing, all, all_crews) }
+    and every standing in shown { is_true_standing(standing, all, all_crews, least) }
     and every i in 1..shown.size {
       if shown[i].place is some(place) { shown[i - 1].place is some(above) and above <= place }
     }
@@ -123,24 +143,40 @@ pub spec fn are_true_standings(shown: [Standing], all: [Shift], all_crews: [Crew
 
 // ## Lemmas
 
+// A crew that has too few shifts is ranked as if it had played no matches.
+pub spec fn is_ranked_by(record: Record, all: [Shift], least: Int, crew_id: Str) -> Bool {
+  if shifts_with_a_match(all, crew_id) >= least {
+    is_true_record(record, all, crew_id)
+  } else {
+    record == Record {}
+  }
+}
+
 pub proof fn true_records_give_true_places(
   all: [Shift],
   all_crews: [Crew],
-  all_records: [Record],
+  least: Int,
+  ranked: [Record],
   at: Size,
 ) {
-  require at < all_crews.size and all_records.size == all_crews.size
-  require every i, crew in all_crews { is_true_record(all_records[i], all, crew.id) }
-  claim all_records.count(other => records.is_better(other, all_records[at]))
-    == all_crews.count(other => is_ahead(all, other.id, all_crews[at].id))
+  require at < all_crews.size and ranked.size == all_crews.size
+  require every i, crew in all_crews { is_ranked_by(ranked[i], all, least, crew.id) }
 
+  spec id = all_crews[at].id
+  claim if is_placed(all, least, id) {
+    ranked.count(other => records.is_better(other, ranked[at]))
+      == count_above(all, all_crews, least, id)
+  }
+
+  if not is_placed(all, least, id) { return }
   prove every i, crew in all_crews {
-    records.is_better(all_records[i], all_records[at]) == is_ahead(all, crew.id, all_crews[at].id)
+    records.is_better(ranked[i], ranked[at])
+      == (is_placed(all, least, crew.id) and is_ahead(all, crew.id, id))
   }
 
   prove every n in 0..=all_crews.size {
-    all_records[..n].count(other => records.is_better(other, all_records[at]))
-      == all_crews[..n].count(other => is_ahead(all, other.id, all_crews[at].id))
+    ranked[..n].count(other => records.is_better(other, ranked[at]))
+      == count_above(all, all_crews[..n], least, id)
   }
 }
 
@@ -150,17 +186,18 @@ pub proof fn sorting_changes_no_standing(
   sorted_crews: [Crew],
   pool: [(Text, Shift)],
   all_crews: [Crew],
+  least: Int,
 ) {
   require is_permutation(sorted_pool, pool) and is_permutation(sorted_crews, all_crews)
   claim every shown: Standing {
-    if is_true_standing(shown, without_ids(sorted_pool), sorted_crews) {
-      is_true_standing(shown, without_ids(pool), all_crews)
+    if is_true_standing(shown, without_ids(sorted_pool), sorted_crews, least) {
+      is_true_standing(shown, without_ids(pool), all_crews, least)
     }
   }
 
   claim every id: Text {
-    is_in_first_place(without_ids(sorted_pool), sorted_crews, id)
-      == is_in_first_place(without_ids(pool), all_crews, id)
+    is_in_first_place(without_ids(sorted_pool), sorted_crews, least, id)
+      == is_in_first_place(without_ids(pool), all_crews, least, id)
   }
 
   (sorted, all) = (without_ids(sorted_pool), without_ids(pool))
@@ -176,11 +213,13 @@ pub proof fn sorting_changes_no_standing(
   }
 
   prove every id: Text {
-    sorted_crews.count(other => is_ahead(sorted, other.id, id))
-      == all_crews.count(other => is_ahead(all, other.id, id))
+    shifts_with_a_match(sorted, id) == shifts_with_a_match(all, id)
+  }
+
+  prove every id: Text {
+    count_above(sorted, sorted_crews, least, id) == count_above(all, all_crews, least, id)
   } by {
-    prove sorted_crews.count(other => is_ahead(sorted, other.id, id))
-      == sorted_crews.count(other => is_ahead(all, other.id, id))
+    prove count_above(sorted, sorted_crews, least, id) == count_above(all, sorted_crews, least, id)
   }
 }
 

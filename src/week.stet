@@ -25,7 +25,7 @@ spec fn is_true_summary(shown: SlotSummary, all: [Shift], all_crews: [Crew]) -> 
     and shown.remakes.whole == all.sum(shift => shift.report.served)
     and is_permutation(
       shown.leaders,
-      all_crews.filter(crew => is_in_first_place(all, all_crews, crew.id)),
+      all_crews.filter(crew => is_in_first_place(all, all_crews, 0, crew.id)),
     )
 }
 
@@ -84,11 +84,13 @@ fn summaries_on(board: Scoreboard) -> List<SlotSummary> {
 
 fn narrowed(board: Scoreboard, slot: Slot) -> Scoreboard {
   claim result.crews == board.crews and result.shifts == worked_in(slot, board.shifts)
+  claim result.least_shifts == 0
 
   board.among(shift => shift.report.slot() == slot)
 }
 
 fn summary(slot: Slot, board: Scoreboard) -> SlotSummary? {
+  proved require board.least_shifts == 0
   claim (result is none) == board.shifts.is_empty()
   claim if result is some(shown) {
     shown.slot == slot and is_true_summary(shown, without_ids(board.shifts), board.crews)
@@ -102,7 +104,7 @@ fn summary(slot: Slot, board: Scoreboard) -> SlotSummary? {
     standings,
     board.crews,
     it => it.place == 1,
-    crew => is_in_first_place(without_ids(board.shifts), board.crews, crew.id),
+    crew => is_in_first_place(without_ids(board.shifts), board.crews, 0, crew.id),
   )
 
   SlotSummary {
@@ -130,7 +132,7 @@ export query slot_sheet(
       and is_period_at(db, restaurant_id, period))
   claim if succeeds { are_all_the_results(result.shifts, pool, pool) }
   claim if succeeds {
-    every it in result.standings { is_true_standing(it, without_ids(pool), all_crews) }
+    every it in result.standings { is_true_standing(it, without_ids(pool), all_crews, 0) }
   }
 
   claim if succeeds {
@@ -148,7 +150,7 @@ export query slot_sheet(
   shifts.sort_with((a, b) => a.report.remakes().is_below(b.report.remakes()))
 
   standings = board.standings()
-  proof true_results.sorting_changes_no_standing(board.shifts, board.crews, pool, all_crews)
+  proof true_results.sorting_changes_no_standing(board.shifts, board.crews, pool, all_crews, 0)
   proof true_results.filtering_standings_filters_crews(
     standings,
     all_crews,
@@ -183,10 +185,11 @@ proof fn sorting_changes_no_summary(
     board.crews,
     worked_in(shown.slot, pool),
     all_crews,
+    0,
   )
   filter_same(
     board.crews,
-    crew => is_in_first_place(sorted, board.crews, crew.id),
-    crew => is_in_first_place(all, all_crews, crew.id),
+    crew => is_in_first_place(sorted, board.crews, 0, crew.id),
+    crew => is_in_first_place(all, all_crews, 0, crew.id),
   )
 }

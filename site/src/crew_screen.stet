@@ -7,6 +7,7 @@ import ./periods { in_period, period_of, PeriodPicker }
 import ./record_parts { percentage, RecordBar }
 import ./restaurant_layout { RestaurantLayout }
 import ./results_table { ResultsTable }
+import ./round_parts { shortfall }
 import ../../src/standings
 
 view CrewScreen(
@@ -29,6 +30,9 @@ view CrewScreen(
       <small>"Winning percentage"</small>
       <p class="percentage">{percentage(@record)}</p>
       <p class="working">{working(@record)}</p>
+      if @standing.shifts_needed > 0 {
+        <p class="shortfall">"{shortfall(@standing.shifts_needed)} with a match for a place"</p>
+      }
     </div>
     <dl>
       <div>

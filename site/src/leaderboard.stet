@@ -3,11 +3,12 @@ import ../../src/scoreboard { Standing }
 import ./crew_parts { CrewMark }
 import ./periods { in_period }
 import ./record_parts { percentage, RecordBar }
+import ./round_parts { shortfall }
 
 pub view Leaderboard(restaurant: Text, standings: List<Standing>, own_crew_id: Text?) {
   <ol class="board" aria-label="Standings">
     for standing in standings key standing.crew.id {
-      Standing { crew, place, record, shift_count } = standing
+      Standing { crew, place, record, shift_count, shifts_needed } = standing
       <li class.first={place == 1} class.own={own_crew_id == crew.id}>
         <span class="place">
           if place is some(number) { "{number}" } else { "–" }
@@ -21,6 +22,9 @@ pub view Leaderboard(restaurant: Text, standings: List<Standing>, own_crew_id: T
             if own_crew_id == crew.id { <b>"Your crew"</b> " · " }
             "{shift_count.with_noun("shift", "shifts")} · {record.matches().with_noun("match", "matches")}"
           </small>
+          if shifts_needed > 0 {
+            <small class="shortfall">{shortfall(shifts_needed)}</small>
+          }
         </span>
         <RecordBar record={record}/>
         <span class="percentage">{percentage(record)}</span>

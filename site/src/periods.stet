@@ -30,6 +30,12 @@ pub view PeriodPicker(restaurant: Text, edit month: time.YearMonth?, edit round:
 
   <select class="period" aria-label="Period" value={@chosen} on.change={choose(value)}>
     <option value="">"All time"</option>
+
+    // The rounds may still be on their way, or this one may have been removed.
+    if period_of(@month, @round) is some(:round(id))
+        and not (@all_rounds else []).any(it => it.id == id) {
+      <option value={id}>"Round"</option>
+    }
     if @all_rounds is some(listed) and not listed.is_empty() {
       <optgroup label="Rounds">
         for choice in listed { <option value={choice.id}>{choice.terms.name}</option> }
