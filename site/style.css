@@ -148,6 +148,8 @@ output { margin-inline-end: auto; font-weight: 600 }
 .side-share svg { width: 100%; height: 0.45rem; border-radius: 1rem; background: var(--secondary); fill: var(--crew) }
 
 /* Rounds */
+.round-summary { display: grid; gap: 0.25rem; overflow-wrap: anywhere }
+.round-summary > * { margin: 0 }
 .board .shortfall { color: var(--mustard) }
 .round-buttons { flex-wrap: nowrap; justify-content: end; --gap: 0.25rem }
 

@@ -1,10 +1,11 @@
 import test_tabs { css }
-import server/scenarios
+import server/scenarios { becomes_true, wait }
 import ./account { signed_in }
-import ./cast { day, outsider, table_rows }
+import ./cast { day, outsider, round_seen_by, table_rows, terms }
 import ./february_cup { play_cup }
 import ./main { play }
 import ./restaurants
+import ./rounds
 import ./standings
 
 with scenarios, test_tabs
@@ -71,5 +72,52 @@ test "at another restaurant, a round is answered like one that doesn't exist" {
           and e.message == "That round has been removed, or isn't at your restaurant."
       }
     }
+  })
+}
+
+test "the standings open on today's round while there is one, and all time can still be chosen" {
+  play(() => {
+    harbor = play_cup().harbor
+    all_time = "Winning percentages, from 7 matches among 9 verified shifts"
+    tab = harbor.ben.open_tab("/")
+    expect tab.value("Period") == "" and tab.is_visible(all_time)
+
+    id = harbor.mia.send(Server.rounds.add(harbor.id, terms("March", "2027-03-01", "2027-03-31")))
+    tab.reload()
+    expect tab.value("Period") == id
+    expect tab.texts(css(".round-summary"))
+      == ["March Mar 1, 2027 to Mar 31, 2027 · A place takes 1 shift with a match"]
+    tab.click("Reds")
+    expect tab.value("Period") == id and tab.texts(css(".score dd")) == ["–", "0", "0", "0"]
+    tab.back()
+
+    tab.type("Period", "All time")
+    tab.reload()
+    expect tab.value("Period") == "" and tab.is_visible(all_time)
+    tab.click("Reds")
+    expect tab.texts(css(".score dd")) == ["2", "3", "2", "1"]
+    tab.visit("/at/{harbor.id}?month=2027-01")
+    expect tab.is_visible("Winning percentages, from 0 matches among 1 verified shift")
+
+    tab.visit("/")
+    harbor.mia.send(Server.rounds.remove(round_seen_by(harbor.mia, harbor.id, id)))
+    expect becomes_true(15s, () => tab.is_visible(all_time))
+    tab.visit("/at/{harbor.id}?round={id}")
+    expect tab.is_visible("That round has been removed, or isn't at your restaurant.")
+    tab.type("Period", "All time")
+    expect tab.is_visible(all_time)
+  })
+}
+
+test "today's round goes by the restaurant's date, and its latest shifts' links keep it" {
+  play(() => {
+    // It's 23:00 on Feb 28 in Honolulu.
+    cup = play_cup("Pacific/Honolulu")
+    tab = cup.harbor.ben.open_tab("/")
+    tab.click(css(".results a", text: "Blues remade 3.00% Friday dinner, Feb 12, 2027"))
+    expect tab.value("Period") == cup.id and tab.texts(css("td .badge")) == ["Lost", "Lost"]
+    wait(1h)
+    tab.visit("/")
+    expect tab.value("Period") == ""
   })
 }

@@ -36,6 +36,7 @@ export query list(user: User, db: State) -> List<ListedRestaurant> {
 pub data Workplace {
   name: Text,
   date_to_offer: time.Date,  // for a new shift
+  todays_round_id: Text?,
   crew: Crew?,
   is_leader: Bool,
   is_manager: Bool,
@@ -45,9 +46,12 @@ pub data Workplace {
 export query workplace(user: User, now: Now, db: State, id: Text) -> Workplace {
   viewer = access.viewer_for(db, user)
   restaurant = access.restaurant(db, viewer, id)
+  today = restaurant.date_at(now)
+  todays_round = access.rounds(db, viewer, id).first_where(((_, it)) => it.terms.dates.has(today))
   Workplace {
     name: restaurant.name,
     date_to_offer: restaurant.date_to_offer(now),
+    todays_round_id: todays_round.map(((round_id, _)) => round_id),
     crew: viewer.crew_id().map(crew_id => crews.one(db, viewer, crew_id)),
     is_leader: viewer.led_crew_id() is not none,
     is_manager: viewer.manages(id),

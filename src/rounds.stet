@@ -2,7 +2,8 @@
 import calls { Edit, Seen }
 import fields
 import server/backend { Tx, User }
-import ./access
+import ./access { Viewer }
+import ./periods { Period }
 import ./state { State }
 
 pub type Terms = state.Terms
@@ -13,6 +14,11 @@ pub data Round { key id: Text, terms: Terms }
 pub Round is fields.Fields
 
 fn shown(id: Str, saved: state.Round) -> Round { Round { id, terms: saved.terms } }
+
+pub fn chosen(db: State, viewer: Viewer, period: Period) -> Round? {
+  some(:round(id)) = period else return none
+  shown(id, access.round(db, viewer, id))
+}
 
 // Gives the latest first.
 export query list(user: User, db: State, restaurant_id: Text) -> List<Round> {

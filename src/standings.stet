@@ -7,6 +7,7 @@ import ./crews
 import ./fairness { recorded }
 import ./rivalries { are_true_rivalries, Rivalry }
 import ./periods { Period }
+import ./rounds
 import ./scoreboard { Scoreboard, ShiftResult, Standing }
 import ./state
 import ./true_results {
@@ -14,7 +15,7 @@ import ./true_results {
   is_true_standing, least_for, without_ids,
 }
 
-pub data Overview { standings: List<Standing>, latest: List<ShiftResult> }
+pub data Overview { round: rounds.Round?, standings: List<Standing>, latest: List<ShiftResult> }
 
 const latest_count = 6
 
@@ -36,12 +37,13 @@ export query overview(
 
   claim if succeeds { are_true_results(result.latest, pool, pool) }
 
-  board = Scoreboard.load(db, access.viewer_for(db, user), restaurant_id, period)
+  viewer = access.viewer_for(db, user)
+  board = Scoreboard.load(db, viewer, restaurant_id, period)
   newest = board.shifts[..min(latest_count, board.shifts.size)]
   latest = newest.map(((id, shift)) => board.result_of(id, shift))
   proof true_results.sorting_changes_no_result(latest, newest, board, pool, pool)
   proof true_results.sorting_changes_no_standing(board.shifts, board.crews, pool, all_crews, least)
-  Overview { standings: board.standings(), latest }
+  Overview { round: rounds.chosen(db, viewer, period), standings: board.standings(), latest }
 }
 
 pub data CrewSheet { standing: Standing, rivalries: List<Rivalry>, shifts: List<ShiftResult> }

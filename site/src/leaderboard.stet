@@ -1,11 +1,17 @@
 // The crews in order, on a menu board.
+import ../../src/rounds { Round }
 import ../../src/scoreboard { Standing }
 import ./crew_parts { CrewMark }
 import ./periods { in_period }
 import ./record_parts { percentage, RecordBar }
 import ./round_parts { shortfall }
 
-pub view Leaderboard(restaurant: Text, standings: List<Standing>, own_crew_id: Text?) {
+pub view Leaderboard(
+  restaurant: Text,
+  standings: List<Standing>,
+  own_crew_id: Text?,
+  round: Round? = none,
+) {
   <ol class="board" aria-label="Standings">
     for standing in standings key standing.crew.id {
       Standing { crew, place, record, shift_count, shifts_needed } = standing
@@ -15,7 +21,10 @@ pub view Leaderboard(restaurant: Text, standings: List<Standing>, own_crew_id: T
         </span>
         <CrewMark crew={crew}/>
         <span class="who">
-          <a class="covering" href={in_period("/at/{restaurant}/crews/{crew.id}")}>
+          <a
+            class="covering"
+            href={in_period("/at/{restaurant}/crews/{crew.id}", round_id: round?.id)}
+          >
             <strong>{crew.name}</strong>
           </a>
           <small>
