@@ -121,6 +121,15 @@ pub fn round_to_manage(db: State, viewer: Viewer, id: Str) -> Round {
   found
 }
 
+pub fn round_to_change(db: State, viewer: Viewer, id: Str) -> Round {
+  found = round_to_manage(db, viewer, id)
+  if found.closing is not none {
+    fail calls.forbidden("“{found.terms.name}” is closed, and its result is final.")
+  }
+
+  found
+}
+
 // ## People
 
 // Admins have no posting, so they see each other on every restaurant's list.

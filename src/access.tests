@@ -7,6 +7,7 @@ import ./cast {
   add_crew, edit_seen_by, Harbor, last_friday, open_harbor, outsider, round_seen_by, seen_by, terms,
   worked,
 }
+import ./closing
 import ./crews { Color, CrewDetails }
 import ./main { play }
 import ./matches
@@ -33,7 +34,7 @@ const only_for_admins = "/_calls/restaurants/add /_calls/restaurants/update"
 
 // What a crew may use is listed after `except`, so that a route that's added later is refused too.
 const only_for_managers = """
-  /_calls/people/* /_calls/crews/* /_calls/reviews/* /_calls/rounds/*
+  /_calls/people/* /_calls/crews/* /_calls/reviews/* /_calls/rounds/* /_calls/closing/*
   except /_calls/crews/list /_calls/reviews/to_do /_calls/rounds/list
   """
 
@@ -118,18 +119,17 @@ fn change_a_crew(manager: TestClient, restaurant_id: Str, name: Str) {
 }
 
 fn run_some_rounds(manager: TestClient, restaurant_id: Str, name: Str) {
-  (trial, cup) = (
+  cup = terms("{name} cup", "2027-02-01", "2027-02-28")
+  [old_id, trial_id, cup_id] = [
+    terms("{name} old", "2025-01-01", "2025-01-31"),
     terms("{name} trial", "2027-01-01", "2027-01-31"),
-    terms("{name} cup", "2027-02-01", "2027-02-28"),
-  )
-  trial_id = manager.send(Server.rounds.add(restaurant_id, trial))
-  cup_id = manager.send(Server.rounds.add(restaurant_id, cup))
-  _ = manager.send(Server.rounds.update(cup_id, Edit.of(cup, rounds.Terms {
-    ..cup,
-    least_shifts: 2,
-  })))
+    cup,
+  ].map(it => manager.send(Server.rounds.add(restaurant_id, it))) else never
 
+  result = manager.send(Server.closing.preview(old_id)).to_confirm
+  manager.send(Server.closing.close(Seen.of(result)))
   manager.send(Server.rounds.remove(round_seen_by(manager, restaurant_id, trial_id)))
+  _ = manager.send(Server.rounds.update(cup_id, Edit.of(cup, cup)))
 }
 
 fn give_each_role(manager: TestClient, member_job: Job, name: Str) {
@@ -170,7 +170,7 @@ fn play_a_match(manager: TestClient, leader: TestClient, restaurant_id: Str, cre
   id = leader.send(Server.shifts.add(crew_id, lunch))
   manager.send(Server.reviews.verify(seen_by(manager, id)))
 
-  [cup] = manager.send(Server.rounds.list(restaurant_id)) else never
+  [cup, _] = manager.send(Server.rounds.list(restaurant_id)) else never
   for period in [periods.MonthOrRound.month(lunch.date.year_month()), :round(cup.id)] {
     _ = manager.send(Server.matches.of_shift(id, period))
     _ = manager.send(Server.standings.overview(restaurant_id, period))

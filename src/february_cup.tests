@@ -12,8 +12,10 @@
 //   Tuesday breakfast  Greens  Feb 23   1 of 100       has no rival
 //
 // The Golds haven't worked.
-import calls { Edit }
+import calls { Edit, Seen }
 import ./cast { add_crew, Harbor, open_harbor, round_seen_by, terms, worked }
+import ./closing { RoundResult }
+import ./crews { CrewDetails }
 import ./periods { Period }
 import ./rounds { Terms }
 import ./standings
@@ -76,6 +78,24 @@ pub fn Cup.standings_address(self) -> Text { "/at/{@harbor.id}?round={@id}" }
 pub fn Cup.change_terms(self, changed: Terms) {
   saved = round_seen_by(@harbor.mia, @harbor.id, @id).value.terms
   _ = @harbor.mia.send(Server.rounds.update(@id, Edit.of(saved, changed)))
+}
+
+pub fn Cup.rename_reds(self, name: Str) {
+  was = CrewDetails { name: "Reds", color: :tomato }
+  _ = @harbor.mia.send(Server.crews.update(@harbor.reds, Edit.of(was, CrewDetails { ..was, name })))
+}
+
+// Gives what Mia would be asked to confirm now.
+pub fn Cup.result_seen(self) -> Seen<RoundResult> {
+  Seen.of(@harbor.mia.send(Server.closing.preview(@id)).to_confirm)
+}
+
+pub fn Cup.close(self) { @harbor.mia.send(Server.closing.close(@result_seen())) }
+
+// Gives none while the Cup is open.
+pub fn Cup.winners(self) -> List<Text>? {
+  final = try round_seen_by(@harbor.ben, @harbor.id, @id).value.final
+  final.winners.map(crew => Text(crew.name))
 }
 
 // Gives each crew's place, name, wins, draws and losses, and any shifts that it needs, as Ben is

@@ -7,6 +7,7 @@ import unicode
 import server/backend { Now, Tx, User }
 import ./access
 import ./crews { Crew }
+import ./rounds
 import ./state { Restaurant, State }
 
 pub data Details { name: state.Name, time_zone: Text? }
@@ -46,12 +47,10 @@ pub data Workplace {
 export query workplace(user: User, now: Now, db: State, id: Text) -> Workplace {
   viewer = access.viewer_for(db, user)
   restaurant = access.restaurant(db, viewer, id)
-  today = restaurant.date_at(now)
-  todays_round = access.rounds(db, viewer, id).first_where(((_, it)) => it.terms.dates.has(today))
   Workplace {
     name: restaurant.name,
     date_to_offer: restaurant.date_to_offer(now),
-    todays_round_id: todays_round.map(((round_id, _)) => round_id),
+    todays_round_id: rounds.id_on(db, viewer, id, restaurant.date_at(now)),
     crew: viewer.crew_id().map(crew_id => crews.one(db, viewer, crew_id)),
     is_leader: viewer.led_crew_id() is not none,
     is_manager: viewer.manages(id),

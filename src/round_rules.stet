@@ -30,3 +30,18 @@ pub fn rounds_share_no_date(before: State, after: State) -> Bool {
         })
   })
 }
+
+pub fn rounds_close_once_they_are_over(before: State, after: State, tx: Tx) -> Bool {
+  after.rounds.all_changes(before.rounds, (_, _, now) => {
+    round = now else return true
+    closing = round.closing else return true
+    closing.closed_by == tx.user_id
+      and closing.closed_at == tx.now
+      and before.restaurants.get(round.restaurant_id) is some(restaurant)
+      and restaurant.has_finished(round.terms.dates.last, tx.now)
+  })
+}
+
+pub fn closed_rounds_stay(before: State, after: State) -> Bool {
+  after.rounds.all_old_rows(before.rounds, round => round.closing is none)
+}

@@ -1,6 +1,6 @@
 // These tests ask who the rules would let make each change to a round, with no mutation in the way.
-import ./cast { terms }
-import ./state { Actor, is_allowed, Round, sample_state }
+import ./cast { terms, worked }
+import ./state { Actor, Closing, is_allowed, Round, sample_state, sample_time, Shift }
 
 const cup = Round { restaurant_id: "harbor", terms: terms("Cup", "2027-02-01", "2027-02-28") }
 
@@ -34,4 +34,47 @@ test "no two of a restaurant's rounds share a date" {
   expect who_may(state_with(cup), db => db.rounds.put("new", clashing)) == []
   elsewhere = Round { ..clashing, restaurant_id: "airport" }
   expect who_may(state_with(cup), db => db.rounds.put("new", elsewhere)) == [:admin, :outsider]
+}
+
+const by_manager = Closing { closed_by: "manager", closed_at: sample_time, winner_ids: [] }
+const closed = Round { ..cup, closing: by_manager }
+
+test "a round is closed once it's over, in the name of whoever closes it" {
+  expect who_may(state_with(cup), db => db.rounds.put("cup", closed)) == [:manager]
+  untrue = each(
+    Round { ..dated("2027-02-01", "2027-03-01"), closing: by_manager },
+    Round { ..cup, closing: Closing { ..by_manager, closed_at: sample_time - 1h } },
+  )
+
+  expect who_may(state_with(cup), db => db.rounds.put("cup", untrue)) == []
+}
+
+fn waiting_on(date: Str) -> Shift {
+  report = worked(date, :lunch, 100, 3)
+  Shift { restaurant_id: "harbor", crew_id: "reds", report, entered_by: "red_leader" }
+}
+
+test "a round doesn't close without a shift that's dated in it, or was last verified in it" {
+  (date, is_in_round) =
+    each(("2027-01-31", false), ("2027-02-01", true), ("2027-02-28", true), ("2027-03-01", false))
+  shift = each(
+    waiting_on(date),
+    Shift { ..waiting_on(date), status: :sent_back("Count again.") },
+    Shift { ..waiting_on("2027-01-01"), last_verified: waiting_on(date).report },
+  )
+
+  var before = state_with(cup)
+  before.save_shift(Actor.red_leader.tx(), "1", shift)
+  expect is_allowed(before, :manager, db => db.rounds.put("cup", closed)) == not is_in_round
+}
+
+test "nobody reopens, changes or removes a closed round" {
+  changed = each(
+    cup,
+    Round { ..closed, terms: terms("Cup", "2027-02-01", "2027-02-27") },
+    Round { ..cup, closing: Closing { ..by_manager, winner_ids: ["reds"] } },
+  )
+
+  expect who_may(state_with(closed), db => db.rounds.put("cup", changed)) == []
+  expect who_may(state_with(closed), db => db.rounds.remove("cup")) == []
 }

@@ -55,6 +55,19 @@ pub spec fn State.unverified_count(self, crew_id: Str) -> Int {
   @saved_shifts().filter(((_, shift)) => is_pending_for(shift, crew_id)).size
 }
 
+pub spec fn is_unsettled_in(shift: Shift, restaurant_id: Str, dates: Dates) -> Bool {
+  shift.restaurant_id == restaurant_id
+    and shift.status is not :verified(_)
+    and (dates.first <= shift.report.date <= dates.last
+      or (shift.last_verified is some(was) and dates.first <= was.date <= dates.last))
+}
+
+pub spec fn State.has_unsettled_shift(self, restaurant_id: Str, dates: Dates) -> Bool {
+  any id: Text {
+    @saved_shift(id) is some(shift) and is_unsettled_in(shift, restaurant_id, dates)
+  }
+}
+
 // `State.invariants` proves that this is always so.
 pub spec fn State.has_each_shifts_crew(self) -> Bool {
   every id: Text {

@@ -9,8 +9,8 @@ import ./fairness
 import ./periods { Period, Span }
 import ./state { Shift, State }
 import ./true_results {
-  are_true_standings, counted, counts, is_period_at, is_ranked_by, least_for, is_true_record,
-  is_true_result, is_true_standing, without_ids,
+  are_true_final_standings, are_true_standings, counted, counts, has_worked, is_period_at,
+  is_ranked_by, least_for, is_true_record, is_true_result, is_true_standing, without_ids,
 }
 
 // `shifts_needed` is how many more have to play a match for the crew to have a place in a round.
@@ -126,6 +126,20 @@ pub fn Scoreboard.standings(self) -> List<Standing> {
   }
 
   standings.sorted_by(standing => (standing.place else Int.max_value(), standing.shifts_needed))
+}
+
+pub fn Scoreboard.standings_of_those_who_worked(self) -> List<Standing> {
+  spec all = without_ids(@shifts)
+  claim are_true_final_standings(result, all, @crews, @least_shifts)
+
+  everyone = @standings()
+  proof true_results.filtering_standings_filters_crews(
+    everyone,
+    @crews,
+    it => it.shift_count > 0,
+    crew => has_worked(all, crew.id),
+  )
+  everyone.filter(it => it.shift_count > 0)
 }
 
 fn Scoreboard.shifts_needed_by(self, crew_id: Str) -> Int {

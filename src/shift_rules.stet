@@ -3,7 +3,7 @@
 import server/private_rows { Private }
 import server/saved_state { Tx }
 import ./rules { leads, manages }
-import ./state { Shift, State, Version }
+import ./state { Round, Shift, State, Version }
 
 // main.stet claims that only the rules get here, so this can't be used to show anyone a shift.
 fn opened(stored: Private<Shift>) -> Shift {
@@ -140,6 +140,25 @@ pub fn dates_are_possible(before: State, after: State, tx: Tx) -> Bool {
       or (before.restaurants.get(shift.restaurant_id) is some(restaurant)
         and shift.report.date.year >= 1000
         and shift.report.date <= restaurant.date_at(tx.now))
+  })
+}
+
+pub fn closing_leaves_no_shift_out(before: State, after: State) -> Bool {
+  after.rounds.all_changes(before.rounds, (_, _, now) => {
+    round = now else return true
+    round.closing is none or not leaves_a_shift_out(after, round)
+  })
+}
+
+fn leaves_a_shift_out(db: State, round: Round) -> Bool {
+  claim result == db.has_unsettled_shift(round.restaurant_id, round.terms.dates)
+
+  (first, last) = (round.terms.dates.first, round.terms.dates.last)
+  unverified = db.shift_table().all_with_key(it => it.unverified, round.restaurant_id).to_list()
+  unverified.any(((_, stored)) => {
+    shift = opened(stored)
+    first <= shift.report.date <= last
+      or (shift.last_verified is some(was) and first <= was.date <= last)
   })
 }
 

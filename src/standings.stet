@@ -11,8 +11,8 @@ import ./rounds
 import ./scoreboard { Scoreboard, ShiftResult, Standing }
 import ./state
 import ./true_results {
-  are_all_the_results, are_true_results, are_true_standings, counted, is_period_at,
-  is_true_standing, least_for, without_ids,
+  are_all_the_results, are_true_final_standings, are_true_results, are_true_standings, counted,
+  is_final, is_period_at, is_true_standing, least_for, without_ids,
 }
 
 pub data Overview { round: rounds.Round?, standings: List<Standing>, latest: List<ShiftResult> }
@@ -32,7 +32,11 @@ export query overview(
     == (access.may_visit(db, access.viewer_for(db, user), restaurant_id)
       and is_period_at(db, restaurant_id, period))
   claim if succeeds {
-    are_true_standings(result.standings, without_ids(pool), all_crews, least)
+    if is_final(db, period) {
+      are_true_final_standings(result.standings, without_ids(pool), all_crews, least)
+    } else {
+      are_true_standings(result.standings, without_ids(pool), all_crews, least)
+    }
   }
 
   claim if succeeds { are_true_results(result.latest, pool, pool) }
@@ -43,7 +47,14 @@ export query overview(
   latest = newest.map(((id, shift)) => board.result_of(id, shift))
   proof true_results.sorting_changes_no_result(latest, newest, board, pool, pool)
   proof true_results.sorting_changes_no_standing(board.shifts, board.crews, pool, all_crews, least)
-  Overview { round: rounds.chosen(db, viewer, period), standings: board.standings(), latest }
+  round = rounds.chosen(db, viewer, period)
+  standings = if round?.final is none {
+    board.standings()
+  } else {
+    board.standings_of_those_who_worked()
+  }
+
+  Overview { round, standings, latest }
 }
 
 pub data CrewSheet { standing: Standing, rivalries: List<Rivalry>, shifts: List<ShiftResult> }

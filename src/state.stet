@@ -41,6 +41,11 @@ pub fn Restaurant.date_to_offer(self, now: Moment) -> time.Date {
   clock.date.plus_days(-1) else panic("today isn't the calendar's first day")
 }
 
+// A date's last shift is its late night, which is over at 08:00 on the next day.
+pub fn Restaurant.has_finished(self, date: time.Date, now: Moment) -> Bool {
+  date < @date_to_offer(now)
+}
+
 pub data RestaurantIndexes { name: store.Index<Text> }
 
 pub RestaurantIndexes is store.Indexes<Text, Restaurant> {
@@ -130,7 +135,10 @@ pub type LeastShifts = Int where 1 <= it <= 999, "Enter a whole number from 1 to
 // What a manager chooses about a round.
 pub data Terms { name: Name, dates: Dates, least_shifts: LeastShifts }
 
-pub data Round { restaurant_id: Text, terms: Terms }
+// The records and places aren't saved, since they follow from shifts that can no longer change.
+pub data Closing { closed_by: Text, closed_at: Moment, winner_ids: List<Text> }
+
+pub data Round { restaurant_id: Text, terms: Terms, closing: Closing? = none }
 
 pub data RoundIndexes { restaurant: store.Index<Text>, name: store.Index<(Text, Text)> }
 
@@ -290,6 +298,18 @@ pub State is saved_state.Stored {
     gaps_hold = round_rules.rounds_share_no_date(before, after)
     kept_gaps = tx.keeps_rule("no two of a restaurant's rounds share a date", gaps_hold)
     proved require kept_gaps
+
+    closings_hold = round_rules.rounds_close_once_they_are_over(before, after, tx)
+    kept_closings = tx.keeps_rule("a round is only closed once it's over", closings_hold)
+    proved require kept_closings
+
+    results_hold = shift_rules.closing_leaves_no_shift_out(before, after)
+    kept_results = tx.keeps_rule("a round only closes with all its shifts verified", results_hold)
+    proved require kept_results
+
+    finals_hold = round_rules.closed_rounds_stay(before, after)
+    kept_finals = tx.keeps_rule("a closed round never changes", finals_hold)
+    proved require kept_finals
   }
 
   // These are proved too, and a release also tests them on the rows that it starts with.

@@ -26,6 +26,10 @@ pub spec fn least_for(db: State, period: Period) -> Int {
   if span_of(db, period) is :round(terms) { terms.least_shifts } else { 0 }
 }
 
+pub spec fn is_final(db: State, period: Period) -> Bool {
+  period is some(:round(id)) and db.rounds.row(id)?.closing is not none
+}
+
 pub spec fn is_during(span: Span, shift: Shift) -> Bool {
   date = shift.report.date
   match span {
@@ -127,7 +131,22 @@ pub spec fn is_true_standing(shown: Standing, all: [Shift], all_crews: [Crew], l
     }
 }
 
-// Each crew is there once, the best come first, and those with no place come last.
+// The best come first, and those with no place come last.
+pub spec fn are_true_and_in_order(
+  shown: [Standing],
+  all: [Shift],
+  all_crews: [Crew],
+  least: Int,
+) -> Bool {
+  every standing in shown { is_true_standing(standing, all, all_crews, least) }
+    and every j in 0..shown.size {
+      every i in 0..j {
+        if shown[j].place is some(place) { shown[i].place is some(above) and above <= place }
+      }
+    }
+}
+
+// Each crew is there once.
 pub spec fn are_true_standings(
   shown: [Standing],
   all: [Shift],
@@ -135,10 +154,22 @@ pub spec fn are_true_standings(
   least: Int,
 ) -> Bool {
   is_permutation(shown.map(it => it.crew), all_crews)
-    and every standing in shown { is_true_standing(standing, all, all_crews, least) }
-    and every i in 1..shown.size {
-      if shown[i].place is some(place) { shown[i - 1].place is some(above) and above <= place }
-    }
+    and are_true_and_in_order(shown, all, all_crews, least)
+}
+
+pub spec fn has_worked(all: [Shift], crew_id: Str) -> Bool {
+  all.count(shift => shift.crew_id == crew_id) > 0
+}
+
+// Only the crews that have a shift are there.
+pub spec fn are_true_final_standings(
+  shown: [Standing],
+  all: [Shift],
+  all_crews: [Crew],
+  least: Int,
+) -> Bool {
+  is_permutation(shown.map(it => it.crew), all_crews.filter(crew => has_worked(all, crew.id)))
+    and are_true_and_in_order(shown, all, all_crews, least)
 }
 
 // ## Lemmas

@@ -8,7 +8,8 @@ import ./periods { Period }
 import ./scoreboard { Scoreboard, ShiftResult, Standing }
 import ./state { Shift, State }
 import ./true_results {
-  are_all_the_results, counted, is_period_at, is_in_first_place, is_true_standing, without_ids,
+  are_all_the_results, counted, has_worked, is_period_at, is_in_first_place, is_true_standing,
+  without_ids,
 }
 
 // `remakes` is out of all the orders served in the slot, and `leaders` are the crews in first
@@ -149,19 +150,8 @@ export query slot_sheet(
   proof true_results.sorting_changes_no_result(shifts, board.shifts, board, pool, pool)
   shifts.sort_with((a, b) => a.report.remakes().is_below(b.report.remakes()))
 
-  standings = board.standings()
   proof true_results.sorting_changes_no_standing(board.shifts, board.crews, pool, all_crews, 0)
-  proof true_results.filtering_standings_filters_crews(
-    standings,
-    all_crews,
-    it => it.shift_count > 0,
-    crew => has_worked(without_ids(pool), crew.id),
-  )
-  SlotSheet { standings: standings.filter(it => it.shift_count > 0), shifts }
-}
-
-spec fn has_worked(all: [Shift], crew_id: Str) -> Bool {
-  all.count(shift => shift.crew_id == crew_id) > 0
+  SlotSheet { standings: board.standings_of_those_who_worked(), shifts }
 }
 
 proof fn sorting_changes_no_summary(
