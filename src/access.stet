@@ -4,6 +4,7 @@ part shift_access
 part visibility
 
 import calls
+import time
 import server/backend { Tx, User }
 import server/private_rows { Private }
 import ../share/reports { Report }

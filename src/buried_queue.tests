@@ -7,6 +7,7 @@ import server/scenarios { kill, start }
 import ../share/reports { Report }
 import ../share/slots { Daypart }
 import ./cast { Harbor, last_friday, open_harbor, seen_by, worked }
+import ./february_cup { play_cup }
 import ./main { play }
 import ./reviews
 import ./shifts
@@ -91,5 +92,16 @@ test "a leader whose crew is full is told why, and can go on once a shift is rem
     harbor.mia.send(Server.shifts.remove(seen_by(harbor.mia, ids[0])))
     tab.click("Enter shift")
     expect tab.texts(css("td strong"))[0] == "Monday breakfast"
+  })
+}
+
+test "a crew whose queue is full is still told if a shift's round is closed" {
+  set_time_limit(2m)
+  play(() => {
+    cup = play_cup()
+    cup.close()
+    _ = fill_queue(cup.harbor, 200)
+    expect cup.harbor.rae.send(Server.shifts.add(cup.harbor.reds, lunch)) fails e
+      and e.message.starts_with("“February Cup” is closed")
   })
 }

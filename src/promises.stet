@@ -34,6 +34,7 @@ pub fn verifying(edit db: State, edit tx: Tx, seen: SeenShift) {
     and manages(old db, old tx, was.restaurant_id)
     and was.status is not :verified(_)
     and not (old db).was_put_forward_by((old tx).user_id, id, was.restaurant_id)
+    and is_open(old db, was.restaurant_id, was.report)
 
   claim succeeds == is_allowed
   claim changes_only(old db, db, id)
@@ -57,6 +58,7 @@ pub fn putting_back(edit db: State, edit tx: Tx, seen: Seen<reviews.EditedShift>
     and seen.value.verified_as == figures
     and manages(old db, old tx, was.restaurant_id)
     and not (old db).was_put_forward_by((old tx).user_id, id, was.restaurant_id)
+    and is_open(old db, was.restaurant_id, was.report)
     and is_possible_date(old db, old tx, was.restaurant_id, figures)
     and every other: Text {
       other == id or not clashes(old db, other, was.crew_id, figures)
@@ -80,6 +82,7 @@ pub fn sending_back(edit db: State, edit tx: Tx, seen: SeenShift, note: Note) {
     and is_as_shown(was, seen.value)
     and manages(old db, old tx, was.restaurant_id)
     and was.status is not :sent_back(_)
+    and is_open(old db, was.restaurant_id, was.report)
 
   claim succeeds == is_allowed
   claim changes_only(old db, db, id)
@@ -95,6 +98,7 @@ pub fn removing(edit db: State, edit tx: Tx, seen: SeenShift) {
   spec is_allowed = (old db).saved_shift(id) is some(was)
     and is_as_shown(was, seen.value)
     and was.status is not :verified(_)
+    and is_open(old db, was.restaurant_id, was.report)
     and (manages(old db, old tx, was.restaurant_id)
       or (leads_at(old db, old tx, was.crew_id, was.restaurant_id) and was.last_verified is none))
 
@@ -110,10 +114,15 @@ spec fn leads_at(db: State, tx: Tx, crew_id: Str, restaurant_id: Str) -> Bool {
   leads(db, tx, crew_id) and db.postings.row(tx.user_id)?.restaurant_id == restaurant_id
 }
 
+spec fn is_open(db: State, restaurant_id: Str, report: Report) -> Bool {
+  not db.is_closed_on(restaurant_id, report.date)
+}
+
 spec fn is_possible_date(db: State, tx: Tx, restaurant_id: Str, report: Report) -> Bool {
   db.restaurants.row(restaurant_id) is some(restaurant)
     and report.date.year >= 1000
     and report.date <= restaurant.date_at(tx.now)
+    and is_open(db, restaurant_id, report)
 }
 
 spec fn clashes(db: State, other_id: Str, crew_id: Str, report: Report) -> Bool {
@@ -126,9 +135,14 @@ spec fn clashes(db: State, other_id: Str, crew_id: Str, report: Report) -> Bool 
 // Nothing in the data stops a manager from making these figures count again, by putting them back
 // or by verifying them.
 spec fn can_count_again(db: State, id: Str, figures: Report) -> Bool {
-  db.saved_shift(id) is some(shift) and shift.last_verified == figures and every other: Text {
-    other == id or not clashes(db, other, shift.crew_id, figures)
-  }
+  db.saved_shift(id) is some(shift)
+    and shift.last_verified == figures
+    and (shift.status is :verified(_)
+      or (is_open(db, shift.restaurant_id, shift.report)
+        and is_open(db, shift.restaurant_id, figures)))
+    and every other: Text {
+      other == id or not clashes(db, other, shift.crew_id, figures)
+    }
 }
 
 spec fn loses_no_result(before: State, after: State) -> Bool {
@@ -168,6 +182,7 @@ pub fn editing(edit db: State, edit tx: Tx, id: Text, seen: Report, typed: Repor
   spec is_allowed = (old db).saved_shift(id) is some(was)
     and was.report == seen
     and leads_at(old db, old tx, was.crew_id, was.restaurant_id)
+    and is_open(old db, was.restaurant_id, was.report)
     and (typed == seen
       or (is_possible_date(old db, old tx, was.restaurant_id, typed) and every other: Text {
         other == id or not clashes(old db, other, was.crew_id, typed)

@@ -61,6 +61,7 @@ fn shift_to_restore(db: State, tx: Tx, seen: Seen<EditedShift>) -> state.Shift {
   })
 
   report = saved.verified_as() else never
+  access.check_is_open(db, saved.restaurant_id, report.date)
   check_can_count_again(db, tx, id, saved, report)
   entered_by = first_to_enter(db, tx, id, report)
   state.Shift { ..saved, report, entered_by, status: :verified(tx.user_id) }

@@ -1,4 +1,5 @@
 // These tests ask who the rules would let make each change to a round, with no mutation in the way.
+import ../share/reports { Report }
 import ./cast { terms, worked }
 import ./state { Actor, Closing, is_allowed, Round, sample_state, sample_time, Shift }
 
@@ -77,4 +78,26 @@ test "nobody reopens, changes or removes a closed round" {
 
   expect who_may(state_with(closed), db => db.rounds.put("cup", changed)) == []
   expect who_may(state_with(closed), db => db.rounds.remove("cup")) == []
+}
+
+test "no shift is added to a closed round, moved in or out of it, changed in it or removed" {
+  (inside, outside) = (waiting_on(each("2027-02-01", "2027-02-28")), waiting_on("2027-01-31"))
+  (was, now): (Shift?, Shift?) = each(
+    (none, some(inside)),
+    (some(outside), some(inside)),
+    (some(inside), some(outside)),
+    (some(inside), some(Shift { ..inside, report: Report { ..inside.report, remade: 0 } })),
+    (some(inside), none),
+  )
+
+  (round, is_open) =
+    each((cup, true), (Round { ..closed, restaurant_id: "airport" }, true), (closed, false))
+  var before = state_with(round)
+  set_shift(edit before, was)
+  expect is_allowed(before, :red_leader, db => set_shift(edit db, now)) == is_open
+}
+
+fn set_shift(edit db: State, value: Shift?) {
+  shift = value else return db.remove_shift("1")
+  db.save_shift(Actor.red_leader.tx(), "1", shift)
 }

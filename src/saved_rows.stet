@@ -55,6 +55,18 @@ pub spec fn State.unverified_count(self, crew_id: Str) -> Int {
   @saved_shifts().filter(((_, shift)) => is_pending_for(shift, crew_id)).size
 }
 
+pub spec fn closes(round: Round, restaurant_id: Str, date: time.Date) -> Bool {
+  round.restaurant_id == restaurant_id
+    and round.closing is not none
+    and round.terms.dates.first <= date <= round.terms.dates.last
+}
+
+pub spec fn State.is_closed_on(self, restaurant_id: Str, date: time.Date) -> Bool {
+  any id: Text {
+    @rounds.row(id) is some(round) and closes(round, restaurant_id, date)
+  }
+}
+
 pub spec fn is_unsettled_in(shift: Shift, restaurant_id: Str, dates: Dates) -> Bool {
   shift.restaurant_id == restaurant_id
     and shift.status is not :verified(_)

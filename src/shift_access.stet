@@ -190,10 +190,27 @@ pub fn crew_to_report_for(db: State, viewer: Viewer, id: Str) -> Crew {
   found
 }
 
+// Gives the name of the closed round that has this date.
+pub fn closed_round_on(db: State, restaurant_id: Str, date: time.Date) -> Text? {
+  claim (result is not none) == db.is_closed_on(restaurant_id, date)
+
+  all = db.rounds.all_with_key(it => it.restaurant, restaurant_id).values()
+  all.first_where(it => it.closing is not none and it.terms.dates.has(date))?.terms.name
+}
+
+// This comes before whatever a leader or a manager may otherwise do.
+pub fn check_is_open(db: State, restaurant_id: Str, date: time.Date) {
+  claim fails == db.is_closed_on(restaurant_id, date)
+
+  if closed_round_on(db, restaurant_id, date) is some(name) {
+    fail calls.invalid("“{name}” is closed, so no shift in its dates can be added or changed.")
+  }
+}
+
 pub type ShiftAction = update | remove | verify | put_back | send_back
 
-// Returns why the viewer may not do this, or none if they may. The lists ask this too, so the page
-// offers just what the server would allow.
+// Returns why the viewer may not do this to a shift that's in no closed round, or none if they may.
+// The lists ask this too, so the page offers just what the server would allow.
 pub fn Viewer.refusal(self, db: State, id: Str, shift: Shift, action: ShiftAction) -> Literal? {
   is_leader = @led_crew_id() == shift.crew_id
   is_manager = @manages(shift.restaurant_id)
@@ -229,6 +246,7 @@ fn has_put_forward(db: State, viewer: Viewer, shift_id: Str) -> Bool {
 pub fn shift_to_change(db: State, tx: Tx, id: Str, action: ShiftAction) -> Shift {
   viewer = writer_for(db, tx)
   found = visible_shift(db, viewer, id)
+  check_is_open(db, found.restaurant_id, found.report.date)
   if viewer.refusal(db, id, found, action) is some(reason) { fail calls.forbidden(reason) }
   found
 }

@@ -31,6 +31,7 @@ pub data ListedShift {
   entered_by: Text?,  // none for a rival, since it's part of the history
   note: Text?,
   verified_as: Report?,  // what it said before it was edited
+  closed_round: Text?,   // the name of the one that it's in
   may_verify: Bool,
   may_put_back: Bool,
   may_send_back: Bool,
@@ -41,6 +42,14 @@ pub data ListedShift {
 pub ListedShift is fields.Fields
 
 pub fn listed(db: State, viewer: Viewer, id: Str, saved: state.Shift) -> ListedShift {
+  // A closed round has only verified shifts, so a long queue needn't search the rounds.
+  closed_round = if saved.is_verified() {
+    access.closed_round_on(db, saved.restaurant_id, saved.report.date)
+  } else {
+    none
+  }
+
+  is_open = closed_round is none
   ListedShift {
     shift: shown(id, saved),
     crew: crews.one(db, viewer, saved.crew_id) catch _ { panic("a crew that has shifts stays") },
@@ -51,11 +60,12 @@ pub fn listed(db: State, viewer: Viewer, id: Str, saved: state.Shift) -> ListedS
     },
     note: if saved.status is :sent_back(note) { note } else { none },
     verified_as: saved.verified_as(),
-    may_verify: viewer.refusal(db, id, saved, :verify) is none,
-    may_put_back: viewer.refusal(db, id, saved, :put_back) is none,
-    may_send_back: viewer.refusal(db, id, saved, :send_back) is none,
-    may_edit: viewer.refusal(db, id, saved, :update) is none,
-    may_remove: viewer.refusal(db, id, saved, :remove) is none,
+    closed_round,
+    may_verify: is_open and viewer.refusal(db, id, saved, :verify) is none,
+    may_put_back: is_open and viewer.refusal(db, id, saved, :put_back) is none,
+    may_send_back: is_open and viewer.refusal(db, id, saved, :send_back) is none,
+    may_edit: is_open and viewer.refusal(db, id, saved, :update) is none,
+    may_remove: is_open and viewer.refusal(db, id, saved, :remove) is none,
   }
 }
 

@@ -1,5 +1,6 @@
 // The tests behind the rules about shifts in `State.rules`. In each, `was` is none for a shift
 // that's being added, and `now` is none for one that's being removed.
+import time
 import server/private_rows { Private }
 import server/saved_state { Tx }
 import ./rules { leads, manages }
@@ -160,6 +161,25 @@ fn leaves_a_shift_out(db: State, round: Round) -> Bool {
     first <= shift.report.date <= last
       or (shift.last_verified is some(was) and first <= was.date <= last)
   })
+}
+
+// This goes by `after`, so that no change can close a round and alter its shifts at once.
+pub fn closed_rounds_keep_their_shifts(before: State, after: State) -> Bool {
+  all_changes(before, after, (was, now) => {
+    not (was is some(earlier) and is_closed(after, earlier.restaurant_id, earlier.report.date))
+      and not (now is some(shift) and is_closed(after, shift.restaurant_id, shift.report.date))
+  })
+}
+
+fn is_closed(db: State, restaurant_id: Str, date: time.Date) -> Bool {
+  claim result == db.is_closed_on(restaurant_id, date)
+
+  for round in db.rounds.all_with_key(it => it.restaurant, restaurant_id).values() {
+    dates = round.terms.dates
+    if round.closing is not none and dates.first <= date <= dates.last { return true }
+  }
+
+  false
 }
 
 // This opens its rows by itself, since the proof of a server's start can't follow `opened`.

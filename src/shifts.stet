@@ -14,6 +14,7 @@ const max_unverified = 200  // for each crew, so that no leader can bury their m
 export mutation add(edit db: State, edit tx: Tx, crew_id: Text, report: Report) -> Text {
   writer = access.writer_for(db, tx)
   crew = access.crew_to_report_for(db, writer, crew_id)
+  access.check_is_open(db, crew.restaurant_id, report.date)
   if access.own_unverified_count(db, writer) >= max_unverified {
     fail calls.invalid(
       "Your crew has {max_unverified} or more shifts that aren't verified. A manager has to verify or remove some first."
@@ -39,6 +40,7 @@ export mutation update(edit db: State, edit tx: Tx, id: Text, change: Edit<Repor
 
   entered_by = if is_edited { tx.user_id } else { saved.entered_by }
   waiting = Shift { ..saved, report, entered_by, status: :waiting }
+  access.check_is_open(db, saved.restaurant_id, report.date)
   if is_edited { check_was_worked_once(db, tx, id, waiting) }
 
   // In older data a shift may already be at a time that another holds, and it can be corrected

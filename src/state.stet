@@ -310,6 +310,10 @@ pub State is saved_state.Stored {
     finals_hold = round_rules.closed_rounds_stay(before, after)
     kept_finals = tx.keeps_rule("a closed round never changes", finals_hold)
     proved require kept_finals
+
+    locks_hold = shift_rules.closed_rounds_keep_their_shifts(before, after)
+    kept_locks = tx.keeps_rule("a closed round's shifts never change", locks_hold)
+    proved require kept_locks
   }
 
   // These are proved too, and a release also tests them on the rows that it starts with.

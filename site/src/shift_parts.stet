@@ -33,6 +33,11 @@ pub view ShiftLink(restaurant: Str, id: Str, report: Report) {
 }
 
 pub view ShiftNotices(listed: ListedShift) {
+  if listed.closed_round is some(name) {
+    <p class="alert">
+      "This shift is in “{name}”, which is closed, so nobody can edit it, send it back or remove it."
+    </p>
+  }
   if listed.note is some(note) { <p class="alert danger">"Sent back: “{note}”"</p> }
   if listed.verified_as is some(was) {
     <p class="alert warning">
