@@ -93,7 +93,7 @@ output { margin-inline-end: auto; font-weight: 600 }
 .alert { max-width: none; overflow-wrap: anywhere }
 
 /* Records */
-.period { width: auto }
+.period { width: auto; max-width: 100% }
 .record { display: inline-grid; gap: 0.3rem; width: 13.5rem; max-width: 100%; text-align: start }
 .record small { color: var(--muted-foreground); font-variant-numeric: tabular-nums }
 .record .record-bar { width: 100%; height: 0.45rem; border-radius: 1rem; background: color-mix(in srgb, currentColor 16%, transparent) }
@@ -148,8 +148,9 @@ output { margin-inline-end: auto; font-weight: 600 }
 .side-share svg { width: 100%; height: 0.45rem; border-radius: 1rem; background: var(--secondary); fill: var(--crew) }
 
 /* Rounds */
-.round-summary { display: grid; gap: 0.25rem; overflow-wrap: anywhere }
-.round-summary > * { margin: 0 }
+.round-summary { display: flex; flex-wrap: wrap; align-items: center; justify-content: space-between; gap: 0.75rem 2rem; overflow-wrap: anywhere }
+.round-summary h2 { margin: 0 }
+.final { gap: 0.2rem; white-space: normal }
 .board .shortfall { color: var(--mustard) }
 .round-buttons { flex-wrap: nowrap; justify-content: end; --gap: 0.25rem }
 

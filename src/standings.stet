@@ -57,7 +57,12 @@ export query overview(
   Overview { round, standings, latest }
 }
 
-pub data CrewSheet { standing: Standing, rivalries: List<Rivalry>, shifts: List<ShiftResult> }
+pub data CrewSheet {
+  round: rounds.Round?,
+  standing: Standing,
+  rivalries: List<Rivalry>,
+  shifts: List<ShiftResult>,
+}
 
 export query crew_sheet(user: User, db: state.State, crew_id: Text, period: Period) -> CrewSheet {
   spec restaurant_id = db.crews.row(crew_id)?.restaurant_id else ""
@@ -109,7 +114,7 @@ export query crew_sheet(user: User, db: state.State, crew_id: Text, period: Peri
   proof true_results.shifts_add_up(shifts, board.shifts, crew_id)
   proof true_results.each_shift_has_one_crew(board, db, restaurant_id, period)
   proof rivalries.sorting_changes_none(met, board, crew_id, pool, all_crews)
-  CrewSheet { standing, rivalries: met, shifts }
+  CrewSheet { round: rounds.chosen(db, viewer, period), standing, rivalries: met, shifts }
 }
 
 // Gives the months that have a verified shift, newest first.

@@ -4,6 +4,7 @@ import calls { CallError }
 import site
 import ./layout { Layout }
 import ./account_screen
+import ./closing_screen
 import ./crew_screen
 import ./log_screen
 import ./reset_screens

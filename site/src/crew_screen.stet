@@ -7,7 +7,7 @@ import ./periods { in_period, period_of, PeriodPicker }
 import ./record_parts { percentage, RecordBar }
 import ./restaurant_layout { RestaurantLayout }
 import ./results_table { ResultsTable }
-import ./round_parts { shortfall }
+import ./round_parts { RoundSummary, shortfall }
 import ../../src/standings
 
 view CrewScreen(
@@ -25,13 +25,16 @@ view CrewScreen(
     <h1><CrewName crew={@standing.crew}/></h1>
     <PeriodPicker restaurant={restaurant} month={edit @month} round={edit @round}/>
   </header>
+  if @sheet.round is some(chosen) { <RoundSummary round={chosen}/> }
   <div class="board score">
     <div>
       <small>"Winning percentage"</small>
       <p class="percentage">{percentage(@record)}</p>
       <p class="working">{working(@record)}</p>
       if @standing.shifts_needed > 0 {
-        <p class="shortfall">"{shortfall(@standing.shifts_needed)} with a match for a place"</p>
+        <p class="shortfall">
+          "{shortfall(@standing.shifts_needed, @sheet.round)} with a match for a place"
+        </p>
       }
     </div>
     <dl>

@@ -32,7 +32,7 @@ pub view Leaderboard(
             "{shift_count.with_noun("shift", "shifts")} · {record.matches().with_noun("match", "matches")}"
           </small>
           if shifts_needed > 0 {
-            <small class="shortfall">{shortfall(shifts_needed)}</small>
+            <small class="shortfall">{shortfall(shifts_needed, round)}</small>
           }
         </span>
         <RecordBar record={record}/>

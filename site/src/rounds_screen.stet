@@ -7,7 +7,7 @@ import ../../src/restaurants
 import ../../src/rounds { Round }
 import ./restaurant_layout { RestaurantLayout }
 import ./round_forms { NewRound, RoundEditor }
-import ./round_parts { from_to }
+import ./round_parts { FinalResult, from_to }
 
 view RoundsScreen(restaurant: Text) at "/at/{restaurant}/rounds" in RestaurantLayout {
   live here = await Server.restaurants.workplace(restaurant)
@@ -34,7 +34,12 @@ view RoundsScreen(restaurant: Text) at "/at/{restaurant}/rounds" in RestaurantLa
         </a>
         "dates" => "{from_to(round.terms.dates)}"
         "terms.least_shifts" => "{round.terms.least_shifts}"
-        else => <RoundButtons round={round}/>
+        "result" => if round.final is some(final) {
+          <FinalResult final={final}/>
+        } else {
+          <span class="muted">"Not final yet"</span>
+        }
+        else => if round.final is none { <RoundButtons restaurant={restaurant} round={round}/> }
       }
     }
   </data_table.Table>
@@ -49,13 +54,14 @@ fn columns(is_manager: Bool) -> List<data_table.Column> {
     data_table.column("terms.name", "Round", sortable: false),
     data_table.column("dates", "Dates", has_data: false),
     data_table.column("terms.least_shifts", "Least shifts", sortable: false),
+    data_table.column("result", "Result", has_data: false),
   ]
 
-  if is_manager { shown.push(data_table.actions_column("Actions")) }
+  if is_manager { shown.push(data_table.actions_column("Actions", width: 176)) }
   shown
 }
 
-view RoundButtons(round: Round) {
+view RoundButtons(restaurant: Text, round: Round) {
   live decision = calls.deciding_on(round)
   live name = round.terms.name
   var is_editing = false
@@ -70,6 +76,13 @@ view RoundButtons(round: Round) {
   }
 
   <div class="row round-buttons">
+    <a
+      class="button small"
+      href="/at/{restaurant}/rounds/{round.id}/close"
+      aria-label="Close {@name}"
+    >
+      "Close"
+    </a>
     <button
       class="ghost icon"
       aria-label="Edit {@name}"

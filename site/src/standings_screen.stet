@@ -61,7 +61,9 @@ fn basis(all: [Standing]) -> Text {
 
 view Results(restaurant: Text, overview: Overview, own_crew_id: Text?) {
   if overview.round is some(round) { <RoundSummary round={round}/> }
-  if overview.standings.is_empty() {
+  if overview.standings.is_empty() and overview.round?.final is not none {
+    <p class="empty">"No crew has a verified shift in this round."</p>
+  } else if overview.standings.is_empty() {
     <p class="empty">
       "There are no crews yet. " <a href="/at/{restaurant}/team">"Set up the team"</a>
     </p>
