@@ -1,15 +1,18 @@
 // Each of these plays a scene twice, changing only a secret, and fails if any route then sends an
 // outsider something different. Unlike the proofs, they find each export by themselves.
-import calls { Edit }
+import calls { Edit, Seen }
 import server/scenarios { Reply, TestClient, anonymous }
 import server/two_worlds
 import ./cast {
-  add_crew, edit_seen_by, Harbor, last_friday, open_harbor, outsider, seen_by, worked,
+  add_crew, edit_seen_by, Harbor, last_friday, open_harbor, outsider, seen_by, terms, worked,
 }
+import ./closing
 import ./main { play }
 import ./people { invited, Job }
 import ./periods
 import ./restaurants { add_restaurant }
+import ./reviews
+import ./rounds
 
 with scenarios
 
@@ -129,9 +132,58 @@ test "another restaurant can't tell that a crew has been added, and has played a
     })
 
     ask_about_dinner([oz, jo], harbor, shift_id)
-    _ = jo.send(Server.shifts.add(crew_id, dinner))
+    enter_and_put_back(jo, oz, crew_id)
     _ = oz.send(Server.crews.add(restaurant_id, greens))
     new_job = Job { role: :member, restaurant_id, crew_id }
     oz.send(Server.people.withdraw(oz.send(Server.people.invite("Cy", "cy@example.com", new_job))))
+  })
+}
+
+fn enter_and_put_back(leader: TestClient, manager: TestClient, crew_id: Str) {
+  id = leader.send(Server.shifts.add(crew_id, dinner))
+  manager.send(Server.reviews.verify(seen_by(manager, id)))
+  _ = leader.send(Server.shifts.update(id, Edit.of(dinner, worked(last_friday, :dinner, 200, 0))))
+  manager.send(Server.reviews.put_back(edit_seen_by(manager, id)))
+}
+
+const cup = terms("Cup", "2027-02-01", "2027-02-28")
+
+test "a rival can't tell that a shift is keeping a round from closing" {
+  set_time_limit(15m)
+  two_worlds.run(play, worlds => {
+    harbor = open_harbor()
+    shift_id = harbor.work(harbor.ben, harbor.blues, dinner)
+    id = harbor.mia.send(Server.rounds.add(harbor.id, cup))
+    result = Seen.of(harbor.mia.send(Server.closing.preview(id)).to_confirm)
+    _ = worlds.secretly(
+      owner: harbor.rae,
+      outsiders: [harbor.ben],
+      () => harbor.rae.post_call(Server.shifts.add(harbor.reds, dinner)),
+    )
+    ask_about_dinner([harbor.ben], harbor, shift_id)
+    _ = harbor.ben.post_call(Server.closing.close(result))
+    _ = harbor.ben.post_call(Server.standings.overview(harbor.id, some(:round(id))))
+  })
+}
+
+test "another restaurant can't tell that a round has been set up and closed" {
+  set_time_limit(15m)
+  two_worlds.run(play, worlds => {
+    (harbor, restaurant_id) = (open_harbor(), add_restaurant("Airport"))
+    crew_id = add_crew(restaurant_id, "Jets")
+    (oz, _) = invited("Oz", Job { role: :manager, restaurant_id })
+    (jo, _) = invited("Jo", Job { role: :leader, restaurant_id, crew_id })
+    shift_id = harbor.work(harbor.ben, harbor.blues, dinner)
+    _ = worlds.secretly(owner: harbor.mia, outsiders: [oz, jo], () => {
+      id = harbor.mia.send(Server.rounds.add(harbor.id, cup))
+      result = Seen.of(harbor.mia.send(Server.closing.preview(id)).to_confirm)
+      harbor.mia.post_call(Server.closing.close(result))
+    })
+
+    ask_about_dinner([oz, jo], harbor, shift_id)
+    enter_and_put_back(jo, oz, crew_id)
+    new_job = Job { role: :member, restaurant_id, crew_id }
+    oz.send(Server.people.withdraw(oz.send(Server.people.invite("Cy", "cy@example.com", new_job))))
+    _ = oz.send(Server.rounds.add(restaurant_id, cup))
   })
 }
