@@ -10,8 +10,4 @@ pub data Dates { first: FullDate, last: FullDate }
 
 pub fn Dates.has(self, date: time.Date) -> Bool { @first <= date and date <= @last }
 
-pub fn Dates.overlaps(self, other: Dates) -> Bool {
-  claim result == any date: time.Date { @has(date) and other.has(date) }
-
-  @has(other.first) or other.has(@first)
-}
+pub fn Dates.overlaps(self, other: Dates) -> Bool { @has(other.first) or other.has(@first) }

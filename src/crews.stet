@@ -33,6 +33,25 @@ pub proof fn is_listed_once(db: State, restaurant_id: Str, id: Str) {
   prove db.crews.entries().count(row => row.0 == id and row.1.restaurant_id == restaurant_id) == 1
 }
 
+pub proof fn are_listed_by_id(db: State, restaurant_id: Str) {
+  spec listed = saved_at(db, restaurant_id)
+  claim listed.strictly_sorted((x, y) => x.id < y.id)
+  claim every crew in listed { db.crews.row(crew.id)?.restaurant_id == restaurant_id }
+  claim every id: Text {
+    if db.crews.row(id) is some(saved) and saved.restaurant_id == restaurant_id {
+      listed.has(Crew { id, name: saved.name, color: saved.color })
+    }
+  }
+
+  prove db.crews.entries().strictly_sorted((x, y) => x.0 < y.0)
+  prove db.crews.entries()
+    .filter(((_, saved)) => saved.restaurant_id == restaurant_id)
+    .strictly_sorted((x, y) => x.0 < y.0)
+  prove every id: Text {
+    if db.crews.row(id) is some(saved) { db.crews.entries().has((id, saved)) }
+  }
+}
+
 pub fn all_at(db: State, viewer: Viewer, restaurant_id: Str) -> List<Crew> {
   claim succeeds == access.may_visit(db, viewer, restaurant_id)
   claim if succeeds { is_permutation(result, saved_at(db, restaurant_id)) }

@@ -15,9 +15,10 @@ import server/private_rows
 import server/saved_state
 import ./access
 import ./people
-import ./privacy  // so that this and the next are proved
+import ./privacy  // so that this and the promises are proved
 import ./promises
 import ./reviews
+import ./round_promises
 import ./routes
 import ./state { database }
 

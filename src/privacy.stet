@@ -5,12 +5,15 @@ import server/backend { Tx, User }
 import ../share/reports { Report }
 import ../share/slots { Slot }
 import ./access { is_insider, may_see, Viewer, viewer_for, visible_at, writer_for }
+import ./closing
 import ./crews
 import ./history
 import ./matches
 import ./periods { Period }
 import ./promises { SeenShift }
 import ./reviews
+import ./rounds
+import ./scoreboard { Scoreboard }
 import ./shift_lists
 import ./shifts
 import ./standings
@@ -167,6 +170,31 @@ pub fn slot_sheet(a: State, b: State, user: User, id: Text, slot: Slot, period: 
   agree(a, b, db => week.slot_sheet(user, db, id, slot, period))
 }
 
+pub fn closing_preview(a: State, b: State, user: User, id: Text) -> Same {
+  proved require look_alike(a, b, viewer_for(a, user))
+  claim result
+
+  // The whole is too long for one search, so this compares each part first.
+  viewer = viewer_for(a, user)
+  if a.rounds.get(id) is some(round) and viewer.manages(round.restaurant_id) {
+    proof list_looks_alike(a, b, viewer, round.restaurant_id)
+    proof own_hands_look_alike(a, b, viewer)
+    same_board =
+      agree(a, b, db => Scoreboard.load(db, viewer, round.restaurant_id, some(:round(id))))
+    prove same_board
+    same_standings = agree(a, b, db => closing.standings_in(db, viewer, id, round))
+    prove same_standings
+    same_shifts = agree(a, b, db => closing.unsettled_in(db, viewer, round))
+    prove same_shifts
+    same_round = agree(a, b, db => rounds.shown(db, viewer, id, round))
+    prove same_round
+    same_list = agree(a, b, db => closing.listed_unsettled(db, viewer, round))
+    prove same_list
+  }
+
+  agree(a, b, db => closing.preview(user, db, id))
+}
+
 // ## Every mutation that reaches the shifts
 
 pub fn entering(edit a: State, edit b: State, tx: Tx, crew_id: Text, report: Report) -> Same {
@@ -255,6 +283,35 @@ pub fn removing_a_crew(edit a: State, edit b: State, tx: Tx, seen: Seen<crews.Cr
     edit b,
     tx,
     (edit db, edit own_tx) => crews.remove(edit db, edit own_tx, seen),
+  )
+}
+
+pub fn closing_a_round(
+  edit a: State,
+  edit b: State,
+  tx: Tx,
+  seen: Seen<closing.RoundResult>,
+) -> Same {
+  proved require look_alike(a, b, writer_for(a, tx))
+  claim result
+
+  (id, viewer) = (seen.value.id, writer_for(a, tx))
+  if a.rounds.get(id) is some(round) and viewer.manages(round.restaurant_id) {
+    proof list_looks_alike(a, b, viewer, round.restaurant_id)
+    same_board =
+      agree(a, b, db => Scoreboard.load(db, viewer, round.restaurant_id, some(:round(id))))
+    prove same_board
+    same_placings = agree(a, b, db => closing.placings_in(db, viewer, id, round))
+    prove same_placings
+    same_shifts = agree(a, b, db => closing.unsettled_in(db, viewer, round))
+    prove same_shifts
+  }
+
+  agree_on_change(
+    edit a,
+    edit b,
+    tx,
+    (edit db, edit own_tx) => closing.close(edit db, edit own_tx, seen),
   )
 }
 

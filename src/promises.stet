@@ -145,7 +145,7 @@ spec fn can_count_again(db: State, id: Str, figures: Report) -> Bool {
     }
 }
 
-spec fn loses_no_result(before: State, after: State) -> Bool {
+pub spec fn loses_no_result(before: State, after: State) -> Bool {
   every id: Text {
     if before.saved_shift(id)?.last_verified is some(figures)
         and can_count_again(before, id, figures) {

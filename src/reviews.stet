@@ -45,6 +45,9 @@ pub data EditedShift { shift: Shift, verified_as: Report? }
 
 export mutation put_back(edit db: State, edit tx: Tx, seen: Seen<EditedShift>) {
   restored = shift_to_restore(db, tx, seen)
+
+  // The proof of the rule about history needs this.
+  prove db.shift_table().row(seen.value.shift.id) != restored.stored()
   db.save_verified_shift(tx, seen.value.shift.id, restored)
 }
 

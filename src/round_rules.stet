@@ -1,7 +1,7 @@
 // The tests behind the rules about rounds in `State.rules`.
 import server/saved_state { Tx }
 import ./rules { manages }
-import ./state { State }
+import ./state { Round, State }
 
 pub fn only_managers_run_rounds(before: State, after: State, tx: Tx) -> Bool {
   after.rounds.all_changes(
@@ -18,17 +18,22 @@ pub fn only_managers_run_rounds(before: State, after: State, tx: Tx) -> Bool {
 pub fn rounds_share_no_date(before: State, after: State) -> Bool {
   after.rounds.all_changes(before.rounds, (id, was, now) => {
     round = now else return true
-    ours = round.terms.dates
-    was?.terms.dates == ours
-      or after.rounds
-        .all_with_key(it => it.restaurant, round.restaurant_id)
-        .to_list()
-        .all(((other_id, other)) => {
-          other_id == id
-            or other.terms.dates.last < ours.first
-            or ours.last < other.terms.dates.first
-        })
+    was?.terms.dates == round.terms.dates or not shares_a_date(after, id, round)
   })
+}
+
+fn shares_a_date(db: State, id: Str, round: Round) -> Bool {
+  claim result == db.has_round_across(id, round.restaurant_id, round.terms.dates)
+
+  ours = round.terms.dates
+  for (other_id, other) in db.rounds
+      .all_with_key(it => it.restaurant, round.restaurant_id)
+      .to_list() {
+    theirs = other.terms.dates
+    if other_id != id and theirs.first <= ours.last and ours.first <= theirs.last { return true }
+  }
+
+  false
 }
 
 pub fn rounds_close_once_they_are_over(before: State, after: State, tx: Tx) -> Bool {

@@ -9,6 +9,7 @@ import ./account
 import ./crews { Crew }
 import ./periods { Period }
 import ./state { State }
+import ./true_results
 
 pub type Terms = state.Terms
 
@@ -35,6 +36,15 @@ pub fn shown(db: State, viewer: Viewer, id: Str, saved: state.Round) -> Round {
 }
 
 pub fn chosen(db: State, viewer: Viewer, period: Period) -> Round? {
+  claim succeeds
+    == (if period is some(:round(id)) {
+      db.rounds.row(id) is some(it) and access.belongs_at(viewer, it.restaurant_id)
+    })
+
+  claim if succeeds {
+    (result?.final is not none) == true_results.is_final(db, period)
+  }
+
   some(:round(id)) = period else return none
   shown(db, viewer, id, access.round(db, viewer, id))
 }
@@ -80,6 +90,11 @@ export mutation remove(edit db: State, edit tx: Tx, seen: Seen<Round>) {
 }
 
 fn check_fits_in(db: State, tx: Tx, id: Str, round: state.Round) {
+  // The proof of `State.rules` needs this.
+  claim if succeeds {
+    not db.has_round_across(id, round.restaurant_id, round.terms.dates)
+  }
+
   if db.rounds.has_conflict(id, round) {
     fail calls.invalid("Another round here has that name.", field: "name")
   }

@@ -55,16 +55,53 @@ pub spec fn State.unverified_count(self, crew_id: Str) -> Int {
   @saved_shifts().filter(((_, shift)) => is_pending_for(shift, crew_id)).size
 }
 
-pub spec fn closes(round: Round, restaurant_id: Str, date: time.Date) -> Bool {
-  round.restaurant_id == restaurant_id
-    and round.closing is not none
-    and round.terms.dates.first <= date <= round.terms.dates.last
+// Says whether a round other than this one has any of these dates.
+pub spec fn State.has_round_across(self, round_id: Str, restaurant_id: Str, dates: Dates) -> Bool {
+  any id: Text {
+    id != round_id
+      and @rounds.row(id) is some(round)
+      and round.restaurant_id == restaurant_id
+      and round.terms.dates.first <= dates.last
+      and dates.first <= round.terms.dates.last
+  }
 }
 
 pub spec fn State.is_closed_on(self, restaurant_id: Str, date: time.Date) -> Bool {
+  has_closed_round(@rounds.contents(), restaurant_id, date)
+}
+
+// This takes just the rounds, so that a proof can see that saving a shift doesn't affect it.
+spec fn has_closed_round(
+  rounds: SpecMap<Text, Round>,
+  restaurant_id: Str,
+  date: time.Date,
+) -> Bool {
+  opaque
+
   any id: Text {
-    @rounds.row(id) is some(round) and closes(round, restaurant_id, date)
+    rounds.get(id) is some(round)
+      and round.restaurant_id == restaurant_id
+      and round.closing is not none
+      and round.terms.dates.first <= date <= round.terms.dates.last
   }
+}
+
+// `State.rules` proves this of every change.
+pub spec fn State.keeps_closed_rounds_of(self, before: State) -> Bool {
+  every id: Text {
+    if before.rounds.row(id) is some(round) and round.closing is not none {
+      @rounds.row(id) == round
+    }
+  }
+    and every id: Text {
+      if before.locks(before.saved_shift(id)) or before.locks(@saved_shift(id)) {
+        identical(@saved_shift(id), before.saved_shift(id))
+      }
+    }
+}
+
+pub spec fn State.locks(self, saved: Shift?) -> Bool {
+  saved is some(shift) and @is_closed_on(shift.restaurant_id, shift.report.date)
 }
 
 pub spec fn is_unsettled_in(shift: Shift, restaurant_id: Str, dates: Dates) -> Bool {

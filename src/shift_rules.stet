@@ -155,12 +155,21 @@ fn leaves_a_shift_out(db: State, round: Round) -> Bool {
   claim result == db.has_unsettled_shift(round.restaurant_id, round.terms.dates)
 
   (first, last) = (round.terms.dates.first, round.terms.dates.last)
-  unverified = db.shift_table().all_with_key(it => it.unverified, round.restaurant_id).to_list()
-  unverified.any(((_, stored)) => {
-    shift = opened(stored)
-    first <= shift.report.date <= last
-      or (shift.last_verified is some(was) and first <= was.date <= last)
-  })
+  ids = db.shift_table().all_with_key(it => it.unverified, round.restaurant_id).keys()
+  prove every id: Text {
+    ids.has(id)
+      == (db.saved_shift(id) is some(it)
+        and it.restaurant_id == round.restaurant_id
+        and not it.is_verified())
+  }
+
+  for id in ids {
+    shift = opened(db.shift_table().get(id) else never)
+    if first <= shift.report.date <= last { return true }
+    if shift.last_verified is some(was) and first <= was.date <= last { return true }
+  }
+
+  false
 }
 
 // This goes by `after`, so that no change can close a round and alter its shifts at once.

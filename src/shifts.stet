@@ -30,13 +30,22 @@ export mutation add(edit db: State, edit tx: Tx, crew_id: Text, report: Report) 
 }
 
 export mutation update(edit db: State, edit tx: Tx, id: Text, change: Edit<Report>) -> Report {
+  (report, waiting) = edited(db, tx, id, change)
+  if waiting is some(shift) { db.save_shift(tx, id, shift) }
+  report
+}
+
+// Gives the figures, and the shift to save unless it stays as it is.
+fn edited(db: State, tx: Tx, id: Str, change: Edit<Report>) -> (Report, Shift?) {
+  // The proof of `State.rules` needs this.
+  claim if succeeds and result.1 is some(now) { rules.leads(db, tx, now.crew_id) }
+
   saved = access.shift_to_change(db, tx, id, :update)
-  prove rules.leads(db, tx, saved.crew_id)  // for the proof of `State.rules`
   report = change.over(saved.report)
   is_edited = report != saved.report
 
   // A leader who stands by figures that were sent back asks the manager to look again.
-  if not is_edited and saved.status is not :sent_back(_) { return report }
+  if not is_edited and saved.status is not :sent_back(_) { return (report, none) }
 
   entered_by = if is_edited { tx.user_id } else { saved.entered_by }
   waiting = Shift { ..saved, report, entered_by, status: :waiting }
@@ -47,8 +56,7 @@ export mutation update(edit db: State, edit tx: Tx, id: Text, change: Edit<Repor
   // there.
   is_moved = report.date != saved.report.date or report.daypart != saved.report.daypart
   if is_moved { check_time_is_not_held(db, tx, id, report) }
-  db.save_shift(tx, id, waiting)
-  report
+  (report, waiting)
 }
 
 export mutation remove(edit db: State, edit tx: Tx, seen: Seen<shift_lists.Shift>) {

@@ -314,6 +314,11 @@ pub State is saved_state.Stored {
     locks_hold = shift_rules.closed_rounds_keep_their_shifts(before, after)
     kept_locks = tx.keeps_rule("a closed round's shifts never change", locks_hold)
     proved require kept_locks
+
+    // From this, round_promises.stet proves that a closed round's result never changes.
+    if not tx.skips_proof {
+      proved require after.keeps_closed_rounds_of(before)
+    }
   }
 
   // These are proved too, and a release also tests them on the rows that it starts with.

@@ -98,7 +98,7 @@ spec fn half_wins(all: [Shift], crew_id: Str) -> Int {
   2 * crew_tally(all, crew_id, :win) + crew_tally(all, crew_id, :draw)
 }
 
-spec fn played(all: [Shift], crew_id: Str) -> Int {
+pub spec fn played(all: [Shift], crew_id: Str) -> Int {
   crew_tally(all, crew_id, :win) + crew_tally(all, crew_id, :draw) + crew_tally(all, crew_id, :loss)
 }
 
@@ -119,16 +119,25 @@ pub spec fn is_in_first_place(all: [Shift], all_crews: [Crew], least: Int, crew_
   is_placed(all, least, crew_id) and count_above(all, all_crews, least, crew_id) == 0
 }
 
+pub spec fn is_true_place(
+  shown: Int?,
+  all: [Shift],
+  all_crews: [Crew],
+  least: Int,
+  id: Str,
+) -> Bool {
+  match shown {
+    none => not is_placed(all, least, id)
+    some(place) => is_placed(all, least, id) and place == 1 + count_above(all, all_crews, least, id)
+  }
+}
+
 pub spec fn is_true_standing(shown: Standing, all: [Shift], all_crews: [Crew], least: Int) -> Bool {
   id = shown.crew.id
   is_true_record(shown.record, all, id)
     and shown.shift_count == all.count(shift => shift.crew_id == id)
     and shown.shifts_needed == max(0, least - shifts_with_a_match(all, id))
-    and match shown.place {
-      none => not is_placed(all, least, id)
-      some(place) =>
-        is_placed(all, least, id) and place == 1 + count_above(all, all_crews, least, id)
-    }
+    and is_true_place(shown.place, all, all_crews, least, id)
 }
 
 // The best come first, and those with no place come last.
