@@ -2,8 +2,8 @@
 """Enters five years of one restaurant's shifts into the built server, and restarts it.
 
 One leader moves all of their results away and fills the queue, and the results are put back. The
-standings then have to equal those that are worked out here, with exact fractions, and a long
-argument mustn't make a query slow.
+standings then have to equal those that are worked out here, with exact fractions. So does the final
+result of a round that has all five years, and a long argument mustn't make a query slow.
 """
 import contextlib
 import datetime
@@ -114,11 +114,14 @@ def fill_queue(admin, restaurant, crew, leader):
 
 
 def move_every_result(crew, leader):
-    for shift in leader.call("standings/crew_sheet", crew_id=crew)["shifts"]:
+    """Returns how many there were."""
+    shifts = leader.call("standings/crew_sheet", crew_id=crew)["shifts"]
+    for shift in shifts:
         report = shift["report"]
         date = datetime.date.fromisoformat(report["date"]) - datetime.timedelta(5 * 365)
         moved = report | {"date": str(date), "remade": 0}
         leader.call("shifts/update", id=shift["id"], change={"was": report, "now": moved})
+    return len(shifts)
 
 
 def put_back_every_result(admin, restaurant):
@@ -144,6 +147,28 @@ def timed(person, export, **arguments):
     return result
 
 
+def add_round(admin, restaurant, name, first, last):
+    terms = {"name": name, "dates": {"first": str(first), "last": str(last)}, "least_shifts": 999}
+    return admin.call("rounds/add", restaurant_id=restaurant, terms=terms)
+
+
+def close_earlier_weeks(admin, restaurant):
+    for week in range(260):
+        first = datetime.date(2010, 1, 1) + datetime.timedelta(weeks=week)
+        round_id = add_round(admin, restaurant, f"Week {week}", first, first + datetime.timedelta(6))
+        admin.call("closing/close", seen=admin.call("closing/preview", id=round_id)["to_confirm"])
+
+
+def check_final_result(admin, restaurant, round_id, expected):
+    timed(admin, "closing/close", seen=timed(admin, "closing/preview", id=round_id)["to_confirm"])
+    overview = timed(admin, "standings/overview", restaurant_id=restaurant, period={"round": round_id})
+    assert {it["crew"]["id"]: it["record"] for it in overview["standings"]} == expected
+
+    shares = {crew: Fraction(2 * it["wins"] + it["draws"], sum(it.values())) for crew, it in expected.items()}
+    latest = timed(admin, "rounds/list", restaurant_id=restaurant)[0]
+    assert [crew["id"] for crew in latest["final"]["winners"]] == [max(shares, key=shares.get)]
+
+
 def seconds_for(person, export, arguments):
     began = time.monotonic()
     reply, body = person.post(export, arguments)
@@ -165,10 +190,11 @@ def with_each_text_as(text, arguments):
             yield arguments | {name: changed}
 
 
-def check_long_arguments(person, restaurant, crew, shift):
+def check_long_arguments(person, restaurant, crew, shift, round_id):
     """No query takes much longer than it usually does, whichever of its arguments is long."""
     here = {"restaurant_id": restaurant}
     queries = {
+        "closing/preview": {"id": round_id},
         "crews/list": here,
         "history/of_shift": {"id": shift},
         "matches/of_shift": {"id": shift},
@@ -177,11 +203,12 @@ def check_long_arguments(person, restaurant, crew, shift):
         "restaurants/workplace": {"id": restaurant},
         "reviews/queue": here,
         "reviews/to_do": here,
+        "rounds/list": here,
         "shift_lists/log": here | {"query": {"search": "", "filter": "", "sort": ""}},
         "shift_lists/one": {"id": shift},
         "standings/crew_sheet": {"crew_id": crew},
         "standings/months": here,
-        "standings/overview": here,
+        "standings/overview": here | {"period": {"round": round_id}},
         "week/slot_sheet": here | {"slot": {"weekday": "friday", "daypart": "dinner"}},
         "week/summaries": here,
     }
@@ -201,8 +228,11 @@ def main(folder):
         restaurant = admin.call("restaurants/add", details={"name": "Harbor", "time_zone": "UTC"})
         crews = [add_crew(admin, folder, restaurant, number) for number in range(4)]
         expected = play_every_pair(work_five_years(admin, crews))
+        close_earlier_weeks(admin, restaurant)
+        round_id = add_round(admin, restaurant, "Five years", "2020-01-01", "2024-12-31")
         fill_queue(admin, restaurant, *crews[0])
-        move_every_result(*crews[0])
+        moved_count = move_every_result(*crews[0])
+        assert len(timed(admin, "closing/preview", id=round_id)["unsettled"]) == moved_count
 
     with serving(folder) as admin:
         put_back_every_result(admin, restaurant)
@@ -216,7 +246,8 @@ def main(folder):
                 assert sum(part["record"][outcome] for part in parts) == count
 
         assert len(timed(admin, "week/summaries", restaurant_id=restaurant)) == 28
-        check_long_arguments(admin, restaurant, crew, sheet["shifts"][0]["id"])
+        check_final_result(admin, restaurant, round_id, expected)
+        check_long_arguments(admin, restaurant, crew, sheet["shifts"][0]["id"], round_id)
 
 
 with tempfile.TemporaryDirectory() as temporary:
