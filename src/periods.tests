@@ -121,3 +121,19 @@ test "today's round goes by the restaurant's date, and its latest shifts' links 
     expect tab.value("Period") == ""
   })
 }
+
+test "the standings stay on the screen in an outage, and a period that's chosen then comes after it" {
+  play(() => {
+    tab = play_cup().harbor.ben.open_tab("/")
+    tab.set_network(:offline)
+    wait(2m)
+    expect tab.texts(css(".board strong")) == ["Greens", "Reds", "Blues", "Golds"]
+    tab.type("Period", "February Cup")
+    wait(2m)
+    tab.set_network(:ok)
+    expect becomes_true(
+      2m,
+      () => tab.texts(css(".board strong")) == ["Reds", "Blues", "Greens", "Golds"],
+    )
+  })
+}
