@@ -52,7 +52,7 @@ Rule 22, on closed rounds, comes before all that these let a leader or a manager
 - Calls, invitations and how far back a shift goes have no further limit.
 - A late night belongs to the date on which it began. So before 08:00 at the restaurant the form offers the day before, and from 08:00 it offers today. A form that's left open moves on at 08:00, unless it has been begun. One that's reloaded gets back what was typed, but an untouched date is offered afresh.
 - A shift can have up to 99,999 orders, which is only there to catch a slip of the finger.
-- A request of over 64 KiB is refused. The page never needs one.
+- A request of over 64 KiB is refused. The page never needs one, short of closing a round in which some 600 crews have played.
 - Saving a verified shift unchanged isn't an edit, and it stays verified. Saving one that was sent back asks the manager to look again, changed or not.
 - Figures that are put back are shown as entered by the leader who first entered them, and not by the last to edit the shift.
 - In older data, a crew may already have another shift at a held time. That one can be corrected where it is, but has to be moved or removed before the figures can be put back. If two shifts hold one time, the leader can move neither there, and a manager can put back either.

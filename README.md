@@ -6,7 +6,9 @@ An edit takes a shift out of the contest, but a manager can put back the figures
 
 A late night belongs to the date on which it began, so until 08:00 at the restaurant the form offers the day before. A late night that's entered after 08:00 needs its date changed by hand.
 
-NOTES.md has the rules, who may do what, and the questions that the brief leaves open.
+The contest can be played in rounds, which a manager sets up under Rounds. Each has its dates, and a least number of shifts that have to play a match for a crew to have a place. The standings open on today's round. Once a round is over and all its shifts are verified, a manager closes it, which names its winners and locks its dates for good.
+
+NOTES.md has the rules, who may do what, and what's still an open question.
 
 ## Starting it
 
@@ -26,8 +28,9 @@ The numbers are those of the rules in NOTES.md. An admin counts as every restaur
 - One crew's wins against another are that one's losses, a shift with no remakes never loses, and multiplying a shift's orders and remakes alike changes no result (4, 5).
 
 **What a crew is sent** (src/true_results.stet, and the claims on the queries):
-- The shifts that count are exactly the restaurant's verified ones, for all time or for the month. Everyone who works there is answered, and they all get the same records and places.
-- The standings have each crew once, best first, with its own record and place.
+- The shifts that count are exactly the restaurant's verified ones, for all time, for the month or for the round. Everyone who works there is answered, and they all get the same records and places.
+- The standings have each crew once, best first, with its own record and place. A closed round's have just the crews with a shift in it.
+- In a round, a crew has a place just when the least number of its shifts have each played a match, and is told how many more it needs. One with too few pushes nobody down. The least number changes no record, and doesn't apply to a slot, a month or all time (18).
 - A crew's sheet has each of its shifts that count, and each rival that it has met, with the right records. Both lists add up to the crew's record.
 - A shift's matches are exactly those that it played, with the rival's figures and the right result, and they add up to the record beside them.
 - Each slot's records, places, leaders and share of remakes come from just that slot's shifts.
@@ -41,16 +44,24 @@ The numbers are those of the rules in NOTES.md. An admin counts as every restaur
 - No shift is entered, edited or put back with a date after today at its restaurant, or before the year 1000 (12). Working out today from the time zone is only tested.
 - Each change to a shift adds one step to its history, with who made it, when, and the figures and status that it left. No step is made up or altered, or removed while the shift is kept (13).
 - Only a manager changes their restaurant's crews and who is in them, and only an admin sets up a restaurant. A shift's crew is always at its restaurant.
+- Only its restaurant's manager sets up, changes, removes or closes a round, and no two of a restaurant's rounds share a date (17).
+- A round only closes once its last date is over, and never while a shift that isn't verified is dated in it, or was last verified in it (19). That a date is over at 08:00 on the next day is only tested.
+- A closed round is never changed or removed, and nor is a shift that's dated in it. No shift is entered in it or moved into it (21, 22).
 
 **The six mutations of a shift** (src/promises.stet):
 - The figures that are verified are the ones that the manager's request says they saw (9). The compiler checks that only `reviews.verify` and `reviews.put_back` save a verified shift, and that no route calls `Seen.of` to make up what was seen. One that got round that on purpose, as by decoding a Seen, would pass.
 - Putting back saves the figures that were last verified, and only if the request says that the manager saw both those and the shift as it stands (10).
-- If a once-verified shift's time is free for it, then nothing that a leader enters, edits or removes takes that time, the shift or its verified figures. So a manager with no hand in it can still make it count again, if its date meets rule 12 (10).
+- If a once-verified shift's time is free for it, then nothing that a leader enters, edits or removes takes that time, the shift or its verified figures. So a manager with no hand in it can still make it count again, if its date meets rule 12 (10). Nor does closing a round shut it out.
 - Entering, editing, removing, verifying, putting back and sending back are each accepted just when the rules allow, and change no other shift. Entering and editing save the figures that were sent, and refuse a second shift at the same time (11).
+
+**Rounds** (src/round_promises.stet):
+- Setting up or changing a round saves the terms that were sent. That, removing and closing change no shift and no other round (17).
+- A round only closes if its terms, and the record and place of each crew that has played, are the ones that the manager's request says they saw. The winners that are saved are exactly the crews in first place (20).
+- After any mutation, a closed round has the same saved winners and the same shifts, and each crew has as many above it. So its records and places stay the same, even when crews are added, renamed or removed (21).
 
 **Who sees a shift** (14, 15):
 - A viewer is given exactly the shifts that the table in NOTES.md allows, and a history only if it's their own crew's or they manage it (src/visibility.stet).
-- No answer or refusal depends on a shift or a history that's hidden from the caller, or on whether there is one. That's proved for the eleven queries and seven mutations in src/privacy.stet, which today are all that reach the shifts. A verified shift counts as visible there, so that a rival isn't told who entered or verified it is only tested.
+- No answer or refusal depends on a shift or a history that's hidden from the caller, or on whether there is one. That's proved for the twelve queries and eight mutations in src/privacy.stet, which today are all that reach the shifts. A verified shift counts as visible there, so that a rival isn't told who entered or verified it is only tested.
 - The compiler checks that a route can only read, count or search the shifts through the eight access functions that src/main.stet lists, each of which claims what it gives.
 
 ### Where the proofs stop
@@ -58,21 +69,22 @@ The numbers are those of the rules in NOTES.md. An admin counts as every restaur
 - They say nothing of a call that panics, or of timing. Putting back would panic if a shift's history lacked the step that entered its verified figures, and that it never does is only tested. After anyone's save, the server runs each open screen's queries again. It only sends the answers that have changed, but that work takes time.
 
 ## What's checked at run time
-- The store refuses any change that would give a crew two shifts at once (11), or repeat a restaurant's name or a crew's, or let someone below a manager set another person's name.
-- A request's figures are checked as they're read: at least one order served, and no more remade than served (12).
+- The store refuses any change that would give a crew two shifts at once (11), or repeat the name of a restaurant, a crew or a round, or let someone below a manager set another person's name.
+- A request's figures are checked as they're read: at least one order served, and no more remade than served (12). So are a round's terms: dates in order with four-digit years, and a least number from 1 to 999 (17).
 
 ## What's only tested
-- All that the page does, including how percentages are rounded, and that Verify and Put back send the figures that are on the screen. The page tests read back a contest that was worked out by hand (src/small_contest.tests).
+- All that the page does, including how percentages are rounded, and that Verify, Put back and Close send what's on the screen. The page tests read back a contest and a round that were worked out by hand (src/small_contest.tests and src/february_cup.tests).
 - Which date the form offers, which is tried for a year at a time in generated time zones, and which leader is named on figures that are put back.
+- That a round is accepted, changed, removed or closed whenever the rules allow. Which round is today's, the list of rounds with their winners' names, the list of shifts that stop a closing, and the order of the crews that have no place.
 - Which shifts are the latest, the list of months, the list of the week's slots, a slot's average orders, the figures and buttons in the log and on a shift's own screen, the log's filters, the manager's queue, how a history is put into words, the wording of refusals, and the order of every list but the main standings.
-- Calls that arrive together. src/races.tests sends three at a time, in 200 generated runs of each test, and compares what becomes of a shift with a plain model. Lost replies, crashes and restarts are tested too.
-- Signing in, invitations, giving roles, that changes to crews and restaurants are accepted, and keeping email addresses and other restaurants' crews from those who shouldn't see them. src/access.tests and src/privacy.tests find each export by themselves, so they also try one that's added later.
-- Five years of one restaurant's shifts, through the built server (test/five_years.py), with a full queue, and with all of one crew's results moved and put back. The standings then took under 0.1 s. They're worked out at each request, and that time grows with the square of the shifts in a slot. The same script checks that a long argument slows none of the queries that it lists.
+- Calls that arrive together. src/races.tests sends three at a time, in 200 generated runs of each test, and compares what becomes of a shift with a plain model. src/round_races.tests races a closing with each kind of change to its round. Lost replies, crashes and restarts are tested too.
+- Signing in, invitations, giving roles, that changes to crews and restaurants are accepted, and keeping email addresses and other restaurants' crews and rounds from those who shouldn't see them. src/access.tests and src/privacy.tests find each export by themselves, so they also try one that's added later.
+- Five years of one restaurant's shifts, through the built server (test/five_years.py), with a full queue, and with all of one crew's results moved and put back. It then closes a round of all five years, after 260 weekly ones. The standings and the closing each took about 0.1 s. The standings are worked out at each request, and that time grows with the square of the shifts in a slot. The same script checks that a long argument slows none of the queries that it lists.
 
 ## Finding your way
-- src/ is the server. Start with state.stet for the data, access.stet for who may do what, and contest.stet for the matches.
+- src/ is the server. Start with state.stet for the data, access.stet for who may do what, contest.stet for the matches, and closing.stet for a round's result.
 - site/ is the page, which starts in site/src/app.stet. share/ has what both sides use.
-- The page uses Stet's look, data tables, dialogs, menus, toasts, tooltips and combobox. Three things that look like tables aren't extra/data_table, since there's nothing in them to sort, filter or page: the standings, the week's grid and the manager's tickets. The period is a select and not tabs, since the months keep adding up.
+- The page uses Stet's look, data tables, dialogs, menus, toasts, tooltips and combobox. Three things that look like tables aren't extra/data_table, since there's nothing in them to sort, filter or page: the standings, the week's grid and the manager's tickets. The period is a select and not tabs, since the months and rounds keep adding up.
 
 ## Putting it online
 Stet's pages are experimental.
@@ -81,5 +93,6 @@ For a hosting service, run `stet release --verify --target x86_64-linux-gnu` and
 - HOST=0.0.0.0 serves other machines, and PORT is 8080 by default. HOSTS lists the names that people call it by, separated by commas, such as notes.example.com or a router's nas.lan or nas.fritz.box. The server refuses any other, apart from an address or a local name such as localhost.
 - STET_BEHIND_PROXY=https says that a proxy in front of it handles TLS. With no proxy, as on a local network, set it to `none`. Passwords and cookies then travel unencrypted.
 - DATA is the folder that it saves in, which has to be on a disk that lasts. After the first start, set DATA_THERE=1, so that it won't start empty if that disk is missing. Back it up with `out/backup --from FOLDER --to NEW_FOLDER`, and never with cp.
+- A release from before rounds refuses data that has them, so back up before you upgrade.
 - ADMIN_EMAIL and ADMIN_PASSWORD add an admin. Use an address that's yours, since its mail can reset the password. If no admin can sign in, a new address adds another.
 - SMTP is the mail relay's HOST:PORT, and SMTP_LOGIN is user:password@HOST if it needs a login. MAIL_FROM is the sender's address, and SITE_URL is where a mail's links lead.
