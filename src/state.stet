@@ -335,6 +335,15 @@ pub State is saved_state.Stored {
     kept_crews = checks.keeps_rule("a crew that's in use isn't removed", crews_hold)
     proved require kept_crews
 
+    // Without this step, the proof for a server's start runs out of steps.
+    prove if before.has_each_shifts_crew() and checks.have_passed() {
+      every id: Text {
+        if after.shifts.row(id) is some(stored) {
+          after.crews.row(inside(stored).crew_id)?.restaurant_id == inside(stored).restaurant_id
+        }
+      }
+    }
+
     proved require if before.has_each_shifts_crew() and checks.have_passed() {
       after.has_each_shifts_crew()
     }
