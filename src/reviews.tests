@@ -216,7 +216,7 @@ test "a leader who types a manager's address is told why they can't have it" wit
   play(() => {
     harbor = open_harbor()
     tab = harbor.rae.open_tab("/")
-    expect tab.texts(css("header nav a")) == ["Standings", "The week", "Shifts"]
+    expect tab.texts(css("header nav a")) == ["Standings", "The week", "Rounds", "Shifts"]
     tab.visit("/at/{harbor.id}/verify")
     expect tab.is_visible("Only a manager can do that.")
     expect tab.count(css("main")) == 1
