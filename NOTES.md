@@ -1,8 +1,8 @@
 # Notes
 
 ## Open questions
-The brief and the tickets are silent on this. It says what the app does for now.
-- **Should a round that's closed by mistake have a way out?** It has none. A round with a mistyped first date, such as 2017 for 2027, locks all of those years for good, and no other round can use them. The manager sees its dates before they confirm.
+This says what the app does for now.
+- **May a crew learn that a rival has entered a shift that isn't verified?** The ticket on gaps has a shift fill its gap as soon as it's entered, and gives leaders and members the screen too. That would show them when a rival's waiting or sent-back shift was worked, which rule 15 forbids, so rule 15 is kept. For them, a rival's shift only fills its gap while it's verified (rule 25). They may see more gaps than their manager does, and their screen says why.
 
 ## Rules that must always hold
 ### The contest
@@ -28,9 +28,9 @@ Rule 22, on closed rounds, comes before all that these let a leader or a manager
 | Who | Sees | Does |
 |-|-|-|
 | A visitor | The sign-in form | Nothing. People join by invitation |
-| A crew member | Their restaurant's standings, rounds and verified shifts, and all of their own crew's shifts | Nothing more |
+| A crew member | Their restaurant's standings, rounds and verified shifts, all of their own crew's shifts, and the gaps that those leave | Nothing more |
 | A shift leader | The same | Enters, edits and removes their own crew's shifts |
-| A manager | All of their restaurant's shifts, and its people's email addresses | Verifies, sends back and removes its shifts, and puts back their verified figures. Sets up, changes, removes and closes its rounds. Runs its crews, and invites, moves and disables their members and leaders |
+| A manager | All of their restaurant's shifts and gaps, and its people's email addresses | Verifies, sends back and removes its shifts, and puts back their verified figures. Sets up, changes, removes and closes its rounds. Runs its crews, and invites, moves and disables their members and leaders |
 | An admin | What a manager does, at every restaurant | What a manager does, at every restaurant. Adds restaurants, managers and admins |
 
 14. Nobody but an admin sees anything of another restaurant, not even whether a round exists, except that a manager who invites an address may learn that it has an account or an invitation. They learn nothing more about it.
@@ -44,8 +44,14 @@ Rule 22, on closed rounds, comes before all that these let a leader or a manager
 18. A round compares only the shifts that are dated in it. A crew has a place in it just when the least number of its shifts, or more, have each played a match in it. A crew with fewer pushes nobody down a place, and the least number changes nobody's record. It doesn't apply within a slot, to a month or to all time.
 19. A round can be closed from 08:00 at its restaurant on the day after its last date. It never closes while a shift that's waiting or sent back is dated in it, or was last verified with a date in it. Only a manager is shown those shifts.
 20. Closing is refused if the round, or any crew's record or place in it, has changed since the manager saw them. Its winners are all the crews in first place, and there are none if no crew is placed.
-21. Nobody, not even an admin, reopens, changes or removes a closed round. Its shifts, records, places and winners never change, whatever anyone does.
+21. Nobody, not even an admin, reopens, changes or removes a closed round, even one that was closed by mistake. Its shifts, records, places and winners never change, whatever anyone does.
 22. Nobody enters a shift dated in a closed round, moves one into it, or edits, sends back or removes one that's in it. Each refusal names the round. Its shifts still count for their month and for all time.
+
+### Gaps
+23. A gap is a date in a round, and a part of the day, at which no crew at its restaurant has a shift. A shift goes by the date and part of the day that it has now, verified or not. A date only has gaps from 08:00 at the restaurant on the next day.
+24. A manager is shown the true number of gaps, and no time is listed for them that has a shift. The list has the latest 100 dates that have any, and says if there are earlier ones.
+25. A leader or a member is shown the gaps that are left by the shifts that they may see. So the gaps never give away a rival's shift that isn't verified (rule 15).
+26. Gaps change no record, place or winner, and never decide whether a closing is accepted.
 
 ## Other rules
 - Managers are trusted. Rule 8 goes by the account, so it doesn't stop one who invites a second address of their own as a leader. A shift that they remove takes its history with it.
@@ -67,3 +73,4 @@ Rule 22, on closed rounds, comes before all that these let a leader or a manager
 - A closed round's standings list just the crews that have a shift in it, under their present names.
 - Renaming a crew, or adding or removing one that has no matches, doesn't stop a manager's closing. Nor does a verified shift that has no rival.
 - In a closed round, even saving a shift unchanged is refused.
+- The confirmation for closing gives the number of gaps as it was when the manager pressed Close this round.
