@@ -39,7 +39,7 @@ test "a manager is warned and confirms, and then everyone sees the final result"
     expect tab.texts(css(".board li")) == [
       "1 Reds Your crew · 3 shifts · 4 matches 2 won · 1 drawn · 1 lost 62.5%",
       "2 Blues 3 shifts · 4 matches 0 won · 1 drawn · 3 lost 12.5%",
-      "– Greens 2 shifts · 2 matches Needed 1 more shift 2 won · 0 drawn · 0 lost 100.0%",
+      "– Greens 2 shifts · 2 matches Needed 1 more shift with a match 2 won · 0 drawn · 0 lost 100.0%",
     ]
   })
 }

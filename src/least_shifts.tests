@@ -17,8 +17,8 @@ test "a crew with too few shifts comes after those that are placed, and its own 
     expect tab.texts(css(".board li")) == [
       "1 Reds 3 shifts · 4 matches 2 won · 1 drawn · 1 lost 62.5%",
       "2 Blues Your crew · 3 shifts · 4 matches 0 won · 1 drawn · 3 lost 12.5%",
-      "– Greens 2 shifts · 2 matches Needs 1 more shift 2 won · 0 drawn · 0 lost 100.0%",
-      "– Golds 0 shifts · 0 matches Needs 2 more shifts No rival yet –",
+      "– Greens 2 shifts · 2 matches Needs 1 more shift with a match 2 won · 0 drawn · 0 lost 100.0%",
+      "– Golds 0 shifts · 0 matches Needs 2 more shifts with a match No rival yet –",
     ]
 
     for (name, shown) in [

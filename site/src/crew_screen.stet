@@ -33,7 +33,7 @@ view CrewScreen(
       <p class="working">{working(@record)}</p>
       if @standing.shifts_needed > 0 {
         <p class="shortfall">
-          "{shortfall(@standing.shifts_needed, @sheet.round)} with a match for a place"
+          "{shortfall(@standing.shifts_needed, @sheet.round)} for a place"
         </p>
       }
     </div>

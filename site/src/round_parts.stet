@@ -7,7 +7,7 @@ pub fn from_to(dates: Dates) -> Text { "{locale.date(dates.first)} to {locale.da
 
 pub fn shortfall(shifts_needed: Int, round: Round?) -> Text {
   verb = if round?.final is none { "Needs" } else { "Needed" }
-  "{verb} {shifts_needed.with_noun("more shift", "more shifts")}"
+  "{verb} {shifts_needed.with_noun("more shift", "more shifts")} with a match"
 }
 
 pub view RoundSummary(round: Round) {
