@@ -7,6 +7,7 @@ import ./cast {
   add_crew, edit_seen_by, Harbor, last_friday, open_harbor, outsider, seen_by, terms, worked,
 }
 import ./closing
+import ./gaps
 import ./main { play }
 import ./people { invited, Job }
 import ./periods
@@ -163,6 +164,23 @@ test "a rival can't tell that a shift is keeping a round from closing" {
     ask_about_dinner([harbor.ben], harbor, shift_id)
     _ = harbor.ben.post_call(Server.closing.close(result))
     _ = harbor.ben.post_call(Server.standings.overview(harbor.id, some(:round(id))))
+  })
+}
+
+test "a rival can't tell that a shift that isn't verified has filled a gap" {
+  set_time_limit(15m)
+  two_worlds.run(play, worlds => {
+    harbor = open_harbor()
+    shift_id = harbor.work(harbor.ben, harbor.blues, dinner)
+    id = harbor.mia.send(Server.rounds.add(harbor.id, cup))
+    lunch = worked(last_friday, :lunch, 100, 3)
+    _ = worlds.secretly(
+      owner: harbor.rae,
+      outsiders: [harbor.ben],
+      () => harbor.rae.post_call(Server.shifts.add(harbor.reds, lunch)),
+    )
+    ask_about_dinner([harbor.ben], harbor, shift_id)
+    _ = harbor.ben.send(Server.gaps.of_round(id))
   })
 }
 

@@ -5,6 +5,7 @@ import ./account
 import ./account_mail
 import ./closing
 import ./crews
+import ./gaps
 import ./history
 import ./matches
 import ./people
@@ -31,6 +32,7 @@ pub fn add(edit router: backend.Router) {
   account.add_routes(edit router)
   closing.add_routes(edit router)
   crews.add_routes(edit router)
+  gaps.add_routes(edit router)
   history.add_routes(edit router)
   matches.add_routes(edit router)
   people.add_routes(edit router)
