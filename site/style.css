@@ -152,6 +152,7 @@ output { margin-inline-end: auto; font-weight: 600 }
 .round-summary h2 { margin: 0 }
 .final { gap: 0.2rem; white-space: normal }
 .board .shortfall { color: var(--mustard) }
+.gaps-heading { overflow-wrap: anywhere }
 .round-buttons { flex-wrap: nowrap; justify-content: end; --gap: 0.25rem }
 
 /* The admin's list */

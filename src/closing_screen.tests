@@ -33,7 +33,8 @@ test "a manager is warned and confirms, and then everyone sees the final result"
     expect office.count(css("td button, td .button")) == 0
 
     tab = cup.harbor.rae.open_tab("/at/{cup.harbor.id}/rounds")
-    expect table_rows(tab) == ["February Cup | Feb 1, 2027 to Feb 28, 2027 | 2 | {result}"]
+    expect table_rows(tab)
+      == ["February Cup | Feb 1, 2027 to Feb 28, 2027 | 2 | See gaps | {result}"]
     tab.click("February Cup")
     expect tab.texts(css(".final")) == [result]
     expect tab.texts(css(".board li")) == [

@@ -143,8 +143,8 @@ test "the rounds' screen says why it refuses a round, and offers a crew no butto
 
     kitchen = harbor.rae.open_tab("/at/{harbor.id}/rounds")
     expect table_rows(kitchen) == [
-      "Spring | Mar 1, 2027 to May 31, 2027 | 12 | Not final yet",
-      "February Cup | Feb 1, 2027 to Feb 28, 2027 | 2 | Not final yet",
+      "Spring | Mar 1, 2027 to May 31, 2027 | 12 | See gaps | Not final yet",
+      "February Cup | Feb 1, 2027 to Feb 28, 2027 | 2 | See gaps | Not final yet",
     ]
     expect kitchen.count(css("main button")) == 0
 

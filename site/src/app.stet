@@ -6,6 +6,7 @@ import ./layout { Layout }
 import ./account_screen
 import ./closing_screen
 import ./crew_screen
+import ./gaps_screen
 import ./log_screen
 import ./reset_screens
 import ./restaurants_screen

@@ -10,6 +10,12 @@ pub fn shortfall(shifts_needed: Int, round: Round?) -> Text {
   "{verb} {shifts_needed.with_noun("more shift", "more shifts")} with a match"
 }
 
+pub table how_many_gaps(count: Int) -> Text {
+  0 => "There are no gaps."
+  1 => "There is 1 gap."
+  else => "There are {count.with_commas()} gaps."
+}
+
 pub view RoundSummary(round: Round) {
   live terms = round.terms
 

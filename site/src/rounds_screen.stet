@@ -34,6 +34,9 @@ view RoundsScreen(restaurant: Text) at "/at/{restaurant}/rounds" in RestaurantLa
         </a>
         "dates" => "{from_to(round.terms.dates)}"
         "terms.least_shifts" => "{round.terms.least_shifts}"
+        "gaps" => <a href="/at/{restaurant}/rounds/{round.id}/gaps" aria-label="Gaps in {round.terms.name}">
+          "See gaps"
+        </a>
         "result" => if round.final is some(final) {
           <FinalResult final={final}/>
         } else {
@@ -54,6 +57,7 @@ fn columns(is_manager: Bool) -> List<data_table.Column> {
     data_table.column("terms.name", "Round", sortable: false),
     data_table.column("dates", "Dates", has_data: false),
     data_table.column("terms.least_shifts", "Least shifts", sortable: false),
+    data_table.column("gaps", "Gaps", has_data: false),
     data_table.column("result", "Result", has_data: false),
   ]
 
