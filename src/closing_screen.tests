@@ -1,8 +1,9 @@
 // Closing a round from the page, and how its result is then shown.
 import calls { Edit }
 import test_tabs { BrowserTab, css }
-import server/scenarios { becomes_true, wait }
+import server/scenarios { becomes_true, kill, start, wait }
 import ../share/reports { Report }
+import ../share/slots { Daypart }
 import ./account { signed_in }
 import ./cast { day, seen_by, table_rows, terms, worked }
 import ./february_cup { blue_breakfast, blue_dinner, Cup, play_cup }
@@ -119,5 +120,52 @@ test "a manager whose standings change as they confirm has to look again" {
     office.click("Close this round")
     office.click("Close it for good")
     expect cup.winners() == some(["Greens"])
+  })
+}
+
+test "the confirmation counts the gaps, and one that's then filled doesn't stop the closing" {
+  play(() => {
+    (cup, admin) = (play_cup(), signed_in("admin"))
+    office = open_closing_screen(cup)
+    office.click("Close this round")
+    expect office.screen().contains("There are 104 gaps.")
+
+    lunch = worked("2027-02-10", :lunch, 100, 1)
+    id = signed_in("Gus").send(Server.shifts.add(cup.greens, lunch))
+    admin.send(Server.reviews.verify(seen_by(admin, id)))
+
+    // The page may have heard of the change by now, or not.
+    wait(each(0s, 10s))
+    office.click("Close it for good")
+    expect cup.winners() == some(["Reds"]) and cup.table_for(cup.period())[0] == "1 Reds 2-1-1"
+
+    office.click("See this round's gaps")
+    expect office.is_visible("There are 103 gaps.")
+    kill()
+    start([])
+    office.reload()
+    expect office.is_visible("There are 103 gaps.")
+  })
+}
+
+test "the confirmation shows up a mistyped first date, and says if there are no gaps" {
+  play(() => {
+    cup = play_cup()
+    cup.change_terms(terms("February Cup", "2017-02-01", "2027-02-28"))
+    office = open_closing_screen(cup)
+    office.click("Close this round")
+    expect office.screen().contains("There are 14,711 gaps.")
+    office.click("Cancel")
+    office.click("See this round's gaps")
+    expect office.is_visible("There are 14,711 gaps.") and cup.winners() is none
+
+    cup.change_terms(terms("February Cup", "2027-02-05", "2027-02-05"))
+    for daypart in [Daypart.breakfast, :lunch, :late] {
+      _ = cup.harbor.work(cup.harbor.ben, cup.harbor.blues, worked("2027-02-05", daypart, 100, 1))
+    }
+
+    full = open_closing_screen(cup)
+    full.click("Close this round")
+    expect full.screen().contains("There are no gaps.")
   })
 }

@@ -3,12 +3,13 @@ import calls
 import extra/data_table
 import widgets/dialog
 import ../../src/closing
+import ../../src/gaps
 import ../../src/restaurants
 import ../../src/shift_lists { ListedShift }
 import ./crew_parts { CrewName }
 import ./leaderboard { Leaderboard }
 import ./restaurant_layout { RestaurantLayout }
-import ./round_parts { from_to, RoundSummary }
+import ./round_parts { from_to, how_many_gaps, RoundSummary }
 import ./shift_parts { occasion, ShiftLink, StatusBadge }
 
 view ClosingScreen(
@@ -27,7 +28,9 @@ view ClosingScreen(
   action close() {
     skip if running
 
-    detail = "This can't be undone. Its result will be final, and nobody will be able to add or change a shift from {from_to(@terms.dates)}."
+    // The gaps aren't part of what's confirmed, so a change to them doesn't stop the closing.
+    found = await Server.gaps.of_round(id)
+    detail = "{how_many_gaps(found.gaps.count)} This can't be undone. The round's result will be final, and nobody will be able to add or change a shift from {from_to(@terms.dates)}."
     if await dialog.confirm(
       "Close {@terms.name}?",
       detail,
@@ -65,6 +68,7 @@ view ClosingScreen(
     <UnsettledShifts restaurant={restaurant} shifts={@preview.unsettled}/>
   }
   <RoundSummary round={@preview.round}/>
+  <p><a href="/at/{restaurant}/rounds/{id}/gaps">"See this round's gaps"</a></p>
   if @preview.standings.is_empty() {
     <p class="empty">"No crew has a verified shift in this round."</p>
   } else {
