@@ -169,3 +169,21 @@ test "the confirmation shows up a mistyped first date, and says if there are no 
     expect full.screen().contains("There are no gaps.")
   })
 }
+
+test "a manager whose standings change while the gaps are being counted has to look again" {
+  play(() => {
+    (cup, admin) = (play_cup(), signed_in("admin"))
+    office = open_closing_screen(cup)
+    office.set_network(:offline)
+    office.click("Close this round")
+    id = cup.harbor.ben.send(Server.shifts.add(cup.harbor.blues, blue_breakfast))
+    admin.send(Server.reviews.verify(seen_by(admin, id)))
+    expect not office.is_visible("Close it for good")
+
+    office.set_network(:ok)
+    wait(30s)
+    expect office.screen().contains("There are 103 gaps.")
+    office.click("Close it for good")
+    expect cup.winners() is none
+  })
+}

@@ -15,7 +15,7 @@ const crews_notice =
 
 fn open_gaps(person: TestClient, cup: Cup) -> BrowserTab {
   tab = person.open_tab("/at/{cup.harbor.id}/rounds")
-  tab.click("Gaps in February Cup")
+  tab.click("See gaps in February Cup")
   tab
 }
 

@@ -30,7 +30,7 @@ view ClosingScreen(
 
     // The gaps aren't part of what's confirmed, so a change to them doesn't stop the closing.
     found = await Server.gaps.of_round(id)
-    detail = "{how_many_gaps(found.gaps.count)} This can't be undone. The round's result will be final, and nobody will be able to add or change a shift from {from_to(@terms.dates)}."
+    detail = "This can't be undone. Its result will be final, and nobody will be able to add or change a shift from {from_to(@terms.dates)}. {how_many_gaps(found.gaps.count)}"
     if await dialog.confirm(
       "Close {@terms.name}?",
       detail,
