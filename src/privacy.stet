@@ -1,12 +1,13 @@
 // Proves that no reply depends on a shift that its caller may not see. Nothing calls this code.
 import calls { Edit, Seen }
 import extra/data_table { Query }
-import server/backend { Tx, User }
+import server/backend { Now, Tx, User }
 import ../share/reports { Report }
 import ../share/slots { Slot }
 import ./access { is_insider, may_see, Viewer, viewer_for, visible_at, writer_for }
 import ./closing
 import ./crews
+import ./gaps
 import ./history
 import ./matches
 import ./periods { Period }
@@ -193,6 +194,14 @@ pub fn closing_preview(a: State, b: State, user: User, id: Text) -> Same {
   }
 
   agree(a, b, db => closing.preview(user, db, id))
+}
+
+pub fn gaps_of_round(a: State, b: State, user: User, now: Now, id: Text) -> Same {
+  proved require look_alike(a, b, viewer_for(a, user))
+  claim result
+
+  proof lists_look_alike(a, b, viewer_for(a, user))
+  agree(a, b, db => gaps.of_round(user, now, db, id))
 }
 
 // ## Every mutation that reaches the shifts

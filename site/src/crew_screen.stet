@@ -32,9 +32,7 @@ view CrewScreen(
       <p class="percentage">{percentage(@record)}</p>
       <p class="working">{working(@record)}</p>
       if @standing.shifts_needed > 0 {
-        <p class="shortfall">
-          "{shortfall(@standing.shifts_needed, @sheet.round)} for a place"
-        </p>
+        <p class="shortfall">"{shortfall(@standing.shifts_needed, @sheet.round)} for a place"</p>
       }
     </div>
     <dl>

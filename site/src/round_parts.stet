@@ -11,8 +11,8 @@ pub fn shortfall(shifts_needed: Int, round: Round?) -> Text {
 }
 
 pub table how_many_gaps(count: Int) -> Text {
-  0 => "There are no gaps."
-  1 => "There is 1 gap."
+  0    => "There are no gaps."
+  1    => "There is 1 gap."
   else => "There are {count.with_commas()} gaps."
 }
 

@@ -34,7 +34,10 @@ view RoundsScreen(restaurant: Text) at "/at/{restaurant}/rounds" in RestaurantLa
         </a>
         "dates" => "{from_to(round.terms.dates)}"
         "terms.least_shifts" => "{round.terms.least_shifts}"
-        "gaps" => <a href="/at/{restaurant}/rounds/{round.id}/gaps" aria-label="See gaps in {round.terms.name}">
+        "gaps" => <a
+          href="/at/{restaurant}/rounds/{round.id}/gaps"
+          aria-label="See gaps in {round.terms.name}"
+        >
           "See gaps"
         </a>
         "result" => if round.final is some(final) {
