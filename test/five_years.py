@@ -3,7 +3,8 @@
 
 One leader moves all of their results away and fills the queue, and the results are put back. The
 standings then have to equal those that are worked out here, with exact fractions. So does the final
-result of a round that has all five years, and a long argument mustn't make a query slow.
+result of a round that has all five years. Its gaps are counted too, and neither a round of a
+thousand years nor a long argument may make a query slow.
 """
 import contextlib
 import datetime
@@ -169,6 +170,21 @@ def check_final_result(admin, restaurant, round_id, expected):
     assert [crew["id"] for crew in latest["final"]["winners"]] == [max(shares, key=shares.get)]
 
 
+def check_gaps(admin, restaurant, round_id, moved_count):
+    # The five years' shifts stop two days short of the round's end.
+    assert timed(admin, "gaps/of_round", id=round_id)["gaps"]["count"] == 8 + moved_count
+
+    # The only shifts in this one are the 200 in the queue.
+    first, last = datetime.date(1000, 1, 1), datetime.date(2009, 12, 31)
+    long_id = add_round(admin, restaurant, "A thousand years", first, last)
+    gaps = timed(admin, "gaps/of_round", id=long_id)["gaps"]
+    assert gaps["count"] == 4 * ((last - first).days + 1) - 200
+    assert len(gaps["latest"]) == 100 and gaps["has_earlier"]
+
+    limit = 2 * seconds_for(admin, "gaps/of_round", {"id": round_id}) + 0.01
+    assert any(seconds_for(admin, "gaps/of_round", {"id": long_id}) <= limit for _ in range(10))
+
+
 def seconds_for(person, export, arguments):
     began = time.monotonic()
     reply, body = person.post(export, arguments)
@@ -196,6 +212,7 @@ def check_long_arguments(person, restaurant, crew, shift, round_id):
     queries = {
         "closing/preview": {"id": round_id},
         "crews/list": here,
+        "gaps/of_round": {"id": round_id},
         "history/of_shift": {"id": shift},
         "matches/of_shift": {"id": shift},
         "people/list": here,
@@ -233,6 +250,7 @@ def main(folder):
         fill_queue(admin, restaurant, *crews[0])
         moved_count = move_every_result(*crews[0])
         assert len(timed(admin, "closing/preview", id=round_id)["unsettled"]) == moved_count
+        check_gaps(admin, restaurant, round_id, moved_count)
 
     with serving(folder) as admin:
         put_back_every_result(admin, restaurant)
@@ -247,6 +265,7 @@ def main(folder):
 
         assert len(timed(admin, "week/summaries", restaurant_id=restaurant)) == 28
         check_final_result(admin, restaurant, round_id, expected)
+        assert timed(admin, "gaps/of_round", id=round_id)["gaps"]["count"] == 8
         check_long_arguments(admin, restaurant, crew, sheet["shifts"][0]["id"], round_id)
 
 
