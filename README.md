@@ -8,6 +8,8 @@ A late night belongs to the date on which it began, so until 08:00 at the restau
 
 The contest can be played in rounds, which a manager sets up under Rounds. Each has its dates, and a least number of shifts that have to play a match for a crew to have a place. The standings open on today's round. Once a round is over and all its shifts are verified, a manager closes it, which names its winners and locks its dates for good.
 
+Each round has a screen of its gaps, which are the dates and parts of the day at which no crew has a shift. The app doesn't know opening hours, so all four parts of every day count, even when the restaurant was shut. A manager sees the true gaps, and is told how many there are before closing. A leader or a member may see more, since a rival's shift is hidden from them until it's verified.
+
 NOTES.md has the rules, who may do what, and what's still an open question.
 
 ## Starting it
@@ -59,13 +61,20 @@ The numbers are those of the rules in NOTES.md. An admin counts as every restaur
 - A round only closes if its terms, and the record and place of each crew that has played, are the ones that the manager's request says they saw. The winners that are saved are exactly the crews in first place (20).
 - After any mutation, a closed round has the same saved winners and the same shifts, and each crew has as many above it. So its records and places stay the same, even when crews are added, renamed or removed (21).
 
+**Gaps** (src/true_gaps.stet, and the claims in src/gaps.stet):
+- Everyone who works at a round's restaurant is sent its gaps, and nobody else is (14).
+- A manager is sent the true number of gaps on the round's dates that are over, and no time is listed for them that has a shift, verified or not (23, 24). That a date is over at 08:00 on the next day is only tested.
+- The list has just the dates with gaps, latest first, each with exactly its missing parts. It stops at 100, and says that there are earlier ones just when there are (24).
+- The same holds for a leader or a member, of the shifts that they may see (25).
+- Gaps are never saved, and the claims above give each record, place and winner from the verified shifts alone, so gaps change none of those (26). That they don't stop a closing is only tested.
+
 **Who sees a shift** (14, 15):
 - A viewer is given exactly the shifts that the table in NOTES.md allows, and a history only if it's their own crew's or they manage it (src/visibility.stet).
-- No answer or refusal depends on a shift or a history that's hidden from the caller, or on whether there is one. That's proved for the twelve queries and eight mutations in src/privacy.stet, which today are all that reach the shifts. A verified shift counts as visible there, so that a rival isn't told who entered or verified it is only tested.
+- No answer or refusal depends on a shift or a history that's hidden from the caller, or on whether there is one. That's proved for the thirteen queries and eight mutations in src/privacy.stet, which today are all that reach the shifts. A verified shift counts as visible there, so that a rival isn't told who entered or verified it is only tested.
 - The compiler checks that a route can only read, count or search the shifts through the eight access functions that src/main.stet lists, each of which claims what it gives.
 
 ### Where the proofs stop
-- They end at what an export takes and returns. They trust sign-in to say who is calling, the store to keep its rows and indexes as it says, and the calendar to give a date's weekday.
+- They end at what an export takes and returns. They trust sign-in to say who is calling, the store to keep its rows and indexes as it says, and the calendar to give a date's weekday and to number its days.
 - They say nothing of a call that panics, or of timing. Putting back would panic if a shift's history lacked the step that entered its verified figures, and that it never does is only tested. After anyone's save, the server runs each open screen's queries again. It only sends the answers that have changed, but that work takes time.
 
 ## What's checked at run time
@@ -73,16 +82,16 @@ The numbers are those of the rules in NOTES.md. An admin counts as every restaur
 - A request's figures are checked as they're read: at least one order served, and no more remade than served (12). So are a round's terms: dates in order with four-digit years, and a least number from 1 to 999 (17).
 
 ## What's only tested
-- All that the page does, including how percentages are rounded, and that Verify, Put back and Close send what's on the screen. The page tests read back a contest and a round that were worked out by hand (src/small_contest.tests and src/february_cup.tests).
+- All that the page does, including how percentages are rounded, the number of gaps in the confirmation for closing, and that Verify, Put back and Close send what's on the screen. The page tests read back a contest and a round that were worked out by hand (src/small_contest.tests and src/february_cup.tests).
 - Which date the form offers, which is tried for a year at a time in generated time zones, and which leader is named on figures that are put back.
 - That a round is accepted, changed, removed or closed whenever the rules allow. Which round is today's, the list of rounds with their winners' names, the list of shifts that stop a closing, and the order of the crews that have no place.
-- Which shifts are the latest, the list of months, the list of the week's slots, a slot's average orders, the figures and buttons in the log and on a shift's own screen, the log's filters, the manager's queue, how a history is put into words, the wording of refusals, and the order of every list but the main standings.
+- Which shifts are the latest, the list of months, the list of the week's slots, a slot's average orders, the figures and buttons in the log and on a shift's own screen, the log's filters, the manager's queue, how a history is put into words, the wording of refusals, and the order of every list but the main standings and the gaps.
 - Calls that arrive together. src/races.tests sends three at a time, in 200 generated runs of each test, and compares what becomes of a shift with a plain model. src/round_races.tests races a closing with each kind of change to its round. Lost replies, crashes and restarts are tested too.
 - Signing in, invitations, giving roles, that changes to crews and restaurants are accepted, and keeping email addresses and other restaurants' crews and rounds from those who shouldn't see them. src/access.tests and src/privacy.tests find each export by themselves, so they also try one that's added later.
-- Five years of one restaurant's shifts, through the built server (test/five_years.py), with a full queue, and with all of one crew's results moved and put back. It then closes a round of all five years, after 260 weekly ones. The standings and the closing each took about 0.1 s. The standings are worked out at each request, and that time grows with the square of the shifts in a slot. The same script checks that a long argument slows none of the queries that it lists.
+- Five years of one restaurant's shifts, through the built server (test/five_years.py), with a full queue, and with all of one crew's results moved and put back. It then closes a round of all five years, after 260 weekly ones. The standings and the closing each took about 0.1 s. The standings are worked out at each request, and that time grows with the square of the shifts in a slot. The gaps took about 0.02 s, even in a round of a thousand years, and an open screen of them is worked out again every two seconds. The same script checks that a long argument slows none of the queries that it lists.
 
 ## Finding your way
-- src/ is the server. Start with state.stet for the data, access.stet for who may do what, contest.stet for the matches, and closing.stet for a round's result.
+- src/ is the server. Start with state.stet for the data, access.stet for who may do what, contest.stet for the matches, closing.stet for a round's result, and gaps.stet for what's missing from it.
 - site/ is the page, which starts in site/src/app.stet. share/ has what both sides use.
 - The page uses Stet's look, data tables, dialogs, menus, toasts, tooltips and combobox. Three things that look like tables aren't extra/data_table, since there's nothing in them to sort, filter or page: the standings, the week's grid and the manager's tickets. The period is a select and not tabs, since the months and rounds keep adding up.
 
