@@ -23,58 +23,63 @@ Open http://127.0.0.1:8081 and sign in as that admin. Add a restaurant, and unde
 ## What's proved
 The numbers are those of the rules in NOTES.md. An admin counts as every restaurant's manager.
 
+Three things that these rules rely on are only tested:
+- **The restaurant's clock.** The proofs take the app's word for today's date, and for whether a date is over. If it got those wrong, a round could close early, a shift could be dated in the future, or the gaps could be miscounted.
+- **Roles.** The proofs say what a leader or a manager may do, and not who can be made one.
+- **The page.** The proofs cover what the server is sent and what it answers, and not what's then shown.
+
 **The contest,** for any list of shifts (src/contest.stet, src/fairness.stet and share/records.stet):
 - Two shifts are a match just when both are verified, their crews differ, and their restaurant, weekday and part of the day are the same. The lower share wins, with no rounding (1, 2).
-- A shift's record and a crew's count exactly those matches, so a shift with no rival adds nothing (3).
-- The winning share is wins plus half the draws, out of the matches, and places go by that exact share. A crew with no matches has neither (2, 3).
+- Each shift's record, and each crew's, is made up of exactly those matches, so a shift with no rival adds nothing (3).
+- The winning percentage is wins plus half the draws, out of the matches, and places go by its exact value. A crew with no matches has neither (2, 3).
 - One crew's wins against another are that one's losses, a shift with no remakes never loses, and multiplying a shift's orders and remakes alike changes no result (4, 5).
 
 **What a crew is sent** (src/true_results.stet, and the claims on the queries):
 - The shifts that count are exactly the restaurant's verified ones, for all time, for the month or for the round. Everyone who works there is answered, and they all get the same records and places.
 - The standings have each crew once, best first, with its own record and place. A closed round's have just the crews with a shift in it.
 - In a round, a crew has a place just when the least number of its shifts have each played a match, and is told how many more it needs. One with too few pushes nobody down. The least number changes no record, and doesn't apply to a slot, a month or all time (18).
-- A crew's sheet has each of its shifts that count, and each rival that it has met, with the right records. Both lists add up to the crew's record.
+- A crew's own screen is sent each of its shifts that count, and each rival that it has met, with the right records. Both lists add up to the crew's record.
 - A shift's matches are exactly those that it played, with the rival's figures and the right result, and they add up to the record beside them.
 - Each slot's records, places, leaders and share of remakes come from just that slot's shifts.
 
-**Every mutation,** even one that's added later (`State.rules` and `State.invariants` in src/state.stet):
+**Every change,** even by a mutation that's added later (`State.rules` and `State.invariants` in src/state.stet):
 - Only a crew's leader enters or edits its figures, a shift never moves to another crew, and an edit cancels verification. The only other change to a shift's figures is to put back those that were last verified, which verifies it (6, 9).
 - Only the restaurant's manager verifies a shift, puts it back or sends it back, and nobody verifies or puts back one that their account has ever entered, edited or stood by (7, 8).
 - Only a manager can remove a shift that has ever been verified, and only verifying changes which figures were last verified (10).
-- No shift is entered at, or moved by an edit to, a time that another of its crew's holds (11).
+- An edited shift holds the time at which it was last verified, until it's verified again or removed. Its crew can't enter or move another shift there (11).
 - Entering a shift never takes a crew above 200 that aren't verified (16).
-- No shift is entered, edited or put back with a date after today at its restaurant, or before the year 1000 (12). Working out today from the time zone is only tested.
+- No shift is entered, edited or put back with a date after today at its restaurant, or before the year 1000 (12).
 - Each change to a shift adds one step to its history, with who made it, when, and the figures and status that it left. No step is made up or altered, or removed while the shift is kept (13).
 - Only a manager changes their restaurant's crews and who is in them, and only an admin sets up a restaurant. A shift's crew is always at its restaurant.
 - Only its restaurant's manager sets up, changes, removes or closes a round, and no two of a restaurant's rounds share a date (17).
-- A round only closes once its last date is over, and never while a shift that isn't verified is dated in it, or was last verified in it (19). That a date is over at 08:00 on the next day is only tested.
+- A round only closes once its last date is over, and never while a shift that isn't verified is dated in it, or was last verified in it (19).
 - A closed round is never changed or removed, and nor is a shift that's dated in it. No shift is entered in it or moved into it (21, 22).
 
-**The six mutations of a shift** (src/promises.stet):
-- The figures that are verified are the ones that the manager's request says they saw (9). The compiler checks that only `reviews.verify` and `reviews.put_back` save a verified shift, and that no route calls `Seen.of` to make up what was seen. One that got round that on purpose, as by decoding a Seen, would pass.
+**The six ways to change a shift** (src/promises.stet):
+- The figures that are verified are the ones that the manager's request says they saw (9). The compiler checks that only verifying and putting back save a verified shift, and that no route makes up what was seen with `Seen.of`. Code that's written to get round those checks could pass them.
 - Putting back saves the figures that were last verified, and only if the request says that the manager saw both those and the shift as it stands (10).
-- If a once-verified shift's time is free for it, then nothing that a leader enters, edits or removes takes that time, the shift or its verified figures. So a manager with no hand in it can still make it count again, if its date meets rule 12 (10). Nor does closing a round shut it out.
+- If a manager could make a shift's last verified figures count again, they still can after anything that a leader enters, edits or removes, and after any round is closed (10). It takes a manager with no hand in the shift, and a date that rule 12 allows.
 - Entering, editing, removing, verifying, putting back and sending back are each accepted just when the rules allow, and change no other shift. Entering and editing save the figures that were sent, and refuse a second shift at the same time (11).
 
 **Rounds** (src/round_promises.stet):
-- Setting up or changing a round saves the terms that were sent. That, removing and closing change no shift and no other round (17).
-- A round only closes if its terms, and the record and place of each crew that has played, are the ones that the manager's request says they saw. The winners that are saved are exactly the crews in first place (20).
-- After any mutation, a closed round has the same saved winners and the same shifts, and each crew has as many above it. So its records and places stay the same, even when crews are added, renamed or removed (21).
+- Setting up or changing a round saves the terms that were sent. Setting up, changing, removing or closing one changes no shift and no other round (17).
+- A round only closes if its terms, and the record and place of each crew that has played, are the ones that the manager's request says they saw. The winners that are saved are exactly the crews in first place (20). Naming them afterwards, in the standings and the list of rounds, is only tested.
+- No later change to the data alters a closed round's shifts, records, places or saved winners, even when crews are added, renamed or removed (21). Its records and places are worked out afresh each time, so a release that changed the scoring would alter them.
 
 **Gaps** (src/true_gaps.stet, and the claims in src/gaps.stet):
 - Everyone who works at a round's restaurant is sent its gaps, and nobody else is (14).
-- A manager is sent the true number of gaps on the round's dates that are over, and no time is listed for them that has a shift, verified or not (23, 24). That a date is over at 08:00 on the next day is only tested.
+- A manager is sent the true number of gaps on the round's dates that are over, and no time is listed for them that has a shift, verified or not (23, 24).
 - The list has just the dates with gaps, latest first, each with exactly its missing parts. It stops at 100, and says that there are earlier ones just when there are (24).
-- The same holds for a leader or a member, of the shifts that they may see (25).
-- Gaps are never saved, and the claims above give each record, place and winner from the verified shifts alone, so gaps change none of those (26). That they don't stop a closing is only tested.
+- A leader or a member is sent the same, but worked out from just the shifts that they may see (25).
+- Gaps change no record, place or winner, since those come from the verified shifts alone (26). That they don't stop a closing is only tested.
 
 **Who sees a shift** (14, 15):
-- A viewer is given exactly the shifts that the table in NOTES.md allows, and a history only if it's their own crew's or they manage it (src/visibility.stet).
-- No answer or refusal depends on a shift or a history that's hidden from the caller, or on whether there is one. That's proved for the thirteen queries and eight mutations in src/privacy.stet, which today are all that reach the shifts. A verified shift counts as visible there, so that a rival isn't told who entered or verified it is only tested.
+- Someone can read just the shifts that the table in NOTES.md allows, and a history only if it's their own crew's or they manage it (src/visibility.stet). Listing them in the log and the manager's queue is only tested.
+- No answer or refusal depends on a shift or a history that's hidden from the caller, or on whether there is one. That's proved for the thirteen queries and eight mutations in src/privacy.stet, which today are all that reach the shifts. The proof treats all of a verified shift as visible, so hiding who entered or verified it from a rival is only tested. A rival can tell from its id when it was entered.
 - The compiler checks that a route can only read, count or search the shifts through the eight access functions that src/main.stet lists, each of which claims what it gives.
 
 ### Where the proofs stop
-- They end at what an export takes and returns. They trust sign-in to say who is calling, the store to keep its rows and indexes as it says, and the calendar to give a date's weekday and to number its days.
+- They trust sign-in to say who is calling, the store to keep its rows and indexes as it says, and the calendar to give a date's weekday and to number its days.
 - They say nothing of a call that panics, or of timing. Putting back would panic if a shift's history lacked the step that entered its verified figures, and that it never does is only tested. After anyone's save, the server runs each open screen's queries again. It only sends the answers that have changed, but that work takes time.
 
 ## What's checked at run time
