@@ -25,3 +25,28 @@ I saw each of these, and the worst is first.
 - A rival can work out when a verified shift was first entered, from the id in its link. Rule 15 hides the history, which has that time.
 - A search for the time zone "New York " finds nothing, because of the space at its end.
 - A crew's name of 40 wide letters with no space runs off its own screen, and off a shift's screen on a phone.
+
+## 2027-01-08, at 0f3ef63
+I looked where the review above didn't, and found no bug. There are six more things for the owner to decide.
+
+### What I tried
+- **Accounts, through the built server.** In 140 races, two admins demoted or disabled each other, an invitation was accepted as it was withdrawn, or a crew was removed as someone was invited to it. Just one side won each time. I also tried changing one's own role, a reset link across a disabling, guessing passwords, and restarting with a demoted or invited address as ADMIN_EMAIL.
+- **Mail, through a relay.** A refused address and a slow one held up no other. Invitations that were queued while the relay was down arrived after a kill, and worked. A withdrawn one wasn't sent.
+- **An upgrade.** Data from the release at 8f35097 kept its standings, sessions and invitation. An old edit that clashed with another shift could be sorted out, and its round closed. A page that was open during an upgrade saved its form, and asked to be reloaded. The old release then refused the data that had a round, and did it no harm.
+- **Storage.** While writes failed, shifts were refused, and just the accepted ones were there after a restart. DATA_THERE stops an empty start. With 30,000 edits to one shift, the queue and its history each took under 0.1 s.
+- **A shared device, in scenes.** One leader's typing never reached the next to sign in. Open screens lost what they should when a manager was demoted, or a rival's shift was edited. I also tried Back under an open dialog, saving offline, editing as the round closed, and odd links and numbers.
+- **Chromium, with real keys and clicks.** I tried six pairs of language and time zone, short, long and impossible dates, ten windows at once, Back after signing out, plain HTTP under a local name, and typing a note while the queue changed.
+
+I couldn't try backups, since this copy of Stet can't run `stet deploy docker`, which makes out/backup.
+
+### For the owner to decide
+I saw each of these, and the worst is first.
+
+1. **A leader can drop a shift that the manager has caught.** Rae enters 2 of 100, and Mia sends it back with "The register says 20". Rae removes it, which takes the note and the history too. Mia's screen says "You're all caught up". The Blues worked at that time as well, so no gap appears. Rule 10 only protects a shift that has been verified.
+2. **Verify can move under the manager's pointer.** This goes further than item 2 above. In both cases the new figures were on Mia's screen for three seconds, and her press wasn't stopped.
+   - She's about to verify the Reds' dinner of Dec 20, when Ben enters 0 of 100 for Dec 19. His ticket takes that spot, and she verifies it instead. A toast then names his shift.
+   - She's about to press Send back on Ben's verified 3 of 100, when he edits it to 0 of 100. A notice of the edit appears, and Verify takes that button's spot. Her press verifies the 0, so the 3 can no longer be put back.
+3. **A crew that lost every match can win a round.** The least number is 2. The Reds' two shifts both lose to the Blues' only one. The round closes with "Winner: Reds" at 0.0%, over the Blues at 100.0%. Rules 18 and 20 ask for that.
+4. **Renaming crews changes who a closed round says has won.** The Reds won, and Mia then swapped the two crews' names and colors. The round's winner is now given as the Blues, with no sign of the change. NOTES.md says that a closed round uses present names, and the same crew is still the winner underneath.
+5. **A manager's note can be cleared unread.** Rae has Edit open when Mia sends the shift back with "Served is wrong". On a phone the dialog covers the note. Rae saves a change to Remade, which isn't stopped, and the note is then only in the history. The ticket comes back with no sign that it was ever sent back, so another manager could verify it.
+6. **A manager isn't told that an invitation bounced.** When the relay refused an address, the person stayed "Invited", and sending a new link succeeded too. Only the server's log says that the mail was refused.
