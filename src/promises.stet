@@ -100,7 +100,9 @@ pub fn removing(edit db: State, edit tx: Tx, seen: SeenShift) {
     and was.status is not :verified(_)
     and is_open(old db, was.restaurant_id, was.report)
     and (manages(old db, old tx, was.restaurant_id)
-      or (leads_at(old db, old tx, was.crew_id, was.restaurant_id) and was.last_verified is none))
+      or (leads_at(old db, old tx, was.crew_id, was.restaurant_id)
+        and was.last_verified is none
+        and not (old db).was_ever_sent_back(id, was.restaurant_id)))
 
   claim succeeds == is_allowed
   claim changes_only(old db, db, id)

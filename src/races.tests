@@ -77,8 +77,8 @@ fn Model.apply(edit self, act: Act, seen: Model) -> Bool {
     }
     :save(_) => if @status is :sent_back { @record(person, :waiting, :resubmitted) }
     :remove => {
-      was_verified = @steps.any(((_, deed, _)) => deed is :verified)
-      @is_removed = @status is not :verified and (person.is_manager or not was_verified)
+      was_reviewed = @steps.any(((_, deed, _)) => deed is :verified | :sent_back(_))
+      @is_removed = @status is not :verified and (person.is_manager or not was_reviewed)
       return @is_removed
     }
   }

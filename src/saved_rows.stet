@@ -32,6 +32,10 @@ pub spec fn State.was_put_forward_by(
   }
 }
 
+pub spec fn State.was_ever_sent_back(self, shift_id: Str, restaurant_id: Str) -> Bool {
+  any step in @saved_history(shift_id, restaurant_id) { step.status is :sent_back(_) }
+}
+
 // An edited shift holds the date and part of the day at which it was last verified.
 pub spec fn holds(shift: Shift, crew_id: Str, report: Report) -> Bool {
   shift.crew_id == crew_id

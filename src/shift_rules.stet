@@ -91,6 +91,25 @@ pub fn only_managers_remove_results(before: State, after: State, tx: Tx) -> Bool
   })
 }
 
+// This goes by the history, since a leader's next save clears the status.
+pub fn only_managers_remove_what_was_sent_back(before: State, after: State, tx: Tx) -> Bool {
+  after.shift_table().all_changes(before.shift_table(), (id, was, now) => {
+    earlier = opened(was else return true)
+    now is not none
+      or manages(before, tx, earlier.restaurant_id)
+      or not has_been_sent_back(before, id, earlier)
+  })
+}
+
+fn has_been_sent_back(db: State, id: Str, shift: Shift) -> Bool {
+  claim result == db.was_ever_sent_back(id, shift.restaurant_id)
+
+  db.history_table().all().under(id).values().any(stored => {
+    step = stored.read(private_rows.read_as(shift.restaurant_id)) else return false
+    step.status is :sent_back(_)
+  })
+}
+
 // A shift that took an edited one's time would keep its verified figures from being put back.
 pub fn held_times_stay_free(before: State, after: State) -> Bool {
   after.shift_table().all_changes(before.shift_table(), (id, was, now) => {

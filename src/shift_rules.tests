@@ -106,6 +106,15 @@ test "a leader can't remove what was verified, even after an edit" {
   expect who_may(verified, Shift { ..edited, last_verified: none }) == []
 }
 
+test "a leader can't remove what was sent back, whatever they have saved since" {
+  var before = state_with(waiting)
+  set_shift(edit before, :manager, sent_back)
+  saves: List<Shift> = each([], [waiting], [waiting, dated("2027-02-28")])
+  for shift in saves { set_shift(edit before, :red_leader, shift) }
+  expect Actor.all.filter(actor => is_allowed(before, actor, db => db.remove_shift("1")))
+    == [:admin, :manager]
+}
+
 test "no shift takes the time at which another of its crew's was last verified" {
   moved = Shift { ..edited, report: Report { ..report, daypart: :late } }
   expect who_may(moved, edited) == [:red_leader]

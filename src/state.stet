@@ -271,6 +271,10 @@ pub State is saved_state.Stored {
     kept_removals = tx.keeps_rule("a leader can't remove what was verified", removals_hold)
     proved require kept_removals
 
+    catches_hold = shift_rules.only_managers_remove_what_was_sent_back(before, after, tx)
+    kept_catches = tx.keeps_rule("a leader can't remove what was sent back", catches_hold)
+    proved require kept_catches
+
     times_hold = shift_rules.held_times_stay_free(before, after)
     kept_times = tx.keeps_rule("no shift takes a time that another one holds", times_hold)
     proved require kept_times
