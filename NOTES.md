@@ -19,7 +19,7 @@ Rule 22, on closed rounds, comes before all that these let a leader or a manager
 7. Only a manager of its restaurant verifies a shift or sends it back.
 8. Nobody verifies a shift that they have ever entered, edited or stood by, even after a promotion or someone else's edit. Putting back is verifying, and isn't having a hand in the shift.
 9. An edit cancels verification. The figures that count are the very ones that the crew's leader entered, and that a manager saw and verified.
-10. A leader can't make a bad result vanish. Once a shift has been verified, only a manager can remove it, and whatever a leader does, a manager with no hand in it can make it count again as it was. While its figures differ from those last verified, they can put those back, which verifies it and drops any note. That's refused if the shift or those figures have changed since they saw them, or if it would break rule 11 or 12.
+10. A leader can't make a bad result vanish. Only a manager can remove a shift that has ever been verified or sent back. Once it has been verified, whatever a leader does, a manager with no hand in it can make it count again as it was. While its figures differ from those last verified, they can put those back, which verifies it and drops any note. That's refused if the shift or those figures have changed since they saw them, or if it would break rule 11 or 12.
 11. A crew has one shift for each date and part of the day, so nothing is counted twice. An edited shift also holds the date and part of the day at which it was last verified, until it's verified again or removed. Its crew can't enter or move another shift there.
 12. A shift has at least one order served, no more remade than served, and a date that has begun at its restaurant, with a four-digit year.
 13. Each change to a shift is recorded, with who made it, for as long as the shift is kept.
@@ -29,7 +29,7 @@ Rule 22, on closed rounds, comes before all that these let a leader or a manager
 |-|-|-|
 | A visitor | The sign-in form | Nothing. People join by invitation |
 | A crew member | Their restaurant's standings, rounds and verified shifts, all of their own crew's shifts, and the gaps that those leave | Nothing more |
-| A shift leader | The same | Enters, edits and removes their own crew's shifts |
+| A shift leader | The same | Enters and edits their own crew's shifts, and removes those that have never been verified or sent back |
 | A manager | All of their restaurant's shifts and gaps, and its people's email addresses | Verifies, sends back and removes its shifts, and puts back their verified figures. Sets up, changes, removes and closes its rounds. Runs its crews, and invites, moves and disables their members and leaders |
 | An admin | What a manager does, at every restaurant | What a manager does, at every restaurant. Adds restaurants, managers and admins |
 

@@ -45,7 +45,7 @@ Three things that these rules rely on are only tested:
 **Every change,** even by a mutation that's added later (`State.rules` and `State.invariants` in src/state.stet):
 - Only a crew's leader enters or edits its figures, a shift never moves to another crew, and an edit cancels verification. The only other change to a shift's figures is to put back those that were last verified, which verifies it (6, 9).
 - Only the restaurant's manager verifies a shift, puts it back or sends it back, and nobody verifies or puts back one that their account has ever entered, edited or stood by (7, 8).
-- Only a manager can remove a shift that has ever been verified, and only verifying changes which figures were last verified (10).
+- Only a manager can remove a shift that has ever been verified or sent back, and only verifying changes which figures were last verified (10).
 - An edited shift holds the time at which it was last verified, until it's verified again or removed. Its crew can't enter or move another shift there (11).
 - Entering a shift never takes a crew above 200 that aren't verified (16).
 - No shift is entered, edited or put back with a date after today at its restaurant, or before the year 1000 (12).

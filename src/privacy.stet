@@ -109,7 +109,7 @@ pub fn queue(a: State, b: State, user: User, id: Text) -> Same {
   claim result
 
   proof lists_look_alike(a, b, viewer_for(a, user))
-  proof own_hands_look_alike(a, b, viewer_for(a, user))
+  proof histories_look_alike(a, b, viewer_for(a, user))
   agree(a, b, db => reviews.queue(user, db, id))
 }
 
@@ -118,7 +118,7 @@ pub fn to_do(a: State, b: State, user: User, id: Text) -> Same {
   claim result
 
   proof lists_look_alike(a, b, viewer_for(a, user))
-  proof own_hands_look_alike(a, b, viewer_for(a, user))
+  proof histories_look_alike(a, b, viewer_for(a, user))
   agree(a, b, db => reviews.to_do(user, db, id))
 }
 
@@ -127,7 +127,7 @@ pub fn log(a: State, b: State, user: User, id: Text, query: Query) -> Same {
   claim result
 
   proof lists_look_alike(a, b, viewer_for(a, user))
-  proof own_hands_look_alike(a, b, viewer_for(a, user))
+  proof histories_look_alike(a, b, viewer_for(a, user))
   agree(a, b, db => shift_lists.log(user, db, id, query))
 }
 
@@ -179,7 +179,7 @@ pub fn closing_preview(a: State, b: State, user: User, id: Text) -> Same {
   viewer = viewer_for(a, user)
   if a.rounds.get(id) is some(round) and viewer.manages(round.restaurant_id) {
     proof list_looks_alike(a, b, viewer, round.restaurant_id)
-    proof own_hands_look_alike(a, b, viewer)
+    proof histories_look_alike(a, b, viewer)
     same_board =
       agree(a, b, db => Scoreboard.load(db, viewer, round.restaurant_id, some(:round(id))))
     prove same_board
@@ -262,7 +262,7 @@ pub fn putting_back(edit a: State, edit b: State, tx: Tx, seen: Seen<reviews.Edi
   claim result
 
   proof managed_shifts_look_alike(a, b, writer_for(a, tx))
-  proof own_hands_look_alike(a, b, writer_for(a, tx))
+  proof histories_look_alike(a, b, writer_for(a, tx))
   agree_on_change(
     edit a,
     edit b,
@@ -412,9 +412,13 @@ proof fn managed_shifts_look_alike(a: State, b: State, viewer: Viewer) {
   }
 }
 
-proof fn own_hands_look_alike(a: State, b: State, viewer: Viewer) {
+proof fn histories_look_alike(a: State, b: State, viewer: Viewer) {
   require look_alike(a, b, viewer)
   claim every id: Text {
     access.sees_own_hand_in(a, viewer, id) == access.sees_own_hand_in(b, viewer, id)
+  }
+
+  claim every id: Text {
+    access.sees_it_was_sent_back(a, viewer, id) == access.sees_it_was_sent_back(b, viewer, id)
   }
 }

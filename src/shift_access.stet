@@ -221,6 +221,8 @@ pub fn Viewer.refusal(self, db: State, id: Str, shift: Shift, action: ShiftActio
       "Only its leader or a manager can remove a shift."
     :remove if not is_manager and shift.last_verified is not none =>
       "This shift has been verified, so only a manager can remove it."
+    :remove if not is_manager and has_been_sent_back(db, self, id) =>
+      "This shift has been sent back, so only a manager can remove it."
     :remove if shift.is_verified() => "Send this shift back before you remove it."
     :verify | :send_back if not is_manager => "Only a manager can verify a shift or send it back."
     :put_back if not is_manager => "Only a manager can put back a shift's verified figures."
@@ -241,6 +243,14 @@ fn has_put_forward(db: State, viewer: Viewer, shift_id: Str) -> Bool {
 
   steps = versions(db, viewer, shift_id) catch _ { return false }
   steps.any(step => step.saved_by == viewer.id and step.status is :waiting)
+}
+
+// This reads the history too, since a leader's next save clears the status.
+fn has_been_sent_back(db: State, viewer: Viewer, shift_id: Str) -> Bool {
+  claim result == sees_it_was_sent_back(db, viewer, shift_id)
+
+  steps = versions(db, viewer, shift_id) catch _ { return false }
+  steps.any(step => step.status is :sent_back(_))
 }
 
 pub fn shift_to_change(db: State, tx: Tx, id: Str, action: ShiftAction) -> Shift {

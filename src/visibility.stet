@@ -47,6 +47,12 @@ pub spec fn sees_own_hand_in(db: State, viewer: Viewer, shift_id: Str) -> Bool {
     and db.was_put_forward_by(viewer.id, shift_id, shift.restaurant_id)
 }
 
+pub spec fn sees_it_was_sent_back(db: State, viewer: Viewer, shift_id: Str) -> Bool {
+  db.saved_shift(shift_id) is some(shift)
+    and is_insider(viewer, shift)
+    and db.was_ever_sent_back(shift_id, shift.restaurant_id)
+}
+
 spec fn is_pending_at(shift: Shift, restaurant_id: Str) -> Bool {
   shift.restaurant_id == restaurant_id and shift.status is not :verified(_)
 }
