@@ -1,13 +1,15 @@
 // A manager doesn't verify figures that came onto their screen unnoticed.
 import calls { Edit }
 import test_tabs { BrowserTab, css }
-import server/scenarios { wait }
-import ./cast { add_crew, Harbor, last_friday, open_harbor, seen_by, worked }
+import extra/data_table { Query }
+import server/scenarios { TestClient, wait }
+import ../share/reports { Report }
+import ./cast { add_crew, edit_seen_by, Harbor, last_friday, open_harbor, seen_by, worked }
 import ./main { play }
 import ./people { invited, Job }
 import ./restaurants { add_restaurant }
 import ./reviews
-import ./shift_lists { Shift }
+import ./shift_lists { ListedShift, Shift }
 import ./shifts
 
 with scenarios, test_tabs
@@ -93,5 +95,96 @@ test "a manager's own actions stop nothing, and nor does another restaurant's sh
     wait(3s)
     office.click(css("main > .tickets .primary"))
     expect ids.map(id => seen_by(harbor.mia, id).value.status) == [:verified, :sent_back, :verified]
+  })
+}
+
+// ## Whatever anyone does
+
+table Button | label: Str {
+  verify     | "Verify"
+  put_back   | "Put back verified figures"
+  send_back  | "Send back"
+  remove     | "Remove"
+}
+
+// There are few times and figures, so that a move often reorders the tickets or undoes an edit.
+type Few = Int where 0 <= it <= 2
+data Typed { date: Few, remade: Few }
+
+// Rae enters and saves, and Max decides. Mia presses buttons on her open screen.
+type Move = enter(Typed) | save(Typed) | decide(Button) | press(Button)
+data Turn { move: Move, which: Few }
+type Turns = [Turn; 14]
+
+fn Typed.report(self) -> Report { worked("2027-02-{22 + 2 * @date}", :dinner, 100, @remade) }
+
+fn act_elsewhere(harbor: Harbor, max: TestClient, id: Str, move: Move) {
+  match move {
+    :enter(typed) => _ = harbor.rae.send(Server.shifts.add(harbor.reds, typed.report()))
+    :save(typed) => {
+      change = Edit.of(seen_by(max, id).value.report, typed.report())
+      _ = harbor.rae.send(Server.shifts.update(id, change))
+    }
+    :decide(:verify) => max.send(Server.reviews.verify(seen_by(max, id)))
+    :decide(:put_back) => max.send(Server.reviews.put_back(edit_seen_by(max, id)))
+    :decide(:send_back) => max.send(Server.reviews.send_back(seen_by(max, id), "Max says no."))
+    :decide(:remove) => max.send(Server.shifts.remove(seen_by(max, id)))
+    :press(_) => never
+  }
+}
+
+fn press(office: BrowserTab, target: Str, button: Button) {
+  office.click(target)
+  if button is :send_back {
+    office.type("What needs another look?", "Mia says no.")
+    office.click("Send it back")
+  }
+
+  if button is :remove { office.click("Remove it") }
+  wait(1s)
+  if office.is_visible("Cancel") { office.click("Cancel") }
+}
+
+fn all_shifts(harbor: Harbor) -> List<ListedShift> {
+  harbor.mia.send(Server.shift_lists.log(harbor.id, Query {})).rows
+}
+
+test "Verify or Put back is stopped just when someone else has changed the screen since the last" (
+  turns: Turns,
+  is_own_screen: Bool,
+) {
+  set_time_limit(5m)
+  play(() => {
+    harbor = open_harbor()
+    max = harbor.hire("Max", :manager, none)
+    first_id = harbor.work(harbor.rae, harbor.reds, checked)
+    _ = harbor.rae.send(Server.shifts.update(first_id, Edit.of(checked, flattering)))
+    _ = harbor.rae.send(Server.shifts.add(harbor.reds, earlier))
+    path = if is_own_screen { "shifts/{first_id}" } else { "verify" }
+    office = harbor.mia.open_tab("/at/{harbor.id}/{path}")
+
+    var has_changed = false
+    for turn in turns {
+      before = all_shifts(harbor)
+      if not before.any(it => not is_own_screen or it.shift.id == first_id) { return }
+      id = before[turn.which % before.size].shift.id
+      if turn.move is not :press(_) {
+        act_elsewhere(harbor, max, id, turn.move) catch e { expect e.kind is :invalid | :forbidden }
+        is_on_screen = not is_own_screen or (id == first_id and turn.move is not :enter(_))
+        if is_on_screen and all_shifts(harbor) != before { has_changed = true }
+        wait(3s)
+        continue
+      }
+
+      :press(button) = turn.move else never
+      place = if is_own_screen { "main" } else { ".ticket:has(a[href$=\"{id}\"])" }
+      target = css("{place} button", text: button.label)
+      if office.count(target) == 0 { continue }
+      press(office, target, button)
+      if button is :verify | :put_back {
+        expect is_warned(office) == has_changed and (all_shifts(harbor) == before) == has_changed
+        has_changed = false
+      }
+    }
   })
 }
