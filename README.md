@@ -10,6 +10,15 @@ The contest can be played in rounds, which a manager sets up under Rounds. Each 
 
 Each round has a screen of its gaps, which are the dates and parts of the day at which no crew has a shift. The app doesn't know opening hours, so all four parts of every day count, even when the restaurant was shut. A manager sees the true gaps, and is told how many there are before closing. A leader or a member may see more, since a rival's shift is hidden from them until it's verified.
 
+Once someone else adds, removes or changes a shift on a manager's open screen, their next press of Verify or Put back there changes nothing, and says why. Pressing again works. The rule has these limits:
+- The app can't know what's been read. It stops one press, however many changes there were, and the next one counts whether or not the manager has looked. Two presses within half a second are one press.
+- It goes by what has reached the screen. A change that hasn't, as on a bad connection, only stops the press if it has left that very shift with other figures or another status. One that's made and undone before the screen hears of it stops nothing.
+- Opening a screen, reloading it or coming back to it starts afresh.
+- A manager's own actions on that screen stop nothing, but those in another tab or on another device count as someone else's.
+- On a shift's own screen only that shift counts, and not the rivals in its matches. Renaming a crew changes no shift.
+- Send back and Remove each ask first, and are only stopped by a change to their own shift.
+- It's the page that keeps this rule, so a script that calls the server isn't held to it.
+
 NOTES.md has the rules, who may do what, and what's still an open question.
 
 ## Starting it
@@ -88,6 +97,7 @@ Three things that these rules rely on are only tested:
 
 ## What's only tested
 - All that the page does, including how percentages are rounded, the number of gaps in the confirmation for closing, and that Verify, Put back and Close send what's on the screen. The page tests read back a contest and a round that were worked out by hand (src/small_contest.tests and src/february_cup.tests).
+- That someone else's change stops the next Verify or Put back (27). src/moving_verify.tests tries that on both screens with generated changes, and on a bad network.
 - Which date the form offers, which is tried for a year at a time in generated time zones, and which leader is named on figures that are put back.
 - That a round is accepted, changed, removed or closed whenever the rules allow. Which round is today's, the list of rounds with their winners' names, the list of shifts that stop a closing, and the order of the crews that have no place.
 - Which shifts are the latest, the list of months, the list of the week's slots, a slot's average orders, the figures and buttons in the log and on a shift's own screen, the log's filters, the manager's queue, how a history is put into words, the wording of refusals, and the order of every list but the main standings and the gaps.

@@ -9,7 +9,6 @@ import ./closing
 import ./main { play }
 import ./reviews
 import ./rounds
-import ./shift_lists
 import ./shifts
 import ./standings
 

@@ -1,7 +1,7 @@
 // A leader can't make a bad result vanish.
 import calls { Edit, Seen }
 import test_tabs { css }
-import server/scenarios { becomes_true, TestClient }
+import server/scenarios { becomes_true, TestClient, wait }
 import ../share/records { Record }
 import ../share/reports { Report }
 import ./account { signed_in }
@@ -131,10 +131,11 @@ test "figures aren't put back if others have been verified since the manager saw
     office.set_network(:ok)
     expect becomes_true(15s, () => office.has_text(css("main"), "verified as 9 of 200"))
     if not is_on_its_way { office.click(put_back_button) }
-    refusal = if is_on_its_way { "changed since you saw it" } else { "changed since you opened it" }
+    refusal = if is_on_its_way { "changed since you saw it" } else { "This screen has changed" }
     expect becomes_true(15s, () => office.has_text(css("body"), refusal))
     expect seen_by(harbor.mia, id).value == Shift { id, report: flattering, status: :waiting }
 
+    wait(1s)
     office.click(put_back_button)
     expect office.is_visible("Put back for Reds: 9 of 200 remade, at Friday dinner, Feb 26, 2027.")
     expect seen_by(harbor.mia, id).value == Shift { id, report: recounted, status: :verified }

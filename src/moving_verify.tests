@@ -98,6 +98,142 @@ test "a manager's own actions stop nothing, and nor does another restaurant's sh
   })
 }
 
+// Rae's shift is the first ticket on Mia's screen, and Ben's is the second.
+fn open_two_tickets(harbor: Harbor) -> (BrowserTab, Text, Text) {
+  red_id = harbor.rae.send(Server.shifts.add(harbor.reds, earlier))
+  blue_id = harbor.ben.send(Server.shifts.add(harbor.blues, checked))
+  (harbor.mia.open_tab("/at/{harbor.id}/verify"), red_id, blue_id)
+}
+
+test "a double press is one press, so its second half doesn't verify what the first was kept from" {
+  play(() => {
+    harbor = open_harbor()
+    (office, red_id, blue_id) = open_two_tickets(harbor)
+    _ = harbor.ben.send(Server.shifts.update(blue_id, Edit.of(checked, flattering)))
+    wait(3s)
+    if each(true, false) {
+      office.double_click(first_verify)
+    } else {
+      for _ in 0..2 { office.press_in(first_verify, "enter") }
+    }
+
+    wait(1s)
+    expect queued_ids(harbor) == [red_id, blue_id] and is_warned(office)
+    office.click(first_verify)
+    expect queued_ids(harbor) == [blue_id]
+  })
+}
+
+test "a change still stops a press after it has been undone, or if the tab was hidden" {
+  play(() => {
+    harbor = open_harbor()
+    (office, _, blue_id) = open_two_tickets(harbor)
+    is_undone = each(true, false)
+    if not is_undone { office.hide() }
+    _ = harbor.ben.send(Server.shifts.update(blue_id, Edit.of(checked, flattering)))
+    wait(3s)
+    if is_undone {
+      _ = harbor.ben.send(Server.shifts.update(blue_id, Edit.of(flattering, checked)))
+    } else {
+      office.show()
+    }
+
+    wait(3s)
+    office.click(first_verify)
+    expect queued_ids(harbor).size == 2 and is_warned(office)
+  })
+}
+
+test "on a bad network, a manager's own change is still told from someone else's" {
+  play(() => {
+    harbor = open_harbor()
+    (office, _, blue_id) = open_two_tickets(harbor)
+    office.set_network(each(:lost_request(1), :lost_reply(1), :late_reply(1s), :repeat(1s)))
+    office.click(first_verify)
+    is_edited = each(true, false)
+    if is_edited {
+      _ = harbor.ben.send(Server.shifts.update(blue_id, Edit.of(checked, flattering)))
+    }
+
+    wait(10s)
+    office.click(first_verify)
+    expect is_warned(office) == is_edited
+    expect queued_ids(harbor) == if is_edited { [blue_id] } else { [] }
+  })
+}
+
+test "an edit of the very shift that's being verified or sent back isn't taken for one's own" {
+  play(() => {
+    harbor = open_harbor()
+    (office, red_id, blue_id) = open_two_tickets(harbor)
+    office.set_network(:late_reply(1s))
+    if each(true, false) {
+      office.click(first_verify)
+    } else {
+      office.click(css(".ticket:first-child button", text: "Send back"))
+      office.type("What needs another look?", "Count again.")
+      office.click("Send it back")
+    }
+
+    _ = harbor.rae.send(Server.shifts.update(red_id, Edit.of(earlier, Report {
+      ..earlier,
+      served: 99,
+    })))
+
+    wait(10s)
+    office.click(first_verify)
+    expect queued_ids(harbor) == [red_id, blue_id] and is_warned(office)
+  })
+}
+
+test "nor is another manager's verifying it first" {
+  play(() => {
+    harbor = open_harbor()
+    max = harbor.hire("Max", :manager, none)
+    (office, red_id, blue_id) = open_two_tickets(harbor)
+    office.set_network(:late_request(1s))
+    office.click(first_verify)
+    max.send(Server.reviews.verify(seen_by(max, red_id)))
+    wait(10s)
+    office.click(first_verify)
+    expect queued_ids(harbor) == [blue_id] and is_warned(office)
+  })
+}
+
+test "a press that the server stops is the next press, so pressing again works" {
+  play(() => {
+    harbor = open_harbor()
+    (office, red_id, blue_id) = open_two_tickets(harbor)
+    office.set_network(:late_request(1s))
+    office.click(first_verify)
+    edited = Report { ..earlier, served: 99 }
+    _ = harbor.rae.send(Server.shifts.update(red_id, Edit.of(earlier, edited)))
+    wait(3s)
+    expect queued_ids(harbor) == [red_id, blue_id]
+    expect office.has_text(css("body"), "changed since you saw it")
+    office.click(first_verify)
+    expect seen_by(harbor.mia, red_id).value
+      == Shift { id: red_id, report: edited, status: :verified }
+  })
+}
+
+test "one change stops one press, even if the manager goes on to send that shift back" {
+  play(() => {
+    harbor = open_harbor()
+    id = harbor.ben.send(Server.shifts.add(harbor.blues, checked))
+    office = harbor.mia.open_tab("/at/{harbor.id}/shifts/{id}")
+    _ = harbor.ben.send(Server.shifts.update(id, Edit.of(checked, flattering)))
+    for _ in 0..each(1, 2) {
+      wait(3s)
+      office.click(verify_button)
+    }
+
+    wait(3s)
+    press(office, "Send back", :send_back)
+    expect seen_by(harbor.mia, id).value.status is :sent_back
+  })
+}
+
 // ## Whatever anyone does
 
 table Button | label: Str {

@@ -1,7 +1,7 @@
 import calls { Edit }
 import tasks
 import test_tabs { css }
-import server/scenarios { becomes_true }
+import server/scenarios { becomes_true, wait }
 import ./account { signed_in }
 import ./cast { last_friday, open_harbor, outsider, seen_by, worked }
 import ./main { play }
@@ -164,6 +164,9 @@ test "a shift is sent back, corrected and verified" with test_tabs {
 
     expect becomes_true(15s, () => office.count(css(".to-do")) == 1)
     expect office.texts(css(".ticket dd"))[1] == remade
+    office.click(verify_button)
+    expect office.has_text(css("body"), "This screen has changed")
+    wait(1s)
     office.click(verify_button)
     expect office.is_visible("You're all caught up. Nothing is waiting.")
     expect becomes_true(15s, () => rae.texts(css("hgroup .badge")) == ["Verified"])

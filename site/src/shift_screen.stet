@@ -14,6 +14,7 @@ import ./restaurant_layout { RestaurantLayout }
 import ./shift_buttons { ShiftButtons }
 import ./shift_history { ShiftHistory }
 import ./shift_parts { ShiftNotices, StatusBadge }
+import ./shift_watch { watching }
 
 view ShiftScreen(
   restaurant: Text,
@@ -26,6 +27,7 @@ view ShiftScreen(
   live steps = await Server.history.of_shift(id)
   live all_rounds = await Server.rounds.list(restaurant)
   live report = @listed.shift.report
+  live watch = watching([@listed])
 
   <title>"{@listed.crew.name}, {@report.slot().label()}"</title>
   <header>
@@ -37,7 +39,11 @@ view ShiftScreen(
         <StatusBadge status={@listed.shift.status}/>
       </p>
     </hgroup>
-    <ShiftButtons listed={@listed} on.remove={router.replace("/at/{restaurant}/shifts")}/>
+    <ShiftButtons
+      listed={@listed}
+      watch={@watch}
+      on.remove={router.replace("/at/{restaurant}/shifts")}
+    />
   </header>
   <ShiftNotices listed={@listed}/>
   <dl class="stats">

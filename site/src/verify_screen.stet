@@ -6,11 +6,13 @@ import ./crew_parts { CrewName }
 import ./restaurant_layout { RestaurantLayout }
 import ./shift_buttons { ShiftButtons }
 import ./shift_parts { ShiftNotices }
+import ./shift_watch { watching }
 
 view VerifyScreen(restaurant: Text) at "/at/{restaurant}/verify" in RestaurantLayout {
   live unverified = await Server.reviews.queue(restaurant)
   live waiting = @unverified.filter(listed => listed.shift.status is :waiting)
   live sent_back = @unverified.filter(listed => listed.shift.status is :sent_back)
+  live watch = watching(@unverified)
 
   <title>"Verify"</title>
   <hgroup>
@@ -20,23 +22,25 @@ view VerifyScreen(restaurant: Text) at "/at/{restaurant}/verify" in RestaurantLa
   if @waiting.is_empty() {
     <p class="empty">"You're all caught up. Nothing is waiting."</p>
   } else {
-    <Tickets restaurant={restaurant} shifts={@waiting}/>
+    <Tickets restaurant={restaurant} shifts={@waiting} watch={@watch}/>
   }
   if not @sent_back.is_empty() {
     <section class="stack">
       <h2>"Sent back to their leaders"</h2>
-      <Tickets restaurant={restaurant} shifts={@sent_back}/>
+      <Tickets restaurant={restaurant} shifts={@sent_back} watch={@watch}/>
     </section>
   }
 }
 
-view Tickets(restaurant: Text, shifts: List<ListedShift>) {
+view Tickets(restaurant: Text, shifts: List<ListedShift>, watch: watching) {
   <ul class="tickets" tabindex="-1">
-    for listed in shifts key listed.shift.id { <Ticket restaurant={restaurant} listed={listed}/> }
+    for listed in shifts key listed.shift.id {
+      <Ticket restaurant={restaurant} listed={listed} watch={watch}/>
+    }
   </ul>
 }
 
-view Ticket(restaurant: Text, listed: ListedShift) {
+view Ticket(restaurant: Text, listed: ListedShift, watch: watching) {
   live report = listed.shift.report
 
   <li class="card ticket">
@@ -59,6 +63,6 @@ view Ticket(restaurant: Text, listed: ListedShift) {
     if not listed.may_verify {
       <p class="muted">"You had a hand in these figures, so another manager has to verify them."</p>
     }
-    <ShiftButtons listed={listed}/>
+    <ShiftButtons listed={listed} watch={watch}/>
   </li>
 }
