@@ -1,0 +1,57 @@
+// A manager's note stays in sight until its shift is next verified.
+import calls { Edit }
+import test_tabs { BrowserTab, css }
+import server/scenarios { wait }
+import ./cast { last_friday, open_harbor, seen_by, worked }
+import ./history
+import ./main { play }
+import ./reviews
+import ./shifts
+
+with scenarios, test_tabs
+
+const dinner = worked(last_friday, :dinner, 100, 9)
+
+fn notes_in(tab: BrowserTab, place: Str) -> List<Text> { tab.texts(css("{place} .alert.danger")) }
+
+test "a note that arrives while Edit is open is shown there, and stays until it's verified" {
+  play(() => {
+    harbor = open_harbor()
+    id = harbor.rae.send(Server.shifts.add(harbor.reds, dinner))
+    address = "/at/{harbor.id}/shifts/{id}"
+    phone = harbor.rae.open_tab(address)
+    phone.resize(390, 800)
+    phone.click("Edit")
+    phone.type("Orders remade", "8")
+    harbor.mia.send(Server.reviews.send_back(seen_by(harbor.mia, id), "Served is wrong"))
+    wait(3s)
+
+    note = "Sent back as 9 of 100 remade, at Friday dinner, Feb 26, 2027: “Served is wrong”"
+    expect notes_in(phone, "dialog") == [note] and phone.value("Orders remade") == "8"
+    phone.click("Save")
+    expect phone.count(css("dialog")) == 0 and notes_in(phone, "main") == [note]
+
+    office = harbor.mia.open_tab("/at/{harbor.id}/verify")
+    expect office.texts(css("main > .tickets dd")) == ["100", "8", "8.00%"]
+    expect notes_in(office, "main > .tickets") == [note]
+    office.visit(address)
+    expect notes_in(office, "main") == [note]
+    rival = harbor.ben.open_tab(address)
+    expect rival.is_visible("That shift has been removed, or isn't one that you can see.")
+
+    office.click(css("button", text: "Verify"))
+    wait(3s)
+    for tab in [office, phone] {
+      expect notes_in(tab, "main") == [] and tab.has_text(css(".history"), "“Served is wrong”")
+    }
+
+    rival.reload()
+    expect rival.is_visible("Verified") and not rival.received_text().contains("Served is wrong")
+
+    change = Edit.of(worked(last_friday, :dinner, 100, 8), worked(last_friday, :dinner, 100, 7))
+    _ = harbor.rae.send(Server.shifts.update(id, change))
+    office.visit("/at/{harbor.id}/verify")
+    expect office.count(css(".ticket")) == 1
+    expect notes_in(office, "main") == [] and notes_in(phone, "main") == []
+  })
+}
