@@ -2,7 +2,7 @@
 import calls { Edit }
 import test_tabs { BrowserTab, css }
 import server/scenarios { wait }
-import ./cast { last_friday, open_harbor, seen_by, worked }
+import ./cast { edit_seen_by, Harbor, last_friday, open_harbor, seen_by, worked }
 import ./history
 import ./main { play }
 import ./reviews
@@ -53,5 +53,61 @@ test "a note that arrives while Edit is open is shown there, and stays until it'
     office.visit("/at/{harbor.id}/verify")
     expect office.count(css(".ticket")) == 1
     expect notes_in(office, "main") == [] and notes_in(phone, "main") == []
+  })
+}
+
+// ## Whatever becomes of the shift
+
+type Few = Int where 0 <= it <= 1
+type Move = save(date: Few, is_lunch: Bool, remade: Few) | send_back | verify | put_back
+
+fn make(harbor: Harbor, id: Str, move: Move, note: Str) {
+  seen = seen_by(harbor.mia, id)
+  match move {
+    :save(date, is_lunch, remade) => {
+      report =
+        worked("2027-02-{25 + date}", if is_lunch { :lunch } else { :dinner }, 100, 8 + remade)
+      _ = harbor.rae.send(Server.shifts.update(id, Edit.of(seen.value.report, report)))
+    }
+    :send_back => harbor.mia.send(Server.reviews.send_back(seen, note))
+    :verify => harbor.mia.send(Server.reviews.verify(seen))
+    :put_back => harbor.mia.send(Server.reviews.put_back(edit_seen_by(harbor.mia, id)))
+  }
+}
+
+test "the latest note since a shift was verified is shown with it, and never to a rival" (
+  moves: [Move; 10],
+) {
+  set_time_limit(5m)
+  play(() => {
+    harbor = open_harbor()
+    id = harbor.work(harbor.rae, harbor.reds, dinner)
+    address = "/at/{harbor.id}/shifts/{id}"
+    (queue, office) = (harbor.mia.open_tab("/at/{harbor.id}/verify"), harbor.mia.open_tab(address))
+    (editor, rival) = (harbor.rae.open_tab(address), harbor.ben.open_tab(address))
+    editor.click("Edit")
+
+    var expected = List<Text>()
+    for i, move in moves {
+      (note, was) = ("Recount {i}", seen_by(harbor.mia, id).value.report)
+      make(harbor, id, move, note) catch e {
+        expect e.kind is :forbidden
+        continue
+      }
+
+      occasion = "{was.slot().label()}, Feb {was.date.day}, 2027"
+      match move {
+        :send_back =>
+          expected = ["Sent back as {was.remade} of 100 remade, at {occasion}: “{note}”"]
+        :verify | :put_back => expected.clear()
+        :save(_, _, _) => {}
+      }
+
+      wait(3s)
+      expect notes_in(queue, ".ticket") == expected and notes_in(office, "main") == expected
+      expect notes_in(editor, "dialog") == expected
+    }
+
+    expect not rival.received_text().contains("Recount")
   })
 }
