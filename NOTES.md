@@ -53,8 +53,9 @@ Rule 22, on closed rounds, comes before all that these let a leader or a manager
 25. A leader or a member is shown the gaps that are left by the shifts that they may see. So the gaps never give away a rival's shift that isn't verified (rule 15).
 26. Gaps change no record, place or winner, and never decide whether a closing is accepted.
 
-### What a manager has seen
+### Checking figures
 27. Once someone else adds, removes or changes a shift on a manager's open screen, their next press of Verify or Put back there changes nothing, and says why. Pressing again works, and their own actions there stop nothing. README.md gives this rule's limits.
+28. Until a shift is next verified or put back, its ticket, its own screen and its Edit form show its latest note, with the figures, date and part of the day that were sent back. That goes for a note that arrives while the form is open. After that the note is only in the history.
 
 ## Other rules
 - Managers are trusted. Rule 8 goes by the account, so it doesn't stop one who invites a second address of their own as a leader. A shift that they remove takes its history with it.

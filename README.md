@@ -2,7 +2,7 @@
 
 A contest between fast-food crews in which Friday dinner only plays Friday dinner. Shift leaders enter their orders served and remade, and a manager verifies them. Every two verified shifts by different crews, at the same restaurant and time of the week, are then a match, and the lower share of remakes wins. Crews can follow their winning percentage down to each rival, each slot, each shift and each match.
 
-An edit takes a shift out of the contest, but a manager can put back the figures that were last verified. A crew that has 200 shifts waiting or sent back can't enter another until a manager verifies or removes some. Managers are trusted, and there's no further limit on calls, on invitations or on how far back a shift goes.
+An edit takes a shift out of the contest, but a manager can put back the figures that were last verified. A shift that's sent back keeps its note in sight until it's next verified, and only a manager can remove it. A crew that has 200 shifts waiting or sent back can't enter another until a manager verifies or removes some. Managers are trusted, and there's no further limit on calls, on invitations or on how far back a shift goes.
 
 A late night belongs to the date on which it began, so until 08:00 at the restaurant the form offers the day before. A late night that's entered after 08:00 needs its date changed by hand.
 
@@ -98,6 +98,7 @@ Three things that these rules rely on are only tested:
 ## What's only tested
 - All that the page does, including how percentages are rounded, the number of gaps in the confirmation for closing, and that Verify, Put back and Close send what's on the screen. The page tests read back a contest and a round that were worked out by hand (src/small_contest.tests and src/february_cup.tests).
 - That someone else's change stops the next Verify or Put back (27). src/moving_verify.tests tries that on both screens with generated changes, and on a bad network.
+- Which note is shown with a shift, and where (28). src/lost_notes.tests tries that with generated changes. That a rival is never sent one is proved.
 - Which date the form offers, which is tried for a year at a time in generated time zones, and which leader is named on figures that are put back.
 - That a round is accepted, changed, removed or closed whenever the rules allow. Which round is today's, the list of rounds with their winners' names, the list of shifts that stop a closing, and the order of the crews that have no place.
 - Which shifts are the latest, the list of months, the list of the week's slots, a slot's average orders, the figures and buttons in the log and on a shift's own screen, the log's filters, the manager's queue, how a history is put into words, the wording of refusals, and the order of every list but the main standings and the gaps.

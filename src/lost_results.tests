@@ -91,7 +91,8 @@ test "a crew can't take the time that it has moved a verified shift from, but a 
       and e.message == reason
     put_back(harbor.mia, id)
     listed = harbor.rae.send(Server.shift_lists.one(id))
-    expect listed.shift == Shift { id, report: loss, status: :verified } and listed.note is none
+    expect listed.shift == Shift { id, report: loss, status: :verified }
+      and listed.sent_back is none
     _ = harbor.rae.send(Server.shifts.add(harbor.reds, on_thursday))
   })
 }

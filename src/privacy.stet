@@ -421,4 +421,8 @@ proof fn histories_look_alike(a: State, b: State, viewer: Viewer) {
   claim every id: Text {
     access.sees_it_was_sent_back(a, viewer, id) == access.sees_it_was_sent_back(b, viewer, id)
   }
+
+  claim every id: Text {
+    identical(access.last_review_in_view(a, viewer, id), access.last_review_in_view(b, viewer, id))
+  }
 }

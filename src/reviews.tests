@@ -107,7 +107,7 @@ test "the longest note fits in a request" {
     id = harbor.rae.send(Server.shifts.add(harbor.reds, dinner))
     note = "🍟".repeat(300)
     harbor.mia.send(Server.reviews.send_back(seen_by(harbor.mia, id), note))
-    expect harbor.rae.send(Server.shift_lists.one(id)).note == note
+    expect harbor.rae.send(Server.shift_lists.one(id)).sent_back?.note == note
   })
 }
 
@@ -156,7 +156,9 @@ test "a shift is sent back, corrected and verified" with test_tabs {
 
     expect becomes_true(15s, () => rae.texts(css(".to-do")) == ["1 to do"])
     rae.click("Check Friday dinner, Feb 26, 2027")
-    expect rae.is_visible("Sent back: “The register says 9.”")
+    expect rae.is_visible(
+      "Sent back as 1 of 200 remade, at Friday dinner, Feb 26, 2027: “The register says 9.”"
+    )
     rae.click("Edit")
     remade = each("9", "1")
     rae.type("Orders remade", remade)

@@ -253,6 +253,14 @@ fn has_been_sent_back(db: State, viewer: Viewer, shift_id: Str) -> Bool {
   steps.any(step => step.status is :sent_back(_))
 }
 
+// Gives the step at which a manager last verified a shift, put it back or sent it back.
+pub fn last_review(db: State, viewer: Viewer, shift_id: Str) -> Version? {
+  claim identical(result, last_review_in_view(db, viewer, shift_id))
+
+  steps = versions(db, viewer, shift_id) catch _ { return none }
+  steps.last_where(step => step.status is not :waiting)
+}
+
 pub fn shift_to_change(db: State, tx: Tx, id: Str, action: ShiftAction) -> Shift {
   viewer = writer_for(db, tx)
   found = visible_shift(db, viewer, id)

@@ -24,12 +24,22 @@ pub fn shown(id: Str, saved: state.Shift) -> Shift {
   Shift { id, report: saved.report, status }
 }
 
-// `note` and `verified_as` are only there while a shift isn't verified, so rivals never get them.
+// A manager's note, and the figures that it was about.
+pub data SentBack { note: Text, report: Report }
+
+// A leader's save doesn't clear this, so it comes from the history. Verifying or putting back does.
+fn sent_back(db: State, viewer: Viewer, id: Str) -> SentBack? {
+  review = try access.last_review(db, viewer, id)
+  :sent_back(note) = review.status else return none
+  SentBack { note, report: review.report }
+}
+
+// `sent_back` and `verified_as` are only there while a shift isn't verified, so rivals never get them.
 pub data ListedShift {
   shift: Shift,
   crew: Crew,
   entered_by: Text?,  // none for a rival, since it's part of the history
-  note: Text?,
+  sent_back: SentBack?,
   verified_as: Report?,  // what it said before it was edited
   closed_round: Text?,   // the name of the one that it's in
   may_verify: Bool,
@@ -58,7 +68,7 @@ pub fn listed(db: State, viewer: Viewer, id: Str, saved: state.Shift) -> ListedS
     } else {
       none
     },
-    note: if saved.status is :sent_back(note) { note } else { none },
+    sent_back: if saved.is_verified() { none } else { sent_back(db, viewer, id) },
     verified_as: saved.verified_as(),
     closed_round,
     may_verify: is_open and viewer.refusal(db, id, saved, :verify) is none,

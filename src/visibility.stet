@@ -53,6 +53,12 @@ pub spec fn sees_it_was_sent_back(db: State, viewer: Viewer, shift_id: Str) -> B
     and db.was_ever_sent_back(shift_id, shift.restaurant_id)
 }
 
+pub spec fn last_review_in_view(db: State, viewer: Viewer, shift_id: Str) -> Version? {
+  shift = try db.saved_shift(shift_id)
+  if not is_insider(viewer, shift) { return none }
+  db.saved_history(shift_id, shift.restaurant_id).last_where(step => step.status is not :waiting)
+}
+
 spec fn is_pending_at(shift: Shift, restaurant_id: Str) -> Bool {
   shift.restaurant_id == restaurant_id and shift.status is not :verified(_)
 }

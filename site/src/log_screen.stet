@@ -44,7 +44,8 @@ view LogScreen(
     <p>"A shift joins the contest once a manager has verified its figures."</p>
   </hgroup>
   for listed in @to_do key listed.shift.id {
-    note = listed.note else continue
+    if listed.shift.status is not :sent_back { continue }
+    note = listed.sent_back?.note else continue
     <p class="alert danger">
       <span>
         <a href="/at/{restaurant}/shifts/{listed.shift.id}">

@@ -100,7 +100,7 @@ view DialogButtons(listed: ListedShift, watch: watching, on.remove) {
     />
   }
   if @is_editing {
-    <ShiftEditor shift={listed.shift} on.close={@is_editing = false}/>
+    <ShiftEditor shift={listed.shift} sent_back={listed.sent_back} on.close={@is_editing = false}/>
   }
 }
 

@@ -6,9 +6,10 @@ import widgets/toasts
 import ../../share/reports { Report }
 import ../../share/slots { Daypart }
 import ../../src/crews { Crew }
-import ../../src/shift_lists { Shift }
+import ../../src/shift_lists { SentBack, Shift }
 import ../../src/shifts
 import ./layout { Field }
+import ./shift_parts { ManagersNote }
 
 pub view NewShiftForm(crew: Crew, date_to_offer: time.Date) {
   var draft = Draft<Report>.blank().preset((edit new) => new.date.set(date_to_offer))
@@ -32,7 +33,7 @@ pub view NewShiftForm(crew: Crew, date_to_offer: time.Date) {
   </form>
 }
 
-pub view ShiftEditor(shift: Shift, on.close) {
+pub view ShiftEditor(shift: Shift, sent_back: SentBack?, on.close) {
   var draft = Draft.of(shift.report)
 
   <dialog.Dialog aria-label="Edit shift" on.close={on.close()}>
@@ -45,6 +46,7 @@ pub view ShiftEditor(shift: Shift, on.close) {
       }
     >
       <h2>"Edit shift"</h2>
+      if sent_back is some(latest) { <ManagersNote sent_back={latest} role="alert"/> }
       match shift.status {
         :verified => <p class="alert warning">
           "A change cancels this shift's verification. It leaves the contest until a manager verifies it again."

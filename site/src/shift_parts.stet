@@ -1,7 +1,7 @@
 // How a shift is shown wherever it's listed.
 import locale
 import ../../share/reports { Report }
-import ../../src/shift_lists { ListedShift, Status }
+import ../../src/shift_lists { ListedShift, SentBack, Status }
 import ./periods { in_period }
 
 pub table status_label(status: Status) -> Str {
@@ -38,12 +38,20 @@ pub view ShiftNotices(listed: ListedShift) {
       "This shift is in “{name}”, which is closed, so nobody can edit it, send it back or remove it."
     </p>
   }
-  if listed.note is some(note) { <p class="alert danger">"Sent back: “{note}”"</p> }
+  if listed.sent_back is some(sent_back) { <ManagersNote sent_back={sent_back}/> }
   if listed.verified_as is some(was) {
     <p class="alert warning">
       "Edited since it was verified as {figures(was)} remade, at {occasion(was)}."
     </p>
   }
+}
+
+pub view ManagersNote(sent_back: SentBack, ...p) {
+  SentBack { note, report } = sent_back
+
+  <p class="alert danger" ...>
+    "Sent back as {figures(report)} remade, at {occasion(report)}: “{note}”"
+  </p>
 }
 
 pub fn occasion(report: Report) -> Text { "{report.slot().label()}, {locale.date(report.date)}" }

@@ -2,15 +2,15 @@
 // whole screen, since a change to one shift can put another's Verify under the pointer.
 import calls
 import ../../share/reports { Report }
-import ../../src/shift_lists { ListedShift, Shift }
+import ../../src/shift_lists { ListedShift, SentBack, Shift }
 
 // What a ticket says about its shift. A new name for its crew isn't a change to it.
-data Ticket { shift: Shift, verified_as: Report?, note: Text? }
+data Ticket { shift: Shift, verified_as: Report?, sent_back: SentBack? }
 
 // A verified shift is left out, so that verifying one looks the same on either screen.
 fn tickets_of(shifts: [ListedShift]) -> Map<Text, Ticket> {
   Map.of(shifts.filter(it => it.shift.status is not :verified), it => {
-    (it.shift.id, Ticket { shift: it.shift, verified_as: it.verified_as, note: it.note })
+    (it.shift.id, Ticket { shift: it.shift, verified_as: it.verified_as, sent_back: it.sent_back })
   })
 }
 
