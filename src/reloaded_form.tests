@@ -37,3 +37,65 @@ test "a late night that's typed at 07:55 and reloaded at 08:05 is still Monday's
     expect begun.value(date_field) == "2027-03-02"
   })
 }
+
+// ## However the figures come back
+
+type Way = reload | back | link | new_tab
+type Day = Int where 1 <= it <= 3
+type Step = type_figures | choose_date(Day) | clear_date | pass_8 | come_back(Way) | enter
+
+fn come_back(harbor: Harbor, tab: BrowserTab, way: Way) -> BrowserTab {
+  match way {
+    :reload => tab.reload()
+    :back | :link => {
+      tab.click("Rounds")
+      if way is :back { tab.back() } else { tab.click("Shifts") }
+    }
+    :new_tab => {
+      tab.close()
+      return harbor.rae.open_tab("/at/{harbor.id}/shifts")
+    }
+  }
+
+  tab
+}
+
+test "typed figures never change their date, and a form that isn't begun has the day's" (
+  steps: [Step; 8],
+) {
+  set_time_limit(5m)
+  play(() => {
+    harbor = open_harbor()
+    wait(22h + 55m)
+    var tab = harbor.rae.open_tab("/at/{harbor.id}/shifts")
+    var offered = "2027-03-01", is_begun = false
+    for step in steps {
+      (date, had_figures) = (tab.value(date_field), tab.value("Orders served") == "90")
+      match step {
+        :type_figures => type_late_night(tab)
+        :choose_date(day) => tab.type(date_field, "2027-03-0{day}")
+        :clear_date => tab.type(date_field, "")
+        :pass_8 => {
+          wait(10m)
+          offered = "2027-03-02"
+        }
+        :come_back(way) => tab = come_back(harbor, tab, way)
+        :enter => tab.click("Enter shift")
+      }
+
+      wait(1s)
+      has_figures = tab.value("Orders served") == "90"
+      if step is :type_figures | :choose_date(_) | :clear_date { is_begun = true }
+      if step is :enter and had_figures and not has_figures {
+        expect entered(harbor).has(worked(date, :late, 90, 2))
+        is_begun = false
+      }
+
+      if has_figures and step is not :choose_date(_) | :clear_date {
+        expect tab.value(date_field) == date
+      }
+
+      if not is_begun { expect tab.value(date_field) == offered }
+    }
+  })
+}
