@@ -60,7 +60,7 @@ Rule 22, on closed rounds, comes before all that these let a leader or a manager
 ## Other rules
 - Managers are trusted. Rule 8 goes by the account, so it doesn't stop one who invites a second address of their own as a leader. A shift that they remove takes its history with it.
 - Calls, invitations and how far back a shift goes have no further limit.
-- A late night belongs to the date on which it began. So before 08:00 at the restaurant the form offers the day before, and from 08:00 it offers today. A form that's left open moves on at 08:00, unless it has been begun. One that's reloaded gets back what was typed, but an untouched date is offered afresh.
+- A late night belongs to the date on which it began. So before 08:00 at the restaurant the form offers the day before, and from 08:00 it offers today. A form that's left open moves on at 08:00, unless it has been begun. Figures that come back to it, as after a reload or Back, keep their date. If their tab was closed and the date on offer has since moved on, they're only quoted in a notice.
 - A shift can have up to 99,999 orders, which is only there to catch a slip of the finger.
 - A request of over 64 KiB is refused. The page never needs one, short of closing a round in which some 600 crews have played.
 - Saving a verified shift unchanged isn't an edit, and it stays verified. Saving one that was sent back asks the manager to look again, changed or not.

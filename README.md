@@ -4,7 +4,7 @@ A contest between fast-food crews in which Friday dinner only plays Friday dinne
 
 An edit takes a shift out of the contest, but a manager can put back the figures that were last verified. A shift that's sent back keeps its note in sight until it's next verified, and only a manager can remove it. A crew that has 200 shifts waiting or sent back can't enter another until a manager verifies or removes some. Managers are trusted, and there's no further limit on calls, on invitations or on how far back a shift goes.
 
-A late night belongs to the date on which it began, so until 08:00 at the restaurant the form offers the day before. A late night that's entered after 08:00 needs its date changed by hand.
+A late night belongs to the date on which it began, so until 08:00 at the restaurant the form offers the day before. A form that has been begun keeps its date, even through a reload, but a late night that's begun after 08:00 needs its date changed by hand.
 
 The contest can be played in rounds, which a manager sets up under Rounds. Each has its dates, and a least number of shifts that have to play a match for a crew to have a place. The standings open on today's round. Once a round is over and all its shifts are verified, a manager closes it, which names its winners and locks its dates for good.
 
@@ -99,7 +99,7 @@ Three things that these rules rely on are only tested:
 - All that the page does, including how percentages are rounded, the number of gaps in the confirmation for closing, and that Verify, Put back and Close send what's on the screen. The page tests read back a contest and a round that were worked out by hand (src/small_contest.tests and src/february_cup.tests).
 - That someone else's change stops the next Verify or Put back (27). src/moving_verify.tests tries that on both screens with generated changes, and on a bad network.
 - Which note is shown with a shift, and where (28). src/lost_notes.tests tries that with generated changes. That a rival is never sent one is proved.
-- Which date the form offers, which is tried for a year at a time in generated time zones, and which leader is named on figures that are put back.
+- Which date the form offers, which is tried for a year at a time in generated time zones, that figures which come back to it keep their date (src/reloaded_form.tests), and which leader is named on figures that are put back.
 - That a round is accepted, changed, removed or closed whenever the rules allow. Which round is today's, the list of rounds with their winners' names, the list of shifts that stop a closing, and the order of the crews that have no place.
 - Which shifts are the latest, the list of months, the list of the week's slots, a slot's average orders, the figures and buttons in the log and on a shift's own screen, the log's filters, the manager's queue, how a history is put into words, the wording of refusals, and the order of every list but the main standings and the gaps.
 - Calls that arrive together. src/races.tests sends three at a time, in 200 generated runs of each test, and compares what becomes of a shift with a plain model. src/round_races.tests races a closing with each kind of change to its round. Lost replies, crashes and restarts are tested too.
@@ -109,7 +109,7 @@ Three things that these rules rely on are only tested:
 ## Finding your way
 - src/ is the server. Start with state.stet for the data, access.stet for who may do what, contest.stet for the matches, closing.stet for a round's result, and gaps.stet for what's missing from it.
 - site/ is the page, which starts in site/src/app.stet. share/ has what both sides use.
-- The page uses Stet's look, data tables, dialogs, menus, toasts, tooltips and combobox. Three things that look like tables aren't extra/data_table, since there's nothing in them to sort, filter or page: the standings, the week's grid and the manager's tickets. The period is a select and not tabs, since the months and rounds keep adding up.
+- The page uses Stet's look, data tables, dialogs, menus, toasts, tooltips and combobox. Three things that look like tables aren't extra/data_table, since there's nothing in them to sort, filter or page: the standings, the week's grid and the manager's tickets. The period is a select and not tabs, since the months and rounds keep adding up. The form for a new shift doesn't use drafts.Autosave, which would hold its figures back after 08:00 until they're asked for, and keep them on a shared device through a sign-out.
 
 ## Putting it online
 Stet's pages are experimental.

@@ -1,6 +1,6 @@
 // Figures that come back to the form for a new shift keep their date.
-import test_tabs { BrowserTab }
-import server/scenarios { wait }
+import test_tabs { BrowserTab, css }
+import server/scenarios { move_clock, wait }
 import ../share/reports { Report }
 import ./cast { Harbor, open_harbor, worked }
 import ./main { play }
@@ -23,7 +23,7 @@ fn type_late_night(tab: BrowserTab) {
 test "a late night that's typed at 07:55 and reloaded at 08:05 is still Monday's" {
   play(() => {
     harbor = open_harbor()
-    wait(22h + 55m)
+    move_clock(22h + 55m)
     address = "/at/{harbor.id}/shifts"
     (begun, untouched) = (harbor.rae.open_tab(address), harbor.ben.open_tab(address))
     type_late_night(begun)
@@ -35,6 +35,17 @@ test "a late night that's typed at 07:55 and reloaded at 08:05 is still Monday's
     begun.click("Enter shift")
     expect entered(harbor) == [worked("2027-03-01", :late, 90, 2)]
     expect begun.value(date_field) == "2027-03-02"
+  })
+}
+
+test "a form stays begun once its figures have been rubbed out, to be typed again" {
+  play(() => {
+    harbor = open_harbor()
+    move_clock(22h + 55m)
+    tab = harbor.rae.open_tab("/at/{harbor.id}/shifts")
+    for served in ["90", ""] { tab.type("Orders served", served) }
+    wait(10m)
+    expect tab.value(date_field) == "2027-03-01"
   })
 }
 
@@ -60,23 +71,57 @@ fn come_back(harbor: Harbor, tab: BrowserTab, way: Way) -> BrowserTab {
   tab
 }
 
+test "figures come back with their date each time, before 08:00 or after it" {
+  play(() => {
+    harbor = open_harbor()
+    move_clock(22h + 55m)
+    tab = harbor.rae.open_tab("/at/{harbor.id}/shifts")
+    type_late_night(tab)
+    way: Way = each(:reload, :back)
+    for pause in [1m, 10m, 1m] {
+      wait(pause)
+      _ = come_back(harbor, tab, way)
+      expect tab.value("Orders served") == "90" and tab.value(date_field) == "2027-03-01"
+    }
+  })
+}
+
+test "a form that doesn't get its figures back moves on, and they're quoted" {
+  play(() => {
+    harbor = open_harbor()
+    move_clock(22h + 55m)
+    begun = harbor.rae.open_tab("/at/{harbor.id}/shifts")
+    type_late_night(begun)
+    wait(10m)
+    tab = come_back(harbor, begun, each(:link, :new_tab))
+    wait(1s)
+    expect tab.value("Orders served") == "" and tab.value(date_field) == "2027-03-02"
+    expect tab.has_text(css("body"), "You had typed: “90")
+  })
+}
+
 test "typed figures never change their date, and a form that isn't begun has the day's" (
   steps: [Step; 8],
 ) {
-  set_time_limit(5m)
+  set_time_limit(15m)
   play(() => {
     harbor = open_harbor()
-    wait(22h + 55m)
+    move_clock(22h + 55m)
     var tab = harbor.rae.open_tab("/at/{harbor.id}/shifts")
     var offered = "2027-03-01", is_begun = false
     for step in steps {
       (date, had_figures) = (tab.value(date_field), tab.value("Orders served") == "90")
       match step {
         :type_figures => type_late_night(tab)
-        :choose_date(day) => tab.type(date_field, "2027-03-0{day}")
+        :choose_date(day) => {
+          tab.type(date_field, "2027-03-0{day}")
+          wait(1s)
+          expect tab.value(date_field) == "2027-03-0{day}"
+        }
         :clear_date => tab.type(date_field, "")
         :pass_8 => {
-          wait(10m)
+          move_clock(10m)
+          wait(3s)
           offered = "2027-03-02"
         }
         :come_back(way) => tab = come_back(harbor, tab, way)

@@ -34,7 +34,8 @@ fn sent_back(db: State, viewer: Viewer, id: Str) -> SentBack? {
   SentBack { note, report: review.report }
 }
 
-// `sent_back` and `verified_as` are only there while a shift isn't verified, so rivals never get them.
+// `sent_back` and `verified_as` are only there while a shift isn't verified, so rivals never get
+// them.
 pub data ListedShift {
   shift: Shift,
   crew: Crew,

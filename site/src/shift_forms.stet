@@ -1,5 +1,6 @@
 // The forms in which a leader enters a shift, and edits one.
 import editing { Draft }
+import storage
 import time
 import widgets/dialog
 import widgets/toasts
@@ -12,15 +13,31 @@ import ./layout { Field }
 import ./shift_parts { ManagersNote }
 
 pub view NewShiftForm(crew: Crew, date_to_offer: time.Date) {
-  var draft = Draft<Report>.blank().preset((edit new) => new.date.set(date_to_offer))
+  // A reload brings back what was typed, but not a date that was only offered. So the tab remembers
+  // that once the form is begun. It's in the form's key, so figures never go back under another.
+  live remembered = storage.slot<time.Date?>("new-shift-date", none, area: :session)
+  live offered = @remembered.value else date_to_offer
+  var draft = Draft<Report>.blank().preset((edit new) => new.date.set(@offered))
+  var entries = 0
+
+  // A field's own handler can't do this, or a reload would only quote what was typed.
+  task remember_date {
+    restart on @entries
+
+    if @entries > 0 { return @remembered.set(@offered) }
+    await sleep(250ms)  // A form that has just appeared may be about to get its figures back.
+    @remembered.set(none)
+  }
 
   <form
     class="card new-shift"
     edits={edit @draft}
-    key={crew.id}
+    key="{crew.id} {@offered}"
+    on.input={@entries += 1}
     on.submit={
       _ = await Server.shifts.add(crew.id, form)
       form.reset()
+      @remembered.set(none)
       toasts.show("Entered. It counts once a manager has verified it.", kind: :success)
     }
   >
