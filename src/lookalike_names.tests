@@ -67,3 +67,70 @@ test "a time zone is found however its search is spaced" with scenarios, test_ta
     expect tab.is_visible("America/New York")
   })
 }
+
+// ## However it's spaced
+
+table Blank      | text: Str  | is_space: Bool {
+  nothing        | ""         | false
+  zero_width     | "\u{200b}" | false
+  non_joiner     | "\u{200c}" | false
+  joiner         | "\u{200d}" | false
+  word_joiner    | "\u{2060}" | false
+  order_mark     | "\u{feff}" | false
+  soft_hyphen    | "\u{ad}"   | false
+  direction_mark | "\u{200e}" | false
+  selector       | "\u{fe0f}" | false
+  control        | "\u{1}"    | false
+  space          | " "        | true
+  tab            | "\t"       | true
+  line_break     | "\r\n"     | true
+  no_break_space | "\u{a0}"   | true
+  thin_space     | "\u{2009}" | true
+  line_separator | "\u{2028}" | true
+}
+
+type Run = [Blank; 3]
+
+fn spelled(run: Run) -> Text { run.map(blank => blank.text).join("") }
+
+// What goes before, between and after two words.
+data Spacing { before: Run, between: Run, after: Run }
+
+fn Spacing.around(self, first: Str, second: Str) -> Text {
+  "{spelled(@before)}{first}{spelled(@between)}{second}{spelled(@after)}"
+}
+
+fn Spacing.parts_the_words(self) -> Bool { @between.any(blank => blank.is_space) }
+
+test "a name is taken just when it has the same words as another" (
+  kind: Kind,
+  first: Spacing,
+  second: Spacing,
+  is_renamed: Bool,
+) with scenarios {
+  set_time_limit(5m)
+  play(() => {
+    (namer, name) = (Namer(kind), second.around("a", "TEAM"))
+    _ = namer.add(first.around("A", "Team"), 2001)
+    reds = namer.add("Reds", 2002)
+    var refusal: Text? = none
+    {
+      if is_renamed { namer.rename(reds, "Reds", name, 2002) } else { _ = namer.add(name, 2003) }
+    } catch e {
+      refusal = e.message
+    }
+
+    is_taken = first.parts_the_words() == second.parts_the_words()
+    expect refusal == if is_taken { some(kind.refusal) } else { none }
+  })
+}
+
+test "a search of the time zones goes by its words" (spacing: Spacing, is_padded: Bool)
+    with scenarios {
+  set_time_limit(5m)
+  play(() => {
+    search = spacing.around("New", "York") + " ".repeat(if is_padded { 300 } else { 0 })
+    expect signed_in("admin").send(Server.restaurants.time_zones(search))
+      == if spacing.parts_the_words() { ["America/New_York"] } else { [] }
+  })
+}
