@@ -69,7 +69,8 @@ Rule 22, on closed rounds, comes before all that these let a leader or a manager
 - A manager says why when they send a shift back. They can do that to a verified one too, and have to before they can remove it.
 - Each person works at one restaurant, and members and leaders are in one crew. A crew may have several leaders. Its shifts stay with it when people move or leave.
 - A crew can only be removed while it has no people and no shifts. A restaurant is never removed.
-- No two restaurants share a name, and nor do two crews or two rounds at one restaurant. Case and spaces at the ends make no difference, but an invisible character or a doubled space does.
+- No two restaurants share a name, and nor do two crews or two rounds at one restaurant. Case makes no difference. Any run of spaces, tabs or line breaks counts as one space, or as nothing at either end, and zero-width and other control characters count as nothing. The search of time zones treats spacing the same way.
+- A name is saved as it was typed. In older data two names may clash. Each can stay while anything else is changed, or be changed to one that's free.
 - Percentages are rounded only to be shown. A match shows as many decimals as it takes to tell its two shares apart, and nothing shows as 0% or 100% unless it is.
 - Crews with exactly the same percentage share a place.
 - The standings open on the round that has today's date at the restaurant, which changes at midnight, or else on all time. Every other screen opens on all time, unless its link names a period.

@@ -19,6 +19,8 @@ Once someone else adds, removes or changes a shift on a manager's open screen, t
 - Send back and Remove each ask first, and are only stopped by a change to their own shift.
 - It's the page that keeps this rule, so a script that calls the server isn't held to it.
 
+Spacing that nobody can see doesn't make a crew's, a round's or a restaurant's name different, so "A Team" with a doubled or a zero-width space is refused beside "A Team". Look-alike letters from different alphabets stay different, such as a Latin and a Cyrillic A, so two names can still be made to look the same. Names that were already saved stay, even if they clash.
+
 NOTES.md has the rules, who may do what, and what's still an open question.
 
 ## Starting it
@@ -92,13 +94,14 @@ Three things that these rules rely on are only tested:
 - They say nothing of a call that panics, or of timing. Putting back would panic if a shift's history lacked the step that entered its verified figures, and that it never does is only tested. After anyone's save, the server runs each open screen's queries again. It only sends the answers that have changed, but that work takes time.
 
 ## What's checked at run time
-- The store refuses any change that would give a crew two shifts at once (11), or repeat the name of a restaurant, a crew or a round, or let someone below a manager set another person's name.
+- The store refuses any change that would give a crew two shifts at once (11), or give a restaurant, a crew or a round another's name, or let someone below a manager set another person's name.
 - A request's figures are checked as they're read: at least one order served, and no more remade than served (12). So are a round's terms: dates in order with four-digit years, and a least number from 1 to 999 (17).
 
 ## What's only tested
 - All that the page does, including how percentages are rounded, the number of gaps in the confirmation for closing, and that Verify, Put back and Close send what's on the screen. The page tests read back a contest and a round that were worked out by hand (src/small_contest.tests and src/february_cup.tests).
 - That someone else's change stops the next Verify or Put back (27). src/moving_verify.tests tries that on both screens with generated changes, and on a bad network.
 - Which note is shown with a shift, and where (28). src/lost_notes.tests tries that with generated changes. That a rival is never sent one is proved.
+- Which names count as the same, and the search of time zones. src/lookalike_names.tests tries both with generated spacing.
 - Which date the form offers, which is tried for a year at a time in generated time zones, that figures which come back to it keep their date (src/reloaded_form.tests), and which leader is named on figures that are put back.
 - That a round is accepted, changed, removed or closed whenever the rules allow. Which round is today's, the list of rounds with their winners' names, the list of shifts that stop a closing, and the order of the crews that have no place.
 - Which shifts are the latest, the list of months, the list of the week's slots, a slot's average orders, the figures and buttons in the log and on a shift's own screen, the log's filters, the manager's queue, how a history is put into words, the wording of refusals, and the order of every list but the main standings and the gaps.

@@ -4,6 +4,7 @@ import fields
 import unicode
 import server/backend { Tx, User }
 import ./access { Viewer }
+import ./names
 import ./state { State }
 
 pub type Color = state.Color
@@ -110,7 +111,9 @@ export mutation remove(edit db: State, edit tx: Tx, seen: Seen<Crew>) {
 }
 
 fn check_name_is_free(db: State, id: Str, crew: state.Crew) {
-  if db.crews.has_conflict(id, crew) {
+  if db.crews.get(id)?.name == crew.name { return }  // It may clash in older data, and still stay.
+  namesakes = db.crews.all_with_key(it => it.name, (crew.restaurant_id, names.key(crew.name)))
+  if namesakes.keys().any(other_id => other_id != id) {
     fail calls.invalid("Another crew here has that name.", field: "name")
   }
 }

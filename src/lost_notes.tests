@@ -3,7 +3,6 @@ import calls { Edit }
 import test_tabs { BrowserTab, css }
 import server/scenarios { wait }
 import ./cast { edit_seen_by, Harbor, last_friday, open_harbor, seen_by, worked }
-import ./history
 import ./main { play }
 import ./reviews
 import ./shifts

@@ -1,11 +1,14 @@
-// Earlier releases could save shifts that no mutation would now. These call the mutations on them.
+// Earlier releases could save rows that no mutation would now. These call the mutations on them.
 import calls { Edit, Seen }
 import ../share/reports { Report }
-import ./cast { last_friday, worked }
+import ./cast { last_friday, terms, worked }
+import ./crews { CrewDetails }
+import ./restaurants { Details }
 import ./reviews { EditedShift }
+import ./rounds
 import ./shift_lists
 import ./shifts
-import ./state { Actor, is_allowed, sample_state, Shift, State }
+import ./state { Actor, Crew, is_allowed, Restaurant, Round, sample_state, Shift, State }
 
 const friday = worked(last_friday, :dinner, 200, 10)
 const thursday = worked("2027-02-25", :dinner, 200, 10)
@@ -69,4 +72,52 @@ test "figures aren't put back under a short year, or a date that hasn't begun" {
   save_moved(edit db, "1", impossible, friday)
   expect put_back(edit db, "1", impossible, friday) fails calls.CallError(e)
     and e.message.ends_with(reason)
+}
+
+const clashing_names = ["A Team", "A  Team"]
+
+// The crews, rounds and restaurants with the ids "0" and "1" have those names.
+fn state_with_clashes() -> State {
+  var db = sample_state()
+  for i, name in clashing_names {
+    db.crews.insert("{i}", Crew { restaurant_id: "harbor", name, color: :mint })
+    db.rounds.insert("{i}", Round { restaurant_id: "harbor", terms: year_long(name, i) })
+    db.restaurants.insert("{i}", Restaurant { name, time_zone: "UTC" })
+  }
+
+  db
+}
+
+fn year_long(name: Str, i: Int) -> rounds.Terms { terms(name, "200{i}-01-01", "200{i}-12-31") }
+
+// Saves this name along with a change to something else.
+fn save_as(edit db: State, kind: Str, i: Int, name: Str) {
+  var tx = Actor.admin.tx()
+  was = clashing_names[i]
+  match kind {
+    "crew" => {
+      change = Edit.of(CrewDetails { name: was, color: :mint }, CrewDetails { name, color: :cola })
+      _ = crews.update(edit db, edit tx, "{i}", change)
+    }
+    "round" => {
+      change = Edit.of(year_long(was, i), rounds.Terms { ..year_long(name, i), least_shifts: 2 })
+      _ = rounds.update(edit db, edit tx, "{i}", change)
+    }
+    else => {
+      change =
+        Edit.of(Details { name: was, time_zone: "UTC" }, Details { name, time_zone: "Asia/Tokyo" })
+      _ = restaurants.update(edit db, edit tx, "{i}", change)
+    }
+  }
+}
+
+test "a saved name that now clashes can be kept or changed, but not for another that clashes" {
+  (kind, i) = (each("crew", "round", "restaurant"), each(0, 1))
+  var db = state_with_clashes()
+  for name in [clashing_names[i], "B Team"] {
+    expect is_allowed(db, :admin, after => save_as(edit after, kind, i, name))
+  }
+
+  expect save_as(edit db, kind, i, each(clashing_names[1 - i], "A\tTeam")) fails calls.CallError(e)
+    and e.message.ends_with("has that name.")
 }

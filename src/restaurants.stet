@@ -7,6 +7,7 @@ import unicode
 import server/backend { Now, Tx, User }
 import ./access
 import ./crews { Crew }
+import ./names
 import ./rounds
 import ./state { Restaurant, State }
 
@@ -59,10 +60,12 @@ export query workplace(user: User, now: Now, db: State, id: Text) -> Workplace {
 }
 
 export query time_zones(_user: User, search: Text) -> List<Text> {
-  // No zone's name is nearly this long, and the search is read again for each one.
-  if search.size > 200 { return [] }
+  wanted = names.tidy(search).replace(" ", "_")
 
-  var found = tzdata.names().filter(name => text_search.contains(name, search.replace(" ", "_")))
+  // No zone's name is nearly this long, and the search is read again for each one.
+  if wanted.size > 200 { return [] }
+
+  var found = tzdata.names().filter(name => text_search.contains(name, wanted))
   found.truncate(20)
   found
 }
@@ -88,10 +91,14 @@ fn checked(db: State, id: Str, details: Details) -> Restaurant {
     fail calls.invalid("Choose a time zone from the list.", field: "time_zone")
   }
 
-  if db.restaurants.find(it => it.name, unicode.name_key(details.name)) is some((other_id, _))
-      and other_id != id {
+  check_name_is_free(db, id, details.name)
+  Restaurant { name: details.name, time_zone }
+}
+
+fn check_name_is_free(db: State, id: Str, name: Str) {
+  if db.restaurants.get(id)?.name == name { return }  // It may clash in older data, and still stay.
+  namesakes = db.restaurants.all_with_key(it => it.name, names.key(name))
+  if namesakes.keys().any(other_id => other_id != id) {
     fail calls.invalid("Another restaurant has that name.", field: "name")
   }
-
-  Restaurant { name: details.name, time_zone }
 }

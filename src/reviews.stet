@@ -31,13 +31,18 @@ fn unverified(db: State, viewer: access.Viewer, restaurant_id: Str) -> List<List
 
 export mutation verify(edit db: State, edit tx: Tx, seen: Seen<Shift>) {
   id = seen.value.id
-  saved = access.shift_to_change(db, tx, id, :verify)
-  seen.check_unchanged(shift_lists.shown(id, saved))
-
-  // The proof of `State.rules` needs this.
-  prove not db.was_put_forward_by(tx.user_id, id, saved.restaurant_id)
+  saved = shift_to_verify(db, tx, seen)
   verified = state.Shift { ..saved, status: :verified(tx.user_id), last_verified: saved.report }
   db.save_verified_shift(tx, id, verified)
+}
+
+fn shift_to_verify(db: State, tx: Tx, seen: Seen<Shift>) -> state.Shift {
+  // The proof of `State.rules` needs this.
+  claim if succeeds { not db.was_put_forward_by(tx.user_id, seen.value.id, result.restaurant_id) }
+
+  saved = access.shift_to_change(db, tx, seen.value.id, :verify)
+  seen.check_unchanged(shift_lists.shown(seen.value.id, saved))
+  saved
 }
 
 // A manager who puts back a shift's verified figures has to have seen those too.

@@ -2,6 +2,7 @@
 // with access.stet, which the mutations ask, so a slip in either one is caught by the other.
 import server/saved_state { Tx }
 import ../share/roles { Role }
+import ./names
 import ./state { State }
 
 pub fn manages(before: State, tx: Tx, restaurant_id: Str) -> Bool {
@@ -20,6 +21,25 @@ pub fn leads(before: State, tx: Tx, crew_id: Str) -> Bool {
 pub fn only_managers_name_others(before: State, after: State, tx: Tx) -> Bool {
   tx.role >= Role.manager.rank()
     or after.names.all_changes(before.names, (person_id, _, _) => person_id == tx.user_id)
+}
+
+// A name that's already saved may stay, even if it clashes.
+pub fn new_names_are_free(before: State, after: State) -> Bool {
+  after.restaurants.all_new_values(
+    before.restaurants,
+    it => it.name,
+    name => after.restaurants.count_by(it => it.name, names.key(name)) == 1,
+  )
+    and after.crews.all_new_values(
+      before.crews,
+      it => (it.restaurant_id, it.name),
+      ((id, name)) => after.crews.count_by(it => it.name, (id, names.key(name))) == 1,
+    )
+    and after.rounds.all_new_values(
+      before.rounds,
+      it => (it.restaurant_id, it.terms.name),
+      ((id, name)) => after.rounds.count_by(it => it.name, (id, names.key(name))) == 1,
+    )
 }
 
 pub fn only_admins_set_up_restaurants(before: State, after: State, tx: Tx) -> Bool {

@@ -4,7 +4,6 @@ part saved_rows
 
 import time
 import tzdata
-import unicode
 import zone
 import server/members
 import server/private_rows { Private }
@@ -13,6 +12,7 @@ import server/store
 import ../share/dates { Dates }
 import ../share/reports { Report }
 import ../share/roles { Role }
+import ./names
 import ./round_rules
 import ./rules
 import ./shift_rules
@@ -46,11 +46,12 @@ pub fn Restaurant.has_finished(self, date: time.Date, now: Moment) -> Bool {
   date < @date_to_offer(now)
 }
 
+// No index of names is unique, since older data may have two with one key.
 pub data RestaurantIndexes { name: store.Index<Text> }
 
 pub RestaurantIndexes is store.Indexes<Text, Restaurant> {
   fn add_keys(edit self, _id: Text, restaurant: Restaurant) {
-    @name.add_unique(unicode.name_key(restaurant.name))
+    @name.add(names.key(restaurant.name))
   }
 }
 
@@ -63,7 +64,7 @@ pub data CrewIndexes { restaurant: store.Index<Text>, name: store.Index<(Text, T
 pub CrewIndexes is store.Indexes<Text, Crew> {
   fn add_keys(edit self, _id: Text, crew: Crew) {
     @restaurant.add(crew.restaurant_id)
-    @name.add_unique((crew.restaurant_id, unicode.name_key(crew.name)))
+    @name.add((crew.restaurant_id, names.key(crew.name)))
   }
 }
 
@@ -145,7 +146,7 @@ pub data RoundIndexes { restaurant: store.Index<Text>, name: store.Index<(Text, 
 pub RoundIndexes is store.Indexes<Text, Round> {
   fn add_keys(edit self, _id: Text, round: Round) {
     @restaurant.add(round.restaurant_id)
-    @name.add_unique((round.restaurant_id, unicode.name_key(round.terms.name)))
+    @name.add((round.restaurant_id, names.key(round.terms.name)))
   }
 }
 
@@ -238,6 +239,9 @@ pub State is saved_state.Stored {
 
     names_hold = rules.only_managers_name_others(before, after, tx)
     tx.guard_rule("only a manager sets someone else's name", names_hold)
+
+    new_names_hold = rules.new_names_are_free(before, after)
+    tx.guard_rule("no restaurant, crew or round is given another's name", new_names_hold)
 
     restaurants_hold = rules.only_admins_set_up_restaurants(before, after, tx)
     kept_restaurants = tx.keeps_rule("only an admin sets up a restaurant", restaurants_hold)

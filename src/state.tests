@@ -76,6 +76,24 @@ test "only its restaurant's manager changes a crew, and it never moves" {
   })) == []
 }
 
+test "no restaurant, crew or round is given another's name" {
+  (crew_id, restaurant_id) = each(("blues", "airport"), ("new", "new"))
+  expect who_may(db => db.crews.put(crew_id, crew_named("Re\u{200b}ds"))) == []
+  lookalike = Restaurant { name: "Har\u{200b}bor", time_zone: "UTC" }
+  expect who_may(db => db.restaurants.put(restaurant_id, lookalike)) == []
+
+  expect who_may(db => add_two_rounds(edit db, "Cup  One")) == []
+  expect who_may(db => add_two_rounds(edit db, "Cup Two")) == [:admin, :manager]
+}
+
+fn add_two_rounds(edit db: State, second_name: Str) {
+  for i, name in ["Cup One", second_name] {
+    date = time.Date { year: 2027, month: 1, day: 1 }.plus_days(i) else never
+    terms = Terms { name, dates: Dates { first: date, last: date }, least_shifts: 1 }
+    db.rounds.put("{i}", Round { restaurant_id: "harbor", terms })
+  }
+}
+
 test "only its manager says who works at a restaurant" {
   in_reds = Posting { restaurant_id: "harbor", crew_id: "reds" }
   expect who_may(db => db.postings.put(each("blue_leader", "new"), in_reds)) == [:admin, :manager]

@@ -79,6 +79,7 @@ view DialogButtons(listed: ListedShift, watch: watching, on.remove) {
       await watch.make_own_change(listed.shift.id, none, () => {
         await Server.shifts.remove(@decision.seen)
       })
+
       await on.remove()
     }
   }
