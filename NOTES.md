@@ -2,7 +2,7 @@
 
 ## Open questions
 This says what the app does for now.
-- **May a crew learn that a rival has entered a shift that isn't verified?** The ticket on gaps has a shift fill its gap as soon as it's entered, and gives leaders and members the screen too. That would show them when a rival's waiting or sent-back shift was worked, which rule 15 forbids, so rule 15 is kept. For them, a rival's shift only fills its gap while it's verified (rule 25). They may see more gaps than their manager does, and their screen says why.
+- **Should a round wait for a sent-back shift that its leader has moved out of it?** The leader can't remove it, but can still change its date. If it was never verified, its round can then close without it (rule 19), and the crew can enter another shift at that time (rule 11). The manager does still have its ticket, with the note and the date that was sent back.
 
 ## Rules that must always hold
 ### The contest
@@ -19,7 +19,7 @@ Rule 22, on closed rounds, comes before all that these let a leader or a manager
 7. Only a manager of its restaurant verifies a shift or sends it back.
 8. Nobody verifies a shift that they have ever entered, edited or stood by, even after a promotion or someone else's edit. Putting back is verifying, and isn't having a hand in the shift.
 9. An edit cancels verification. The figures that count are the very ones that the crew's leader entered, and that a manager saw and verified.
-10. A leader can't make a bad result vanish. Only a manager can remove a shift that has ever been verified or sent back. Once it has been verified, whatever a leader does, a manager with no hand in it can make it count again as it was. While its figures differ from those last verified, they can put those back, which verifies it and drops any note. That's refused if the shift or those figures have changed since they saw them, or if it would break rule 11 or 12.
+10. A leader can't make a bad result vanish. Only a manager can remove a shift that has ever been verified or sent back. Once it has been verified, whatever a leader does, a manager with no hand in it can make it count again as it was. While its figures differ from those last verified, they can put those back, which verifies it. That's refused if the shift or those figures have changed since they saw them, or if it would break rule 11 or 12.
 11. A crew has one shift for each date and part of the day, so nothing is counted twice. An edited shift also holds the date and part of the day at which it was last verified, until it's verified again or removed. Its crew can't enter or move another shift there.
 12. A shift has at least one order served, no more remade than served, and a date that has begun at its restaurant, with a four-digit year.
 13. Each change to a shift is recorded, with who made it, for as long as the shift is kept.
@@ -34,7 +34,7 @@ Rule 22, on closed rounds, comes before all that these let a leader or a manager
 | An admin | What a manager does, at every restaurant | What a manager does, at every restaurant. Adds restaurants, managers and admins |
 
 14. Nobody but an admin sees anything of another restaurant, not even whether a round exists, except that a manager who invites an address may learn that it has an account or an invitation. They learn nothing more about it.
-15. A rival crew never sees a shift that isn't verified, a manager's note, or a shift's history.
+15. A rival crew never sees a shift that isn't verified, a manager's note, or a shift's history. It doesn't even learn that a shift has been entered until that's verified.
 
 ### The manager's queue
 16. Entering a shift never takes a crew above 200 that are waiting or sent back. Nothing else is refused for that reason, so an edit or a sending back may.
