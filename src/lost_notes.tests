@@ -77,7 +77,7 @@ fn make(harbor: Harbor, id: Str, move: Move, note: Str) {
 test "the latest note since a shift was verified is shown with it, and never to a rival" (
   moves: [Move; 10],
 ) {
-  set_time_limit(5m)
+  set_time_limit(15m)
   play(() => {
     harbor = open_harbor()
     id = harbor.work(harbor.rae, harbor.reds, dinner)

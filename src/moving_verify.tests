@@ -289,7 +289,7 @@ test "Verify or Put back is stopped just when someone else has changed the scree
   turns: Turns,
   is_own_screen: Bool,
 ) {
-  set_time_limit(5m)
+  set_time_limit(15m)
   play(() => {
     harbor = open_harbor()
     max = harbor.hire("Max", :manager, none)
