@@ -38,7 +38,9 @@ export mutation verify(edit db: State, edit tx: Tx, seen: Seen<Shift>) {
 
 fn shift_to_verify(db: State, tx: Tx, seen: Seen<Shift>) -> state.Shift {
   // The proof of `State.rules` needs this.
-  claim if succeeds { not db.was_put_forward_by(tx.user_id, seen.value.id, result.restaurant_id) }
+  claim if succeeds {
+    not db.was_put_forward_by(tx.user_id, seen.value.id, result.restaurant_id)
+  }
 
   saved = access.shift_to_change(db, tx, seen.value.id, :verify)
   seen.check_unchanged(shift_lists.shown(seen.value.id, saved))
