@@ -2,7 +2,7 @@
 
 A contest between fast-food crews in which Friday dinner only plays Friday dinner. Shift leaders enter their orders served and remade, and a manager verifies them. Every two verified shifts by different crews, at the same restaurant and time of the week, are then a match, and the lower share of remakes wins. Crews can follow their winning percentage down to each rival, each slot, each shift and each match.
 
-An edit takes a shift out of the contest, but a manager can put back the figures that were last verified. A shift that's sent back keeps its note in sight until it's next verified, and only a manager can remove it. A crew that has 200 shifts waiting or sent back can't enter another until a manager verifies or removes some. Managers are trusted, and there's no further limit on calls, on invitations or on how far back a shift goes.
+An edit takes a shift out of the contest, but a manager can put back the figures that were last verified. A shift that's sent back keeps its note in sight until it's next verified, and only a manager can remove it. A crew that has 200 shifts waiting or sent back can't enter another until a manager verifies or removes some. Managers are trusted. One who invites a second address of their own as a leader can verify its figures, and a shift that they remove takes its history with it. There's no further limit on calls, on invitations or on how far back a shift goes.
 
 A late night belongs to the date on which it began, so until 08:00 at the restaurant the form offers the day before. A form that has been begun keeps its date, even through a reload, but a late night that's begun after 08:00 needs its date changed by hand.
 
@@ -21,7 +21,9 @@ Once someone else adds, removes or changes a shift on a manager's open screen, t
 
 Spacing that nobody can see doesn't make a crew's, a round's or a restaurant's name different, so "A Team" with a doubled or a zero-width space is refused beside "A Team". Look-alike letters from different alphabets stay different, such as a Latin and a Cyrillic A, so two names can still be made to look the same. Names that were already saved stay, even if they clash.
 
-NOTES.md has the rules, who may do what, and what's still an open question.
+The gaps miss a shift that's left out if another crew worked at that time. A manager isn't told that an invitation bounced. A name can look blank, such as one soft hyphen. A round doesn't wait for a sent-back shift that has never been verified and has been moved out of it, though the manager still has its ticket and note.
+
+NOTES.md has the rules, and who may do what.
 
 ## Starting it
 
@@ -56,7 +58,7 @@ Three things that these rules rely on are only tested:
 **Every change,** even by a mutation that's added later (`State.rules` and `State.invariants` in src/state.stet):
 - Only a crew's leader enters or edits its figures, a shift never moves to another crew, and an edit cancels verification. The only other change to a shift's figures is to put back those that were last verified, which verifies it (6, 9).
 - Only the restaurant's manager verifies a shift, puts it back or sends it back, and nobody verifies or puts back one that their account has ever entered, edited or stood by (7, 8).
-- Only a manager can remove a shift that has ever been verified or sent back, and only verifying changes which figures were last verified (10).
+- Only a manager can remove a shift that has ever been verified or sent back, and only verifying changes which figures were last verified (9, 10).
 - An edited shift holds the time at which it was last verified, until it's verified again or removed. Its crew can't enter or move another shift there (11).
 - Entering a shift never takes a crew above 200 that aren't verified (16).
 - No shift is entered, edited or put back with a date after today at its restaurant, or before the year 1000 (12).
@@ -64,25 +66,25 @@ Three things that these rules rely on are only tested:
 - Only a manager changes their restaurant's crews and who is in them, and only an admin sets up a restaurant. A shift's crew is always at its restaurant.
 - Only its restaurant's manager sets up, changes, removes or closes a round, and no two of a restaurant's rounds share a date (17).
 - A round only closes once its last date is over, and never while a shift that isn't verified is dated in it, or was last verified in it (19).
-- A closed round is never changed or removed, and nor is a shift that's dated in it. No shift is entered in it or moved into it (21, 22).
+- A closed round is never changed or removed, and nor is a shift that's dated in it. No shift is entered in it or moved into it (21).
 
 **The six ways to change a shift** (src/promises.stet):
-- The figures that are verified are the ones that the manager's request says they saw (9). The compiler checks that only verifying and putting back save a verified shift, and that no route makes up what was seen with `Seen.of`. Code that's written to get round those checks could pass them.
-- Putting back saves the figures that were last verified, and only if the request says that the manager saw both those and the shift as it stands (10).
-- If a manager could make a shift's last verified figures count again, they still can after anything that a leader enters, edits or removes, and after any round is closed (10). It takes a manager with no hand in the shift, and a date that rule 12 allows.
+- The figures that are verified are the ones that the manager's request says they saw (6). The compiler checks that only verifying and putting back save a verified shift, and that no route makes up what was seen with `Seen.of`. Code that's written to get round those checks could pass them.
+- Putting back saves the figures that were last verified, and only if the request says that the manager saw both those and the shift as it stands (9).
+- If a manager could make a shift's last verified figures count again, they still can after anything that a leader enters, edits or removes, and after any round is closed (9). It takes a manager with no hand in the shift, and a date that rule 12 allows.
 - Entering, editing, removing, verifying, putting back and sending back are each accepted just when the rules allow, and change no other shift. Entering and editing save the figures that were sent, and refuse a second shift at the same time (11).
 
 **Rounds** (src/round_promises.stet):
-- Setting up or changing a round saves the terms that were sent. Setting up, changing, removing or closing one changes no shift and no other round (17).
+- Setting up or changing a round saves the terms that were sent. Setting up, changing, removing or closing one changes no shift and no other round.
 - A round only closes if its terms, and the record and place of each crew that has played, are the ones that the manager's request says they saw. The winners that are saved are exactly the crews in first place (20). Naming them afterwards, in the standings and the list of rounds, is only tested.
 - No later change to the data alters a closed round's shifts, records, places or saved winners, even when crews are added, renamed or removed (21). Its records and places are worked out afresh each time, so a release that changed the scoring would alter them.
 
 **Gaps** (src/true_gaps.stet, and the claims in src/gaps.stet):
 - Everyone who works at a round's restaurant is sent its gaps, and nobody else is (14).
-- A manager is sent the true number of gaps on the round's dates that are over, and no time is listed for them that has a shift, verified or not (23, 24).
-- The list has just the dates with gaps, latest first, each with exactly its missing parts. It stops at 100, and says that there are earlier ones just when there are (24).
-- A leader or a member is sent the same, but worked out from just the shifts that they may see (25).
-- Gaps change no record, place or winner, since those come from the verified shifts alone (26). That they don't stop a closing is only tested.
+- A manager is sent the true number of gaps on the round's dates that are over, and no time is listed for them that has a shift, verified or not (22, 23).
+- The list has just the dates with gaps, latest first, each with exactly its missing parts. It stops at 100, and says that there are earlier ones just when there are (23).
+- A leader or a member is sent the same, but worked out from just the shifts that they may see (23).
+- Gaps change no record, place or winner, since those come from the verified shifts alone. That they don't stop a closing is only tested.
 
 **Who sees a shift** (14, 15):
 - Someone can read just the shifts that the table in NOTES.md allows, and a history only if it's their own crew's or they manage it (src/visibility.stet). Listing them in the log and the manager's queue is only tested.
@@ -99,8 +101,8 @@ Three things that these rules rely on are only tested:
 
 ## What's only tested
 - All that the page does, including how percentages are rounded, the number of gaps in the confirmation for closing, and that Verify, Put back and Close send what's on the screen. The page tests read back a contest and a round that were worked out by hand (src/small_contest.tests and src/february_cup.tests).
-- That someone else's change stops the next Verify or Put back (27). src/moving_verify.tests tries that on both screens with generated changes, and on a bad network.
-- Which note is shown with a shift, and where (28). src/lost_notes.tests tries that with generated changes. That a rival is never sent one is proved.
+- That someone else's change stops the next Verify or Put back (24). src/moving_verify.tests tries that on both screens with generated changes, and on a bad network.
+- Which note is shown with a shift, and where (25). src/lost_notes.tests tries that with generated changes. That a rival is never sent one is proved.
 - Which names count as the same, and the search of time zones. src/lookalike_names.tests tries both with generated spacing.
 - Which date the form offers, which is tried for a year at a time in generated time zones, that figures which come back to it keep their date (src/reloaded_form.tests), and which leader is named on figures that are put back.
 - That a round is accepted, changed, removed or closed whenever the rules allow. Which round is today's, the list of rounds with their winners' names, the list of shifts that stop a closing, and the order of the crews that have no place.
