@@ -1,20 +1,16 @@
 import calls { Edit, Seen }
 import server/access_test { Customer }
-import server/scenarios { Reply, TestClient, anonymous }
+import server/scenarios { TestClient }
 import ../share/roles { Role }
 import ./account { signed_in }
-import ./cast {
-  add_crew, edit_seen_by, Harbor, last_friday, open_harbor, outsider, round_seen_by, seen_by, terms,
-  worked,
-}
-import ./closing
+import ./act
+import ./cast { add_crew, last_friday, round_seen_by, terms, worked }
 import ./crews { Color, CrewDetails }
 import ./main { play }
 import ./matches
 import ./people { invited, Job }
 import ./periods
 import ./restaurants { add_restaurant }
-import ./reviews
 import ./rounds
 import ./shifts
 import ./standings
@@ -126,8 +122,7 @@ fn run_some_rounds(manager: TestClient, restaurant_id: Str, name: Str) {
     cup,
   ].map(it => manager.send(Server.rounds.add(restaurant_id, it))) else never
 
-  result = manager.send(Server.closing.preview(old_id)).to_confirm
-  manager.send(Server.closing.close(Seen.of(result)))
+  act.close(manager, old_id)
   manager.send(Server.rounds.remove(round_seen_by(manager, restaurant_id, trial_id)))
   _ = manager.send(Server.rounds.update(cup_id, Edit.of(cup, cup)))
 }
@@ -155,12 +150,12 @@ fn work_some_shifts(manager: TestClient, leader: TestClient, crew_id: Str) {
   lunch_id = leader.send(Server.shifts.add(crew_id, lunch))
   dinner_id = leader.send(Server.shifts.add(crew_id, dinner))
   corrected = worked(last_friday, :lunch, 100, 4)
-  _ = leader.send(Server.shifts.update(lunch_id, Edit.of(lunch, corrected)))
-  leader.send(Server.shifts.remove(seen_by(leader, dinner_id)))
-  manager.send(Server.reviews.send_back(seen_by(manager, lunch_id), "Count again."))
-  manager.send(Server.reviews.verify(seen_by(manager, lunch_id)))
-  _ = leader.send(Server.shifts.update(lunch_id, Edit.of(corrected, lunch)))
-  manager.send(Server.reviews.put_back(edit_seen_by(manager, lunch_id)))
+  act.save(leader, lunch_id, corrected)
+  act.remove(leader, dinner_id)
+  act.send_back(manager, lunch_id)
+  act.verify(manager, lunch_id)
+  act.save(leader, lunch_id, lunch)
+  act.put_back(manager, lunch_id)
   _ = leader.send(Server.shifts.add(crew_id, dinner))
 }
 
@@ -168,7 +163,7 @@ fn work_some_shifts(manager: TestClient, leader: TestClient, crew_id: Str) {
 fn play_a_match(manager: TestClient, leader: TestClient, restaurant_id: Str, crew_id: Str) {
   lunch = worked(last_friday, :lunch, 100, 5)
   id = leader.send(Server.shifts.add(crew_id, lunch))
-  manager.send(Server.reviews.verify(seen_by(manager, id)))
+  act.verify(manager, id)
 
   [cup, _] = manager.send(Server.rounds.list(restaurant_id)) else never
   for period in [periods.MonthOrRound.month(lunch.date.year_month()), :round(cup.id)] {

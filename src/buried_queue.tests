@@ -1,12 +1,12 @@
 // One leader can't bury the manager's queue.
-import calls { Edit }
 import tasks
 import test_tabs { css }
 import time
 import server/scenarios { kill, start }
 import ../share/reports { Report }
 import ../share/slots { Daypart }
-import ./cast { Harbor, last_friday, open_harbor, seen_by, worked }
+import ./act
+import ./cast { Harbor, last_friday, open_harbor, worked }
 import ./february_cup { play_cup }
 import ./main { play }
 import ./reviews
@@ -32,24 +32,20 @@ test "a crew that has 200 shifts to be verified can't enter another, but can do 
     harbor = open_harbor()
     dinner_id = harbor.work(harbor.rae, harbor.reds, dinner)
     ids = fill_queue(harbor, 200)
-    harbor.mia.send(Server.reviews.send_back(seen_by(harbor.mia, ids[0]), "Count again."))
+    act.send_back(harbor.mia, ids[0])
     adding = Server.shifts.add(harbor.reds, lunch)
     expect harbor.rae.send(adding) fails e and e.message == refusal
     _ = harbor.ben.send(Server.shifts.add(harbor.blues, lunch))
 
-    _ = harbor.rae.send(Server.shifts.update(dinner_id, Edit.of(dinner, Report {
-      ..dinner,
-      remade: 1,
-    })))
-
+    act.save(harbor.rae, dinner_id, Report { ..dinner, remade: 1 })
     kill()
     start([])
     expect harbor.mia.send(Server.reviews.queue(harbor.id)).count(it => it.crew.id == harbor.reds)
       == 201
 
-    harbor.mia.send(Server.reviews.verify(seen_by(harbor.mia, ids[1])))
+    act.verify(harbor.mia, ids[1])
     expect harbor.rae.send(adding) fails e and e.message == refusal
-    harbor.mia.send(Server.reviews.verify(seen_by(harbor.mia, ids[2])))
+    act.verify(harbor.mia, ids[2])
     _ = harbor.rae.send(adding)
   })
 }
@@ -89,7 +85,7 @@ test "a leader whose crew is full is told why, and can go on once a shift is rem
     tab.click("Enter shift")
     expect tab.has_text(css(".new-shift"), refusal)
 
-    harbor.mia.send(Server.shifts.remove(seen_by(harbor.mia, ids[0])))
+    act.remove(harbor.mia, ids[0])
     tab.click("Enter shift")
     expect tab.texts(css("td strong"))[0] == "Monday breakfast"
   })

@@ -1,26 +1,22 @@
 // Once a round is closed, nothing changes its shifts or its result.
-import calls { Edit, Seen }
+import calls { Seen }
 import test_tabs { css }
-import server/scenarios { kill, start, TestClient }
+import server/scenarios { kill, start }
 import ../share/reports { Report }
 import ./account { signed_in }
-import ./cast { add_crew, day, seen_by, terms, worked }
+import ./act
+import ./cast { add_crew, day, terms, worked }
 import ./crews
 import ./february_cup { blue_dinner, blue_lunch, cup_table, january_dinner, play_cup, red_dinner }
 import ./main { play }
 import ./people { invited, Job }
 import ./restaurants { add_restaurant }
-import ./reviews
 import ./shifts
 import ./periods
 
 with scenarios
 
 const locked = "“February Cup” is closed, so no shift in its dates can be added or changed."
-
-fn save(leader: TestClient, id: Str, was: Report, now: Report) {
-  _ = leader.send(Server.shifts.update(id, Edit.of(was, now)))
-}
 
 fn on(date: Str, report: Report) -> Report { Report { ..report, date: day(date) } }
 
@@ -37,20 +33,15 @@ test "each change to a closed round's shifts is refused, and names the round" {
     }
 
     for typed in [Report { ..red_dinner, remade: 0 }, on("2027-01-22", red_dinner), red_dinner] {
-      expect save(rae, cup.red_dinner_id, red_dinner, typed) fails e and e.message == locked
+      expect act.save(rae, cup.red_dinner_id, typed) fails e and e.message == locked
     }
 
-    expect save(
-      rae,
-      cup.january_dinner_id,
-      january_dinner,
-      on("2027-02-26", january_dinner),
-    ) fails e and e.message == locked
+    expect act.save(rae, cup.january_dinner_id, on("2027-02-26", january_dinner)) fails e
+      and e.message == locked
 
     for person in [cup.harbor.mia, signed_in("admin"), cup.harbor.ben] {
-      seen = seen_by(person, cup.blue_late_id)
-      expect person.send(Server.reviews.send_back(seen, "No.")) fails e and e.message == locked
-      expect person.send(Server.shifts.remove(seen)) fails e and e.message == locked
+      expect act.send_back(person, cup.blue_late_id) fails e and e.message == locked
+      expect act.remove(person, cup.blue_late_id) fails e and e.message == locked
     }
 
     expect cup.table_for(cup.period()) == cup_table[..3]
@@ -65,11 +56,7 @@ test "its shifts still count, and other dates and other restaurants carry on" {
     cup.close()
     expect (cup.table_for(february), cup.table_for(none)) == as_before
 
-    save(cup.harbor.rae, cup.january_dinner_id, january_dinner, Report {
-      ..january_dinner,
-      remade: 1,
-    })
-
+    act.save(cup.harbor.rae, cup.january_dinner_id, Report { ..january_dinner, remade: 1 })
     for date in ["2027-01-31", "2027-03-01"] {
       _ = cup.harbor.work(cup.harbor.rae, cup.harbor.reds, on(date, red_dinner))
     }
@@ -99,8 +86,8 @@ test "a closed round's shift offers no buttons and says why, but the next one ca
 
     expect ben.open_tab("{address}/{cup.blue_dinner_id}").texts(css(".shift-buttons button"))
       == ["Edit"]
-    save(ben, cup.blue_dinner_id, blue_dinner, Report { ..blue_dinner, remade: 0 })
-    expect save(ben, cup.blue_lunch_id, blue_lunch, Report { ..blue_lunch, remade: 0 }) fails e
+    act.save(ben, cup.blue_dinner_id, Report { ..blue_dinner, remade: 0 })
+    expect act.save(ben, cup.blue_lunch_id, Report { ..blue_lunch, remade: 0 }) fails e
       and e.message == locked
   })
 }

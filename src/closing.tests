@@ -2,11 +2,11 @@ import calls { Edit }
 import server/scenarios { wait }
 import ../share/reports { Report }
 import ./account { signed_in }
-import ./cast { add_crew, day, edit_seen_by, outsider, round_seen_by, seen_by, terms, worked }
+import ./act
+import ./cast { add_crew, day, outsider, round_seen_by, terms, worked }
 import ./february_cup { blue_breakfast, blue_dinner, cup_table, cup_terms, play_cup }
 import ./main { play }
 import ./shifts
-import ./reviews
 
 with scenarios
 
@@ -62,19 +62,19 @@ test "a round doesn't close while a shift that's in it, or was edited away, isn'
     cup = play_cup()
     (mia, rae, ben) = (cup.harbor.mia, cup.harbor.rae, cup.harbor.ben)
     moved = Report { ..blue_dinner, date: day("2027-01-22") }
-    _ = ben.send(Server.shifts.update(cup.blue_dinner_id, Edit.of(blue_dinner, moved)))
+    act.save(ben, cup.blue_dinner_id, moved)
     expect cup.close() fails e and e.message == not_verified
     expect mia.send(Server.closing.preview(cup.id)).unsettled.map(it => it.shift.id)
       == [cup.blue_dinner_id]
     expect rae.send(Server.closing.preview(cup.id)) fails e and e.kind is :forbidden
     expect rae.send(Server.closing.close(cup.result_seen())) fails e and e.kind is :forbidden
-    mia.send(Server.reviews.put_back(edit_seen_by(mia, cup.blue_dinner_id)))
+    act.put_back(mia, cup.blue_dinner_id)
 
     lunch_id = rae.send(Server.shifts.add(cup.harbor.reds, worked("2027-02-10", :lunch, 100, 1)))
     expect cup.close() fails e and e.message == not_verified
-    mia.send(Server.reviews.send_back(seen_by(mia, lunch_id), "Count again."))
+    act.send_back(mia, lunch_id)
     expect cup.close() fails e and e.message == not_verified
-    mia.send(Server.shifts.remove(seen_by(mia, lunch_id)))
+    act.remove(mia, lunch_id)
 
     _ = rae.send(Server.shifts.add(cup.harbor.reds, worked("2027-03-01", :breakfast, 100, 1)))
     cup.close()
@@ -88,7 +88,7 @@ test "closing is refused if a record, or the round itself, has changed since it 
     seen = cup.result_seen()
     if each(false, true) {
       id = cup.harbor.ben.send(Server.shifts.add(cup.harbor.blues, blue_breakfast))
-      admin.send(Server.reviews.verify(seen_by(admin, id)))
+      act.verify(admin, id)
     } else {
       cup.change_terms(Terms { ..cup_terms, name: "Winter Cup" })
     }

@@ -1,14 +1,13 @@
 // Closing a round from the page, and how its result is then shown.
-import calls { Edit }
 import test_tabs { BrowserTab, css }
 import server/scenarios { becomes_true, kill, start, wait }
 import ../share/reports { Report }
 import ../share/slots { Daypart }
 import ./account { signed_in }
-import ./cast { day, seen_by, table_rows, terms, worked }
+import ./act
+import ./cast { day, table_rows, terms, worked }
 import ./february_cup { blue_breakfast, blue_dinner, Cup, play_cup }
 import ./main { play }
-import ./reviews
 import ./shifts
 
 with scenarios, test_tabs
@@ -68,7 +67,7 @@ test "the manager can go to each shift that stops a round from closing, and a le
   play(() => {
     cup = play_cup()
     (rae, moved) = (cup.harbor.rae, Report { ..blue_dinner, date: day("2027-01-22") })
-    _ = cup.harbor.ben.send(Server.shifts.update(cup.blue_dinner_id, Edit.of(blue_dinner, moved)))
+    act.save(cup.harbor.ben, cup.blue_dinner_id, moved)
     _ = rae.send(Server.shifts.add(cup.harbor.reds, worked("2027-02-10", :lunch, 100, 1)))
     _ = rae.send(Server.shifts.add(cup.harbor.reds, worked("2027-03-01", :breakfast, 100, 1)))
 
@@ -108,7 +107,7 @@ test "a manager whose standings change as they confirm has to look again" {
     office = open_closing_screen(cup)
     office.click("Close this round")
     id = cup.harbor.ben.send(Server.shifts.add(cup.harbor.blues, blue_breakfast))
-    admin.send(Server.reviews.verify(seen_by(admin, id)))
+    act.verify(admin, id)
 
     // The page may have heard of the change by now, or not.
     wait(each(0s, 10s))
@@ -132,7 +131,7 @@ test "the confirmation counts the gaps, and one that's then filled doesn't stop 
 
     lunch = worked("2027-02-10", :lunch, 100, 1)
     id = signed_in("Gus").send(Server.shifts.add(cup.greens, lunch))
-    admin.send(Server.reviews.verify(seen_by(admin, id)))
+    act.verify(admin, id)
 
     // The page may have heard of the change by now, or not.
     wait(each(0s, 10s))
@@ -177,7 +176,7 @@ test "a manager whose standings change while the gaps are being counted has to l
     office.set_network(:offline)
     office.click("Close this round")
     id = cup.harbor.ben.send(Server.shifts.add(cup.harbor.blues, blue_breakfast))
-    admin.send(Server.reviews.verify(seen_by(admin, id)))
+    act.verify(admin, id)
     expect not office.is_visible("Close it for good")
 
     office.set_network(:ok)

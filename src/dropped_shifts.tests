@@ -1,11 +1,9 @@
 // A leader can't drop a shift that a manager has caught.
-import calls { Edit, Seen }
 import test_tabs { css }
 import server/scenarios { kill, start, TestClient }
 import ../share/records { Record }
-import ../share/reports { Report }
-import ./cast { last_friday, open_harbor, seen_by, terms, worked }
-import ./closing
+import ./act
+import ./cast { last_friday, open_harbor, terms, worked }
 import ./main { play }
 import ./reviews
 import ./rounds
@@ -18,17 +16,11 @@ const flattering = worked(last_friday, :dinner, 100, 2)
 const note = "The register says 20"
 const refusal = "This shift has been sent back, so only a manager can remove it."
 
-fn save(leader: TestClient, id: Str, report: Report) {
-  _ = leader.send(Server.shifts.update(id, Edit.of(seen_by(leader, id).value.report, report)))
-}
-
-fn remove(person: TestClient, id: Str) { person.send(Server.shifts.remove(seen_by(person, id))) }
-
 fn expect_cannot_remove(leader: TestClient, restaurant_id: Str, id: Str) {
   tab = leader.open_tab("/at/{restaurant_id}/shifts/{id}")
   expect tab.texts(css(".shift-buttons button")) == ["Edit"]
   tab.close()
-  expect remove(leader, id) fails e and e.message == refusal
+  expect act.remove(leader, id) fails e and e.message == refusal
 }
 
 test "only a manager removes a shift that was sent back, whatever its leader does" with test_tabs {
@@ -36,7 +28,7 @@ test "only a manager removes a shift that was sent back, whatever its leader doe
     harbor = open_harbor()
     leader = if each(true, false) { harbor.rae } else { harbor.hire("Roz", :leader, harbor.reds) }
     id = harbor.rae.send(Server.shifts.add(harbor.reds, flattering))
-    harbor.mia.send(Server.reviews.send_back(seen_by(harbor.mia, id), note))
+    act.send_back(harbor.mia, id, note)
     expect_cannot_remove(leader, harbor.id, id)
 
     for report in [
@@ -44,18 +36,18 @@ test "only a manager removes a shift that was sent back, whatever its leader doe
       worked(last_friday, :dinner, 100, 3),
       worked("2027-02-25", :dinner, 100, 3),
     ] {
-      save(harbor.rae, id, report)
+      act.save(harbor.rae, id, report)
       expect_cannot_remove(leader, harbor.id, id)
     }
 
     kill()
     start([])
     expect_cannot_remove(leader, harbor.id, id)
-    remove(harbor.mia, id)
+    act.remove(harbor.mia, id)
 
     lunch_id = leader.send(Server.shifts.add(harbor.reds, worked(last_friday, :lunch, 100, 3)))
-    save(leader, lunch_id, worked(last_friday, :lunch, 100, 4))
-    remove(leader, lunch_id)
+    act.save(leader, lunch_id, worked(last_friday, :lunch, 100, 4))
+    act.remove(leader, lunch_id)
     expect harbor.mia.send(Server.reviews.queue(harbor.id)).is_empty()
   })
 }
@@ -67,25 +59,20 @@ test "a round waits for a shift that was sent back and saved unchanged" {
     round_id = mia.send(Server.rounds.add(harbor.id, terms("Friday", last_friday, last_friday)))
     _ = harbor.work(harbor.ben, harbor.blues, worked(last_friday, :dinner, 100, 5))
     id = rae.send(Server.shifts.add(harbor.reds, flattering))
-    mia.send(Server.reviews.send_back(seen_by(mia, id), note))
-    save(rae, id, flattering)
+    act.send_back(mia, id, note)
+    act.save(rae, id, flattering)
     kill()
     start([])
 
-    expect remove(rae, id) fails e and e.message == refusal
-    expect close(mia, round_id) fails e and e.message.ends_with("shifts that aren't verified.")
-    save(rae, id, worked(last_friday, :dinner, 100, 20))
-    mia.send(Server.reviews.verify(seen_by(mia, id)))
-    close(mia, round_id)
+    expect act.remove(rae, id) fails e and e.message == refusal
+    expect act.close(mia, round_id) fails e and e.message.ends_with("shifts that aren't verified.")
+    act.save(rae, id, worked(last_friday, :dinner, 100, 20))
+    act.verify(mia, id)
+    act.close(mia, round_id)
 
     [round] = mia.send(Server.rounds.list(harbor.id)) else never
     expect round.final is some(final) and final.winners.map(crew => crew.id) == [harbor.blues]
     first = mia.send(Server.standings.overview(harbor.id, some(:round(round_id)))).standings[0]
     expect first.crew.name == "Blues" and first.record == Record { wins: 1 }
   })
-}
-
-fn close(manager: TestClient, round_id: Str) {
-  result = manager.send(Server.closing.preview(round_id)).to_confirm
-  manager.send(Server.closing.close(Seen.of(result)))
 }

@@ -13,6 +13,7 @@
 //
 // The Golds haven't worked.
 import calls { Edit, Seen }
+import ./act
 import ./cast { add_crew, Harbor, open_harbor, round_seen_by, terms, worked }
 import ./closing { RoundResult }
 import ./crews { CrewDetails }
@@ -90,7 +91,7 @@ pub fn Cup.result_seen(self) -> Seen<RoundResult> {
   Seen.of(@harbor.mia.send(Server.closing.preview(@id)).to_confirm)
 }
 
-pub fn Cup.close(self) { @harbor.mia.send(Server.closing.close(@result_seen())) }
+pub fn Cup.close(self) { act.close(@harbor.mia, @id) }
 
 // Gives none while the Cup is open.
 pub fn Cup.winners(self) -> List<Text>? {

@@ -1,13 +1,12 @@
-import calls { Edit }
 import server/scenarios { TestClient, wait }
 import ../share/reports { Report }
 import ./account { signed_in }
-import ./cast { add_crew, day, edit_seen_by, seen_by, terms, worked }
+import ./act
+import ./cast { add_crew, day, terms, worked }
 import ./february_cup { blue_breakfast, blue_lunch, cup_table, play_cup }
 import ./main { play }
 import ./people { invited, Job }
 import ./restaurants { add_restaurant }
-import ./reviews
 import ./shifts
 
 with scenarios
@@ -33,9 +32,9 @@ test "a shift fills its gap from when it's entered until it's removed, and no re
     expect gaps.count == 103 and gaps.on("2027-02-16") == [:lunch, :dinner, :late]
     expect cup.table_for(cup.period()) == cup_table
 
-    mia.send(Server.reviews.send_back(seen_by(mia, id), "Count again."))
+    act.send_back(mia, id)
     expect gaps_for(mia, cup.id) == gaps
-    mia.send(Server.shifts.remove(seen_by(mia, id)))
+    act.remove(mia, id)
     expect gaps_for(mia, cup.id).count == 104
   })
 }
@@ -50,9 +49,9 @@ test "a rival's shift only fills its gap for a crew once it's verified" {
     expect [admin, ben, blue].all(person => gaps_for(person, cup.id).count == 103)
     expect gaps_for(rae, cup.id) == before
 
-    mia.send(Server.reviews.send_back(seen_by(mia, id), "Count again."))
+    act.send_back(mia, id)
     expect gaps_for(rae, cup.id) == before
-    mia.send(Server.reviews.verify(seen_by(mia, id)))
+    act.verify(mia, id)
     expect gaps_for(rae, cup.id).count == 103
   })
 }
@@ -65,11 +64,11 @@ test "two shifts at one time fill one gap, and a shift that's moved leaves one" 
     expect gaps_for(mia, cup.id).count == 104
 
     moved = Report { ..blue_lunch, date: day("2027-01-25") }
-    _ = ben.send(Server.shifts.update(cup.blue_lunch_id, Edit.of(blue_lunch, moved)))
+    act.save(ben, cup.blue_lunch_id, moved)
     gaps = gaps_for(mia, cup.id)
     expect gaps.count == 105 and gaps.on("2027-02-08") == all_day
 
-    mia.send(Server.reviews.put_back(edit_seen_by(mia, cup.blue_lunch_id)))
+    act.put_back(mia, cup.blue_lunch_id)
     expect gaps_for(mia, cup.id).count == 104
   })
 }
@@ -138,7 +137,7 @@ test "another restaurant's shift fills no gap, and its manager can't tell that t
     (oz, _) = invited("Oz", Job { role: :manager, restaurant_id })
     (jo, _) = invited("Jo", Job { role: :leader, restaurant_id, crew_id })
     shift_id = jo.send(Server.shifts.add(crew_id, worked("2027-02-10", :lunch, 100, 1)))
-    oz.send(Server.reviews.verify(seen_by(oz, shift_id)))
+    act.verify(oz, shift_id)
     expect [cup.harbor.mia, signed_in("admin")].all(it => gaps_for(it, cup.id).count == 104)
 
     for id in [cup.id, "nothing"] {

@@ -1,10 +1,8 @@
-import calls { Edit }
 import test_tabs { css }
 import server/scenarios
-import ./cast { last_friday, open_harbor, seen_by, worked }
+import ./act
+import ./cast { last_friday, open_harbor, worked }
 import ./main { play }
-import ./reviews
-import ./shifts
 import ./shift_lists
 
 test "a crew sees who did what to its shift, and a rival doesn't" with scenarios, test_tabs {
@@ -12,10 +10,10 @@ test "a crew sees who did what to its shift, and a rival doesn't" with scenarios
     harbor = open_harbor()
     (first, second) = (worked(last_friday, :dinner, 200, 1), worked(last_friday, :late, 200, 9))
     id = harbor.work(harbor.rae, harbor.reds, first)
-    harbor.mia.send(Server.reviews.send_back(seen_by(harbor.mia, id), "I misread it."))
-    _ = harbor.rae.send(Server.shifts.update(id, Edit.of(first, first)))
-    _ = harbor.rae.send(Server.shifts.update(id, Edit.of(first, second)))
-    harbor.mia.send(Server.reviews.verify(seen_by(harbor.mia, id)))
+    act.send_back(harbor.mia, id, "I misread it.")
+    act.save(harbor.rae, id, first)
+    act.save(harbor.rae, id, second)
+    act.verify(harbor.mia, id)
 
     address = "/at/{harbor.id}/shifts/{id}"
     expect harbor.rae.open_tab(address).texts(css(".history div")) == [

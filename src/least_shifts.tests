@@ -1,10 +1,9 @@
 // A crew has a place in a round just when enough of its shifts have played a match.
 import test_tabs { css }
 import server/scenarios
-import ./cast { seen_by }
+import ./act
 import ./february_cup { blue_breakfast, cup_table, cup_terms, play_cup }
 import ./main { play }
-import ./reviews
 import ./rounds { Terms }
 import ./shifts
 
@@ -41,7 +40,7 @@ test "a rival's shift can earn a crew its place, and the least number changes no
     id = ben.send(Server.shifts.add(cup.harbor.blues, blue_breakfast))
     expect cup.table_for(cup.period()) == cup_table
 
-    mia.send(Server.reviews.verify(seen_by(mia, id)))
+    act.verify(mia, id)
     expect cup.table_for(cup.period())
       == ["1 Greens 3-0-0", "2 Reds 2-1-1", "3 Blues 0-1-4", "– Golds 0-0-0 needs 2"]
 

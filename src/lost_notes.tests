@@ -2,7 +2,8 @@
 import calls { Edit }
 import test_tabs { BrowserTab, css }
 import server/scenarios { wait }
-import ./cast { edit_seen_by, Harbor, last_friday, open_harbor, seen_by, worked }
+import ./act
+import ./cast { Harbor, last_friday, open_harbor, seen_by, worked }
 import ./main { play }
 import ./reviews
 import ./shifts
@@ -22,7 +23,7 @@ test "a note that arrives while Edit is open is shown there, and stays until it'
     phone.resize(390, 800)
     phone.click("Edit")
     phone.type("Orders remade", "8")
-    harbor.mia.send(Server.reviews.send_back(seen_by(harbor.mia, id), "Served is wrong"))
+    act.send_back(harbor.mia, id, "Served is wrong")
     wait(3s)
 
     note = "Sent back as 9 of 100 remade, at Friday dinner, Feb 26, 2027: “Served is wrong”"
@@ -47,8 +48,7 @@ test "a note that arrives while Edit is open is shown there, and stays until it'
     rival.reload()
     expect rival.is_visible("Verified") and not rival.received_text().contains("Served is wrong")
 
-    change = Edit.of(worked(last_friday, :dinner, 100, 8), worked(last_friday, :dinner, 100, 7))
-    _ = harbor.rae.send(Server.shifts.update(id, change))
+    act.save(harbor.rae, id, worked(last_friday, :dinner, 100, 7))
     office.visit("/at/{harbor.id}/verify")
     expect office.count(css(".ticket")) == 1
     expect notes_in(office, "main") == [] and notes_in(phone, "main") == []
@@ -70,7 +70,7 @@ fn make(harbor: Harbor, id: Str, move: Move, note: Str) {
     }
     :send_back => harbor.mia.send(Server.reviews.send_back(seen, note))
     :verify => harbor.mia.send(Server.reviews.verify(seen))
-    :put_back => harbor.mia.send(Server.reviews.put_back(edit_seen_by(harbor.mia, id)))
+    :put_back => act.put_back(harbor.mia, id)
   }
 }
 

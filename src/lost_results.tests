@@ -1,10 +1,11 @@
 // A leader can't make a bad result vanish.
 import calls { Edit, Seen }
 import test_tabs { css }
-import server/scenarios { becomes_true, TestClient, wait }
+import server/scenarios { becomes_true, wait }
 import ../share/records { Record }
 import ../share/reports { Report }
 import ./account { signed_in }
+import ./act
 import ./cast { edit_seen_by, Harbor, last_friday, open_harbor, outsider, seen_by, worked }
 import ./main { play }
 import ./shift_lists { Shift }
@@ -28,15 +29,6 @@ fn open_with_a_loss() -> (Harbor, Text) {
   (harbor, id)
 }
 
-fn rae_edits(harbor: Harbor, id: Str, report: Report) {
-  saved = seen_by(harbor.rae, id).value.report
-  _ = harbor.rae.send(Server.shifts.update(id, Edit.of(saved, report)))
-}
-
-fn put_back(person: TestClient, id: Str) {
-  person.send(Server.reviews.put_back(edit_seen_by(person, id)))
-}
-
 fn record_of(harbor: Harbor, crew_id: Str) -> Record {
   all = harbor.ben.send(Server.standings.overview(harbor.id, none)).standings
   all.first_where(it => it.crew.id == crew_id)?.record else panic("each crew is listed")
@@ -45,7 +37,7 @@ fn record_of(harbor: Harbor, crew_id: Str) -> Record {
 test "a loss that its leader edits away counts again when a manager puts it back" with test_tabs {
   play(() => {
     (harbor, id) = open_with_a_loss()
-    rae_edits(harbor, id, flattering)
+    act.save(harbor.rae, id, flattering)
     expect record_of(harbor, each(harbor.reds, harbor.blues)) == Record {}
 
     office = harbor.mia.open_tab("/at/{harbor.id}/verify")
@@ -67,7 +59,7 @@ test "a loss that its leader edits away counts again when a manager puts it back
     rival = harbor.ben.open_tab(address)
     expect rival.is_visible("Verified") and not rival.is_visible("History")
 
-    rae_edits(harbor, id, flattering)
+    act.save(harbor.rae, id, flattering)
     office.reload()
     office.click(put_back_button)
     expect seen_by(harbor.mia, id).value == Shift { id, report: loss, status: :verified }
@@ -77,19 +69,19 @@ test "a loss that its leader edits away counts again when a manager puts it back
 test "a crew can't take the time that it has moved a verified shift from, but a rival can" {
   play(() => {
     (harbor, id) = open_with_a_loss()
-    rae_edits(harbor, id, on_thursday)
+    act.save(harbor.rae, id, on_thursday)
     reason = "Another of your crew's shifts was last verified at that time on that date. It holds that time until it's verified again or removed."
     expect harbor.rae.send(Server.shifts.add(harbor.reds, flattering)) fails e
       and e.message == reason
 
     lunch_id = harbor.rae.send(Server.shifts.add(harbor.reds, worked(last_friday, :lunch, 100, 3)))
-    expect rae_edits(harbor, lunch_id, flattering) fails e and e.message == reason
+    expect act.save(harbor.rae, lunch_id, flattering) fails e and e.message == reason
     _ = harbor.ben.send(Server.shifts.add(harbor.blues, flattering))
 
-    harbor.mia.send(Server.reviews.send_back(seen_by(harbor.mia, id), "It was on Friday."))
+    act.send_back(harbor.mia, id, "It was on Friday.")
     expect harbor.rae.send(Server.shifts.add(harbor.reds, flattering)) fails e
       and e.message == reason
-    put_back(harbor.mia, id)
+    act.put_back(harbor.mia, id)
     listed = harbor.rae.send(Server.shift_lists.one(id))
     expect listed.shift == Shift { id, report: loss, status: :verified }
       and listed.sent_back is none
@@ -100,7 +92,7 @@ test "a crew can't take the time that it has moved a verified shift from, but a 
 test "a shift can return to the time that it holds, and lets go once it's verified or removed" {
   play(() => {
     (harbor, id) = open_with_a_loss()
-    for report in [on_thursday, loss, on_thursday] { rae_edits(harbor, id, report) }
+    for report in [on_thursday, loss, on_thursday] { act.save(harbor.rae, id, report) }
 
     seen = seen_by(harbor.mia, id)
     harbor.mia.send(
@@ -115,7 +107,7 @@ test "figures aren't put back if others have been verified since the manager saw
   play(() => {
     (harbor, id) = open_with_a_loss()
     (admin, recounted) = (signed_in("admin"), worked(last_friday, :dinner, 200, 9))
-    rae_edits(harbor, id, flattering)
+    act.save(harbor.rae, id, flattering)
     office = harbor.mia.open_tab("/at/{harbor.id}/shifts/{id}")
     expect office.has_text(css("main"), "verified as 10 of 200")
 
@@ -126,9 +118,9 @@ test "figures aren't put back if others have been verified since the manager saw
       office.click(put_back_button)
     }
 
-    rae_edits(harbor, id, recounted)
-    admin.send(Server.reviews.verify(seen_by(admin, id)))
-    rae_edits(harbor, id, flattering)
+    act.save(harbor.rae, id, recounted)
+    act.verify(admin, id)
+    act.save(harbor.rae, id, flattering)
     office.set_network(:ok)
     expect becomes_true(15s, () => office.has_text(css("main"), "verified as 9 of 200"))
     if not is_on_its_way { office.click(put_back_button) }
@@ -146,9 +138,9 @@ test "figures aren't put back if others have been verified since the manager saw
 test "only a manager with no hand in a shift puts it back" with test_tabs {
   play(() => {
     (harbor, id) = open_with_a_loss()
-    rae_edits(harbor, id, flattering)
+    act.save(harbor.rae, id, flattering)
     seen = edit_seen_by(harbor.mia, id)
-    expect put_back(harbor.rae, id) fails e
+    expect act.put_back(harbor.rae, id) fails e
       and e.message == "Only a manager can put back a shift's verified figures."
 
     no_such_shift =
@@ -163,11 +155,11 @@ test "only a manager with no hand in a shift puts it back" with test_tabs {
 
     promotion = Edit.of(harbor.job(:leader, harbor.reds), harbor.job(:manager, none))
     _ = signed_in("admin").send(Server.people.set_job(harbor.rae_id, promotion))
-    expect put_back(harbor.rae, id) fails e
+    expect act.put_back(harbor.rae, id) fails e
       and e.message == "You had a hand in these figures, so another manager has to verify them."
     office = harbor.rae.open_tab("/at/{harbor.id}/verify")
     expect office.texts(css(".ticket button")) == ["Remove", "Send back"]
-    put_back(harbor.mia, id)
+    act.put_back(harbor.mia, id)
   })
 }
 
@@ -178,7 +170,7 @@ test "a shift that hasn't been edited since it was verified has nothing to put b
     expect_nothing_to_put_back(harbor, id, "This shift has already been verified.")
 
     reason = "This shift has no other verified figures to put back."
-    harbor.mia.send(Server.reviews.send_back(seen_by(harbor.mia, id), "Count again."))
+    act.send_back(harbor.mia, id)
     expect_nothing_to_put_back(harbor, id, reason)
     expect_nothing_to_put_back(
       harbor,
@@ -191,15 +183,15 @@ test "a shift that hasn't been edited since it was verified has nothing to put b
 fn expect_nothing_to_put_back(harbor: Harbor, id: Str, reason: Str) {
   office = harbor.mia.open_tab("/at/{harbor.id}/shifts/{id}")
   expect office.is_visible("History") and not office.is_visible(put_back_button)
-  expect put_back(harbor.mia, id) fails e and e.message == reason
+  expect act.put_back(harbor.mia, id) fails e and e.message == reason
 }
 
 test "figures that are put back aren't credited to the leader who changed them" {
   play(() => {
     (harbor, id) = open_with_a_loss()
     roz = harbor.hire("Roz", :leader, harbor.reds)
-    _ = roz.send(Server.shifts.update(id, Edit.of(loss, flattering)))
-    put_back(harbor.mia, id)
+    act.save(roz, id, flattering)
+    act.put_back(harbor.mia, id)
     expect harbor.mia.send(Server.shift_lists.one(id)).entered_by == "Rae"
   })
 }
@@ -219,10 +211,10 @@ fn Typed.report(self) -> Report {
 fn make(harbor: Harbor, edit ids: List<Text>, move: Move) {
   match move {
     :enter(typed) => ids.push(harbor.rae.send(Server.shifts.add(harbor.reds, typed.report())))
-    :save(which, typed) => rae_edits(harbor, ids[Int(which) % ids.size], typed.report())
+    :save(which, typed) => act.save(harbor.rae, ids[Int(which) % ids.size], typed.report())
     :remove(which) => {
       at = Int(which) % ids.size
-      harbor.rae.send(Server.shifts.remove(seen_by(harbor.rae, ids[at])))
+      act.remove(harbor.rae, ids[at])
       _ = ids.remove(at)
     }
     :send_back(which) => {

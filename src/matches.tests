@@ -1,10 +1,9 @@
-import calls { Edit }
 import test_tabs { css }
 import server/scenarios
+import ./act
 import ./cast { table_rows, worked }
 import ./main { play }
-import ./shifts
-import ./small_contest { best_dinner, play_small_contest }
+import ./small_contest { play_small_contest }
 
 with scenarios, test_tabs
 
@@ -48,9 +47,7 @@ test "a shift that has no matches says why" {
     tab.click("Friday lunch, Feb 26, 2027")
     expect tab.has_text(css(".empty"), "neither a win nor a loss")
 
-    _ = harbor.rae.send(
-      Server.shifts.update(id, Edit.of(best_dinner, worked("2027-02-26", :dinner, 400, 0)))
-    )
+    act.save(harbor.rae, id, worked("2027-02-26", :dinner, 400, 0))
     tab.visit("/at/{harbor.id}/shifts/{id}")
     expect tab.is_visible("This shift plays no matches until a manager verifies it.")
     expect harbor.ben.send(Server.matches.of_shift(id, none)) fails e and e.kind is :not_found

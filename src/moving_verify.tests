@@ -4,7 +4,8 @@ import test_tabs { BrowserTab, css }
 import extra/data_table { Query }
 import server/scenarios { TestClient, wait }
 import ../share/reports { Report }
-import ./cast { add_crew, edit_seen_by, Harbor, last_friday, open_harbor, seen_by, worked }
+import ./act
+import ./cast { add_crew, Harbor, last_friday, open_harbor, seen_by, worked }
 import ./main { play }
 import ./people { invited, Job }
 import ./restaurants { add_restaurant }
@@ -51,7 +52,7 @@ test "nor is a shift that's entered in place of one that was removed" {
     harbor = open_harbor()
     id = harbor.rae.send(Server.shifts.add(harbor.reds, checked))
     office = harbor.mia.open_tab("/at/{harbor.id}/verify")
-    harbor.rae.send(Server.shifts.remove(seen_by(harbor.rae, id)))
+    act.remove(harbor.rae, id)
     new_id = harbor.rae.send(Server.shifts.add(harbor.reds, flattering))
     wait(3s)
     office.click(first_verify)
@@ -64,7 +65,7 @@ test "nor is an edit that puts Verify where Send back was, and it can still be p
     (harbor, report) = (open_harbor(), worked(last_friday, :dinner, 100, 3))
     id = harbor.work(harbor.ben, harbor.blues, report)
     office = harbor.mia.open_tab("/at/{harbor.id}/shifts/{id}")
-    _ = harbor.ben.send(Server.shifts.update(id, Edit.of(report, flattering)))
+    act.save(harbor.ben, id, flattering)
     wait(3s)
     office.click(verify_button)
     expect queued_ids(harbor) == [id] and is_warned(office)
@@ -109,7 +110,7 @@ test "a double press is one press, so its second half doesn't verify what the fi
   play(() => {
     harbor = open_harbor()
     (office, red_id, blue_id) = open_two_tickets(harbor)
-    _ = harbor.ben.send(Server.shifts.update(blue_id, Edit.of(checked, flattering)))
+    act.save(harbor.ben, blue_id, flattering)
     wait(3s)
     if each(true, false) {
       office.double_click(first_verify)
@@ -130,13 +131,9 @@ test "a change still stops a press after it has been undone, or if the tab was h
     (office, _, blue_id) = open_two_tickets(harbor)
     is_undone = each(true, false)
     if not is_undone { office.hide() }
-    _ = harbor.ben.send(Server.shifts.update(blue_id, Edit.of(checked, flattering)))
+    act.save(harbor.ben, blue_id, flattering)
     wait(3s)
-    if is_undone {
-      _ = harbor.ben.send(Server.shifts.update(blue_id, Edit.of(flattering, checked)))
-    } else {
-      office.show()
-    }
+    if is_undone { act.save(harbor.ben, blue_id, checked) } else { office.show() }
 
     wait(3s)
     office.click(first_verify)
@@ -151,9 +148,7 @@ test "on a bad network, a manager's own change is still told from someone else's
     office.set_network(each(:lost_request(1), :lost_reply(1), :late_reply(1s), :repeat(1s)))
     office.click(first_verify)
     is_edited = each(true, false)
-    if is_edited {
-      _ = harbor.ben.send(Server.shifts.update(blue_id, Edit.of(checked, flattering)))
-    }
+    if is_edited { act.save(harbor.ben, blue_id, flattering) }
 
     wait(10s)
     office.click(first_verify)
@@ -175,11 +170,7 @@ test "an edit of the very shift that's being verified or sent back isn't taken f
       office.click("Send it back")
     }
 
-    _ = harbor.rae.send(Server.shifts.update(red_id, Edit.of(earlier, Report {
-      ..earlier,
-      served: 99,
-    })))
-
+    act.save(harbor.rae, red_id, Report { ..earlier, served: 99 })
     wait(10s)
     office.click(first_verify)
     expect queued_ids(harbor) == [red_id, blue_id] and is_warned(office)
@@ -193,7 +184,7 @@ test "nor is another manager's verifying it first" {
     (office, red_id, blue_id) = open_two_tickets(harbor)
     office.set_network(:late_request(1s))
     office.click(first_verify)
-    max.send(Server.reviews.verify(seen_by(max, red_id)))
+    act.verify(max, red_id)
     wait(10s)
     office.click(first_verify)
     expect queued_ids(harbor) == [blue_id] and is_warned(office)
@@ -207,7 +198,7 @@ test "a press that the server stops is the next press, so pressing again works" 
     office.set_network(:late_request(1s))
     office.click(first_verify)
     edited = Report { ..earlier, served: 99 }
-    _ = harbor.rae.send(Server.shifts.update(red_id, Edit.of(earlier, edited)))
+    act.save(harbor.rae, red_id, edited)
     wait(3s)
     expect queued_ids(harbor) == [red_id, blue_id]
     expect office.has_text(css("body"), "changed since you saw it")
@@ -222,7 +213,7 @@ test "one change stops one press, even if the manager goes on to send that shift
     harbor = open_harbor()
     id = harbor.ben.send(Server.shifts.add(harbor.blues, checked))
     office = harbor.mia.open_tab("/at/{harbor.id}/shifts/{id}")
-    _ = harbor.ben.send(Server.shifts.update(id, Edit.of(checked, flattering)))
+    act.save(harbor.ben, id, flattering)
     for _ in 0..each(1, 2) {
       wait(3s)
       office.click(verify_button)
@@ -261,10 +252,10 @@ fn act_elsewhere(harbor: Harbor, max: TestClient, id: Str, move: Move) {
       change = Edit.of(seen_by(max, id).value.report, typed.report())
       _ = harbor.rae.send(Server.shifts.update(id, change))
     }
-    :decide(:verify) => max.send(Server.reviews.verify(seen_by(max, id)))
-    :decide(:put_back) => max.send(Server.reviews.put_back(edit_seen_by(max, id)))
-    :decide(:send_back) => max.send(Server.reviews.send_back(seen_by(max, id), "Max says no."))
-    :decide(:remove) => max.send(Server.shifts.remove(seen_by(max, id)))
+    :decide(:verify) => act.verify(max, id)
+    :decide(:put_back) => act.put_back(max, id)
+    :decide(:send_back) => act.send_back(max, id, "Max says no.")
+    :decide(:remove) => act.remove(max, id)
     :press(_) => never
   }
 }
@@ -294,7 +285,7 @@ test "Verify or Put back is stopped just when someone else has changed the scree
     harbor = open_harbor()
     max = harbor.hire("Max", :manager, none)
     first_id = harbor.work(harbor.rae, harbor.reds, checked)
-    _ = harbor.rae.send(Server.shifts.update(first_id, Edit.of(checked, flattering)))
+    act.save(harbor.rae, first_id, flattering)
     _ = harbor.rae.send(Server.shifts.add(harbor.reds, earlier))
     path = if is_own_screen { "shifts/{first_id}" } else { "verify" }
     office = harbor.mia.open_tab("/at/{harbor.id}/{path}")

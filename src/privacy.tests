@@ -1,11 +1,10 @@
 // Each of these plays a scene twice, changing only a secret, and fails if any route then sends an
 // outsider something different. Unlike the proofs, they find each export by themselves.
-import calls { Edit, Seen }
+import calls { Seen }
 import server/scenarios { Reply, TestClient, anonymous }
 import server/two_worlds
-import ./cast {
-  add_crew, edit_seen_by, Harbor, last_friday, open_harbor, outsider, seen_by, terms, worked,
-}
+import ./act
+import ./cast { add_crew, Harbor, last_friday, open_harbor, outsider, seen_by, terms, worked }
 import ./closing
 import ./gaps
 import ./main { play }
@@ -93,7 +92,7 @@ test "a rival can't tell what a verified shift went through on its way" {
       harbor.mia.post_call(Server.reviews.send_back(seen_by(harbor.mia, id), "Count again."))
     })
 
-    harbor.mia.send(Server.reviews.verify(seen_by(harbor.mia, id)))
+    act.verify(harbor.mia, id)
     ask_about_dinner([harbor.ben], harbor, id)
   })
 }
@@ -106,11 +105,11 @@ test "a rival can't tell who has edited, verified or put back a shift, or what i
     id = harbor.work(harbor.rae, harbor.reds, dinner)
     lunch = worked(last_friday, :lunch, 100, 3)
     _ = worlds.secretly(owner: harbor.rae, outsiders: [harbor.ben], () => {
-      _ = roz.send(Server.shifts.update(id, Edit.of(dinner, lunch)))
-      max.send(Server.reviews.put_back(edit_seen_by(max, id)))
-      _ = roz.send(Server.shifts.update(id, Edit.of(dinner, lunch)))
-      max.send(Server.reviews.verify(seen_by(max, id)))
-      _ = roz.send(Server.shifts.update(id, Edit.of(lunch, dinner)))
+      act.save(roz, id, lunch)
+      act.put_back(max, id)
+      act.save(roz, id, lunch)
+      act.verify(max, id)
+      act.save(roz, id, dinner)
       max.post_call(Server.reviews.verify(seen_by(max, id)))
     })
 
@@ -142,9 +141,9 @@ test "another restaurant can't tell that a crew has been added, and has played a
 
 fn enter_and_put_back(leader: TestClient, manager: TestClient, crew_id: Str) {
   id = leader.send(Server.shifts.add(crew_id, dinner))
-  manager.send(Server.reviews.verify(seen_by(manager, id)))
-  _ = leader.send(Server.shifts.update(id, Edit.of(dinner, worked(last_friday, :dinner, 200, 0))))
-  manager.send(Server.reviews.put_back(edit_seen_by(manager, id)))
+  act.verify(manager, id)
+  act.save(leader, id, worked(last_friday, :dinner, 200, 0))
+  act.put_back(manager, id)
 }
 
 const cup = terms("Cup", "2027-02-01", "2027-02-28")

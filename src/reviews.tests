@@ -3,6 +3,7 @@ import tasks
 import test_tabs { css }
 import server/scenarios { becomes_true, wait }
 import ./account { signed_in }
+import ./act
 import ./cast { last_friday, open_harbor, outsider, seen_by, worked }
 import ./main { play }
 import ./people
@@ -39,7 +40,7 @@ test "a leader who is promoted can't verify what they entered" {
     id = harbor.rae.send(Server.shifts.add(harbor.reds, dinner))
     promotion = Edit.of(harbor.job(:leader, harbor.reds), harbor.job(:manager, none))
     _ = signed_in("admin").send(Server.people.set_job(harbor.rae_id, promotion))
-    expect harbor.rae.send(Server.reviews.verify(seen_by(harbor.rae, id))) fails e
+    expect act.verify(harbor.rae, id) fails e
       and e.message == "You had a hand in these figures, so another manager has to verify them."
     expect harbor.rae.send(Server.reviews.to_do(harbor.id)).is_empty()
   })
@@ -51,14 +52,13 @@ test "a promoted leader can't verify their figures after another has corrected t
     misdated = worked("2027-02-19", :dinner, 200, 1)
     id = harbor.rae.send(Server.shifts.add(harbor.reds, misdated))
     roz = harbor.hire("Roz", :leader, harbor.reds)
-    _ = roz.send(Server.shifts.update(id, Edit.of(misdated, flattering)))
+    act.save(roz, id, flattering)
     promotion = Edit.of(harbor.job(:leader, harbor.reds), harbor.job(:manager, none))
     _ = signed_in("admin").send(Server.people.set_job(harbor.rae_id, promotion))
 
-    expect harbor.rae.send(Server.reviews.verify(seen_by(harbor.rae, id))) fails e
-      and e.kind is :forbidden
+    expect act.verify(harbor.rae, id) fails e and e.kind is :forbidden
     expect harbor.rae.send(Server.reviews.to_do(harbor.id)).is_empty()
-    harbor.mia.send(Server.reviews.verify(seen_by(harbor.mia, id)))
+    act.verify(harbor.mia, id)
   })
 }
 
@@ -66,7 +66,7 @@ test "changing any part of a shift cancels its verification, but saving it as it
   play(() => {
     harbor = open_harbor()
     id = harbor.work(harbor.rae, harbor.reds, dinner)
-    _ = harbor.rae.send(Server.shifts.update(id, Edit.of(dinner, dinner)))
+    act.save(harbor.rae, id, dinner)
     expect seen_by(harbor.rae, id).value.status is :verified
 
     changed = each(
@@ -75,7 +75,7 @@ test "changing any part of a shift cancels its verification, but saving it as it
       worked(last_friday, :lunch, 200, 9),
       worked("2027-02-19", :dinner, 200, 9),
     )
-    _ = harbor.rae.send(Server.shifts.update(id, Edit.of(dinner, changed)))
+    act.save(harbor.rae, id, changed)
     expect seen_by(harbor.rae, id).value.status is :waiting
   })
 }
@@ -92,11 +92,10 @@ test "a leader can't remove a verified shift, even by editing it first" {
     expect harbor.mia.send(removal) fails e
       and e.message == "Send this shift back before you remove it."
 
-    _ = harbor.rae.send(Server.shifts.update(id, Edit.of(dinner, flattering)))
-    expect harbor.rae.send(Server.shifts.remove(seen_by(harbor.rae, id))) fails e
-      and e.message == refusal
+    act.save(harbor.rae, id, flattering)
+    expect act.remove(harbor.rae, id) fails e and e.message == refusal
     expect harbor.mia.send(removal) fails e and e.code == "changed_elsewhere"
-    harbor.mia.send(Server.shifts.remove(seen_by(harbor.mia, id)))
+    act.remove(harbor.mia, id)
     expect harbor.mia.send(Server.reviews.queue(harbor.id)).is_empty()
   })
 }
@@ -106,7 +105,7 @@ test "the longest note fits in a request" {
     harbor = open_harbor()
     id = harbor.rae.send(Server.shifts.add(harbor.reds, dinner))
     note = "🍟".repeat(300)
-    harbor.mia.send(Server.reviews.send_back(seen_by(harbor.mia, id), note))
+    act.send_back(harbor.mia, id, note)
     expect harbor.rae.send(Server.shift_lists.one(id)).sent_back?.note == note
   })
 }
@@ -179,7 +178,7 @@ test "a manager is shown what a shift said when it was last verified" with test_
   play(() => {
     harbor = open_harbor()
     id = harbor.work(harbor.rae, harbor.reds, dinner)
-    _ = harbor.rae.send(Server.shifts.update(id, Edit.of(dinner, flattering)))
+    act.save(harbor.rae, id, flattering)
     office = harbor.mia.open_tab("/at/{harbor.id}/verify")
     expect office.is_visible(
       "Edited since it was verified as 9 of 200 remade, at Friday dinner, Feb 26, 2027."
@@ -194,7 +193,7 @@ test "figures that change as the manager presses Verify aren't verified" with te
     office = harbor.mia.open_tab("/at/{harbor.id}/verify")
     office.set_network(:late_request(2s))
     office.click(verify_button)
-    _ = harbor.rae.send(Server.shifts.update(id, Edit.of(dinner, flattering)))
+    act.save(harbor.rae, id, flattering)
     expect becomes_true(15s, () => office.has_text(css("body"), "changed since you saw it"))
     expect seen_by(harbor.mia, id).value.status is :waiting
   })

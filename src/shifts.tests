@@ -2,6 +2,7 @@ import tasks
 import extra/data_table { Query }
 import server/scenarios { anonymous, kill, start, wait }
 import ./account { signed_in }
+import ./act
 import ./cast { last_friday, open_harbor, outsider, seen_by, worked }
 import ./crews
 import ./main { play }
@@ -60,7 +61,7 @@ test "a crew can't have two shifts at once, by adding or by editing, but two cre
     lunch_id = harbor.rae.send(Server.shifts.add(harbor.reds, lunch))
     expect harbor.rae.send(Server.shifts.add(harbor.reds, corrected)) fails e
       and e.message.contains("already has a shift")
-    expect harbor.rae.send(Server.shifts.update(lunch_id, Edit.of(lunch, corrected))) fails e
+    expect act.save(harbor.rae, lunch_id, corrected) fails e
       and e.message.contains("already has a shift")
   })
 }
@@ -73,8 +74,7 @@ test "a day begins at the restaurant's midnight" {
     id = harbor.rae.send(Server.shifts.add(harbor.reds, dinner))
     expect harbor.rae.send(Server.shifts.add(harbor.reds, monday)) fails e
       and e.message == "That day hasn't begun yet."
-    expect harbor.rae.send(Server.shifts.update(id, Edit.of(dinner, monday))) fails e
-      and e.message == "That day hasn't begun yet."
+    expect act.save(harbor.rae, id, monday) fails e and e.message == "That day hasn't begun yet."
     wait(1h)
     expect harbor.rae.send(Server.shifts.update(id, Edit.of(dinner, monday))) == monday
   })
@@ -91,7 +91,7 @@ test "a shift can't be entered again under a short year, without the page either
       and e.message == "Enter the year in full."
     lunch = worked(last_friday, :lunch, 100, 3)
     lunch_id = harbor.rae.send(Server.shifts.add(harbor.reds, lunch))
-    expect harbor.rae.send(Server.shifts.update(lunch_id, Edit.of(lunch, lookalike))) fails e
+    expect act.save(harbor.rae, lunch_id, lookalike) fails e
       and e.message == "Enter the year in full."
   })
 }

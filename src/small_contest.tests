@@ -10,11 +10,11 @@
 //
 // So the Reds have won 3, drawn 1 and lost 1, the Blues 2, 1 and 1, and the Greens have lost 3.
 // The Golds haven't worked, and another restaurant's Friday dinner plays no part.
-import ./cast { add_crew, Harbor, open_harbor, seen_by, worked }
+import ./act
+import ./cast { add_crew, Harbor, open_harbor, worked }
 import ./account { signed_in }
 import ./people { invited, Job }
 import ./restaurants { add_restaurant }
-import ./reviews
 import ./shifts
 
 pub const best_dinner = worked("2027-02-26", :dinner, 400, 8)
@@ -42,5 +42,5 @@ fn work_at_the_airport() {
   crew_id = add_crew(restaurant_id, "Jets")
   (jo, _) = invited("Jo", Job { role: :leader, restaurant_id, crew_id })
   id = jo.send(Server.shifts.add(crew_id, worked("2027-02-26", :dinner, 500, 0)))
-  admin.send(Server.reviews.verify(seen_by(admin, id)))
+  act.verify(admin, id)
 }

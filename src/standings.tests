@@ -1,11 +1,9 @@
-import calls { Edit }
 import test_tabs { BrowserTab, css }
 import server/scenarios { becomes_true, kill, start }
-import ./cast { open_harbor, seen_by, table_rows, worked }
+import ./act
+import ./cast { open_harbor, table_rows, worked }
 import ./main { play }
-import ./reviews
-import ./shifts
-import ./small_contest { best_dinner, play_small_contest }
+import ./small_contest { play_small_contest }
 
 with scenarios, test_tabs
 
@@ -64,9 +62,9 @@ test "an edit takes a shift out of everyone's standings until it's verified agai
     (harbor, id) = play_small_contest()
     tab = harbor.ben.open_tab("/")
     worst_dinner = worked("2027-02-26", :dinner, 400, 80)
-    _ = harbor.rae.send(Server.shifts.update(id, Edit.of(best_dinner, worst_dinner)))
+    act.save(harbor.rae, id, worst_dinner)
     expect becomes_true(15s, () => percentages(tab) == ["83.3%", "50.0%", "0.0%", "–"])
-    harbor.mia.send(Server.reviews.verify(seen_by(harbor.mia, id)))
+    act.verify(harbor.mia, id)
     expect becomes_true(15s, () => percentages(tab) == ["87.5%", "33.3%", "30.0%", "–"])
     expect tab.texts(css(".board strong")) == ["Blues", "Greens", "Reds", "Golds"]
   })
