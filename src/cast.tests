@@ -1,5 +1,5 @@
 // The people and places that the scenes share.
-import calls { Seen }
+import calls { Edit, Seen }
 import test_tabs { BrowserTab, css }
 import time
 import server/scenarios { TestClient }
@@ -42,6 +42,23 @@ pub fn Harbor.job(self, role: Role, crew_id: Text?) -> Job {
 
 pub fn Harbor.hire(self, name: Str, role: Role, crew_id: Text?) -> TestClient {
   invited(name, @job(role, crew_id)).0
+}
+
+// Has the admin make Rae a manager.
+pub fn Harbor.promote_rae(self) {
+  promotion = Edit.of(@job(:leader, @reds), @job(:manager, none))
+  _ = signed_in("admin").send(Server.people.set_job(@rae_id, promotion))
+}
+
+// Another restaurant, which Oz manages, and where Jo leads the Jets.
+pub data Airport { id: Text, jets: Text, oz: TestClient, jo: TestClient }
+
+pub fn open_airport() -> Airport {
+  id = add_restaurant("Airport")
+  jets = add_crew(id, "Jets")
+  (oz, _) = invited("Oz", Job { role: :manager, restaurant_id: id })
+  (jo, _) = invited("Jo", Job { role: :leader, restaurant_id: id, crew_id: jets })
+  Airport { id, jets, oz, jo }
 }
 
 pub fn add_crew(restaurant_id: Str, name: Str, color: Color = :pickle) -> Text {
@@ -92,5 +109,12 @@ pub fn table_rows(tab: BrowserTab) -> List<Text> {
 pub fn Harbor.work(self, leader: TestClient, crew_id: Str, report: Report) -> Text {
   id = leader.send(Server.shifts.add(crew_id, report))
   @mia.send(Server.reviews.verify(Seen.of(Shift { id, report, status: :waiting })))
+  id
+}
+
+// Has Jo enter a shift, and Oz verify it. Returns its id.
+pub fn Airport.work(self, report: Report) -> Text {
+  id = @jo.send(Server.shifts.add(@jets, report))
+  @oz.send(Server.reviews.verify(seen_by(@oz, id)))
   id
 }

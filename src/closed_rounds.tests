@@ -5,12 +5,10 @@ import server/scenarios { kill, start }
 import ../share/reports { Report }
 import ./account { signed_in }
 import ./act
-import ./cast { add_crew, day, terms, worked }
+import ./cast { add_crew, day, open_airport, terms, worked }
 import ./crews
 import ./february_cup { blue_dinner, blue_lunch, cup_table, january_dinner, play_cup, red_dinner }
 import ./main { play }
-import ./people { invited, Job }
-import ./restaurants { add_restaurant }
 import ./shifts
 import ./periods
 
@@ -61,10 +59,8 @@ test "its shifts still count, and other dates and other restaurants carry on" {
       _ = cup.harbor.work(cup.harbor.rae, cup.harbor.reds, on(date, red_dinner))
     }
 
-    restaurant_id = add_restaurant("Airport")
-    crew_id = add_crew(restaurant_id, "Jets")
-    (jo, _) = invited("Jo", Job { role: :leader, restaurant_id, crew_id })
-    _ = jo.send(Server.shifts.add(crew_id, red_dinner))
+    airport = open_airport()
+    _ = airport.jo.send(Server.shifts.add(airport.jets, red_dinner))
     expect cup.table_for(cup.period()) == cup_table[..3]
   })
 }

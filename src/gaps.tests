@@ -2,11 +2,9 @@ import server/scenarios { TestClient, wait }
 import ../share/reports { Report }
 import ./account { signed_in }
 import ./act
-import ./cast { add_crew, day, terms, worked }
+import ./cast { day, open_airport, terms, worked }
 import ./february_cup { blue_breakfast, blue_lunch, cup_table, play_cup }
 import ./main { play }
-import ./people { invited, Job }
-import ./restaurants { add_restaurant }
 import ./shifts
 
 with scenarios
@@ -132,16 +130,12 @@ test "a date with no gaps isn't one of the 100, and isn't an earlier one" {
 
 test "another restaurant's shift fills no gap, and its manager can't tell that the round exists" {
   play(() => {
-    (cup, restaurant_id) = (play_cup(), add_restaurant("Airport"))
-    crew_id = add_crew(restaurant_id, "Jets")
-    (oz, _) = invited("Oz", Job { role: :manager, restaurant_id })
-    (jo, _) = invited("Jo", Job { role: :leader, restaurant_id, crew_id })
-    shift_id = jo.send(Server.shifts.add(crew_id, worked("2027-02-10", :lunch, 100, 1)))
-    act.verify(oz, shift_id)
+    (cup, airport) = (play_cup(), open_airport())
+    _ = airport.work(worked("2027-02-10", :lunch, 100, 1))
     expect [cup.harbor.mia, signed_in("admin")].all(it => gaps_for(it, cup.id).count == 104)
 
     for id in [cup.id, "nothing"] {
-      expect gaps_for(oz, id) fails e
+      expect gaps_for(airport.oz, id) fails e
         and e.kind is :not_found
         and e.message == "That round has been removed, or isn't at your restaurant."
     }

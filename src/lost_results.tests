@@ -1,5 +1,5 @@
 // A leader can't make a bad result vanish.
-import calls { Edit, Seen }
+import calls { Seen }
 import test_tabs { css }
 import server/scenarios { becomes_true, wait }
 import ../share/records { Record }
@@ -11,7 +11,6 @@ import ./main { play }
 import ./shift_lists { Shift }
 import ./shifts
 import ./standings
-import ./people
 import ./reviews { EditedShift }
 
 with scenarios
@@ -153,8 +152,7 @@ test "only a manager with no hand in a shift puts it back" with test_tabs {
       }
     }
 
-    promotion = Edit.of(harbor.job(:leader, harbor.reds), harbor.job(:manager, none))
-    _ = signed_in("admin").send(Server.people.set_job(harbor.rae_id, promotion))
+    harbor.promote_rae()
     expect act.put_back(harbor.rae, id) fails e
       and e.message == "You had a hand in these figures, so another manager has to verify them."
     office = harbor.rae.open_tab("/at/{harbor.id}/verify")

@@ -5,10 +5,8 @@ import extra/data_table { Query }
 import server/scenarios { TestClient, wait }
 import ../share/reports { Report }
 import ./act
-import ./cast { add_crew, Harbor, last_friday, open_harbor, seen_by, worked }
+import ./cast { Harbor, last_friday, open_airport, open_harbor, seen_by, worked }
 import ./main { play }
-import ./people { invited, Job }
-import ./restaurants { add_restaurant }
 import ./reviews
 import ./shift_lists { ListedShift, Shift }
 import ./shifts
@@ -78,15 +76,13 @@ test "nor is an edit that puts Verify where Send back was, and it can still be p
 
 test "a manager's own actions stop nothing, and nor does another restaurant's shift" {
   play(() => {
-    (harbor, restaurant_id) = (open_harbor(), add_restaurant("Airport"))
-    crew_id = add_crew(restaurant_id, "Jets")
-    (jo, _) = invited("Jo", Job { role: :leader, restaurant_id, crew_id })
+    (harbor, airport) = (open_harbor(), open_airport())
     ids = [24, 25, 26].map(day => {
       harbor.rae.send(Server.shifts.add(harbor.reds, worked("2027-02-{day}", :dinner, 100, 9)))
     })
 
     office = harbor.mia.open_tab("/at/{harbor.id}/verify")
-    _ = jo.send(Server.shifts.add(crew_id, earlier))
+    _ = airport.jo.send(Server.shifts.add(airport.jets, earlier))
     wait(3s)
     office.click(first_verify)
     wait(3s)

@@ -1,7 +1,7 @@
 import test_tabs { css }
 import server/scenarios { TestClient, anonymous, checkpoint, wait }
 import ./account { mailed_code, signed_in }
-import ./cast { add_crew, open_harbor }
+import ./cast { open_airport, open_harbor }
 import ./crews
 import ./main { play }
 import ./people
@@ -208,10 +208,9 @@ test "a manager can't take over or withdraw the invitation of a manager or an ad
 
 test "a manager can't reach another restaurant's people or crews" with scenarios {
   play(() => {
-    (harbor, airport) = (open_harbor(), add_restaurant("Airport"))
-    (oz, _) = invited("Oz", Job { role: :manager, restaurant_id: airport })
-    here = harbor.job(:leader, harbor.reds)
-    there = Job { role: :leader, restaurant_id: airport, crew_id: add_crew(airport, "Jets") }
+    (harbor, airport) = (open_harbor(), open_airport())
+    (oz, here) = (airport.oz, harbor.job(:leader, harbor.reds))
+    there = Job { role: :leader, restaurant_id: airport.id, crew_id: airport.jets }
     ann_id = harbor.mia.send(Server.people.invite("Ann", "ann@example.com", here))
 
     refusal = "That person doesn't work at your restaurant."
@@ -232,9 +231,8 @@ test "a manager can't reach another restaurant's people or crews" with scenarios
 test "inviting an address doesn't reveal that it's another restaurant's next manager"
     with scenarios {
   play(() => {
-    (harbor, airport) = (open_harbor(), add_restaurant("Airport"))
-    there = Job { role: :manager, restaurant_id: airport }
-    _ = invited("Oz", there)
+    (harbor, airport) = (open_harbor(), open_airport())
+    there = Job { role: :manager, restaurant_id: airport.id }
     _ = signed_in("admin").send(Server.people.invite("Max", "max@example.com", there))
 
     here = harbor.job(:member, harbor.reds)
@@ -247,18 +245,18 @@ test "inviting an address doesn't reveal that it's another restaurant's next man
 
 test "every address that's held elsewhere is refused alike, whoever has it" with scenarios {
   play(() => {
-    (harbor, airport, admin) = (open_harbor(), add_restaurant("Airport"), signed_in("admin"))
+    (harbor, airport, admin) = (open_harbor(), open_airport(), signed_in("admin"))
     job = Job {
       role: Role.all[each(0..Role.all.size)],
-      restaurant_id: airport,
-      crew_id: add_crew(airport, "Jets"),
+      restaurant_id: airport.id,
+      crew_id: airport.jets,
     }
 
     (has_joined, is_disabled) = (each(true, false), each(true, false))
     id = if has_joined {
-      invited("Oz", job).1
+      invited("Max", job).1
     } else {
-      admin.send(Server.people.invite("Oz", "oz@example.com", job))
+      admin.send(Server.people.invite("Max", "max@example.com", job))
     }
 
     if is_disabled { admin.send(Server.people.set_disabled(id, true)) }
@@ -266,7 +264,7 @@ test "every address that's held elsewhere is refused alike, whoever has it" with
     here = harbor.job(:member, harbor.reds)
     usual = harbor.mia.post_call(Server.people.invite("Cy", "rae@example.com", here))
     expect usual.status() >= 400
-    for email in ["oz@example.com", "Oz@Example.com"] {
+    for email in ["max@example.com", "Max@Example.com"] {
       reply = harbor.mia.post_call(Server.people.invite("Cy", email, here))
       expect (reply.status(), reply.body) == (usual.status(), usual.body)
     }
@@ -275,8 +273,7 @@ test "every address that's held elsewhere is refused alike, whoever has it" with
 
 test "an admin moves someone to another restaurant" with scenarios, test_tabs {
   play(() => {
-    (harbor, airport) = (open_harbor(), add_restaurant("Airport"))
-    _ = add_crew(airport, "Jets")
+    (harbor, airport) = (open_harbor(), open_airport())
     office = signed_in("admin").open_tab("/at/{harbor.id}/team")
     office.click("Remove Reds")
     office.click("Remove")
@@ -287,7 +284,7 @@ test "an admin moves someone to another restaurant" with scenarios, test_tabs {
     office.type("Their restaurant", "Airport")
     office.type("Their crew", "Jets")
     office.click("Save")
-    expect harbor.rae.send(Server.restaurants.home()) == :restaurant(airport)
+    expect harbor.rae.send(Server.restaurants.home()) == :restaurant(airport.id)
     expect harbor.rae.send(Server.crews.list(harbor.id)) fails e and e.kind is :not_found
   })
 }

@@ -4,13 +4,14 @@ import calls { Seen }
 import server/scenarios { Reply, TestClient, anonymous }
 import server/two_worlds
 import ./act
-import ./cast { add_crew, Harbor, last_friday, open_harbor, outsider, seen_by, terms, worked }
+import ./cast {
+  Airport, Harbor, last_friday, open_airport, open_harbor, outsider, seen_by, terms, worked,
+}
 import ./closing
 import ./gaps
 import ./main { play }
-import ./people { invited, Job }
+import ./people { Job }
 import ./periods
-import ./restaurants { add_restaurant }
 import ./reviews
 import ./rounds
 
@@ -114,36 +115,35 @@ test "a rival can't tell who has edited, verified or put back a shift, or what i
     })
 
     ask_about_dinner([harbor.ben], harbor, id)
+    _ = harbor.ben.post_call(Server.shifts.remove(seen_by(harbor.ben, id)))
   })
 }
 
 test "another restaurant can't tell that a crew has been added, and has played a match" {
   set_time_limit(15m)
   two_worlds.run(play, worlds => {
-    (harbor, restaurant_id) = (open_harbor(), add_restaurant("Airport"))
-    crew_id = add_crew(restaurant_id, "Jets")
-    (oz, _) = invited("Oz", Job { role: :manager, restaurant_id })
-    (jo, _) = invited("Jo", Job { role: :leader, restaurant_id, crew_id })
+    (harbor, airport) = (open_harbor(), open_airport())
+    outsiders = [airport.oz, airport.jo]
     shift_id = harbor.work(harbor.ben, harbor.blues, dinner)
     greens = crews.CrewDetails { name: "Greens", color: :pickle }
-    _ = worlds.secretly(owner: harbor.mia, outsiders: [oz, jo], () => {
+    _ = worlds.secretly(owner: harbor.mia, outsiders: outsiders, () => {
       _ = harbor.work(harbor.rae, harbor.reds, dinner)
       harbor.mia.post_call(Server.crews.add(harbor.id, greens))
     })
 
-    ask_about_dinner([oz, jo], harbor, shift_id)
-    enter_and_put_back(jo, oz, crew_id)
-    _ = oz.send(Server.crews.add(restaurant_id, greens))
-    new_job = Job { role: :member, restaurant_id, crew_id }
-    oz.send(Server.people.withdraw(oz.send(Server.people.invite("Cy", "cy@example.com", new_job))))
+    ask_about_dinner(outsiders, harbor, shift_id)
+    work_and_invite(airport)
+    _ = airport.oz.send(Server.crews.add(airport.id, greens))
   })
 }
 
-fn enter_and_put_back(leader: TestClient, manager: TestClient, crew_id: Str) {
-  id = leader.send(Server.shifts.add(crew_id, dinner))
-  act.verify(manager, id)
-  act.save(leader, id, worked(last_friday, :dinner, 200, 0))
-  act.put_back(manager, id)
+// The test can't make up these calls either.
+fn work_and_invite(airport: Airport) {
+  (oz, id) = (airport.oz, airport.work(dinner))
+  act.save(airport.jo, id, worked(last_friday, :dinner, 200, 0))
+  act.put_back(oz, id)
+  job = Job { role: :member, restaurant_id: airport.id, crew_id: airport.jets }
+  oz.send(Server.people.withdraw(oz.send(Server.people.invite("Cy", "cy@example.com", job))))
 }
 
 const cup = terms("Cup", "2027-02-01", "2027-02-28")
@@ -186,21 +186,17 @@ test "a rival can't tell that a shift that isn't verified has filled a gap" {
 test "another restaurant can't tell that a round has been set up and closed" {
   set_time_limit(15m)
   two_worlds.run(play, worlds => {
-    (harbor, restaurant_id) = (open_harbor(), add_restaurant("Airport"))
-    crew_id = add_crew(restaurant_id, "Jets")
-    (oz, _) = invited("Oz", Job { role: :manager, restaurant_id })
-    (jo, _) = invited("Jo", Job { role: :leader, restaurant_id, crew_id })
+    (harbor, airport) = (open_harbor(), open_airport())
+    outsiders = [airport.oz, airport.jo]
     shift_id = harbor.work(harbor.ben, harbor.blues, dinner)
-    _ = worlds.secretly(owner: harbor.mia, outsiders: [oz, jo], () => {
+    _ = worlds.secretly(owner: harbor.mia, outsiders: outsiders, () => {
       id = harbor.mia.send(Server.rounds.add(harbor.id, cup))
       result = Seen.of(harbor.mia.send(Server.closing.preview(id)).to_confirm)
       harbor.mia.post_call(Server.closing.close(result))
     })
 
-    ask_about_dinner([oz, jo], harbor, shift_id)
-    enter_and_put_back(jo, oz, crew_id)
-    new_job = Job { role: :member, restaurant_id, crew_id }
-    oz.send(Server.people.withdraw(oz.send(Server.people.invite("Cy", "cy@example.com", new_job))))
-    _ = oz.send(Server.rounds.add(restaurant_id, cup))
+    ask_about_dinner(outsiders, harbor, shift_id)
+    work_and_invite(airport)
+    _ = airport.oz.send(Server.rounds.add(airport.id, cup))
   })
 }

@@ -2,11 +2,9 @@ import calls { Edit }
 import tasks
 import test_tabs { css }
 import server/scenarios { becomes_true, wait }
-import ./account { signed_in }
 import ./act
 import ./cast { last_friday, open_harbor, outsider, seen_by, worked }
 import ./main { play }
-import ./people
 import ./shifts
 
 with scenarios
@@ -38,8 +36,7 @@ test "a leader who is promoted can't verify what they entered" {
   play(() => {
     harbor = open_harbor()
     id = harbor.rae.send(Server.shifts.add(harbor.reds, dinner))
-    promotion = Edit.of(harbor.job(:leader, harbor.reds), harbor.job(:manager, none))
-    _ = signed_in("admin").send(Server.people.set_job(harbor.rae_id, promotion))
+    harbor.promote_rae()
     expect act.verify(harbor.rae, id) fails e
       and e.message == "You had a hand in these figures, so another manager has to verify them."
     expect harbor.rae.send(Server.reviews.to_do(harbor.id)).is_empty()
@@ -53,8 +50,7 @@ test "a promoted leader can't verify their figures after another has corrected t
     id = harbor.rae.send(Server.shifts.add(harbor.reds, misdated))
     roz = harbor.hire("Roz", :leader, harbor.reds)
     act.save(roz, id, flattering)
-    promotion = Edit.of(harbor.job(:leader, harbor.reds), harbor.job(:manager, none))
-    _ = signed_in("admin").send(Server.people.set_job(harbor.rae_id, promotion))
+    harbor.promote_rae()
 
     expect act.verify(harbor.rae, id) fails e and e.kind is :forbidden
     expect harbor.rae.send(Server.reviews.to_do(harbor.id)).is_empty()

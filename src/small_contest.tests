@@ -10,11 +10,7 @@
 //
 // So the Reds have won 3, drawn 1 and lost 1, the Blues 2, 1 and 1, and the Greens have lost 3.
 // The Golds haven't worked, and another restaurant's Friday dinner plays no part.
-import ./act
-import ./cast { add_crew, Harbor, open_harbor, worked }
-import ./account { signed_in }
-import ./people { invited, Job }
-import ./restaurants { add_restaurant }
+import ./cast { add_crew, Harbor, open_airport, open_harbor, worked }
 import ./shifts
 
 pub const best_dinner = worked("2027-02-26", :dinner, 400, 8)
@@ -33,14 +29,6 @@ pub fn play_small_contest() -> (Harbor, Text) {
   _ = harbor.work(harbor.rae, harbor.reds, worked("2027-02-16", :lunch, 100, 1))
   _ = harbor.work(harbor.ben, harbor.blues, worked("2027-02-26", :lunch, 50, 0))
   _ = harbor.rae.send(Server.shifts.add(harbor.reds, worked("2026-12-25", :lunch, 50, 5)))
-  work_at_the_airport()
+  _ = open_airport().work(worked("2027-02-26", :dinner, 500, 0))
   (harbor, best_id)
-}
-
-fn work_at_the_airport() {
-  (admin, restaurant_id) = (signed_in("admin"), add_restaurant("Airport"))
-  crew_id = add_crew(restaurant_id, "Jets")
-  (jo, _) = invited("Jo", Job { role: :leader, restaurant_id, crew_id })
-  id = jo.send(Server.shifts.add(crew_id, worked("2027-02-26", :dinner, 500, 0)))
-  act.verify(admin, id)
 }
