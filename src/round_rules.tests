@@ -1,7 +1,7 @@
 // These tests ask who the rules would let make each change to a round, with no mutation in the way.
 import ../share/reports { Report }
 import ./cast { terms, worked }
-import ./state { Actor, Closing, is_allowed, Round, sample_state, sample_time, Shift }
+import ./state { Closing, is_allowed, Round, sample_state, sample_time, set_shift, Shift, who_may }
 
 const cup = Round { restaurant_id: "harbor", terms: terms("Cup", "2027-02-01", "2027-02-28") }
 
@@ -11,17 +11,13 @@ fn state_with(round: Round) -> State {
   db
 }
 
-fn who_may(before: State, make_edit: fn(edit State)) -> List<Actor> {
-  Actor.all.filter(actor => is_allowed(before, actor, make_edit))
-}
-
 fn dated(first: Str, last: Str) -> Round { Round { ..cup, terms: terms("Other", first, last) } }
 
 test "only its restaurant's manager changes a round, and it never moves" {
   (before, march) = (state_with(cup), dated("2027-03-01", "2027-03-31"))
-  expect who_may(before, db => db.rounds.put(each("cup", "new"), march)) == [:admin, :manager]
-  expect who_may(before, db => db.rounds.remove("cup")) == [:admin, :manager]
-  expect who_may(before, db => db.rounds.put("cup", Round { ..cup, restaurant_id: "airport" }))
+  expect who_may(db => db.rounds.put(each("cup", "new"), march), before) == [:admin, :manager]
+  expect who_may(db => db.rounds.remove("cup"), before) == [:admin, :manager]
+  expect who_may(db => db.rounds.put("cup", Round { ..cup, restaurant_id: "airport" }), before)
     == []
 }
 
@@ -32,22 +28,23 @@ test "no two of a restaurant's rounds share a date" {
     dated("2027-01-01", "2027-03-31"),
   )
 
-  expect who_may(state_with(cup), db => db.rounds.put("new", clashing)) == []
+  expect who_may(db => db.rounds.put("new", clashing), before: state_with(cup)) == []
   elsewhere = Round { ..clashing, restaurant_id: "airport" }
-  expect who_may(state_with(cup), db => db.rounds.put("new", elsewhere)) == [:admin, :outsider]
+  expect who_may(db => db.rounds.put("new", elsewhere), before: state_with(cup))
+    == [:admin, :outsider]
 }
 
 const by_manager = Closing { closed_by: "manager", closed_at: sample_time, winner_ids: [] }
 const closed = Round { ..cup, closing: by_manager }
 
 test "a round is closed once it's over, in the name of whoever closes it" {
-  expect who_may(state_with(cup), db => db.rounds.put("cup", closed)) == [:manager]
+  expect who_may(db => db.rounds.put("cup", closed), before: state_with(cup)) == [:manager]
   untrue = each(
     Round { ..dated("2027-02-01", "2027-03-01"), closing: by_manager },
     Round { ..cup, closing: Closing { ..by_manager, closed_at: sample_time - 1h } },
   )
 
-  expect who_may(state_with(cup), db => db.rounds.put("cup", untrue)) == []
+  expect who_may(db => db.rounds.put("cup", untrue), before: state_with(cup)) == []
 }
 
 fn waiting_on(date: Str) -> Shift {
@@ -65,7 +62,7 @@ test "a round doesn't close without a shift that's dated in it, or was last veri
   )
 
   var before = state_with(cup)
-  before.save_shift(Actor.red_leader.tx(), "1", shift)
+  set_shift(edit before, :red_leader, shift)
   expect is_allowed(before, :manager, db => db.rounds.put("cup", closed)) == not is_in_round
 }
 
@@ -76,8 +73,8 @@ test "nobody reopens, changes or removes a closed round" {
     Round { ..cup, closing: Closing { ..by_manager, winner_ids: ["reds"] } },
   )
 
-  expect who_may(state_with(closed), db => db.rounds.put("cup", changed)) == []
-  expect who_may(state_with(closed), db => db.rounds.remove("cup")) == []
+  expect who_may(db => db.rounds.put("cup", changed), before: state_with(closed)) == []
+  expect who_may(db => db.rounds.remove("cup"), before: state_with(closed)) == []
 }
 
 test "no shift is added to a closed round, moved in or out of it, changed in it or removed" {
@@ -93,11 +90,6 @@ test "no shift is added to a closed round, moved in or out of it, changed in it 
   (round, is_open) =
     each((cup, true), (Round { ..closed, restaurant_id: "airport" }, true), (closed, false))
   var before = state_with(round)
-  set_shift(edit before, was)
-  expect is_allowed(before, :red_leader, db => set_shift(edit db, now)) == is_open
-}
-
-fn set_shift(edit db: State, value: Shift?) {
-  shift = value else return db.remove_shift("1")
-  db.save_shift(Actor.red_leader.tx(), "1", shift)
+  set_shift(edit before, :red_leader, was)
+  expect is_allowed(before, :red_leader, db => set_shift(edit db, :red_leader, now)) == is_open
 }

@@ -1,7 +1,9 @@
 // These tests ask who the rules would let make each change to a shift, with no mutation in the way.
 import time
 import ../share/reports { Report }
-import ./state { Actor, is_allowed, sample_state, sample_time, set_history_row, set_shift_row }
+import ./state {
+  Actor, is_allowed, sample_state, sample_time, set_history_row, set_shift, set_shift_row, who_may,
+}
 
 const report = Report {
   date: time.Date { year: 2027, month: 3, day: 1 },
@@ -17,7 +19,8 @@ const sent_back = Shift { ..waiting, status: :sent_back("Count again.") }
 const verified = Shift { ..waiting, status: :verified("manager"), last_verified: report }
 const edited = Shift { ..verified, status: :waiting, report: better }
 
-fn who_may(was: Shift?, now: Shift?) -> List<Actor> {
+// Unlike `who_may`, this has each person save the shift in their own name.
+fn who_may_change(was: Shift?, now: Shift?) -> List<Actor> {
   Actor.all.filter(
     actor => is_allowed(state_with(was), actor, db => set_shift(edit db, actor, now))
   )
@@ -29,29 +32,26 @@ fn state_with(shift: Shift?) -> State {
   db
 }
 
-fn set_shift(edit db: State, actor: Actor, value: Shift?) {
-  shift = value else return db.remove_shift("1")
-  if shift.is_verified() { return db.save_verified_shift(actor.tx(), "1", shift) }
-  db.save_shift(actor.tx(), "1", shift)
-}
-
 test "only a crew's leader enters its figures, and in their own name" {
-  expect who_may(each(none, some(sent_back)), waiting) == [:red_leader]
-  expect who_may(waiting, Shift { ..waiting, report: better }) == [:red_leader]
+  expect who_may_change(each(none, some(sent_back)), waiting) == [:red_leader]
+  expect who_may_change(waiting, Shift { ..waiting, report: better }) == [:red_leader]
   someone_else = each("red_member", "blue_leader", "manager", "admin")
-  expect who_may(each(none, some(waiting)), Shift { ..waiting, entered_by: someone_else }) == []
+  expect who_may_change(each(none, some(waiting)), Shift { ..waiting, entered_by: someone_else })
+    == []
 }
 
 test "a shift never moves to another crew or restaurant" {
-  expect who_may(waiting, Shift { ..waiting, crew_id: "blues", entered_by: "blue_leader" }) == []
-  expect who_may(each(none, some(waiting)), Shift { ..waiting, restaurant_id: "airport" }) == []
+  expect who_may_change(waiting, Shift { ..waiting, crew_id: "blues", entered_by: "blue_leader" })
+    == []
+  expect who_may_change(each(none, some(waiting)), Shift { ..waiting, restaurant_id: "airport" })
+    == []
 }
 
 test "only its restaurant's manager reviews a shift, and in their own name" {
-  expect who_may(waiting, sent_back) == [:admin, :manager]
-  expect who_may(waiting, verified) == [:manager]
+  expect who_may_change(waiting, sent_back) == [:admin, :manager]
+  expect who_may_change(waiting, verified) == [:manager]
   someone_else = each("outsider", "red_leader", "blue_leader", "red_member")
-  expect who_may(waiting, Shift { ..verified, status: :verified(someone_else) }) == []
+  expect who_may_change(waiting, Shift { ..verified, status: :verified(someone_else) }) == []
 }
 
 test "nobody verifies figures that they entered, whoever has edited them since" {
@@ -69,21 +69,22 @@ test "a manager who has only reviewed a shift can verify it" {
 }
 
 test "an edit cancels verification" {
-  expect who_may(verified, edited) == [:red_leader]
-  expect who_may(verified, Shift { ..verified, report: better, last_verified: better }) == []
+  expect who_may_change(verified, edited) == [:red_leader]
+  expect who_may_change(verified, Shift { ..verified, report: better, last_verified: better }) == []
 }
 
 test "only its manager puts figures back, and only those that were last verified" {
-  expect who_may(edited, verified) == [:manager]
+  expect who_may_change(edited, verified) == [:manager]
   var before = state_with(edited)
   set_shift(edit before, :manager, Shift { ..edited, status: sent_back.status })
   expect is_allowed(before, :manager, db => set_shift(edit db, :manager, verified))
 
   chosen = Report { ..report, remade: 5 }
-  expect who_may(edited, Shift { ..verified, report: chosen, last_verified: chosen }) == []
-  expect who_may(Shift { ..edited, last_verified: none }, verified) == []
-  expect who_may(edited, Shift { ..verified, status: sent_back.status }) == []
-  expect who_may(edited, Shift { ..verified, entered_by: each("manager", "blue_leader") }) == []
+  expect who_may_change(edited, Shift { ..verified, report: chosen, last_verified: chosen }) == []
+  expect who_may_change(Shift { ..edited, last_verified: none }, verified) == []
+  expect who_may_change(edited, Shift { ..verified, status: sent_back.status }) == []
+  expect who_may_change(edited, Shift { ..verified, entered_by: each("manager", "blue_leader") })
+    == []
 }
 
 test "nobody puts back a shift that they have had a hand in" {
@@ -93,17 +94,17 @@ test "nobody puts back a shift that they have had a hand in" {
 }
 
 test "nobody makes up figures for a manager to put back" {
-  expect who_may(each(none, some(waiting), some(verified)), Shift {
+  expect who_may_change(each(none, some(waiting), some(verified)), Shift {
     ..waiting,
     last_verified: better,
   }) == []
 }
 
 test "a leader can't remove what was verified, even after an edit" {
-  expect who_may(waiting, none) == [:admin, :manager, :red_leader]
-  expect who_may(edited, none) == [:admin, :manager]
-  expect who_may(verified, none) == []
-  expect who_may(verified, Shift { ..edited, last_verified: none }) == []
+  expect who_may_change(waiting, none) == [:admin, :manager, :red_leader]
+  expect who_may_change(edited, none) == [:admin, :manager]
+  expect who_may_change(verified, none) == []
+  expect who_may_change(verified, Shift { ..edited, last_verified: none }) == []
 }
 
 test "a leader can't remove what was sent back, whatever they have saved since" {
@@ -111,13 +112,12 @@ test "a leader can't remove what was sent back, whatever they have saved since" 
   set_shift(edit before, :manager, sent_back)
   saves: List<Shift> = each([], [waiting], [waiting, dated("2027-02-28")])
   for shift in saves { set_shift(edit before, :red_leader, shift) }
-  expect Actor.all.filter(actor => is_allowed(before, actor, db => db.remove_shift("1")))
-    == [:admin, :manager]
+  expect who_may(db => db.remove_shift("1"), before) == [:admin, :manager]
 }
 
 test "no shift takes the time at which another of its crew's was last verified" {
   moved = Shift { ..edited, report: Report { ..report, daypart: :late } }
-  expect who_may(moved, edited) == [:red_leader]
+  expect who_may_change(moved, edited) == [:red_leader]
 
   var before = state_with(moved)
   if each(false, true) {
@@ -139,13 +139,13 @@ fn dated(date: Str) -> Shift {
 
 test "a shift's date has begun, and has a full year" {
   was = each(none, some(waiting))
-  expect who_may(was, dated(each("2027-03-02", "0999-12-31", "0027-03-01"))) == []
-  expect who_may(was, dated("1000-01-01")) == [:red_leader]
+  expect who_may_change(was, dated(each("2027-03-02", "0999-12-31", "0027-03-01"))) == []
+  expect who_may_change(was, dated("1000-01-01")) == [:red_leader]
 }
 
 test "a shift that was saved with a short year can still be corrected, or removed" {
-  expect who_may(dated("0027-03-01"), waiting) == [:red_leader]
-  expect who_may(dated("0027-03-01"), none) == [:admin, :manager, :red_leader]
+  expect who_may_change(dated("0027-03-01"), waiting) == [:red_leader]
+  expect who_may_change(dated("0027-03-01"), none) == [:admin, :manager, :red_leader]
 }
 
 test "a new shift never takes a crew above 200 that aren't verified, but an edit may" {

@@ -1,5 +1,6 @@
-// These tests break each rule in `State.rules` on purpose. The mutations never do, so nothing else
-// would notice if a rule were weakened or removed.
+// These tests break the rules about people, restaurants and crews on purpose, as shift_rules.tests
+// and round_rules.tests do the rest of `State.rules`. The mutations never break one, so nothing
+// else would notice if it were weakened or removed. The helpers here also serve older_data.tests.
 
 import time
 
@@ -33,11 +34,6 @@ pub fn sample_state() -> State {
 
 fn crew_named(name: Str) -> Crew { Crew { restaurant_id: "harbor", name, color: :mint } }
 
-// Returns everyone whom the rules would let make this edit.
-fn who_may(make_edit: fn(edit State)) -> List<Actor> {
-  Actor.all.filter(actor => is_allowed(sample_state(), actor, make_edit))
-}
-
 pub const sample_time = time.parse("2027-03-01T09:00:00Z") else never
 
 pub fn Actor.tx(self) -> saved_state.Tx { saved_state.fake_tx(@name, sample_time, @role.rank()) }
@@ -47,6 +43,18 @@ pub fn is_allowed(before: State, actor: Actor, make_edit: fn(edit State)) -> Boo
   make_edit(edit after)
   saved_state.run_rules(before, after, edit tx)
   tx.broken_rule is none
+}
+
+// Gives everyone whom the rules would let make this edit.
+pub fn who_may(make_edit: fn(edit State), before: State = sample_state()) -> List<Actor> {
+  Actor.all.filter(actor => is_allowed(before, actor, make_edit))
+}
+
+// Saves shift "1" in this person's name, or removes it.
+pub fn set_shift(edit db: State, actor: Actor, value: Shift?) {
+  shift = value else return db.remove_shift("1")
+  if shift.is_verified() { return db.save_verified_shift(actor.tx(), "1", shift) }
+  db.save_shift(actor.tx(), "1", shift)
 }
 
 // These let a test make an edit that `save_shift` never would.
