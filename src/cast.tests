@@ -2,6 +2,7 @@
 import calls { Edit, Seen }
 import test_tabs { BrowserTab, css }
 import time
+import extra/data_table { Query }
 import server/scenarios { TestClient }
 import ../share/dates { Dates }
 import ../share/reports { Report }
@@ -13,7 +14,7 @@ import ./people { invited, Job }
 import ./restaurants { add_restaurant }
 import ./reviews { EditedShift }
 import ./rounds { Round, Terms }
-import ./shift_lists { Shift }
+import ./shift_lists { ListedShift, Shift }
 import ./shifts
 
 // A restaurant that Mia manages, where Rae leads the Reds and Ben leads the Blues.
@@ -42,6 +43,11 @@ pub fn Harbor.job(self, role: Role, crew_id: Text?) -> Job {
 
 pub fn Harbor.hire(self, name: Str, role: Role, crew_id: Text?) -> TestClient {
   invited(name, @job(role, crew_id)).0
+}
+
+// Gives the first page of this person's log, which has their crew's shifts, or all for a manager.
+pub fn Harbor.log_for(self, person: TestClient) -> List<ListedShift> {
+  person.send(Server.shift_lists.log(@id, Query {})).rows
 }
 
 // Has the admin make Rae a manager.
@@ -118,3 +124,4 @@ pub fn Airport.work(self, report: Report) -> Text {
   @oz.send(Server.reviews.verify(seen_by(@oz, id)))
   id
 }
+

@@ -1,11 +1,11 @@
 // A manager's note stays in sight until its shift is next verified.
-import calls { Edit }
 import test_tabs { BrowserTab, css }
 import server/scenarios { wait }
+import ../share/reports { Report }
 import ./act
-import ./cast { Harbor, last_friday, open_harbor, seen_by, worked }
+import ./cast { last_friday, open_harbor, seen_by, worked }
 import ./main { play }
-import ./reviews
+import ./moves { Move }
 import ./shifts
 
 with scenarios, test_tabs
@@ -58,24 +58,24 @@ test "a note that arrives while Edit is open is shown there, and stays until it'
 // ## Whatever becomes of the shift
 
 type Few = Int where 0 <= it <= 1
-type Move = save(date: Few, is_lunch: Bool, remade: Few) | send_back | verify | put_back
+data Typed { date: Few, is_lunch: Bool, remade: Few }
 
-fn make(harbor: Harbor, id: Str, move: Move, note: Str) {
-  seen = seen_by(harbor.mia, id)
-  match move {
-    :save(date, is_lunch, remade) => {
-      report =
-        worked("2027-02-{25 + date}", if is_lunch { :lunch } else { :dinner }, 100, 8 + remade)
-      _ = harbor.rae.send(Server.shifts.update(id, Edit.of(seen.value.report, report)))
-    }
-    :send_back => harbor.mia.send(Server.reviews.send_back(seen, note))
-    :verify => harbor.mia.send(Server.reviews.verify(seen))
-    :put_back => act.put_back(harbor.mia, id)
-  }
+fn Typed.report(self) -> Report {
+  worked("2027-02-{25 + @date}", if @is_lunch { :lunch } else { :dinner }, 100, 8 + @remade)
 }
 
+// Rae saves the shift, and Mia reviews it.
+table Deed  | move: Move {
+  save      | :save
+  send_back | :send_back
+  verify    | :verify
+  put_back  | :put_back
+}
+
+data Turn { deed: Deed, typed: Typed }
+
 test "the latest note since a shift was verified is shown with it, and never to a rival" (
-  moves: [Move; 10],
+  turns: [Turn; 10],
 ) {
   set_time_limit(15m)
   play(() => {
@@ -87,19 +87,20 @@ test "the latest note since a shift was verified is shown with it, and never to 
     editor.click("Edit")
 
     var expected = List<Text>()
-    for i, move in moves {
+    for i, turn in turns {
       (note, was) = ("Recount {i}", seen_by(harbor.mia, id).value.report)
-      make(harbor, id, move, note) catch e {
+      person = if turn.deed is :save { harbor.rae } else { harbor.mia }
+      turn.deed.move.make(harbor, person, id, turn.typed.report(), note) catch e {
         expect e.kind is :forbidden
         continue
       }
 
       occasion = "{was.slot().label()}, Feb {was.date.day}, 2027"
-      match move {
+      match turn.deed {
         :send_back =>
           expected = ["Sent back as {was.remade} of 100 remade, at {occasion}: “{note}”"]
         :verify | :put_back => expected.clear()
-        :save(_, _, _) => {}
+        :save => {}
       }
 
       wait(3s)

@@ -8,6 +8,7 @@ import ./account { signed_in }
 import ./act
 import ./cast { edit_seen_by, Harbor, last_friday, open_harbor, outsider, seen_by, worked }
 import ./main { play }
+import ./moves { Move }
 import ./shift_lists { Shift }
 import ./shifts
 import ./standings
@@ -199,38 +200,35 @@ test "figures that are put back aren't credited to the leader who changed them" 
 // There are few times and figures, so that a move often meets another shift, or undoes an edit.
 type Few = Int where 0 <= it <= 2
 data Typed { date: Few, is_lunch: Bool, remade: Few }
-type Move = enter(Typed) | save(which: u8, typed: Typed) | remove(which: u8) | send_back(which: u8)
-type Moves = List<Move> where it.size <= 16
 
 fn Typed.report(self) -> Report {
   worked("2027-02-{24 + @date}", if @is_lunch { :lunch } else { :dinner }, 200, 10 - @remade)
 }
 
-fn make(harbor: Harbor, edit ids: List<Text>, move: Move) {
-  match move {
-    :enter(typed) => ids.push(harbor.rae.send(Server.shifts.add(harbor.reds, typed.report())))
-    :save(which, typed) => act.save(harbor.rae, ids[Int(which) % ids.size], typed.report())
-    :remove(which) => {
-      at = Int(which) % ids.size
-      act.remove(harbor.rae, ids[at])
-      _ = ids.remove(at)
-    }
-    :send_back(which) => {
-      seen = seen_by(harbor.mia, ids[Int(which) % ids.size])
-      harbor.mia.send(Server.reviews.send_back(seen, "That isn't so."))
-    }
-  }
+// Mia may send a shift back, and Rae makes the other moves.
+table Deed  | move: Move {
+  enter     | :enter
+  save      | :save
+  remove    | :remove
+  send_back | :send_back
 }
 
-test "whatever a leader does, a manager can make each result count again as it was" (moves: Moves)
+data Turn { deed: Deed, which: u8, typed: Typed }
+type Turns = List<Turn> where it.size <= 16
+
+test "whatever a leader does, a manager can make each result count again as it was" (turns: Turns)
     with test_tabs {
   set_time_limit(5m)
   play(() => {
     (harbor, id) = open_with_a_loss()
     results = [(id, loss), (harbor.work(harbor.rae, harbor.reds, on_thursday), on_thursday)]
-    var ids = results.map(it => it.0)
-    for move in moves {
-      make(harbor, edit ids, move) catch e { expect e.kind is :invalid | :forbidden }
+    for turn in turns {
+      reds = harbor.log_for(harbor.rae)
+      chosen = reds[Int(turn.which) % reds.size].shift
+      person = if turn.deed is :send_back { harbor.mia } else { harbor.rae }
+      turn.deed.move.make(harbor, person, chosen.id, turn.typed.report()) catch e {
+        expect e.kind is :invalid | :forbidden
+      }
     }
 
     for (result_id, report) in results {

@@ -1,14 +1,13 @@
 // A manager doesn't verify figures that came onto their screen unnoticed.
-import calls { Edit }
 import test_tabs { BrowserTab, css }
-import extra/data_table { Query }
-import server/scenarios { TestClient, wait }
+import server/scenarios { wait }
 import ../share/reports { Report }
 import ./act
 import ./cast { Harbor, last_friday, open_airport, open_harbor, seen_by, worked }
 import ./main { play }
+import ./moves { Move }
 import ./reviews
-import ./shift_lists { ListedShift, Shift }
+import ./shift_lists { Shift }
 import ./shifts
 
 with scenarios, test_tabs
@@ -18,11 +17,18 @@ const flattering = worked(last_friday, :dinner, 100, 0)
 const earlier = worked("2027-02-25", :dinner, 100, 0)
 
 const first_verify = css(".ticket:first-child .primary")
+const first_send_back = css(".ticket:first-child button", text: "Send back")
 const verify_button = css("button", text: "Verify")
 const put_back_button = "Put back verified figures"
 const warning = "This screen has changed"
 
 fn is_warned(tab: BrowserTab) -> Bool { tab.has_text(css("body"), warning) }
+
+fn send_back_from(office: BrowserTab, button: Str) {
+  office.click(button)
+  office.type("What needs another look?", "Mia says no.")
+  office.click("Send it back")
+}
 
 fn queued_ids(harbor: Harbor) -> List<Text> {
   harbor.mia.send(Server.reviews.queue(harbor.id)).map(listed => listed.shift.id)
@@ -86,9 +92,7 @@ test "a manager's own actions stop nothing, and nor does another restaurant's sh
     wait(3s)
     office.click(first_verify)
     wait(3s)
-    office.click(css(".ticket:first-child button", text: "Send back"))
-    office.type("What needs another look?", "Count again.")
-    office.click("Send it back")
+    send_back_from(office, first_send_back)
     wait(3s)
     office.click(css("main > .tickets .primary"))
     expect ids.map(id => seen_by(harbor.mia, id).value.status) == [:verified, :sent_back, :verified]
@@ -161,9 +165,7 @@ test "an edit of the very shift that's being verified or sent back isn't taken f
     if each(true, false) {
       office.click(first_verify)
     } else {
-      office.click(css(".ticket:first-child button", text: "Send back"))
-      office.type("What needs another look?", "Count again.")
-      office.click("Send it back")
+      send_back_from(office, first_send_back)
     }
 
     act.save(harbor.rae, red_id, Report { ..earlier, served: 99 })
@@ -223,53 +225,37 @@ test "one change stops one press, even if the manager goes on to send that shift
 
 // ## Whatever anyone does
 
-table Button | label: Str {
-  verify     | "Verify"
-  put_back   | "Put back verified figures"
-  send_back  | "Send back"
-  remove     | "Remove"
-}
-
 // There are few times and figures, so that a move often reorders the tickets or undoes an edit.
 type Few = Int where 0 <= it <= 2
 data Typed { date: Few, remade: Few }
 
-// Rae enters and saves, and Max decides. Mia presses buttons on her open screen.
-type Move = enter(Typed) | save(Typed) | decide(Button) | press(Button)
-data Turn { move: Move, which: Few }
-type Turns = [Turn; 14]
-
 fn Typed.report(self) -> Report { worked("2027-02-{22 + 2 * @date}", :dinner, 100, @remade) }
 
-fn act_elsewhere(harbor: Harbor, max: TestClient, id: Str, move: Move) {
-  match move {
-    :enter(typed) => _ = harbor.rae.send(Server.shifts.add(harbor.reds, typed.report()))
-    :save(typed) => {
-      change = Edit.of(seen_by(max, id).value.report, typed.report())
-      _ = harbor.rae.send(Server.shifts.update(id, change))
-    }
-    :decide(:verify) => act.verify(max, id)
-    :decide(:put_back) => act.put_back(max, id)
-    :decide(:send_back) => act.send_back(max, id, "Max says no.")
-    :decide(:remove) => act.remove(max, id)
-    :press(_) => never
+table Button | label: Str                  | move: Move {
+  verify     | "Verify"                    | :verify
+  put_back   | "Put back verified figures" | :put_back
+  send_back  | "Send back"                 | :send_back
+  remove     | "Remove"                    | :remove
+}
+
+// Rae enters and saves, and Max decides. Mia presses buttons on her open screen.
+type Deed = enter | save | decide(Button) | press(Button)
+data Turn { deed: Deed, which: Few, typed: Typed }
+type Turns = [Turn; 14]
+
+fn Deed.move(self) -> Move {
+  match self {
+    :enter => :enter
+    :save => :save
+    :decide(button) | :press(button) => button.move
   }
 }
 
 fn press(office: BrowserTab, target: Str, button: Button) {
-  office.click(target)
-  if button is :send_back {
-    office.type("What needs another look?", "Mia says no.")
-    office.click("Send it back")
-  }
-
+  if button is :send_back { send_back_from(office, target) } else { office.click(target) }
   if button is :remove { office.click("Remove it") }
   wait(1s)
   if office.is_visible("Cancel") { office.click("Cancel") }
-}
-
-fn all_shifts(harbor: Harbor) -> List<ListedShift> {
-  harbor.mia.send(Server.shift_lists.log(harbor.id, Query {})).rows
 }
 
 test "Verify or Put back is stopped just when someone else has changed the screen since the last" (
@@ -288,24 +274,28 @@ test "Verify or Put back is stopped just when someone else has changed the scree
 
     var has_changed = false
     for turn in turns {
-      before = all_shifts(harbor)
+      before = harbor.log_for(harbor.mia)
       if not before.any(it => not is_own_screen or it.shift.id == first_id) { return }
       id = before[turn.which % before.size].shift.id
-      if turn.move is not :press(_) {
-        act_elsewhere(harbor, max, id, turn.move) catch e { expect e.kind is :invalid | :forbidden }
-        is_on_screen = not is_own_screen or (id == first_id and turn.move is not :enter(_))
-        if is_on_screen and all_shifts(harbor) != before { has_changed = true }
+      :press(button) = turn.deed else {
+        person = if turn.deed is :decide(_) { max } else { harbor.rae }
+        turn.deed.move().make(harbor, person, id, turn.typed.report()) catch e {
+          expect e.kind is :invalid | :forbidden
+        }
+
+        is_on_screen = not is_own_screen or (id == first_id and turn.deed is not :enter)
+        if is_on_screen and harbor.log_for(harbor.mia) != before { has_changed = true }
         wait(3s)
         continue
       }
 
-      :press(button) = turn.move else never
       place = if is_own_screen { "main" } else { ".ticket:has(a[href$=\"{id}\"])" }
       target = css("{place} button", text: button.label)
       if office.count(target) == 0 { continue }
       press(office, target, button)
       if button is :verify | :put_back {
-        expect is_warned(office) == has_changed and (all_shifts(harbor) == before) == has_changed
+        expect is_warned(office) == has_changed
+          and (harbor.log_for(harbor.mia) == before) == has_changed
         has_changed = false
       }
     }
