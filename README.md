@@ -101,10 +101,10 @@ Three things that these rules rely on are only tested:
 
 ## What's only tested
 - All that the page does, including how percentages are rounded, the number of gaps in the confirmation for closing, and that Verify, Put back and Close send what's on the screen. The page tests read back a contest and a round that were worked out by hand (src/small_contest.tests and src/february_cup.tests).
-- That someone else's change stops the next Verify or Put back (24). src/moving_verify.tests tries that on both screens with generated changes, and on a bad network.
-- Which note is shown with a shift, and where (25). src/lost_notes.tests tries that with generated changes. That a rival is never sent one is proved.
-- Which names count as the same, and the search of time zones. src/lookalike_names.tests tries both with generated spacing.
-- Which date the form offers, which is tried for a year at a time in generated time zones, that figures which come back to it keep their date (src/reloaded_form.tests), and which leader is named on figures that are put back.
+- That someone else's change stops the next Verify or Put back (24). src/shift_watch.tests tries that on both screens with generated changes, and on a bad network.
+- Which note is shown with a shift, and where (25). src/managers_notes.tests tries that with generated changes. That a rival is never sent one is proved.
+- Which names count as the same, and the search of time zones. src/names.tests tries both with generated spacing.
+- Which date the form offers, which is tried for a year at a time in generated time zones, that figures which come back to it keep their date (src/new_shift_form.tests), and which leader is named on figures that are put back.
 - That a round is accepted, changed, removed or closed whenever the rules allow. Which round is today's, the list of rounds with their winners' names, the list of shifts that stop a closing, and the order of the crews that have no place.
 - Which shifts are the latest, the list of months, the list of the week's slots, a slot's average orders, the figures and buttons in the log and on a shift's own screen, the log's filters, the manager's queue, how a history is put into words, the wording of refusals, and the order of every list but the main standings and the gaps.
 - Calls that arrive together. src/races.tests sends three at a time, in 200 generated runs of each test, and compares what becomes of a shift with a plain model. src/round_races.tests races a closing with each kind of change to its round. Lost replies, crashes and restarts are tested too.

@@ -76,26 +76,6 @@ test "changing any part of a shift cancels its verification, but saving it as it
   })
 }
 
-test "a leader can't remove a verified shift, even by editing it first" {
-  play(() => {
-    harbor = open_harbor()
-    id = harbor.work(harbor.rae, harbor.reds, dinner)
-    removal = Server.shifts.remove(seen_by(harbor.rae, id))
-    refusal = "This shift has been verified, so only a manager can remove it."
-    expect harbor.rae.send(removal) fails e and e.message == refusal
-    expect harbor.ben.send(removal) fails e
-      and e.message == "Only its leader or a manager can remove a shift."
-    expect harbor.mia.send(removal) fails e
-      and e.message == "Send this shift back before you remove it."
-
-    act.save(harbor.rae, id, flattering)
-    expect act.remove(harbor.rae, id) fails e and e.message == refusal
-    expect harbor.mia.send(removal) fails e and e.code == "changed_elsewhere"
-    act.remove(harbor.mia, id)
-    expect harbor.mia.send(Server.reviews.queue(harbor.id)).is_empty()
-  })
-}
-
 test "the longest note fits in a request" {
   play(() => {
     harbor = open_harbor()

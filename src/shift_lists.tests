@@ -147,18 +147,3 @@ test "just after midnight the form offers the day before, but the new day can be
     expect tab.value("Date it began") == "2027-02-28"
   })
 }
-
-test "a form that's left open moves on to the new day at 08:00, unless it has been begun" {
-  play(() => {
-    // It's 23:00 on Sunday in Honolulu.
-    harbor = open_harbor("Pacific/Honolulu")
-    wait(8h + 59m)
-    address = "/at/{harbor.id}/shifts"
-    (untouched, begun) = (harbor.rae.open_tab(address), harbor.ben.open_tab(address))
-    expect untouched.value("Date it began") == "2027-02-28"
-    begun.type("Orders served", "90")
-    wait(2m)
-    expect untouched.value("Date it began") == "2027-03-01"
-    expect begun.value("Date it began") == "2027-02-28"
-  })
-}

@@ -1,9 +1,9 @@
-// A leader can't drop a shift that a manager has caught.
+// Who may remove a shift. Nobody may in a closed round, which closed_rounds.tests shows.
 import test_tabs { css }
 import server/scenarios { kill, start, TestClient }
 import ../share/records { Record }
 import ./act
-import ./cast { last_friday, open_harbor, terms, worked }
+import ./cast { last_friday, open_harbor, seen_by, terms, worked }
 import ./main { play }
 import ./reviews
 import ./rounds
@@ -12,15 +12,36 @@ import ./standings
 
 with scenarios
 
+const dinner = worked(last_friday, :dinner, 200, 9)
 const flattering = worked(last_friday, :dinner, 100, 2)
 const note = "The register says 20"
-const refusal = "This shift has been sent back, so only a manager can remove it."
+const was_verified = "This shift has been verified, so only a manager can remove it."
+const was_sent_back = "This shift has been sent back, so only a manager can remove it."
+
+test "a leader can't remove a verified shift, even by editing it first" {
+  play(() => {
+    harbor = open_harbor()
+    id = harbor.work(harbor.rae, harbor.reds, dinner)
+    removal = Server.shifts.remove(seen_by(harbor.rae, id))
+    expect harbor.rae.send(removal) fails e and e.message == was_verified
+    expect harbor.ben.send(removal) fails e
+      and e.message == "Only its leader or a manager can remove a shift."
+    expect harbor.mia.send(removal) fails e
+      and e.message == "Send this shift back before you remove it."
+
+    act.save(harbor.rae, id, flattering)
+    expect act.remove(harbor.rae, id) fails e and e.message == was_verified
+    expect harbor.mia.send(removal) fails e and e.code == "changed_elsewhere"
+    act.remove(harbor.mia, id)
+    expect harbor.mia.send(Server.reviews.queue(harbor.id)).is_empty()
+  })
+}
 
 fn expect_cannot_remove(leader: TestClient, restaurant_id: Str, id: Str) {
   tab = leader.open_tab("/at/{restaurant_id}/shifts/{id}")
   expect tab.texts(css(".shift-buttons button")) == ["Edit"]
   tab.close()
-  expect act.remove(leader, id) fails e and e.message == refusal
+  expect act.remove(leader, id) fails e and e.message == was_sent_back
 }
 
 test "only a manager removes a shift that was sent back, whatever its leader does" with test_tabs {
@@ -64,7 +85,7 @@ test "a round waits for a shift that was sent back and saved unchanged" {
     kill()
     start([])
 
-    expect act.remove(rae, id) fails e and e.message == refusal
+    expect act.remove(rae, id) fails e and e.message == was_sent_back
     expect act.close(mia, round_id) fails e and e.message.ends_with("shifts that aren't verified.")
     act.save(rae, id, worked(last_friday, :dinner, 100, 20))
     act.verify(mia, id)

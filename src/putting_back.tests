@@ -1,4 +1,4 @@
-// A leader can't make a bad result vanish.
+// Putting back the figures that were last verified, and the time that an edited shift holds for them.
 import calls { Seen }
 import test_tabs { css }
 import server/scenarios { becomes_true, wait }

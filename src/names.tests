@@ -1,4 +1,4 @@
-// Spacing that nobody can see doesn't make a name different.
+// Which names count as the same, for crews, rounds and restaurants, and the search of time zones.
 import calls { Edit }
 import test_tabs
 import server/scenarios { TestClient }

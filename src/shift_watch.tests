@@ -1,4 +1,4 @@
-// A manager doesn't verify figures that came onto their screen unnoticed.
+// Which of a manager's presses are stopped because someone else has changed their screen.
 import test_tabs { BrowserTab, css }
 import server/scenarios { wait }
 import ../share/reports { Report }

@@ -1,4 +1,4 @@
-// Figures that come back to the form for a new shift keep their date.
+// Which date the form for a new shift has, as time passes and as typed figures come back to it.
 import test_tabs { BrowserTab, css }
 import server/scenarios { move_clock, wait }
 import ../share/reports { Report }
@@ -18,6 +18,21 @@ fn type_late_night(tab: BrowserTab) {
   tab.type("Time of day", "Late night")
   tab.type("Orders served", "90")
   tab.type("Orders remade", "2")
+}
+
+test "a form that's left open moves on to the new day at 08:00, unless it has been begun" {
+  play(() => {
+    // It's 23:00 on Sunday in Honolulu.
+    harbor = open_harbor("Pacific/Honolulu")
+    wait(8h + 59m)
+    address = "/at/{harbor.id}/shifts"
+    (untouched, begun) = (harbor.rae.open_tab(address), harbor.ben.open_tab(address))
+    expect untouched.value(date_field) == "2027-02-28"
+    begun.type("Orders served", "90")
+    wait(2m)
+    expect untouched.value(date_field) == "2027-03-01"
+    expect begun.value(date_field) == "2027-02-28"
+  })
 }
 
 test "a late night that's typed at 07:55 and reloaded at 08:05 is still Monday's" {

@@ -1,4 +1,4 @@
-// One leader can't bury the manager's queue.
+// The limit on how many of a crew's shifts can wait to be verified.
 import tasks
 import test_tabs { css }
 import time
