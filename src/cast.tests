@@ -50,6 +50,11 @@ pub fn Harbor.log_for(self, person: TestClient) -> List<ListedShift> {
   person.send(Server.shift_lists.log(@id, Query {})).rows
 }
 
+pub fn Harbor.rename_reds(self, person: TestClient, name: Str) {
+  was = CrewDetails { name: "Reds", color: :tomato }
+  _ = person.send(Server.crews.update(@reds, Edit.of(was, CrewDetails { ..was, name })))
+}
+
 // Has the admin make Rae a manager.
 pub fn Harbor.promote_rae(self) {
   promotion = Edit.of(@job(:leader, @reds), @job(:manager, none))

@@ -96,7 +96,7 @@ test "a closed round outlasts changes to the crews and a restart, and can still 
     golds = crews.Crew { id: cup.golds, name: "Golds", color: :mustard }
     cup.harbor.mia.send(Server.crews.remove(Seen.of(golds)))
     silvers = add_crew(cup.harbor.id, "Silvers")
-    cup.rename_reds("Rubies")
+    cup.harbor.rename_reds(cup.harbor.mia, "Rubies")
     kill()
     start([])
     expect cup.table_for(cup.period())

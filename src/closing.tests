@@ -104,7 +104,7 @@ test "a new crew, a new name or a shift with no rival doesn't stop a closing" {
     cup.change_terms(terms("February Cup", "2027-02-01", "2027-02-08"))
     seen = cup.result_seen()
     _ = add_crew(cup.harbor.id, "Silvers")
-    cup.rename_reds("Ambers")
+    cup.harbor.rename_reds(cup.harbor.mia, "Ambers")
     _ = cup.harbor.work(
       cup.harbor.hire("Gil", :leader, cup.golds),
       cup.golds,

@@ -1,13 +1,15 @@
 // Closing a round from the page, and how its result is then shown.
 import test_tabs { BrowserTab, css }
-import server/scenarios { becomes_true, kill, start, wait }
+import server/scenarios { becomes_true, kill, move_clock, start, wait }
 import ../share/reports { Report }
 import ../share/slots { Daypart }
 import ./account { signed_in }
 import ./act
-import ./cast { day, table_rows, terms, worked }
+import ./cast { day, open_harbor, table_rows, terms, worked }
 import ./february_cup { blue_breakfast, blue_dinner, Cup, play_cup }
+import ./gaps
 import ./main { play }
+import ./rounds
 import ./shifts
 
 with scenarios, test_tabs
@@ -98,6 +100,28 @@ test "closing is offered from 08:00 at the restaurant" {
     expect office.is_disabled("Close this round") and office.has_text(css(".alert"), "until 08:00")
     wait(65s)
     expect not office.is_disabled("Close this round") and office.count(css(".alert")) == 0
+  })
+}
+
+test "the form, the gaps and closing all move on at 08:00, on a day when the clocks go forward" {
+  play(() => {
+    harbor = open_harbor("America/New_York")
+    saturday = terms("Saturday", "2027-03-13", "2027-03-13")
+    id = harbor.mia.send(Server.rounds.add(harbor.id, saturday))
+
+    // That's 11:59 UTC on Mar 14, and 07:59 in New York.
+    move_clock(24h * 13 + 2h + 59m)
+    kitchen = harbor.rae.open_tab("/at/{harbor.id}/shifts")
+    office = harbor.mia.open_tab("/at/{harbor.id}/rounds/{id}/close")
+    expect kitchen.value("Date it began") == "2027-03-13" and office.is_disabled("Close this round")
+    expect harbor.mia.send(Server.gaps.of_round(id)).gaps.count == 0
+
+    wait(65s)
+    expect kitchen.value("Date it began") == "2027-03-14"
+    office.click("Close this round")
+    expect office.screen().contains("There are 4 gaps.")
+    office.click("Close it for good")
+    expect office.texts(css(".final strong")) == ["No winner"]
   })
 }
 

@@ -16,7 +16,6 @@ import calls { Edit, Seen }
 import ./act
 import ./cast { add_crew, Harbor, open_harbor, round_seen_by, terms, worked }
 import ./closing { RoundResult }
-import ./crews { CrewDetails }
 import ./periods { Period }
 import ./rounds { Terms }
 import ./standings
@@ -79,11 +78,6 @@ pub fn Cup.standings_address(self) -> Text { "/at/{@harbor.id}?round={@id}" }
 pub fn Cup.change_terms(self, changed: Terms) {
   saved = round_seen_by(@harbor.mia, @harbor.id, @id).value.terms
   _ = @harbor.mia.send(Server.rounds.update(@id, Edit.of(saved, changed)))
-}
-
-pub fn Cup.rename_reds(self, name: Str) {
-  was = CrewDetails { name: "Reds", color: :tomato }
-  _ = @harbor.mia.send(Server.crews.update(@harbor.reds, Edit.of(was, CrewDetails { ..was, name })))
 }
 
 // Gives what Mia would be asked to confirm now.

@@ -55,6 +55,26 @@ test "a note that arrives while Edit is open is shown there, and stays until it'
   })
 }
 
+test "the Shifts screen shows a note to the crew's leader alone, until they save the shift" {
+  play(() => {
+    harbor = open_harbor()
+    rob = harbor.hire("Rob", :member, harbor.reds)
+    id = harbor.rae.send(Server.shifts.add(harbor.reds, dinner))
+    act.send_back(harbor.mia, id, "Count again")
+    logs = [harbor.rae, harbor.mia, rob].map(person => person.open_tab("/at/{harbor.id}/shifts"))
+    own_screen = rob.open_tab("/at/{harbor.id}/shifts/{id}")
+    reminder = "Check Friday dinner, Feb 26, 2027. It was sent back: “Count again”"
+    note = "Sent back as 9 of 100 remade, at Friday dinner, Feb 26, 2027: “Count again”"
+    expect logs.map(tab => notes_in(tab, "main")) == [[reminder], [], []]
+    expect notes_in(own_screen, "main") == [note]
+
+    act.save(harbor.rae, id, dinner)
+    wait(3s)
+    expect logs.map(tab => notes_in(tab, "main")) == [[], [], []]
+    expect own_screen.is_visible("Waiting") and notes_in(own_screen, "main") == [note]
+  })
+}
+
 // ## Whatever becomes of the shift
 
 type Few = Int where 0 <= it <= 1

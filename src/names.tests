@@ -1,10 +1,10 @@
 // Which names count as the same, for crews, rounds and restaurants, and the search of time zones.
-import calls { Edit }
+import calls { Edit, Seen }
 import test_tabs
 import server/scenarios { TestClient }
 import ./account { signed_in }
-import ./cast { terms }
-import ./crews { CrewDetails }
+import ./cast { open_harbor, terms }
+import ./crews { Crew, CrewDetails }
 import ./main { play }
 import ./restaurants { add_restaurant, Details }
 import ./rounds
@@ -56,6 +56,28 @@ test "a name that only differs from another in spacing that can't be seen is tak
     _ = namer.add("ATeam", 2003)
     _ = namer.add("\u{410} Team", 2004)  // That's a Cyrillic letter.
     namer.rename(reds, "Reds", "Re\u{200b}ds", 2002)
+  })
+}
+
+test "a name is only taken by another of its kind, and is free again once that's removed"
+    with scenarios {
+  play(() => {
+    (harbor, admin) = (open_harbor(), signed_in("admin"))
+    _ = admin.send(Server.rounds.add(harbor.id, round("Reds", 2027)))
+    id = admin.send(Server.crews.add(harbor.id, crew("Harbor Road")))
+
+    // A round's name is checked before its dates, and a restaurant's after its time zone.
+    expect admin.send(Server.rounds.add(harbor.id, round("REDS", 2027))) fails e
+      and e.message == Kind.round.refusal
+      and e.field == "name"
+    on_the_moon = Details { name: "Harbor Road", time_zone: "Moon" }
+    expect admin.send(Server.restaurants.add(on_the_moon)) fails e
+      and e.message == "Choose a time zone from the list."
+
+    admin.send(Server.crews.remove(Seen.of(Crew { id, name: "Harbor Road", color: :mint })))
+    _ = admin.send(Server.crews.add(harbor.id, crew("harbor road")))
+    expect admin.send(Server.crews.list(harbor.id)).map(it => Text(it.name))
+      == ["Blues", "harbor road", "Reds"]
   })
 }
 

@@ -2,6 +2,7 @@
 import test_tabs { BrowserTab, css }
 import server/scenarios { move_clock, wait }
 import ../share/reports { Report }
+import ./account { sign_in_by_form }
 import ./cast { Harbor, open_harbor, worked }
 import ./main { play }
 import ./reviews
@@ -62,6 +63,34 @@ test "a form stays begun once its figures have been rubbed out, to be typed agai
     wait(10m)
     expect tab.value(date_field) == "2027-03-01"
   })
+}
+
+test "a second shift that's typed into the form keeps its date too, but not for the next person" {
+  play(() => {
+    harbor = open_harbor()
+    move_clock(22h + 55m)
+    tab = harbor.rae.open_tab("/at/{harbor.id}/shifts")
+    type_late_night(tab)
+    tab.type("Time of day", "Dinner")
+    tab.click("Enter shift")
+    expect entered(harbor) == [worked("2027-03-01", :dinner, 90, 2)]
+
+    type_late_night(tab)
+    wait(10m)
+    tab.reload()
+    expect form_values(tab) == ["2027-03-01", "late", "90", "2"]
+
+    tab.click("Account menu")
+    tab.click("Sign out")
+    sign_in_by_form(tab, "Ben", "a-password")
+    tab.click("Shifts")
+    expect tab.is_visible("Enter a shift for Blues")
+    expect form_values(tab) == ["2027-03-02", "", "", ""]
+  })
+}
+
+fn form_values(tab: BrowserTab) -> List<Text> {
+  [date_field, "Time of day", "Orders served", "Orders remade"].map(field => tab.value(field))
 }
 
 // ## However the figures come back

@@ -1,5 +1,6 @@
-// Putting back the figures that were last verified, and the time that an edited shift holds for them.
-import calls { Seen }
+// Putting back the figures that were last verified, and the time that an edited shift holds for
+// them.
+import calls { Edit, Seen }
 import test_tabs { css }
 import server/scenarios { becomes_true, wait }
 import ../share/records { Record }
@@ -9,6 +10,7 @@ import ./act
 import ./cast { edit_seen_by, Harbor, last_friday, open_harbor, outsider, seen_by, worked }
 import ./main { play }
 import ./moves { Move }
+import ./restaurants { Details }
 import ./shift_lists { Shift }
 import ./shifts
 import ./standings
@@ -192,6 +194,34 @@ test "figures that are put back aren't credited to the leader who changed them" 
     act.save(roz, id, flattering)
     act.put_back(harbor.mia, id)
     expect harbor.mia.send(Server.shift_lists.one(id)).entered_by == "Rae"
+  })
+}
+
+test "after a change of time zone, figures for a day that hasn't begun can only be verified" {
+  play(() => {
+    harbor = open_harbor()
+    monday = worked("2027-03-01", :breakfast, 100, 2)
+    red_id = harbor.work(harbor.rae, harbor.reds, monday)
+    act.save(harbor.rae, red_id, worked(last_friday, :breakfast, 100, 2))
+    blue_id = harbor.ben.send(Server.shifts.add(harbor.blues, monday))
+
+    // It's 23:00 on Feb 28 in Honolulu.
+    was = Details { name: "Harbor Road", time_zone: "UTC" }
+    change = Edit.of(was, Details { ..was, time_zone: "Pacific/Honolulu" })
+    _ = signed_in("admin").send(Server.restaurants.update(harbor.id, change))
+    expect act.put_back(harbor.mia, red_id) fails e
+      and e.message == "The verified figures can't be put back until their day has begun."
+      and e.field is none
+    expect act.save(harbor.ben, blue_id, Report { ..monday, remade: 1 }) fails e
+      and e.message == "That day hasn't begun yet."
+      and e.field == "date"
+    act.verify(harbor.mia, blue_id)
+
+    wait(1h)
+    act.put_back(harbor.mia, red_id)
+    for id in [red_id, blue_id] {
+      expect seen_by(harbor.mia, id).value == Shift { id, report: monday, status: :verified }
+    }
   })
 }
 

@@ -37,6 +37,21 @@ test "a leader can't remove a verified shift, even by editing it first" {
   })
 }
 
+test "a shift that was both sent back and verified is refused as verified, and frees its time" {
+  play(() => {
+    harbor = open_harbor()
+    id = harbor.rae.send(Server.shifts.add(harbor.reds, flattering))
+    act.send_back(harbor.mia, id)
+    act.verify(harbor.mia, id)
+    act.save(harbor.rae, id, worked(last_friday, :dinner, 100, 1))
+    expect act.remove(harbor.rae, id) fails e and e.message == was_verified
+
+    act.remove(harbor.mia, id)
+    new_id = harbor.rae.send(Server.shifts.add(harbor.reds, flattering))
+    expect harbor.log_for(harbor.rae).map(listed => listed.shift.id) == [new_id]
+  })
+}
+
 fn expect_cannot_remove(leader: TestClient, restaurant_id: Str, id: Str) {
   tab = leader.open_tab("/at/{restaurant_id}/shifts/{id}")
   expect tab.texts(css(".shift-buttons button")) == ["Edit"]
@@ -95,5 +110,26 @@ test "a round waits for a shift that was sent back and saved unchanged" {
     expect round.final is some(final) and final.winners.map(crew => crew.id) == [harbor.blues]
     first = mia.send(Server.standings.overview(harbor.id, some(:round(round_id)))).standings[0]
     expect first.crew.name == "Blues" and first.record == Record { wins: 1 }
+  })
+}
+
+test "a round doesn't wait for a sent-back shift that's moved out of it, but its ticket stays"
+    with test_tabs {
+  play(() => {
+    harbor = open_harbor()
+    (mia, rae) = (harbor.mia, harbor.rae)
+    round_id = mia.send(Server.rounds.add(harbor.id, terms("Friday", last_friday, last_friday)))
+    id = rae.send(Server.shifts.add(harbor.reds, flattering))
+    act.send_back(mia, id, "Count again")
+    act.save(rae, id, worked("2027-02-25", :dinner, 100, 2))
+    act.close(mia, round_id)
+    expect mia.open_tab("/at/{harbor.id}/verify").texts(css(".ticket .alert"))
+      == ["Sent back as 2 of 100 remade, at Friday dinner, Feb 26, 2027: “Count again”"]
+
+    expect act.save(rae, id, flattering) fails e
+      and e.message == "“Friday” is closed, so no shift in its dates can be added or changed."
+    expect act.remove(rae, id) fails e and e.message == was_sent_back
+    act.remove(mia, id)
+    expect harbor.log_for(mia).is_empty()
   })
 }

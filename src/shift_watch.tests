@@ -2,6 +2,7 @@
 import test_tabs { BrowserTab, css }
 import server/scenarios { wait }
 import ../share/reports { Report }
+import ./account { signed_in }
 import ./act
 import ./cast { Harbor, last_friday, open_airport, open_harbor, seen_by, worked }
 import ./main { play }
@@ -96,6 +97,36 @@ test "a manager's own actions stop nothing, and nor does another restaurant's sh
     wait(3s)
     office.click(css("main > .tickets .primary"))
     expect ids.map(id => seen_by(harbor.mia, id).value.status) == [:verified, :sent_back, :verified]
+  })
+}
+
+test "a manager's other tab counts as someone else, but a reload or a crew's new name stops nothing" {
+  play(() => {
+    harbor = open_harbor()
+    ids = [21, 22, 23, 24, 25, 26].map(day => {
+      harbor.rae.send(Server.shifts.add(harbor.reds, worked("2027-02-{day}", :dinner, 100, 9)))
+    })
+
+    address = "/at/{harbor.id}/verify"
+    (first, second) = (harbor.mia.open_tab(address), harbor.mia.open_tab(address))
+    first.click(first_verify)
+    wait(3s)
+    second.click(first_verify)
+    expect queued_ids(harbor) == ids[1..] and is_warned(second)
+    wait(1s)
+    second.click(first_verify)
+    expect queued_ids(harbor) == ids[2..]
+
+    wait(3s)
+    first.reload()
+    first.click(first_verify)
+    expect queued_ids(harbor) == ids[3..] and not is_warned(first)
+
+    harbor.rename_reds(signed_in("admin"), "Rubies")
+    wait(3s)
+    expect first.texts(css(".ticket header")).map(it => it.ends_with("Rubies")) == [true; 3]
+    first.click(first_verify)
+    expect queued_ids(harbor) == ids[4..] and not is_warned(first)
   })
 }
 
