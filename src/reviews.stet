@@ -5,6 +5,7 @@ import ../share/reports { Report }
 import ./access
 import ./rules
 import ./shift_lists { ListedShift, Shift }
+import ./shift_times
 import ./state { State }
 
 pub type Note = state.Note
@@ -72,7 +73,10 @@ fn shift_to_restore(db: State, tx: Tx, seen: Seen<EditedShift>) -> state.Shift {
 
   report = saved.verified_as() else never
   access.check_is_open(db, saved.restaurant_id, report.date)
-  check_can_count_again(db, tx, id, saved, report)
+  if shift_times.fault_of(db, tx, id, saved, report) is some(fault) {
+    fail calls.invalid(why_not_put_back(fault))
+  }
+
   entered_by = first_to_enter(db, tx, id, report)
   state.Shift { ..saved, report, entered_by, status: :verified(tx.user_id) }
 }
@@ -88,23 +92,11 @@ fn first_to_enter(db: State, tx: Tx, id: Str, report: Report) -> Text {
   entry?.saved_by else panic("verified figures were once waiting")
 }
 
-// These only fail in older data, or after the restaurant's time zone has been changed.
-fn check_can_count_again(db: State, tx: Tx, id: Str, saved: state.Shift, report: Report) {
-  restaurant = db.restaurants.get(saved.restaurant_id) else panic("no restaurant is ever removed")
-  if report.date.year < 1000 {
-    fail calls.invalid("The verified figures can't be put back, since their year isn't in full.")
-  }
-
-  if report.date > restaurant.date_at(tx.now) {
-    fail calls.invalid("The verified figures can't be put back until their day has begun.")
-  }
-
-  if access.crew_shift_at(db, access.writer_for(db, tx), saved.crew_id, report) is some(other_id)
-      and other_id != id {
-    fail calls.invalid(
-      "The verified figures can't be put back while the crew has another shift at that time on that date."
-    )
-  }
+// These only arise in older data, or after the restaurant's time zone has been changed.
+table why_not_put_back(fault: shift_times.Fault) -> Literal {
+  :short_year => "The verified figures can't be put back, since their year isn't in full."
+  :not_begun => "The verified figures can't be put back until their day has begun."
+  :worked_twice => "The verified figures can't be put back while the crew has another shift at that time on that date."
 }
 
 export mutation send_back(edit db: State, edit tx: Tx, seen: Seen<Shift>, note: Note) {

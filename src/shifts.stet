@@ -5,6 +5,7 @@ import ../share/reports { Report }
 import ./access
 import ./rules
 import ./shift_lists
+import ./shift_times
 import ./state { Shift, State }
 
 const max_unverified = 200  // for each crew, so that no leader can bury their manager's queue
@@ -23,7 +24,7 @@ export mutation add(edit db: State, edit tx: Tx, crew_id: Text, report: Report) 
 
   id = db.new_shift_id(edit tx)
   shift = Shift { restaurant_id: crew.restaurant_id, crew_id, report, entered_by: tx.user_id }
-  check_was_worked_once(db, tx, id, shift)
+  check_time_is_possible(db, tx, id, shift)
   check_time_is_not_held(db, tx, id, report)
   db.save_shift(tx, id, shift)
   id
@@ -50,7 +51,7 @@ fn edited(db: State, tx: Tx, id: Str, change: Edit<Report>) -> (Report, Shift?) 
   entered_by = if is_edited { tx.user_id } else { saved.entered_by }
   waiting = Shift { ..saved, report, entered_by, status: :waiting }
   access.check_is_open(db, saved.restaurant_id, report.date)
-  if is_edited { check_was_worked_once(db, tx, id, waiting) }
+  if is_edited { check_time_is_possible(db, tx, id, waiting) }
 
   // In older data a shift may already be at a time that another holds, and it can be corrected
   // there.
@@ -66,7 +67,7 @@ export mutation remove(edit db: State, edit tx: Tx, seen: Seen<shift_lists.Shift
   db.remove_shift(id)
 }
 
-fn check_was_worked_once(db: State, tx: Tx, id: Str, shift: Shift) {
+fn check_time_is_possible(db: State, tx: Tx, id: Str, shift: Shift) {
   // The proof of the rule about dates needs this.
   claim if succeeds {
     db.restaurants.get(shift.restaurant_id) is some(place)
@@ -74,18 +75,11 @@ fn check_was_worked_once(db: State, tx: Tx, id: Str, shift: Shift) {
       and shift.report.date <= place.date_at(tx.now)
   }
 
-  // The year 27 is shown just as 2027 might be, so a shift could be verified under both.
-  if shift.report.date.year < 1000 { fail calls.invalid("Enter the year in full.", field: "date") }
-
-  restaurant = db.restaurants.get(shift.restaurant_id) else panic("no restaurant is ever removed")
-  if shift.report.date > restaurant.date_at(tx.now) {
-    fail calls.invalid("That day hasn't begun yet.", field: "date")
-  }
-
-  if access.crew_shift_at(db, access.writer_for(db, tx), shift.crew_id, shift.report)
-        is some(other_id)
-      and other_id != id {
-    fail calls.invalid(
+  fault = shift_times.fault_of(db, tx, id, shift, shift.report) else return
+  match fault {
+    :short_year => fail calls.invalid("Enter the year in full.", field: "date")
+    :not_begun => fail calls.invalid("That day hasn't begun yet.", field: "date")
+    :worked_twice => fail calls.invalid(
       "Your crew already has a shift at that time on that date. Edit that one instead."
     )
   }
