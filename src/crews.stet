@@ -4,8 +4,8 @@ import fields
 import unicode
 import server/backend { Tx, User }
 import ./access { Viewer }
-import ./names
 import ./state { State }
+import ./unique_names
 
 pub type Color = state.Color
 
@@ -75,7 +75,7 @@ export mutation add(
   access.check_manages(db, access.writer_for(db, tx), restaurant_id)
   id = tx.new_id()
   crew = state.Crew { restaurant_id, name: details.name, color: details.color }
-  check_name_is_free(db, id, crew)
+  unique_names.check_is_free(db, :crew(crew.restaurant_id), id, crew.name)
   db.crews.insert(id, crew)
   id
 }
@@ -89,7 +89,7 @@ export mutation update(
   saved = access.crew_to_manage(db, access.writer_for(db, tx), id)
   details = change.over(CrewDetails { name: saved.name, color: saved.color })
   crew = state.Crew { ..saved, name: details.name, color: details.color }
-  check_name_is_free(db, id, crew)
+  unique_names.check_is_free(db, :crew(crew.restaurant_id), id, crew.name)
   db.crews.put(id, crew)
   details
 }
@@ -108,12 +108,4 @@ export mutation remove(edit db: State, edit tx: Tx, seen: Seen<Crew>) {
   }
 
   db.crews.remove(id)
-}
-
-fn check_name_is_free(db: State, id: Str, crew: state.Crew) {
-  if db.crews.get(id)?.name == crew.name { return }  // It may clash in older data, and still stay.
-  namesakes = db.crews.all_with_key(it => it.name, (crew.restaurant_id, names.key(crew.name)))
-  if namesakes.keys().any(other_id => other_id != id) {
-    fail calls.invalid("Another crew here has that name.", field: "name")
-  }
 }

@@ -10,6 +10,7 @@ import ./crews { Crew }
 import ./names
 import ./rounds
 import ./state { Restaurant, State }
+import ./unique_names
 
 pub data Details { name: state.Name, time_zone: Text? }
 pub data ListedRestaurant { key id: Text, details: Details }
@@ -91,14 +92,6 @@ fn checked(db: State, id: Str, details: Details) -> Restaurant {
     fail calls.invalid("Choose a time zone from the list.", field: "time_zone")
   }
 
-  check_name_is_free(db, id, details.name)
+  unique_names.check_is_free(db, :restaurant, id, details.name)
   Restaurant { name: details.name, time_zone }
-}
-
-fn check_name_is_free(db: State, id: Str, name: Str) {
-  if db.restaurants.get(id)?.name == name { return }  // It may clash in older data, and still stay.
-  namesakes = db.restaurants.all_with_key(it => it.name, names.key(name))
-  if namesakes.keys().any(other_id => other_id != id) {
-    fail calls.invalid("Another restaurant has that name.", field: "name")
-  }
 }

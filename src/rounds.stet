@@ -7,10 +7,10 @@ import server/backend { Tx, User }
 import ./access { Viewer }
 import ./account
 import ./crews { Crew }
-import ./names
 import ./periods { Period }
 import ./state { State }
 import ./true_results
+import ./unique_names
 
 pub type Terms = state.Terms
 
@@ -96,21 +96,10 @@ fn check_fits_in(db: State, tx: Tx, id: Str, round: state.Round) {
     not db.has_round_across(id, round.restaurant_id, round.terms.dates)
   }
 
-  check_name_is_free(db, id, round)
+  unique_names.check_is_free(db, :round(round.restaurant_id), id, round.terms.name)
   for (other_id, other) in access.rounds(db, access.writer_for(db, tx), round.restaurant_id) {
     if other_id != id and other.terms.dates.overlaps(round.terms.dates) {
       fail calls.invalid("Some of those dates are already in “{other.terms.name}”.")
     }
-  }
-}
-
-fn check_name_is_free(db: State, id: Str, round: state.Round) {
-  name = round.terms.name
-
-  // It may clash in older data, and still stay.
-  if db.rounds.get(id)?.terms.name == name { return }
-  namesakes = db.rounds.all_with_key(it => it.name, (round.restaurant_id, names.key(name)))
-  if namesakes.keys().any(other_id => other_id != id) {
-    fail calls.invalid("Another round here has that name.", field: "name")
   }
 }
