@@ -1,6 +1,8 @@
 // Who may see and do what. Queries and mutations get their rows from these functions, and don't
-// test the caller themselves.
+// test the caller themselves. Those about shifts are in the parts.
 part shift_access
+part shift_reading
+part shift_searches
 part visibility
 
 import calls
@@ -129,6 +131,23 @@ pub fn round_to_change(db: State, viewer: Viewer, id: Str) -> Round {
   }
 
   found
+}
+
+// Gives the name of the closed round that has this date.
+pub fn closed_round_on(db: State, restaurant_id: Str, date: time.Date) -> Text? {
+  claim (result is not none) == db.is_closed_on(restaurant_id, date)
+
+  all = db.rounds.all_with_key(it => it.restaurant, restaurant_id).values()
+  all.first_where(it => it.closing is not none and it.terms.dates.has(date))?.terms.name
+}
+
+// This comes before whatever a leader or a manager may otherwise do.
+pub fn check_is_open(db: State, restaurant_id: Str, date: time.Date) {
+  claim fails == db.is_closed_on(restaurant_id, date)
+
+  if closed_round_on(db, restaurant_id, date) is some(name) {
+    fail calls.invalid("“{name}” is closed, so no shift in its dates can be added or changed.")
+  }
 }
 
 // ## People
