@@ -129,4 +129,3 @@ pub fn Airport.work(self, report: Report) -> Text {
   @oz.send(Server.reviews.verify(seen_by(@oz, id)))
   id
 }
-

@@ -94,8 +94,8 @@ fn first_to_enter(db: State, tx: Tx, id: Str, report: Report) -> Text {
 
 // These only arise in older data, or after the restaurant's time zone has been changed.
 table why_not_put_back(fault: shift_times.Fault) -> Literal {
-  :short_year => "The verified figures can't be put back, since their year isn't in full."
-  :not_begun => "The verified figures can't be put back until their day has begun."
+  :short_year   => "The verified figures can't be put back, since their year isn't in full."
+  :not_begun    => "The verified figures can't be put back until their day has begun."
   :worked_twice => "The verified figures can't be put back while the crew has another shift at that time on that date."
 }
 

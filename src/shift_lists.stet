@@ -64,7 +64,7 @@ pub fn listed(db: State, viewer: Viewer, id: Str, saved: state.Shift) -> ListedS
   ListedShift {
     shift: shown(id, saved),
     crew: crews.one(db, viewer, saved.crew_id) catch _ { panic("a crew that has shifts stays") },
-    entered_by: if viewer.is_close_to(saved) {
+    entered_by: if viewer.is_crew_or_manager_of(saved) {
       account.name_of(db, saved.entered_by)
     } else {
       none
@@ -98,7 +98,7 @@ export query log(
 
   var found = access.shifts_at(db, viewer, restaurant_id)
   found.retain(((id, saved)) => {
-    viewer.is_close_to(saved)
+    viewer.is_crew_or_manager_of(saved)
       and (statuses.is_empty() or statuses.has(shown(id, saved).status.name))
       and (crew_ids.is_empty() or crew_ids.has(saved.crew_id))
   })

@@ -2,26 +2,18 @@
 part of access
 
 // The crew itself and its managers see more of a shift than its rivals do.
-pub fn Viewer.is_close_to(self, shift: Shift) -> Bool {
+pub fn Viewer.is_crew_or_manager_of(self, shift: Shift) -> Bool {
   @manages(shift.restaurant_id) or @crew_id() == shift.crew_id
 }
 
 // This is the only way for a query or a mutation to look inside a saved shift.
 pub fn read_shift(viewer: Viewer, stored: Private<Shift>) -> Shift? {
-  claim if result is some(shown) and viewer.rank < Role.admin.rank() {
-    viewer.posting is some(posting)
-      and posting.restaurant_id == shown.restaurant_id
-      and (shown.status is :verified(_)
-        or posting.crew_id == shown.crew_id
-        or viewer.rank >= Role.manager.rank())
-  }
-
-  // Nor does it hide or alter a shift, which would give this viewer different standings.
+  // It never shows a hidden shift, nor hides or alters another, which would change the standings.
   claim if may_see(viewer, inside(stored)) { result == inside(stored) } else { result is none }
 
   saved = try stored.read(private_rows.read_as(stored.owner))
   if not viewer.works_at(saved.restaurant_id) { return none }
-  if saved.is_verified() or viewer.is_close_to(saved) { saved } else { none }
+  if saved.is_verified() or viewer.is_crew_or_manager_of(saved) { saved } else { none }
 }
 
 pub fn visible_shift(db: State, viewer: Viewer, id: Str) -> Shift {
@@ -101,19 +93,23 @@ pub fn versions(db: State, viewer: Viewer, shift_id: Str) -> List<Version> {
 
 fn read_version(viewer: Viewer, of_shift: Shift, stored: Private<Version>) -> Version? {
   claim if result is not none {
-    viewer.is_close_to(of_shift) and stored.owner == of_shift.restaurant_id
+    viewer.is_crew_or_manager_of(of_shift) and stored.owner == of_shift.restaurant_id
   }
 
-  if not viewer.is_close_to(of_shift) { return none }
+  if not viewer.is_crew_or_manager_of(of_shift) { return none }
   stored.read(private_rows.read_as(of_shift.restaurant_id))
 }
 
-// This reads the history, since whoever edited a shift last may only have corrected its date. It's
-// false for a shift that's hidden from the viewer.
+// A shift that's hidden from the viewer has no steps, just as a rival's verified one has none.
+fn steps_in_view(db: State, viewer: Viewer, shift_id: Str) -> List<Version> {
+  versions(db, viewer, shift_id) catch _ { [] }
+}
+
+// This reads the history, since whoever edited a shift last may only have corrected its date.
 fn has_put_forward(db: State, viewer: Viewer, shift_id: Str) -> Bool {
   claim result == sees_own_hand_in(db, viewer, shift_id)
 
-  steps = versions(db, viewer, shift_id) catch _ { return false }
+  steps = steps_in_view(db, viewer, shift_id)
   steps.any(step => step.saved_by == viewer.id and step.status is :waiting)
 }
 
@@ -121,14 +117,12 @@ fn has_put_forward(db: State, viewer: Viewer, shift_id: Str) -> Bool {
 fn has_been_sent_back(db: State, viewer: Viewer, shift_id: Str) -> Bool {
   claim result == sees_it_was_sent_back(db, viewer, shift_id)
 
-  steps = versions(db, viewer, shift_id) catch _ { return false }
-  steps.any(step => step.status is :sent_back(_))
+  steps_in_view(db, viewer, shift_id).any(step => step.status is :sent_back(_))
 }
 
 // Gives the step at which a manager last verified a shift, put it back or sent it back.
 pub fn last_review(db: State, viewer: Viewer, shift_id: Str) -> Version? {
   claim identical(result, last_review_in_view(db, viewer, shift_id))
 
-  steps = versions(db, viewer, shift_id) catch _ { return none }
-  steps.last_where(step => step.status is not :waiting)
+  steps_in_view(db, viewer, shift_id).last_where(step => step.status is not :waiting)
 }

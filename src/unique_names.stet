@@ -32,6 +32,6 @@ fn ids_with(db: State, kind: Kind, key: Text) -> List<Text> {
 
 table refusal(kind: Kind) -> Literal {
   :restaurant => "Another restaurant has that name."
-  :crew(_) => "Another crew here has that name."
-  :round(_) => "Another round here has that name."
+  :crew(_)    => "Another crew here has that name."
+  :round(_)   => "Another round here has that name."
 }
