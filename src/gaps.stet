@@ -38,7 +38,10 @@ export query of_round(user: User, now: Now, db: State, id: Text) -> RoundGaps {
         access.visible_at(db, asker, round.restaurant_id)
       },
       round.terms.dates.first.day_number(),
-      min(round.terms.dates.last.day_number() + 1, restaurant.date_to_offer(now).day_number()),
+      min(
+        round.terms.dates.last.day_number() + 1,
+        restaurant.first_unfinished_date(now).day_number(),
+      ),
     )
   }
 
@@ -55,9 +58,7 @@ export query of_round(user: User, now: Now, db: State, id: Text) -> RoundGaps {
   viewer = access.viewer_for(db, user)
   saved = access.round(db, viewer, id)
   dates = saved.terms.dates
-
-  // The date that's offered for a new shift is the first that isn't over.
-  unfinished = access.restaurant(db, viewer, saved.restaurant_id).date_to_offer(now)
+  unfinished = access.restaurant(db, viewer, saved.restaurant_id).first_unfinished_date(now)
   first = dates.first.day_number()
   end = max(first, min(dates.last.day_number() + 1, unfinished.day_number()))
 

@@ -1,5 +1,6 @@
 // The restaurants, each of which has a contest of its own.
 import calls { Edit }
+import json { Json }
 import text_search
 import time
 import tzdata
@@ -38,7 +39,7 @@ export query list(user: User, db: State) -> List<ListedRestaurant> {
 // A restaurant, and what the user does there.
 pub data Workplace {
   name: Text,
-  date_to_offer: time.Date,  // for a new shift
+  first_unfinished_date: time.Date,
   todays_round_id: Text?,
   crew: Crew?,
   is_leader: Bool,
@@ -46,12 +47,15 @@ pub data Workplace {
   is_admin: Bool,
 }
 
+// Callers already know this field by the name of its first use.
+pub Workplace is Json { first_unfinished_date as "date_to_offer" }
+
 export query workplace(user: User, now: Now, db: State, id: Text) -> Workplace {
   viewer = access.viewer_for(db, user)
   restaurant = access.restaurant(db, viewer, id)
   Workplace {
     name: restaurant.name,
-    date_to_offer: restaurant.date_to_offer(now),
+    first_unfinished_date: restaurant.first_unfinished_date(now),
     todays_round_id: rounds.id_on(db, viewer, id, restaurant.date_at(now)),
     crew: viewer.crew_id().map(crew_id => crews.one(db, viewer, crew_id)),
     is_leader: viewer.led_crew_id() is not none,

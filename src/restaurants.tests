@@ -40,10 +40,21 @@ test "a restaurant needs an admin, a real time zone and a name of its own" with 
   })
 }
 
+test "a workplace is sent with the names that its callers know" with scenarios {
+  play(() => {
+    id = add_restaurant("Harbor")
+    expect signed_in("admin").post_call(Server.restaurants.workplace(id)).body
+      == `{"name":"Harbor","date_to_offer":"2027-03-01","is_leader":false,"is_manager":true,"is_admin":true}`
+  })
+}
+
 type Minute = Int where 0 <= it < 24 * 60
 
 // A whole year has each zone's changes of clock, some of which are at midnight.
-test "a date is offered from its 08:00 to the next, in any time zone" (which: u16, minute: Minute) {
+test "a date is the first unfinished from its 08:00 to the next, in any zone" (
+  which: u16,
+  minute: Minute,
+) {
   names = tzdata.names()
   restaurant = Restaurant { name: "Harbor", time_zone: names[Int(which) % names.size] }
   clocks = tzdata.load(restaurant.time_zone) else never
@@ -52,7 +63,7 @@ test "a date is offered from its 08:00 to the next, in any time zone" (which: u1
     date = time.Date { year: 2027, month: 3, day: 1 }.plus_days(day) else never
     (opens, closes) = (at_eight(clocks, date), at_eight(clocks, date.plus_days(1) else never))
     for moment in [opens, opens + (closes - opens) * minute / (24 * 60), closes - 1ms] {
-      expect restaurant.date_to_offer(moment) == date
+      expect restaurant.first_unfinished_date(moment) == date
     }
   }
 }

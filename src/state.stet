@@ -34,16 +34,15 @@ fn Restaurant.clock_at(self, now: Moment) -> zone.LocalTime {
 
 pub fn Restaurant.date_at(self, now: Moment) -> time.Date { @clock_at(now).date }
 
-// A shift that's entered before 08:00 is most likely the late night that began the day before.
-pub fn Restaurant.date_to_offer(self, now: Moment) -> time.Date {
+// A date's last shift is its late night, which is over at 08:00 on the next day.
+pub fn Restaurant.first_unfinished_date(self, now: Moment) -> time.Date {
   clock = @clock_at(now)
   if clock.time.hour >= 8 { return clock.date }
   clock.date.plus_days(-1) else panic("today isn't the calendar's first day")
 }
 
-// A date's last shift is its late night, which is over at 08:00 on the next day.
 pub fn Restaurant.has_finished(self, date: time.Date, now: Moment) -> Bool {
-  date < @date_to_offer(now)
+  date < @first_unfinished_date(now)
 }
 
 // No index of names is unique, since older data may have two with one key.

@@ -21,9 +21,7 @@ view ClosingScreen(
   live decision = calls.deciding_on(@preview.to_confirm)
   live terms = @preview.round.terms
   live is_open = @preview.round.final is none
-
-  // The date that's offered for a new shift moves on at 08:00, when the last late night is over.
-  live is_over = @terms.dates.last < @here.date_to_offer
+  live is_over = @terms.dates.last < @here.first_unfinished_date
 
   action close() {
     skip if running

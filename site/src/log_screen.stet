@@ -56,7 +56,8 @@ view LogScreen(
     </p>
   }
   if @here.is_leader and @here.crew is some(crew) {
-    <NewShiftForm crew={crew} date_to_offer={@here.date_to_offer}/>
+    // A shift that's entered before 08:00 is most likely the late night that began the day before.
+    <NewShiftForm crew={crew} date_to_offer={@here.first_unfinished_date}/>
   }
   <div class="stack">
     <div class="row">
