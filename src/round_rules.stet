@@ -1,4 +1,4 @@
-// The tests behind the rules about rounds in `State.rules`.
+// The checks behind the rules about rounds in `State.rules`.
 import server/saved_state { Tx }
 import ./rules { manages }
 import ./state { Round, State }

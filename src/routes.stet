@@ -22,7 +22,7 @@ import ./week
 // To keep one user from filling the server, add `calls_per_tenant` (`stet doc OVERLOAD`).
 pub fn config() -> http.Config {
   http.Config {
-    max_body: 65_536,       // The largest real request, a manager's note, is under 4 KB.
+    max_body: 65_536,       // A note is under 4 KB, and a closing fits until some 600 crews play.
     logged_params: ["id"],  // The log shows each mutation's id, so it mustn't be a secret.
   }
 }

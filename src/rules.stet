@@ -1,4 +1,5 @@
-// The tests behind `State.rules`, with those about shifts in shift_rules.stet. They share no code
+// The checks behind the rules about people, restaurants, crews and names. shift_rules.stet and
+// round_rules.stet have the rest of those in `State.rules` and `State.invariants`. None shares code
 // with access.stet, which the mutations ask, so a slip in either one is caught by the other.
 import server/saved_state { Tx }
 import ../share/roles { Role }

@@ -1,4 +1,4 @@
-// The tests behind the rules about shifts in `State.rules`. In each, `was` is none for a shift
+// The checks behind the rules about shifts in `State.rules`. In each, `was` is none for a shift
 // that's being added, and `now` is none for one that's being removed.
 import time
 import server/private_rows { Private }
