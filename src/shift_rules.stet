@@ -76,31 +76,30 @@ pub fn an_edit_cancels_verification(before: State, after: State) -> Bool {
   })
 }
 
-pub fn only_managers_remove_results(before: State, after: State, tx: Tx) -> Bool {
+// So the figures that a manager can put back are never forgotten, or made up.
+pub fn only_verifying_sets_last_verified(before: State, after: State) -> Bool {
   all_changes(before, after, (was, now) => {
-    // Only verifying sets `last_verified`, so it can't be forgotten, or made up and then put back.
-    if now is some(shift) {
-      return shift.last_verified
-          == (if was is some(earlier) { earlier.last_verified } else { none })
-        or shift.status is :verified(_)
-    }
+    shift = now else return true
+    shift.status is :verified(_)
+      or shift.last_verified == (if was is some(earlier) { earlier.last_verified } else { none })
+  })
+}
 
-    earlier = was else return true
-    if earlier.last_verified is none and leads(before, tx, earlier.crew_id) { return true }
-    earlier.status is not :verified(_) and manages(before, tx, earlier.restaurant_id)
+// A manager may remove any shift that isn't verified now. Its leader may only remove one that has
+// never been verified or sent back.
+pub fn only_managers_remove_reviewed_shifts(before: State, after: State, tx: Tx) -> Bool {
+  after.shift_table().all_changes(before.shift_table(), (id, was, now) => {
+    (some(stored), none) = (was, now) else return true
+    shift = opened(stored)
+    if shift.status is :verified(_) { return false }
+    manages(before, tx, shift.restaurant_id)
+      or (leads(before, tx, shift.crew_id)
+        and shift.last_verified is none
+        and not has_been_sent_back(before, id, shift))
   })
 }
 
 // This goes by the history, since a leader's next save clears the status.
-pub fn only_managers_remove_what_was_sent_back(before: State, after: State, tx: Tx) -> Bool {
-  after.shift_table().all_changes(before.shift_table(), (id, was, now) => {
-    earlier = opened(was else return true)
-    now is not none
-      or manages(before, tx, earlier.restaurant_id)
-      or not has_been_sent_back(before, id, earlier)
-  })
-}
-
 fn has_been_sent_back(db: State, id: Str, shift: Shift) -> Bool {
   claim result == db.was_ever_sent_back(id, shift.restaurant_id)
 

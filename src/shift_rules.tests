@@ -93,7 +93,8 @@ test "nobody puts back a shift that they have had a hand in" {
   expect not is_allowed(before, :manager, db => set_shift(edit db, :manager, verified))
 }
 
-test "nobody makes up figures for a manager to put back" {
+test "nobody makes up figures for a manager to put back, or forgets the real ones" {
+  expect who_may_change(verified, Shift { ..edited, last_verified: none }) == []
   expect who_may_change(each(none, some(waiting), some(verified)), Shift {
     ..waiting,
     last_verified: better,
@@ -104,7 +105,6 @@ test "a leader can't remove what was verified, even after an edit" {
   expect who_may_change(waiting, none) == [:admin, :manager, :red_leader]
   expect who_may_change(edited, none) == [:admin, :manager]
   expect who_may_change(verified, none) == []
-  expect who_may_change(verified, Shift { ..edited, last_verified: none }) == []
 }
 
 test "a leader can't remove what was sent back, whatever they have saved since" {

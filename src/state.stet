@@ -270,13 +270,13 @@ pub State is saved_state.Stored {
     kept_edits = tx.keeps_rule("an edit cancels verification", edits_hold)
     proved require kept_edits
 
-    removals_hold = shift_rules.only_managers_remove_results(before, after, tx)
-    kept_removals = tx.keeps_rule("a leader can't remove what was verified", removals_hold)
-    proved require kept_removals
+    last_verified_holds = shift_rules.only_verifying_sets_last_verified(before, after)
+    kept_last_verified = tx.keeps_rule("only verifying sets `last_verified`", last_verified_holds)
+    proved require kept_last_verified
 
-    catches_hold = shift_rules.only_managers_remove_what_was_sent_back(before, after, tx)
-    kept_catches = tx.keeps_rule("a leader can't remove what was sent back", catches_hold)
-    proved require kept_catches
+    removals_hold = shift_rules.only_managers_remove_reviewed_shifts(before, after, tx)
+    kept_removals = tx.keeps_rule("only a manager removes what was reviewed", removals_hold)
+    proved require kept_removals
 
     times_hold = shift_rules.held_times_stay_free(before, after)
     kept_times = tx.keeps_rule("no shift takes a time that another one holds", times_hold)
