@@ -55,7 +55,7 @@ Three things that these rules rely on are only tested:
 - A shift's matches are exactly those that it played, with the rival's figures and the right result, and they add up to the record beside them.
 - Each slot's records, places, leaders and share of remakes come from just that slot's shifts.
 
-**Every change,** even by a mutation that's added later (`State.rules` and `State.invariants` in src/state.stet):
+**Every change,** even by a mutation that's added later (src/state_rules.stet, and `State.invariants` in src/state.stet):
 - Only a crew's leader enters or edits its figures, a shift never moves to another crew, and an edit cancels verification. The only other change to a shift's figures is to put back those that were last verified, which verifies it (6, 9).
 - Only the restaurant's manager verifies a shift, puts it back or sends it back, and nobody verifies or puts back one that their account has ever entered, edited or stood by (7, 8).
 - Only a manager can remove a shift that has ever been verified or sent back, and only verifying changes which figures were last verified (9, 10).

@@ -1,6 +1,7 @@
 // What the server saves, and the rules that it follows. Rows are held in memory, and each change is
 // synced to a log on disk before the reply is sent.
 part saved_rows
+part state_rules
 
 import time
 import tzdata
@@ -230,97 +231,17 @@ pub State is saved_state.Stored {
   staff_role = Role.manager.rank()  // The lowest rank for an export that takes `Staff`.
 
   // This runs after every change, whichever mutation made it. If a rule is broken, nothing is
-  // saved. Each `proved require` has `stet prove` show that no mutation can break its rule.
+  // saved. The rules themselves are in state_rules.stet.
   fn rules(before: State, after: State, edit tx: saved_state.Tx) {
     // A new table won't compile until it's listed here, as a reminder to give it a rule.
     State { names: _, restaurants: _, crews: _, postings: _, shifts: _, history: _, rounds: _ } =
       after
 
-    names_hold = rules.only_managers_name_others(before, after, tx)
-    tx.guard_rule("only a manager sets someone else's name", names_hold)
-
-    new_names_hold = rules.new_names_are_free(before, after)
-    tx.guard_rule("no restaurant, crew or round is given another's name", new_names_hold)
-
-    restaurants_hold = rules.only_admins_set_up_restaurants(before, after, tx)
-    kept_restaurants = tx.keeps_rule("only an admin sets up a restaurant", restaurants_hold)
-    proved require kept_restaurants
-
-    crews_hold = rules.only_managers_run_crews(before, after, tx)
-    kept_crews = tx.keeps_rule("only its restaurant's manager changes a crew", crews_hold)
-    proved require kept_crews
-
-    postings_hold = rules.only_managers_post_people(before, after, tx)
-    kept_postings = tx.keeps_rule("only its manager says who works at a restaurant", postings_hold)
-    proved require kept_postings
-
-    reports_hold = shift_rules.only_its_leader_reports(before, after, tx)
-    kept_reports = tx.keeps_rule("only a crew's leader enters its figures", reports_hold)
-    proved require kept_reports
-
-    reviews_hold = shift_rules.only_its_manager_reviews(before, after, tx)
-    kept_reviews = tx.keeps_rule("only its restaurant's manager reviews a shift", reviews_hold)
-    proved require kept_reviews
-
-    verifiers_hold = shift_rules.nobody_verifies_their_own(before, after, tx)
-    kept_verifiers = tx.keeps_rule("nobody verifies figures that they entered", verifiers_hold)
-    proved require kept_verifiers
-
-    edits_hold = shift_rules.an_edit_cancels_verification(before, after)
-    kept_edits = tx.keeps_rule("an edit cancels verification", edits_hold)
-    proved require kept_edits
-
-    last_verified_holds = shift_rules.only_verifying_sets_last_verified(before, after)
-    kept_last_verified = tx.keeps_rule("only verifying sets `last_verified`", last_verified_holds)
-    proved require kept_last_verified
-
-    removals_hold = shift_rules.only_managers_remove_reviewed_shifts(before, after, tx)
-    kept_removals = tx.keeps_rule("only a manager removes what was reviewed", removals_hold)
-    proved require kept_removals
-
-    times_hold = shift_rules.held_times_stay_free(before, after)
-    kept_times = tx.keeps_rule("no shift takes a time that another one holds", times_hold)
-    proved require kept_times
-
-    queues_hold = shift_rules.entering_keeps_the_queue_short(before, after)
-    kept_queues = tx.keeps_rule("entering leaves a crew at most 200 to be verified", queues_hold)
-    proved require kept_queues
-
-    dates_hold = shift_rules.dates_are_possible(before, after, tx)
-    kept_dates = tx.keeps_rule("a shift's date has begun, and has a full year", dates_hold)
-    proved require kept_dates
-
-    records_hold = shift_rules.each_change_is_recorded(before, after, tx)
-    kept_records = tx.keeps_rule("each change to a shift is recorded truly", records_hold)
-    proved require kept_records
-
-    history_holds = shift_rules.history_is_not_rewritten(before, after)
-    kept_history = tx.keeps_rule("a shift's history isn't rewritten", history_holds)
-    proved require kept_history
-
-    rounds_hold = round_rules.only_managers_run_rounds(before, after, tx)
-    kept_rounds = tx.keeps_rule("only its restaurant's manager changes a round", rounds_hold)
-    proved require kept_rounds
-
-    gaps_hold = round_rules.rounds_share_no_date(before, after)
-    kept_gaps = tx.keeps_rule("no two of a restaurant's rounds share a date", gaps_hold)
-    proved require kept_gaps
-
-    closings_hold = round_rules.rounds_close_once_they_are_over(before, after, tx)
-    kept_closings = tx.keeps_rule("a round is only closed once it's over", closings_hold)
-    proved require kept_closings
-
-    results_hold = shift_rules.closing_leaves_no_shift_out(before, after)
-    kept_results = tx.keeps_rule("a round only closes with all its shifts verified", results_hold)
-    proved require kept_results
-
-    finals_hold = round_rules.closed_rounds_stay(before, after)
-    kept_finals = tx.keeps_rule("a closed round never changes", finals_hold)
-    proved require kept_finals
-
-    locks_hold = shift_rules.closed_rounds_keep_their_shifts(before, after)
-    kept_locks = tx.keeps_rule("a closed round's shifts never change", locks_hold)
-    proved require kept_locks
+    keep_setup_rules(before, after, edit tx)
+    keep_shift_role_rules(before, after, edit tx)
+    keep_shift_content_rules(before, after, edit tx)
+    keep_history_rules(before, after, edit tx)
+    keep_round_rules(before, after, edit tx)
 
     // From this, round_promises.stet proves that a closed round's result never changes.
     if not tx.skips_proof {
