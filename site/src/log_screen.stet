@@ -44,14 +44,15 @@ view LogScreen(
     <p>"A shift joins the contest once a manager has verified its figures."</p>
   </hgroup>
   for listed in @to_do key listed.shift.id {
-    if listed.shift.status is not :sent_back { continue }
-    note = listed.sent_back?.note else continue
+    // A manager's list has waiting shifts, and one that was sent back earlier still has its note.
+    // Only a leader's, which are sent back now, are something to check.
+    (:sent_back, some(latest)) = (listed.shift.status, listed.sent_back) else continue
     <p class="alert danger">
       <span>
         <a href="/at/{restaurant}/shifts/{listed.shift.id}">
           "Check {occasion(listed.shift.report)}"
         </a>
-        ". It was sent back: “{note}”"
+        ". It was sent back: “{latest.note}”"
       </span>
     </p>
   }

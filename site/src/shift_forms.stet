@@ -18,13 +18,13 @@ pub view NewShiftForm(crew: Crew, date_to_offer: time.Date) {
   live remembered = storage.slot<time.Date?>("new-shift-date", none, area: :session)
   live offered = @remembered.value else date_to_offer
   var draft = Draft<Report>.blank().preset((edit new) => new.date.set(@offered))
-  var entries = 0
+  var is_begun = false
 
   // A field's own handler can't do this, or a reload would only quote what was typed.
   task remember_date {
-    restart on @entries
+    restart on @is_begun
 
-    if @entries > 0 { return @remembered.set(@offered) }
+    if @is_begun { return @remembered.set(@offered) }
     await sleep(250ms)  // A form that has just appeared may be about to get its figures back.
     @remembered.set(none)
   }
@@ -33,10 +33,11 @@ pub view NewShiftForm(crew: Crew, date_to_offer: time.Date) {
     class="card new-shift"
     edits={edit @draft}
     key="{crew.id} {@offered}"
-    on.input={@entries += 1}
+    on.input={@is_begun = true}
     on.submit={
       _ = await Server.shifts.add(crew.id, form)
       form.reset()
+      @is_begun = false
       @remembered.set(none)
       toasts.show("Entered. It counts once a manager has verified it.", kind: :success)
     }
