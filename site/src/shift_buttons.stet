@@ -1,4 +1,11 @@
-// The buttons for whatever the user may do to a shift.
+// The buttons for whatever the user may do to a shift. Two guards stop a press that's out of date:
+// - Verify and Put back act at once, so a change to any shift on the screen stops them, since it
+//   may have moved them under the pointer. That's the screen's `watch`.
+// - Send back and Remove ask first, so only a change to their own shift stops them. That's the
+//   `decision` in DialogButtons.
+//
+// A change to this shift sets off both, but a manager whose Verify or Put back it has stopped has
+// been warned, and needn't be stopped again at Send back. So each such press resets the decision.
 import calls { Seen }
 import icons { Icon }
 import widgets/dialog
@@ -12,35 +19,40 @@ import ./shift_parts { figures, occasion }
 import ./shift_watch { watching }
 
 pub view ShiftButtons(listed: ListedShift, watch: watching, on.remove) {
-  // A change that has stopped Verify or Put back needn't stop Send back too, so this restarts that.
-  var presses = 0
+  var verify_presses = 0  // Putting back is verifying too.
+
+  fn press_to_verify(call: fn() fails calls.CallError, news: Text) {
+    @verify_presses += 1
+    await watch.verify_unless_changed(listed.shift.id, call)
+    toasts.show(news, kind: :success)
+  }
 
   action verify() {
     skip if running
 
-    @presses += 1
-    news = "Verified for {listed.crew.name}: {occasion(listed.shift.report)}."
-
     // allow(unchecked-edit): `watch` checks it, and a decision would stop a second press too.
     seen = Seen.of(listed.shift)
-    await watch.verify_unless_changed(listed.shift.id, () => await Server.reviews.verify(seen))
-    toasts.show(news, kind: :success)
+    news = "Verified for {listed.crew.name}: {occasion(listed.shift.report)}."
+    await press_to_verify(() => await Server.reviews.verify(seen), news)
   }
 
   action put_back(report: Report) {
     skip if running
 
-    @presses += 1
-    news = "Put back for {listed.crew.name}: {figures(report)} remade, at {occasion(report)}."
-
     // allow(unchecked-edit): as above.
     seen = Seen.of(reviews.EditedShift { shift: listed.shift, verified_as: report })
-    await watch.verify_unless_changed(listed.shift.id, () => await Server.reviews.put_back(seen))
-    toasts.show(news, kind: :success)
+    news = "Put back for {listed.crew.name}: {figures(report)} remade, at {occasion(report)}."
+    await press_to_verify(() => await Server.reviews.put_back(seen), news)
   }
 
   <div class="row shift-buttons">
-    <DialogButtons key={@presses} listed={listed} watch={watch} on.remove={await on.remove()}/>
+    // A new key starts these afresh, so their decision forgets the changes that it has seen so far.
+    <DialogButtons
+      key={@verify_presses}
+      listed={listed}
+      watch={watch}
+      on.remove={await on.remove()}
+    />
     if listed.may_verify {
       // These two stay side by side when the row wraps.
       <div class="row">

@@ -4,36 +4,36 @@ import calls
 import ../../share/reports { Report }
 import ../../src/shift_lists { ListedShift, SentBack, Shift }
 
-// What a ticket says about its shift. A new name for its crew isn't a change to it.
-data Ticket { shift: Shift, verified_as: Report?, sent_back: SentBack? }
+// What a manager checks about a shift. A new name for its crew isn't a change to it.
+data Facts { shift: Shift, verified_as: Report?, sent_back: SentBack? }
 
 // A verified shift is left out, so that verifying one looks the same on either screen.
-fn tickets_of(shifts: [ListedShift]) -> Map<Text, Ticket> {
+fn facts_of(shifts: [ListedShift]) -> Map<Text, Facts> {
   Map.of(shifts.filter(it => it.shift.status is not :verified), it => {
-    (it.shift.id, Ticket { shift: it.shift, verified_as: it.verified_as, sent_back: it.sent_back })
+    (it.shift.id, Facts { shift: it.shift, verified_as: it.verified_as, sent_back: it.sent_back })
   })
 }
 
 pub helper watching(shifts: List<ListedShift>) {
-  live tickets = tickets_of(shifts)
-  var last_tickets = tickets_of(shifts)
+  live shown = facts_of(shifts)
+  var last_shown = facts_of(shifts)
   var changed_ids = Set<Text>()          // by someone else, since the last Verify or Put back
   var own_changes = Map<Text, Shift?>()  // that are yet to be drawn
 
   task note_changes {
-    restart on @tickets
+    restart on @shown
 
-    for id in Set.of(@last_tickets.keys() + @tickets.keys()) {
-      ticket = @tickets.get(id)
-      if ticket == @last_tickets.get(id) { continue }
-      if @own_changes.swap_remove(id) != some(ticket?.shift) { @changed_ids.add(id) }
+    for id in Set.of(@last_shown.keys() + @shown.keys()) {
+      facts = @shown.get(id)
+      if facts == @last_shown.get(id) { continue }
+      if @own_changes.swap_remove(id) != some(facts?.shift) { @changed_ids.add(id) }
     }
 
-    @last_tickets = @tickets
+    @last_shown = @shown
   }
 
-  // Makes a call that stops nothing. `outcome` is what the shift's ticket will then say, if it has
-  // one, so that someone else's change isn't taken for this one.
+  // Makes a call that stops nothing. `outcome` is the shift as the call will leave it, or none if
+  // that's verified or removed, so that someone else's change isn't taken for this one.
   pub fn make_own_change(id: Text, outcome: Shift?, call: fn() fails calls.CallError) {
     @own_changes[id] = outcome
     await call() catch refusal {
@@ -43,8 +43,9 @@ pub helper watching(shifts: List<ListedShift>) {
     }
   }
 
-  // The second half of a double press mustn't do what the first half was kept from.
-  action pause() {
+  // This runs for a moment after a press is stopped, and stops any other meanwhile. The second half
+  // of a double press mustn't do what the first half was kept from.
+  action double_press_timer() {
     restart if running
 
     await sleep(500ms)
@@ -54,10 +55,10 @@ pub helper watching(shifts: List<ListedShift>) {
   pub fn verify_unless_changed(id: Text, call: fn() fails calls.CallError) {
     if not @changed_ids.is_empty() {
       @changed_ids.clear()
-      pause()
+      double_press_timer()
     }
 
-    if pause.running {
+    if double_press_timer.running {
       fail calls.invalid(
         "This screen has changed: someone else has added, removed or changed a shift. Nothing was saved, so check the figures and press again."
       )
@@ -66,7 +67,7 @@ pub helper watching(shifts: List<ListedShift>) {
     await make_own_change(id, none, call) catch refusal {
       // The server has stopped this press for that change, so it mustn't stop the next one too.
       if refusal.code == "changed_elsewhere" {
-        pause()
+        double_press_timer()
         await next_draw()
         _ = @changed_ids.swap_remove(id)
       }
