@@ -1,5 +1,5 @@
 // Who may see which shifts, written for the prover from the table in NOTES.md. None of this runs,
-// and it shares no code with shift_reading.stet, which claims to follow it.
+// and it shares no code with shift_reading.stet and shift_searches.stet, which claim to follow it.
 part of access
 
 pub spec fn belongs_at(viewer: Viewer, restaurant_id: Str) -> Bool {
